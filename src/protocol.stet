@@ -1,0 +1,21 @@
+// Parses a line from a manager or a field crew into a request.
+import ./layout { Kind }
+import ./rejection { Rejection }
+import ./units { Name }
+
+pub type Request = command(Command) | query(Query)
+
+pub type Command = | declare_site(name: Name, kind: Kind)
+
+pub type Query = | sites
+
+pub fn parse(line: [u8]) -> Request {
+  text = line.utf8() else fail Rejection.unknown
+  match text.words().list() {
+    ["DAM", site] => :command(:declare_site(name(site), :dam))
+    ["SITES"] => :query(:sites)
+    else => fail Rejection.unknown
+  }
+}
+
+fn name(word: Str) -> Name { Name.of(word) else fail Rejection.bad_name }

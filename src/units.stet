@@ -1,0 +1,8 @@
+// The names and quantities that the other modules share. Each one's range is part of its type, so
+// it's checked once, where it's read from a request or from the disk.
+
+pub type Name = Text where is_name(it)
+
+fn is_name(text: Str) -> Bool {
+  1 <= text.size <= 32 and text.bytes.all(c => c is 'a'..='z' | '0'..='9' | '-')
+}
