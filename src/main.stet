@@ -8,6 +8,7 @@ import system
 import tasks
 import server/listener
 import server/saved_state
+import ./access { Staff }
 import ./state { database }
 import ./talk
 
@@ -16,13 +17,13 @@ data Options is cli.Cli {
   data: cli.File?,      // the folder that holds the records (data by default)
 }
 
-fn serve_people(address: net.Address) {
+fn serve_people(address: net.Address, staff: Staff) {
   has_listened = listener.serve(
     address.host,
     address.port,
     talk.options,
     port => Console.line("listening on {address.line_with_port(port)}"),
-    connection => talk.handle_connection(edit connection),
+    connection => talk.handle_connection(edit connection, staff),
     talk.send_goodbye,
   )
   if not has_listened { tasks.quit(1) }
@@ -33,8 +34,9 @@ fn serve_people(address: net.Address) {
 fn main() {
   system.private_file_modes()
   options = cli.read<Options>("wetland")
+  staff = Staff.from_env()
   data: Path = options.data?.path() else "data"
   with saved_state.Store = database.open_in(data) {
-    database.upkeep().run(() => serve_people(options.listen))
+    database.upkeep().run(() => serve_people(options.listen, staff))
   }
 }

@@ -1,10 +1,28 @@
 // These tests run the real main on a simulated network, disk and clock.
 import server/scenarios { checkpoint, power_loss, send_sigterm, set_disk_fault, start, write_bytes }
+import ./rejection { Rejection }
 
 with scenarios
 
+const manager_token = "manager-token-0123456789"
+const crew_token = "crew-token-0123456789"
+
+// Starts the server, and signs in the connection named "manager".
 fn with_server(scenario: fn()) {
-  scenarios.run(main, settings: ["--listen", "127.0.0.1:8090"], scenario)
+  settings = [
+    "--listen",
+    "127.0.0.1:8090",
+    "MANAGER_TOKENS=ann:{manager_token}",
+    "CREW_TOKENS=bo:{crew_token}",
+  ]
+  scenarios.run(main, settings: settings.map(it => it[..]), () => {
+    sign_in("manager")
+    scenario()
+  })
+}
+
+fn sign_in(connection: Str) {
+  expect send(connection, "LOGIN {manager_token}") == "OK manager"
 }
 
 // Sends a request on the named connection, which stays open. Returns the reply, which is empty if
@@ -15,9 +33,10 @@ fn send(connection: Str, request: Str) -> Text {
 
 test "a confirmed write survives a power failure" {
   with_server(() => {
-    expect send("before", "DAM burrendong") == "OK"
+    expect send("manager", "DAM burrendong") == "OK"
     power_loss()
     start([])
+    sign_in("after")
     expect send("after", "SITES") == "OK 1\ndam burrendong"
   })
 }
@@ -35,6 +54,7 @@ test "a write that can't be saved is refused, and isn't visible" {
 
 test "a line that isn't a command closes the connection, and the lines after it aren't run" {
   with_server(() => {
+    sign_in("stranger")
     reply = write_bytes("stranger", "HELLO\nDAM burrendong\n", 1s)
     expect reply.bytes().starts_with("ERR unknown") and reply.is_closed()
     expect send("manager", "DAM Burrendong").starts_with("ERR bad_name")
@@ -48,5 +68,22 @@ test "a shutdown doesn't wait for an idle client" {
     since = checkpoint()
     send_sigterm()
     expect since.exit_codes() == [0] and checkpoint().at - since.at < 1000
+  })
+}
+
+test "nothing runs without a valid token" {
+  with_server(() => {
+    first_line = each("SITES", "LOGIN", "LOGIN {manager_token}x", "DAM burrendong")
+    reply = write_bytes("stranger", "{first_line}\nDAM burrendong\n", 10s)
+    expect reply.bytes() == "{Rejection.login.reply()}\n" and reply.is_closed()
+    expect send("manager", "SITES") == "OK 0"
+  })
+}
+
+test "a field crew can read, but can't change the river" {
+  with_server(() => {
+    expect send("crew", "LOGIN {crew_token}") == "OK crew"
+    expect send("crew", "DAM burrendong").starts_with("ERR forbidden")
+    expect send("crew", "SITES") == "OK 0"
   })
 }

@@ -9,6 +9,13 @@ pub type Command = | declare_site(name: Name, kind: Kind)
 
 pub type Query = | sites
 
+// Returns the token from a connection's first line.
+pub fn parse_login(line: [u8]) -> Text {
+  text = line.utf8() else fail Rejection.login
+  ["LOGIN", token] = text.words().list() else fail Rejection.login
+  token
+}
+
 pub fn parse(line: [u8]) -> Request {
   text = line.utf8() else fail Rejection.unknown
   match text.words().list() {

@@ -3,6 +3,7 @@
 import error
 import net
 import server/listener
+import ./access { Role, Staff }
 import ./commands
 import ./protocol
 import ./queries
@@ -17,11 +18,18 @@ pub const options: listener.Options = listener.Options {
   shutdown_timeout: 4s,
 }
 
-pub fn handle_connection(edit connection: listener.Connection) {
+pub fn handle_connection(edit connection: listener.Connection, staff: Staff) {
+  connection.mark_idle()
+  login = connection.read_line(max_line_size)
+  role = staff.sign_in(connection.socket, protocol.parse_login(login)) catch reason {
+    return connection.send("{reason.reply()}\n")
+  }
+
+  connection.send("OK {role.name}\n")
   loop {
     connection.mark_idle()  // A shutdown doesn't wait for a connection that is between requests.
     line = connection.read_line(max_line_size)
-    reply = respond(line) catch e {
+    reply = respond(role, line) catch e {
       match e {
         // The client may be speaking another protocol, so its later lines mustn't run as commands.
         Rejection(:unknown) => return connection.send("{Rejection.unknown.reply()}\n")
@@ -37,16 +45,19 @@ pub fn handle_connection(edit connection: listener.Connection) {
   }
 }
 
-fn respond(line: [u8]) -> Text {
+fn respond(role: Role, line: [u8]) -> Text {
   match protocol.parse(line) {
     :query(query) => queries.run(database.state(), query)
-    :command(command) => change(state => commands.run(edit state, command))
+    :command(command) => {
+      if not role.may_run(command) { fail Rejection.forbidden }
+      change(state => commands.run(edit state, command))
+    }
   }
 }
 
 pub fn send_goodbye(socket: net.Conn, reason: listener.EndReason) {
   match reason {
-    :full => _ = Net.write(socket, "ERR busy there are too many connections\n")
+    :full => _ = Net.write(socket, "{Rejection.busy.reply()}\n")
     :too_long => _ = Net.write(socket, "ERR long a line may have {max_line_size} bytes\n")
     :draining | :idle | :stopped(_) | :closed | :aborted => {}
   }

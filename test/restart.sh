@@ -4,6 +4,9 @@
 set -e
 trap 'kill "$pid" 2> /dev/null || true' EXIT
 
+token=manager-token-0123456789
+export MANAGER_TOKENS="ann:$token"
+
 # Starts the server, and opens a connection to it as file descriptor 3.
 start_server() {
   rm -f ready && mkfifo ready
@@ -12,6 +15,7 @@ start_server() {
   exec 4< ready
   read -r -t 30 _ <&4
   exec 3<> "/dev/tcp/127.0.0.1/$PORT"
+  expect_reply "LOGIN $token" 'OK manager'
 }
 
 # Sends the request $1, and exits with an error unless the reply begins with the line $2.
