@@ -6,6 +6,7 @@ import ./state { State }
 pub fn run(edit state: State, command: Command) -> Text {
   match command {
     :declare_site(name, kind) => state.layout.declare_site(name, kind)
+    :declare_reach(name, reach) => state.layout.declare_reach(name, reach)
   }
 
   "OK"

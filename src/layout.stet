@@ -1,23 +1,135 @@
-// The places on the rivers where water is measured.
+// The rivers, and the sites on them where water is measured.
+//
+// A river is a chain of reaches. The first begins at a dam, and each of the others at the gauge
+// that ends the one above. Tributaries join a reach at its foot, and pumps and wetlands draw there.
 import server/store
 import ./rejection { Rejection }
-import ./units { Name }
+import ./units { Flow, Name, Travel }
 
 const max_sites = 500
+const max_river_hours = 180 * 24  // This bounds the span of time that one report has to follow.
 
-pub type Kind = dam
+pub type Kind =
+  | dam
+  | gauge(reach: Name)
+  | tributary(reach: Name, travel: Travel)  // The travel is from its gauge to the reach's foot.
+  | pump(reach: Name)
+  | wetland(reach: Name, need: Flow)  // The need is the least mean flow that's enough in a day.
+
+pub fn Kind.reach(self) -> Name? {
+  match self {
+    :dam => none
+    :gauge(reach) | :tributary(reach, _) | :pump(reach) | :wetland(reach, _) => reach
+  }
+}
+
+pub fn Kind.word(self) -> Str {
+  match self {
+    :dam => "dam"
+    :gauge(_) => "gauge"
+    :tributary(_, _) => "tributary"
+    :pump(_) => "pump"
+    :wetland(_, _) => "wetland"
+  }
+}
 
 pub data Site { kind: Kind }
+pub data Reach { head: Name, travel: Travel }
 
-pub type Layout { sites: store.Table<Name, Site> = store.Table() }
+// A reach with its name and its sites.
+pub data Leg { name: Name, reach: Reach, sites: List<(Name, Site)> }
+
+data SiteIndexes { reach: store.Index<Name> }
+data ReachIndexes { head: store.Index<Name> }
+
+SiteIndexes is store.Indexes<Name, Site> {
+  fn add_keys(edit self, _name: Name, site: Site) {
+    if site.kind.reach() is some(reach) { @reach.add(reach) }
+  }
+}
+
+ReachIndexes is store.Indexes<Name, Reach> {
+  fn add_keys(edit self, _name: Name, reach: Reach) { @head.add_unique(reach.head) }
+}
+
+// A site or a reach can only be attached to one that's already there, and is never moved. So no
+// river has a loop.
+pub type Layout {
+  sites: store.Table<Name, Site, store.InMemory, SiteIndexes> = store.Table(),
+  reaches: store.Table<Name, Reach, store.InMemory, ReachIndexes> = store.Table(),
+}
 
 pub Layout is store.Tables
 
 pub fn Layout.new() -> Layout { Layout {} }
 
-pub fn Layout.all_sites(self) -> List<(Name, Site)> { @sites.all().to_list() }
+// ## Reading
 
+pub fn Layout.site(self, name: Name) -> Site { @sites.get(name) else fail Rejection.no_site }
+
+pub fn Layout.dams(self) -> List<Name> {
+  @sites.all().to_list().filter(((_, site)) => site.kind is :dam).map(((name, _)) => name)
+}
+
+// Returns the reaches below a dam, in the order that its water passes through them.
+pub fn Layout.course(self, dam: Name) -> List<Leg> {
+  var legs = List<Leg>(), head = dam
+  while @reaches.find(it => it.head, head) is some((name, reach)) {
+    legs.push(Leg { name, reach, sites: @sites_on(name) })
+    head = @foot_of(name) else break
+  }
+
+  legs
+}
+
+fn Layout.sites_on(self, reach: Name) -> List<(Name, Site)> {
+  @sites.all_with_key(it => it.reach, reach).to_list()
+}
+
+// Returns the gauge that ends a reach.
+fn Layout.foot_of(self, reach: Name) -> Name? {
+  (name, _) = try @sites_on(reach).first_where(((_, site)) => site.kind is :gauge(_))
+  name
+}
+
+fn Layout.dam_above(self, site: Name) -> Name {
+  var at = site
+  while @site(at).kind.reach() is some(name) {
+    reach = @reaches.get(name) else panic("a site's reach exists")
+    at = reach.head
+  }
+
+  at
+}
+
+// ## Declaring
+
+// Declaring a site again changes its travel or its need, and nothing else.
 pub fn Layout.declare_site(edit self, name: Name, kind: Kind) {
-  if not @sites.has(name) and @sites.size() >= max_sites { fail Rejection.full }
-  @sites.put(name, Site { kind })
+  if kind.reach() is some(reach) and not @reaches.has(reach) { fail Rejection.no_reach }
+  if kind is :gauge(reach) and @foot_of(reach) is some(foot) and foot != name {
+    fail Rejection.fork
+  }
+
+  if @sites.get(name) is some(site) {
+    if site.kind.word() != kind.word() or site.kind.reach() != kind.reach() {
+      fail Rejection.exists
+    }
+
+    @sites.put(name, Site { ..site, kind })
+  } else {
+    if @sites.size() >= max_sites { fail Rejection.full }
+    @sites.insert(name, Site { kind })
+  }
+}
+
+// Declaring a reach again changes its travel, and nothing else. If this fails, discard the layout.
+pub fn Layout.declare_reach(edit self, name: Name, reach: Reach) {
+  if @site(reach.head).kind is not (:dam | :gauge(_)) { fail Rejection.wrong_kind }
+  if @reaches.get(name) is some(earlier) and earlier.head != reach.head { fail Rejection.exists }
+  if @reaches.has_conflict(name, reach) { fail Rejection.fork }
+  @reaches.put(name, reach)
+
+  river_hours = @course(@dam_above(reach.head)).sum(leg => leg.reach.travel.longest())
+  if river_hours > max_river_hours { fail Rejection.too_far }
 }

@@ -37,7 +37,7 @@ test "a confirmed write survives a power failure" {
     power_loss()
     start([])
     sign_in("after")
-    expect send("after", "SITES") == "OK 1\ndam burrendong"
+    expect send("after", "SITES") == "OK 1\nDAM burrendong"
   })
 }
 

@@ -1,11 +1,11 @@
 // Parses a line from a manager or a field crew into a request.
-import ./layout { Kind }
+import ./layout { Kind, Reach }
 import ./rejection { Rejection }
-import ./units { Name }
+import ./units { Delay, Flow, Name, Spread, Travel }
 
 pub type Request = command(Command) | query(Query)
 
-pub type Command = | declare_site(name: Name, kind: Kind)
+pub type Command = declare_site(name: Name, kind: Kind) | declare_reach(name: Name, reach: Reach)
 
 pub type Query = | sites
 
@@ -20,9 +20,39 @@ pub fn parse(line: [u8]) -> Request {
   text = line.utf8() else fail Rejection.unknown
   match text.words().list() {
     ["DAM", site] => :command(:declare_site(name(site), :dam))
+    ["GAUGE", site, reach] => :command(:declare_site(name(site), :gauge(name(reach))))
+    ["PUMP", site, reach] => :command(:declare_site(name(site), :pump(name(reach))))
+    ["TRIBUTARY", site, reach, delay, spread] =>
+      :command(:declare_site(name(site), :tributary(name(reach), travel(delay, spread))))
+    ["WETLAND", site, reach, least] =>
+      :command(:declare_site(name(site), :wetland(name(reach), need(least))))
+    ["REACH", reach, head, delay, spread] => :command(:declare_reach(name(reach), Reach {
+      head: name(head),
+      travel: travel(delay, spread),
+    }))
     ["SITES"] => :query(:sites)
     else => fail Rejection.unknown
   }
 }
 
 fn name(word: Str) -> Name { Name.of(word) else fail Rejection.bad_name }
+
+fn flow(word: Str) -> Flow {
+  count = units.parse_thousandths(word) else fail Rejection.bad_flow
+  Flow.of(count) else fail Rejection.bad_flow
+}
+
+fn need(word: Str) -> Flow {
+  least = flow(word)
+  if least == 0 { fail Rejection.bad_need }
+  least
+}
+
+fn travel(delay_word: Str, spread_word: Str) -> Travel {
+  (some(delay), some(spread)) =
+    (delay_word.to_int(), spread_word.to_int()) else fail Rejection.bad_travel
+  Travel {
+    delay: Delay.of(delay) else fail Rejection.bad_travel,
+    spread: Spread.of(spread) else fail Rejection.bad_travel,
+  }
+}

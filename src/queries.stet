@@ -1,14 +1,41 @@
 // The requests that only read.
+import ./layout { Kind, Layout }
 import ./protocol { Query }
 import ./state { State }
+import ./units { Name, format_thousandths }
 
 // Returns the reply, which is a count of lines followed by those lines.
 pub fn run(state: State, query: Query) -> Text {
   lines = match query {
-    :sites => state.layout.all_sites().map(((name, site)) => "{site.kind.name} {name}")
+    :sites => list_sites(state.layout)
   }
 
   var reply = "OK {lines.size}"
   for line in lines { reply.add("\n{line}") }
   reply
+}
+
+// Lists each river from its dam down, as the commands that would declare it.
+fn list_sites(layout: Layout) -> List<Text> {
+  var lines = List<Text>()
+  for dam in layout.dams() {
+    lines.push(declaration(dam, :dam))
+    for leg in layout.course(dam) {
+      travel = leg.reach.travel
+      lines.push("REACH {leg.name} {leg.reach.head} {travel.delay} {travel.spread}")
+      for (name, site) in leg.sites { lines.push(declaration(name, site.kind)) }
+    }
+  }
+
+  lines
+}
+
+fn declaration(name: Name, kind: Kind) -> Text {
+  match kind {
+    :dam => "DAM {name}"
+    :gauge(reach) => "GAUGE {name} {reach}"
+    :tributary(reach, travel) => "TRIBUTARY {name} {reach} {travel.delay} {travel.spread}"
+    :pump(reach) => "PUMP {name} {reach}"
+    :wetland(reach, need) => "WETLAND {name} {reach} {format_thousandths(need)}"
+  }
 }

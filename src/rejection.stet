@@ -5,6 +5,15 @@ pub table Rejection | message: Str {
   busy              | "try again later"
   forbidden         | "only a manager may do that"
   bad_name          | "a name is 1 to 32 lower-case letters, digits and hyphens"
+  bad_flow          | "a flow is 0 to 10000000 ML/day, with at most three decimal places"
+  bad_need          | "a wetland has to need some flow"
+  bad_travel        | "a delay is 0 to 720 hours, and a spread 1 to 240"
+  no_site           | "there's no such site"
+  no_reach          | "there's no such reach"
+  wrong_kind        | "that can't be done with this kind of site"
+  exists            | "that name belongs to something of another kind, or in another place"
+  fork              | "one reach may begin at a site, and one gauge may end a reach"
+  too_far           | "water would take over 180 days to pass down the river"
   full              | "there's no room for another"
 }
 

@@ -6,3 +6,24 @@ pub type Name = Text where is_name(it)
 fn is_name(text: Str) -> Bool {
   1 <= text.size <= 32 and text.bytes.all(c => c is 'a'..='z' | '0'..='9' | '-')
 }
+
+// A flow is counted in kilolitres a day, and written in megalitres a day. Australia's greatest
+// floods have been about half of the maximum.
+pub const max_flow = 10_000_000_000
+pub type Flow = Int where 0 <= it <= max_flow
+
+// Water that enters a reach in one hour begins to leave it `delay` hours later, and leaves evenly
+// over `spread` hours.
+pub data Travel { delay: Delay, spread: Spread }
+pub type Delay = Int where 0 <= it <= 30 * 24
+pub type Spread = Int where 1 <= it <= 10 * 24
+
+// Returns how many hours the slowest of the water takes.
+pub fn Travel.longest(self) -> Size { @delay + @spread - 1 }
+
+// Quantities are written with three decimal places, and counted in thousandths.
+type Thousandths = Decimal(3)
+
+pub fn parse_thousandths(word: Str) -> Int? { Thousandths.read(word)?.units }
+
+pub fn format_thousandths(count: Int) -> Text { Thousandths.units(count).text() }
