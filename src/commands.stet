@@ -7,6 +7,7 @@ pub fn run(edit state: State, command: Command) -> Text {
   match command {
     :declare_site(name, kind) => state.layout.declare_site(name, kind)
     :declare_reach(name, reach) => state.layout.declare_reach(name, reach)
+    :enter_curve(site, since, curve) => state.enter_curve(site, since, curve)
   }
 
   "OK"

@@ -1,13 +1,17 @@
 // Parses a line from a manager or a field crew into a request.
+import ./curve { Curve, Point }
 import ./layout { Kind, Reach }
 import ./rejection { Rejection }
-import ./units { Delay, Flow, Name, Spread, Travel }
+import ./units { Delay, Flow, Height, Name, Spread, Travel }
 
 pub type Request = command(Command) | query(Query)
 
-pub type Command = declare_site(name: Name, kind: Kind) | declare_reach(name: Name, reach: Reach)
+pub type Command =
+  | declare_site(name: Name, kind: Kind)
+  | declare_reach(name: Name, reach: Reach)
+  | enter_curve(site: Name, since: Moment, curve: Curve)
 
-pub type Query = | sites
+pub type Query = sites | curves(site: Name)
 
 // Returns the token from a connection's first line.
 pub fn parse_login(line: [u8]) -> Text {
@@ -18,7 +22,8 @@ pub fn parse_login(line: [u8]) -> Text {
 
 pub fn parse(line: [u8]) -> Request {
   text = line.utf8() else fail Rejection.unknown
-  match text.words().list() {
+  words = text.words().list()
+  match words {
     ["DAM", site] => :command(:declare_site(name(site), :dam))
     ["GAUGE", site, reach] => :command(:declare_site(name(site), :gauge(name(reach))))
     ["PUMP", site, reach] => :command(:declare_site(name(site), :pump(name(reach))))
@@ -30,12 +35,22 @@ pub fn parse(line: [u8]) -> Request {
       head: name(head),
       travel: travel(delay, spread),
     }))
+    ["CURVE", site, since, ..] =>
+      :command(:enter_curve(name(site), moment(since), points(words[3..])))
     ["SITES"] => :query(:sites)
+    ["CURVES", site] => :query(:curves(name(site)))
     else => fail Rejection.unknown
   }
 }
 
 fn name(word: Str) -> Name { Name.of(word) else fail Rejection.bad_name }
+
+fn moment(word: Str) -> Moment { units.parse_time(word) else fail Rejection.bad_time }
+
+fn height(word: Str) -> Height {
+  count = units.parse_thousandths(word) else fail Rejection.bad_height
+  Height.of(count) else fail Rejection.bad_height
+}
 
 fn flow(word: Str) -> Flow {
   count = units.parse_thousandths(word) else fail Rejection.bad_flow
@@ -55,4 +70,13 @@ fn travel(delay_word: Str, spread_word: Str) -> Travel {
     delay: Delay.of(delay) else fail Rejection.bad_travel,
     spread: Spread.of(spread) else fail Rejection.bad_travel,
   }
+}
+
+fn points(words: [Str]) -> Curve {
+  Curve.through(words.map(point)) else fail Rejection.bad_curve
+}
+
+fn point(word: Str) -> Point {
+  (before, some(after)) = word.cut(':') else fail Rejection.bad_curve
+  Point { height: height(before), flow: flow(after) }
 }

@@ -1,13 +1,15 @@
 // The requests that only read.
 import ./layout { Kind, Layout }
 import ./protocol { Query }
+import ./ratings { Rating }
 import ./state { State }
-import ./units { Name, format_thousandths }
+import ./units { Name, format_thousandths, format_time }
 
 // Returns the reply, which is a count of lines followed by those lines.
 pub fn run(state: State, query: Query) -> Text {
   lines = match query {
     :sites => list_sites(state.layout)
+    :curves(site) => state.history(site).ratings.map(describe_rating)
   }
 
   var reply = "OK {lines.size}"
@@ -38,4 +40,10 @@ fn declaration(name: Name, kind: Kind) -> Text {
     :pump(reach) => "PUMP {name} {reach}"
     :wetland(reach, need) => "WETLAND {name} {reach} {format_thousandths(need)}"
   }
+}
+
+fn describe_rating(rating: Rating) -> Text {
+  points =
+    rating.curve.points.map(it => "{format_thousandths(it.height)}:{format_thousandths(it.flow)}")
+  "{format_time(rating.since)} entered {points.join(" ")}"
 }

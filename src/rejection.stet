@@ -6,6 +6,9 @@ pub table Rejection | message: Str {
   forbidden         | "only a manager may do that"
   bad_name          | "a name is 1 to 32 lower-case letters, digits and hyphens"
   bad_flow          | "a flow is 0 to 10000000 ML/day, with at most three decimal places"
+  bad_height        | "a height is -100 to 3000 m, with at most three decimal places"
+  bad_time          | "a time is in whole seconds, with its offset, as in 2026-10-01T09:00:00+10:00"
+  bad_curve         | "a curve is two or more points, as HEIGHT:FLOW, and both have to rise"
   bad_need          | "a wetland has to need some flow"
   bad_travel        | "a delay is 0 to 720 hours, and a spread 1 to 240"
   no_site           | "there's no such site"

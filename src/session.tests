@@ -28,7 +28,7 @@ pub fn run(edit state: State, script: Str) {
 }
 
 pub fn state_after(script: Str) -> State {
-  var state = State {}
+  var state = State.new()
   run(edit state, script)
   state
 }

@@ -2,14 +2,24 @@
 import server/rules
 import server/saved_state
 import server/store
+import ./curve { Curve }
 import ./layout { Layout }
+import ./ratings { History }
 import ./rejection { Rejection }
+import ./units { Name }
 
-pub data State { layout: Layout = Layout.new() }
+const max_curves_per_site = 1_000
+
+pub type State {
+  pub layout: Layout = Layout.new(),
+  curves: store.Table<(Name, Moment), Curve> = store.Table(),
+}
 
 pub State is store.Tables
 
 pub const database = saved_state.Database<State>.new()
+
+pub fn State.new() -> State { State {} }
 
 pub State is saved_state.Stored {
   fn rules(_before: State, _after: State, edit _tx: saved_state.Tx) {}
@@ -19,4 +29,24 @@ pub State is saved_state.Stored {
 // fails, they're discarded.
 pub fn change(apply: pure fn(edit State) -> Text fails Rejection uses nothing) -> Text {
   database.change(rules.no_caller(), (state, _) => apply(edit state))
+}
+
+// ## Curves
+
+// A pump has a meter, which gives its flow with no need of a curve.
+fn State.check_measures_heights(self, site: Name) {
+  if @layout.site(site).kind is :pump(_) { fail Rejection.wrong_kind }
+}
+
+// Replaces any curve that begins at the same time.
+pub fn State.enter_curve(edit self, site: Name, since: Moment, curve: Curve) {
+  @check_measures_heights(site)
+  is_new = not @curves.has((site, since))
+  if is_new and @curves.count_under(site) >= max_curves_per_site { fail Rejection.full }
+  @curves.put((site, since), curve)
+}
+
+pub fn State.history(self, site: Name) -> History {
+  _ = @layout.site(site)
+  History(@curves.all().under(site).to_list().map((((_, since), curve)) => (since, curve)))
 }

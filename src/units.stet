@@ -1,11 +1,17 @@
 // The names and quantities that the other modules share. Each one's range is part of its type, so
 // it's checked once, where it's read from a request or from the disk.
+import time
 
 pub type Name = Text where is_name(it)
 
 fn is_name(text: Str) -> Bool {
   1 <= text.size <= 32 and text.bytes.all(c => c is 'a'..='z' | '0'..='9' | '-')
 }
+
+// A height is counted in millimetres, and written in metres. It may be from sea level.
+pub const min_height = -100_000
+pub const max_height = 3_000_000
+pub type Height = Int where min_height <= it <= max_height
 
 // A flow is counted in kilolitres a day, and written in megalitres a day. Australia's greatest
 // floods have been about half of the maximum.
@@ -27,3 +33,11 @@ type Thousandths = Decimal(3)
 pub fn parse_thousandths(word: Str) -> Int? { Thousandths.read(word)?.units }
 
 pub fn format_thousandths(count: Int) -> Text { Thousandths.units(count).text() }
+
+// Times are kept to the second, and written in UTC.
+pub fn parse_time(word: Str) -> Moment? {
+  at = try time.parse(word)
+  if at == at.round_down(1s) { at } else { none }
+}
+
+pub fn format_time(at: Moment) -> Text { "{time.Timestamp.of(at)}" }

@@ -1,0 +1,59 @@
+// A rating curve, which gives a river's flow from its height.
+import ./units { Flow, Height }
+
+pub data Point { height: Height, flow: Flow }
+
+// The flow is read off the straight line between two neighbouring points.
+pub data Curve { points: List<Point> } where points.size >= 2 and rises(points)
+
+fn rises(points: [Point]) -> Bool {
+  every i in 1..points.size {
+    points[i - 1].height < points[i].height and points[i - 1].flow < points[i].flow
+  }
+}
+
+// Returns none unless there are two points or more, and both height and flow rise at each.
+pub fn Curve.through(take points: List<Point>) -> Curve? {
+  if points.size >= 2 and rises(points) { Curve { points } } else { none }
+}
+
+// Where a height lies, against the heights that its curve covers.
+pub type Mark = within | below | above
+
+// The flow is none if the height is so far above the curve that no river could carry it.
+pub data Rated { flow: Flow?, mark: Mark }
+
+// Beyond the curve, the line through its nearest two points is extended, as far as a flow of zero.
+pub fn Curve.rate(self, height: Height) -> Rated {
+  // **Marks.** A value is marked exactly when its height is beyond the curve.
+  claim (result.mark is :below) == (height < @points[0].height)
+  claim (result.mark is :above) == (height > @points[@points.size - 1].height)
+
+  // A value that isn't marked lies between the flows of two points on either side of its height.
+  claim if result.mark is :within {
+    result.flow is some(flow) and any i in 1..@points.size {
+      @points[i - 1].height <= height <= @points[i].height
+        and @points[i - 1].flow <= flow <= @points[i].flow
+    }
+  }
+
+  last = @points.size - 1
+  upper = @points.partition_point(point => point.height < height).clamp(1, last)
+  flow = along(@points[upper - 1], @points[upper], height)
+  mark: Mark = if height < @points[0].height {
+    :below
+  } else if height > @points[last].height {
+    :above
+  } else {
+    :within
+  }
+
+  Rated { flow: Flow.of(max(flow, 0)), mark }
+}
+
+fn along(low: Point, high: Point, height: Height) -> Int {
+  require low.height < high.height and low.flow < high.flow
+  claim if low.height <= height <= high.height { low.flow <= result <= high.flow }
+
+  low.flow + ((high.flow - low.flow) * (height - low.height)).floor_div(high.height - low.height)
+}
