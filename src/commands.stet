@@ -8,6 +8,7 @@ pub fn run(edit state: State, command: Command) -> Text {
     :declare_site(name, kind) => state.layout.declare_site(name, kind)
     :declare_reach(name, reach) => state.layout.declare_reach(name, reach)
     :enter_curve(site, since, curve) => state.enter_curve(site, since, curve)
+    :issue_key(site) => return "OK {state.issue_key(site)}"
   }
 
   "OK"

@@ -1,4 +1,4 @@
-// wetland --listen HOST:PORT [--data DIR]
+// wetland --listen HOST:PORT --gauges HOST:PORT [--data DIR]
 //
 // Collects river heights, and accounts for the water that a dam releases for wetlands. README.md
 // has the protocol.
@@ -8,16 +8,21 @@ import system
 import tasks
 import server/listener
 import server/saved_state
+import server/saved_state_disk
 import ./access { Staff }
+import ./collector
 import ./state { database }
 import ./talk
 
 data Options is cli.Cli {
   listen: net.Address,  // where managers and field crews connect, over TCP
+  gauges: net.Address,  // where gauges send their readings, over UDP
   data: cli.File?,      // the folder that holds the records (data by default)
 }
 
-fn serve_people(address: net.Address, staff: Staff) {
+fn serve(options: Options, staff: Staff) {
+  socket = net.listen_udp(options.gauges.host, options.gauges.port)
+  address = options.listen
   has_listened = listener.serve(
     address.host,
     address.port,
@@ -25,6 +30,13 @@ fn serve_people(address: net.Address, staff: Staff) {
     port => Console.line("listening on {address.line_with_port(port)}"),
     connection => talk.handle_connection(edit connection, staff),
     talk.send_goodbye,
+    background: () => {
+      collector.serve(socket)
+      if not tasks.is_canceled() {
+        Log.line("the gauges' socket failed")
+        tasks.quit(1)
+      }
+    },
   )
   if not has_listened { tasks.quit(1) }
 }
@@ -36,7 +48,7 @@ fn main() {
   options = cli.read<Options>("wetland")
   staff = Staff.from_env()
   data: Path = options.data?.path() else "data"
-  with saved_state.Store = database.open_in(data) {
-    database.upkeep().run(() => serve_people(options.listen, staff))
+  with saved_state.Store = saved_state_disk.open_in(database, data) {
+    database.upkeep().run(() => serve(options, staff))
   }
 }

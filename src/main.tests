@@ -1,6 +1,10 @@
 // These tests run the real main on a simulated network, disk and clock.
-import server/scenarios { checkpoint, power_loss, send_sigterm, set_disk_fault, start, write_bytes }
+import server/scenarios {
+  checkpoint, power_loss, send_sigterm, set_disk_fault, start, udp_connect_to, write_bytes,
+}
 import ./rejection { Rejection }
+import ./session { sign }
+import ./state { Key }
 
 with scenarios
 
@@ -12,6 +16,8 @@ fn with_server(scenario: fn()) {
   settings = [
     "--listen",
     "127.0.0.1:8090",
+    "--gauges",
+    "127.0.0.1:8091",
     "MANAGER_TOKENS=ann:{manager_token}",
     "CREW_TOKENS=bo:{crew_token}",
   ]
@@ -29,6 +35,17 @@ fn sign_in(connection: Str) {
 // there wasn't one.
 fn send(connection: Str, request: Str) -> Text {
   write_bytes(connection, "{request}\n", 10s).bytes().utf8_lossy().trim_end()
+}
+
+// Declares the site "dam", and returns its key.
+fn set_up_dam() -> Key {
+  expect send("manager", "DAM dam") == "OK"
+  Key(send("manager", "KEY dam").trim_prefix("OK "))
+}
+
+fn send_datagram(gauge: Str, datagram: Str) -> Text {
+  udp_connect_to(gauge, 8091)
+  write_bytes(gauge, datagram, 10s).bytes().utf8_lossy().trim_end()
 }
 
 test "a confirmed write survives a power failure" {
@@ -83,7 +100,40 @@ test "nothing runs without a valid token" {
 test "a field crew can read, but can't change the river" {
   with_server(() => {
     expect send("crew", "LOGIN {crew_token}") == "OK crew"
-    expect send("crew", "DAM burrendong").starts_with("ERR forbidden")
+    for request in [
+      "DAM dam",
+      "REACH a dam 1 1",
+      "CURVE dam 2020-01-01T00:00:00Z 0:0 1:1",
+      "KEY dam",
+    ] {
+      expect send("crew", request).starts_with("ERR forbidden")
+    }
+
     expect send("crew", "SITES") == "OK 0"
+  })
+}
+
+test "a gauge is answered only if it signs, and a datagram is kept whole or not at all" {
+  with_server(() => {
+    key = set_up_dam()
+    first = "dam 2020-01-01T00:00:00Z"
+    second = "2020-01-01T00:15:00Z"
+    expect send_datagram("stranger", "{first} 9 {"0".repeat(64)}") == ""
+    expect send_datagram("gauge", sign(key, "{first} 1")) == "OK {first}"
+    expect send_datagram("gauge", sign(key, "dam {second} 2 2020-01-01T00:00:00Z 3"))
+      == "ERR conflict dam {second}"
+    expect send_datagram("gauge", sign(key, "{first} 1 {second} 4")) == "OK {first}"
+  })
+}
+
+test "of two values that arrive at once for the same time, just one is acknowledged" {
+  with_server(() => {
+    key = set_up_dam()
+    label = "dam 2020-01-01T00:00:00Z"
+    replies = simulate(only: [], () => {
+      tasks.map_index(2, i => send_datagram("gauge-{i}", sign(key, "{label} {i}")))
+    })
+
+    expect replies.sorted() == ["ERR conflict {label}", "OK {label}"]
   })
 }

@@ -10,6 +10,7 @@ pub type Command =
   | declare_site(name: Name, kind: Kind)
   | declare_reach(name: Name, reach: Reach)
   | enter_curve(site: Name, since: Moment, curve: Curve)
+  | issue_key(site: Name)
 
 pub type Query = sites | curves(site: Name)
 
@@ -37,6 +38,7 @@ pub fn parse(line: [u8]) -> Request {
     }))
     ["CURVE", site, since, ..] =>
       :command(:enter_curve(name(site), moment(since), points(words[3..])))
+    ["KEY", site] => :command(:issue_key(name(site)))
     ["SITES"] => :query(:sites)
     ["CURVES", site] => :query(:curves(name(site)))
     else => fail Rejection.unknown
@@ -45,14 +47,14 @@ pub fn parse(line: [u8]) -> Request {
 
 fn name(word: Str) -> Name { Name.of(word) else fail Rejection.bad_name }
 
-fn moment(word: Str) -> Moment { units.parse_time(word) else fail Rejection.bad_time }
+pub fn moment(word: Str) -> Moment { units.parse_time(word) else fail Rejection.bad_time }
 
-fn height(word: Str) -> Height {
+pub fn height(word: Str) -> Height {
   count = units.parse_thousandths(word) else fail Rejection.bad_height
   Height.of(count) else fail Rejection.bad_height
 }
 
-fn flow(word: Str) -> Flow {
+pub fn flow(word: Str) -> Flow {
   count = units.parse_thousandths(word) else fail Rejection.bad_flow
   Flow.of(count) else fail Rejection.bad_flow
 }

@@ -1,9 +1,16 @@
 // Helpers for the tests that send requests straight to a State, with no server.
+import codec
+import sha256
 import ./commands
+import ./datagram
 import ./protocol
 import ./queries
 import ./rejection { Rejection }
-import ./state { State }
+import ./state { Key, State }
+import ./units { Name }
+
+// The time in these tests, which is 2030-01-01T00:00:00Z.
+pub const now = Moment.from_seconds(1_893_456_000)
 
 // Returns the reply, which for a rejection is just "ERR" and its name.
 pub fn ask(edit state: State, line: Str) -> Text {
@@ -31,4 +38,20 @@ pub fn state_after(script: Str) -> State {
   var state = State.new()
   run(edit state, script)
   state
+}
+
+pub fn sign(key: Key, message: Str) -> Text {
+  "{message} {codec.hex(sha256.hmac(key, message).to_send())}"
+}
+
+pub fn key_for(state: State, site: Str) -> Key {
+  state.key_of(Name(site)) else panic("the site has no key")
+}
+
+// Signs a datagram as its site would, and records it.
+pub fn deliver(edit state: State, message: Str) {
+  (site, _) = message.cut(' ')
+  if state.key_of(Name(site)) is none { _ = state.issue_key(Name(site)) }
+  signed = datagram.verify(state, sign(key_for(state, site), message)) else panic("it's signed")
+  signed.record_in(edit state, now)
 }

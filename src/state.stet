@@ -1,17 +1,24 @@
 // The stored data, and the rules that every change to it has to follow.
+import codec
 import server/rules
 import server/saved_state
 import server/store
 import ./curve { Curve }
 import ./layout { Layout }
 import ./ratings { History }
+import ./readings { Readings }
 import ./rejection { Rejection }
 import ./units { Name }
 
 const max_curves_per_site = 1_000
 
+// The secret that a gauge signs its datagrams with.
+pub type Key = Text where it.size == 64
+
 pub type State {
   pub layout: Layout = Layout.new(),
+  pub readings: Readings = Readings.new(),
+  keys: store.Table<Name, Key> = store.Table(),
   curves: store.Table<(Name, Moment), Curve> = store.Table(),
 }
 
@@ -22,14 +29,31 @@ pub const database = saved_state.Database<State>.new()
 pub fn State.new() -> State { State {} }
 
 pub State is saved_state.Stored {
-  fn rules(_before: State, _after: State, edit _tx: saved_state.Tx) {}
+  fn rules(before: State, after: State, edit tx: saved_state.Tx) {
+    tx.guard_rule(
+      "a reading is never changed or removed",
+      after.readings.keeps_all_of(before.readings),
+    )
+  }
 }
 
-// Runs `apply` on a draft of the State, and returns its reply once its edits are on disk. If it
-// fails, they're discarded.
-pub fn change(apply: pure fn(edit State) -> Text fails Rejection uses nothing) -> Text {
-  database.change(rules.no_caller(), (state, _) => apply(edit state))
+// Runs `apply` on a draft of the State and the time, and returns its reply once its edits are on
+// disk. If it fails, they're discarded.
+pub fn change(apply: fn(edit State, Moment) -> Text fails Rejection) -> Text {
+  database.change(rules.no_caller(), (state, tx) => apply(edit state, tx.now))
 }
+
+// ## Keys
+
+// The site's earlier key stops working.
+pub fn State.issue_key(edit self, site: Name) -> Key {
+  _ = @layout.site(site)
+  key = Key(codec.hex(Random.bytes(32)))
+  @keys.put(site, key)
+  key
+}
+
+pub fn State.key_of(self, site: Name) -> Key? { @keys.get(site) }
 
 // ## Curves
 

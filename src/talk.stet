@@ -36,7 +36,7 @@ pub fn handle_connection(edit connection: listener.Connection, staff: Staff) {
         Rejection(reason) => reason.reply()
         error.Error(failure) => {
           Log.line("the store failed: {failure}")
-          "ERR down the records can't be reached, so try again"
+          Rejection.down.reply()
         }
       }
     }
@@ -50,7 +50,7 @@ fn respond(role: Role, line: [u8]) -> Text {
     :query(query) => queries.run(database.state(), query)
     :command(command) => {
       if not role.may_run(command) { fail Rejection.forbidden }
-      change(state => commands.run(edit state, command))
+      change((state, _) => commands.run(edit state, command))
     }
   }
 }

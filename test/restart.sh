@@ -10,7 +10,7 @@ export MANAGER_TOKENS="ann:$token"
 # Starts the server, and opens a connection to it as file descriptor 3.
 start_server() {
   rm -f ready && mkfifo ready
-  "$PROGRAM" --listen "127.0.0.1:$PORT" > ready &
+  "$PROGRAM" --listen "127.0.0.1:$PORT" --gauges "127.0.0.1:$PORT" > ready &
   pid=$!
   exec 4< ready
   read -r -t 30 _ <&4
