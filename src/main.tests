@@ -137,3 +137,24 @@ test "of two values that arrive at once for the same time, just one is acknowled
     expect replies.sorted() == ["ERR conflict {label}", "OK {label}"]
   })
 }
+
+// This runs many times, each with a crash, a power loss or a disk fault at a different point.
+test "whatever fails, an acknowledged reading is kept, and one that's sent again is kept once" {
+  with_server(() => {
+    label = "dam 2020-01-01T00:00:00Z"
+    datagram = sign(set_up_dam(), "{label} 1 2020-01-01T00:15:00Z 2")
+    request = "FLOWS dam 2020-01-01T00:00:00Z 2020-01-02T00:00:00Z"
+    both = "OK 2\n2020-01-01T00:00:00Z 1.000 - no-curve\n2020-01-01T00:15:00Z 2.000 - no-curve"
+    reply = simulate(() => send_datagram("gauge", datagram))
+
+    sign_in("reader")
+    listing = send("reader", request)
+    expect listing == both or (listing == "OK 0" and reply != "OK {label}")
+
+    expect send_datagram("gauge-again", datagram) == "OK {label}"
+    power_loss()
+    start([])
+    sign_in("after")
+    expect send("after", request) == both
+  })
+}

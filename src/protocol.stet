@@ -12,7 +12,7 @@ pub type Command =
   | enter_curve(site: Name, since: Moment, curve: Curve)
   | issue_key(site: Name)
 
-pub type Query = sites | curves(site: Name)
+pub type Query = sites | curves(site: Name) | flows(site: Name, start: Moment, end: Moment)
 
 // Returns the token from a connection's first line.
 pub fn parse_login(line: [u8]) -> Text {
@@ -41,6 +41,7 @@ pub fn parse(line: [u8]) -> Request {
     ["KEY", site] => :command(:issue_key(name(site)))
     ["SITES"] => :query(:sites)
     ["CURVES", site] => :query(:curves(name(site)))
+    ["FLOWS", site, start, end] => :query(:flows(name(site), moment(start), moment(end)))
     else => fail Rejection.unknown
   }
 }

@@ -1,15 +1,21 @@
 // The requests that only read.
+import ./curve { Rated }
 import ./layout { Kind, Layout }
 import ./protocol { Query }
 import ./ratings { Rating }
+import ./readings { Reading }
+import ./rejection { Rejection }
 import ./state { State }
 import ./units { Name, format_thousandths, format_time }
+
+const max_flow_lines = 10_000
 
 // Returns the reply, which is a count of lines followed by those lines.
 pub fn run(state: State, query: Query) -> Text {
   lines = match query {
     :sites => list_sites(state.layout)
     :curves(site) => state.history(site).ratings.map(describe_rating)
+    :flows(site, start, end) => list_flows(state, site, start, end)
   }
 
   var reply = "OK {lines.size}"
@@ -46,4 +52,26 @@ fn describe_rating(rating: Rating) -> Text {
   points =
     rating.curve.points.map(it => "{format_thousandths(it.height)}:{format_thousandths(it.flow)}")
   "{format_time(rating.since)} entered {points.join(" ")}"
+}
+
+fn list_flows(state: State, site: Name, start: Moment, end: Moment) -> List<Text> {
+  if end < start { fail Rejection.backward }
+  history = state.history(site)
+  var lines = List<Text>()
+  state.readings.scan(site, start, end, (measured, reading) => {
+    if lines.size == max_flow_lines { fail Rejection.too_many }
+    lines.push(
+      "{format_time(measured)} {describe_reading(reading, reading.convert(measured, history))}"
+    )
+  })
+
+  lines
+}
+
+fn describe_reading(reading: Reading, rated: Rated?) -> Text {
+  flow = rated?.flow.map(format_thousandths) else "-"
+  match reading {
+    :height(height) => "{format_thousandths(height)} {flow} {rated?.mark.name else "no-curve"}"
+    :flow(_) => "- {flow} metered"
+  }
 }

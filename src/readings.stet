@@ -1,11 +1,22 @@
 // What the sites have measured. Heights are kept as they were sent, and converted whenever they're
 // read, so a curve that's entered late still applies to all of its period.
 import server/store
+import ./curve { Rated }
+import ./ratings { History }
 import ./rejection { Rejection }
 import ./units { Flow, Height, Name }
 
 // A pump's meter sends flows, and every other site sends heights.
 pub type Reading = height(Height) | flow(Flow)
+
+// Every flow that the server lists or adds up comes from here. Returns none for a height that was
+// measured before its site's first curve.
+pub fn Reading.convert(self, measured: Moment, history: History) -> Rated? {
+  match self {
+    :height(height) => history.rate(measured, height)
+    :flow(flow) => Rated { flow, mark: :within }
+  }
+}
 
 pub type Readings { rows: store.Table<(Name, Moment), Reading, store.OnDisk> = store.Table() }
 
@@ -20,6 +31,17 @@ pub fn Readings.record(edit self, site: Name, measured: Moment, reading: Reading
   } else {
     @rows.insert((site, measured), reading)
   }
+}
+
+// Visits a site's readings in order of time, from `start` until just before `end`.
+pub fn Readings.scan<E>(
+  self,
+  site: Name,
+  start: Moment,
+  end: Moment,
+  visit: fn(Moment, Reading) fails E,
+) {
+  for row in @rows.all().from((site, start)).before((site, end)) { visit(row.key().1, row.value()) }
 }
 
 // Returns whether every reading in `before`, from earlier in the same change, is still as it was.

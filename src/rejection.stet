@@ -17,6 +17,8 @@ pub table Rejection | message: Str {
   exists            | "that name belongs to something of another kind, or in another place"
   fork              | "one reach may begin at a site, and one gauge may end a reach"
   too_far           | "water would take over 180 days to pass down the river"
+  backward          | "the period ends before it begins"
+  too_many          | "the reply would be too long, so ask for a shorter period"
   future            | "that time hasn't come yet"
   conflict          | "the site has another reading for that time"
   down              | "the records can't be reached, so try again"

@@ -3,6 +3,7 @@
 import error
 import net
 import server/listener
+import server/store
 import ./access { Role, Staff }
 import ./commands
 import ./protocol
@@ -16,6 +17,7 @@ pub const options: listener.Options = listener.Options {
   idle_timeout: 10m,
   request_read_timeout: 1m,
   shutdown_timeout: 4s,
+  memory_per_connection: 2 << 20,  // This fits a long listing.
 }
 
 pub fn handle_connection(edit connection: listener.Connection, staff: Staff) {
@@ -47,7 +49,7 @@ pub fn handle_connection(edit connection: listener.Connection, staff: Staff) {
 
 fn respond(role: Role, line: [u8]) -> Text {
   match protocol.parse(line) {
-    :query(query) => queries.run(database.state(), query)
+    :query(query) => store.read_state(database.state(), state => queries.run(state, query))
     :command(command) => {
       if not role.may_run(command) { fail Rejection.forbidden }
       change((state, _) => commands.run(edit state, command))
