@@ -37,6 +37,7 @@ pub fn Staff.sign_in(self, socket: net.Conn, token: Str) -> Role {
 // Anyone who has signed in may read.
 pub fn Role.may_run(self, command: Command) -> Bool {
   match command {
+    :enter_gauging(_, _, _) => true
     :declare_site(_, _) | :declare_reach(_, _) | :enter_curve(_, _, _) | :issue_key(_) =>
       self is :manager
   }

@@ -1,13 +1,18 @@
 // The requests that write. Each edits a draft of the State, which is discarded if it's rejected.
 import ./protocol { Command }
+import ./readings
 import ./state { State }
 
 // Returns the reply.
-pub fn run(edit state: State, command: Command) -> Text {
+pub fn run(edit state: State, command: Command, now: Moment) -> Text {
   match command {
     :declare_site(name, kind) => state.layout.declare_site(name, kind)
     :declare_reach(name, reach) => state.layout.declare_reach(name, reach)
     :enter_curve(site, since, curve) => state.enter_curve(site, since, curve)
+    :enter_gauging(site, measured, gauging) => {
+      readings.check_not_future(measured, now)
+      return "OK {state.enter_gauging(site, measured, gauging).word}"
+    }
     :issue_key(site) => return "OK {state.issue_key(site)}"
   }
 

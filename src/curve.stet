@@ -1,5 +1,5 @@
 // A rating curve, which gives a river's flow from its height.
-import ./units { Flow, Height }
+import ./units { Flow, Height, Level }
 
 pub data Point { height: Height, flow: Flow }
 
@@ -24,7 +24,7 @@ pub type Mark = within | below | above
 pub data Rated { flow: Flow?, mark: Mark }
 
 // Beyond the curve, the line through its nearest two points is extended, as far as a flow of zero.
-pub fn Curve.rate(self, height: Height) -> Rated {
+pub fn Curve.rate(self, height: Level) -> Rated {
   // **Marks.** A value is marked exactly when its height is beyond the curve.
   claim (result.mark is :below) == (height < @points[0].height)
   claim (result.mark is :above) == (height > @points[@points.size - 1].height)
@@ -51,7 +51,16 @@ pub fn Curve.rate(self, height: Height) -> Rated {
   Rated { flow: Flow.of(max(flow, 0)), mark }
 }
 
-fn along(low: Point, high: Point, height: Height) -> Int {
+// Returns the height at which the curve gives a flow, or none if the flow is beyond the curve.
+pub fn Curve.height_for(self, flow: Flow) -> Height? {
+  upper = @points.partition_point(point => point.flow < flow)
+  high = @points.get(upper) else return none
+  if high.flow == flow { return high.height }
+  low = @points.get(upper - 1) else return none
+  low.height + (high.height - low.height) * (flow - low.flow) / (high.flow - low.flow)
+}
+
+fn along(low: Point, high: Point, height: Level) -> Int {
   require low.height < high.height and low.flow < high.flow
   claim if low.height <= height <= high.height { low.flow <= result <= high.flow }
 

@@ -47,3 +47,9 @@ test "a higher river never has less flow" (steps: [(u8, u16)], height: u16, rise
     and curve.rate(Int(height) + rise).flow is some(high)
     and low <= high
 }
+
+test "a flow leads back to its height" {
+  heights =
+    [9_999, 10_000, 60_000, 110_000, 1_110_000, 1_110_001].map(flow => sample().height_for(flow))
+  expect heights == [none, some(500), some(750), some(1_000), some(2_000), none]
+}

@@ -7,9 +7,6 @@ import ./rejection { Rejection }
 import ./state { State }
 import ./units { Name }
 
-// A reading can never be corrected, so one from a clock that's further ahead than this is refused.
-const max_clock_lead = 10m
-
 // A datagram that its site's key has signed. `words` are the times and the values.
 pub type Signed { site: Name, words: List<Text> }
 
@@ -33,7 +30,7 @@ pub fn Signed.record_in(self, edit state: State, now: Moment) {
   for pair in @words.chunks(2) {
     [time_word, value] = pair else fail Rejection.unknown
     measured = protocol.moment(time_word)
-    if measured > now + max_clock_lead { fail Rejection.future }
+    readings.check_not_future(measured, now)
     reading: Reading = if is_pump {
       :flow(protocol.flow(value))
     } else {

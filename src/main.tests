@@ -97,7 +97,7 @@ test "nothing runs without a valid token" {
   })
 }
 
-test "a field crew can read, but can't change the river" {
+test "a field crew can read and add gaugings, but can't change the river" {
   with_server(() => {
     expect send("crew", "LOGIN {crew_token}") == "OK crew"
     for request in [
@@ -110,6 +110,8 @@ test "a field crew can read, but can't change the river" {
     }
 
     expect send("crew", "SITES") == "OK 0"
+    expect send("manager", "DAM dam") == "OK"
+    expect send("crew", "GAUGING dam 2020-01-01T00:00:00Z 1 1") == "OK no-curve"
   })
 }
 

@@ -1,5 +1,6 @@
 // Parses a line from a manager or a field crew into a request.
 import ./curve { Curve, Point }
+import ./gaugings { Gauging }
 import ./layout { Kind, Reach }
 import ./rejection { Rejection }
 import ./units { Delay, Flow, Height, Name, Spread, Travel }
@@ -10,9 +11,14 @@ pub type Command =
   | declare_site(name: Name, kind: Kind)
   | declare_reach(name: Name, reach: Reach)
   | enter_curve(site: Name, since: Moment, curve: Curve)
+  | enter_gauging(site: Name, measured: Moment, gauging: Gauging)
   | issue_key(site: Name)
 
-pub type Query = sites | curves(site: Name) | flows(site: Name, start: Moment, end: Moment)
+pub type Query =
+  | sites
+  | curves(site: Name)
+  | gaugings(site: Name)
+  | flows(site: Name, start: Moment, end: Moment)
 
 // Returns the token from a connection's first line.
 pub fn parse_login(line: [u8]) -> Text {
@@ -38,9 +44,14 @@ pub fn parse(line: [u8]) -> Request {
     }))
     ["CURVE", site, since, ..] =>
       :command(:enter_curve(name(site), moment(since), points(words[3..])))
+    ["GAUGING", site, at, level, measured] => {
+      gauging = Gauging { height: height(level), flow: flow(measured) }
+      :command(:enter_gauging(name(site), moment(at), gauging))
+    }
     ["KEY", site] => :command(:issue_key(name(site)))
     ["SITES"] => :query(:sites)
     ["CURVES", site] => :query(:curves(name(site)))
+    ["GAUGINGS", site] => :query(:gaugings(name(site)))
     ["FLOWS", site, start, end] => :query(:flows(name(site), moment(start), moment(end)))
     else => fail Rejection.unknown
   }

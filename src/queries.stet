@@ -15,6 +15,7 @@ pub fn run(state: State, query: Query) -> Text {
   lines = match query {
     :sites => list_sites(state.layout)
     :curves(site) => state.history(site).ratings.map(describe_rating)
+    :gaugings(site) => list_gaugings(state, site)
     :flows(site, start, end) => list_flows(state, site, start, end)
   }
 
@@ -49,9 +50,25 @@ fn declaration(name: Name, kind: Kind) -> Text {
 }
 
 fn describe_rating(rating: Rating) -> Text {
+  if rating.source is :shifted {
+    return "{format_time(rating.since)} shifted {format_thousandths(rating.shift)}"
+  }
+
   points =
     rating.curve.points.map(it => "{format_thousandths(it.height)}:{format_thousandths(it.flow)}")
   "{format_time(rating.since)} entered {points.join(" ")}"
+}
+
+fn list_gaugings(state: State, site: Name) -> List<Text> {
+  verdicts = state.review(site).verdicts
+  var lines = List<Text>()
+  for i, (measured, gauging) in state.gaugings_at(site) {
+    height = format_thousandths(gauging.height)
+    flow = format_thousandths(gauging.flow)
+    lines.push("{format_time(measured)} {height} {flow} {verdicts[i].word}")
+  }
+
+  lines
 }
 
 fn list_flows(state: State, site: Name, start: Moment, end: Moment) -> List<Text> {

@@ -1,17 +1,19 @@
 // A site's curves through time.
 import ./curve { Curve, Rated }
-import ./units { Height }
+import ./units { Height, Shift }
 
-// A rating is in force from its time until the next one's.
-pub data Rating { since: Moment, curve: Curve }
+pub type Source = entered | shifted
+
+// A curve, moved up by `shift`. It's in force from its time until the next rating's.
+pub data Rating { since: Moment, curve: Frozen<Curve>, shift: Shift = 0, source: Source = :entered }
+
+pub fn Rating.rate(self, height: Height) -> Rated { @curve.rate(height - @shift) }
 
 pub type History { pub readonly ratings: List<Rating> }
   where every i in 1..ratings.size { ratings[i - 1].since <= ratings[i].since }
 
-// The curves have to be in order of time.
-pub fn History.new(curves: [(Moment, Curve)]) -> History {
-  History { ratings: curves.map(((since, curve)) => Rating { since, curve }) }
-}
+// The ratings have to be in order of time.
+pub fn History.new(take ratings: List<Rating>) -> History { History { ratings } }
 
 // Converts a height that was measured at a given time. Returns none if no curve was yet in force.
 pub fn History.rate(self, measured: Moment, height: Height) -> Rated? {
@@ -19,11 +21,11 @@ pub fn History.rate(self, measured: Moment, height: Height) -> Rated? {
   claim (result is none) == every rating in @ratings { measured < rating.since }
   claim every i, rating in @ratings {
     if rating.since <= measured and (i == @ratings.size - 1 or measured < @ratings[i + 1].since) {
-      result == rating.curve.rate(height)
+      result == rating.curve.rate(height - rating.shift)
     }
   }
 
   begun = @ratings.partition_point(rating => rating.since <= measured)
   if begun == 0 { return none }
-  @ratings[begun - 1].curve.rate(height)
+  @ratings[begun - 1].rate(height)
 }

@@ -1,13 +1,13 @@
 import ./curve { Point }
 import ./session { ask, run, state_after }
 
-fn line_to(flow: units.Flow) -> Curve {
-  Curve { points: [Point { height: 0, flow: 0 }, Point { height: 1_000, flow }] }
+fn line_to(flow: units.Flow, since: Int) -> Rating {
+  line = Curve { points: [Point { height: 0, flow: 0 }, Point { height: 1_000, flow }] }
+  Rating { since: Moment.from_seconds(since), curve: Frozen.of(line) }
 }
 
 test "a curve is in force from its very second, until the next" {
-  history =
-    History([(Moment.from_seconds(10), line_to(100)), (Moment.from_seconds(20), line_to(200))])
+  history = History([line_to(100, since: 10), line_to(200, since: 20)])
   flows =
     [9, 10, 19, 20, 9_999_999_999].map(at => history.rate(Moment.from_seconds(at), 1_000)?.flow)
   expect flows == [none, some(100), some(100), some(200), some(200)]

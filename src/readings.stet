@@ -6,6 +6,12 @@ import ./ratings { History }
 import ./rejection { Rejection }
 import ./units { Flow, Height, Name }
 
+const max_clock_lead = 10m  // A clock in the field may run this far ahead of the server's.
+
+pub fn check_not_future(measured: Moment, now: Moment) {
+  if measured > now + max_clock_lead { fail Rejection.future }
+}
+
 // A pump's meter sends flows, and every other site sends heights.
 pub type Reading = height(Height) | flow(Flow)
 

@@ -22,7 +22,7 @@ fn respond(edit state: State, line: Str) -> Text {
     :query(query) => queries.run(state, query)
     :command(command) => {
       var draft = copy state
-      reply = commands.run(edit draft, command)
+      reply = commands.run(edit draft, command, now)
       state = draft
       reply
     }

@@ -4,6 +4,7 @@ import server/rules
 import server/saved_state
 import server/store
 import ./curve { Curve }
+import ./gaugings { Gauging, Review, Verdict }
 import ./layout { Layout }
 import ./ratings { History }
 import ./readings { Readings }
@@ -11,6 +12,7 @@ import ./rejection { Rejection }
 import ./units { Name }
 
 const max_curves_per_site = 1_000
+const max_gaugings_per_site = 5_000
 
 // The secret that a gauge signs its datagrams with.
 pub type Key = Text where it.size == 64
@@ -20,6 +22,7 @@ pub type State {
   pub readings: Readings = Readings.new(),
   keys: store.Table<Name, Key> = store.Table(),
   curves: store.Table<(Name, Moment), Curve> = store.Table(),
+  gaugings: store.Table<(Name, Moment), Gauging> = store.Table(),
 }
 
 pub State is store.Tables
@@ -55,7 +58,7 @@ pub fn State.issue_key(edit self, site: Name) -> Key {
 
 pub fn State.key_of(self, site: Name) -> Key? { @keys.get(site) }
 
-// ## Curves
+// ## Curves and gaugings
 
 // A pump has a meter, which gives its flow with no need of a curve.
 fn State.check_measures_heights(self, site: Name) {
@@ -70,7 +73,25 @@ pub fn State.enter_curve(edit self, site: Name, since: Moment, curve: Curve) {
   @curves.put((site, since), curve)
 }
 
-pub fn State.history(self, site: Name) -> History {
-  _ = @layout.site(site)
-  History(@curves.all().under(site).to_list().map((((_, since), curve)) => (since, curve)))
+// Replaces any gauging that was made at the same time.
+pub fn State.enter_gauging(edit self, site: Name, measured: Moment, gauging: Gauging) -> Verdict {
+  @check_measures_heights(site)
+  is_new = not @gaugings.has((site, measured))
+  if is_new and @gaugings.count_under(site) >= max_gaugings_per_site { fail Rejection.full }
+  @gaugings.put((site, measured), gauging)
+
+  earlier = @gaugings.all().under(site).before((site, measured)).count()
+  @review(site).verdicts[earlier]
 }
+
+pub fn State.gaugings_at(self, site: Name) -> List<(Moment, Gauging)> {
+  @gaugings.all().under(site).to_list().map((((_, measured), gauging)) => (measured, gauging))
+}
+
+pub fn State.review(self, site: Name) -> Review {
+  _ = @layout.site(site)
+  curves = @curves.all().under(site).to_list().map((((_, since), curve)) => (since, curve))
+  gaugings.review(curves, @gaugings_at(site))
+}
+
+pub fn State.history(self, site: Name) -> History { @review(site).history }

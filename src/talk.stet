@@ -52,7 +52,7 @@ fn respond(role: Role, line: [u8]) -> Text {
     :query(query) => store.read_state(database.state(), state => queries.run(state, query))
     :command(command) => {
       if not role.may_run(command) { fail Rejection.forbidden }
-      change((state, _) => commands.run(edit state, command))
+      change((state, now) => commands.run(edit state, command, now))
     }
   }
 }

@@ -13,6 +13,10 @@ pub const min_height = -100_000
 pub const max_height = 3_000_000
 pub type Height = Int where min_height <= it <= max_height
 
+// How far a riverbed has risen since its curve was drawn, and a height with that taken off.
+pub type Shift = Int where min_height - max_height <= it <= max_height - min_height
+pub type Level = Int where 2 * min_height - max_height <= it <= 2 * max_height - min_height
+
 // A flow is counted in kilolitres a day, and written in megalitres a day. Australia's greatest
 // floods have been about half of the maximum.
 pub const max_flow = 10_000_000_000

@@ -1,0 +1,88 @@
+import ./curve { Point }
+import ./session { ask, deliver, run, state_after }
+import ./state { State }
+import ./units { Name }
+
+// At this site, each centimetre is 10 ML/day.
+fn site() -> State {
+  state_after("DAM dam\nCURVE dam 2020-01-01T00:00:00Z 0:0 2:2000")
+}
+
+fn day(number: Int) -> Text { "2020-01-{number.zero_pad(2)}T00:00:00Z" }
+
+// Enters a gauging on each day from the 2nd, and returns the verdicts as they finally stand.
+fn verdicts_of(edit state: State, gaugings: [Str]) -> Text {
+  for i, gauging in gaugings { run(edit state, "GAUGING dam {day(i + 2)} {gauging}") }
+  state.review(Name("dam")).verdicts.map(it => it.word).join(" ")
+}
+
+test "two gaugings that disagree shift the curve, from the time of the first" {
+  var state = site()
+  deliver(edit state, "dam {day(4)} 1 {day(5)} 1 {day(10)} 0.1 {day(11)} 2.2")
+  expect ask(edit state, "GAUGING dam {day(5)} 1 800") == "OK suspect"
+  expect ask(edit state, "GAUGING dam {day(9)} 1.5 1200") == "OK shifted"
+  expect ask(edit state, "CURVES dam").ends_with("\n{day(5)} shifted 0.250")
+  expect ask(edit state, "GAUGINGS dam")
+    == "OK 2\n{day(5)} 1.000 800.000 shifted\n{day(9)} 1.500 1200.000 shifted"
+  expect ask(edit state, "FLOWS dam {day(1)} {day(31)}") == """
+    OK 4
+    {day(4)} 1.000 1000.000 within
+    {day(5)} 1.000 750.000 within
+    {day(10)} 0.100 0.000 below
+    {day(11)} 2.200 1950.000 within
+    """
+}
+
+test "only two in a row, off in the same direction, make a shift" {
+  var state = site()
+  (gaugings, verdicts) = each(
+    (["1.1 1000", "0.9 1000", "0.02 10"], "agrees agrees agrees"),
+    (["1.101 1000", "1 1000", "0.021 10"], "suspect agrees suspect"),
+    (["1 800", "1 1200", "1 800"], "suspect suspect suspect"),
+    (["1 800", "1 1200", "1 1200"], "suspect shifted shifted"),
+    (["1 800", "3 2001", "1 800"], "shifted beyond shifted"),
+    (["1 800", "1 800", "1.2 1000"], "shifted shifted agrees"),
+    (["-0.2 100", "-0.2 100", "0 300"], "shifted shifted agrees"),
+  )
+  expect verdicts_of(edit state, gaugings) == verdicts
+}
+
+test "a bed can shift back" {
+  var state = site()
+  _ = verdicts_of(edit state, ["1 800", "1 800", "1 1000", "1 1000"])
+  expect ask(edit state, "CURVES dam").ends_with("{day(2)} shifted 0.200\n{day(4)} shifted 0.000")
+}
+
+test "a new curve starts afresh, and a corrected gauging takes its shift away" {
+  var state = site()
+  run(edit state, "CURVE dam {day(5)} 0:0 2:2000")
+  expect verdicts_of(edit state, ["1 800", "1 800", "1 600", "1 600"])
+    == "shifted shifted suspect suspect"
+  expect ask(edit state, "GAUGING dam {day(3)} 1 1000") == "OK agrees"
+  expect not ask(edit state, "CURVES dam").contains("shifted")
+}
+
+test "a gauging needs a site that measures heights, and a time that has come" {
+  var state = site()
+  run(edit state, "REACH reach dam 1 1\nPUMP pump reach")
+  expect ask(edit state, "GAUGING dam 2019-01-01T00:00:00Z 1 1") == "OK no-curve"
+  expect ask(edit state, "GAUGING pump {day(2)} 1 1") == "ERR wrong_kind"
+  expect ask(edit state, "GAUGING dam 2031-01-01T00:00:00Z 1 1") == "ERR future"
+}
+
+test "a shift never reaches back past the gauging before the one that confirms it" (
+  gaugings: [Gauging],
+  height: Height,
+) {
+  dated = List.filled_by(gaugings.size, i => (Moment.from_seconds(i), gaugings[i]))
+  line = Curve {
+    points: [Point { height: 0, flow: 0 }, Point { height: 1_000, flow: units.max_flow }],
+  }
+
+  curves = [(Moment.epoch(), line)]
+  for known in 2..dated.size {
+    at = Moment.from_seconds(known - 2)
+    expect review(curves, dated[..known]).history.rate(at, height)
+      == review(curves, dated).history.rate(at, height)
+  }
+}
