@@ -1,0 +1,47 @@
+import ./curve { Mark }
+
+// A reading's time is in minutes from the start of the period.
+type Sample = (Int, Rated?)
+
+fn average(samples: [Sample], hours: Size, now: Int = 9_999) -> List<Hour> {
+  var averager = Averager(Period { start: Moment.epoch(), hours, now: Moment.epoch() + 1m * now })
+  for (minute, rated) in samples { averager.add(Moment.epoch() + 1m * minute, rated) }
+  averager.finish()
+}
+
+fn at(minute: Int, flow: Flow, mark: Mark = :within) -> Sample { (minute, Rated { flow, mark }) }
+
+test "each reading counts for as long as it stood, up to three hours" {
+  hours = average([at(-30, 100), at(15, 200, :above), at(60, 400), at(90, 600)], 6)
+  expect hours.map(it => it.flow) == [175, 500, 600, 600, 300, 0]
+  expect hours.map(it => it.quality) == [:marked, :good, :good, :good, :missing, :missing]
+}
+
+test "a reading doesn't stand into the future" {
+  expect average([at(0, 100), at(95, 100)], 2, now: 90)
+    == [Hour { flow: 100, quality: :good }, Hour { flow: 50, quality: :missing }]
+}
+
+test "the means match a count of each minute" (steps: [(u8, Rated?)], now: u16) {
+  var samples = List<Sample>(), clock = -200
+  for (gap, rated) in steps {
+    clock += gap + 1
+    samples.push((clock, rated))
+  }
+
+  for i, hour in average(samples, 8, now) {
+    var total = 0, known = 0, beyond = 0
+    for minute in i * 60..min(i * 60 + 60, Int(now)) {
+      (since, some(rated)) = samples.last_where(it => it.0 <= minute) else continue
+      if minute - since < 180 and rated.flow is some(flow) {
+        total += flow
+        known += 1
+        if rated.mark is not :within { beyond += 1 }
+      }
+    }
+
+    expect hour.flow == total / 60
+    expect (hour.quality is :missing) == (known < 60)
+    expect (hour.quality is :marked) == (known == 60 and beyond > 0)
+  }
+}
