@@ -1,4 +1,4 @@
-// wetland --listen HOST:PORT --gauges HOST:PORT [--data DIR]
+// wetland --listen HOST:PORT --gauges HOST:PORT [--data DIR] [--utc-offset +10:00]
 //
 // Collects river heights, and accounts for the water that a dam releases for wetlands. README.md
 // has the protocol.
@@ -10,17 +10,19 @@ import server/listener
 import server/saved_state
 import server/saved_state_disk
 import ./access { Staff }
+import ./calendar
 import ./collector
 import ./state { database }
 import ./talk
 
 data Options is cli.Cli {
-  listen: net.Address,  // where managers and field crews connect, over TCP
-  gauges: net.Address,  // where gauges send their readings, over UDP
-  data: cli.File?,      // the folder that holds the records (data by default)
+  listen: net.Address,          // where managers and field crews connect, over TCP
+  gauges: net.Address,          // where gauges send their readings, over UDP
+  data: cli.File?,              // the folder that holds the records (data by default)
+  utc_offset: Text = "+10:00",  // the time zone whose midnight begins a day
 }
 
-fn serve(options: Options, staff: Staff) {
+fn serve(options: Options, staff: Staff, utc_offset: Duration) {
   socket = net.listen_udp(options.gauges.host, options.gauges.port)
   address = options.listen
   has_listened = listener.serve(
@@ -28,7 +30,7 @@ fn serve(options: Options, staff: Staff) {
     address.port,
     talk.options,
     port => Console.line("listening on {address.line_with_port(port)}"),
-    connection => talk.handle_connection(edit connection, staff),
+    connection => talk.handle_connection(edit connection, staff, utc_offset),
     talk.send_goodbye,
     background: () => {
       collector.serve(socket)
@@ -46,9 +48,11 @@ fn serve(options: Options, staff: Staff) {
 fn main() {
   system.private_file_modes()
   options = cli.read<Options>("wetland")
+  utc_offset = calendar.parse_offset(options.utc_offset)
+    else fail cli.invalid("wetland", "--utc-offset is written as +09:30")
   staff = Staff.from_env()
   data: Path = options.data?.path() else "data"
   with saved_state.Store = saved_state_disk.open_in(database, data) {
-    database.upkeep().run(() => serve(options, staff))
+    database.upkeep().run(() => serve(options, staff, utc_offset))
   }
 }

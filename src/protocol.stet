@@ -1,4 +1,6 @@
 // Parses a line from a manager or a field crew into a request.
+import time
+import ./calendar { Days }
 import ./curve { Curve, Point }
 import ./gaugings { Gauging }
 import ./layout { Kind, Reach }
@@ -19,6 +21,7 @@ pub type Query =
   | curves(site: Name)
   | gaugings(site: Name)
   | flows(site: Name, start: Moment, end: Moment)
+  | watering(wetland: Name, days: Days)
 
 // Returns the token from a connection's first line.
 pub fn parse_login(line: [u8]) -> Text {
@@ -53,6 +56,7 @@ pub fn parse(line: [u8]) -> Request {
     ["CURVES", site] => :query(:curves(name(site)))
     ["GAUGINGS", site] => :query(:gaugings(name(site)))
     ["FLOWS", site, start, end] => :query(:flows(name(site), moment(start), moment(end)))
+    ["WATERING", site, first, last] => :query(:watering(name(site), days(first, last)))
     else => fail Rejection.unknown
   }
 }
@@ -60,6 +64,13 @@ pub fn parse(line: [u8]) -> Request {
 fn name(word: Str) -> Name { Name.of(word) else fail Rejection.bad_name }
 
 pub fn moment(word: Str) -> Moment { units.parse_time(word) else fail Rejection.bad_time }
+
+fn days(first_word: Str, last_word: Str) -> Days {
+  first = time.Date.parse(first_word) else fail Rejection.bad_date
+  last = time.Date.parse(last_word) else fail Rejection.bad_date
+  if last < first { fail Rejection.backward }
+  Days { first, last }
+}
 
 pub fn height(word: Str) -> Height {
   count = units.parse_thousandths(word) else fail Rejection.bad_height

@@ -1,4 +1,6 @@
 // The requests that only read.
+import time
+import ./calendar { Calendar, Days }
 import ./curve { Rated }
 import ./layout { Kind, Layout }
 import ./protocol { Query }
@@ -7,16 +9,19 @@ import ./readings { Reading }
 import ./rejection { Rejection }
 import ./state { State }
 import ./units { Name, format_thousandths, format_time }
+import ./watering { Spell }
 
 const max_flow_lines = 10_000
+const max_watering_days = 3_660
 
 // Returns the reply, which is a count of lines followed by those lines.
-pub fn run(state: State, query: Query) -> Text {
+pub fn run(state: State, query: Query, calendar: Calendar) -> Text {
   lines = match query {
     :sites => list_sites(state.layout)
     :curves(site) => state.history(site).ratings.map(describe_rating)
     :gaugings(site) => list_gaugings(state, site)
     :flows(site, start, end) => list_flows(state, site, start, end)
+    :watering(wetland, days) => list_watering(state, wetland, days, calendar)
   }
 
   var reply = "OK {lines.size}"
@@ -91,4 +96,24 @@ fn describe_reading(reading: Reading, rated: Rated?) -> Text {
     :height(height) => "{format_thousandths(height)} {flow} {rated?.mark.name else "no-curve"}"
     :flow(_) => "- {flow} metered"
   }
+}
+
+fn list_watering(state: State, wetland: Name, days: Days, calendar: Calendar) -> List<Text> {
+  :wetland(_, need) = state.layout.site(wetland).kind else fail Rejection.wrong_kind
+  if days.count() > max_watering_days { fail Rejection.too_many }
+  judged = watering.judge_days(state.hours_at(wetland, calendar.period_of(days)), need)
+  dates = days.first.through(days.last)
+
+  var lines = List<Text>()
+  for i, day in judged {
+    flow = format_thousandths(day.mean_flow)
+    lines.push("{dates[i]} {day.verdict.name} flow={flow} data={day.quality.name}")
+  }
+
+  lines.push("longest {describe_spell(watering.longest_spell(judged), dates)}")
+  lines
+}
+
+fn describe_spell(spell: Spell, dates: [time.Date]) -> Text {
+  if spell.days == 0 { "days=0 from=-" } else { "days={spell.days} from={dates[spell.first]}" }
 }

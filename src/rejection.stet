@@ -8,6 +8,7 @@ pub table Rejection | message: Str {
   bad_flow          | "a flow is 0 to 10000000 ML/day, with at most three decimal places"
   bad_height        | "a height is -100 to 3000 m, with at most three decimal places"
   bad_time          | "a time is in whole seconds, with its offset, as in 2026-10-01T09:00:00+10:00"
+  bad_date          | "a date is written as 2026-10-01"
   bad_curve         | "a curve is two or more points, as HEIGHT:FLOW, and both have to rise"
   bad_need          | "a wetland has to need some flow"
   bad_travel        | "a delay is 0 to 720 hours, and a spread 1 to 240"

@@ -1,6 +1,7 @@
 // Helpers for the tests that send requests straight to a State, with no server.
 import codec
 import sha256
+import ./calendar { Calendar }
 import ./commands
 import ./datagram
 import ./protocol
@@ -12,6 +13,9 @@ import ./units { Name }
 // The time in these tests, which is 2030-01-01T00:00:00Z.
 pub const now = Moment.from_seconds(1_893_456_000)
 
+// This is 2020-03-01T00:00:00+10:00.
+pub const first_of_march = Moment.from_seconds(1_582_984_800)
+
 // Returns the reply, which for a rejection is just "ERR" and its name.
 pub fn ask(edit state: State, line: Str) -> Text {
   respond(edit state, line) catch Rejection(reason) { "ERR {reason.name}" }
@@ -19,7 +23,7 @@ pub fn ask(edit state: State, line: Str) -> Text {
 
 fn respond(edit state: State, line: Str) -> Text {
   match protocol.parse(line) {
-    :query(query) => queries.run(state, query)
+    :query(query) => queries.run(state, query, Calendar { utc_offset: 10h, now })
     :command(command) => {
       var draft = copy state
       reply = commands.run(edit draft, command, now)
@@ -54,4 +58,22 @@ pub fn deliver(edit state: State, message: Str) {
   if state.key_of(Name(site)) is none { _ = state.issue_key(Name(site)) }
   signed = datagram.verify(state, sign(key_for(state, site), message)) else panic("it's signed")
   signed.record_in(edit state, now)
+}
+
+// Sends a reading on each hour from `start`. A run is a count of hours and the value for them.
+pub fn gauge_hours(
+  edit state: State,
+  site: Str,
+  runs: [(Int, Str)],
+  start: Moment = first_of_march,
+) {
+  var message = Text(site), at = start
+  for (hours, value) in runs {
+    for _ in 0..hours {
+      message.add(" {at} {value}")
+      at += 1h
+    }
+  }
+
+  deliver(edit state, message)
 }

@@ -5,6 +5,7 @@ import server/saved_state
 import server/store
 import ./curve { Curve }
 import ./gaugings { Gauging, Review, Verdict }
+import ./hourly { Averager, Hour, Period }
 import ./layout { Layout }
 import ./ratings { History }
 import ./readings { Readings }
@@ -95,3 +96,15 @@ pub fn State.review(self, site: Name) -> Review {
 }
 
 pub fn State.history(self, site: Name) -> History { @review(site).history }
+
+// ## Flows
+
+pub fn State.hours_at(self, site: Name, period: Period) -> List<Hour> {
+  history = @history(site)
+  var averager = Averager(period)
+  @readings.scan(site, period.start - hourly.max_reading_age, period.end(), (measured, reading) => {
+    averager.add(measured, reading.convert(measured, history))
+  })
+
+  averager.finish()
+}

@@ -5,6 +5,7 @@ import net
 import server/listener
 import server/store
 import ./access { Role, Staff }
+import ./calendar { Calendar }
 import ./commands
 import ./protocol
 import ./queries
@@ -20,7 +21,7 @@ pub const options: listener.Options = listener.Options {
   memory_per_connection: 2 << 20,  // This fits a long listing.
 }
 
-pub fn handle_connection(edit connection: listener.Connection, staff: Staff) {
+pub fn handle_connection(edit connection: listener.Connection, staff: Staff, utc_offset: Duration) {
   connection.mark_idle()
   login = connection.read_line(max_line_size)
   role = staff.sign_in(connection.socket, protocol.parse_login(login)) catch reason {
@@ -31,7 +32,7 @@ pub fn handle_connection(edit connection: listener.Connection, staff: Staff) {
   loop {
     connection.mark_idle()  // A shutdown doesn't wait for a connection that is between requests.
     line = connection.read_line(max_line_size)
-    reply = respond(role, line) catch e {
+    reply = respond(role, line, utc_offset) catch e {
       match e {
         // The client may be speaking another protocol, so its later lines mustn't run as commands.
         Rejection(:unknown) => return connection.send("{Rejection.unknown.reply()}\n")
@@ -47,9 +48,12 @@ pub fn handle_connection(edit connection: listener.Connection, staff: Staff) {
   }
 }
 
-fn respond(role: Role, line: [u8]) -> Text {
+fn respond(role: Role, line: [u8], utc_offset: Duration) -> Text {
   match protocol.parse(line) {
-    :query(query) => store.read_state(database.state(), state => queries.run(state, query))
+    :query(query) => {
+      calendar = Calendar { utc_offset, now: Clock.now() }
+      store.read_state(database.state(), state => queries.run(state, query, calendar))
+    }
     :command(command) => {
       if not role.may_run(command) { fail Rejection.forbidden }
       change((state, now) => commands.run(edit state, command, now))

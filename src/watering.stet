@@ -1,0 +1,88 @@
+// Decides on which days a wetland had enough flow, and finds the longest spell of them.
+import ./hourly { Hour, Quality }
+import ./units { Flow }
+
+pub type Verdict =
+  | enough   // The flow on record is enough, even if the gaps in it were dry.
+  | short    // The whole day is on record, and it isn't enough.
+  | unknown  // It would depend on the gaps.
+
+pub data Day { mean_flow: Flow, quality: Quality, verdict: Verdict }
+
+pub fn judge_day(hours: [Hour], need: Flow) -> Day {
+  require hours.size == 24
+
+  // **Enough flow.** That's a day's worth of the need, from the water that was measured.
+  claim (result.verdict is :enough) == (hours.sum(hour => hour.flow) >= 24 * need)
+
+  // A silent gauge isn't taken for a dry wetland.
+  claim if result.verdict is :short {
+    every hour in hours { hour.quality is not :missing }
+  }
+
+  mean_flow = hours.sum(hour => hour.flow) / 24
+  quality: Quality = if hours.any(hour => hour.quality is :missing) {
+    :missing
+  } else if hours.any(hour => hour.quality is :marked) {
+    :marked
+  } else {
+    :good
+  }
+
+  verdict: Verdict = if mean_flow >= need {
+    :enough
+  } else if quality is :missing {
+    :unknown
+  } else {
+    :short
+  }
+
+  Day { mean_flow, quality, verdict }
+}
+
+// The hours have to be whole days.
+pub fn judge_days(hours: [Hour], need: Flow) -> List<Day> {
+  hours.chunks(24).map(day => judge_day(day, need))
+}
+
+// `first` is a position in a list of days.
+pub data Spell { first: Size = 0, days: Size = 0 }
+
+// Returns the earliest of the longest runs of days with enough flow.
+pub fn longest_spell(days: [Day]) -> Spell {
+  // **Spells.** Every day of the spell had enough, and there's no longer run.
+  claim result.first + result.days <= days.size
+    and all_enough(days, result.first, result.first + result.days)
+  claim none_longer(days, days.size, result.days)
+
+  var best = Spell {}, first = 0
+  for i, day in days {
+    invariant 0 <= first <= i and all_enough(days, first, i)
+    invariant first == 0 or days[first - 1].verdict is not :enough
+    invariant best.first + best.days <= i and all_enough(days, best.first, best.first + best.days)
+    invariant none_longer(days, i, best.days)
+
+    if day.verdict is not :enough {
+      first = i + 1
+    } else if i + 1 - first > best.days {
+      best = Spell { first, days: i + 1 - first }
+    }
+  }
+
+  best
+}
+
+spec fn all_enough(days: [Day], start: Int, end: Int) -> Bool {
+  every i, day in days {
+    if start <= i < end { day.verdict is :enough }
+  }
+}
+
+// No run within the first `count` days is longer than `length`.
+spec fn none_longer(days: [Day], count: Int, length: Int) -> Bool {
+  every start in 0..count {
+    every end in start..count + 1 {
+      if all_enough(days, start, end) { end - start <= length }
+    }
+  }
+}

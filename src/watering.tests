@@ -1,0 +1,60 @@
+import ./session { ask, deliver, gauge_hours, run, state_after }
+import ./state { State }
+
+// At the marsh, each metre is 100 ML/day.
+fn marsh() -> State {
+  state_after("""
+    DAM dam
+    REACH reach dam 0 1
+    WETLAND marsh reach 100
+    CURVE marsh 2020-01-01T00:00:00Z 0:0 2:200
+    """)
+}
+
+test "a spell is broken by a short day, or by one that the gaps leave in doubt" {
+  var state = marsh()
+  gauge_hours(edit state, "marsh", [
+    (24, "1"),
+    (23, "1"),
+    (1, "0.999"),
+    (12, "0"),
+    (12, "2"),
+    (24, "2.5"),
+  ])
+
+  // The last reading stands for two more hours, and these for three each.
+  deliver(edit state, "marsh 2020-03-05T09:00:00+10:00 7 2020-03-06T09:00:00+10:00 2")
+  expect ask(edit state, "WATERING marsh 2020-03-01 2020-03-06") == """
+    OK 7
+    2020-03-01 enough flow=100.000 data=good
+    2020-03-02 short flow=99.995 data=good
+    2020-03-03 enough flow=100.000 data=good
+    2020-03-04 enough flow=250.000 data=marked
+    2020-03-05 enough flow=108.333 data=missing
+    2020-03-06 unknown flow=25.000 data=missing
+    longest days=3 from=2020-03-03
+    """
+}
+
+test "of two equal spells, the earlier is given" {
+  var state = marsh()
+  gauge_hours(edit state, "marsh", [(24, "0"), (48, "1"), (24, "0"), (48, "1")])
+  expect ask(edit state, "WATERING marsh 2020-03-01 2020-03-09").ends_with("days=2 from=2020-03-02")
+}
+
+test "days far in the future are unknown" {
+  var state = marsh()
+  expect ask(edit state, "WATERING marsh 9999-12-31 9999-12-31")
+    == "OK 2\n9999-12-31 unknown flow=0.000 data=missing\nlongest days=0 from=-"
+}
+
+test "only a wetland has days to count, and ten years at a time" {
+  var state = marsh()
+  (line, reason) = each(
+    ("WATERING dam 2020-03-01 2020-03-01", "wrong_kind"),
+    ("WATERING marsh 2020-03-02 2020-03-01", "backward"),
+    ("WATERING marsh 2020-02-30 2020-03-01", "bad_date"),
+    ("WATERING marsh 2010-01-01 2020-03-01", "too_many"),
+  )
+  expect ask(edit state, line) == "ERR {reason}"
+}
