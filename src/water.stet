@@ -1,0 +1,131 @@
+// Decides whose water it is that leaves the foot of a reach in one hour.
+import ./hourly { Hour, Quality }
+import ./units { Flow }
+
+// An hour's mean flow, as a Flow counts it, with room for many flows to meet.
+pub type Amount = Int where 0 <= it <= 1 << 50
+
+// An hour's water, by where it came from.
+pub data Water {
+  release: Amount = 0,
+  other: Amount = 0,      // The rest of what left the dam.
+  tributary: Amount = 0,  // All that can't be shown to have come from the dam.
+  quality: Quality = :good,
+}
+
+pub fn Water.total(self) -> Int { @release + @other + @tributary }
+
+// The release is the flow that was ordered, or all of the dam's flow if that was less.
+pub fn leaving_dam(measured: Hour, ordered: Flow) -> Water {
+  claim result.release <= measured.flow and result.release <= ordered
+  claim result.release == measured.flow or result.release == ordered
+  claim result.total() == measured.flow
+
+  release = min(measured.flow, ordered)
+  Water { release, other: measured.flow - release, quality: measured.quality }
+}
+
+pub fn from_tributary(measured: Hour) -> Water {
+  claim result.release == 0 and result.other == 0 and result.tributary == measured.flow
+
+  Water { tributary: measured.flow, quality: measured.quality }
+}
+
+// Returns how much of one kind of water is in a sample from a mixture, rounded down.
+fn portion(kind: Amount, rest: Int, sample: Int) -> Amount {
+  require 0 <= rest <= 1 << 51 and 0 <= sample <= kind + rest
+  claim never panics
+  claim result <= kind and 0 <= sample - result <= rest
+
+  if sample == 0 { return 0 }
+  kind.mul_div(sample, kind + rest, :floor) else panic("a portion is no more than the whole")
+}
+
+// Works out the origin of the flow that was measured leaving a reach, given what was due to arrive.
+//
+// Tributary water is taken to arrive in full, so only the dam's water bears losses. Sharing them
+// with the tributaries would let a rising tributary raise the release's credit. Any flow beyond
+// what was due must come from a tributary that has no gauge.
+pub fn identify(due: Water, measured: Amount) -> Water {
+  claim never panics
+  claim result.total() == measured and result.quality == due.quality
+  claim result.release <= due.release
+
+  // **Tributaries.** The dam is only credited with flow that the tributaries can't account for.
+  claim result.release + result.other <= max(measured - due.tributary, 0)
+
+  // If no water was lost, the release is credited in full.
+  claim if measured >= due.total() { result.release == due.release }
+
+  from_dam = (measured - due.tributary).clamp(0, due.release + due.other)
+  release = portion(due.release, due.other, from_dam)
+  Water { release, other: from_dam - release, tributary: measured - from_dam, quality: due.quality }
+}
+
+// However much more a tributary brings, the credit doesn't rise, whether or not it all arrives.
+pub proof fn a_rising_tributary_earns_nothing(
+  due: Water,
+  measured: Amount,
+  rise: Amount,
+  arrived: Amount,
+) {
+  require arrived <= rise and due.tributary + rise <= 1 << 50 and measured + arrived <= 1 << 50
+
+  claim identify(Water { ..due, tributary: due.tributary + rise }, measured + arrived).release
+    <= identify(due, measured).release
+}
+
+// Takes an outlet's flow from water that's well mixed.
+fn Water.draw(edit self, outlet: Hour) -> Water {
+  proved require outlet.flow <= @total()
+  claim never panics
+  claim result.total() == outlet.flow and @total() == (old self).total() - outlet.flow
+  claim result.release + @release == old @release
+
+  release = portion(@release, @other + @tributary, outlet.flow)
+  other = portion(@other, @tributary, outlet.flow - release)
+  tributary = outlet.flow - release - other
+  @release -= release
+  @other -= other
+  @tributary -= tributary
+  Water { release, other, tributary, quality: @quality }
+}
+
+// A gap at any site leaves the whole reach's balance in doubt.
+pub fn can_verify(due: Water, outlets: [Hour]) -> Bool {
+  due.quality is not :missing and outlets.all(outlet => outlet.quality is not :missing)
+}
+
+// Returns the water that leaves by each outlet, which is a pump, a wetland or the river itself.
+pub fn divide(due: Water, outlets: [Hour]) -> List<Water> {
+  claim result.size == outlets.size
+  claim every i, outlet in outlets { result[i].total() == outlet.flow }
+
+  spec credited = result.sum(water => water.release)
+  spec measured = outlets.sum(outlet => outlet.flow)
+  spec has_gap = due.quality is :missing or any outlet in outlets { outlet.quality is :missing }
+
+  // **Credit.** The outlets together get no more of the release than was due, and none of the flow
+  // that the tributaries account for. They get all of it if nothing was lost, and none in a gap.
+  claim credited <= due.release
+  claim credited <= max(measured - due.tributary, 0)
+  claim if not has_gap and measured >= due.total() { credited == due.release }
+  claim if has_gap { credited == 0 }
+
+  if not can_verify(due, outlets) { return outlets.map(from_tributary) }
+
+  var pool = identify(due, outlets.sum(outlet => outlet.flow))
+  for outlet in outlets { pool.quality = pool.quality.worst(outlet.quality) }
+
+  spec release = pool.release
+  var shares = List<Water>()
+  for i, outlet in outlets {
+    invariant shares.size == i and pool.total() == outlets[i..].sum(it => it.flow)
+    invariant every j in 0..i { shares[j].total() == outlets[j].flow }
+    invariant shares.sum(water => water.release) + pool.release == release
+
+    shares.push(pool.draw(outlet))
+  }
+
+  shares
+}

@@ -1,0 +1,28 @@
+fn good(flow: Flow) -> Hour { Hour { flow, quality: :good } }
+
+test "the dam's water bears the losses, in proportion, and gains aren't the dam's" {
+  due = Water { release: 300, other: 100, tributary: 200 }
+  expect identify(due, 600) == due
+  expect identify(due, 400) == Water { release: 150, other: 50, tributary: 200 }
+  expect identify(due, 150) == Water { tributary: 150 }
+  expect identify(due, 900) == Water { release: 300, other: 100, tributary: 500 }
+}
+
+test "each outlet takes the same mixture" {
+  due = Water { release: 300, other: 100, tributary: 200 }
+  expect divide(due, [good(60), good(0), good(540)]) == [
+    Water { release: 30, other: 10, tributary: 20 },
+    Water {},
+    Water { release: 270, other: 90, tributary: 180 },
+  ]
+}
+
+test "a mark at any outlet is on every share, since each depends on the total" {
+  shares = divide(Water { release: 9 }, [good(5), Hour { flow: 4, quality: :marked }, good(0)])
+  expect shares.all(share => share.quality is :marked)
+}
+
+test "a gap at one outlet leaves the others measured, but not credited" {
+  shares = divide(Water { release: 9 }, [good(5), Hour { flow: 0, quality: :missing }])
+  expect shares == [Water { tributary: 5 }, Water { quality: :missing }]
+}
