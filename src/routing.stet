@@ -1,0 +1,190 @@
+// Follows a release down a river, hour by hour. Every list of hours here covers the same period.
+import ./hourly { Hour }
+import ./units { Flow, Spread, Travel }
+import ./water { Amount, Water }
+
+// A sum of hourly flows. It's exact, and 24 of these units make a kilolitre.
+pub type Volume = Int
+
+pub data Tributary { travel: Travel, hours: List<Hour> }
+
+// What was measured on a reach. If no gauge ends it, no water is known to pass its foot.
+pub data Stretch {
+  travel: Travel,
+  tributaries: List<Tributary>,
+  offtakes: List<List<Hour>>,  // Its pumps and wetlands.
+  foot: List<Hour>,
+}
+
+// `marked` is the part of the volume that depends on a value from beyond a curve.
+pub data Credit { volume: Volume = 0, marked: Volume = 0 }
+
+// What became of the release that entered a reach.
+pub data Passage {
+  offtakes: List<Credit>,
+  passed: Credit,  // It went on past the foot.
+  lost: Volume,
+  unverified: Volume,  // It was due while a site had no flow on record.
+  travelling: Volume,  // It isn't due until after the period.
+}
+
+pub data Account { released: Credit, passages: List<Passage> }
+
+spec fn release_in(stream: [Water]) -> Int { stream.sum(water => water.release) }
+spec fn volume_of(credits: [Credit]) -> Int { credits.sum(credit => credit.volume) }
+
+// All of the release that went no further than this reach.
+spec fn ended_in(passage: Passage) -> Int {
+  volume_of(passage.offtakes) + passage.lost + passage.unverified + passage.travelling
+}
+
+spec fn has_nothing_negative(passage: Passage) -> Bool {
+  passage.lost >= 0
+    and passage.unverified >= 0
+    and passage.travelling >= 0
+    and passage.passed.volume >= 0
+    and every credit in passage.offtakes { credit.volume >= 0 }
+}
+
+fn Credit.add(edit self, water: Water) {
+  @volume += water.release
+  if water.quality is :marked { @marked += water.release }
+}
+
+fn credit_of(stream: [Water]) -> Credit {
+  claim result.volume == release_in(stream)
+
+  var credit = Credit {}
+  for water in stream { credit.add(water) }
+  credit
+}
+
+// Returns the part of an amount that arrives in one hour of a spread. The parts add up exactly.
+fn part_of(amount: Amount, step: Size, spread: Spread) -> Amount {
+  amount / spread + if step < amount % spread { 1 } else { 0 }
+}
+
+spec fn parts_before(amount: Int, step: Int, spread: Spread) -> Int {
+  step * (amount / spread) + min(step, amount % spread)
+}
+
+// Adds the water that enters a channel in each hour to what's due at its end.
+fn carry(edit due: List<Water>, entering: [Water], travel: Travel) {
+  // Delaying and spreading neither make nor lose any of the release, or of a tributary.
+  claim release_in(due) == release_in(old due) + release_in(entering)
+  claim due.sum(it => it.tributary)
+    == (old due).sum(it => it.tributary) + entering.sum(it => it.tributary)
+
+  due.grow_to(entering.size + travel.longest(), Water {})
+  for hour, water in entering {
+    invariant release_in(due) == release_in(old due) + release_in(entering[..hour])
+    invariant due.sum(it => it.tributary)
+      == (old due).sum(it => it.tributary) + entering[..hour].sum(it => it.tributary)
+
+    spec before = due
+    for step in 0..travel.spread {
+      invariant release_in(due)
+        == release_in(before) + parts_before(water.release, step, travel.spread)
+      invariant due.sum(it => it.tributary)
+        == before.sum(it => it.tributary) + parts_before(water.tributary, step, travel.spread)
+
+      edit arrival = due[hour + travel.delay + step]
+      arrival.release += part_of(water.release, step, travel.spread)
+      arrival.other += part_of(water.other, step, travel.spread)
+      arrival.tributary += part_of(water.tributary, step, travel.spread)
+      arrival.quality = arrival.quality.worst(water.quality)
+    }
+  }
+}
+
+// Returns the water that's due at a reach's foot in each hour, which runs on past the period.
+fn due_at_foot(entering: [Water], stretch: Stretch) -> List<Water> {
+  claim release_in(result) == release_in(entering)
+
+  var due = List<Water>()
+  carry(edit due, entering, stretch.travel)
+  for tributary in stretch.tributaries {
+    invariant release_in(due) == release_in(entering)
+
+    carry(edit due, tributary.hours.map(water.from_tributary), tributary.travel)
+  }
+
+  due
+}
+
+// Replaces the water that enters a reach with the water that passes its foot.
+fn follow_reach(edit stream: List<Water>, stretch: Stretch) -> Passage {
+  claim release_in(old stream) == ended_in(result) + release_in(stream)
+  claim result.passed.volume == release_in(stream) and has_nothing_negative(result)
+
+  hours = stream.size
+  due = due_at_foot(stream, stretch)
+  var offtakes = List.filled(stretch.offtakes.size, Credit {}), lost = 0, unverified = 0
+  stream.clear()
+  for hour in 0..hours {
+    invariant release_in(due[..hour])
+      == volume_of(offtakes) + release_in(stream) + lost + unverified
+    invariant lost >= 0 and unverified >= 0 and every credit in offtakes { credit.volume >= 0 }
+    invariant offtakes.size == stretch.offtakes.size
+
+    outlets = stretch.offtakes.map(offtake => offtake[hour]) + [stretch.foot[hour]]
+    shares = water.divide(due[hour], outlets)
+    add_shares(edit offtakes, shares[..offtakes.size])
+    stream.push(shares[offtakes.size])
+
+    shortfall = due[hour].release - credit_of(shares).volume
+    if water.can_verify(due[hour], outlets) { lost += shortfall } else { unverified += shortfall }
+  }
+
+  travelling = credit_of(due[hours..]).volume
+  Passage { offtakes, passed: credit_of(stream), lost, unverified, travelling }
+}
+
+fn add_shares(edit credits: List<Credit>, shares: [Water]) {
+  require credits.size == shares.size
+  claim volume_of(credits) == volume_of(old credits) + release_in(shares)
+  claim credits.size == (old credits).size
+  claim every i, credit in credits { credit.volume >= (old credits)[i].volume }
+
+  for i, share in shares { credits[i].add(share) }
+}
+
+// `ordered` is the release's flow in each hour, and the stretches are in order from the dam down.
+pub fn follow_release(dam: [Hour], ordered: [Flow], stretches: [Stretch]) -> Account {
+  require dam.size == ordered.size
+
+  spec left_the_dam = dam.sum(hour => hour.flow)
+  spec passed_the_end = result.passages.last()?.passed.volume else result.released.volume
+
+  // **Conservation.** The pumps, the wetlands and the river beyond the last reach are together
+  // credited with no more than was released, and that's no more than left the dam or was ordered.
+  claim result.passages.sum(passage => volume_of(passage.offtakes)) + passed_the_end
+    <= result.released.volume
+  claim result.released.volume <= left_the_dam and result.released.volume <= ordered.sum()
+
+  // **Balance.** All of the release is accounted for, and no entry hides a gain by being negative.
+  claim result.passages.sum(passage => ended_in(passage)) + passed_the_end == result.released.volume
+  claim every passage in result.passages { has_nothing_negative(passage) }
+
+  var stream = List<Water>()
+  for hour, measured in dam {
+    invariant release_in(stream) <= dam[..hour].sum(it => it.flow)
+    invariant release_in(stream) <= ordered[..hour].sum()
+
+    stream.push(water.leaving_dam(measured, ordered[hour]))
+  }
+
+  released = credit_of(stream)
+  var passages = List<Passage>()
+  for stretch in stretches {
+    invariant passages.sum(passage => ended_in(passage)) + release_in(stream) == released.volume
+    invariant passages.sum(passage => volume_of(passage.offtakes)) + release_in(stream)
+      <= released.volume
+    invariant release_in(stream) == (passages.last()?.passed.volume else released.volume)
+    invariant every passage in passages { has_nothing_negative(passage) }
+
+    passages.push(follow_reach(edit stream, stretch))
+  }
+
+  Account { released, passages }
+}

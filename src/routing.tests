@@ -1,0 +1,74 @@
+fn good(flows: [Flow]) -> List<Hour> { flows.map(flow => Hour { flow, quality: :good }) }
+
+fn plain_reach(delay: units.Delay, spread: Spread, foot: [Flow]) -> Stretch {
+  Stretch { travel: Travel { delay, spread }, tributaries: [], offtakes: [], foot: good(foot) }
+}
+
+fn follow(release: [Flow], stretches: [Stretch]) -> List<Passage> {
+  follow_release(good(release), release, stretches).passages
+}
+
+test "water is delayed, and spread evenly to the last unit" {
+  var due = List<Water>()
+  carry(edit due, [Water { release: 10 }, Water { release: 30, quality: :marked }], Travel {
+    delay: 2,
+    spread: 3,
+  })
+
+  expect due.map(it => it.release) == [0, 0, 4, 13, 13, 10]
+  expect due.map(it => it.quality) == [:good, :good, :good, :marked, :marked, :marked]
+}
+
+test "flow that comes before or after the release could have isn't credited to it" {
+  passage = follow([60, 0, 0, 0, 0], [plain_reach(1, 2, [99, 20, 30, 99, 99])])[0]
+  expect passage.passed.volume == 50 and passage.lost == 10
+}
+
+test "what isn't due yet is travelling, and what was due in a gap is unverified" {
+  var reach = plain_reach(1, 4, [0, 20, 20])
+  reach.foot[2].quality = :missing
+  expect follow([80, 0, 0], [reach]) == [
+    Passage {
+      offtakes: [],
+      passed: Credit { volume: 20 },
+      lost: 0,
+      unverified: 20,
+      travelling: 40,
+    },
+  ]
+}
+
+test "a tributary can't make up for the release's losses, in its own reach or the next" {
+  var upper = plain_reach(0, 1, [0, 580])
+  upper.tributaries.push(Tributary {
+    travel: Travel { delay: 1, spread: 1 },
+    hours: good([500, 0]),
+  })
+
+  passages = follow([0, 100], [upper, plain_reach(0, 1, [0, 550])])
+  expect passages.map(it => (it.passed.volume, it.lost)) == [(80, 20), (50, 30)]
+}
+
+// The flows in one hour, at the dam and at the feet of two reaches, and how far a tributary rises.
+data Readings { dam: u8, ordered: u8, upper: u8, lower: u8, rise: u8 }
+
+test "a tributary that rises and runs through the river changes no reach's account" (
+  hours: [Readings],
+  delay: u8,
+) {
+  lag = Int(delay % 3)
+  dam = good(hours.map(it => Flow(it.dam)))
+  ordered = hours.map(it => Flow(it.ordered))
+  var upper = plain_reach(1, 2, hours.map(it => Flow(it.upper)))
+  var lower = plain_reach(lag, 1, hours.map(it => Flow(it.lower)))
+  before = follow_release(dam, ordered, [upper, lower])
+
+  rise = good(hours.map(it => Flow(it.rise)))
+  upper.tributaries.push(Tributary { travel: Travel { delay: 0, spread: 1 }, hours: rise })
+  for i, hour in hours {
+    upper.foot[i].flow += hour.rise
+    if i + lag < hours.size { lower.foot[i + lag].flow += hour.rise }
+  }
+
+  expect follow_release(dam, ordered, [upper, lower]) == before
+}
