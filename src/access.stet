@@ -38,7 +38,10 @@ pub fn Staff.sign_in(self, socket: net.Conn, token: Str) -> Role {
 pub fn Role.may_run(self, command: Command) -> Bool {
   match command {
     :enter_gauging(_, _, _) => true
-    :declare_site(_, _) | :declare_reach(_, _) | :enter_curve(_, _, _) | :issue_key(_) =>
-      self is :manager
+    :declare_site(_, _)
+      | :declare_reach(_, _)
+      | :enter_curve(_, _, _)
+      | :issue_key(_)
+      | :order_release(_, _) => self is :manager
   }
 }

@@ -13,6 +13,7 @@ pub fn run(edit state: State, command: Command, now: Moment) -> Text {
       readings.check_not_future(measured, now)
       return "OK {state.enter_gauging(site, measured, gauging).word}"
     }
+    :order_release(name, release) => state.order_release(name, release)
     :issue_key(site) => return "OK {state.issue_key(site)}"
   }
 

@@ -105,6 +105,7 @@ test "a field crew can read and add gaugings, but can't change the river" {
       "REACH a dam 1 1",
       "CURVE dam 2020-01-01T00:00:00Z 0:0 1:1",
       "KEY dam",
+      "RELEASE spring dam 2020-03-01 2020-03-09 100",
     ] {
       expect send("crew", request).starts_with("ERR forbidden")
     }
@@ -158,5 +159,17 @@ test "whatever fails, an acknowledged reading is kept, and one that's sent again
     start([])
     sign_in("after")
     expect send("after", request) == both
+  })
+}
+
+test "when two managers order the same days at once, only one succeeds" {
+  with_server(() => {
+    _ = set_up_dam()
+    for i in 0..2 { sign_in("manager-{i}") }
+    replies = simulate(only: [], () => {
+      tasks.map_index(2, i => send("manager-{i}", "RELEASE r{i} dam 2020-03-01 2020-03-09 100"))
+    })
+
+    expect replies.sorted() == [Rejection.overlap.reply(), "OK"]
   })
 }

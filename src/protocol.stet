@@ -5,6 +5,7 @@ import ./curve { Curve, Point }
 import ./gaugings { Gauging }
 import ./layout { Kind, Reach }
 import ./rejection { Rejection }
+import ./releases { Release }
 import ./units { Delay, Flow, Height, Name, Spread, Travel }
 
 pub type Request = command(Command) | query(Query)
@@ -15,6 +16,7 @@ pub type Command =
   | enter_curve(site: Name, since: Moment, curve: Curve)
   | enter_gauging(site: Name, measured: Moment, gauging: Gauging)
   | issue_key(site: Name)
+  | order_release(name: Name, release: Release)
 
 pub type Query =
   | sites
@@ -22,6 +24,7 @@ pub type Query =
   | gaugings(site: Name)
   | flows(site: Name, start: Moment, end: Moment)
   | watering(wetland: Name, days: Days)
+  | releases
 
 // Returns the token from a connection's first line.
 pub fn parse_login(line: [u8]) -> Text {
@@ -52,11 +55,16 @@ pub fn parse(line: [u8]) -> Request {
       :command(:enter_gauging(name(site), moment(at), gauging))
     }
     ["KEY", site] => :command(:issue_key(name(site)))
+    ["RELEASE", label, dam, first, last, ordered] => {
+      release = Release { dam: name(dam), days: days(first, last), flow: flow(ordered) }
+      :command(:order_release(name(label), release))
+    }
     ["SITES"] => :query(:sites)
     ["CURVES", site] => :query(:curves(name(site)))
     ["GAUGINGS", site] => :query(:gaugings(name(site)))
     ["FLOWS", site, start, end] => :query(:flows(name(site), moment(start), moment(end)))
     ["WATERING", site, first, last] => :query(:watering(name(site), days(first, last)))
+    ["RELEASES"] => :query(:releases)
     else => fail Rejection.unknown
   }
 }

@@ -7,6 +7,7 @@ import ./protocol { Query }
 import ./ratings { Rating }
 import ./readings { Reading }
 import ./rejection { Rejection }
+import ./releases { Release }
 import ./state { State }
 import ./units { Name, format_thousandths, format_time }
 import ./watering { Spell }
@@ -22,6 +23,7 @@ pub fn run(state: State, query: Query, calendar: Calendar) -> Text {
     :gaugings(site) => list_gaugings(state, site)
     :flows(site, start, end) => list_flows(state, site, start, end)
     :watering(wetland, days) => list_watering(state, wetland, days, calendar)
+    :releases => state.releases.all().map(((name, release)) => describe_release(name, release))
   }
 
   var reply = "OK {lines.size}"
@@ -116,4 +118,9 @@ fn list_watering(state: State, wetland: Name, days: Days, calendar: Calendar) ->
 
 fn describe_spell(spell: Spell, dates: [time.Date]) -> Text {
   if spell.days == 0 { "days=0 from=-" } else { "days={spell.days} from={dates[spell.first]}" }
+}
+
+fn describe_release(name: Name, release: Release) -> Text {
+  Release { dam, days, flow } = release
+  "RELEASE {name} {dam} {days.first} {days.last} {format_thousandths(flow)}"
 }

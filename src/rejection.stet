@@ -14,10 +14,13 @@ pub table Rejection | message: Str {
   bad_travel        | "a delay is 0 to 720 hours, and a spread 1 to 240"
   no_site           | "there's no such site"
   no_reach          | "there's no such reach"
+  no_release        | "there's no such release"
   wrong_kind        | "that can't be done with this kind of site"
   exists            | "that name belongs to something of another kind, or in another place"
   fork              | "one reach may begin at a site, and one gauge may end a reach"
   too_far           | "water would take over 180 days to pass down the river"
+  too_long          | "a release may last 366 days"
+  overlap           | "the dam has another release on one of those days"
   backward          | "the period ends before it begins"
   too_many          | "the reply would be too long, so ask for a shorter period"
   future            | "that time hasn't come yet"

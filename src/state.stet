@@ -10,6 +10,7 @@ import ./layout { Layout }
 import ./ratings { History }
 import ./readings { Readings }
 import ./rejection { Rejection }
+import ./releases { Release, Releases }
 import ./units { Name }
 
 const max_curves_per_site = 1_000
@@ -21,6 +22,7 @@ pub type Key = Text where it.size == 64
 pub type State {
   pub layout: Layout = Layout.new(),
   pub readings: Readings = Readings.new(),
+  pub readonly releases: Releases = Releases.new(),
   keys: store.Table<Name, Key> = store.Table(),
   curves: store.Table<(Name, Moment), Curve> = store.Table(),
   gaugings: store.Table<(Name, Moment), Gauging> = store.Table(),
@@ -96,6 +98,13 @@ pub fn State.review(self, site: Name) -> Review {
 }
 
 pub fn State.history(self, site: Name) -> History { @review(site).history }
+
+// ## Releases
+
+pub fn State.order_release(edit self, name: Name, release: Release) {
+  if @layout.site(release.dam).kind is not :dam { fail Rejection.wrong_kind }
+  @releases.order(name, release)
+}
 
 // ## Flows
 
