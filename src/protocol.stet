@@ -25,6 +25,7 @@ pub type Query =
   | flows(site: Name, start: Moment, end: Moment)
   | watering(wetland: Name, days: Days)
   | releases
+  | report(release: Name)
 
 // Returns the token from a connection's first line.
 pub fn parse_login(line: [u8]) -> Text {
@@ -65,6 +66,7 @@ pub fn parse(line: [u8]) -> Request {
     ["FLOWS", site, start, end] => :query(:flows(name(site), moment(start), moment(end)))
     ["WATERING", site, first, last] => :query(:watering(name(site), days(first, last)))
     ["RELEASES"] => :query(:releases)
+    ["REPORT", release] => :query(:report(name(release)))
     else => fail Rejection.unknown
   }
 }

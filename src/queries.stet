@@ -1,5 +1,5 @@
 // The requests that only read.
-import time
+import ./accounting
 import ./calendar { Calendar, Days }
 import ./curve { Rated }
 import ./layout { Kind, Layout }
@@ -8,9 +8,10 @@ import ./ratings { Rating }
 import ./readings { Reading }
 import ./rejection { Rejection }
 import ./releases { Release }
+import ./report_text
 import ./state { State }
 import ./units { Name, format_thousandths, format_time }
-import ./watering { Spell }
+import ./watering
 
 const max_flow_lines = 10_000
 const max_watering_days = 3_660
@@ -24,6 +25,10 @@ pub fn run(state: State, query: Query, calendar: Calendar) -> Text {
     :flows(site, start, end) => list_flows(state, site, start, end)
     :watering(wetland, days) => list_watering(state, wetland, days, calendar)
     :releases => state.releases.all().map(((name, release)) => describe_release(name, release))
+    :report(name) => {
+      release = state.releases.get(name)
+      report_text.lines_of(accounting.report(state, release, calendar), release.days.first)
+    }
   }
 
   var reply = "OK {lines.size}"
@@ -112,12 +117,8 @@ fn list_watering(state: State, wetland: Name, days: Days, calendar: Calendar) ->
     lines.push("{dates[i]} {day.verdict.name} flow={flow} data={day.quality.name}")
   }
 
-  lines.push("longest {describe_spell(watering.longest_spell(judged), dates)}")
+  lines.push("longest {report_text.describe_spell(watering.longest_spell(judged), days.first)}")
   lines
-}
-
-fn describe_spell(spell: Spell, dates: [time.Date]) -> Text {
-  if spell.days == 0 { "days=0 from=-" } else { "days={spell.days} from={dates[spell.first]}" }
 }
 
 fn describe_release(name: Name, release: Release) -> Text {

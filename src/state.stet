@@ -110,9 +110,14 @@ pub fn State.order_release(edit self, name: Name, release: Release) {
 
 pub fn State.hours_at(self, site: Name, period: Period) -> List<Hour> {
   history = @history(site)
+  is_tributary = @layout.site(site).kind is :tributary(_, _)
   var averager = Averager(period)
   @readings.scan(site, period.start - hourly.max_reading_age, period.end(), (measured, reading) => {
-    averager.add(measured, reading.convert(measured, history))
+    rated = reading.convert(measured, history)
+
+    // Extending a curve tends to understate a flood, and the difference could pass for a release.
+    is_unusable = is_tributary and rated?.mark == :above
+    averager.add(measured, if is_unusable { none } else { rated })
   })
 
   averager.finish()

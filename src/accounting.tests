@@ -1,0 +1,128 @@
+import random
+import time
+import ./report_text
+import ./session { ask, first_of_march, gauge_hours, run, state_after }
+
+// At every site each metre is 100 ML/day, up to 10 m.
+fn add_curves(edit state: State, sites: [Str]) {
+  for site in sites {
+    run(edit state, "CURVE {site} 2020-01-01T00:00:00Z 0:0 10:1000")
+  }
+}
+
+// The dam lets out 500 ML/day for two days, of which 400 is the release, and a fifth of it is lost
+// in the upper reach. The creek adds 100 ML/day, and the pump takes a fifth of what's there.
+fn river(creek: [(Int, Str)] = [(120, "1")]) -> State {
+  var state = state_after("""
+    DAM dam
+    REACH upper dam 24 1
+    TRIBUTARY creek upper 0 1
+    PUMP cotton upper
+    GAUGE town upper
+    REACH lower town 24 1
+    WETLAND marsh lower 300
+    RELEASE autumn dam 2020-03-01 2020-03-02 400
+    """)
+  add_curves(edit state, ["dam", "creek", "town", "marsh"])
+  gauge_hours(edit state, "dam", [(48, "5"), (72, "0")])
+  gauge_hours(edit state, "creek", creek)
+  gauge_hours(edit state, "cotton", [(24, "0"), (48, "100"), (48, "0")])
+  gauge_hours(edit state, "town", [(24, "1"), (48, "4"), (48, "1")])
+  gauge_hours(edit state, "marsh", [(48, "1"), (48, "3.2"), (24, "1")])
+  state
+}
+
+fn totals(edit state: State) -> Text { ask(edit state, "REPORT autumn").lines()[1] }
+
+test "a release is followed past a tributary and a pump to a wetland" {
+  var state = river()
+  expect ask(edit state, "REPORT autumn") == """
+    OK 8
+    total released=800.000 delivered=384.000 pumped=128.000 passed=0.000 lost=288.000 unverified=0.000 travelling=0.000
+    dam dam release=800.000 marked=0.000 all=1000.000 beyond=0 gaps=0
+    reach upper lost=160.000 unverified=0.000 travelling=0.000
+    pump cotton release=128.000 marked=0.000 all=200.000 beyond=0 gaps=0
+    tributary creek release=0.000 marked=0.000 all=200.000 beyond=0 gaps=0
+    gauge town release=512.000 marked=0.000 all=800.000 beyond=0 gaps=0
+    reach lower lost=128.000 unverified=0.000 travelling=0.000
+    wetland marsh release=384.000 marked=0.000 all=640.000 beyond=0 gaps=0 days=2 from=2020-03-03
+    """
+  expect ask(edit state, "REPORT spring") == "ERR no_release"
+}
+
+test "an order that the dam didn't fill counts only as what left it" {
+  var state = river()
+  run(edit state, "RELEASE autumn dam 2020-03-01 2020-03-03 9000")
+  expect totals(edit state).starts_with("total released=1000.000 delivered=480.000 ")
+}
+
+test "what's due while a tributary is silent is credited only once its readings arrive" {
+  var state = river(creek: [(46, "1")])
+  expect totals(edit state)
+    .contains("delivered=192.000 pumped=64.000 passed=0.000 lost=144.000 unverified=400.000")
+  expect ask(edit state, "REPORT autumn")
+    .contains("creek release=0.000 marked=0.000 all=100.000 beyond=0 gaps=24")
+
+  gauge_hours(edit state, "creek", [(120, "1")])
+  expect totals(edit state).contains("delivered=384.000")
+}
+
+test "a tributary above its curve may be carrying any amount, so nothing is credited" {
+  var state = river()
+  run(edit state, "CURVE creek 2020-03-03T00:00:00+10:00 0:0 0.5:50")
+  expect totals(edit state)
+    .contains("delivered=192.000 pumped=64.000 passed=0.000 lost=144.000 unverified=400.000")
+}
+
+test "a mark upstream is carried down to the volume delivered" {
+  var state = river()
+  run(edit state, "CURVE dam 2020-03-02T00:00:00+10:00 0:0 1:100")
+  reply = ask(edit state, "REPORT autumn")
+  expect reply.contains("dam release=800.000 marked=400.000 all=1000.000 beyond=24")
+  expect reply.contains("marsh release=384.000 marked=192.000 all=640.000 beyond=0")
+}
+
+test "a release that's under way is reported as far as the last whole hour" {
+  var state = river()
+  calendar = Calendar { utc_offset: 10h, now: first_of_march + 36h + 59m }
+  lines = report_text.lines_of(
+    report(state, state.releases.get(Name("autumn")), calendar),
+    time.date(first_of_march + 10h),
+  )
+  expect lines[0]
+    == "total released=600.000 delivered=0.000 pumped=32.000 passed=0.000 lost=40.000 unverified=0.000 travelling=528.000"
+}
+
+test "a release at either end of time has nothing to show" {
+  var state = river()
+  day = each("0000-01-01", "9999-12-31")
+  run(edit state, "RELEASE autumn dam {day} {day} 400")
+  expect totals(edit state).starts_with("total released=0.000 delivered=0.000")
+}
+
+type Few = Int where 1 <= it <= 9
+
+test "beginning earlier would change nothing in a report" (travels: [Few; 6], seed: u32) {
+  var state = state_after("""
+    DAM dam
+    REACH upper dam {travels[0] - 1} {travels[1]}
+    TRIBUTARY creek upper {travels[2] - 1} {travels[3]}
+    GAUGE town upper
+    REACH lower town {travels[4] - 1} {travels[5]}
+    WETLAND marsh lower 300
+    RELEASE autumn dam 2020-03-01 2020-03-01 400
+    """)
+  var rng = random.new(seed)
+  for site in ["dam", "creek", "town", "marsh"] {
+    add_curves(edit state, [site])
+    top = if site == "creek" { 2_000 } else { 9_000 }
+    for hour in -50..60 {
+      state.readings.record(Name(site), first_of_march + 1h * hour, :height(rng.below(top)))
+    }
+  }
+
+  release = state.releases.get(Name("autumn"))
+  calendar = Calendar { utc_offset: 10h, now: session.now }
+  expect report(state, release, calendar)
+    == follow(state, release, state.layout.course(release.dam), calendar, lead: 50)
+}

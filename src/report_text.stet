@@ -1,0 +1,56 @@
+// Writes a release's report as lines of text.
+import time
+import ./accounting { Report, SiteAccount }
+import ./routing { Volume }
+import ./units { format_thousandths }
+import ./watering { Spell }
+
+// A volume is written in megalitres, rounded down so that no credit is overstated.
+fn megalitres(volume: Volume) -> Text { format_thousandths(volume / 24) }
+
+// `first_day` is the day that the spell counts from.
+pub fn describe_spell(spell: Spell, first_day: time.Date) -> Text {
+  if spell.days == 0 { return "days=0 from=-" }
+  from = first_day.plus_days(spell.first) else panic("a day that has readings has a date")
+  "days={spell.days} from={from}"
+}
+
+pub fn lines_of(report: Report, first_day: time.Date) -> List<Text> {
+  var lines: List<Text> = [describe_totals(report), describe_site(report.dam, first_day)]
+  for reach in report.reaches {
+    passage = reach.passage
+    lines.push(
+      "reach {reach.name} {describe_rest(passage.lost, passage.unverified, passage.travelling)}"
+    )
+    for site in reach.sites { lines.push(describe_site(site, first_day)) }
+  }
+
+  lines
+}
+
+fn describe_totals(report: Report) -> Text {
+  sites = report.reaches.flat_map(reach => reach.sites)
+  passages = report.reaches.map(reach => reach.passage)
+  released = report.dam.release.volume
+  delivered = sites.filter(site => site.kind is :wetland(_, _)).sum(site => site.release.volume)
+  pumped = sites.filter(site => site.kind is :pump(_)).sum(site => site.release.volume)
+  passed = passages.last()?.passed.volume else released
+  rest = describe_rest(
+    passages.sum(it => it.lost),
+    passages.sum(it => it.unverified),
+    passages.sum(it => it.travelling),
+  )
+  "total released={megalitres(released)} delivered={megalitres(delivered)}"
+    + " pumped={megalitres(pumped)} passed={megalitres(passed)} {rest}"
+}
+
+fn describe_rest(lost: Volume, unverified: Volume, travelling: Volume) -> Text {
+  "lost={megalitres(lost)} unverified={megalitres(unverified)} travelling={megalitres(travelling)}"
+}
+
+fn describe_site(site: SiteAccount, first_day: time.Date) -> Text {
+  line = "{site.kind.word()} {site.name} release={megalitres(site.release.volume)}"
+    + " marked={megalitres(site.release.marked)} all={megalitres(site.all_water)}"
+    + " beyond={site.marked_hours} gaps={site.gap_hours}"
+  if site.kind is :wetland(_, _) { "{line} {describe_spell(site.spell, first_day)}" } else { line }
+}
