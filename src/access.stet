@@ -40,6 +40,7 @@ pub fn Role.may_run(self, command: Command) -> Bool {
     :enter_gauging(_, _, _) => true
     :declare_site(_, _)
       | :declare_reach(_, _)
+      | :set_service(_, _)
       | :enter_curve(_, _, _)
       | :issue_key(_)
       | :order_release(_, _) => self is :manager

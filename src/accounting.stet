@@ -1,5 +1,5 @@
 // Gathers the flows that bear on a release, and works out what each site saw of it.
-import ./calendar { Calendar }
+import ./calendar { Calendar, Days }
 import ./hourly { Hour, Period }
 import ./layout { Kind, Leg }
 import ./releases { Release }
@@ -7,6 +7,8 @@ import ./routing { Credit, Passage, Stretch, Tributary, Volume }
 import ./state { State }
 import ./units { Flow, Name, Travel }
 import ./watering { Spell }
+
+const no_flow = Hour { flow: 0, quality: :good }
 
 // What a site measured in the hours when the release could be passing it.
 pub data SiteAccount {
@@ -31,7 +33,7 @@ fn Window.after(self, travel: Travel) -> Window {
 
 // The period that's followed. It begins `lead` hours before the release, and ends once that has
 // all passed, or with the last whole hour before now.
-data Span { period: Period, lead: Size }
+data Span { period: Period, lead: Size, calendar: Calendar }
 
 // A release is mixed with water that set out before it did. This is how long before.
 fn lead_hours(legs: [Leg]) -> Size {
@@ -53,7 +55,7 @@ fn follow(state: State, release: Release, legs: [Leg], calendar: Calendar, lead:
   start = calendar.start_of(release.days.first) - 1h * lead
   hours_to_pass = lead + window.end + legs.sum(leg => leg.reach.travel.longest())
   hours = ((calendar.now - start).seconds() / 3_600).clamp(0, hours_to_pass)
-  span = Span { period: Period { start, hours, now: calendar.now }, lead }
+  span = Span { period: Period { start, hours, now: calendar.now }, lead, calendar }
 
   dam_hours = state.hours_at(release.dam, span.period)
   ordered: List<Flow> =
@@ -80,11 +82,12 @@ fn follow(state: State, release: Release, legs: [Leg], calendar: Calendar, lead:
 
 // Reads a reach's sites. Its offtakes come in the same order in both results.
 fn survey(state: State, leg: Leg, span: Span, window: Window) -> (Stretch, List<SiteAccount>) {
-  no_flow = List.filled(span.period.hours, Hour { flow: 0, quality: :good })
-  var stretch = Stretch { travel: leg.reach.travel, tributaries: [], offtakes: [], foot: no_flow }
+  foot = List.filled(span.period.hours, no_flow)
+  var stretch = Stretch { travel: leg.reach.travel, tributaries: [], offtakes: [], foot }
   var sites = List<SiteAccount>()
   for (name, site) in leg.sites {
-    hours = state.hours_at(name, span.period)
+    var hours = state.hours_at(name, span.period)
+    if site.service is some(days) { span.keep_only(days, edit hours) }
     var account = summarize(name, site.kind, span.hours_in(window, hours))
     match site.kind {
       :dam => panic("a dam isn't on a reach")
@@ -101,6 +104,13 @@ fn survey(state: State, leg: Leg, span: Span, window: Window) -> (Stretch, List<
   }
 
   (stretch, sites)
+}
+
+fn Span.keep_only(self, service: Days, edit hours: List<Hour>) {
+  in_service = @calendar.period_of(service)
+  for i in 0..hours.size {
+    if not (in_service.start <= @period.start + 1h * i < in_service.end()) { hours[i] = no_flow }
+  }
 }
 
 // Leaves out the part of the window that hasn't come yet.

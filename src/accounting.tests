@@ -100,6 +100,22 @@ test "a release at either end of time has nothing to show" {
   expect totals(edit state).starts_with("total released=0.000 delivered=0.000")
 }
 
+test "a pump needs readings only for its days of service" {
+  var state = river()
+  run(edit state, "PUMP rice upper")
+  expect totals(edit state).contains("unverified=800.000")
+
+  (days, unverified) = each(
+    ("2020-03-04 9999-12-31", "0"),
+    ("2020-03-03 9999-12-31", "400"),
+    ("0000-01-01 2020-03-02", "400"),
+    ("0000-01-01 2020-03-01", "0"),
+  )
+  run(edit state, "SERVICE rice {days}\nPUMP rice upper")
+  expect totals(edit state).contains("unverified={unverified}.000")
+  expect ask(edit state, "SITES").contains("PUMP rice upper\nSERVICE rice {days}\n")
+}
+
 type Few = Int where 1 <= it <= 9
 
 test "beginning earlier would change nothing in a report" (travels: [Few; 6], seed: u32) {

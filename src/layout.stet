@@ -3,6 +3,7 @@
 // A river is a chain of reaches. The first begins at a dam, and each of the others at the gauge
 // that ends the one above. Tributaries join a reach at its foot, and pumps and wetlands draw there.
 import server/store
+import ./calendar { Days }
 import ./rejection { Rejection }
 import ./units { Flow, Name, Travel }
 
@@ -33,7 +34,8 @@ pub fn Kind.word(self) -> Str {
   }
 }
 
-pub data Site { kind: Kind }
+// Outside its days of service, if it has any, a site is taken to carry no water.
+pub data Site { kind: Kind, service: Days? = none }
 pub data Reach { head: Name, travel: Travel }
 
 // A reach with its name and its sites.
@@ -132,4 +134,12 @@ pub fn Layout.declare_reach(edit self, name: Name, reach: Reach) {
 
   river_hours = @course(@dam_above(reach.head)).sum(leg => leg.reach.travel.longest())
   if river_hours > max_river_hours { fail Rejection.too_far }
+}
+
+// Without this, adding a pump would leave every earlier release unverified, for want of its
+// readings, and so would retiring one for every later release.
+pub fn Layout.set_service(edit self, name: Name, days: Days) {
+  site = @site(name)
+  if site.kind is :dam | :gauge(_) { fail Rejection.wrong_kind }
+  @sites.put(name, Site { ..site, service: days })
 }

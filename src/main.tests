@@ -105,6 +105,7 @@ test "a field crew can read and add gaugings, but can't change the river" {
       "REACH a dam 1 1",
       "CURVE dam 2020-01-01T00:00:00Z 0:0 1:1",
       "KEY dam",
+      "SERVICE pump 2020-03-01 2020-03-09",
       "RELEASE spring dam 2020-03-01 2020-03-09 100",
     ] {
       expect send("crew", request).starts_with("ERR forbidden")

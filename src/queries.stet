@@ -44,7 +44,10 @@ fn list_sites(layout: Layout) -> List<Text> {
     for leg in layout.course(dam) {
       travel = leg.reach.travel
       lines.push("REACH {leg.name} {leg.reach.head} {travel.delay} {travel.spread}")
-      for (name, site) in leg.sites { lines.push(declaration(name, site.kind)) }
+      for (name, site) in leg.sites {
+        lines.push(declaration(name, site.kind))
+        if site.service is some(days) { lines.push("SERVICE {name} {days.first} {days.last}") }
+      }
     }
   }
 
