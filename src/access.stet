@@ -34,15 +34,7 @@ pub fn Staff.sign_in(self, socket: net.Conn, token: Str) -> Role {
   }
 }
 
-// Anyone who has signed in may read.
+// Anyone who has signed in may read. A field crew may also enter and remove gaugings.
 pub fn Role.may_run(self, command: Command) -> Bool {
-  match command {
-    :enter_gauging(_, _, _) => true
-    :declare_site(_, _)
-      | :declare_reach(_, _)
-      | :set_service(_, _)
-      | :enter_curve(_, _, _)
-      | :issue_key(_)
-      | :order_release(_, _) => self is :manager
-  }
+  self is :manager or command is :enter_gauging(_, _, _) | :remove(:gauging(_, _))
 }

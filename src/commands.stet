@@ -15,6 +15,7 @@ pub fn run(edit state: State, command: Command, now: Moment) -> Text {
       return "OK {state.enter_gauging(site, measured, gauging).word}"
     }
     :order_release(name, release) => state.order_release(name, release)
+    :remove(entry) => state.remove(entry)
     :issue_key(site) => return "OK {state.issue_key(site)}"
   }
 

@@ -143,3 +143,17 @@ pub fn Layout.set_service(edit self, name: Name, days: Days) {
   if site.kind is :dam | :gauge(_) { fail Rejection.wrong_kind }
   @sites.put(name, Site { ..site, service: days })
 }
+
+// ## Removing
+
+pub fn Layout.remove_site(edit self, name: Name) {
+  _ = @site(name)
+  if @reaches.find(it => it.head, name) is not none { fail Rejection.in_use }
+  @sites.remove(name)
+}
+
+pub fn Layout.remove_reach(edit self, name: Name) {
+  if not @reaches.has(name) { fail Rejection.no_reach }
+  if not @sites_on(name).is_empty() { fail Rejection.in_use }
+  @reaches.remove(name)
+}

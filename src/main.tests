@@ -105,6 +105,9 @@ test "a field crew can read and add gaugings, but can't change the river" {
       "REACH a dam 1 1",
       "CURVE dam 2020-01-01T00:00:00Z 0:0 1:1",
       "KEY dam",
+      "REMOVE CURVE dam 2020-01-01T00:00:00Z",
+      "REMOVE RELEASE spring",
+      "REMOVE SITE dam",
       "SERVICE pump 2020-03-01 2020-03-09",
       "RELEASE spring dam 2020-03-01 2020-03-09 100",
     ] {
@@ -114,6 +117,7 @@ test "a field crew can read and add gaugings, but can't change the river" {
     expect send("crew", "SITES") == "OK 0"
     expect send("manager", "DAM dam") == "OK"
     expect send("crew", "GAUGING dam 2020-01-01T00:00:00Z 1 1") == "OK no-curve"
+    expect send("crew", "REMOVE GAUGING dam 2020-01-01T00:00:00Z") == "OK"
   })
 }
 

@@ -6,6 +6,7 @@ import ./gaugings { Gauging }
 import ./layout { Kind, Reach }
 import ./rejection { Rejection }
 import ./releases { Release }
+import ./state { Entry }
 import ./units { Delay, Flow, Height, Name, Spread, Travel }
 
 pub type Request = command(Command) | query(Query)
@@ -18,6 +19,7 @@ pub type Command =
   | enter_gauging(site: Name, measured: Moment, gauging: Gauging)
   | issue_key(site: Name)
   | order_release(name: Name, release: Release)
+  | remove(Entry)
 
 pub type Query =
   | sites
@@ -62,6 +64,7 @@ pub fn parse(line: [u8]) -> Request {
       release = Release { dam: name(dam), days: days(first, last), flow: flow(ordered) }
       :command(:order_release(name(label), release))
     }
+    ["REMOVE", ..] => :command(:remove(entry(words[1..])))
     ["SITES"] => :query(:sites)
     ["CURVES", site] => :query(:curves(name(site)))
     ["GAUGINGS", site] => :query(:gaugings(name(site)))
@@ -69,6 +72,17 @@ pub fn parse(line: [u8]) -> Request {
     ["WATERING", site, first, last] => :query(:watering(name(site), days(first, last)))
     ["RELEASES"] => :query(:releases)
     ["REPORT", release] => :query(:report(name(release)))
+    else => fail Rejection.unknown
+  }
+}
+
+fn entry(words: [Str]) -> Entry {
+  match words {
+    ["SITE", site] => :site(name(site))
+    ["REACH", reach] => :reach(name(reach))
+    ["RELEASE", release] => :release(name(release))
+    ["CURVE", site, since] => :curve(name(site), moment(since))
+    ["GAUGING", site, at] => :gauging(name(site), moment(at))
     else => fail Rejection.unknown
   }
 }

@@ -39,6 +39,10 @@ pub fn Readings.record(edit self, site: Name, measured: Moment, reading: Reading
   }
 }
 
+pub fn Readings.has_any_from(self, site: Name) -> Bool {
+  @rows.all().under(site).limit(1).count() > 0
+}
+
 // Visits a site's readings in order of time, from `start` until just before `end`.
 pub fn Readings.scan<E>(
   self,

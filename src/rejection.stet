@@ -15,6 +15,8 @@ pub table Rejection | message: Str {
   no_site           | "there's no such site"
   no_reach          | "there's no such reach"
   no_release        | "there's no such release"
+  no_entry          | "the site has no such entry at that time"
+  in_use            | "it has readings, or something else depends on it"
   wrong_kind        | "that can't be done with this kind of site"
   exists            | "that name belongs to something of another kind, or in another place"
   fork              | "one reach may begin at a site, and one gauge may end a reach"

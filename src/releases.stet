@@ -35,3 +35,12 @@ pub fn Releases.order(edit self, name: Name, release: Release) {
 
   @rows.put(name, release)
 }
+
+pub fn Releases.remove(edit self, name: Name) {
+  _ = @get(name)
+  @rows.remove(name)
+}
+
+pub fn Releases.has_any_from(self, dam: Name) -> Bool {
+  @all().any(((_, release)) => release.dam == dam)
+}

@@ -106,6 +106,41 @@ pub fn State.order_release(edit self, name: Name, release: Release) {
   @releases.order(name, release)
 }
 
+// ## Mistakes
+
+// Something that was entered by mistake.
+pub type Entry =
+  | site(Name)
+  | reach(Name)
+  | release(Name)
+  | curve(site: Name, since: Moment)
+  | gauging(site: Name, measured: Moment)
+
+pub fn State.remove(edit self, entry: Entry) {
+  match entry {
+    :site(name) => @remove_site(name)
+    :reach(name) => @layout.remove_reach(name)
+    :release(name) => @releases.remove(name)
+    :curve(site, since) => {
+      if not @curves.has((site, since)) { fail Rejection.no_entry }
+      @curves.remove((site, since))
+    }
+    :gauging(site, measured) => {
+      if not @gaugings.has((site, measured)) { fail Rejection.no_entry }
+      @gaugings.remove((site, measured))
+    }
+  }
+}
+
+// Nothing is left behind for a later site of the same name.
+fn State.remove_site(edit self, name: Name) {
+  if @readings.has_any_from(name) or @releases.has_any_from(name) { fail Rejection.in_use }
+  @layout.remove_site(name)
+  @keys.remove(name)
+  for key in @curves.all().under(name).keys() { @curves.remove(key) }
+  for key in @gaugings.all().under(name).keys() { @gaugings.remove(key) }
+}
+
 // ## Flows
 
 pub fn State.hours_at(self, site: Name, period: Period) -> List<Hour> {

@@ -1,0 +1,43 @@
+import ./session { ask, deliver, run, state_after }
+
+const new_year = "2020-01-01T00:00:00Z"
+
+fn river() -> State {
+  state_after("""
+    DAM dam
+    REACH reach dam 1 1
+    GAUGE town reach
+    KEY town
+    CURVE town {new_year} 0:0 1:100
+    GAUGING town {new_year} 1 100
+    DAM weir
+    RELEASE spring weir 2020-03-01 2020-03-01 1
+    """)
+}
+
+test "each kind of entry can be removed, once" {
+  var state = river()
+  (entry, reason) = each(
+    ("CURVE town {new_year}", "no_entry"),
+    ("GAUGING town {new_year}", "no_entry"),
+    ("RELEASE spring", "no_release"),
+    ("SITE town", "no_site"),
+  )
+  expect ask(edit state, "REMOVE {entry}") == "OK"
+  expect ask(edit state, "REMOVE {entry}") == "ERR {reason}"
+}
+
+test "what has readings, or holds something else up, stays" {
+  var state = river()
+  deliver(edit state, "town {new_year} 1")
+  entry = each("SITE dam", "SITE weir", "SITE town", "REACH reach")
+  expect ask(edit state, "REMOVE {entry}") == "ERR in_use"
+}
+
+test "a site that's removed leaves nothing to another of its name" {
+  var state = river()
+  run(edit state, "REMOVE SITE town\nREMOVE REACH reach\nREMOVE SITE dam\nDAM town")
+  expect ask(edit state, "SITES") == "OK 2\nDAM town\nDAM weir"
+  expect ask(edit state, "CURVES town") == "OK 0" and ask(edit state, "GAUGINGS town") == "OK 0"
+  expect state.key_of(Name("town")) is none
+}
