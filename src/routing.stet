@@ -1,7 +1,8 @@
 // Follows a release down a river, hour by hour. Every list of hours here covers the same period.
 import ./hourly { Hour }
+import ./sliding
 import ./units { Flow, Spread, Travel }
-import ./water { Amount, Water }
+import ./water { Water }
 
 // A sum of hourly flows. It's exact, and 24 of these units make a kilolitre.
 pub type Volume = Int
@@ -31,6 +32,7 @@ pub data Passage {
 pub data Account { released: Credit, passages: List<Passage> }
 
 spec fn release_in(stream: [Water]) -> Int { stream.sum(water => water.release) }
+spec fn tributary_in(stream: [Water]) -> Int { stream.sum(water => water.tributary) }
 spec fn volume_of(credits: [Credit]) -> Int { credits.sum(credit => credit.volume) }
 
 // All of the release that went no further than this reach.
@@ -59,41 +61,59 @@ fn credit_of(stream: [Water]) -> Credit {
   credit
 }
 
-// Returns the part of an amount that arrives in one hour of a spread. The parts add up exactly.
-fn part_of(amount: Amount, step: Size, spread: Spread) -> Amount {
-  amount / spread + if step < amount % spread { 1 } else { 0 }
-}
+// Spreads each hour's water evenly over that hour and the ones after it.
+//
+// What's rounded off the release is carried to the next hour, so none of it is made or lost.
+// Tributary water is rounded up, so none of it can pass for the dam's.
+fn spread_out(entering: [Water], spread: Spread) -> List<Water> {
+  claim release_in(result) == release_in(entering)
+  claim tributary_in(result) >= tributary_in(entering)
 
-spec fn parts_before(amount: Int, step: Int, spread: Spread) -> Int {
-  step * (amount / spread) + min(step, amount % spread)
+  release = sliding.sums(entering.map(it => Size(it.release)), spread)
+  other = sliding.sums(entering.map(it => Size(it.other)), spread)
+  tributary = sliding.sums(entering.map(it => Size(it.tributary)), spread)
+  marked = sliding.sums(entering.map(it => Size(if it.quality is :marked { 1 } else { 0 })), spread)
+  missing =
+    sliding.sums(entering.map(it => Size(if it.quality is :missing { 1 } else { 0 })), spread)
+
+  var leaving = List<Water>(), carried = 0
+  for hour in 0..release.size {
+    invariant 0 <= carried < spread
+      and release_in(leaving) * spread + carried == release[..hour].sum()
+    invariant tributary_in(leaving) * spread >= tributary[..hour].sum()
+
+    carried += release[hour]
+    leaving.push(Water {
+      release: carried / spread,
+      other: other[hour] / spread,
+      tributary: tributary[hour].ceil_div(spread),
+      quality: if missing[hour] > 0 {
+        :missing
+      } else if marked[hour] > 0 {
+        :marked
+      } else {
+        :good
+      },
+    })
+
+    carried %= spread
+  }
+
+  leaving
 }
 
 // Adds the water that enters a channel in each hour to what's due at its end.
 fn carry(edit due: List<Water>, entering: [Water], travel: Travel) {
-  // Delaying and spreading neither make nor lose any of the release, or of a tributary.
   claim release_in(due) == release_in(old due) + release_in(entering)
-  claim due.sum(it => it.tributary)
-    == (old due).sum(it => it.tributary) + entering.sum(it => it.tributary)
+  claim tributary_in(due) >= tributary_in(old due) + tributary_in(entering)
 
-  due.grow_to(entering.size + travel.longest(), Water {})
-  for hour, water in entering {
-    invariant release_in(due) == release_in(old due) + release_in(entering[..hour])
-    invariant due.sum(it => it.tributary)
-      == (old due).sum(it => it.tributary) + entering[..hour].sum(it => it.tributary)
+  leaving = spread_out(entering, travel.spread)
+  due.grow_to(travel.delay + leaving.size, Water {})
+  for hour, water in leaving {
+    invariant release_in(due) == release_in(old due) + release_in(leaving[..hour])
+    invariant tributary_in(due) >= tributary_in(old due) + tributary_in(leaving[..hour])
 
-    spec before = due
-    for step in 0..travel.spread {
-      invariant release_in(due)
-        == release_in(before) + parts_before(water.release, step, travel.spread)
-      invariant due.sum(it => it.tributary)
-        == before.sum(it => it.tributary) + parts_before(water.tributary, step, travel.spread)
-
-      edit arrival = due[hour + travel.delay + step]
-      arrival.release += part_of(water.release, step, travel.spread)
-      arrival.other += part_of(water.other, step, travel.spread)
-      arrival.tributary += part_of(water.tributary, step, travel.spread)
-      arrival.quality = arrival.quality.worst(water.quality)
-    }
+    due[travel.delay + hour].add(water)
   }
 }
 

@@ -15,8 +15,15 @@ test "water is delayed, and spread evenly to the last unit" {
     spread: 3,
   })
 
-  expect due.map(it => it.release) == [0, 0, 4, 13, 13, 10]
+  expect due.map(it => it.release) == [0, 0, 3, 13, 14, 10]
   expect due.map(it => it.quality) == [:good, :good, :good, :marked, :marked, :marked]
+}
+
+test "a trickle is spread as evenly as a flood, and a gap as widely as the water" {
+  leaving = spread_out([Water { release: 2, tributary: 1 }, Water { quality: :missing }], 6)
+  expect leaving.map(it => it.release) == [0, 0, 1, 0, 0, 1, 0]
+  expect leaving.map(it => it.tributary) == [1, 1, 1, 1, 1, 1, 0]
+  expect leaving.count(it => it.quality is :missing) == 6 and leaving[0].quality is :good
 }
 
 test "flow that comes before or after the release could have isn't credited to it" {

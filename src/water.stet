@@ -15,6 +15,13 @@ pub data Water {
 
 pub fn Water.total(self) -> Int { @release + @other + @tributary }
 
+pub fn Water.add(edit self, joining: Water) {
+  @release += joining.release
+  @other += joining.other
+  @tributary += joining.tributary
+  @quality = @quality.worst(joining.quality)
+}
+
 // The release is the flow that was ordered, or all of the dam's flow if that was less.
 pub fn leaving_dam(measured: Hour, ordered: Flow) -> Water {
   claim result.release <= measured.flow and result.release <= ordered
