@@ -1,0 +1,62 @@
+#!/usr/bin/env python3
+"""Reports on the largest river and the longest release that the limits allow.
+
+It has 500 sites, takes 180 days, and spreads its water as widely as it may. Every site reads each
+three hours, or as many times an hour as the first argument says. Other clients have to be served
+while the report is worked out.
+"""
+import concurrent.futures
+import datetime
+import sys
+import time
+
+sys.dont_write_bytecode = True
+from support.harness import Manager, numbers_in, send_readings, server, stamp
+
+FIRST_DAY = datetime.datetime.fromisoformat("2020-01-01T00:00:00+10:00")
+REACHES = 18
+minutes_apart = 60 // int(sys.argv[1]) if len(sys.argv) > 1 else 180
+times = [stamp(FIRST_DAY + datetime.timedelta(minutes=minute))
+         for minute in range(-221 * 1440, 547 * 1440, minutes_apart)]
+
+with server() as process:
+    manager = Manager()
+    manager.run("DAM g0")
+    flows = {"g0": 1000}
+    for i in range(1, REACHES + 1):
+        manager.run(f"REACH r{i} g{i - 1} 1 240")
+        manager.run(f"GAUGE g{i} r{i}" if i < REACHES else f"WETLAND g{i} r{i} 1000")
+        flows[f"g{i}"] = 1000
+    while len(flows) < 500:
+        manager.run(f"TRIBUTARY t{len(flows)} r{REACHES} 720 240")
+        flows[f"t{len(flows)}"] = 1
+        flows[f"g{REACHES}"] += 1
+    manager.run("RELEASE year g0 2020-01-01 2020-12-31 500")
+
+    started = time.monotonic()
+    for site, flow in flows.items():
+        manager.run(f"CURVE {site} 2000-01-01T00:00:00Z 0:0 2:2000")
+        key = manager.run(f"KEY {site}")
+        send_readings(site, key, [(at, flow / 1000) for at in times])
+    print(f"{len(flows) * len(times)} readings took {time.monotonic() - started:.1f} s")
+
+    with concurrent.futures.ThreadPoolExecutor() as pool:
+        started, waits = time.monotonic(), []
+        report = pool.submit(Manager().list, "REPORT year")
+        while not report.done():
+            sent = time.monotonic()
+            send_readings(site, key, [(times[0], flow / 1000)])
+            waits.append(time.monotonic() - sent)
+            time.sleep(0.005)
+        seconds = time.monotonic() - started
+
+    print(f"The report took {seconds:.1f} s, and a gauge waited {max(waits):.2f} s at most")
+    print(report.result()[0])
+    total = numbers_in(report.result()[0])
+    assert total["released"] == 366 * 500 and total["unverified"] == 0
+    assert total["released"] - 1 < total["delivered"] <= total["released"]
+    assert len(waits) >= 5, "gauges weren't served during the report"
+    assert len(manager.list(f"WATERING g{REACHES} 2015-01-01 2025-01-07")) == 3661
+    assert len(manager.list("SITES")) == 500 + REACHES
+    with open(f"/proc/{process.pid}/status") as status:
+        print(*(line for line in status if line.startswith("VmHWM")), end="")
