@@ -5,6 +5,7 @@
 2. **What is credited while a gauge is silent?** Nothing, since nobody can show where that water went. It's reported as unverified, apart from losses, and is credited if the readings arrive later.
 3. **When did a riverbed shift?** It's dated from the first gauging that showed it, though the bed moved some time before. A manager who knows better can enter a curve with an earlier date.
 4. **Does a wetland's "enough flow" count only the release?** No, it counts all water, as the wetland would. Only the volume delivered is limited to the release.
+5. **May a report change after it's been read?** Yes. It's worked out afresh each time, so late readings, backdated curves and corrected travel times all apply to it. No earlier version is kept, so save any report that's sent to someone.
 
 ## Rules that must always hold
 1. Every height is converted with the curve that was in force when it was measured, however late the height or the curve arrives.
@@ -13,4 +14,32 @@
 4. Tributary water is never credited to the release.
 5. A wetland is never said to have had enough flow on a day when its readings don't show that.
 6. A reading that was acknowledged is never lost, changed or counted twice.
-7. Nobody but a site's own gauge can send its readings, and nobody but a manager can change the river, its curves or its releases.
+7. Nobody but a site's own gauge can send its readings. Only a manager can enter sites, curves and releases, and only a manager or a crew can enter gaugings.
+
+## Other rules
+### Readings and curves
+- A second value for the same site and time is refused, along with the rest of its datagram. So a faulty reading can't be corrected.
+- A reading or a gauging from more than ten minutes ahead of the server's clock is refused.
+- A reading stands until the next, for three hours at most. An hour that isn't wholly covered is a gap, and its uncovered part counts as dry. An hour or a day that has both a gap and a mark is shown as a gap.
+- A height from before its site's first curve is kept, and is a gap until a curve covers it.
+- A curve is straight between its points, and both height and flow have to rise. Beyond it, the nearest line is extended, as far down as zero. If that would be over 10,000,000 ML/day, there's no flow.
+- A gauging agrees if the curve is within 10% of its flow or 1 cm of its height. One whose flow is outside the curve is passed over.
+- Two gaugings in a row that disagree in the same direction shift the whole curve, by the mean of their differences in height. A newly entered curve starts afresh.
+
+### Releases
+- In each hour, the release is the flow that was ordered, or all of the dam's flow if that was less.
+- A dam has one release on any day. To vary the flow, order several in a row.
+- The release shares losses in proportion with the dam's other water. Every outlet of a reach takes the same mixture.
+- Accounts are settled by the hour, so water that arrives sooner or later than its reach's travel says can count as lost. Flow beyond what was due counts as a tributary's.
+- A tributary that's above its curve counts as a gap, since its flood may be larger than it looks.
+- Water that passes a gauge in an unverified hour counts as a tributary's from there on.
+- A report goes up to the last whole hour. Its volumes are rounded down, so they may miss their total by a few thousandths.
+- A day with gaps has enough flow only if the flow on record is enough by itself. Otherwise it's unknown, and ends a spell. Of equal spells, the earliest is given.
+
+### The layout, and limits
+- A river doesn't fork. A tributary that has its own dam is a second river, and its water is tributary water to the first.
+- A site or a reach can't be moved. A site can't be removed if it has readings, releases or a reach below it, nor a reach if it has sites.
+- Names are 1 to 32 lower-case letters, digits and hyphens. Heights are from -100 to 3,000 m, and a line may have 4,096 bytes.
+- A delay may be 720 hours, a spread 240, a whole river 180 days and a release 366.
+- There's room for 500 sites and 10,000 releases, and at each site 1,000 curves and 5,000 gaugings. Readings are limited only by the disk.
+- FLOWS refuses to list more than 10,000 readings, and WATERING more than 3,660 days.

@@ -1,3 +1,111 @@
 # Did the Wetland Get Water
 
-A server that collects river heights, converts them to flows, and follows a dam release downstream.
+A server that shows how much of a dam's release reached the wetlands. Gauges send it heights over UDP, and it converts them to flows with dated curves, which it shifts when field crews find that a riverbed has moved. It follows each release down the river, through delays, tributaries and pumps. Managers read the volume delivered, the losses on the way, and how many days in a row each wetland had enough flow.
+
+## Running it
+```sh
+stet build
+export MANAGER_TOKENS=ann:change-this-manager-token CREW_TOKENS=bo:change-this-crew-token
+tmp/main --listen 127.0.0.1:7000 --gauges 127.0.0.1:7001
+```
+The tokens are `name:token` pairs, with commas between them. `--data` names the folder for the records, which is `data` by default. Days begin at midnight in `--utc-offset`, which is `+10:00` by default.
+
+The TCP port isn't encrypted, so keep it on a trusted network or behind a tunnel. Datagrams are signed, so the UDP port can be public.
+
+This bash session releases 400 ML in a day. The marsh gets 420 ML on the next, but 100 of that came down the creek.
+```bash
+exec 3<> /dev/tcp/127.0.0.1/7000
+ask() { echo "$*" >&3; read -r reply <&3; echo "$reply"; }
+ask LOGIN change-this-manager-token
+ask DAM burrendong
+ask REACH macquarie burrendong 24 1
+ask TRIBUTARY creek macquarie 0 1
+ask WETLAND marsh macquarie 300
+ask RELEASE spring burrendong 2025-10-01 2025-10-01 400
+
+gauge() {  # Gives a site a curve and a key, and sends one height every three hours for a day.
+  ask CURVE "$1" 2025-01-01T00:00:00+10:00 0:0 1:100 2:500
+  key=$(ask KEY "$1" | cut -c4-)
+  message="$1$(printf " $2T%s:00:00+10:00 $3" 00 03 06 09 12 15 18 21)"
+  signature=$(printf %s "$message" | openssl dgst -sha256 -hmac "$key" -r | cut -c-64)
+  exec 4<> /dev/udp/127.0.0.1/7001
+  echo "$message $signature" >&4
+  head -1 <&4
+}
+gauge burrendong 2025-10-01 1.75
+gauge creek 2025-10-02 1
+gauge marsh 2025-10-02 1.8
+
+ask REPORT spring; head -5 <&3
+```
+```text
+total released=400.000 delivered=320.000 pumped=0.000 passed=0.000 lost=80.000 unverified=0.000 travelling=0.000
+dam burrendong release=400.000 marked=0.000 all=400.000 beyond=0 gaps=0
+reach macquarie lost=80.000 unverified=0.000 travelling=0.000
+tributary creek release=0.000 marked=0.000 all=100.000 beyond=0 gaps=0
+wetland marsh release=320.000 marked=0.000 all=420.000 beyond=0 gaps=0 days=1 from=2025-10-02
+```
+
+## The protocol
+Heights are in metres, flows in ML/day and volumes in ML, to three places. A time is RFC 3339 in whole seconds, and a day is written as `2025-10-01`. A range of days includes both ends.
+
+### Gauges, over UDP
+    SITE TIME VALUE [TIME VALUE …] SIGNATURE
+
+The value is a height, or from a pump a flow. The signature is the hex HMAC-SHA-256 of all that comes before the last space, with the text of the site's key as the key. A datagram may have 1,400 bytes.
+
+The reply is `OK SITE TIME` once all of its readings are on disk, or `ERR REASON SITE TIME`, with the datagram's first time. A bad signature gets no reply. After silence or `ERR down`, send it again. Readings may be late, repeated or out of order. **Every site has to report at least every three hours,** even an idle pump or a dry creek.
+
+### Managers and crews, over TCP
+A request is a line, and the first is `LOGIN token`. The reply is `OK …` or `ERR reason message`, and a listing is `OK n` followed by n lines. A line that isn't a command closes the connection. Crews can read everything, and enter or remove gaugings. The rest is for managers.
+
+A river is a chain of reaches below a dam. Water that enters a reach begins to leave it `delay` hours later, and leaves evenly over `spread` hours. Tributaries, pumps and wetlands meet a reach at its foot. A river that ends in a wetland needs no gauge on its last reach.
+
+| Command | What it does |
+|-|-|
+| `DAM site` | Adds the gauge on a dam's outflow |
+| `REACH reach head delay spread` | Adds a reach that begins at a dam or a gauge |
+| `GAUGE site reach` | Adds the gauge that ends a reach, below its pumps and wetlands |
+| `TRIBUTARY site reach delay spread` | Adds a tributary's gauge, with its travel to the reach's foot |
+| `PUMP site reach` | Adds a pump's meter |
+| `WETLAND site reach need` | Adds the gauge on a wetland's inflow, and the mean flow that's enough in a day |
+| `SERVICE site first last` | Says that a tributary, a pump or a wetland counts only on those days |
+| `KEY site` | Issues a site's key, and cancels its old one |
+| `CURVE site time height:flow …` | Enters the curve that's in force from that time |
+| `GAUGING site time height flow` | Enters a measured flow. Replies `agrees`, `suspect`, `shifted`, `beyond` or `no-curve` |
+| `RELEASE name dam first last flow` | Orders a steady flow on those days |
+| `REMOVE SITE name`, `REMOVE REACH name`, `REMOVE RELEASE name`, `REMOVE CURVE site time`, `REMOVE GAUGING site time` | Takes back a mistake. To correct one, just send its command again |
+
+| Listing | Its lines |
+|-|-|
+| `SITES`, `RELEASES` | The commands that would declare them |
+| `CURVES site` | Each curve that was entered, and each shift from it in metres |
+| `GAUGINGS site` | Each gauging, with its verdict as it now stands |
+| `FLOWS site from until` | Each reading's time, height, flow and mark: `within`, `below`, `above`, `no-curve` or `metered` |
+| `WATERING wetland first last` | Whether each day was `enough`, `short` or `unknown`, and then the longest spell |
+| `REPORT release` | The totals, and then the dam, and each reach with its sites |
+
+### Reading a report
+What was `released` was `delivered` to wetlands, was `pumped`, `passed` the last gauge, was `lost`, is `unverified` because a site had a gap, or is still `travelling`.
+
+A site's line has its share of the `release`, and how much of that is `marked` as depending on a value from beyond a curve. The rest of the line is about the hours when the release could be passing: `all` of the site's water, and the hours that were `beyond` its curve or had `gaps`. A wetland also has its longest spell of `days` with enough flow.
+
+Tributary water is taken to arrive in full, so the dam's water bears all of a reach's losses. That relies on the gauges and on the travel times. A tributary with no gauge can hide a loss, though it can't raise a credit above the release that was due.
+
+## What's proved, and what's only tested
+These are proved, for every calculation that finishes:
+- **The curve in force.** Given a site's dated curves, a height is converted by the last one that had begun when it was measured. Working out those curves from the entries and the gaugings is only tested.
+- **Marks.** A height is marked exactly when it's beyond its curve, and one that isn't gets a flow between those of its neighbouring points. Carrying marks into hours, days and reports is only tested.
+- **No more than left the dam.** From the hourly flows, pumps, wetlands and the river's end are together credited with no more than was released, and that's no more than the dam's gauge measured or the manager ordered. The rest is lost, unverified or travelling, and none of those is negative.
+- **No tributary water.** In each hour, a reach's outlets are credited with no more than their measured flow less the tributary water that's due, and with nothing if there's a gap. If nothing is missing or lost, they get all of the release that's due. A tributary that rises never raises that hour's credit. That the right tributary water is due in each hour, in its own reach and those below, is only tested.
+- **Spells.** A day has enough exactly when its hourly flows average the wetland's need. Every day of a spell had enough, and no run is longer.
+
+That a saved reading is never changed or removed is checked on every write.
+
+The rest is only tested. That includes averaging readings into hours, choosing the hours and the sites for a report and writing it out, signatures and permissions, and that acknowledged readings survive crashes and power failures. On a simulated river that doesn't follow the server's model, the volume delivered comes out 2% under the truth (test/season.py). A year's release past 500 sites, with 37 million readings, takes 7 s to report and 240 MB of memory (`test/largest.py 4`).
+
+## The code
+- **main**, **talk** and **collector** serve the two ports. **protocol**, **datagram** and **access** check what comes in, and **commands** and **queries** carry it out.
+- **state** has the saved data, with **layout**, **readings** and **releases**.
+- **curve**, **ratings** and **gaugings** turn heights into flows, **hourly** averages them, and **watering** finds the spells.
+- **water** divides one hour's flow, **routing** and **sliding** carry it down the river, and **accounting** and **report_text** make the report.
