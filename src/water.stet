@@ -119,6 +119,9 @@ pub fn divide(due: Water, outlets: [Hour]) -> List<Water> {
   claim if not has_gap and measured >= due.total() { credited == due.release }
   claim if has_gap { credited == 0 }
 
+  // Dividing adds nothing to what `identify` credits, so the lemma about that holds here too.
+  claim if not has_gap and measured <= 1 << 50 { credited == identify(due, measured).release }
+
   if not can_verify(due, outlets) { return outlets.map(from_tributary) }
 
   var pool = identify(due, outlets.sum(outlet => outlet.flow))
