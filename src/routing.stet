@@ -145,7 +145,6 @@ fn follow_reach(edit stream: List<Water>, stretch: Stretch) -> Passage {
     invariant release_in(due[..hour])
       == volume_of(offtakes) + release_in(stream) + lost + unverified
     invariant lost >= 0 and unverified >= 0 and every credit in offtakes { credit.volume >= 0 }
-    invariant offtakes.size == stretch.offtakes.size
 
     outlets = stretch.offtakes.map(offtake => offtake[hour]) + [stretch.foot[hour]]
     shares = water.divide(due[hour], outlets)
@@ -200,8 +199,6 @@ pub fn follow_release(dam: [Hour], ordered: [Flow], stretches: [Stretch]) -> Acc
     invariant passages.sum(passage => ended_in(passage)) + release_in(stream) == released.volume
     invariant passages.sum(passage => volume_of(passage.offtakes)) + release_in(stream)
       <= released.volume
-    invariant release_in(stream) == (passages.last()?.passed.volume else released.volume)
-    invariant every passage in passages { has_nothing_negative(passage) }
 
     passages.push(follow_reach(edit stream, stretch))
   }

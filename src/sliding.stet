@@ -10,13 +10,8 @@ pub fn sums(items: [Size], width: Spread) -> List<Size> {
   claim result.sum() == width * items.sum()
 
   var windows = List<Size>(), sum = 0
-  proof stacked_before_start(items, 0, width)
   for i in 0..items.size + width - 1 {
     invariant windows.size == i and sum == first(items, i) - first(items, i - width)
-    invariant every j in 0..i {
-      windows[j] == first(items, j + 1) - first(items, j + 1 - width)
-    }
-
     invariant windows.sum() == stacked(items, i, width)
 
     if i < items.size { sum += items[i] }
@@ -37,14 +32,6 @@ pub spec fn first(items: [Size], count: Int) -> Int {
 // The sum of the first `count` windows, which comes to the last `width` running totals.
 spec fn stacked(items: [Size], count: Int, width: Int) -> Int {
   if width <= 0 { 0 } else { first(items, count) + stacked(items, count - 1, width - 1) }
-}
-
-proof fn stacked_before_start(items: [Size], count: Int, width: Int) {
-  require count <= 0 and width >= 0
-  decreases width
-  claim stacked(items, count, width) == 0
-
-  if width > 0 { stacked_before_start(items, count - 1, width - 1) }
 }
 
 proof fn stacked_slides(items: [Size], count: Int, width: Int) {

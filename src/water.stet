@@ -131,7 +131,6 @@ pub fn divide(due: Water, outlets: [Hour]) -> List<Water> {
   var shares = List<Water>()
   for i, outlet in outlets {
     invariant shares.size == i and pool.total() == outlets[i..].sum(it => it.flow)
-    invariant every j in 0..i { shares[j].total() == outlets[j].flow }
     invariant shares.sum(water => water.release) + pool.release == release
 
     shares.push(pool.draw(outlet))

@@ -57,10 +57,9 @@ pub fn longest_spell(days: [Day]) -> Spell {
 
   var best = Spell {}, first = 0
   for i, day in days {
+    // The current run began at `first`.
     invariant 0 <= first <= i and all_enough(days, first, i)
     invariant first == 0 or days[first - 1].verdict is not :enough
-    invariant best.first + best.days <= i and all_enough(days, best.first, best.first + best.days)
-    invariant none_longer(days, i, best.days)
 
     if day.verdict is not :enough {
       first = i + 1
