@@ -69,7 +69,7 @@ A river is a chain of reaches below a dam. Water that enters a reach begins to l
 | `TRIBUTARY site reach delay spread` | Adds a tributary's gauge, with its travel to the reach's foot |
 | `PUMP site reach` | Adds a pump's meter |
 | `WETLAND site reach need` | Adds the gauge on a wetland's inflow, and the mean flow that's enough in a day |
-| `SERVICE site first last` | Says that a tributary, a pump or a wetland counts only on those days |
+| `SERVICE site first last` | Says that a tributary, a pump or a wetland has to report only on those days. On others a pump or a wetland is credited with nothing, but any readings from a tributary still count |
 | `KEY site` | Issues a site's key, and cancels its old one |
 | `CURVE site time height:flow …` | Enters the curve that's in force from that time |
 | `GAUGING site time height flow` | Enters a measured flow. Replies `agrees`, `suspect`, `shifted`, `beyond` or `no-curve` |

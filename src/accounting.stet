@@ -1,7 +1,7 @@
 // Gathers the flows that bear on a release, and works out what each site saw of it.
-import ./calendar { Calendar, Days }
+import ./calendar { Calendar }
 import ./hourly { Hour, Period }
-import ./layout { Kind, Leg }
+import ./layout { Kind, Leg, Site }
 import ./releases { Release }
 import ./routing { Credit, Passage, Stretch, Tributary, Volume }
 import ./state { State }
@@ -86,8 +86,7 @@ fn survey(state: State, leg: Leg, span: Span, window: Window) -> (Stretch, List<
   var stretch = Stretch { travel: leg.reach.travel, tributaries: [], offtakes: [], foot }
   var sites = List<SiteAccount>()
   for (name, site) in leg.sites {
-    var hours = state.hours_at(name, span.period)
-    if site.service is some(days) { span.keep_only(days, edit hours) }
+    hours = measure(state, name, site, span)
     var account = summarize(name, site.kind, span.hours_in(window, hours))
     match site.kind {
       :dam => panic("a dam isn't on a reach")
@@ -106,11 +105,18 @@ fn survey(state: State, leg: Leg, span: Span, window: Window) -> (Stretch, List<
   (stretch, sites)
 }
 
-fn Span.keep_only(self, service: Days, edit hours: List<Hour>) {
-  in_service = @calendar.period_of(service)
-  for i in 0..hours.size {
-    if not (in_service.start <= @period.start + 1h * i < in_service.end()) { hours[i] = no_flow }
+// Outside its days of service, a pump or a wetland is left out. A tributary is only excused from
+// reporting, since any of its water that was left out would pass for the release.
+fn measure(state: State, name: Name, site: Site, span: Span) -> List<Hour> {
+  service = site.service.map(days => span.calendar.period_of(days))
+  var hours = state.hours_at(name, span.period, service)
+  if site.kind is not :tributary(_, _) and service is some(in_service) {
+    for i in 0..hours.size {
+      if not in_service.has(span.period.start + 1h * i) { hours[i] = no_flow }
+    }
   }
+
+  hours
 }
 
 // Leaves out the part of the window that hasn't come yet.

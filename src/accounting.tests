@@ -116,6 +116,64 @@ test "a pump needs readings only for its days of service" {
   expect ask(edit state, "SITES").contains("PUMP rice upper\nSERVICE rice {days}\n")
 }
 
+// The dam lets out 400 ML/day for three days, and the marsh gets 300 ML/day for six.
+fn marsh_and_creek() -> State {
+  var state = state_after("""
+    DAM dam
+    REACH reach dam 24 1
+    TRIBUTARY creek reach 0 1
+    WETLAND marsh reach 300
+    RELEASE autumn dam 2020-03-01 2020-03-03 400
+    """)
+  add_curves(edit state, ["dam", "creek", "marsh"])
+  gauge_hours(edit state, "dam", [(72, "4"), (72, "0")])
+  gauge_hours(edit state, "marsh", [(144, "3")])
+  state
+}
+
+test "a tributary's water is never credited, whatever its days of service" {
+  var state = marsh_and_creek()
+  gauge_hours(edit state, "creek", [(144, "3")])
+  before = ask(edit state, "REPORT autumn")
+  expect before.contains("delivered=0.000 pumped=0.000 passed=0.000 lost=1200.000")
+
+  days = each("2020-01-01 2020-02-29", "2020-03-03 2020-03-03", "2020-04-01 9999-12-31")
+  run(edit state, "SERVICE creek {days}")
+  expect ask(edit state, "REPORT autumn") == before
+}
+
+test "a tributary that's silent is taken to be dry only outside its days of service" {
+  var state = marsh_and_creek()
+  gauge_hours(edit state, "creek", [(34, "3")])  // The last stands until noon on the 2nd.
+  (last_day, account) = each(
+    ("01", "delivered=750.000 pumped=0.000 passed=0.000 lost=450.000 unverified=0.000"),
+    ("02", "delivered=600.000 pumped=0.000 passed=0.000 lost=400.000 unverified=200.000"),
+    ("04", "delivered=0.000 pumped=0.000 passed=0.000 lost=200.000 unverified=1000.000"),
+  )
+  run(edit state, "SERVICE creek 2020-01-01 2020-03-{last_day}")
+  expect totals(edit state).contains(account)
+}
+
+test "a tributary's height that gives no flow is a gap, even outside its days of service" {
+  var state = marsh_and_creek()
+  gauge_hours(edit state, "creek", [(144, "3")])
+  run(edit state, "SERVICE creek 2020-01-01 2020-02-29")
+  run(
+    edit state,
+    each("CURVE creek 2020-01-01T00:00:00Z 0:0 1:10", "REMOVE CURVE creek 2020-01-01T00:00:00Z"),
+  )
+  expect totals(edit state).contains("delivered=0.000 pumped=0.000 passed=0.000 lost=0.000")
+}
+
+test "a wetland is credited only on its days of service, though its spell counts every day" {
+  var state = marsh_and_creek()
+  gauge_hours(edit state, "creek", [(144, "0")])
+  run(edit state, "SERVICE marsh 2020-03-03 2020-03-03")
+  expect ask(edit state, "REPORT autumn").ends_with(
+    "marsh release=300.000 marked=0.000 all=300.000 beyond=0 gaps=0 days=3 from=2020-03-02"
+  )
+}
+
 type Few = Int where 1 <= it <= 9
 
 test "beginning earlier would change nothing in a report" (travels: [Few; 6], seed: u32) {

@@ -24,34 +24,47 @@ pub data Period { start: Moment, hours: Size, now: Moment }
 
 pub fn Period.end(self) -> Moment { @start + 1h * @hours }
 
-data Total { flow_seconds: Int = 0, seconds: Int = 0, is_marked: Bool = false }
-data Standing { since: Moment, flow: Flow, is_marked: Bool }
+pub fn Period.has(self, at: Moment) -> Bool { @start <= at < @end() }
 
-pub type Averager { period: Period, totals: List<Total>, standing: Standing? = none }
+// `seconds` counts those in which a reading stood, and the quality is the worst of those readings.
+data Total { flow_seconds: Int = 0, seconds: Int = 0, quality: Quality = :good }
+data Standing { since: Moment, flow: Flow, quality: Quality }
 
-pub fn Averager.new(period: Period) -> Averager {
-  Averager { period, totals: List.filled(period.hours, Total {}) }
+pub type Averager {
+  period: Period,
+  service: Period?,
+  totals: List<Total>,
+  standing: Standing? = none,
 }
 
-// Add the readings in order of time. One that gives no flow still ends the one before it.
+// If the site has a period of service, its silence at any other time isn't a gap.
+pub fn Averager.new(period: Period, service: Period? = none) -> Averager {
+  Averager { period, service, totals: List.filled(period.hours, Total {}) }
+}
+
+// Add the readings in order of time. One that gives no flow is a gap for as long as it stands.
 pub fn Averager.add(edit self, measured: Moment, rated: Rated?) {
   @end_standing(measured)
-  if rated is some(Rated { flow: some(flow), mark }) {
-    @standing = Standing { since: measured, flow, is_marked: mark is not :within }
+  @standing = if rated is some(Rated { flow: some(flow), mark }) {
+    Standing { since: measured, flow, quality: if mark is :within { :good } else { :marked } }
+  } else {
+    Standing { since: measured, flow: 0, quality: :missing }
   }
 }
 
 pub fn Averager.finish(edit self) -> List<Hour> {
   @end_standing(@period.end())
-  @totals.map(total => Hour {
-    flow: total.flow_seconds / hour_seconds,
-    quality: if total.seconds < hour_seconds {
-      :missing
-    } else if total.is_marked {
-      :marked
-    } else {
-      :good
-    },
+  List.filled_by(@totals.size, hour => {
+    total = @totals[hour]
+    is_in_service = @service?.has(@period.start + 1h * hour) else true
+    Hour {
+      flow: total.flow_seconds / hour_seconds,
+      quality: if is_in_service and total.seconds < hour_seconds {
+        :missing
+      } else {
+        total.quality
+      },
+    }
   })
 }
 
@@ -69,7 +82,7 @@ fn Averager.end_standing(edit self, at: Moment) {
     edit total = @totals[hour]
     total.flow_seconds += standing.flow * seconds
     total.seconds += seconds
-    if standing.is_marked { total.is_marked = true }
+    total.quality = total.quality.worst(standing.quality)
     second += seconds
   }
 }

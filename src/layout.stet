@@ -34,7 +34,7 @@ pub fn Kind.word(self) -> Str {
   }
 }
 
-// Outside its days of service, if it has any, a site is taken to carry no water.
+// Outside its days of service, if it has any, a site needn't send readings.
 pub data Site { kind: Kind, service: Days? = none }
 pub data Reach { head: Name, travel: Travel }
 

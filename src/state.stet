@@ -143,10 +143,11 @@ fn State.remove_site(edit self, name: Name) {
 
 // ## Flows
 
-pub fn State.hours_at(self, site: Name, period: Period) -> List<Hour> {
+// If a period of service is given, silence at any other time counts as dry, and not as a gap.
+pub fn State.hours_at(self, site: Name, period: Period, service: Period? = none) -> List<Hour> {
   history = @history(site)
   is_tributary = @layout.site(site).kind is :tributary(_, _)
-  var averager = Averager(period)
+  var averager = Averager(period, service)
   @readings.scan(site, period.start - hourly.max_reading_age, period.end(), (measured, reading) => {
     rated = reading.convert(measured, history)
 
