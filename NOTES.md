@@ -31,7 +31,7 @@
 - A dam has one release on any day. To vary the flow, order several in a row.
 - The release shares losses in proportion with the dam's other water. Every outlet of a reach takes the same mixture.
 - Accounts are settled by the hour, so water that arrives sooner or later than its reach's travel says can count as lost. Flow beyond what was due counts as a tributary's.
-- A tributary that's above its curve counts as a gap, since its flood may be larger than it looks.
+- A tributary that's above its curve counts as a gap, since its flood may be larger than it looks. One that's below its curve counts as the curve's lowest flow, marked, since it can't be more. A report's `all` has that flow, though FLOWS shows the extended line. So begin a creek's curve at zero flow.
 - Outside its days of service, a tributary is taken to be dry only while it's silent. A height that gives no flow is still a gap.
 - A wetland's days of service don't limit its spells, which come from all of its readings.
 - Water that passes a gauge in an unverified hour counts as a tributary's from there on.

@@ -165,6 +165,20 @@ test "a tributary's height that gives no flow is a gap, even outside its days of
   expect totals(edit state).contains("delivered=0.000 pumped=0.000 passed=0.000 lost=0.000")
 }
 
+test "a tributary below its curve counts as the curve's lowest flow, which it can't exceed" {
+  var state = marsh_and_creek()
+  gauge_hours(edit state, "creek", [(144, "0.3")])
+  (curve, creek, delivered) = each(
+    ("0.5:500 0.6:800", "1500.000", "0.000"),
+    ("0.5:100 0.6:800", "300.000", "600.000"),
+    ("0.5:0 0.6:800", "0.000", "900.000"),
+  )
+  run(edit state, "CURVE creek 2020-02-01T00:00:00Z {curve}")
+  reply = ask(edit state, "REPORT autumn")
+  expect reply.contains("creek release=0.000 marked=0.000 all={creek} beyond=72 gaps=0")
+  expect reply.contains("marsh release={delivered} marked={delivered} ")
+}
+
 test "a wetland is credited only on its days of service, though its spell counts every day" {
   var state = marsh_and_creek()
   gauge_hours(edit state, "creek", [(144, "0")])

@@ -15,17 +15,37 @@ pub type History { pub readonly ratings: List<Rating> }
 // The ratings have to be in order of time.
 pub fn History.new(take ratings: List<Rating>) -> History { History { ratings } }
 
+// The rating at `i` is the last one to have begun by that time.
+pub spec fn is_in_force(ratings: [Rating], i: Int, at: Moment) -> Bool {
+  0 <= i < ratings.size
+    and ratings[i].since <= at
+    and (i == ratings.size - 1 or at < ratings[i + 1].since)
+}
+
+fn History.in_force(self, at: Moment) -> read Rating? {
+  @ratings.get(@ratings.partition_point(rating => rating.since <= at) - 1)
+}
+
 // Converts a height that was measured at a given time. Returns none if no curve was yet in force.
 pub fn History.rate(self, measured: Moment, height: Height) -> Rated? {
   // **The curve in force.** That's the last one to have begun by then.
   claim (result is none) == every rating in @ratings { measured < rating.since }
   claim every i, rating in @ratings {
-    if rating.since <= measured and (i == @ratings.size - 1 or measured < @ratings[i + 1].since) {
-      result == rating.curve.rate(height - rating.shift)
+    if is_in_force(@ratings, i, measured) { result == rating.curve.rate(height - rating.shift) }
+  }
+
+  (try @in_force(measured)).rate(height)
+}
+
+// The same, but it returns the most that the river can have been carrying.
+pub fn History.rate_at_most(self, measured: Moment, height: Height) -> Rated? {
+  claim (result is none) == every rating in @ratings { measured < rating.since }
+  claim every i, rating in @ratings {
+    if is_in_force(@ratings, i, measured) {
+      result == rating.curve.rate_at_most(height - rating.shift)
     }
   }
 
-  begun = @ratings.partition_point(rating => rating.since <= measured)
-  if begun == 0 { return none }
-  @ratings[begun - 1].rate(height)
+  rating = try @in_force(measured)
+  rating.curve.rate_at_most(height - rating.shift)
 }

@@ -15,8 +15,7 @@ pub fn check_not_future(measured: Moment, now: Moment) {
 // A pump's meter sends flows, and every other site sends heights.
 pub type Reading = height(Height) | flow(Flow)
 
-// Every flow that the server lists or adds up comes from here. Returns none for a height that was
-// measured before its site's first curve.
+// Returns none for a height that was measured before its site's first curve.
 pub fn Reading.convert(self, measured: Moment, history: History) -> Rated? {
   match self {
     :height(height) => history.rate(measured, height)

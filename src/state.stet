@@ -149,11 +149,15 @@ pub fn State.hours_at(self, site: Name, period: Period, service: Period? = none)
   is_tributary = @layout.site(site).kind is :tributary(_, _)
   var averager = Averager(period, service)
   @readings.scan(site, period.start - hourly.max_reading_age, period.end(), (measured, reading) => {
-    rated = reading.convert(measured, history)
-
-    // Extending a curve tends to understate a flood, and the difference could pass for a release.
-    is_unusable = is_tributary and rated?.mark == :above
-    averager.add(measured, if is_unusable { none } else { rated })
+    // If a tributary's flow were understated, the difference could pass for a release.
+    averager.add(
+      measured,
+      if is_tributary and reading is :height(height) {
+        history.rate_at_most(measured, height)
+      } else {
+        reading.convert(measured, history)
+      },
+    )
   })
 
   averager.finish()
