@@ -112,7 +112,7 @@ fn measure(state: State, name: Name, site: Site, span: Span) -> List<Hour> {
   var hours = state.hours_at(name, span.period, service)
   if site.kind is not :tributary(_, _) and service is some(in_service) {
     for i in 0..hours.size {
-      if not in_service.has(span.period.start + 1h * i) { hours[i] = no_flow }
+      if not in_service.has_hour(span.period, i) { hours[i] = no_flow }
     }
   }
 

@@ -1,4 +1,6 @@
 // Turns readings, which come at any time, into a mean flow for each hour.
+part proofs/hourly
+
 import ./curve { Rated }
 import ./units { Flow }
 
@@ -22,67 +24,169 @@ pub data Hour { flow: Flow, quality: Quality }
 // A run of whole hours. Nothing is known of the time from `now` on.
 pub data Period { start: Moment, hours: Size, now: Moment }
 
+// The Unix time at which one of its hours begins.
+pub spec fn Period.second_of(self, hour: Int) -> Int { @start.seconds() + hour * 3_600 }
+
 pub fn Period.end(self) -> Moment { @start + 1h * @hours }
 
-pub fn Period.has(self, at: Moment) -> Bool { @start <= at < @end() }
+// Returns whether one of another period's hours begins in this one.
+pub fn Period.has_hour(self, other: Period, hour: Size) -> Bool {
+  0 <= other.start.seconds() + hour * hour_seconds - @start.seconds() < @hours * hour_seconds
+}
+
+// A reading, as its curve or its meter gives it.
+pub data Sample { measured: Moment, rated: Rated? }
+
+// ## What an hour's mean is
+
+// The reading that stands in a second of Unix time. That's the latest one, unless it's three hours
+// old or the second hasn't come.
+spec fn standing_in(samples: [Sample], now: Moment, second: Int) -> Sample? {
+  latest = try samples.last()
+  age = second - latest.measured.seconds()
+  if age < 0 { return standing_in(samples[..samples.size - 1], now, second) }
+  if age < 3 * 3_600 and second < now.seconds() { latest } else { none }
+}
+
+spec fn flow_of(standing: Sample?) -> Int { standing?.rated?.flow else 0 }
+
+spec fn gives_no_flow(standing: Sample?) -> Bool {
+  standing is some(sample) and sample.rated?.flow is none
+}
+
+spec fn is_beyond_curve(standing: Sample?) -> Bool {
+  standing?.rated?.mark is some(:below | :above)
+}
+
+// The hour that begins at `first` has the mean of the flows that stood in each of its seconds.
+spec fn is_mean(hour: Hour, samples: [Sample], now: Moment, first: Int, must_report: Bool) -> Bool {
+  opaque
+
+  end = first + 3_600
+  is_silent = any second in first..end { standing_in(samples, now, second) is none }
+  is_unusable = any second in first..end { gives_no_flow(standing_in(samples, now, second)) }
+  is_marked = any second in first..end { is_beyond_curve(standing_in(samples, now, second)) }
+  has_gap = is_unusable or (is_silent and must_report)
+
+  hour.flow == range_list(first, end).sum(at => flow_of(standing_in(samples, now, at))) / 3_600
+    and (hour.quality is :missing) == has_gap
+    and (hour.quality is :marked) == (is_marked and not has_gap)
+}
+
+pub spec fn is_in_service(service: Period?, period: Period, hour: Int) -> Bool {
+  days = service else return true
+  days.second_of(0) <= period.second_of(hour) < days.second_of(days.hours)
+}
+
+pub spec fn are_means(hours: [Hour], samples: [Sample], period: Period, service: Period?) -> Bool {
+  hours.size == period.hours and every i, hour in hours {
+    is_mean(hour, samples, period.now, period.second_of(i), is_in_service(service, period, i))
+  }
+}
+
+// ## Working it out
 
 // `seconds` counts those in which a reading stood, and the quality is the worst of those readings.
 data Total { flow_seconds: Int = 0, seconds: Int = 0, quality: Quality = :good }
-data Standing { since: Moment, flow: Flow, quality: Quality }
 
 pub type Averager {
-  period: Period,
-  service: Period?,
+  pub readonly period: Period,
   totals: List<Total>,
-  standing: Standing? = none,
+  latest: Sample? = none,
+  pub readonly samples: ProofOnly<List<Sample>> = proof_only([]),
 }
+  // The totals cover the time up to the latest reading.
+  claim @latest == @samples.last()
+  claim if @latest is some(latest) {
+    are_totals(@totals, @samples, @period, latest.measured.seconds())
+  } else {
+    @totals.size == @period.hours and every total in @totals { total == Total {} }
+  }
 
-// If the site has a period of service, its silence at any other time isn't a gap.
-pub fn Averager.new(period: Period, service: Period? = none) -> Averager {
-  Averager { period, service, totals: List.filled(period.hours, Total {}) }
+pub fn Averager.new(period: Period) -> Averager {
+  claim result.period == period and result.samples.is_empty()
+
+  Averager { period, totals: List.filled(period.hours, Total {}) }
 }
 
 // Add the readings in order of time. One that gives no flow is a gap for as long as it stands.
 pub fn Averager.add(edit self, measured: Moment, rated: Rated?) {
-  @end_standing(measured)
-  @standing = if rated is some(Rated { flow: some(flow), mark }) {
-    Standing { since: measured, flow, quality: if mark is :within { :good } else { :marked } }
-  } else {
-    Standing { since: measured, flow: 0, quality: :missing }
+  require (@latest?.measured else measured) <= measured
+  claim @samples == old @samples + [Sample { measured, rated }] and @period == old @period
+
+  sample = Sample { measured, rated }
+  spec before = @totals
+  if @latest is some(latest) { add_up(edit @totals, @period, latest, measured.seconds()) }
+  proof totals_move_on(before, @totals, @samples, @period, measured.seconds())
+  proof totals_ignore_later(@totals, @samples, sample, @period)
+  @latest = sample
+  @samples = proof_only(@samples + [sample])
+}
+
+// If the site has a period of service, its silence at any other time isn't a gap.
+pub fn Averager.finish(self, service: Period? = none) -> List<Hour> {
+  // **Hourly means.** Each has the flow, the mark and the gaps of the readings that stood in it.
+  claim are_means(result, @samples, @period, service)
+
+  var totals = copy @totals
+  if @latest is some(latest) { add_up(edit totals, @period, latest, Int.max_value()) }
+  proof totals_move_on(@totals, totals, @samples, @period, Int.max_value())
+
+  var hours = List<Hour>()
+  for i, total in totals {
+    invariant are_means(hours, @samples, Period { ..@period, hours: i }, service)
+
+    must_report = service?.has_hour(@period, i) else true
+    proof whole_total_is_mean(total, @samples, @period.now, @period.second_of(i), must_report)
+    hours.push(total.mean(must_report))
+  }
+
+  hours
+}
+
+fn Total.mean(self, must_report: Bool) -> Hour {
+  Hour {
+    flow: @flow_seconds / hour_seconds,
+    quality: if must_report and @seconds < hour_seconds { :missing } else { @quality },
   }
 }
 
-pub fn Averager.finish(edit self) -> List<Hour> {
-  @end_standing(@period.end())
-  List.filled_by(@totals.size, hour => {
-    total = @totals[hour]
-    is_in_service = @service?.has(@period.start + 1h * hour) else true
-    Hour {
-      flow: total.flow_seconds / hour_seconds,
-      quality: if is_in_service and total.seconds < hour_seconds {
-        :missing
-      } else {
-        total.quality
-      },
-    }
-  })
+fn Sample.value(self) -> Hour {
+  some(Rated { flow: some(flow), mark }) = @rated else return Hour { flow: 0, quality: :missing }
+  Hour { flow, quality: if mark is :within { :good } else { :marked } }
 }
 
-fn Averager.end_standing(edit self, at: Moment) {
-  standing = @standing.take() else return
-  last_known = min(@period.end(), @period.now)
-  until = min(min(at, standing.since + max_reading_age), last_known)
+// Adds a reading to each hour in which it stood, given the second at which the next was measured.
+fn add_up(edit totals: List<Total>, period: Period, sample: Sample, next: Int) {
+  require totals.size == period.hours
+  claim is_added(old totals, totals, period, sample, next)
 
   // These count seconds from the start of the period.
-  end = until.seconds() - @period.start.seconds()
-  var second = max(standing.since.seconds() - @period.start.seconds(), 0)
-  while second < end {
-    hour = second / hour_seconds
-    seconds = min(end, (hour + 1) * hour_seconds) - second
-    edit total = @totals[hour]
-    total.flow_seconds += standing.flow * seconds
+  since = sample.measured.seconds() - period.start.seconds()
+  last_known = min(next, period.now.seconds()) - period.start.seconds()
+  start = max(since, 0)
+  end = min(min(since + max_reading_age.seconds(), last_known), period.hours * hour_seconds)
+  if end <= start { return }
+
+  value = sample.value()
+  for hour in start / hour_seconds..(end - 1) / hour_seconds + 1 {
+    invariant totals.size == period.hours and every i, total in totals {
+      if i < hour {
+        is_sum(
+          (old totals)[i],
+          total,
+          sample,
+          seconds_stood(sample, next, period.now, period.second_of(i)),
+        )
+      } else {
+        total == (old totals)[i]
+      }
+    }
+
+    seconds = min(end, (hour + 1) * hour_seconds) - max(start, hour * hour_seconds)
+    edit total = totals[hour]
+    total.flow_seconds += value.flow * seconds
     total.seconds += seconds
-    total.quality = total.quality.worst(standing.quality)
-    second += seconds
+    total.quality = total.quality.worst(value.quality)
   }
 }

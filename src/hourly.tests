@@ -1,15 +1,15 @@
 import ./curve { Mark }
 
 // A reading's time is in minutes from the start of the period.
-type Sample = (Int, Rated?)
+type Timed = (Int, Rated?)
 
-fn average(samples: [Sample], hours: Size, now: Int = 9_999) -> List<Hour> {
+fn average(samples: [Timed], hours: Size, now: Int = 9_999) -> List<Hour> {
   var averager = Averager(Period { start: Moment.epoch(), hours, now: Moment.epoch() + 1m * now })
   for (minute, rated) in samples { averager.add(Moment.epoch() + 1m * minute, rated) }
   averager.finish()
 }
 
-fn at(minute: Int, flow: Flow, mark: Mark = :within) -> Sample { (minute, Rated { flow, mark }) }
+fn at(minute: Int, flow: Flow, mark: Mark = :within) -> Timed { (minute, Rated { flow, mark }) }
 
 test "each reading counts for as long as it stood, up to three hours" {
   hours = average([at(-30, 100), at(15, 200, :above), at(60, 400), at(90, 600)], 6)
@@ -23,7 +23,7 @@ test "a reading doesn't stand into the future" {
 }
 
 test "the means match a count of each minute" (steps: [(u8, Rated?)], now: u16) {
-  var samples = List<Sample>(), clock = -200
+  var samples = List<Timed>(), clock = -200
   for (gap, rated) in steps {
     clock += gap + 1
     samples.push((clock, rated))

@@ -147,7 +147,7 @@ fn State.remove_site(edit self, name: Name) {
 pub fn State.hours_at(self, site: Name, period: Period, service: Period? = none) -> List<Hour> {
   history = @history(site)
   is_tributary = @layout.site(site).kind is :tributary(_, _)
-  var averager = Averager(period, service)
+  var averager = Averager(period)
   @readings.scan(site, period.start - hourly.max_reading_age, period.end(), (measured, reading) => {
     // If a tributary's flow were understated, the difference could pass for a release.
     averager.add(
@@ -160,5 +160,5 @@ pub fn State.hours_at(self, site: Name, period: Period, service: Period? = none)
     )
   })
 
-  averager.finish()
+  averager.finish(service)
 }
