@@ -69,6 +69,15 @@ pub fn Curve.rate_at_most(self, height: Level) -> Rated {
 
 // Returns the height at which the curve gives a flow, or none if the flow is beyond the curve.
 pub fn Curve.height_for(self, flow: Flow) -> Height? {
+  claim never panics
+  claim (result is none) == (flow < @points[0].flow or flow > @points[@points.size - 1].flow)
+  claim if result is some(height) {
+    any i in 1..@points.size {
+      @points[i - 1].flow <= flow <= @points[i].flow
+        and @points[i - 1].height <= height <= @points[i].height
+    }
+  }
+
   upper = @points.partition_point(point => point.flow < flow)
   high = @points.get(upper) else return none
   if high.flow == flow { return high.height }

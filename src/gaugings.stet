@@ -3,8 +3,10 @@
 //
 // Shifts aren't saved. They're worked out from the curves and the gaugings in order of time, so the
 // order in which those were entered makes no difference, and correcting one corrects its shifts.
+part proofs/gaugings
+
 import ./curve { Curve }
-import ./ratings { History, Rating }
+import ./ratings { History, Rating, is_in_force }
 import ./units { Flow, Height, Shift }
 
 // A gauging agrees with a curve if it's this close in either flow or height.
@@ -28,6 +30,13 @@ pub data Review { history: History, verdicts: List<Verdict> }
 type Fit = agrees | beyond | off(Shift)
 
 fn fit(rating: Rating, gauging: Gauging) -> Fit {
+  claim never panics
+  claim (result is :beyond) == (rating.curve.height_for(gauging.flow) is none)
+  claim if result is :off(shift) {
+    rating.curve.height_for(gauging.flow) == gauging.height - shift
+      and (shift - rating.shift).abs() > 10
+  }
+
   expected_height = rating.curve.height_for(gauging.flow) else return :beyond
   shift = gauging.height - expected_height
   is_close_in_flow = rating.rate(gauging.height).flow is some(flow)
@@ -36,37 +45,149 @@ fn fit(rating: Rating, gauging: Gauging) -> Fit {
   if is_close_in_flow or is_close_in_height { :agrees } else { :off(shift) }
 }
 
-// Both lists have to be in order of time.
+// Each time comes after the one before it.
+pub spec fn is_in_order<T: Exact>(dated: [(Moment, T)]) -> Bool {
+  every j in 0..dated.size {
+    every i in 0..j { dated[i].0 < dated[j].0 }
+  }
+}
+
+// The curve at `i` is the last that was entered for that time or an earlier one.
+pub spec fn is_entered_for(curves: [(Moment, Curve)], i: Int, at: Moment) -> Bool {
+  0 <= i < curves.size and curves[i].0 <= at and (i == curves.size - 1 or at < curves[i + 1].0)
+}
+
+// The gaugings at `i` and `j` are two in a row that disagree with `before` in the same direction,
+// and `after` moves its curve by their mean, from the time of the first.
+spec fn show_shift(
+  gaugings: [(Moment, Gauging)],
+  i: Int,
+  j: Int,
+  before: Rating,
+  after: Rating,
+) -> Bool {
+  0 <= i < j < gaugings.size
+    and fit(before, gaugings[i].1) is :off(first)
+    and fit(before, gaugings[j].1) is :off(second)
+    and (first > before.shift) == (second > before.shift)
+    and (every between in i + 1..j { fit(before, gaugings[between].1) is :beyond })
+    and after.since == gaugings[i].0
+    and after.curve == before.curve
+    and after.shift == (first + second) / 2
+}
+
+// Two gaugings show the shift, and no other curve had begun by the time of the second.
+spec fn is_shown(
+  curves: [(Moment, Curve)],
+  gaugings: [(Moment, Gauging)],
+  before: Rating,
+  after: Rating,
+) -> Bool {
+  opaque
+
+  any j in 0..gaugings.size {
+    any i in 0..j {
+      show_shift(gaugings, i, j, before, after)
+        and every (since, _) in curves { not (before.since < since <= gaugings[j].0) }
+    }
+  }
+}
+
+spec fn is_as_entered(rating: Rating, entered: (Moment, Curve)) -> Bool {
+  rating.since == entered.0 and rating.curve.value == entered.1 and rating.shift == 0
+}
+
+// The rating has the curve that was entered for its time, and is shifted only as two gaugings show.
+spec fn is_sound(
+  rating: Rating,
+  before: Rating?,
+  curves: [(Moment, Curve)],
+  gaugings: [(Moment, Gauging)],
+) -> Bool {
+  opaque
+
+  any i, curve in curves {
+    is_entered_for(curves, i, rating.since)
+      and rating.curve.value == curve.1
+      and match rating.source {
+        :entered => is_as_entered(rating, curve)
+        :shifted => before is some(earlier) and is_shown(curves, gaugings, earlier, rating)
+      }
+  }
+}
+
+spec fn are_sound(
+  ratings: [Rating],
+  curves: [(Moment, Curve)],
+  gaugings: [(Moment, Gauging)],
+) -> Bool {
+  every k, rating in ratings { is_sound(rating, ratings.get(k - 1), curves, gaugings) }
+}
+
+spec fn has_all_entered(ratings: [Rating], curves: [(Moment, Curve)]) -> Bool {
+  every curve in curves {
+    any rating in ratings { is_as_entered(rating, curve) }
+  }
+}
+
 pub fn review(curves: [(Moment, Curve)], gaugings: [(Moment, Gauging)]) -> Review {
+  proved require is_in_order(curves) and is_in_order(gaugings)
+
+  // **Dated curves.** Every curve that was entered is there from its time, and the rest are shifts.
+  claim has_all_entered(result.history.ratings, curves)
+  claim are_sound(result.history.ratings, curves, gaugings)
+  claim result.verdicts.size == gaugings.size
+
   var ratings = List<Rating>()
-  var verdicts = List.filled(
-    gaugings.partition_point(((at, _)) => is_before(at, curves.first())),
-    Verdict.no_curve,
-  )
+  var verdicts = List.filled(count_before(gaugings, curves.first()), Verdict.no_curve)
   for i, (since, curve) in curves {
-    end = gaugings.partition_point(((at, _)) => is_before(at, curves.get(i + 1)))
-    ratings.push(Rating { since, curve: Frozen.of(curve) })
-    verdicts.append(add_shifts(edit ratings, gaugings[verdicts.size..end]))
+    invariant are_sound(ratings, curves, gaugings) and has_all_entered(ratings, curves[..i])
+    invariant is_count_before(verdicts.size, gaugings, curves.get(i))
+
+    end = count_before(gaugings, curves.get(i + 1))
+    entered = Rating { since, curve: Frozen.of(curve) }
+    (made, judged) = find_shifts(entered, gaugings, verdicts.size, end)
+    proof shifts_are_sound(ratings, made, curves, gaugings, i, verdicts.size, end)
+    proof one_more_entered(ratings, made, curves, i)
+    ratings.append(made)
+    verdicts.append(judged)
   }
 
   Review { history: History(ratings), verdicts }
 }
 
-fn is_before(at: Moment, curve: (Moment, Curve)?) -> Bool {
-  (since, _) = curve else return true
-  at < since
+// Counts the gaugings from before a curve, or all of them if there's none.
+fn count_before(gaugings: [(Moment, Gauging)], curve: (Moment, Curve)?) -> Size {
+  proved require is_in_order(gaugings)
+  claim is_count_before(result, gaugings, curve)
+
+  (since, _) = curve else return gaugings.size
+  gaugings.partition_point(((at, _)) => at < since)
 }
 
-// Judges the gaugings that were made under the last of the ratings, and adds the shifts that they
-// show. A shift is the mean of what its two gaugings call for, and dates from the first of them.
-fn add_shifts(edit ratings: List<Rating>, gaugings: [(Moment, Gauging)]) -> List<Verdict> {
-  require not ratings.is_empty()
+// Judges the gaugings from `start` until just before `end`, which were made under one curve, and
+// returns that curve followed by the shifts that they show.
+fn find_shifts(
+  entered: Rating,
+  gaugings: [(Moment, Gauging)],
+  start: Size,
+  end: Size,
+) -> (List<Rating>, List<Verdict>) {
+  require start <= end <= gaugings.size
+  claim result.0.first() == entered and are_shifts(result.0, gaugings, start, end)
+  claim result.1.size == end - start
 
-  var verdicts = List<Verdict>()
+  var ratings: List<Rating> = [entered], verdicts = List<Verdict>()
   var suspect: (Size, Shift)? = none
-  for i, (_, gauging) in gaugings {
+  for i in start..end {
+    invariant ratings.first() == entered and are_shifts(ratings, gaugings, start, end)
+    invariant verdicts.size == i - start
+    invariant if suspect is some((first, first_shift)) {
+      start <= first < i and is_suspect(gaugings, first, i, ratings[ratings.size - 1], first_shift)
+    }
+
     current = ratings[ratings.size - 1]
-    match fit(current, gauging) {
+    match fit(current, gaugings[i].1) {
       :beyond => verdicts.push(:beyond)
       :agrees => {
         verdicts.push(:agrees)
@@ -75,14 +196,16 @@ fn add_shifts(edit ratings: List<Rating>, gaugings: [(Moment, Gauging)]) -> List
       :off(shift) => {
         if suspect is some((first, first_shift))
             and (first_shift > current.shift) == (shift > current.shift) {
-          ratings.push(Rating {
+          shifted = Rating {
             since: gaugings[first].0,
             curve: current.curve,
             shift: (first_shift + shift) / 2,
             source: :shifted,
-          })
+          }
 
-          verdicts[first] = :shifted
+          proof one_more_shift(ratings, shifted, gaugings, start, end, first, i)
+          ratings.push(shifted)
+          verdicts[first - start] = :shifted
           verdicts.push(:shifted)
           suspect = none
         } else {
@@ -93,5 +216,31 @@ fn add_shifts(edit ratings: List<Rating>, gaugings: [(Moment, Gauging)]) -> List
     }
   }
 
-  verdicts
+  (ratings, verdicts)
+}
+
+// **The entered curve.** Whichever rating is in force, it has the curve that was entered for then.
+pub proof fn in_force_as_entered(
+  curves: [(Moment, Curve)],
+  gaugings: [(Moment, Gauging)],
+  ratings: [Rating],
+  at: Moment,
+) {
+  require is_in_order(curves)
+    and has_all_entered(ratings, curves)
+    and are_sound(ratings, curves, gaugings)
+  require every k in 1..ratings.size { ratings[k - 1].since <= ratings[k].since }
+  claim every k, rating in ratings {
+    every i, curve in curves {
+      if is_in_force(ratings, k, at) and is_entered_for(curves, i, at) {
+        rating.curve.value == curve.1
+      }
+    }
+  }
+
+  claim (any rating in ratings { rating.since <= at }) == any curve in curves { curve.0 <= at }
+
+  prove every k in 0..ratings.size {
+    every j in 0..k { ratings[j].since <= ratings[k].since }
+  }
 }

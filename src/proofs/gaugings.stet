@@ -1,0 +1,127 @@
+// Why the ratings are those that the curves and the gaugings make.
+part of gaugings
+
+spec fn is_count_before(
+  count: Int,
+  gaugings: [(Moment, Gauging)],
+  curve: (Moment, Curve)?,
+) -> Bool {
+  0 <= count <= gaugings.size
+    and if curve is some((since, _)) {
+      every i, gauging in gaugings { (gauging.0 < since) == (i < count) }
+    } else {
+      count == gaugings.size
+    }
+}
+
+// The gauging at `first` calls for `shift`, and none since, up to `next`, could be compared.
+spec fn is_suspect(
+  gaugings: [(Moment, Gauging)],
+  first: Int,
+  next: Int,
+  rating: Rating,
+  shift: Int,
+) -> Bool {
+  0 <= first < next <= gaugings.size
+    and fit(rating, gaugings[first].1) is :off(called_for)
+    and called_for == shift
+    and every between in first + 1..next { fit(rating, gaugings[between].1) is :beyond }
+}
+
+spec fn is_shift_within(
+  gaugings: [(Moment, Gauging)],
+  start: Int,
+  end: Int,
+  before: Rating,
+  after: Rating,
+) -> Bool {
+  opaque
+
+  any j in start..end {
+    any i in start..j { show_shift(gaugings, i, j, before, after) }
+  }
+}
+
+// Each rating after the first is a shift of the one before, by gaugings from `start` to `end`.
+spec fn are_shifts(ratings: [Rating], gaugings: [(Moment, Gauging)], start: Int, end: Int) -> Bool {
+  every k in 1..ratings.size {
+    ratings[k].source is :shifted
+      and ratings[k].curve == ratings[0].curve
+      and is_shift_within(gaugings, start, end, ratings[k - 1], ratings[k])
+  }
+}
+
+proof fn one_more_shift(
+  ratings: [Rating],
+  shifted: Rating,
+  gaugings: [(Moment, Gauging)],
+  start: Int,
+  end: Int,
+  i: Int,
+  j: Int,
+) {
+  require ratings.size > 0
+    and are_shifts(ratings, gaugings, start, end)
+    and shifted.source is :shifted
+  require start <= i < j < end and show_shift(gaugings, i, j, ratings[ratings.size - 1], shifted)
+  claim are_shifts(ratings + [shifted], gaugings, start, end)
+
+  prove is_shift_within(gaugings, start, end, ratings[ratings.size - 1], shifted)
+}
+
+proof fn shift_is_sound(
+  before: Rating,
+  after: Rating,
+  curves: [(Moment, Curve)],
+  gaugings: [(Moment, Gauging)],
+  at: Int,
+  start: Int,
+  end: Int,
+) {
+  require is_in_order(curves) and 0 <= at < curves.size and 0 <= start and end <= gaugings.size
+  require every j in start..end { is_entered_for(curves, at, gaugings[j].0) }
+  require is_shift_within(gaugings, start, end, before, after) and curves[at].0 <= before.since
+  require after.source is :shifted and after.curve.value == curves[at].1
+  claim is_sound(after, before, curves, gaugings)
+
+  prove is_entered_for(curves, at, after.since)
+  prove every j in start..end {
+    every (since, _) in curves { not (before.since < since <= gaugings[j].0) }
+  }
+
+  prove is_shown(curves, gaugings, before, after)
+}
+
+proof fn shifts_are_sound(
+  ratings: [Rating],
+  made: [Rating],
+  curves: [(Moment, Curve)],
+  gaugings: [(Moment, Gauging)],
+  at: Int,
+  start: Int,
+  end: Int,
+) {
+  require is_in_order(curves) and 0 <= at < curves.size and are_sound(ratings, curves, gaugings)
+  require is_count_before(start, gaugings, curves.get(at))
+    and is_count_before(end, gaugings, curves.get(at + 1))
+  require made.size > 0 and made[0].source is :entered and is_as_entered(made[0], curves[at])
+  require are_shifts(made, gaugings, start, end)
+  claim are_sound(ratings + made, curves, gaugings)
+
+  prove every j in start..end { is_entered_for(curves, at, gaugings[j].0) }
+  prove every rating in made { curves[at].0 <= rating.since }
+  prove is_entered_for(curves, at, made[0].since)
+  prove is_sound(made[0], ratings.last(), curves, gaugings)
+  prove every k in 1..made.size { is_sound(made[k], made[k - 1], curves, gaugings) } by {
+    shift_is_sound(made[k - 1], made[k], curves, gaugings, at, start, end)
+  }
+}
+
+proof fn one_more_entered(ratings: [Rating], made: [Rating], curves: [(Moment, Curve)], at: Int) {
+  require 0 <= at < curves.size and has_all_entered(ratings, curves[..at])
+  require made.size > 0 and is_as_entered(made[0], curves[at])
+  claim has_all_entered(ratings + made, curves[..at + 1])
+
+  prove is_as_entered((ratings + made)[ratings.size], curves[at])
+  prove every k, rating in ratings { (ratings + made)[k] == rating }
+}
