@@ -130,12 +130,21 @@ spec fn has_all_entered(ratings: [Rating], curves: [(Moment, Curve)]) -> Bool {
   }
 }
 
+pub spec fn are_made_from(
+  ratings: [Rating],
+  curves: [(Moment, Curve)],
+  gaugings: [(Moment, Gauging)],
+) -> Bool {
+  opaque
+
+  has_all_entered(ratings, curves) and are_sound(ratings, curves, gaugings)
+}
+
 pub fn review(curves: [(Moment, Curve)], gaugings: [(Moment, Gauging)]) -> Review {
   proved require is_in_order(curves) and is_in_order(gaugings)
 
   // **Dated curves.** Every curve that was entered is there from its time, and the rest are shifts.
-  claim has_all_entered(result.history.ratings, curves)
-  claim are_sound(result.history.ratings, curves, gaugings)
+  claim are_made_from(result.history.ratings, curves, gaugings)
   claim result.verdicts.size == gaugings.size
 
   var ratings = List<Rating>()
@@ -226,9 +235,7 @@ pub proof fn in_force_as_entered(
   ratings: [Rating],
   at: Moment,
 ) {
-  require is_in_order(curves)
-    and has_all_entered(ratings, curves)
-    and are_sound(ratings, curves, gaugings)
+  require is_in_order(curves) and are_made_from(ratings, curves, gaugings)
   require every k in 1..ratings.size { ratings[k - 1].since <= ratings[k].since }
   claim every k, rating in ratings {
     every i, curve in curves {

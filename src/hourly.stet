@@ -84,6 +84,10 @@ pub spec fn are_means(hours: [Hour], samples: [Sample], period: Period, service:
   }
 }
 
+pub spec fn are_in_order(samples: [Sample]) -> Bool {
+  every i in 1..samples.size { samples[i - 1].measured <= samples[i].measured }
+}
+
 // ## Working it out
 
 // `seconds` counts those in which a reading stood, and the quality is the worst of those readings.
@@ -95,8 +99,8 @@ pub type Averager {
   latest: Sample? = none,
   pub readonly samples: ProofOnly<List<Sample>> = proof_only([]),
 }
+  claim @latest == @samples.last() and are_in_order(@samples)
   // The totals cover the time up to the latest reading.
-  claim @latest == @samples.last()
   claim if @latest is some(latest) {
     are_totals(@totals, @samples, @period, latest.measured.seconds())
   } else {

@@ -67,6 +67,8 @@ pub fn Layout.new() -> Layout { Layout {} }
 
 // ## Reading
 
+pub spec fn Layout.row(self, name: Name) -> Site? { @sites.row(name) }
+
 pub fn Layout.site(self, name: Name) -> Site { @sites.get(name) else fail Rejection.no_site }
 
 pub fn Layout.dams(self) -> List<Name> {

@@ -2,6 +2,7 @@
 // read, so a curve that's entered late still applies to all of its period.
 import server/store
 import ./curve { Rated }
+import ./hourly { Averager, Hour, Period, Sample, are_means }
 import ./ratings { History }
 import ./rejection { Rejection }
 import ./units { Flow, Height, Name }
@@ -21,6 +22,19 @@ pub fn Reading.convert(self, measured: Moment, history: History) -> Rated? {
     :height(height) => history.rate(measured, height)
     :flow(flow) => Rated { flow, mark: :within }
   }
+}
+
+// The flow that a reading counts for in a mean. If a tributary's were understated, the difference
+// could pass for a release.
+fn Reading.counted(self, measured: Moment, history: History, is_tributary: Bool) -> Rated? {
+  claim result == match self {
+    :height(height) if is_tributary => history.rate_at_most(measured, height)
+    :height(height) => history.rate(measured, height)
+    :flow(flow) => some(Rated { flow, mark: :within })
+  }
+
+  if is_tributary and self is :height(height) { return history.rate_at_most(measured, height) }
+  @convert(measured, history)
 }
 
 pub type Readings { rows: store.Table<(Name, Moment), Reading, store.OnDisk> = store.Table() }
@@ -51,6 +65,63 @@ pub fn Readings.scan<E>(
   visit: fn(Moment, Reading) fails E,
 ) {
   for row in @rows.all().from((site, start)).before((site, end)) { visit(row.key().1, row.value()) }
+}
+
+// What's needed to turn a site's readings into flows.
+pub data Station { site: Name, history: History, is_tributary: Bool, service: Period? }
+
+spec data Samples { list: List<Sample> }
+
+spec fn can_stand_in(period: Period, measured: Moment) -> Bool {
+  period.start - 3h <= measured < period.end()
+}
+
+// Each sample is one of the site's readings, converted as of the time when it was measured.
+spec fn Readings.are_converted(self, samples: [Sample], station: Station) -> Bool {
+  every sample in samples {
+    @rows.row((station.site, sample.measured)) is some(reading)
+      and sample.rated == reading.counted(sample.measured, station.history, station.is_tributary)
+  }
+}
+
+// The hours are the means of the site's readings, taken in order and with none left out.
+pub spec fn Readings.show(self, hours: [Hour], station: Station, period: Period) -> Bool {
+  opaque
+
+  any samples: Samples {
+    are_means(hours, samples.list, period, station.service)
+      and hourly.are_in_order(samples.list)
+      and @are_converted(samples.list, station)
+      and every at: Moment {
+        if can_stand_in(period, at) and @rows.row((station.site, at)) is not none {
+          any sample in samples.list { sample.measured == at }
+        }
+      }
+  }
+}
+
+pub fn Readings.average(self, station: Station, period: Period) -> List<Hour> {
+  claim @show(result, station, period) and result.size == period.hours
+
+  start = period.start - hourly.max_reading_age
+  var averager = Averager(period)
+  for row in @rows.all().from((station.site, start)).before((station.site, period.end())) {
+    invariant averager.period == period and @are_converted(averager.samples, station)
+    invariant every at: Moment {
+      if can_stand_in(period, at) and @rows.row((station.site, at)) is not none {
+        _rest.rows_left().has((station.site, at))
+          or any sample in averager.samples { sample.measured == at }
+      }
+    }
+
+    measured = row.key().1
+    averager.add(measured, row.value().counted(measured, station.history, station.is_tributary))
+  }
+
+  hours = averager.finish(station.service)
+  spec samples = Samples { list: averager.samples }
+  prove are_means(hours, samples.list, period, station.service)
+  hours
 }
 
 // Returns whether every reading in `before`, from earlier in the same change, is still as it was.

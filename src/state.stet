@@ -5,10 +5,10 @@ import server/saved_state
 import server/store
 import ./curve { Curve }
 import ./gaugings { Gauging, Review, Verdict, is_in_order }
-import ./hourly { Averager, Hour, Period }
+import ./hourly { Hour, Period }
 import ./layout { Layout }
 import ./ratings { History }
-import ./readings { Readings }
+import ./readings { Station, Readings }
 import ./rejection { Rejection }
 import ./releases { Release, Releases }
 import ./units { Name }
@@ -116,7 +116,7 @@ pub fn State.gaugings_at(self, site: Name) -> List<(Moment, Gauging)> {
 
 pub fn State.review(self, site: Name) -> Review {
   claim if succeeds {
-    result == gaugings.review(@curves_at(site), @gaugings_at(site))
+    gaugings.are_made_from(result.history.ratings, @curves_at(site), @gaugings_at(site))
   }
 
   _ = @layout.site(site)
@@ -169,22 +169,25 @@ fn State.remove_site(edit self, name: Name) {
 
 // ## Flows
 
+// The hours are the means of a site's readings, by the curves that its entries and gaugings make.
+pub spec fn State.shows(self, hours: [Hour], site: Name, period: Period, service: Period?) -> Bool {
+  opaque
+
+  any station: Station {
+    station.site == site
+      and station.service == service
+      and station.is_tributary == (@layout.row(site)?.kind is some(:tributary(_, _)))
+      and gaugings.are_made_from(station.history.ratings, @curves_at(site), @gaugings_at(site))
+      and @readings.show(hours, station, period)
+  }
+}
+
 // If a period of service is given, silence at any other time counts as dry, and not as a gap.
 pub fn State.hours_at(self, site: Name, period: Period, service: Period? = none) -> List<Hour> {
-  history = @history(site)
-  is_tributary = @layout.site(site).kind is :tributary(_, _)
-  var averager = Averager(period)
-  @readings.scan(site, period.start - hourly.max_reading_age, period.end(), (measured, reading) => {
-    // If a tributary's flow were understated, the difference could pass for a release.
-    averager.add(
-      measured,
-      if is_tributary and reading is :height(height) {
-        history.rate_at_most(measured, height)
-      } else {
-        reading.convert(measured, history)
-      },
-    )
-  })
+  claim if succeeds {
+    @shows(result, site, period, service) and result.size == period.hours
+  }
 
-  averager.finish(service)
+  is_tributary = @layout.site(site).kind is :tributary(_, _)
+  @readings.average(Station { site, history: @history(site), is_tributary, service }, period)
 }
