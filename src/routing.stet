@@ -1,5 +1,7 @@
 // Follows a release down a river, hour by hour. Every list of hours here covers the same period.
-import ./hourly { Hour }
+part specs/routing, proofs/routing
+
+import ./hourly { Hour, Quality }
 import ./sliding
 import ./units { Flow, Spread, Travel }
 import ./water { Water }
@@ -61,6 +63,14 @@ fn credit_of(stream: [Water]) -> Credit {
   credit
 }
 
+fn window_sums(stream: [Water], width: Spread, part: fn(Water) -> Size) -> List<Size> {
+  claim result.size == stream.size + width - 1
+    and result.sum() == width * stream.sum(it => part(it))
+  claim every hour, sum in result { sum == window(stream, hour, width).sum(it => part(it)) }
+
+  sliding.sums(stream.map(part), width)
+}
+
 // Spreads each hour's water evenly over that hour and the ones after it.
 //
 // What's rounded off the release is carried to the next hour, so none of it is made or lost.
@@ -68,19 +78,22 @@ fn credit_of(stream: [Water]) -> Credit {
 fn spread_out(entering: [Water], spread: Spread) -> List<Water> {
   claim release_in(result) == release_in(entering)
   claim tributary_in(result) >= tributary_in(entering)
+  claim result.size == entering.size + spread - 1
+  claim every hour, water in result { is_spread(water, window(entering, hour, spread), spread) }
 
-  release = sliding.sums(entering.map(it => Size(it.release)), spread)
-  other = sliding.sums(entering.map(it => Size(it.other)), spread)
-  tributary = sliding.sums(entering.map(it => Size(it.tributary)), spread)
-  marked = sliding.sums(entering.map(it => Size(if it.quality is :marked { 1 } else { 0 })), spread)
-  missing =
-    sliding.sums(entering.map(it => Size(if it.quality is :missing { 1 } else { 0 })), spread)
+  release = window_sums(entering, spread, it => it.release)
+  other = window_sums(entering, spread, it => it.other)
+  tributary = window_sums(entering, spread, it => it.tributary)
+  marked = window_sums(entering, spread, it => if it.quality is :marked { 1 } else { 0 })
+  missing = window_sums(entering, spread, it => if it.quality is :missing { 1 } else { 0 })
 
   var leaving = List<Water>(), carried = 0
   for hour in 0..release.size {
     invariant 0 <= carried < spread
       and release_in(leaving) * spread + carried == release[..hour].sum()
     invariant tributary_in(leaving) * spread >= tributary[..hour].sum()
+    invariant leaving.size == hour
+      and every i, water in leaving { is_spread(water, window(entering, i, spread), spread) }
 
     carried += release[hour]
     leaving.push(Water {
@@ -106,12 +119,23 @@ fn spread_out(entering: [Water], spread: Spread) -> List<Water> {
 fn carry(edit due: List<Water>, entering: [Water], travel: Travel) {
   claim release_in(due) == release_in(old due) + release_in(entering)
   claim tributary_in(due) >= tributary_in(old due) + tributary_in(entering)
+  claim due.size >= max((old due).size, entering.size)
+  claim every hour in 0..due.size {
+    is_joined(due[hour], at(old due, hour), entering, travel, hour)
+  }
 
   leaving = spread_out(entering, travel.spread)
   due.grow_to(travel.delay + leaving.size, Water {})
   for hour, water in leaving {
     invariant release_in(due) == release_in(old due) + release_in(leaving[..hour])
     invariant tributary_in(due) >= tributary_in(old due) + tributary_in(leaving[..hour])
+    invariant every i in 0..due.size {
+      if travel.delay <= i < travel.delay + hour {
+        is_joined(due[i], at(old due, i), entering, travel, i)
+      } else {
+        due[i] == at(old due, i)
+      }
+    }
 
     due[travel.delay + hour].add(water)
   }
@@ -120,13 +144,38 @@ fn carry(edit due: List<Water>, entering: [Water], travel: Travel) {
 // Returns the water that's due at a reach's foot in each hour, which runs on past the period.
 fn due_at_foot(entering: [Water], stretch: Stretch) -> List<Water> {
   claim release_in(result) == release_in(entering)
+  claim result.size >= entering.size
+
+  // **What's due.** It has the water, the marks and the gaps from above and from every tributary.
+  claim every hour in 0..entering.size {
+    is_due(result[hour], entering, stretch.travel, stretch.tributaries, hour)
+  }
 
   var due = List<Water>()
   carry(edit due, entering, stretch.travel)
-  for tributary in stretch.tributaries {
-    invariant release_in(due) == release_in(entering)
+  for i, tributary in stretch.tributaries {
+    invariant release_in(due) == release_in(entering) and due.size >= entering.size
+    invariant every hour in 0..entering.size {
+      is_due(due[hour], entering, stretch.travel, stretch.tributaries[..i], hour)
+    }
 
-    carry(edit due, tributary.hours.map(water.from_tributary), tributary.travel)
+    spec before = due
+    joining = tributary.hours.map(water.from_tributary)
+    carry(edit due, joining, tributary.travel)
+    prove every hour in 0..entering.size {
+      is_due(due[hour], entering, stretch.travel, stretch.tributaries[..i + 1], hour)
+    } by {
+      tributary_joins(
+        due[hour],
+        before[hour],
+        entering,
+        stretch.travel,
+        stretch.tributaries,
+        i,
+        joining,
+        hour,
+      )
+    }
   }
 
   due
