@@ -31,7 +31,7 @@ pub data Passage {
   travelling: Volume,  // It isn't due until after the period.
 }
 
-pub data Account { released: Credit, passages: List<Passage> }
+pub data Account { released: Credit, passages: List<Passage>, trace: ProofOnly<Trace> }
 
 spec fn release_in(stream: [Water]) -> Int { stream.sum(water => water.release) }
 spec fn tributary_in(stream: [Water]) -> Int { stream.sum(water => water.tributary) }
@@ -56,7 +56,7 @@ fn Credit.add(edit self, water: Water) {
 }
 
 fn credit_of(stream: [Water]) -> Credit {
-  claim result.volume == release_in(stream)
+  claim is_credit(result, stream)
 
   var credit = Credit {}
   for water in stream { credit.add(water) }
@@ -182,23 +182,43 @@ fn due_at_foot(entering: [Water], stretch: Stretch) -> List<Water> {
 }
 
 // Replaces the water that enters a reach with the water that passes its foot.
-fn follow_reach(edit stream: List<Water>, stretch: Stretch) -> Passage {
+fn follow_reach(
+  edit stream: List<Water>,
+  stretch: Stretch,
+  edit ledger: ProofOnly<Ledger>,
+) -> Passage {
   claim release_in(old stream) == ended_in(result) + release_in(stream)
   claim result.passed.volume == release_in(stream) and has_nothing_negative(result)
+  claim is_followed(result, ledger, old stream, stretch) and stream == passing(ledger)
 
   hours = stream.size
   due = due_at_foot(stream, stretch)
   var offtakes = List.filled(stretch.offtakes.size, Credit {}), lost = 0, unverified = 0
+  spec entering = stream
+  ledger = proof_only([])
   stream.clear()
   for hour in 0..hours {
     invariant release_in(due[..hour])
       == volume_of(offtakes) + release_in(stream) + lost + unverified
     invariant lost >= 0 and unverified >= 0 and every credit in offtakes { credit.volume >= 0 }
+    invariant ledger.size == hour and offtakes.size == stretch.offtakes.size
+    invariant every i, entry in ledger { is_settled(entry, entering, stretch, i) }
+    invariant every i, credit in offtakes { is_credit(credit, outflow(ledger, i)) }
+    invariant stream == passing(ledger) and stream == outflow(ledger, offtakes.size)
 
     outlets = stretch.offtakes.map(offtake => offtake[hour]) + [stretch.foot[hour]]
     shares = water.divide(due[hour], outlets)
     add_shares(edit offtakes, shares[..offtakes.size])
     stream.push(shares[offtakes.size])
+    spec entry = Settlement { due: due[hour], shares }
+    prove passing(ledger + [entry]) == passing(ledger) + [shares[offtakes.size]]
+    prove outlets == stretch.outlets(hour)
+    prove is_settled(entry, entering, stretch, hour)
+    prove every i in 0..shares.size {
+      outflow(ledger + [entry], i) == outflow(ledger, i) + [shares[i]]
+    }
+
+    ledger = proof_only(ledger + [entry])
 
     shortfall = due[hour].release - credit_of(shares).volume
     if water.can_verify(due[hour], outlets) { lost += shortfall } else { unverified += shortfall }
@@ -213,6 +233,10 @@ fn add_shares(edit credits: List<Credit>, shares: [Water]) {
   claim volume_of(credits) == volume_of(old credits) + release_in(shares)
   claim credits.size == (old credits).size
   claim every i, credit in credits { credit.volume >= (old credits)[i].volume }
+  claim every i, credit in credits {
+    credit.volume == (old credits)[i].volume + shares[i].release
+      and credit.marked == (old credits)[i].marked + marked_release(shares[i])
+  }
 
   for i, share in shares { credits[i].add(share) }
 }
@@ -234,23 +258,35 @@ pub fn follow_release(dam: [Hour], ordered: [Flow], stretches: [Stretch]) -> Acc
   claim result.passages.sum(passage => ended_in(passage)) + passed_the_end == result.released.volume
   claim every passage in result.passages { has_nothing_negative(passage) }
 
+  // **Hour by hour.** The dam's water goes down each reach in turn, and is settled at each foot.
+  claim is_dam_outflow(result.trace.from_dam, dam, ordered)
+  claim is_credit(result.released, result.trace.from_dam)
+  claim are_followed(result.passages, result.trace, stretches)
+
   var stream = List<Water>()
   for hour, measured in dam {
     invariant release_in(stream) <= dam[..hour].sum(it => it.flow)
     invariant release_in(stream) <= ordered[..hour].sum()
+    invariant is_dam_outflow(stream, dam[..hour], ordered[..hour])
 
     stream.push(water.leaving_dam(measured, ordered[hour]))
   }
 
   released = credit_of(stream)
   var passages = List<Passage>()
-  for stretch in stretches {
+  var trace: ProofOnly<Trace> = proof_only(Trace { from_dam: stream, ledgers: [] })
+  spec from_dam = stream
+  for i, stretch in stretches {
+    invariant are_followed(passages, trace, stretches[..i]) and stream == trace.entering(i)
+    invariant trace.from_dam == from_dam
     invariant passages.sum(passage => ended_in(passage)) + release_in(stream) == released.volume
     invariant passages.sum(passage => volume_of(passage.offtakes)) + release_in(stream)
       <= released.volume
 
-    passages.push(follow_reach(edit stream, stretch))
+    var ledger: ProofOnly<Ledger> = proof_only([])
+    passages.push(follow_reach(edit stream, stretch, edit ledger))
+    trace = proof_only(Trace { ..trace, ledgers: trace.ledgers + [ledger] })
   }
 
-  Account { released, passages }
+  Account { released, passages, trace }
 }

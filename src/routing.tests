@@ -77,5 +77,6 @@ test "a tributary that rises and runs through the river changes no reach's accou
     if i + lag < hours.size { lower.foot[i + lag].flow += hour.rise }
   }
 
-  expect follow_release(dam, ordered, [upper, lower]) == before
+  after = follow_release(dam, ordered, [upper, lower])
+  expect after.released == before.released and after.passages == before.passages
 }

@@ -87,7 +87,8 @@ fn Water.draw(edit self, outlet: Hour) -> Water {
   proved require outlet.flow <= @total()
   claim never panics
   claim result.total() == outlet.flow and @total() == (old self).total() - outlet.flow
-  claim result.release + @release == old @release
+  claim result.release + @release == old @release and result.other + @other == old @other
+  claim result.quality == @quality and @quality == old @quality
 
   release = portion(@release, @other + @tributary, outlet.flow)
   other = portion(@other, @tributary, outlet.flow - release)
@@ -103,14 +104,49 @@ pub fn can_verify(due: Water, outlets: [Hour]) -> Bool {
   due.quality is not :missing and outlets.all(outlet => outlet.quality is not :missing)
 }
 
+pub spec fn has_gap_in(due: Water, outlets: [Hour]) -> Bool {
+  due.quality is :missing or any outlet in outlets { outlet.quality is :missing }
+}
+
+// The most of the outlets' flow that can be shown to be the dam's.
+pub spec fn room_for_dam(due: Water, outlets: [Hour]) -> Int {
+  if has_gap_in(due, outlets) { return 0 }
+  max(outlets.sum(outlet => outlet.flow) - due.tributary, 0)
+}
+
+// Each share is its outlet's flow, and all but the dam's part goes on as tributary water. A mark
+// anywhere is on every share, and an outlet's own gap goes on with its water.
+pub spec fn are_shares(shares: [Water], due: Water, outlets: [Hour]) -> Bool {
+  opaque
+
+  has_gap = has_gap_in(due, outlets)
+  has_mark = due.quality is :marked or any outlet in outlets { outlet.quality is :marked }
+  credited = shares.sum(share => share.release)
+
+  shares.size == outlets.size
+    and credited <= due.release
+    and credited + shares.sum(share => share.other) <= room_for_dam(due, outlets)
+    and (if not has_gap and outlets.sum(it => it.flow) >= due.total() {
+      credited == due.release
+    } else {
+      true
+    })
+    and every i, share in shares {
+      share.total() == outlets[i].flow
+        and share.quality
+          == if has_gap { outlets[i].quality } else if has_mark { :marked } else { :good }
+    }
+}
+
 // Returns the water that leaves by each outlet, which is a pump, a wetland or the river itself.
 pub fn divide(due: Water, outlets: [Hour]) -> List<Water> {
   claim result.size == outlets.size
   claim every i, outlet in outlets { result[i].total() == outlet.flow }
+  claim are_shares(result, due, outlets)
 
   spec credited = result.sum(water => water.release)
   spec measured = outlets.sum(outlet => outlet.flow)
-  spec has_gap = due.quality is :missing or any outlet in outlets { outlet.quality is :missing }
+  spec has_gap = has_gap_in(due, outlets)
 
   // **Credit.** The outlets together get no more of the release than was due, and none of the flow
   // that the tributaries account for. They get all of it if nothing was lost, and none in a gap.
@@ -125,13 +161,16 @@ pub fn divide(due: Water, outlets: [Hour]) -> List<Water> {
   if not can_verify(due, outlets) { return outlets.map(from_tributary) }
 
   var pool = identify(due, outlets.sum(outlet => outlet.flow))
-  for outlet in outlets { pool.quality = pool.quality.worst(outlet.quality) }
+  if outlets.any(outlet => outlet.quality is :marked) { pool.quality = :marked }
 
-  spec release = pool.release
+  spec whole = pool
   var shares = List<Water>()
   for i, outlet in outlets {
     invariant shares.size == i and pool.total() == outlets[i..].sum(it => it.flow)
-    invariant shares.sum(water => water.release) + pool.release == release
+    invariant shares.sum(water => water.release) + pool.release == whole.release
+    invariant shares.sum(water => water.other) + pool.other == whole.other
+    invariant pool.quality == whole.quality
+      and every share in shares { share.quality == whole.quality }
 
     shares.push(pool.draw(outlet))
   }

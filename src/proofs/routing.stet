@@ -1,8 +1,6 @@
 // Why carrying each channel's water in turn gives what's due.
 part of routing
 
-spec fn at(stream: [Water], hour: Int) -> Water { stream.get(hour) else Water {} }
-
 spec fn is_spread(water: Water, sources: [Water], spread: Spread) -> Bool {
   (water.release * spread - release_in(sources)).abs() < spread
     and water.tributary == tributary_in(sources).ceil_div(spread)

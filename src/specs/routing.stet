@@ -1,6 +1,8 @@
 // The terms that routing's claims use. They're worked out from the measurements alone.
 part of routing
 
+spec fn at(waters: [Water], i: Int) -> Water { waters.get(i) else Water {} }
+
 // The `width` hours that end with `last`, or as many of them as are in the period.
 pub spec fn window<T: Exact>(hours: [T], last: Int, width: Spread) -> [T] {
   hours[min(max(last + 1 - width, 0), hours.size)..min(max(last + 1, 0), hours.size)]
@@ -48,4 +50,84 @@ spec fn is_due(
     and due.tributary
       == tributary_in(from_above).ceil_div(travel.spread) + tributaries.sum(it => it.due(hour))
     and is_worst(due.quality, has_gap, has_mark)
+}
+
+// What was due at a reach's foot in an hour, and what left by each offtake and then by the river.
+pub data Settlement { due: Water, shares: List<Water> }
+
+// A reach's settlement for each hour.
+pub type Ledger = List<Settlement>
+
+// What left the dam in each hour, and each reach's ledger. Only proofs have this.
+pub spec data Trace { from_dam: List<Water>, ledgers: List<Ledger> }
+
+pub spec fn hour_at(hours: [Hour], hour: Int) -> Hour {
+  hours.get(hour) else Hour { flow: 0, quality: :missing }
+}
+
+pub spec fn Stretch.outlets(self, hour: Int) -> [Hour] {
+  @offtakes.map(offtake => hour_at(offtake, hour)) + [hour_at(@foot, hour)]
+}
+
+spec fn is_settled(entry: Settlement, entering: [Water], stretch: Stretch, hour: Int) -> Bool {
+  opaque
+
+  is_due(entry.due, entering, stretch.travel, stretch.tributaries, hour)
+    and water.are_shares(entry.shares, entry.due, stretch.outlets(hour))
+}
+
+// The water that left by one outlet in each hour.
+pub spec fn outflow(ledger: [Settlement], outlet: Int) -> [Water] {
+  ledger.map(entry => at(entry.shares, outlet))
+}
+
+pub spec fn passing(ledger: [Settlement]) -> [Water] {
+  ledger.map(entry => at(entry.shares, entry.shares.size - 1))
+}
+
+spec fn marked_release(water: Water) -> Int {
+  if water.quality is :marked { water.release } else { 0 }
+}
+
+pub spec fn is_credit(credit: Credit, stream: [Water]) -> Bool {
+  credit.volume == release_in(stream) and credit.marked == stream.sum(it => marked_release(it))
+}
+
+// Every hour is settled, and each outlet is credited with its own shares.
+pub spec fn is_followed(
+  passage: Passage,
+  ledger: [Settlement],
+  entering: [Water],
+  stretch: Stretch,
+) -> Bool {
+  opaque
+
+  ledger.size == entering.size
+    and passage.offtakes.size == stretch.offtakes.size
+    and (every hour, entry in ledger { is_settled(entry, entering, stretch, hour) })
+    and (every i, credit in passage.offtakes { is_credit(credit, outflow(ledger, i)) })
+    and is_credit(passage.passed, passing(ledger))
+}
+
+// A reach begins with the water that passed the foot of the one above.
+pub spec fn Trace.entering(self, reach: Int) -> [Water] {
+  if @ledgers.get(reach - 1) is some(above) { passing(above) } else { @from_dam }
+}
+
+pub spec fn are_followed(passages: [Passage], trace: Trace, stretches: [Stretch]) -> Bool {
+  passages.size == stretches.size
+    and trace.ledgers.size == stretches.size
+    and every i, passage in passages {
+      is_followed(passage, trace.ledgers[i], trace.entering(i), stretches[i])
+    }
+}
+
+// In each hour, the release is the flow that was ordered, or all of the dam's if that was less.
+pub spec fn is_dam_outflow(stream: [Water], dam: [Hour], ordered: [Flow]) -> Bool {
+  stream.size == dam.size and ordered.size == dam.size and every hour, water in stream {
+    water.release == min(dam[hour].flow, ordered[hour])
+      and water.other == dam[hour].flow - water.release
+      and water.tributary == 0
+      and water.quality == dam[hour].quality
+  }
 }
