@@ -33,16 +33,16 @@ pub data Passage {
 
 pub data Account { released: Credit, passages: List<Passage>, trace: ProofOnly<Trace> }
 
-spec fn release_in(stream: [Water]) -> Int { stream.sum(water => water.release) }
+pub spec fn release_in(stream: [Water]) -> Int { stream.sum(water => water.release) }
 spec fn tributary_in(stream: [Water]) -> Int { stream.sum(water => water.tributary) }
-spec fn volume_of(credits: [Credit]) -> Int { credits.sum(credit => credit.volume) }
+pub spec fn volume_of(credits: [Credit]) -> Int { credits.sum(credit => credit.volume) }
 
 // All of the release that went no further than this reach.
-spec fn ended_in(passage: Passage) -> Int {
+pub spec fn ended_in(passage: Passage) -> Int {
   volume_of(passage.offtakes) + passage.lost + passage.unverified + passage.travelling
 }
 
-spec fn has_nothing_negative(passage: Passage) -> Bool {
+pub spec fn has_nothing_negative(passage: Passage) -> Bool {
   passage.lost >= 0
     and passage.unverified >= 0
     and passage.travelling >= 0
@@ -204,7 +204,8 @@ fn follow_reach(
     invariant ledger.size == hour and offtakes.size == stretch.offtakes.size
     invariant every i, entry in ledger { is_settled(entry, entering, stretch, i) }
     invariant every i, credit in offtakes { is_credit(credit, outflow(ledger, i)) }
-    invariant stream == passing(ledger) and stream == outflow(ledger, offtakes.size)
+    invariant stream == passing(ledger)
+    invariant volume_of(offtakes) + release_in(stream) == ledger.sum(it => release_in(it.shares))
 
     outlets = stretch.offtakes.map(offtake => offtake[hour]) + [stretch.foot[hour]]
     shares = water.divide(due[hour], outlets)
@@ -289,4 +290,48 @@ pub fn follow_release(dam: [Hour], ordered: [Flow], stretches: [Stretch]) -> Acc
   }
 
   Account { released, passages, trace }
+}
+
+// Take a release that enters a reach only from `start` until `end`.
+pub proof fn credit_is_measured(
+  passage: Passage,
+  ledger: [Settlement],
+  entering: [Water],
+  stretch: Stretch,
+  start: Int,
+  end: Int,
+) {
+  require is_followed(passage, ledger, entering, stretch)
+  require 0 <= start <= end and has_release_only_in(entering, start, end)
+
+  spec first = start + stretch.travel.delay
+  spec last = end + stretch.travel.delay + stretch.travel.spread - 1
+
+  // **Timing.** It's credited only in the hours when it can have arrived, and at no outlet with
+  // more than was measured there then.
+  claim has_release_only_in(passing(ledger), first, last)
+  claim passage.passed.volume <= flow_in(stretch.foot, first, last)
+  claim every i, credit in passage.offtakes {
+    credit.volume <= flow_in(stretch.offtakes[i], first, last)
+  }
+
+  // **Tributaries.** The credit all fits in the flow that their readings don't account for.
+  claim volume_of(passage.offtakes) + passage.passed.volume
+    <= range_list(0, ledger.size)
+      .sum(hour => if first <= hour < last { stretch.beyond_tributaries(hour) } else { 0 })
+
+  prove every hour, entry in ledger {
+    is_bounded(entry.shares, stretch, hour, first <= hour < last)
+  } by {
+    settled_is_bounded(entry, entering, stretch, hour, start, end)
+  }
+
+  within_flow(passing(ledger), stretch.foot, first, last)
+  prove every i, credit in passage.offtakes {
+    credit.volume <= flow_in(stretch.offtakes[i], first, last)
+  } by {
+    within_flow(outflow(ledger, i), stretch.offtakes[i], first, last)
+  }
+
+  within_room(ledger, stretch, first, last)
 }

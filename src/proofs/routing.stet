@@ -56,3 +56,63 @@ proof fn tributary_joins(
   prove after.release == before.release
   prove tributaries[..next + 1] == tributaries[..next] + [tributary]
 }
+
+spec fn is_bounded(shares: [Water], stretch: Stretch, hour: Int, is_passing: Bool) -> Bool {
+  shares.size == stretch.offtakes.size + 1
+    and release_in(shares) <= (if is_passing { stretch.beyond_tributaries(hour) } else { 0 })
+    and every i, share in shares {
+      share.release
+        <= if is_passing {
+          hour_at(stretch.offtakes.get(i) else stretch.foot, hour).flow
+        } else {
+          0
+        }
+    }
+}
+
+proof fn settled_is_bounded(
+  entry: Settlement,
+  entering: [Water],
+  stretch: Stretch,
+  hour: Int,
+  start: Int,
+  end: Int,
+) {
+  require is_settled(entry, entering, stretch, hour) and has_release_only_in(entering, start, end)
+
+  spec is_passing = start <= hour - stretch.travel.delay < end + stretch.travel.spread - 1
+  claim is_bounded(entry.shares, stretch, hour, is_passing)
+
+  from_above = arriving(entering, stretch.travel, hour)
+  prove is_due(entry.due, entering, stretch.travel, stretch.tributaries, hour)
+  prove water.are_shares(entry.shares, entry.due, stretch.outlets(hour))
+  prove is_passing or every water in from_above { water.release == 0 }
+  prove is_passing or release_in(from_above) == 0
+  prove is_passing or entry.due.release == 0
+  prove entry.due.tributary >= stretch.tributaries.sum(it => it.due(hour))
+  prove water.room_for_dam(entry.due, stretch.outlets(hour)) <= stretch.beyond_tributaries(hour)
+  prove release_in(entry.shares) <= water.room_for_dam(entry.due, stretch.outlets(hour))
+  prove every share in entry.shares { share.release <= release_in(entry.shares) }
+}
+
+proof fn within_flow(stream: [Water], hours: [Hour], first: Int, last: Int) {
+  require 0 <= first <= last and has_release_only_in(stream, first, last)
+  require every hour, water in stream { water.release <= hour_at(hours, hour).flow }
+  claim release_in(stream) <= flow_in(hours, first, min(last, stream.size))
+  claim release_in(stream) <= flow_in(hours, first, last)
+
+  if stream.size > 0 { within_flow(stream[..stream.size - 1], hours, first, last) }
+}
+
+proof fn within_room(ledger: [Settlement], stretch: Stretch, first: Int, last: Int) {
+  require every hour, entry in ledger {
+    release_in(entry.shares)
+      <= if first <= hour < last { stretch.beyond_tributaries(hour) } else { 0 }
+  }
+
+  claim ledger.sum(it => release_in(it.shares))
+    <= range_list(0, ledger.size)
+      .sum(hour => if first <= hour < last { stretch.beyond_tributaries(hour) } else { 0 })
+
+  if ledger.size > 0 { within_room(ledger[..ledger.size - 1], stretch, first, last) }
+}

@@ -107,6 +107,8 @@ pub spec fn is_followed(
     and (every hour, entry in ledger { is_settled(entry, entering, stretch, hour) })
     and (every i, credit in passage.offtakes { is_credit(credit, outflow(ledger, i)) })
     and is_credit(passage.passed, passing(ledger))
+    and volume_of(passage.offtakes) + passage.passed.volume
+      == ledger.sum(it => release_in(it.shares))
 }
 
 // A reach begins with the water that passed the foot of the one above.
@@ -130,4 +132,21 @@ pub spec fn is_dam_outflow(stream: [Water], dam: [Hour], ordered: [Flow]) -> Boo
       and water.tributary == 0
       and water.quality == dam[hour].quality
   }
+}
+
+// The flow that left a reach in an hour, less what its own tributaries' gauges account for. A gap
+// at any of its sites leaves none.
+pub spec fn Stretch.beyond_tributaries(self, hour: Int) -> Int {
+  if any it in @tributaries { it.brings(:missing, hour) } { return 0 }
+  if any it in @outlets(hour) { it.quality is :missing } { return 0 }
+  max(@outlets(hour).sum(it => it.flow) - @tributaries.sum(it => it.due(hour)), 0)
+}
+
+pub spec fn has_release_only_in(stream: [Water], start: Int, end: Int) -> Bool {
+  every hour, water in stream { water.release == 0 or start <= hour < end }
+}
+
+// The flow from `start` until just before `end`, or in as much of that as is in the period.
+pub spec fn flow_in(hours: [Hour], start: Int, end: Int) -> Int {
+  hours[min(max(start, 0), hours.size)..min(max(max(start, end), 0), hours.size)].sum(it => it.flow)
 }
