@@ -93,9 +93,9 @@ fn survey(state: State, leg: Leg, span: Span, window: Window) -> (Stretch, List<
       :gauge(_) => stretch.foot = hours
       :tributary(_, travel) => stretch.tributaries.push(Tributary { travel, hours })
       :pump(_) => stretch.offtakes.push(hours)
-      :wetland(_, need) => {
+      :wetland(_, _) => {
         stretch.offtakes.push(hours)
-        account.spell = longest_spell(state, name, need, span, window)
+        account.spell = longest_spell(state, name, span, window)
       }
     }
 
@@ -135,11 +135,11 @@ fn summarize(name: Name, kind: Kind, hours: [Hour]) -> SiteAccount {
 }
 
 // Looks at every day that the window touches.
-fn longest_spell(state: State, wetland: Name, need: Flow, span: Span, window: Window) -> Spell {
+fn longest_spell(state: State, wetland: Name, span: Span, window: Window) -> Spell {
   first_day = window.start / 24
   start = span.period.start + 1h * span.lead + 24h * first_day
   period = Period { ..span.period, start, hours: (window.end.ceil_div(24) - first_day) * 24 }
-  spell = watering.longest_spell(watering.judge_days(state.hours_at(wetland, period), need))
+  spell = watering.longest_spell(state.days_at(wetland, period))
   Spell { ..spell, first: first_day + spell.first }
 }
 

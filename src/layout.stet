@@ -75,10 +75,46 @@ pub fn Layout.dams(self) -> List<Name> {
   @sites.all().to_list().filter(((_, site)) => site.kind is :dam).map(((name, _)) => name)
 }
 
+// The leg is a reach as it's saved, with each of its sites once, and no others.
+pub spec fn Layout.has_leg(self, leg: Leg) -> Bool {
+  opaque
+
+  @reaches.row(leg.name) == leg.reach and @are_sites_on(leg.sites, leg.name)
+}
+
+spec fn Layout.are_sites_on(self, sites: [(Name, Site)], reach: Name) -> Bool {
+  (every (name, site) in sites { @sites.row(name) == site and site.kind.reach() == reach })
+    and (every j in 0..sites.size {
+      every i in 0..j { sites[i].0 != sites[j].0 }
+    })
+    and every name: Name {
+      if @sites.row(name) is some(site) and site.kind.reach() == reach {
+        any entry in sites { entry.0 == name }
+      }
+    }
+}
+
+// Each leg begins at the gauge that ends the one before it, and the first at the dam.
+pub spec fn Layout.is_course(self, legs: [Leg], dam: Name) -> Bool {
+  every i, leg in legs {
+    @has_leg(leg)
+      and if i == 0 { leg.reach.head == dam } else { legs[i - 1].ends_at(leg.reach.head) }
+  }
+}
+
+spec fn Leg.ends_at(self, gauge: Name) -> Bool {
+  any (name, site) in @sites { name == gauge and site.kind is :gauge(_) }
+}
+
 // Returns the reaches below a dam, in the order that its water passes through them.
 pub fn Layout.course(self, dam: Name) -> List<Leg> {
+  claim @is_course(result, dam)
+
   var legs = List<Leg>(), head = dam
   while @reaches.find(it => it.head, head) is some((name, reach)) {
+    invariant @is_course(legs, dam)
+    invariant if legs.last() is some(above) { above.ends_at(head) } else { head == dam }
+
     legs.push(Leg { name, reach, sites: @sites_on(name) })
     head = @foot_of(name) else break
   }
@@ -87,6 +123,8 @@ pub fn Layout.course(self, dam: Name) -> List<Leg> {
 }
 
 fn Layout.sites_on(self, reach: Name) -> List<(Name, Site)> {
+  claim @are_sites_on(result, reach)
+
   @sites.all_with_key(it => it.reach, reach).to_list()
 }
 

@@ -109,9 +109,9 @@ fn describe_reading(reading: Reading, rated: Rated?) -> Text {
 }
 
 fn list_watering(state: State, wetland: Name, days: Days, calendar: Calendar) -> List<Text> {
-  :wetland(_, need) = state.layout.site(wetland).kind else fail Rejection.wrong_kind
+  if state.layout.site(wetland).kind is not :wetland(_, _) { fail Rejection.wrong_kind }
   if days.count() > max_watering_days { fail Rejection.too_many }
-  judged = watering.judge_days(state.hours_at(wetland, calendar.period_of(days)), need)
+  judged = state.days_at(wetland, calendar.period_of(days))
   dates = days.first.through(days.last)
 
   var lines = List<Text>()

@@ -12,6 +12,7 @@ import ./readings { Station, Readings }
 import ./rejection { Rejection }
 import ./releases { Release, Releases }
 import ./units { Name }
+import ./watering { Day }
 
 const max_curves_per_site = 1_000
 const max_gaugings_per_site = 5_000
@@ -190,4 +191,23 @@ pub fn State.hours_at(self, site: Name, period: Period, service: Period? = none)
 
   is_tributary = @layout.site(site).kind is :tributary(_, _)
   @readings.average(Station { site, history: @history(site), is_tributary, service }, period)
+}
+
+// The days are judged from all of a wetland's readings, against its own need.
+pub spec fn State.shows_days(self, days: [Day], wetland: Name, period: Period) -> Bool {
+  opaque
+
+  @layout.row(wetland)?.kind is some(:wetland(_, need)) and any hours: List<Hour> {
+    @shows(hours, wetland, period, none) and watering.are_judged(days, hours, need)
+  }
+}
+
+// The period has to be whole days.
+pub fn State.days_at(self, wetland: Name, period: Period) -> List<Day> {
+  claim if succeeds {
+    @shows_days(result, wetland, period) and 24 * result.size == period.hours
+  }
+
+  :wetland(_, need) = @layout.site(wetland).kind else fail Rejection.wrong_kind
+  watering.judge_days(@hours_at(wetland, period), need)
 }

@@ -11,6 +11,7 @@ pub data Day { mean_flow: Flow, quality: Quality, verdict: Verdict }
 
 pub fn judge_day(hours: [Hour], need: Flow) -> Day {
   require hours.size == 24
+  claim is_judged(result, hours, need)
 
   // **Enough flow.** That's a day's worth of the need, from the water that was measured.
   claim (result.verdict is :enough) == (hours.sum(hour => hour.flow) >= 24 * need)
@@ -40,9 +41,29 @@ pub fn judge_day(hours: [Hour], need: Flow) -> Day {
   Day { mean_flow, quality, verdict }
 }
 
-// The hours have to be whole days.
+// Each day has enough exactly when its own 24 hours do, and has their marks and gaps.
+pub spec fn are_judged(days: [Day], hours: [Hour], need: Flow) -> Bool {
+  hours.size == 24 * days.size
+    and every i, day in days { is_judged(day, hours[24 * i..24 * i + 24], need) }
+}
+
+spec fn is_judged(day: Day, hours: [Hour], need: Flow) -> Bool {
+  has_gap = any hour in hours { hour.quality is :missing }
+  has_mark = any hour in hours { hour.quality is :marked }
+  has_enough = hours.sum(hour => hour.flow) >= 24 * need
+
+  day.mean_flow == hours.sum(hour => hour.flow) / 24
+    and (day.verdict is :enough) == has_enough
+    and (day.verdict is :unknown) == (has_gap and not has_enough)
+    and (day.quality is :missing) == has_gap
+    and (day.quality is :marked) == (has_mark and not has_gap)
+}
+
 pub fn judge_days(hours: [Hour], need: Flow) -> List<Day> {
-  hours.chunks(24).map(day => judge_day(day, need))
+  require hours.size % 24 == 0
+  claim are_judged(result, hours, need)
+
+  List.filled_by(hours.size / 24, day => judge_day(hours[24 * day..24 * day + 24], need))
 }
 
 // `first` is a position in a list of days.
@@ -51,9 +72,7 @@ pub data Spell { first: Size = 0, days: Size = 0 }
 // Returns the earliest of the longest runs of days with enough flow.
 pub fn longest_spell(days: [Day]) -> Spell {
   // **Spells.** Every day of the spell had enough, and there's no longer run.
-  claim result.first + result.days <= days.size
-    and all_enough(days, result.first, result.first + result.days)
-  claim none_longer(days, days.size, result.days)
+  claim is_longest(result, days)
 
   var best = Spell {}, first = 0
   for i, day in days {
@@ -69,6 +88,14 @@ pub fn longest_spell(days: [Day]) -> Spell {
   }
 
   best
+}
+
+pub spec fn is_longest(spell: Spell, days: [Day]) -> Bool {
+  opaque
+
+  spell.first + spell.days <= days.size
+    and all_enough(days, spell.first, spell.first + spell.days)
+    and none_longer(days, days.size, spell.days)
 }
 
 spec fn all_enough(days: [Day], start: Int, end: Int) -> Bool {
