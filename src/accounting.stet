@@ -1,12 +1,14 @@
 // Gathers the flows that bear on a release, and works out what each site saw of it.
+part specs/accounting, proofs/accounting
+
 import ./calendar { Calendar }
 import ./hourly { Hour, Period }
 import ./layout { Kind, Leg, Site }
 import ./releases { Release }
-import ./routing { Credit, Passage, Stretch, Tributary, Volume }
+import ./routing { Credit, Passage, Stretch, Trace, Tributary, Volume }
 import ./state { State }
 import ./units { Flow, Name, Travel }
-import ./watering { Spell }
+import ./watering { Day, Spell }
 
 const no_flow = Hour { flow: 0, quality: :good }
 
@@ -22,7 +24,7 @@ pub data SiteAccount {
 }
 
 pub data ReachAccount { name: Name, passage: Passage, sites: List<SiteAccount> }
-pub data Report { dam: SiteAccount, reaches: List<ReachAccount> }
+pub data Report { dam: SiteAccount, reaches: List<ReachAccount>, workings: ProofOnly<Workings> }
 
 // The hours in which the release can be passing a place, counted from when it begins.
 data Window { start: Size, end: Size }
@@ -37,22 +39,43 @@ data Span { period: Period, lead: Size, calendar: Calendar }
 
 // A release is mixed with water that set out before it did. This is how long before.
 fn lead_hours(legs: [Leg]) -> Size {
-  tributary_hours = legs.flat_map(leg => leg.sites.map(((_, site)) => match site.kind {
-    :tributary(_, travel) => travel.longest()
-    :dam | :gauge(_) | :pump(_) | :wetland(_, _) => 0
-  }))
+  claim covers_tributaries(result, legs)
 
-  legs.sum(leg => leg.reach.travel.spread - 1) + (tributary_hours.max() else 0)
+  var slowest_tributary = 0
+  for leg in legs {
+    for (_, site) in leg.sites {
+      if site.kind is :tributary(_, travel) {
+        slowest_tributary = max(slowest_tributary, travel.longest())
+      }
+    }
+  }
+
+  legs.sum(leg => leg.reach.travel.spread - 1) + slowest_tributary
 }
 
 pub fn report(state: State, release: Release, calendar: Calendar) -> Report {
+  // **The river.** It's the saved one, and is followed from before any tributary's water set out.
+  claim if succeeds {
+    state.layout.is_course(result.workings.legs, release.dam)
+      and covers_tributaries(result.workings.span.lead, result.workings.legs)
+  }
+
+  // **The lines.** Each has its own site's readings, and its own share of the release.
+  claim if succeeds { is_worked_out(result, state, release, calendar) }
+
   legs = state.layout.course(release.dam)
   follow(state, release, legs, calendar, lead_hours(legs))
 }
 
 fn follow(state: State, release: Release, legs: [Leg], calendar: Calendar, lead: Size) -> Report {
+  claim if succeeds {
+    is_worked_out(result, state, release, calendar)
+      and result.workings.legs == legs
+      and result.workings.span.lead == lead
+  }
+
   var window = Window { start: 0, end: release.days.count() * 24 }
-  start = calendar.start_of(release.days.first) - 1h * lead
+  start = Moment.from_seconds(calendar.start_of(release.days.first).seconds() - 3_600 * lead)
   hours_to_pass = lead + window.end + legs.sum(leg => leg.reach.travel.longest())
   hours = ((calendar.now - start).seconds() / 3_600).clamp(0, hours_to_pass)
   span = Span { period: Period { start, hours, now: calendar.now }, lead, calendar }
@@ -63,9 +86,20 @@ fn follow(state: State, release: Release, legs: [Leg], calendar: Calendar, lead:
   dam = summarize(release.dam, :dam, span.hours_in(window, dam_hours))
 
   var stretches = List<Stretch>(), sites = List<List<SiteAccount>>()
-  for leg in legs {
+  spec var surveys: List<Survey> = []
+  for i, leg in legs {
+    invariant stretches.size == i and sites.size == i and surveys.size == i
+    invariant window == window_above(surveys, release, i)
+    invariant every j, it in surveys {
+      it.window.is_after(window_above(surveys, release, j), legs[j].reach.travel)
+        and it.stretch == stretches[j]
+        and it.lines == sites[j]
+        and is_survey(it, state, legs[j], span)
+    }
+
     window = window.after(leg.reach.travel)
-    (stretch, on_reach) = survey(state, leg, span, window)
+    (stretch, on_reach, measured) = survey(state, leg, span, window)
+    spec surveys += [Survey { window, hours: measured, stretch, lines: on_reach }]
     stretches.push(stretch)
     sites.push(on_reach)
   }
@@ -77,17 +111,46 @@ fn follow(state: State, release: Release, legs: [Leg], calendar: Calendar, lead:
       legs.size,
       i => credit_sites(legs[i].name, account.passages[i], sites[i]),
     ),
+    workings: proof_only(
+      Workings { span, legs, dam_hours, ordered, surveys, trace: account.trace }
+    ),
   }
 }
 
-// Reads a reach's sites. Its offtakes come in the same order in both results.
-fn survey(state: State, leg: Leg, span: Span, window: Window) -> (Stretch, List<SiteAccount>) {
+// Reads a reach's sites. Its offtakes come in the same order in the stretch and in the lines.
+fn survey(
+  state: State,
+  leg: Leg,
+  span: Span,
+  window: Window,
+) -> (Stretch, List<SiteAccount>, ProofOnly<List<List<Hour>>>) {
+  claim if succeeds {
+    is_survey(
+      Survey { window, hours: result.2, stretch: result.0, lines: result.1 },
+      state,
+      leg,
+      span,
+    )
+  }
+
+  if leg.sites.count(((_, site)) => site.kind is :gauge(_)) > 1 { panic("one gauge ends a reach") }
   foot = List.filled(span.period.hours, no_flow)
   var stretch = Stretch { travel: leg.reach.travel, tributaries: [], offtakes: [], foot }
   var sites = List<SiteAccount>()
-  for (name, site) in leg.sites {
+  spec var measured: List<List<Hour>> = []
+  for i, (name, site) in leg.sites {
+    invariant sites.size == i and measured.size == i and stretch.travel == leg.reach.travel
+    invariant every j, line in sites {
+      is_line(line, measured[j], state, leg.sites[j], span, window)
+    }
+
+    invariant sites.map(line => line.kind) == leg.sites[..i].map(it => it.1.kind)
+    invariant is_stretch_of(stretch, sites, measured)
+
     hours = measure(state, name, site, span)
     var account = summarize(name, site.kind, span.hours_in(window, hours))
+    spec before = stretch
+    spec own = hours
     match site.kind {
       :dam => panic("a dam isn't on a reach")
       :gauge(_) => stretch.foot = hours
@@ -99,22 +162,34 @@ fn survey(state: State, leg: Leg, span: Span, window: Window) -> (Stretch, List<
       }
     }
 
+    prove is_line(account, own, state, leg.sites[i], span, window)
+    prove sites.count(line => line.kind is :gauge(_))
+      == leg.sites[..i].count(it => it.1.kind is :gauge(_))
+    proof one_more_site(before, stretch, sites, measured, account, own)
+    spec measured += [own]
     sites.push(account)
   }
 
-  (stretch, sites)
+  (stretch, sites, proof_only(measured))
 }
 
 // Outside its days of service, a pump or a wetland is left out. A tributary is only excused from
 // reporting, since any of its water that was left out would pass for the release.
 fn measure(state: State, name: Name, site: Site, span: Span) -> List<Hour> {
+  claim if succeeds {
+    is_measured(result, state, name, site, span) and result.size == span.period.hours
+  }
+
   service = site.service.map(days => span.calendar.period_of(days))
   var hours = state.hours_at(name, span.period, service)
+  spec recorded = hours
   if site.kind is not :tributary(_, _) and service is some(in_service) {
     for i in 0..hours.size {
       if not in_service.has_hour(span.period, i) { hours[i] = no_flow }
     }
   }
+
+  prove is_in_use(hours, recorded, site.kind, span.period, service)
 
   hours
 }
@@ -136,16 +211,26 @@ fn summarize(name: Name, kind: Kind, hours: [Hour]) -> SiteAccount {
 
 // Looks at every day that the window touches.
 fn longest_spell(state: State, wetland: Name, span: Span, window: Window) -> Spell {
+  claim if succeeds { is_spell(result, state, wetland, span, window) }
+
   first_day = window.start / 24
-  start = span.period.start + 1h * span.lead + 24h * first_day
+  start = Moment.from_seconds(span.period.start.seconds() + 3_600 * (span.lead + 24 * first_day))
   period = Period { ..span.period, start, hours: (window.end.ceil_div(24) - first_day) * 24 }
   spell = watering.longest_spell(state.days_at(wetland, period))
   Spell { ..spell, first: first_day + spell.first }
 }
 
 fn credit_sites(name: Name, passage: Passage, take sites: List<SiteAccount>) -> ReachAccount {
+  claim result.name == name and result.passage == passage
+  claim are_credited(result.sites, old sites, passage)
+
   var offtake = 0
-  for edit site in sites {
+  for i, edit site in sites {
+    invariant offtake == offtakes_in((old sites)[..i]) and sites.size == (old sites).size
+    invariant every j, line in sites {
+      if j < i { is_credited(line, old sites, j, passage) } else { line == (old sites)[j] }
+    }
+
     match site.kind {
       :dam | :tributary(_, _) => {}
       :gauge(_) => site.release = passage.passed

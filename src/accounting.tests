@@ -211,6 +211,7 @@ test "beginning earlier would change nothing in a report" (travels: [Few; 6], se
 
   release = state.releases.get(Name("autumn"))
   calendar = Calendar { utc_offset: 10h, now: session.now }
-  expect report(state, release, calendar)
-    == follow(state, release, state.layout.course(release.dam), calendar, lead: 50)
+  usual = report(state, release, calendar)
+  earlier = follow(state, release, state.layout.course(release.dam), calendar, lead: 50)
+  expect usual.dam == earlier.dam and usual.reaches == earlier.reaches
 }

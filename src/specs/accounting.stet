@@ -1,0 +1,211 @@
+// The terms that accounting's claims use, which tie each line of a report to the saved data.
+part of accounting
+
+// What was read on a reach. `hours` and `lines` have an item for each site, with no credit yet.
+spec data Survey {
+  window: Window,
+  hours: List<List<Hour>>,
+  stretch: Stretch,
+  lines: List<SiteAccount>,
+}
+
+// How a report was worked out. Only proofs have this.
+spec data Workings {
+  span: Span,
+  legs: List<Leg>,
+  dam_hours: List<Hour>,
+  ordered: List<Flow>,
+  surveys: List<Survey>,
+  trace: Trace,
+}
+
+// ## One site
+
+spec fn is_in_use(
+  hours: [Hour],
+  recorded: [Hour],
+  kind: Kind,
+  period: Period,
+  service: Period?,
+) -> Bool {
+  hours.size == recorded.size and every i, hour in hours {
+    counts = kind is :tributary(_, _) or hourly.is_in_service(service, period, i)
+    hour == if counts { recorded[i] } else { Hour { flow: 0, quality: :good } }
+  }
+}
+
+// The hours are what the site's readings show. Only a pump's or a wetland's are ever left out.
+spec fn is_measured(hours: [Hour], state: State, name: Name, site: Site, span: Span) -> Bool {
+  opaque
+
+  service: Period? = if site.service is some(days) { span.calendar.period_of(days) } else { none }
+  any recorded: List<Hour> {
+    state.shows(recorded, name, span.period, service)
+      and is_in_use(hours, recorded, site.kind, span.period, service)
+  }
+}
+
+// The line has the site's water, marks and gaps in the window.
+spec fn is_summary(line: SiteAccount, hours: [Hour], span: Span, window: Window) -> Bool {
+  start = min(span.lead + window.start, hours.size)
+  seen = hours[start..max(min(span.lead + window.end, hours.size), start)]
+
+  line.all_water == seen.sum(hour => hour.flow)
+    and line.marked_hours == seen.count(hour => hour.quality is :marked)
+    and line.gap_hours == seen.count(hour => hour.quality is :missing)
+}
+
+// The spell is the longest in the days that the window touches.
+spec fn is_spell(spell: Spell, state: State, wetland: Name, span: Span, window: Window) -> Bool {
+  opaque
+
+  skipped = window.start / 24
+  spell.first >= skipped and any period: Period {
+    period.second_of(0) == span.period.second_of(span.lead + 24 * skipped)
+      and period.hours == 24 * (window.end.ceil_div(24) - skipped)
+      and period.now == span.period.now
+      and any days: List<Day> {
+        state.shows_days(days, wetland, period)
+          and watering.is_longest(Spell { ..spell, first: spell.first - skipped }, days)
+      }
+  }
+}
+
+spec fn is_line(
+  line: SiteAccount,
+  hours: [Hour],
+  state: State,
+  entry: (Name, Site),
+  span: Span,
+  window: Window,
+) -> Bool {
+  opaque
+
+  (name, site) = entry
+  line.name == name
+    and line.kind == site.kind
+    and line.release == Credit {}
+    and is_measured(hours, state, name, site, span)
+    and is_summary(line, hours, span, window)
+    and (site.kind is not :wetland(_, _) or is_spell(line.spell, state, name, span, window))
+}
+
+// ## One reach
+
+spec fn offtakes_in(lines: [SiteAccount]) -> Int {
+  lines.count(line => line.kind is :pump(_) | :wetland(_, _))
+}
+
+spec fn tributaries_in(lines: [SiteAccount]) -> Int {
+  lines.count(line => line.kind is :tributary(_, _))
+}
+
+spec fn gauges_in(lines: [SiteAccount]) -> Int { lines.count(line => line.kind is :gauge(_)) }
+
+spec fn has_site(stretch: Stretch, above: [SiteAccount], kind: Kind, hours: List<Hour>) -> Bool {
+  match kind {
+    :dam => false
+    :gauge(_) => stretch.foot == hours
+    :tributary(_, travel) => stretch.tributaries.get(tributaries_in(above))
+      == Tributary { travel, hours }
+    :pump(_) | :wetland(_, _) => stretch.offtakes.get(offtakes_in(above)) == hours
+  }
+}
+
+// The stretch has each site's hours in that site's own place, and nothing else.
+spec fn is_stretch_of(stretch: Stretch, lines: [SiteAccount], hours: [List<Hour>]) -> Bool {
+  opaque
+
+  hours.size == lines.size
+    and stretch.tributaries.size == tributaries_in(lines)
+    and stretch.offtakes.size == offtakes_in(lines)
+    and (gauges_in(lines) == 1
+      or (gauges_in(lines) == 0 and every hour in stretch.foot { hour.flow == 0 }))
+    and every i, line in lines { has_site(stretch, lines[..i], line.kind, hours[i]) }
+}
+
+spec fn is_survey(survey: Survey, state: State, leg: Leg, span: Span) -> Bool {
+  opaque
+
+  survey.lines.size == leg.sites.size
+    and survey.hours.size == leg.sites.size
+    and survey.stretch.travel == leg.reach.travel
+    and is_stretch_of(survey.stretch, survey.lines, survey.hours)
+    and every i, line in survey.lines {
+      is_line(line, survey.hours[i], state, leg.sites[i], span, survey.window)
+    }
+}
+
+// The line has the credit of the outlet that was given its hours, and is otherwise as it was.
+spec fn is_credited(line: SiteAccount, before: [SiteAccount], i: Int, passage: Passage) -> Bool {
+  0 <= i < before.size
+    and line == SiteAccount { ..before[i], release: line.release }
+    and match line.kind {
+      :dam | :tributary(_, _) => line.release == before[i].release
+      :gauge(_) => line.release == passage.passed
+      :pump(_) | :wetland(_, _) => passage.offtakes.get(offtakes_in(before[..i])) == line.release
+    }
+}
+
+spec fn are_credited(lines: [SiteAccount], before: [SiteAccount], passage: Passage) -> Bool {
+  opaque
+
+  lines.size == before.size and every i, line in lines { is_credited(line, before, i, passage) }
+}
+
+// ## The river
+
+spec fn covers_tributaries(lead: Int, legs: [Leg]) -> Bool {
+  every leg in legs {
+    every (_, site) in leg.sites {
+      if site.kind is :tributary(_, travel) { travel.delay + travel.spread - 1 <= lead }
+    }
+  }
+}
+
+spec fn Window.is_after(self, above: Window, travel: Travel) -> Bool {
+  @start == above.start + travel.delay and @end == above.end + travel.delay + travel.spread - 1
+}
+
+// The window at the head of a reach. At the dam, that's the release's days.
+spec fn window_above(surveys: [Survey], release: Release, reach: Int) -> Window {
+  surveys.get(reach - 1)?.window else Window { start: 0, end: release.days.count() * 24 }
+}
+
+spec fn is_dam_line(report: Report, state: State, release: Release) -> Bool {
+  opaque
+
+  Workings { span, dam_hours, ordered, trace, .. } = report.workings
+  window = window_above([], release, 0)
+
+  report.dam.name == release.dam
+    and state.shows(dam_hours, release.dam, span.period, none)
+    and is_summary(report.dam, dam_hours, span, window)
+    and (every hour, flow in ordered {
+      flow == if 0 <= hour - span.lead < window.end { release.flow } else { 0 }
+    })
+    and routing.is_dam_outflow(trace.from_dam, dam_hours, ordered)
+    and routing.is_credit(report.dam.release, trace.from_dam)
+}
+
+spec fn is_worked_out(report: Report, state: State, release: Release, calendar: Calendar) -> Bool {
+  opaque
+
+  Workings { span, legs, surveys, trace, .. } = report.workings
+
+  span.calendar == calendar
+    and span.period.now == calendar.now
+    and span.period.second_of(span.lead) == calendar.start_of(release.days.first).seconds()
+    and is_dam_line(report, state, release)
+    and report.reaches.size == legs.size
+    and surveys.size == legs.size
+    and trace.ledgers.size == legs.size
+    and every i, reach in report.reaches {
+      survey = surveys[i]
+      reach.name == legs[i].name
+        and survey.window.is_after(window_above(surveys, release, i), legs[i].reach.travel)
+        and is_survey(survey, state, legs[i], span)
+        and routing.is_followed(reach.passage, trace.ledgers[i], trace.entering(i), survey.stretch)
+        and are_credited(reach.sites, survey.lines, reach.passage)
+    }
+}
