@@ -5,9 +5,10 @@ import ./calendar { Calendar }
 import ./hourly { Hour, Period }
 import ./layout { Kind, Leg, Site }
 import ./releases { Release }
-import ./routing { Credit, Passage, Stretch, Trace, Tributary, Volume }
+import ./routing { Credit, Passage, Settlement, Stretch, Trace, Tributary, Volume }
 import ./state { State }
 import ./units { Flow, Name, Travel }
+import ./water { Water }
 import ./watering { Day, Spell }
 
 const no_flow = Hour { flow: 0, quality: :good }
@@ -24,6 +25,17 @@ pub data SiteAccount {
 }
 
 pub data ReachAccount { name: Name, passage: Passage, sites: List<SiteAccount> }
+
+pub data Totals {
+  released: Volume,
+  delivered: Volume = 0,
+  pumped: Volume = 0,
+  passed: Volume,
+  lost: Volume = 0,
+  unverified: Volume = 0,
+  travelling: Volume = 0,
+}
+
 pub data Report { dam: SiteAccount, reaches: List<ReachAccount>, workings: ProofOnly<Workings> }
 
 // The hours in which the release can be passing a place, counted from when it begins.
@@ -63,8 +75,70 @@ pub fn report(state: State, release: Release, calendar: Calendar) -> Report {
   // **The lines.** Each has its own site's readings, and its own share of the release.
   claim if succeeds { is_worked_out(result, state, release, calendar) }
 
+  // **No more than left the dam.** What was released is at most what the dam's gauge measured on
+  // the release's own days. The lines and the losses add up to it, and none of them is negative.
+  claim if succeeds {
+    0 <= result.dam.release.volume <= result.dam.all_water and is_balanced(result)
+  }
+
+  // **No more than was measured.** No line is credited with more than its own water.
+  claim if succeeds {
+    every reach in result.reaches {
+      every line in reach.sites { is_modest(line) }
+    }
+  }
+
+  // **No tributary water.** A reach's lines together are credited with no more than its outlets
+  // measured beyond its tributaries' water, in the hours when the release could be passing.
+  claim if succeeds {
+    every i, reach in result.reaches {
+      credited_to(reach.sites)
+        <= beyond_tributaries(result.workings.surveys[i], result.workings.span)
+    }
+  }
+
   legs = state.layout.course(release.dam)
-  follow(state, release, legs, calendar, lead_hours(legs))
+  worked_out = follow(state, release, legs, calendar, lead_hours(legs))
+  proof dam_does_no_harm(worked_out, state, release)
+  proof reaches_do_no_harm(worked_out, state, release, calendar, worked_out.reaches.size)
+  worked_out
+}
+
+pub fn Report.totals(self) -> Totals {
+  claim result.released == @dam.release.volume
+  claim result.delivered == @reaches.sum(reach => delivered_to(reach.sites))
+  claim result.pumped == @reaches.sum(reach => pumped_by(reach.sites))
+
+  // **Totals.** They add up to what was released, and none is negative.
+  claim if is_balanced(self) {
+    result.accounted_for() == result.released and result.has_nothing_negative()
+  }
+
+  var totals = Totals { released: @dam.release.volume, passed: @dam.release.volume }
+  for i, reach in @reaches {
+    invariant totals.released == @dam.release.volume
+    invariant totals.passed == (@reaches.get(i - 1)?.passage.passed.volume else totals.released)
+    invariant totals.delivered == @reaches[..i].sum(it => delivered_to(it.sites))
+    invariant totals.pumped == @reaches[..i].sum(it => pumped_by(it.sites))
+    invariant if is_balanced(self) {
+      totals.has_nothing_negative()
+        and totals.accounted_for() - totals.passed
+          == @reaches[..i].sum(it => routing.ended_in(it.passage))
+    }
+
+    totals.add(reach)
+  }
+
+  totals
+}
+
+fn Totals.add(edit self, reach: ReachAccount) {
+  @delivered += reach.sites.sum(it => if it.kind is :wetland(_, _) { it.release.volume } else { 0 })
+  @pumped += reach.sites.sum(it => if it.kind is :pump(_) { it.release.volume } else { 0 })
+  @passed = reach.passage.passed.volume
+  @lost += reach.passage.lost
+  @unverified += reach.passage.unverified
+  @travelling += reach.passage.travelling
 }
 
 fn follow(state: State, release: Release, legs: [Leg], calendar: Calendar, lead: Size) -> Report {
@@ -77,7 +151,7 @@ fn follow(state: State, release: Release, legs: [Leg], calendar: Calendar, lead:
   var window = Window { start: 0, end: release.days.count() * 24 }
   start = Moment.from_seconds(calendar.start_of(release.days.first).seconds() - 3_600 * lead)
   hours_to_pass = lead + window.end + legs.sum(leg => leg.reach.travel.longest())
-  hours = ((calendar.now - start).seconds() / 3_600).clamp(0, hours_to_pass)
+  hours = ((calendar.now.seconds() - start.seconds()) / 3_600).clamp(0, hours_to_pass)
   span = Span { period: Period { start, hours, now: calendar.now }, lead, calendar }
 
   dam_hours = state.hours_at(release.dam, span.period)
@@ -90,6 +164,8 @@ fn follow(state: State, release: Release, legs: [Leg], calendar: Calendar, lead:
   for i, leg in legs {
     invariant stretches.size == i and sites.size == i and surveys.size == i
     invariant window == window_above(surveys, release, i)
+    invariant window.end
+      == release.days.count() * 24 + legs[..i].sum(it => it.reach.travel.longest())
     invariant every j, it in surveys {
       it.window.is_after(window_above(surveys, release, j), legs[j].reach.travel)
         and it.stretch == stretches[j]

@@ -1,6 +1,6 @@
 // Writes a release's report as lines of text.
 import time
-import ./accounting { Report, SiteAccount }
+import ./accounting { Report, SiteAccount, Totals }
 import ./routing { Volume }
 import ./units { format_thousandths }
 import ./watering { Spell }
@@ -16,7 +16,7 @@ pub fn describe_spell(spell: Spell, first_day: time.Date) -> Text {
 }
 
 pub fn lines_of(report: Report, first_day: time.Date) -> List<Text> {
-  var lines: List<Text> = [describe_totals(report), describe_site(report.dam, first_day)]
+  var lines: List<Text> = [describe_totals(report.totals()), describe_site(report.dam, first_day)]
   for reach in report.reaches {
     passage = reach.passage
     lines.push(
@@ -28,20 +28,11 @@ pub fn lines_of(report: Report, first_day: time.Date) -> List<Text> {
   lines
 }
 
-fn describe_totals(report: Report) -> Text {
-  sites = report.reaches.flat_map(reach => reach.sites)
-  passages = report.reaches.map(reach => reach.passage)
-  released = report.dam.release.volume
-  delivered = sites.filter(site => site.kind is :wetland(_, _)).sum(site => site.release.volume)
-  pumped = sites.filter(site => site.kind is :pump(_)).sum(site => site.release.volume)
-  passed = passages.last()?.passed.volume else released
-  rest = describe_rest(
-    passages.sum(it => it.lost),
-    passages.sum(it => it.unverified),
-    passages.sum(it => it.travelling),
-  )
+fn describe_totals(totals: Totals) -> Text {
+  Totals { released, delivered, pumped, passed, lost, unverified, travelling } = totals
   "total released={megalitres(released)} delivered={megalitres(delivered)}"
-    + " pumped={megalitres(pumped)} passed={megalitres(passed)} {rest}"
+    + " pumped={megalitres(pumped)} passed={megalitres(passed)}"
+    + " {describe_rest(lost, unverified, travelling)}"
 }
 
 fn describe_rest(lost: Volume, unverified: Volume, travelling: Volume) -> Text {

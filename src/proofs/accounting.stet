@@ -35,3 +35,146 @@ proof fn one_more_site(
 
   prove has_site(after, lines, line.kind, hours)
 }
+
+proof fn marked_is_part(credit: Credit, stream: [Water]) {
+  require routing.is_credit(credit, stream)
+  claim 0 <= credit.marked <= credit.volume
+}
+
+proof fn credits_add_up(lines: [SiteAccount], before: [SiteAccount], passage: Passage, count: Int) {
+  require are_credited(lines, before, passage) and 0 <= count <= lines.size
+  require every line in before { line.release.volume == 0 }
+  claim offtakes_in(before[..count]) <= passage.offtakes.size
+  claim delivered_to(lines[..count]) + pumped_by(lines[..count])
+    == routing.volume_of(passage.offtakes[..offtakes_in(before[..count])])
+  claim credited_to(lines[..count])
+    == delivered_to(lines[..count])
+      + pumped_by(lines[..count])
+      + gauges_in(before[..count]) * passage.passed.volume
+  decreases count
+
+  if count > 0 {
+    credits_add_up(lines, before, passage, count - 1)
+    prove is_credited(lines[count - 1], before, count - 1, passage)
+  }
+}
+
+proof fn summary_is_flow(line: SiteAccount, hours: [Hour], span: Span, window: Window) {
+  require is_summary(line, hours, span, window)
+  claim line.all_water == routing.flow_in(hours, span.lead + window.start, span.lead + window.end)
+  claim line.all_water >= 0
+}
+
+proof fn reach_does_no_harm(
+  reach: ReachAccount,
+  survey: Survey,
+  ledger: [Settlement],
+  entering: [Water],
+  above: Window,
+  state: State,
+  leg: Leg,
+  span: Span,
+) {
+  require is_survey(survey, state, leg, span) and survey.window.is_after(above, leg.reach.travel)
+  require routing.is_followed(reach.passage, ledger, entering, survey.stretch)
+  require are_credited(reach.sites, survey.lines, reach.passage)
+  require is_passing(entering, span, above)
+  claim is_passing(routing.passing(ledger), span, survey.window)
+  claim is_harmless(reach, survey, span)
+
+  routing.credit_is_measured(
+    reach.passage,
+    ledger,
+    entering,
+    survey.stretch,
+    span.lead + above.start,
+    span.lead + above.end,
+  )
+  prove is_stretch_of(survey.stretch, survey.lines, survey.hours)
+  prove every i, line in survey.lines {
+    line.release == Credit {} and is_summary(line, survey.hours[i], span, survey.window)
+  }
+
+  prove every i, credit in reach.passage.offtakes { 0 <= credit.marked <= credit.volume } by {
+    marked_is_part(credit, routing.outflow(ledger, i))
+  }
+
+  marked_is_part(reach.passage.passed, routing.passing(ledger))
+  prove every i, line in reach.sites { is_modest(line) } by {
+    prove is_credited(line, survey.lines, i, reach.passage)
+    prove has_site(survey.stretch, survey.lines[..i], line.kind, survey.hours[i])
+    summary_is_flow(survey.lines[i], survey.hours[i], span, survey.window)
+  }
+
+  credits_add_up(reach.sites, survey.lines, reach.passage, reach.sites.size)
+  prove lines_add_up(reach)
+  prove credited_to(reach.sites)
+    <= routing.volume_of(reach.passage.offtakes) + reach.passage.passed.volume
+}
+
+// The stream covers the period, and has none of the release outside the window.
+spec fn is_passing(stream: [Water], span: Span, window: Window) -> Bool {
+  stream.size == span.period.hours
+    and window.start <= window.end
+    and routing.has_release_only_in(stream, span.lead + window.start, span.lead + window.end)
+}
+
+spec fn is_harmless(reach: ReachAccount, survey: Survey, span: Span) -> Bool {
+  lines_add_up(reach)
+    and credited_to(reach.sites) <= beyond_tributaries(survey, span)
+    and every line in reach.sites { is_modest(line) }
+}
+
+proof fn dam_does_no_harm(report: Report, state: State, release: Release) {
+  require is_dam_line(report, state, release)
+  claim 0 <= report.dam.release.volume <= report.dam.all_water
+  claim is_passing(
+    report.workings.trace.from_dam,
+    report.workings.span,
+    window_above([], release, 0),
+  )
+
+  Workings { span, dam_hours, trace, .. } = report.workings
+  window = window_above([], release, 0)
+  routing.within_flow(trace.from_dam, dam_hours, span.lead, span.lead + window.end)
+  summary_is_flow(report.dam, dam_hours, span, window)
+}
+
+proof fn reaches_do_no_harm(
+  report: Report,
+  state: State,
+  release: Release,
+  calendar: Calendar,
+  count: Int,
+) {
+  require is_worked_out(report, state, release, calendar) and 0 <= count <= report.reaches.size
+
+  spec workings = report.workings
+  claim is_passing(
+    workings.trace.entering(count),
+    workings.span,
+    window_above(workings.surveys, release, count),
+  )
+  claim every i in 0..count {
+    is_harmless(report.reaches[i], workings.surveys[i], workings.span)
+  }
+
+  decreases count
+
+  if count == 0 {
+    dam_does_no_harm(report, state, release)
+  } else {
+    i = count - 1
+    reaches_do_no_harm(report, state, release, calendar, i)
+    reach_does_no_harm(
+      report.reaches[i],
+      workings.surveys[i],
+      workings.trace.ledgers[i],
+      workings.trace.entering(i),
+      window_above(workings.surveys, release, i),
+      state,
+      workings.legs[i],
+      workings.span,
+    )
+  }
+}

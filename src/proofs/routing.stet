@@ -95,7 +95,7 @@ proof fn settled_is_bounded(
   prove every share in entry.shares { share.release <= release_in(entry.shares) }
 }
 
-proof fn within_flow(stream: [Water], hours: [Hour], first: Int, last: Int) {
+pub proof fn within_flow(stream: [Water], hours: [Hour], first: Int, last: Int) {
   require 0 <= first <= last and has_release_only_in(stream, first, last)
   require every hour, water in stream { water.release <= hour_at(hours, hour).flow }
   claim release_in(stream) <= flow_in(hours, first, min(last, stream.size))

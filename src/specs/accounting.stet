@@ -180,6 +180,7 @@ spec fn is_dam_line(report: Report, state: State, release: Release) -> Bool {
 
   report.dam.name == release.dam
     and state.shows(dam_hours, release.dam, span.period, none)
+    and dam_hours.size == span.period.hours
     and is_summary(report.dam, dam_hours, span, window)
     and (every hour, flow in ordered {
       flow == if 0 <= hour - span.lead < window.end { release.flow } else { 0 }
@@ -188,15 +189,28 @@ spec fn is_dam_line(report: Report, state: State, release: Release) -> Bool {
     and routing.is_credit(report.dam.release, trace.from_dam)
 }
 
+spec fn is_conserved(report: Report) -> Bool {
+  opaque
+
+  released = report.dam.release.volume
+  passed = report.reaches.last()?.passage.passed.volume else released
+  report.reaches.sum(reach => routing.ended_in(reach.passage)) + passed == released
+    and every reach in report.reaches { routing.has_nothing_negative(reach.passage) }
+}
+
 spec fn is_worked_out(report: Report, state: State, release: Release, calendar: Calendar) -> Bool {
   opaque
 
   Workings { span, legs, surveys, trace, .. } = report.workings
+  hours_so_far = (calendar.now.seconds() - span.period.start.seconds()) / 3_600
 
   span.calendar == calendar
     and span.period.now == calendar.now
     and span.period.second_of(span.lead) == calendar.start_of(release.days.first).seconds()
+    and span.period.hours
+      == min(max(hours_so_far, 0), span.lead + window_above(surveys, release, legs.size).end)
     and is_dam_line(report, state, release)
+    and is_conserved(report)
     and report.reaches.size == legs.size
     and surveys.size == legs.size
     and trace.ledgers.size == legs.size
@@ -208,4 +222,54 @@ spec fn is_worked_out(report: Report, state: State, release: Release, calendar: 
         and routing.is_followed(reach.passage, trace.ledgers[i], trace.entering(i), survey.stretch)
         and are_credited(reach.sites, survey.lines, reach.passage)
     }
+}
+
+// ## What must never happen
+
+spec fn credited_to(lines: [SiteAccount]) -> Int { lines.sum(line => line.release.volume) }
+
+spec fn delivered_to(lines: [SiteAccount]) -> Int {
+  lines.sum(line => if line.kind is :wetland(_, _) { line.release.volume } else { 0 })
+}
+
+spec fn pumped_by(lines: [SiteAccount]) -> Int {
+  lines.sum(line => if line.kind is :pump(_) { line.release.volume } else { 0 })
+}
+
+spec fn is_modest(line: SiteAccount) -> Bool {
+  0 <= line.release.marked <= line.release.volume <= line.all_water
+    and (line.kind is not :tributary(_, _) or line.release.volume == 0)
+}
+
+spec fn lines_add_up(reach: ReachAccount) -> Bool {
+  delivered_to(reach.sites) >= 0
+    and pumped_by(reach.sites) >= 0
+    and delivered_to(reach.sites) + pumped_by(reach.sites)
+      == routing.volume_of(reach.passage.offtakes)
+}
+
+spec fn is_balanced(report: Report) -> Bool {
+  report.dam.release.volume >= 0
+    and is_conserved(report)
+    and every reach in report.reaches { lines_add_up(reach) }
+}
+
+spec fn beyond_tributaries(survey: Survey, span: Span) -> Int {
+  first = span.lead + survey.window.start
+  end = span.lead + survey.window.end
+  range_list(0, span.period.hours)
+    .sum(hour => if first <= hour < end { survey.stretch.beyond_tributaries(hour) } else { 0 })
+}
+
+spec fn Totals.accounted_for(self) -> Int {
+  @delivered + @pumped + @passed + @lost + @unverified + @travelling
+}
+
+spec fn Totals.has_nothing_negative(self) -> Bool {
+  @delivered >= 0
+    and @pumped >= 0
+    and @passed >= 0
+    and @lost >= 0
+    and @unverified >= 0
+    and @travelling >= 0
 }
