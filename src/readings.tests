@@ -1,3 +1,4 @@
+import server/saved_state
 import ./session { ask, deliver, run, state_after }
 
 const january = "2020-01-01T00:00:00Z 2020-02-01T00:00:00Z"
@@ -37,4 +38,21 @@ test "a listing that's too long is refused, and not cut short" {
   expect ask(edit state, "FLOWS dam {january}").starts_with("OK 10000\n")
   state.readings.record(Name("dam"), start + 24h, :height(1))
   expect ask(edit state, "FLOWS dam {january}") == "ERR too_many"
+}
+
+test "the store's rules let a reading be added, but not changed or removed" {
+  var before = state_after("DAM dam")
+  key = (Name("dam"), Moment.epoch())
+  before.readings.record(key.0, key.1, :height(1))
+
+  var after = copy before, tx = saved_state.fake_tx("", Moment.epoch())
+  change = each("add", "change", "remove")
+  match change {
+    "add" => after.readings.rows.put((key.0, key.1 + 1s), :height(2))
+    "change" => after.readings.rows.put(key, :height(2))
+    else => after.readings.rows.remove(key)
+  }
+
+  saved_state.run_rules(before, after, edit tx)
+  expect (tx.broken_rule is none) == (change == "add")
 }

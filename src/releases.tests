@@ -26,3 +26,14 @@ test "a release comes from a dam, and lasts a year at most" {
   expect ask(edit state, "RELEASE spring c 2020-03-10 2020-03-20 100") == "ERR no_site"
   expect ask(edit state, "RELEASE spring a 2020-01-01 2021-01-01 100") == "ERR too_long"
 }
+
+test "the store's rule catches an overlap that gets past an order" {
+  state = state_after("DAM a\nRELEASE spring a 2020-03-10 2020-03-20 100")
+  spring = state.releases.get(Name("spring"))
+  last_day = Days { first: spring.days.last, last: spring.days.last }
+  (name, dam, is_allowed) = each(("other", "a", false), ("other", "b", true), ("spring", "a", true))
+
+  var after = copy state.releases
+  after.rows.put(Name(name), Release { dam: Name(dam), days: last_day, flow: 1 })
+  expect after.adds_no_overlap_to(state.releases) == is_allowed
+}
