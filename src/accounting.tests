@@ -1,5 +1,6 @@
 import random
 import time
+import ./readings { Reading }
 import ./report_text
 import ./session { ask, first_of_march, gauge_hours, run, state_after }
 
@@ -214,4 +215,85 @@ test "beginning earlier would change nothing in a report" (travels: [Few; 6], se
   usual = report(state, release, calendar)
   earlier = follow(state, release, state.layout.course(release.dam), calendar, lead: 50)
   expect usual.dam == earlier.dam and usual.reaches == earlier.reaches
+}
+
+// ## Releases in a row
+
+// The most that each site reads, in millimetres. The pump's flow is what such a height would give.
+type Tops = [u16; 5]
+
+const mixing_sites = ["dam", "creek", "town", "cotton", "marsh"]
+const mixing_hours = 220  // By then, all of the water has passed.
+
+// Three releases in a row, which mix in two reaches. The marsh runs only in the hours given.
+fn mixing_river(travels: [Few; 4], tops: Tops, wet: (Int, Int), seed: u32) -> State {
+  var state = state_after("""
+    DAM dam
+    REACH upper dam {travels[0] - 1} {travels[1] * 5}
+    TRIBUTARY creek upper 1 2
+    GAUGE town upper
+    REACH lower town {travels[2] - 1} {travels[3] * 5}
+    PUMP cotton lower
+    WETLAND marsh lower 300
+    RELEASE first dam 2020-03-01 2020-03-01 9000
+    RELEASE second dam 2020-03-02 2020-03-02 9000
+    RELEASE third dam 2020-03-03 2020-03-04 9000
+    """)
+  add_curves(edit state, ["dam", "creek", "town", "marsh"])
+  var rng = random.new(seed)
+  for i, site in mixing_sites {
+    (start, end) = if site == "marsh" {
+      wet
+    } else if site == "dam" {
+      (0, 96)
+    } else {
+      (-100, mixing_hours)
+    }
+
+    for hour in -100..mixing_hours {
+      value = if start <= hour < end { tops[i] / 2 + rng.below(tops[i] / 2 + 1) } else { 0 }
+      reading: Reading = if site == "cotton" { :flow(value * 100) } else { :height(value) }
+      state.readings.record(Name(site), first_of_march + 1h * hour, reading)
+    }
+  }
+
+  state
+}
+
+fn measured_at(state: State, site: Str) -> Volume {
+  period = Period { start: first_of_march, hours: mixing_hours, now: session.now }
+  state.hours_at(Name(site), period).sum(hour => hour.flow)
+}
+
+fn totals_of_each(state: State) -> List<Totals> {
+  calendar = Calendar { utc_offset: 10h, now: session.now }
+  state.releases.all().map(((_, release)) => report(state, release, calendar).totals())
+}
+
+// Each report rounds by itself. In an hour, each of three releases can gain or lose a unit, which
+// is 42 litres, in each of two reaches and at the pump.
+fn rounding_over(hours: Int) -> Volume { 3 * 3 * hours }
+
+test "releases in a row share the water that one long release would have had" (
+  travels: [Few; 4],
+  tops: Tops,
+  seed: u32,
+) {
+  var state = mixing_river(travels, tops, (40, 100), seed)
+  apart = totals_of_each(state)
+  delivered = apart.sum(it => it.delivered)
+  expect apart.sum(it => it.released) == measured_at(state, "dam")
+  expect apart.sum(it => it.delivered + it.pumped + it.passed) <= measured_at(state, "dam")
+  expect delivered <= measured_at(state, "marsh") + rounding_over(60)
+
+  run(edit state, "REMOVE RELEASE second\nREMOVE RELEASE third")
+  run(edit state, "RELEASE first dam 2020-03-01 2020-03-04 9000")
+  expect (delivered - totals_of_each(state)[0].delivered).abs() <= rounding_over(60)
+}
+
+// Here they come to 0.001 ML more than the marsh measured, as NOTES.md explains.
+test "releases that are all of a wetland's water add up to it, to within the rounding" {
+  state = mixing_river([1, 9, 1, 9], [9_000, 0, 200, 30, 10], (60, 90), seed: 0)
+  delivered = totals_of_each(state).sum(it => it.delivered)
+  expect (delivered - measured_at(state, "marsh")).abs() < 2 * 24
 }

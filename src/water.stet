@@ -43,6 +43,7 @@ fn portion(kind: Amount, rest: Int, sample: Int) -> Amount {
   require 0 <= rest <= 1 << 51 and 0 <= sample <= kind + rest
   claim never panics
   claim result <= kind and 0 <= sample - result <= rest
+  claim result * (kind + rest) <= kind * sample
 
   if sample == 0 { return 0 }
   kind.mul_div(sample, kind + rest, :floor) else panic("a portion is no more than the whole")
@@ -80,6 +81,23 @@ pub proof fn a_rising_tributary_earns_nothing(
 
   claim identify(Water { ..due, tributary: due.tributary + rise }, measured + arrived).release
     <= identify(due, measured).release
+}
+
+// Two releases that are mixed in the same water are together credited with no more of an hour's
+// flow than the tributaries leave. To each, the other is part of the dam's other water.
+pub proof fn mixed_releases_share_the_flow(first: Water, second: Water, measured: Amount) {
+  require first.total() == second.total() and first.tributary == second.tributary
+  require second.release <= first.other
+
+  claim identify(first, measured).release + identify(second, measured).release
+    <= max(measured - first.tributary, 0)
+
+  whole = first.release + first.other
+  from_dam = min(max(measured - first.tributary, 0), whole)
+  (a, b) = (identify(first, measured).release, identify(second, measured).release)
+  prove a * whole <= first.release * from_dam and b * whole <= second.release * from_dam
+  prove (first.release + second.release) * from_dam <= whole * from_dam
+  prove (a + b) * whole <= whole * from_dam
 }
 
 // Takes an outlet's flow from water that's well mixed.
