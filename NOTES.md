@@ -20,6 +20,7 @@
 ## Other rules
 ### Readings and curves
 - A second value for the same site and time is refused, along with the rest of its datagram. So a faulty reading can't be corrected.
+- A datagram whose key is cancelled while it's waiting to be saved gets `ERR login`.
 - A reading or a gauging from more than ten minutes ahead of the server's clock is refused.
 - A reading stands until the next, for three hours at most. An hour that isn't wholly covered is a gap, and its uncovered part counts as dry. An hour or a day that has both a gap and a mark is shown as a gap.
 - A height from before its site's first curve is kept, and is a gap until a curve covers it.

@@ -2,7 +2,7 @@
 import error
 import net
 import tasks
-import ./datagram
+import ./datagram { Signed }
 import ./rejection { Rejection }
 import ./state { change, database }
 
@@ -34,6 +34,11 @@ fn receive(socket: net.Socket) -> tasks.Next<Received> {
 // A sender's address can be forged. So a datagram that isn't signed gets no reply, and any reply is
 // shorter than its datagram, which makes the server useless for flooding someone else.
 fn respond(bytes: [u8]) -> Text? {
+  // **Acknowledging.** It says OK only once the change that records the readings has been saved.
+  claim if result is some(reply) and reply.starts_with("OK") {
+    change returned _ and Signed.record_in returned _
+  }
+
   signed = try datagram.verify(database.state(), bytes)
   verdict = change((state, now) => {
     signed.record_in(edit state, now)

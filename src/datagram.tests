@@ -41,3 +41,11 @@ test "a reading has to be well formed, and not from the future" {
   )
   expect deliver(edit state, message) fails reason
 }
+
+test "a datagram is refused if its key is cancelled before it's recorded" {
+  var state = river()
+  signed = verify(state, sign(key_for(state, "pump"), "pump 2020-01-01T00:00:00Z 1"))
+    else panic("it's signed")
+  session.run(edit state, each("KEY pump", "REMOVE SITE pump\nWETLAND pump reach 1"))
+  expect signed.record_in(edit state, session.now) fails Rejection.login
+}

@@ -12,8 +12,19 @@ import server/saved_state_disk
 import ./access { Staff }
 import ./calendar
 import ./collector
-import ./state { database }
+import ./commands
+import ./datagram
+import ./readings
+import ./state { State, database }
 import ./talk
+
+// There's one way in for readings, and one for commands, and each has its check.
+claim never uses readings.Readings.record except [datagram.Signed.record_in]
+claim never uses commands.run except [talk.respond]
+claim never uses saved_state.Database.change except [collector.respond, talk.respond]
+
+// A site's key is read only to check its datagrams.
+claim never uses State.key_of except [datagram.verify, datagram.Signed.record_in]
 
 data Options is cli.Cli {
   listen: net.Address,          // where managers and field crews connect, over TCP

@@ -43,6 +43,10 @@ pub Readings is store.Tables
 
 pub fn Readings.new() -> Readings { Readings {} }
 
+pub spec fn Readings.row(self, site: Name, measured: Moment) -> Reading? {
+  @rows.row((site, measured))
+}
+
 // A reading that's sent again changes nothing, so a gauge can repeat it until it's acknowledged.
 pub fn Readings.record(edit self, site: Name, measured: Moment, reading: Reading) {
   if @rows.get((site, measured)) is some(earlier) {

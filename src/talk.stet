@@ -22,6 +22,9 @@ pub const options: listener.Options = listener.Options {
 }
 
 pub fn handle_connection(edit connection: listener.Connection, staff: Staff, utc_offset: Duration) {
+  // Each request has the role that its connection signed in with.
+  claim before respond(role, _, _) { last Staff.sign_in returned signed_in and signed_in == role }
+
   connection.mark_idle()
   login = connection.read_line(max_line_size)
   role = staff.sign_in(connection.socket, protocol.parse_login(login)) catch reason {
@@ -49,6 +52,11 @@ pub fn handle_connection(edit connection: listener.Connection, staff: Staff, utc
 }
 
 fn respond(role: Role, line: [u8], utc_offset: Duration) -> Text {
+  // **Permissions.** A crew can only enter and remove gaugings.
+  claim before commands.run(_, command, _) {
+    role is :manager or command is :enter_gauging(_, _, _) | :remove(:gauging(_, _))
+  }
+
   match protocol.parse(line) {
     :query(query) => {
       calendar = Calendar { utc_offset, now: Clock.now() }
