@@ -217,6 +217,115 @@ test "beginning earlier would change nothing in a report" (travels: [Few; 6], se
   expect usual.dam == earlier.dam and usual.reaches == earlier.reaches
 }
 
+// The reach's sites are listed by name, which mixes up their kinds, and no two figures are alike.
+test "each figure is written on its own site's line, under its own name" {
+  var state = state_after("""
+    DAM dam
+    REACH reach dam 24 1
+    WETLAND a reach 50
+    TRIBUTARY b reach 0 1
+    GAUGE c reach
+    PUMP d reach
+    TRIBUTARY e reach 2 1
+    WETLAND f reach 999
+    RELEASE autumn dam 2020-03-01 2020-03-05 960
+    """)
+  add_curves(edit state, ["dam", "a", "b", "c", "e", "f"])
+  run(edit state, "CURVE f 2020-03-05T00:00:00+10:00 0:0 1:100")
+  for (site, value) in [
+    ("dam", "9.6"),
+    ("a", "0.96"),
+    ("b", "2"),
+    ("c", "4.8"),
+    ("d", "144"),
+    ("f", "2.4"),
+  ] {
+    gauge_hours(edit state, site, [(120, value)])
+  }
+
+  gauge_hours(edit state, "e", [(110, "0.4")])  // Its last six hours at the foot are a gap.
+  calendar = Calendar { utc_offset: 10h, now: first_of_march + 120h }
+  lines = report_text.lines_of(
+    report(state, state.releases.get(Name("autumn")), calendar),
+    time.date(first_of_march + 10h),
+  )
+  expect lines.join("\n") == """
+    total released=4800.000 delivered=945.000 pumped=405.000 passed=1350.000 lost=900.000 unverified=240.000 travelling=960.000
+    dam dam release=4800.000 marked=0.000 all=4800.000 beyond=0 gaps=0
+    reach reach lost=900.000 unverified=240.000 travelling=960.000
+    wetland a release=270.000 marked=54.000 all=384.000 beyond=0 gaps=0 days=4 from=2020-03-02
+    tributary b release=0.000 marked=0.000 all=800.000 beyond=0 gaps=0
+    gauge c release=1350.000 marked=270.000 all=1920.000 beyond=0 gaps=0
+    pump d release=405.000 marked=81.000 all=576.000 beyond=0 gaps=0
+    tributary e release=0.000 marked=0.000 all=146.666 beyond=0 gaps=8
+    wetland f release=675.000 marked=135.000 all=960.000 beyond=24 gaps=0 days=0 from=-
+    """
+}
+
+// A creek's curve runs from `lowest` for `range` hundreds of ML/day, and it may have days of
+// service.
+data Creek { delay: Few, spread: Few, lowest: Few, range: Few, service: (Few, Few)? }
+
+// What leaves a channel in an hour, of flows that begin 50 hours before the release.
+fn leaving(flows: [Int], delay: Int, spread: Int) -> List<Int> {
+  List.filled_by(
+    flows.size,
+    hour => flows[max(hour - delay - spread + 1, 0)..max(hour - delay + 1, 0)].sum() / spread,
+  )
+}
+
+test "if the whole release soaks away, no creek's water is credited in its place" (
+  creeks: [Creek; 2],
+  travels: [Few; 4],
+  seed: u32,
+) {
+  var state = state_after("""
+    DAM dam
+    REACH upper dam {travels[0] - 1} {travels[1]}
+    GAUGE town upper
+    REACH lower town {travels[2] - 1} {travels[3]}
+    WETLAND marsh lower 300
+    RELEASE autumn dam 2020-03-01 2020-03-02 400
+    """)
+  start = first_of_march - 50h
+  var rng = random.new(seed), joining = List<List<Int>>()
+  for i, creek in creeks {
+    name = "creek-{i}"
+    (low, high) = (creek.lowest, creek.lowest + creek.range)
+    run(edit state, "TRIBUTARY {name} {["upper", "lower"][i]} {creek.delay - 1} {creek.spread}")
+    run(edit state, "CURVE {name} 2020-01-01T00:00:00Z {low}:{low * 100} {high}:{high * 100}")
+    if creek.service is some((a, b)) {
+      run(edit state, "SERVICE {name} 2020-03-0{min(a, b)} 2020-03-0{max(a, b)}")
+    }
+
+    // Beyond the curve, the height says nothing of the flow. A flood is rare, since it's a gap.
+    flows =
+      List.filled_by(150, _ => rng.below(if rng.below(30) == 0 { 30_000 } else { high * 1_000 }))
+    for hour, flow in flows {
+      height = if flow < low * 1_000 { 0 } else { min(flow, high * 1_000 + 1) }
+      state.readings.record(Name(name), start + 1h * hour, :height(height))
+    }
+
+    joining.push(leaving(flows, creek.delay - 1, creek.spread))
+  }
+
+  from_town = leaving(joining[0], travels[2] - 1, travels[3])
+  add_curves(edit state, ["dam"])
+  for site in ["town", "marsh"] {
+    run(edit state, "CURVE {site} 2020-01-01T00:00:00Z 0:0 100:10000")
+  }
+
+  for hour in 0..150 {
+    at = start + 1h * hour
+    state.readings.record(Name("dam"), at, :height(5_000))
+    state.readings.record(Name("town"), at, :height(joining[0][hour]))
+    state.readings.record(Name("marsh"), at, :height(from_town[hour] + joining[1][hour]))
+  }
+
+  expect totals(edit state).starts_with("total released=800.000 delivered=0.000 ")
+  expect ask(edit state, "REPORT autumn").contains("gauge town release=0.000 ")
+}
+
 // ## Releases in a row
 
 // The most that each site reads, in millimetres. The pump's flow is what such a height would give.

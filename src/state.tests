@@ -41,3 +41,31 @@ test "a site that's removed leaves nothing to another of its name" {
   expect ask(edit state, "CURVES town") == "OK 0" and ask(edit state, "GAUGINGS town") == "OK 0"
   expect state.key_of(Name("town")) is none
 }
+
+// Nothing here but the keys is random, so the two states differ only in those.
+test "no reply but KEY's depends on a site's key" {
+  var one = river(), other = river()
+  expect one.key_of(Name("town")) != other.key_of(Name("town"))
+  for request in [
+    "DAM dam",
+    "GAUGE town reach",
+    "PUMP town reach",
+    "RELEASE autumn dam 2020-03-01 2020-03-01 1",
+    "WETLAND marsh reach 1",
+    "SERVICE marsh 2020-01-01 2020-12-31",
+    "CURVE town {new_year} 0:0 1:200",
+    "GAUGING town {new_year} 1 100",
+    "SITES",
+    "RELEASES",
+    "CURVES town",
+    "GAUGINGS town",
+    "FLOWS town {new_year} 2021-01-01T00:00:00Z",
+    "WATERING marsh 2020-03-01 2020-03-02",
+    "WATERING town 2020-03-01 2020-03-02",
+    "REPORT autumn",
+    "REMOVE GAUGING town {new_year}",
+    "REMOVE SITE town",
+  ] {
+    expect ask(edit one, request) == ask(edit other, request)
+  }
+}
