@@ -94,12 +94,24 @@ spec fn Layout.are_sites_on(self, sites: [(Name, Site)], reach: Name) -> Bool {
     }
 }
 
-// Each leg begins at the gauge that ends the one before it, and the first at the dam.
+// Each leg begins at the gauge that ends the one before it, and the first at the dam. No reach is
+// left out below the last.
 pub spec fn Layout.is_course(self, legs: [Leg], dam: Name) -> Bool {
+  if not @is_chain(legs, dam) { return false }
+  last = legs.last() else return @is_end(dam)
+  (every (_, site) in last.sites { site.kind is not :gauge(_) })
+    or any (name, site) in last.sites { site.kind is :gauge(_) and @is_end(name) }
+}
+
+spec fn Layout.is_chain(self, legs: [Leg], dam: Name) -> Bool {
   every i, leg in legs {
     @has_leg(leg)
       and if i == 0 { leg.reach.head == dam } else { legs[i - 1].ends_at(leg.reach.head) }
   }
+}
+
+spec fn Layout.is_end(self, site: Name) -> Bool {
+  every name: Name { @reaches.row(name)?.head != site }
 }
 
 spec fn Leg.ends_at(self, gauge: Name) -> Bool {
@@ -112,7 +124,7 @@ pub fn Layout.course(self, dam: Name) -> List<Leg> {
 
   var legs = List<Leg>(), head = dam
   while @reaches.find(it => it.head, head) is some((name, reach)) {
-    invariant @is_course(legs, dam)
+    invariant @is_chain(legs, dam)
     invariant if legs.last() is some(above) { above.ends_at(head) } else { head == dam }
 
     legs.push(Leg { name, reach, sites: @sites_on(name) })
