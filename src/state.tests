@@ -42,10 +42,11 @@ test "a site that's removed leaves nothing to another of its name" {
   expect state.key_of(Name("town")) is none
 }
 
-// Nothing here but the keys is random, so the two states differ only in those.
 test "no reply but KEY's depends on a site's key" {
   var one = river(), other = river()
-  expect one.key_of(Name("town")) != other.key_of(Name("town"))
+  one.keys.remove(Name("town"))
+  key = Key(each("0", "f").repeat(64))
+  for site in ["dam", "town"] { other.keys.put(Name(site), key) }
   for request in [
     "DAM dam",
     "GAUGE town reach",
