@@ -93,19 +93,32 @@ A site's line has its share of the `release`, and how much of that is `marked` a
 Tributary water is taken to arrive in full, so the dam's water bears all of a reach's losses. That relies on the gauges and on the travel times. A tributary with no gauge can hide a loss, though it can't raise a credit above the release that was due.
 
 ## What's proved, and what's only tested
-These are proved, for every calculation that finishes:
-- **The curve in force.** Given a site's dated curves, a height is converted by the last one that had begun when it was measured. Working out those curves from the entries and the gaugings is only tested.
-- **Marks.** A height is marked exactly when it's beyond its curve, and one that isn't gets a flow between those of its neighbouring points. Carrying marks into hours, days and reports is only tested.
-- **No more than left the dam.** From the hourly flows, pumps, wetlands and the river's end are together credited with no more than was released, and that's no more than the dam's gauge measured or the manager ordered. The rest is lost, unverified or travelling, and none of those is negative.
-- **No tributary water.** In each hour, a reach's outlets are credited with no more than their measured flow less the tributary water that's due, and with nothing if there's a gap. If nothing is missing or lost, they get all of the release that's due. A tributary that rises never raises that hour's credit. That the right tributary water is due in each hour, in its own reach and those below, is only tested.
-- **Spells.** A day has enough exactly when its hourly flows average the wetland's need. Every day of a spell had enough, and no run is longer.
+The proofs run from the saved readings, curves and gaugings to the figures in a report. They hold for every calculation that finishes, and take the store's library on trust.
 
-That a saved reading is never changed or removed is checked on every write.
+- **The curve in force.** A height is converted by the curve that was entered for the time when it was measured. That curve is shifted only by the mean of two gaugings in a row that were made under it and disagree in the same direction. That every such pair does shift it, the 10% within which a gauging agrees, and the verdicts are only tested.
+- **Marks.** A height is marked exactly when it's beyond its curve, and one that isn't gets a flow between those of its neighbouring points. The exact flow is only tested. A mark is carried into its hour and its day, and onto all credit that depends on that hour, in its own reach and those below. A gap outranks a mark.
+- **Hourly means.** Each hour has the mean flow of the site's saved readings, second by second, with none left out. It's a gap exactly when a reading gave no flow, or none stood while the site was in service.
+- **A report's lines.** Every reach and site of the river has a line, which has that site's own water, marks and gaps, and its own outlet's credit. No line is credited with more than its `all`, and a tributary's with nothing. That a reach's outlets share its credit in proportion to their flows is only tested.
+- **No more than left the dam.** In each hour, the release is the lesser of the order and the dam's flow. The totals add up to what was released, and none is negative. Which of lost, unverified or travelling a shortfall goes under is only tested.
+- **Releases in a row.** No command can give a dam two releases on one day, and each report counts only what the dam measured on its own days. So together they're credited with no more than it let out. At a wetland, rounding can put their sum slightly above what it measured (question 6 in NOTES.md). That it's no more than rounding is only tested.
+- **No tributary water.** In each hour, a reach's outlets are credited with no more than their measured flow less the tributary water that's due, and with nothing if there's a gap. What's due has every reading of every tributary on the reach, after its travel and whatever its days of service, and the tributary water that passed the gauge above. A tributary below its curve counts as the curve's lowest flow, and one above it as a gap. If nothing is missing or lost, the outlets get all of the release that's due, and a tributary that rises never raises that hour's credit. A report begins early enough for a reach's own tributaries. That it does for those further up is only tested.
+- **Spells.** A day has enough exactly when its hourly means average the wetland's need, and it's never called short if it has a gap. Every day of a report's spell had enough, and no run is longer among the days when the release could be passing.
+- **Readings.** No change alters or removes a saved reading. A datagram is answered `OK` only after a change that recorded each of its values has succeeded, under the key that its site then had.
+- **Permissions.** A command runs with the role that its connection signed in with, and a crew's can only enter or remove a gauging. There's no other way to run a command or to record a reading.
 
-The rest is only tested. That includes averaging readings into hours, choosing the hours and the sites for a report and writing it out, signatures and permissions, and that acknowledged readings survive crashes and power failures. On a simulated river that doesn't follow the server's model, the volume delivered comes out 2% under the truth (test/season.py). A year's release past 500 sites, with 37 million readings, takes 7 s to report and 240 MB of memory (`test/largest.py 4`).
+These are checked as the server runs: that a reach has one gauge at most, and that a site's readings and curves come in order of time. So are the two rules above about saved readings and overlapping releases, on every write.
+
+The rest is only tested:
+- Reading a request, and turning a date into a time.
+- Writing out a reply. That includes what FLOWS lists, and the dates and the longest spell that WATERING gives.
+- Checking a token or a signature, and that no reply but KEY's depends on a site's key.
+- That acknowledged readings survive crashes and power failures.
+
+On a simulated river that doesn't follow the server's model, the volume delivered comes out 2% under the truth (test/season.py). A year's release past 500 sites, with 37 million readings, takes about 6 s to report and 240 MB of memory (`test/largest.py 4`).
 
 ## The code
 - **main**, **talk** and **collector** serve the two ports. **protocol**, **datagram** and **access** check what comes in, and **commands** and **queries** carry it out.
 - **state** has the saved data, with **layout**, **readings** and **releases**.
 - **curve**, **ratings** and **gaugings** turn heights into flows, **hourly** averages them, and **watering** finds the spells.
 - **water** divides one hour's flow, **routing** and **sliding** carry it down the river, and **accounting** and **report_text** make the report.
+- **specs/** defines the terms in routing's and accounting's claims, and **proofs/** has the lemmas. Neither is needed to follow the code.
