@@ -99,7 +99,7 @@ The proofs run from the saved readings, curves and gaugings to the figures in a 
 - **Marks.** A height is marked exactly when it's beyond its curve, and one that isn't gets a flow between those of its neighbouring points. The exact flow is only tested. A mark is carried into its hour and its day, and onto all credit that depends on that hour, in its own reach and those below. A gap outranks a mark.
 - **Hourly means.** Each hour has the mean flow of the site's saved readings, second by second, with none left out. It's a gap exactly when a reading gave no flow, or none stood while the site was in service.
 - **A report's lines.** Every reach and site of the river has a line, which has that site's own water, marks and gaps, and its own outlet's credit. No line is credited with more than its `all`, and a tributary's with nothing. That a reach's outlets share its credit in proportion to their flows is only tested.
-- **No more than left the dam.** In each hour, the release is the lesser of the order and the dam's flow. The totals add up to what was released, and none is negative. Which of lost, unverified or travelling a shortfall goes under is only tested.
+- **No more than left the dam.** In each hour, the release is the lesser of the order and the dam's flow. The totals add up to what was released, and none is negative. How the release shares losses with the dam's other water, and whether a shortfall is called lost, unverified or travelling, are only tested.
 - **Releases in a row.** No command can give a dam two releases on one day, and each report counts only what the dam measured on its own days. So together they're credited with no more than it let out. At a wetland, rounding can put their sum slightly above what it measured (question 6 in NOTES.md). That it's no more than rounding is only tested.
 - **No tributary water.** In each hour, a reach's outlets are credited with no more than their measured flow less the tributary water that's due, and with nothing if there's a gap. What's due has every reading of every tributary on the reach, after its travel and whatever its days of service, and the tributary water that passed the gauge above. A tributary below its curve counts as the curve's lowest flow, and one above it as a gap. If nothing is missing or lost, the outlets get all of the release that's due, and a tributary that rises never raises that hour's credit. A report begins early enough for a reach's own tributaries. That it does for those further up is only tested.
 - **Spells.** A day has enough exactly when its hourly means average the wetland's need, and it's never called short if it has a gap. Every day of a report's spell had enough, and no run is longer among the days when the release could be passing.

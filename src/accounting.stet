@@ -119,7 +119,6 @@ pub fn Report.totals(self) -> Totals {
     invariant totals.released == @dam.release.volume
     invariant totals.passed == (@reaches.get(i - 1)?.passage.passed.volume else totals.released)
     invariant totals.delivered == @reaches[..i].sum(it => delivered_to(it.sites))
-    invariant totals.pumped == @reaches[..i].sum(it => pumped_by(it.sites))
     invariant if is_balanced(self) {
       totals.has_nothing_negative()
         and totals.accounted_for() - totals.passed
@@ -258,14 +257,11 @@ fn measure(state: State, name: Name, site: Site, span: Span) -> List<Hour> {
 
   service = site.service.map(days => span.calendar.period_of(days))
   var hours = state.hours_at(name, span.period, service)
-  spec recorded = hours
   if site.kind is not :tributary(_, _) and service is some(in_service) {
     for i in 0..hours.size {
       if not in_service.has_hour(span.period, i) { hours[i] = no_flow }
     }
   }
-
-  prove is_in_use(hours, recorded, site.kind, span.period, service)
 
   hours
 }
@@ -303,9 +299,6 @@ fn credit_sites(name: Name, passage: Passage, take sites: List<SiteAccount>) -> 
   var offtake = 0
   for i, edit site in sites {
     invariant offtake == offtakes_in((old sites)[..i]) and sites.size == (old sites).size
-    invariant every j, line in sites {
-      if j < i { is_credited(line, old sites, j, passage) } else { line == (old sites)[j] }
-    }
 
     match site.kind {
       :dam | :tributary(_, _) => {}

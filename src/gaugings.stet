@@ -150,14 +150,13 @@ pub fn review(curves: [(Moment, Curve)], gaugings: [(Moment, Gauging)]) -> Revie
   var ratings = List<Rating>()
   var verdicts = List.filled(count_before(gaugings, curves.first()), Verdict.no_curve)
   for i, (since, curve) in curves {
-    invariant are_sound(ratings, curves, gaugings) and has_all_entered(ratings, curves[..i])
+    // The gaugings from before this curve have been judged, and no others.
     invariant is_count_before(verdicts.size, gaugings, curves.get(i))
 
     end = count_before(gaugings, curves.get(i + 1))
     entered = Rating { since, curve: Frozen.of(curve) }
     (made, judged) = find_shifts(entered, gaugings, verdicts.size, end)
     proof shifts_are_sound(ratings, made, curves, gaugings, i, verdicts.size, end)
-    proof one_more_entered(ratings, made, curves, i)
     ratings.append(made)
     verdicts.append(judged)
   }

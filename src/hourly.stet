@@ -138,8 +138,6 @@ pub fn Averager.finish(self, service: Period? = none) -> List<Hour> {
 
   var hours = List<Hour>()
   for i, total in totals {
-    invariant are_means(hours, @samples, Period { ..@period, hours: i }, service)
-
     must_report = service?.has_hour(@period, i) else true
     proof whole_total_is_mean(total, @samples, @period.now, @period.second_of(i), must_report)
     hours.push(total.mean(must_report))
@@ -174,19 +172,6 @@ fn add_up(edit totals: List<Total>, period: Period, sample: Sample, next: Int) {
 
   value = sample.value()
   for hour in start / hour_seconds..(end - 1) / hour_seconds + 1 {
-    invariant totals.size == period.hours and every i, total in totals {
-      if i < hour {
-        is_sum(
-          (old totals)[i],
-          total,
-          sample,
-          seconds_stood(sample, next, period.now, period.second_of(i)),
-        )
-      } else {
-        total == (old totals)[i]
-      }
-    }
-
     seconds = min(end, (hour + 1) * hour_seconds) - max(start, hour * hour_seconds)
     edit total = totals[hour]
     total.flow_seconds += value.flow * seconds

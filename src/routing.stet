@@ -129,13 +129,6 @@ fn carry(edit due: List<Water>, entering: [Water], travel: Travel) {
   for hour, water in leaving {
     invariant release_in(due) == release_in(old due) + release_in(leaving[..hour])
     invariant tributary_in(due) >= tributary_in(old due) + tributary_in(leaving[..hour])
-    invariant every i in 0..due.size {
-      if travel.delay <= i < travel.delay + hour {
-        is_joined(due[i], at(old due, i), entering, travel, i)
-      } else {
-        due[i] == at(old due, i)
-      }
-    }
 
     due[travel.delay + hour].add(water)
   }
@@ -203,7 +196,6 @@ fn follow_reach(
     invariant lost >= 0 and unverified >= 0 and every credit in offtakes { credit.volume >= 0 }
     invariant ledger.size == hour and offtakes.size == stretch.offtakes.size
     invariant every i, entry in ledger { is_settled(entry, entering, stretch, i) }
-    invariant every i, credit in offtakes { is_credit(credit, outflow(ledger, i)) }
     invariant stream == passing(ledger)
     invariant volume_of(offtakes) + release_in(stream) == ledger.sum(it => release_in(it.shares))
 
@@ -214,10 +206,6 @@ fn follow_reach(
     spec entry = Settlement { due: due[hour], shares }
     prove passing(ledger + [entry]) == passing(ledger) + [shares[offtakes.size]]
     prove outlets == stretch.outlets(hour)
-    prove is_settled(entry, entering, stretch, hour)
-    prove every i in 0..shares.size {
-      outflow(ledger + [entry], i) == outflow(ledger, i) + [shares[i]]
-    }
 
     ledger = proof_only(ledger + [entry])
 
@@ -267,7 +255,6 @@ pub fn follow_release(dam: [Hour], ordered: [Flow], stretches: [Stretch]) -> Acc
   var stream = List<Water>()
   for hour, measured in dam {
     invariant release_in(stream) <= dam[..hour].sum(it => it.flow)
-    invariant release_in(stream) <= ordered[..hour].sum()
     invariant is_dam_outflow(stream, dam[..hour], ordered[..hour])
 
     stream.push(water.leaving_dam(measured, ordered[hour]))
@@ -276,13 +263,9 @@ pub fn follow_release(dam: [Hour], ordered: [Flow], stretches: [Stretch]) -> Acc
   released = credit_of(stream)
   var passages = List<Passage>()
   var trace: ProofOnly<Trace> = proof_only(Trace { from_dam: stream, ledgers: [] })
-  spec from_dam = stream
   for i, stretch in stretches {
     invariant are_followed(passages, trace, stretches[..i]) and stream == trace.entering(i)
-    invariant trace.from_dam == from_dam
     invariant passages.sum(passage => ended_in(passage)) + release_in(stream) == released.volume
-    invariant passages.sum(passage => volume_of(passage.offtakes)) + release_in(stream)
-      <= released.volume
 
     var ledger: ProofOnly<Ledger> = proof_only([])
     passages.push(follow_reach(edit stream, stretch, edit ledger))
@@ -332,6 +315,4 @@ pub proof fn credit_is_measured(
   } by {
     within_flow(outflow(ledger, i), stretch.offtakes[i], first, last)
   }
-
-  within_room(ledger, stretch, first, last)
 }

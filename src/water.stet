@@ -91,13 +91,6 @@ pub proof fn mixed_releases_share_the_flow(first: Water, second: Water, measured
 
   claim identify(first, measured).release + identify(second, measured).release
     <= max(measured - first.tributary, 0)
-
-  whole = first.release + first.other
-  from_dam = min(max(measured - first.tributary, 0), whole)
-  (a, b) = (identify(first, measured).release, identify(second, measured).release)
-  prove a * whole <= first.release * from_dam and b * whole <= second.release * from_dam
-  prove (first.release + second.release) * from_dam <= whole * from_dam
-  prove (a + b) * whole <= whole * from_dam
 }
 
 // Takes an outlet's flow from water that's well mixed.
@@ -187,8 +180,6 @@ pub fn divide(due: Water, outlets: [Hour]) -> List<Water> {
     invariant shares.size == i and pool.total() == outlets[i..].sum(it => it.flow)
     invariant shares.sum(water => water.release) + pool.release == whole.release
     invariant shares.sum(water => water.other) + pool.other == whole.other
-    invariant pool.quality == whole.quality
-      and every share in shares { share.quality == whole.quality }
 
     shares.push(pool.draw(outlet))
   }

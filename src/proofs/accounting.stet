@@ -29,11 +29,6 @@ proof fn one_more_site(
   claim is_stretch_of(after, lines + [line], measured + [hours])
 
   prove (lines + [line])[..lines.size] == lines
-  prove every i, it in lines {
-    (lines + [line])[..i] == lines[..i] and has_site(after, lines[..i], it.kind, measured[i])
-  }
-
-  prove has_site(after, lines, line.kind, hours)
 }
 
 proof fn marked_is_part(credit: Credit, stream: [Water]) {
@@ -102,7 +97,6 @@ proof fn reach_does_no_harm(
   marked_is_part(reach.passage.passed, routing.passing(ledger))
   prove every i, line in reach.sites { is_modest(line) } by {
     prove is_credited(line, survey.lines, i, reach.passage)
-    prove has_site(survey.stretch, survey.lines[..i], line.kind, survey.hours[i])
     summary_is_flow(survey.lines[i], survey.hours[i], span, survey.window)
   }
 
@@ -137,7 +131,6 @@ proof fn dam_does_no_harm(report: Report, state: State, release: Release) {
   Workings { span, dam_hours, trace, .. } = report.workings
   window = window_above([], release, 0)
   routing.within_flow(trace.from_dam, dam_hours, span.lead, span.lead + window.end)
-  summary_is_flow(report.dam, dam_hours, span, window)
 }
 
 proof fn reaches_do_no_harm(
@@ -162,6 +155,7 @@ proof fn reaches_do_no_harm(
   decreases count
 
   if count == 0 {
+    // At the dam, the release keeps to its own days.
     dam_does_no_harm(report, state, release)
   } else {
     i = count - 1

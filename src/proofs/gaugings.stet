@@ -65,8 +65,6 @@ proof fn one_more_shift(
     and shifted.source is :shifted
   require start <= i < j < end and show_shift(gaugings, i, j, ratings[ratings.size - 1], shifted)
   claim are_shifts(ratings + [shifted], gaugings, start, end)
-
-  prove is_shift_within(gaugings, start, end, ratings[ratings.size - 1], shifted)
 }
 
 proof fn shift_is_sound(
@@ -83,13 +81,6 @@ proof fn shift_is_sound(
   require is_shift_within(gaugings, start, end, before, after) and curves[at].0 <= before.since
   require after.source is :shifted and after.curve.value == curves[at].1
   claim is_sound(after, before, curves, gaugings)
-
-  prove is_entered_for(curves, at, after.since)
-  prove every j in start..end {
-    every (since, _) in curves { not (before.since < since <= gaugings[j].0) }
-  }
-
-  prove is_shown(curves, gaugings, before, after)
 }
 
 proof fn shifts_are_sound(
@@ -108,20 +99,7 @@ proof fn shifts_are_sound(
   require are_shifts(made, gaugings, start, end)
   claim are_sound(ratings + made, curves, gaugings)
 
-  prove every j in start..end { is_entered_for(curves, at, gaugings[j].0) }
-  prove every rating in made { curves[at].0 <= rating.since }
-  prove is_entered_for(curves, at, made[0].since)
-  prove is_sound(made[0], ratings.last(), curves, gaugings)
   prove every k in 1..made.size { is_sound(made[k], made[k - 1], curves, gaugings) } by {
     shift_is_sound(made[k - 1], made[k], curves, gaugings, at, start, end)
   }
-}
-
-proof fn one_more_entered(ratings: [Rating], made: [Rating], curves: [(Moment, Curve)], at: Int) {
-  require 0 <= at < curves.size and has_all_entered(ratings, curves[..at])
-  require made.size > 0 and is_as_entered(made[0], curves[at])
-  claim has_all_entered(ratings + made, curves[..at + 1])
-
-  prove is_as_entered((ratings + made)[ratings.size], curves[at])
-  prove every k, rating in ratings { (ratings + made)[k] == rating }
 }

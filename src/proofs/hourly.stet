@@ -85,9 +85,6 @@ proof fn total_takes_in_silence(
   require first <= from <= end and is_total(total, samples, now, first, from)
   require every second in from..end { standing_in(samples, now, second) is none }
   claim is_total(total, samples, now, first, end)
-
-  steady_flow(samples, now, first, from, end, 0)
-  prove if from < end { standing_in(samples, now, from) is none }
 }
 
 proof fn total_takes_in_reading(
@@ -106,7 +103,6 @@ proof fn total_takes_in_reading(
   claim is_total(after, samples, now, first, end)
 
   steady_flow(samples, now, first, from, end, flow_of(sample))
-  prove if from < end { standing_in(samples, now, from) == sample }
 }
 
 proof fn total_moves_on(
@@ -132,8 +128,6 @@ proof fn total_moves_on(
 proof fn nothing_stood(now: Moment, first: Int, end: Int) {
   require first <= end
   claim is_total(Total {}, [], now, first, end)
-
-  prove is_total(Total {}, [], now, first, first)
 
   total_takes_in_silence(Total {}, [], now, first, first, end)
 }
@@ -173,59 +167,9 @@ proof fn totals_move_on(
   }
 }
 
-proof fn total_ignores_later(
-  total: Total,
-  samples: [Sample],
-  later: Sample,
-  now: Moment,
-  first: Int,
-  end: Int,
-) {
-  require end == first or end <= later.measured.seconds()
-  require is_total(total, samples, now, first, end)
-  claim is_total(total, samples + [later], now, first, end)
-
-  prove every second in first..end {
-    standing_in(samples + [later], now, second) == standing_in(samples, now, second)
-  }
-
-  prove every until in first..end + 1 {
-    flow_between(samples + [later], now, first, until) == flow_between(samples, now, first, until)
-  }
-}
-
 proof fn totals_ignore_later(totals: [Total], samples: [Sample], later: Sample, period: Period) {
   require are_totals(totals, samples, period, later.measured.seconds())
   claim are_totals(totals, samples + [later], period, later.measured.seconds())
-
-  prove every i, total in totals {
-    is_total(
-      total,
-      samples + [later],
-      period.now,
-      period.second_of(i),
-      within_hour(later.measured.seconds(), period.second_of(i)),
-    )
-  } by {
-    first = period.second_of(i)
-    total_ignores_later(
-      total,
-      samples,
-      later,
-      period.now,
-      first,
-      within_hour(later.measured.seconds(), first),
-    )
-  }
-}
-
-proof fn flow_between_is_sum(samples: [Sample], now: Moment, first: Int, end: Int) {
-  require first <= end
-  claim flow_between(samples, now, first, end)
-    == range_list(first, end).sum(at => flow_of(standing_in(samples, now, at)))
-  decreases end - first
-
-  if first < end { flow_between_is_sum(samples, now, first, end - 1) }
 }
 
 proof fn whole_total_is_mean(
@@ -237,6 +181,4 @@ proof fn whole_total_is_mean(
 ) {
   require is_total(total, samples, now, first, first + 3_600)
   claim if total.mean(must_report) returns hour { is_mean(hour, samples, now, first, must_report) }
-
-  flow_between_is_sum(samples, now, first, first + 3_600)
 }

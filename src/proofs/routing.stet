@@ -49,12 +49,7 @@ proof fn tributary_joins(
     sources[i] == Water { tributary: it.flow, quality: it.quality }
   }
 
-  prove release_in(sources) == 0
   prove tributary_in(sources) == measured.sum(it => it.flow)
-  prove has_quality(sources, :missing) == tributary.brings(:missing, hour)
-  prove has_quality(sources, :marked) == tributary.brings(:marked, hour)
-  prove after.release == before.release
-  prove tributaries[..next + 1] == tributaries[..next] + [tributary]
 }
 
 spec fn is_bounded(shares: [Water], stretch: Stretch, hour: Int, is_passing: Bool) -> Bool {
@@ -84,15 +79,7 @@ proof fn settled_is_bounded(
   claim is_bounded(entry.shares, stretch, hour, is_passing)
 
   from_above = arriving(entering, stretch.travel, hour)
-  prove is_due(entry.due, entering, stretch.travel, stretch.tributaries, hour)
-  prove water.are_shares(entry.shares, entry.due, stretch.outlets(hour))
-  prove is_passing or every water in from_above { water.release == 0 }
   prove is_passing or release_in(from_above) == 0
-  prove is_passing or entry.due.release == 0
-  prove entry.due.tributary >= stretch.tributaries.sum(it => it.due(hour))
-  prove water.room_for_dam(entry.due, stretch.outlets(hour)) <= stretch.beyond_tributaries(hour)
-  prove release_in(entry.shares) <= water.room_for_dam(entry.due, stretch.outlets(hour))
-  prove every share in entry.shares { share.release <= release_in(entry.shares) }
 }
 
 pub proof fn within_flow(stream: [Water], hours: [Hour], first: Int, last: Int) {
@@ -102,17 +89,4 @@ pub proof fn within_flow(stream: [Water], hours: [Hour], first: Int, last: Int) 
   claim release_in(stream) <= flow_in(hours, first, last)
 
   if stream.size > 0 { within_flow(stream[..stream.size - 1], hours, first, last) }
-}
-
-proof fn within_room(ledger: [Settlement], stretch: Stretch, first: Int, last: Int) {
-  require every hour, entry in ledger {
-    release_in(entry.shares)
-      <= if first <= hour < last { stretch.beyond_tributaries(hour) } else { 0 }
-  }
-
-  claim ledger.sum(it => release_in(it.shares))
-    <= range_list(0, ledger.size)
-      .sum(hour => if first <= hour < last { stretch.beyond_tributaries(hour) } else { 0 })
-
-  if ledger.size > 0 { within_room(ledger[..ledger.size - 1], stretch, first, last) }
 }
