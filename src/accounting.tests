@@ -132,6 +132,19 @@ fn marsh_and_creek() -> State {
   state
 }
 
+test "a report marks a height beyond its curve, even in an hour that has a gap" {
+  var state = marsh_and_creek()
+  gauge_hours(edit state, "creek", [(144, "11")])
+  expect ask(edit state, "REPORT autumn")
+    .contains("creek release=0.000 marked=0.000 all=0.000 beyond=72 gaps=72")
+
+  // The dam's gauge comes back at half past the hour, above its curve.
+  run(edit state, "RELEASE winter dam 2020-06-01 2020-06-01 2400")
+  gauge_hours(edit state, "dam", [(1, "24")], start: first_of_march + 24h * 92 + 23h + 30m)
+  expect ask(edit state, "REPORT winter")
+    .contains("dam dam release=50.000 marked=50.000 all=50.000 beyond=1 gaps=24")
+}
+
 test "a tributary's water is never credited, whatever its days of service" {
   var state = marsh_and_creek()
   gauge_hours(edit state, "creek", [(144, "3")])

@@ -36,6 +36,13 @@ test "a spell is broken by a short day, or by one that the gaps leave in doubt" 
     """
 }
 
+test "a day that has enough only by a height beyond the curve is marked, even if it has a gap" {
+  var state = marsh()
+  deliver(edit state, "marsh 2020-03-01T09:00:00+10:00 30")
+  expect ask(edit state, "WATERING marsh 2020-03-01 2020-03-01").lines()[1]
+    == "2020-03-01 enough flow=375.000 data=missing,marked"
+}
+
 test "of two equal spells, the earlier is given" {
   var state = marsh()
   gauge_hours(edit state, "marsh", [(24, "0"), (48, "1"), (24, "0"), (48, "1")])
