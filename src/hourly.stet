@@ -70,7 +70,7 @@ spec fn is_mean(hour: Hour, samples: [Sample], now: Moment, first: Int, must_rep
 
   hour.flow == range_list(first, end).sum(at => flow_of(standing_in(samples, now, at))) / 3_600
     and (hour.quality is :missing) == has_gap
-    and (hour.quality is :marked) == (is_marked and not has_gap)
+    and (hour.quality is :marked) == is_marked
 }
 
 pub spec fn is_in_service(service: Period?, period: Period, hour: Int) -> Bool {

@@ -56,7 +56,7 @@ spec fn is_judged(day: Day, hours: [Hour], need: Flow) -> Bool {
     and (day.verdict is :enough) == has_enough
     and (day.verdict is :unknown) == (has_gap and not has_enough)
     and (day.quality is :missing) == has_gap
-    and (day.quality is :marked) == (has_mark and not has_gap)
+    and (day.quality is :marked) == has_mark
 }
 
 pub fn judge_days(hours: [Hour], need: Flow) -> List<Day> {

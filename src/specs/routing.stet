@@ -26,9 +26,8 @@ spec fn has_quality(stream: [Water], quality: Quality) -> Bool {
   any water in stream { water.quality == quality }
 }
 
-// A gap outranks a mark.
 spec fn is_worst(quality: Quality, has_gap: Bool, has_mark: Bool) -> Bool {
-  (quality is :missing) == has_gap and (quality is :marked) == (has_mark and not has_gap)
+  (quality is :missing) == has_gap and (quality is :marked) == has_mark
 }
 
 // The water is what's due at a reach's foot in an hour. Its release is an even share of what's
