@@ -23,7 +23,7 @@
 - A second value for the same site and time is refused, along with the rest of its datagram. So a faulty reading can't be corrected.
 - A datagram whose key is cancelled while it's waiting to be saved gets `ERR login`.
 - A reading or a gauging from more than ten minutes ahead of the server's clock is refused.
-- A reading stands until the next, for three hours at most. An hour that isn't wholly covered is a gap, and its uncovered part counts as dry. An hour or a day that has both a gap and a mark is shown as a gap.
+- A reading stands until the next, for three hours at most. An hour that isn't wholly covered is a gap, and its uncovered part counts as dry. An hour that has both a gap and a mark counts in both `gaps` and `beyond`.
 - A height from before its site's first curve is kept, and is a gap until a curve covers it.
 - A curve is straight between its points, and both height and flow have to rise. Beyond it, the nearest line is extended, as far down as zero. If that would be over 10,000,000 ML/day, there's no flow.
 - A gauging agrees if the curve is within 10% of its flow or 1 cm of its height. One whose flow is outside the curve is passed over.
@@ -34,7 +34,7 @@
 - A dam has one release on any day. To vary the flow, order several in a row.
 - The release shares losses in proportion with the dam's other water. Every outlet of a reach takes the same mixture.
 - Accounts are settled by the hour, so water that arrives sooner or later than its reach's travel says can count as lost. Flow beyond what was due counts as a tributary's.
-- A tributary that's above its curve counts as a gap, since its flood may be larger than it looks. One that's below its curve counts as the curve's lowest flow, marked, since it can't be more. A report's `all` has that flow, though FLOWS shows the extended line. So begin a creek's curve at zero flow.
+- A tributary that's above its curve is marked and counts as a gap, since its flood may be larger than it looks. One that's below its curve counts as the curve's lowest flow, marked, since it can't be more. A report's `all` has that flow, though FLOWS shows the extended line. So begin a creek's curve at zero flow.
 - Outside its days of service, a tributary is taken to be dry only while it's silent. A height that gives no flow is still a gap.
 - A wetland's days of service don't limit its spells, which come from all of its readings.
 - Water that passes a gauge in an unverified hour counts as a tributary's from there on.

@@ -82,7 +82,7 @@ A river is a chain of reaches below a dam. Water that enters a reach begins to l
 | `CURVES site` | Each curve that was entered, and each shift from it in metres |
 | `GAUGINGS site` | Each gauging, with its verdict as it now stands |
 | `FLOWS site from until` | Each reading's time, height, flow and mark: `within`, `below`, `above`, `no-curve` or `metered` |
-| `WATERING wetland first last` | Whether each day was `enough`, `short` or `unknown`, and then the longest spell |
+| `WATERING wetland first last` | Whether each day was `enough`, `short` or `unknown`, and whether its data is `good`, `marked`, `missing` in part or `missing,marked`. Then the longest spell |
 | `REPORT release` | The totals, and then the dam, and each reach with its sites |
 
 ### Reading a report
@@ -96,7 +96,7 @@ Tributary water is taken to arrive in full, so the dam's water bears all of a re
 The proofs run from the saved readings, curves and gaugings to the figures in a report. They hold for every calculation that finishes, and take the store's library on trust.
 
 - **The curve in force.** A height is converted by the curve that was entered for the time when it was measured. That curve is shifted only by the mean of two gaugings in a row that were made under it and disagree in the same direction. That every such pair does shift it, the 10% within which a gauging agrees, and the verdicts are only tested.
-- **Marks.** A height is marked exactly when it's beyond its curve, and one that isn't gets a flow between those of its neighbouring points. The exact flow is only tested. A mark is carried into its hour and its day, and onto all credit that depends on that hour, in its own reach and those below. A gap outranks a mark.
+- **Marks.** A height is marked exactly when it's beyond its curve, and one that isn't gets a flow between those of its neighbouring points. The exact flow is only tested. A mark is carried into its hour and its day, and onto all credit that depends on that hour, in its own reach and those below. A gap doesn't remove it.
 - **Hourly means.** Each hour has the mean flow of the site's saved readings, second by second, with none left out. It's a gap exactly when a reading gave no flow, or none stood while the site was in service.
 - **A report's lines.** Every reach and site of the river has a line, which has that site's own water, marks and gaps, and its own outlet's credit. No line is credited with more than its `all`, and a tributary's with nothing. That a reach's outlets share its credit in proportion to their flows is only tested.
 - **No more than left the dam.** In each hour, the release is the lesser of the order and the dam's flow. The totals add up to what was released, and none is negative. How the release shares losses with the dam's other water, and whether a shortfall is called lost, unverified or travelling, are only tested.

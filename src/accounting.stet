@@ -11,7 +11,7 @@ import ./units { Flow, Name, Travel }
 import ./water { Water }
 import ./watering { Day, Spell }
 
-const no_flow = Hour { flow: 0, quality: :good }
+const no_flow = Hour { flow: 0 }
 
 // What a site measured in the hours when the release could be passing it.
 pub data SiteAccount {
@@ -276,8 +276,8 @@ fn summarize(name: Name, kind: Kind, hours: [Hour]) -> SiteAccount {
     name,
     kind,
     all_water: hours.sum(hour => hour.flow),
-    marked_hours: hours.count(hour => hour.quality is :marked),
-    gap_hours: hours.count(hour => hour.quality is :missing),
+    marked_hours: hours.count(hour => hour.quality.is_marked),
+    gap_hours: hours.count(hour => hour.quality.has_gap),
   }
 }
 

@@ -9,17 +9,18 @@ pub const max_reading_age = 3h
 
 const hour_seconds = 3_600
 
-pub type Quality =
-  | good     // It all comes from within a curve, or from a meter.
-  | marked   // Some of it comes from beyond a curve.
-  | missing  // Some of the time has no flow on record.
-
-pub fn Quality.worst(self, other: Quality) -> Quality {
-  if Int(other) > Int(self) { other } else { self }
+// It has neither a mark nor a gap if it all comes from within a curve, or from a meter.
+pub data Quality {
+  is_marked: Bool = false,  // Some of it comes from beyond a curve.
+  has_gap: Bool = false,    // Some of the time has no flow on record.
 }
 
-// Time with no flow on record counts as dry, so a missing hour's flow is a lower bound.
-pub data Hour { flow: Flow, quality: Quality }
+pub fn Quality.with_flaws_of(self, other: Quality) -> Quality {
+  Quality { is_marked: @is_marked or other.is_marked, has_gap: @has_gap or other.has_gap }
+}
+
+// Time with no flow on record counts as dry, so the flow of an hour with a gap is a lower bound.
+pub data Hour { flow: Flow, quality: Quality = Quality {} }
 
 // A run of whole hours. Nothing is known of the time from `now` on.
 pub data Period { start: Moment, hours: Size, now: Moment }
@@ -69,8 +70,7 @@ spec fn is_mean(hour: Hour, samples: [Sample], now: Moment, first: Int, must_rep
   has_gap = is_unusable or (is_silent and must_report)
 
   hour.flow == range_list(first, end).sum(at => flow_of(standing_in(samples, now, at))) / 3_600
-    and (hour.quality is :missing) == has_gap
-    and (hour.quality is :marked) == is_marked
+    and hour.quality == Quality { is_marked, has_gap }
 }
 
 pub spec fn is_in_service(service: Period?, period: Period, hour: Int) -> Bool {
@@ -90,8 +90,8 @@ pub spec fn are_in_order(samples: [Sample]) -> Bool {
 
 // ## Working it out
 
-// `seconds` counts those in which a reading stood, and the quality is the worst of those readings.
-data Total { flow_seconds: Int = 0, seconds: Int = 0, quality: Quality = :good }
+// `seconds` counts those in which a reading stood, and the quality has the flaws of those readings.
+data Total { flow_seconds: Int = 0, seconds: Int = 0, quality: Quality = Quality {} }
 
 pub type Averager {
   pub readonly period: Period,
@@ -147,15 +147,14 @@ pub fn Averager.finish(self, service: Period? = none) -> List<Hour> {
 }
 
 fn Total.mean(self, must_report: Bool) -> Hour {
-  Hour {
-    flow: @flow_seconds / hour_seconds,
-    quality: if must_report and @seconds < hour_seconds { :missing } else { @quality },
-  }
+  silence = Quality { has_gap: must_report and @seconds < hour_seconds }
+  Hour { flow: @flow_seconds / hour_seconds, quality: @quality.with_flaws_of(silence) }
 }
 
 fn Sample.value(self) -> Hour {
-  some(Rated { flow: some(flow), mark }) = @rated else return Hour { flow: 0, quality: :missing }
-  Hour { flow, quality: if mark is :within { :good } else { :marked } }
+  Rated { flow, mark } = @rated else return Hour { flow: 0, quality: Quality { has_gap: true } }
+  quality = Quality { is_marked: mark is not :within, has_gap: flow is none }
+  Hour { flow: flow else 0, quality }
 }
 
 // Adds a reading to each hour in which it stood, given the second at which the next was measured.
@@ -176,6 +175,6 @@ fn add_up(edit totals: List<Total>, period: Period, sample: Sample, next: Int) {
     edit total = totals[hour]
     total.flow_seconds += value.flow * seconds
     total.seconds += seconds
-    total.quality = total.quality.worst(value.quality)
+    total.quality = total.quality.with_flaws_of(value.quality)
   }
 }

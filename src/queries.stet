@@ -2,6 +2,7 @@
 import ./accounting
 import ./calendar { Calendar, Days }
 import ./curve { Rated }
+import ./hourly { Quality }
 import ./layout { Kind, Layout }
 import ./protocol { Query }
 import ./ratings { Rating }
@@ -117,11 +118,20 @@ fn list_watering(state: State, wetland: Name, days: Days, calendar: Calendar) ->
   var lines = List<Text>()
   for i, day in judged {
     flow = format_thousandths(day.mean_flow)
-    lines.push("{dates[i]} {day.verdict.name} flow={flow} data={day.quality.name}")
+    lines.push("{dates[i]} {day.verdict.name} flow={flow} data={describe_quality(day.quality)}")
   }
 
   lines.push("longest {report_text.describe_spell(watering.longest_spell(judged), days.first)}")
   lines
+}
+
+fn describe_quality(quality: Quality) -> Str {
+  match (quality.has_gap, quality.is_marked) {
+    (false, false) => "good"
+    (false, true) => "marked"
+    (true, false) => "missing"
+    (true, true) => "missing,marked"
+  }
 }
 
 fn describe_release(name: Name, release: Release) -> Text {

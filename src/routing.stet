@@ -52,7 +52,7 @@ pub spec fn has_nothing_negative(passage: Passage) -> Bool {
 
 fn Credit.add(edit self, water: Water) {
   @volume += water.release
-  if water.quality is :marked { @marked += water.release }
+  if water.quality.is_marked { @marked += water.release }
 }
 
 fn credit_of(stream: [Water]) -> Credit {
@@ -84,8 +84,8 @@ fn spread_out(entering: [Water], spread: Spread) -> List<Water> {
   release = window_sums(entering, spread, it => it.release)
   other = window_sums(entering, spread, it => it.other)
   tributary = window_sums(entering, spread, it => it.tributary)
-  marked = window_sums(entering, spread, it => if it.quality is :marked { 1 } else { 0 })
-  missing = window_sums(entering, spread, it => if it.quality is :missing { 1 } else { 0 })
+  marked = window_sums(entering, spread, it => if it.quality.is_marked { 1 } else { 0 })
+  missing = window_sums(entering, spread, it => if it.quality.has_gap { 1 } else { 0 })
 
   var leaving = List<Water>(), carried = 0
   for hour in 0..release.size {
@@ -95,18 +95,15 @@ fn spread_out(entering: [Water], spread: Spread) -> List<Water> {
     invariant leaving.size == hour
       and every i, water in leaving { is_spread(water, window(entering, i, spread), spread) }
 
+    prove (marked[hour] > 0) == has_any_mark(window(entering, hour, spread))
+    prove (missing[hour] > 0) == has_any_gap(window(entering, hour, spread))
+
     carried += release[hour]
     leaving.push(Water {
       release: carried / spread,
       other: other[hour] / spread,
       tributary: tributary[hour].ceil_div(spread),
-      quality: if missing[hour] > 0 {
-        :missing
-      } else if marked[hour] > 0 {
-        :marked
-      } else {
-        :good
-      },
+      quality: Quality { is_marked: marked[hour] > 0, has_gap: missing[hour] > 0 },
     })
 
     carried %= spread

@@ -1,4 +1,4 @@
-fn good(flows: [Flow]) -> List<Hour> { flows.map(flow => Hour { flow, quality: :good }) }
+fn good(flows: [Flow]) -> List<Hour> { flows.map(flow => Hour { flow }) }
 
 fn plain_reach(delay: units.Delay, spread: Spread, foot: [Flow]) -> Stretch {
   Stretch { travel: Travel { delay, spread }, tributaries: [], offtakes: [], foot: good(foot) }
@@ -10,20 +10,25 @@ fn follow(release: [Flow], stretches: [Stretch]) -> List<Passage> {
 
 test "water is delayed, and spread evenly to the last unit" {
   var due = List<Water>()
-  carry(edit due, [Water { release: 10 }, Water { release: 30, quality: :marked }], Travel {
-    delay: 2,
-    spread: 3,
-  })
+  carry(
+    edit due,
+    [Water { release: 10 }, Water { release: 30, quality: Quality { is_marked: true } }],
+    Travel { delay: 2, spread: 3 },
+  )
 
   expect due.map(it => it.release) == [0, 0, 3, 13, 14, 10]
-  expect due.map(it => it.quality) == [:good, :good, :good, :marked, :marked, :marked]
+  expect due.map(it => it.quality.is_marked) == [false, false, false, true, true, true]
+  expect due.all(it => not it.quality.has_gap)
 }
 
 test "a trickle is spread as evenly as a flood, and a gap as widely as the water" {
-  leaving = spread_out([Water { release: 2, tributary: 1 }, Water { quality: :missing }], 6)
+  leaving = spread_out(
+    [Water { release: 2, tributary: 1 }, Water { quality: Quality { has_gap: true } }],
+    6,
+  )
   expect leaving.map(it => it.release) == [0, 0, 1, 0, 0, 1, 0]
   expect leaving.map(it => it.tributary) == [1, 1, 1, 1, 1, 1, 0]
-  expect leaving.count(it => it.quality is :missing) == 6 and leaving[0].quality is :good
+  expect leaving.count(it => it.quality.has_gap) == 6 and leaving[0].quality == Quality {}
 }
 
 test "flow that comes before or after the release could have isn't credited to it" {
@@ -33,7 +38,7 @@ test "flow that comes before or after the release could have isn't credited to i
 
 test "what isn't due yet is travelling, and what was due in a gap is unverified" {
   var reach = plain_reach(1, 4, [0, 20, 20])
-  reach.foot[2].quality = :missing
+  reach.foot[2].quality.has_gap = true
   expect follow([80, 0, 0], [reach]) == [
     Passage {
       offtakes: [],

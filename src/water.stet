@@ -10,7 +10,7 @@ pub data Water {
   release: Amount = 0,
   other: Amount = 0,      // The rest of what left the dam.
   tributary: Amount = 0,  // All that can't be shown to have come from the dam.
-  quality: Quality = :good,
+  quality: Quality = Quality {},
 }
 
 pub fn Water.total(self) -> Int { @release + @other + @tributary }
@@ -19,7 +19,7 @@ pub fn Water.add(edit self, joining: Water) {
   @release += joining.release
   @other += joining.other
   @tributary += joining.tributary
-  @quality = @quality.worst(joining.quality)
+  @quality = @quality.with_flaws_of(joining.quality)
 }
 
 // The release is the flow that was ordered, or all of the dam's flow if that was less.
@@ -112,11 +112,11 @@ fn Water.draw(edit self, outlet: Hour) -> Water {
 
 // A gap at any site leaves the whole reach's balance in doubt.
 pub fn can_verify(due: Water, outlets: [Hour]) -> Bool {
-  due.quality is not :missing and outlets.all(outlet => outlet.quality is not :missing)
+  not due.quality.has_gap and outlets.all(outlet => not outlet.quality.has_gap)
 }
 
 pub spec fn has_gap_in(due: Water, outlets: [Hour]) -> Bool {
-  due.quality is :missing or any outlet in outlets { outlet.quality is :missing }
+  due.quality.has_gap or any outlet in outlets { outlet.quality.has_gap }
 }
 
 // The most of the outlets' flow that can be shown to be the dam's.
@@ -131,7 +131,7 @@ pub spec fn are_shares(shares: [Water], due: Water, outlets: [Hour]) -> Bool {
   opaque
 
   has_gap = has_gap_in(due, outlets)
-  has_mark = due.quality is :marked or any outlet in outlets { outlet.quality is :marked }
+  has_mark = due.quality.is_marked or any outlet in outlets { outlet.quality.is_marked }
   credited = shares.sum(share => share.release)
 
   shares.size == outlets.size
@@ -145,7 +145,7 @@ pub spec fn are_shares(shares: [Water], due: Water, outlets: [Hour]) -> Bool {
     and every i, share in shares {
       share.total() == outlets[i].flow
         and share.quality
-          == if has_gap { outlets[i].quality } else if has_mark { :marked } else { :good }
+          == if has_gap { outlets[i].quality } else { Quality { is_marked: has_mark } }
     }
 }
 
@@ -172,7 +172,7 @@ pub fn divide(due: Water, outlets: [Hour]) -> List<Water> {
   if not can_verify(due, outlets) { return outlets.map(from_tributary) }
 
   var pool = identify(due, outlets.sum(outlet => outlet.flow))
-  if outlets.any(outlet => outlet.quality is :marked) { pool.quality = :marked }
+  if outlets.any(outlet => outlet.quality.is_marked) { pool.quality.is_marked = true }
 
   spec whole = pool
   var shares = List<Water>()

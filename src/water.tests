@@ -1,4 +1,4 @@
-fn good(flow: Flow) -> Hour { Hour { flow, quality: :good } }
+fn good(flow: Flow) -> Hour { Hour { flow } }
 
 test "the dam's water bears the losses, in proportion, and gains aren't the dam's" {
   due = Water { release: 300, other: 100, tributary: 200 }
@@ -18,11 +18,16 @@ test "each outlet takes the same mixture" {
 }
 
 test "a mark at any outlet is on every share, since each depends on the total" {
-  shares = divide(Water { release: 9 }, [good(5), Hour { flow: 4, quality: :marked }, good(0)])
-  expect shares.all(share => share.quality is :marked)
+  shares = divide(Water { release: 9 }, [
+    good(5),
+    Hour { flow: 4, quality: Quality { is_marked: true } },
+    good(0),
+  ])
+  expect shares.all(share => share.quality == Quality { is_marked: true })
 }
 
 test "a gap at one outlet leaves the others measured, but not credited" {
-  shares = divide(Water { release: 9 }, [good(5), Hour { flow: 0, quality: :missing }])
-  expect shares == [Water { tributary: 5 }, Water { quality: :missing }]
+  shares =
+    divide(Water { release: 9 }, [good(5), Hour { flow: 0, quality: Quality { has_gap: true } }])
+  expect shares == [Water { tributary: 5 }, Water { quality: Quality { has_gap: true } }]
 }

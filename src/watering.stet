@@ -18,21 +18,18 @@ pub fn judge_day(hours: [Hour], need: Flow) -> Day {
 
   // A silent gauge isn't taken for a dry wetland.
   claim if result.verdict is :short {
-    every hour in hours { hour.quality is not :missing }
+    every hour in hours { not hour.quality.has_gap }
   }
 
   mean_flow = hours.sum(hour => hour.flow) / 24
-  quality: Quality = if hours.any(hour => hour.quality is :missing) {
-    :missing
-  } else if hours.any(hour => hour.quality is :marked) {
-    :marked
-  } else {
-    :good
+  quality = Quality {
+    is_marked: hours.any(hour => hour.quality.is_marked),
+    has_gap: hours.any(hour => hour.quality.has_gap),
   }
 
   verdict: Verdict = if mean_flow >= need {
     :enough
-  } else if quality is :missing {
+  } else if quality.has_gap {
     :unknown
   } else {
     :short
@@ -48,15 +45,14 @@ pub spec fn are_judged(days: [Day], hours: [Hour], need: Flow) -> Bool {
 }
 
 spec fn is_judged(day: Day, hours: [Hour], need: Flow) -> Bool {
-  has_gap = any hour in hours { hour.quality is :missing }
-  has_mark = any hour in hours { hour.quality is :marked }
+  has_gap = any hour in hours { hour.quality.has_gap }
+  has_mark = any hour in hours { hour.quality.is_marked }
   has_enough = hours.sum(hour => hour.flow) >= 24 * need
 
   day.mean_flow == hours.sum(hour => hour.flow) / 24
     and (day.verdict is :enough) == has_enough
     and (day.verdict is :unknown) == (has_gap and not has_enough)
-    and (day.quality is :missing) == has_gap
-    and (day.quality is :marked) == has_mark
+    and day.quality == Quality { is_marked: has_mark, has_gap }
 }
 
 pub fn judge_days(hours: [Hour], need: Flow) -> List<Day> {

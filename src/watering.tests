@@ -30,7 +30,7 @@ test "a spell is broken by a short day, or by one that the gaps leave in doubt" 
     2020-03-02 short flow=99.995 data=good
     2020-03-03 enough flow=100.000 data=good
     2020-03-04 enough flow=250.000 data=marked
-    2020-03-05 enough flow=108.333 data=missing
+    2020-03-05 enough flow=108.333 data=missing,marked
     2020-03-06 unknown flow=25.000 data=missing
     longest days=3 from=2020-03-03
     """

@@ -12,8 +12,7 @@ spec fn is_total(total: Total, samples: [Sample], now: Moment, first: Int, end: 
   total.flow_seconds == flow_between(samples, now, first, end)
     and total.seconds <= end - first
     and (total.seconds < end - first) == is_silent
-    and (total.quality is :missing) == is_unusable
-    and (total.quality is :marked) == (is_marked and not is_unusable)
+    and total.quality == Quality { is_marked, has_gap: is_unusable }
 }
 
 spec fn flow_between(samples: [Sample], now: Moment, first: Int, end: Int) -> Int {
@@ -42,13 +41,12 @@ spec fn seconds_stood(sample: Sample, next: Int, now: Moment, first: Int) -> Int
 }
 
 spec fn is_sum(before: Total, after: Total, sample: Sample, seconds: Int) -> Bool {
-  is_unusable = before.quality is :missing or gives_no_flow(sample)
-  is_marked = before.quality is :marked or is_beyond_curve(sample)
+  is_unusable = before.quality.has_gap or gives_no_flow(sample)
+  is_marked = before.quality.is_marked or is_beyond_curve(sample)
   if seconds == 0 { return after == before }
   after.flow_seconds == before.flow_seconds + flow_of(sample) * seconds
     and after.seconds == before.seconds + seconds
-    and (after.quality is :missing) == is_unusable
-    and (after.quality is :marked) == (is_marked and not is_unusable)
+    and after.quality == Quality { is_marked, has_gap: is_unusable }
 }
 
 spec fn is_added(

@@ -4,7 +4,8 @@ part of routing
 spec fn is_spread(water: Water, sources: [Water], spread: Spread) -> Bool {
   (water.release * spread - release_in(sources)).abs() < spread
     and water.tributary == tributary_in(sources).ceil_div(spread)
-    and is_worst(water.quality, has_quality(sources, :missing), has_quality(sources, :marked))
+    and water.quality.is_marked == has_any_mark(sources)
+    and water.quality.has_gap == has_any_gap(sources)
 }
 
 spec fn is_joined(
@@ -15,12 +16,12 @@ spec fn is_joined(
   hour: Int,
 ) -> Bool {
   sources = arriving(entering, travel, hour)
-  has_gap = before.quality is :missing or has_quality(sources, :missing)
-  has_mark = before.quality is :marked or has_quality(sources, :marked)
+  has_gap = before.quality.has_gap or has_any_gap(sources)
+  has_mark = before.quality.is_marked or has_any_mark(sources)
 
   ((after.release - before.release) * travel.spread - release_in(sources)).abs() < travel.spread
     and after.tributary == before.tributary + tributary_in(sources).ceil_div(travel.spread)
-    and is_worst(after.quality, has_gap, has_mark)
+    and after.quality == Quality { is_marked: has_mark, has_gap }
 }
 
 proof fn tributary_joins(

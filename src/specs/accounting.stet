@@ -30,7 +30,7 @@ spec fn is_in_use(
 ) -> Bool {
   hours.size == recorded.size and every i, hour in hours {
     counts = kind is :tributary(_, _) or hourly.is_in_service(service, period, i)
-    hour == if counts { recorded[i] } else { Hour { flow: 0, quality: :good } }
+    hour == if counts { recorded[i] } else { Hour { flow: 0 } }
   }
 }
 
@@ -51,8 +51,8 @@ spec fn is_summary(line: SiteAccount, hours: [Hour], span: Span, window: Window)
   seen = hours[start..max(min(span.lead + window.end, hours.size), start)]
 
   line.all_water == seen.sum(hour => hour.flow)
-    and line.marked_hours == seen.count(hour => hour.quality is :marked)
-    and line.gap_hours == seen.count(hour => hour.quality is :missing)
+    and line.marked_hours == seen.count(hour => hour.quality.is_marked)
+    and line.gap_hours == seen.count(hour => hour.quality.has_gap)
 }
 
 // The spell is the longest in the days that the window touches.

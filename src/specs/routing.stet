@@ -18,16 +18,20 @@ pub spec fn Tributary.due(self, hour: Int) -> Int {
   arriving(@hours, @travel, hour).sum(it => it.flow).ceil_div(@travel.spread)
 }
 
-spec fn Tributary.brings(self, quality: Quality, hour: Int) -> Bool {
-  any measured in arriving(@hours, @travel, hour) { measured.quality == quality }
+spec fn Tributary.brings_gap(self, hour: Int) -> Bool {
+  any measured in arriving(@hours, @travel, hour) { measured.quality.has_gap }
 }
 
-spec fn has_quality(stream: [Water], quality: Quality) -> Bool {
-  any water in stream { water.quality == quality }
+spec fn Tributary.brings_mark(self, hour: Int) -> Bool {
+  any measured in arriving(@hours, @travel, hour) { measured.quality.is_marked }
 }
 
-spec fn is_worst(quality: Quality, has_gap: Bool, has_mark: Bool) -> Bool {
-  (quality is :missing) == has_gap and (quality is :marked) == has_mark
+spec fn has_any_gap(stream: [Water]) -> Bool {
+  any water in stream { water.quality.has_gap }
+}
+
+spec fn has_any_mark(stream: [Water]) -> Bool {
+  any water in stream { water.quality.is_marked }
 }
 
 // The water is what's due at a reach's foot in an hour. Its release is an even share of what's
@@ -42,13 +46,13 @@ spec fn is_due(
   opaque
 
   from_above = arriving(entering, travel, hour)
-  has_gap = has_quality(from_above, :missing) or any it in tributaries { it.brings(:missing, hour) }
-  has_mark = has_quality(from_above, :marked) or any it in tributaries { it.brings(:marked, hour) }
+  has_gap = has_any_gap(from_above) or any it in tributaries { it.brings_gap(hour) }
+  has_mark = has_any_mark(from_above) or any it in tributaries { it.brings_mark(hour) }
 
   (due.release * travel.spread - release_in(from_above)).abs() < travel.spread
     and due.tributary
       == tributary_in(from_above).ceil_div(travel.spread) + tributaries.sum(it => it.due(hour))
-    and is_worst(due.quality, has_gap, has_mark)
+    and due.quality == Quality { is_marked: has_mark, has_gap }
 }
 
 // What was due at a reach's foot in an hour, and what left by each offtake and then by the river.
@@ -61,7 +65,7 @@ pub type Ledger = List<Settlement>
 pub spec data Trace { from_dam: List<Water>, ledgers: List<Ledger> }
 
 pub spec fn hour_at(hours: [Hour], hour: Int) -> Hour {
-  hours.get(hour) else Hour { flow: 0, quality: :missing }
+  hours.get(hour) else Hour { flow: 0, quality: Quality { has_gap: true } }
 }
 
 pub spec fn Stretch.outlets(self, hour: Int) -> [Hour] {
@@ -85,7 +89,7 @@ pub spec fn passing(ledger: [Settlement]) -> [Water] {
 }
 
 spec fn marked_release(water: Water) -> Int {
-  if water.quality is :marked { water.release } else { 0 }
+  if water.quality.is_marked { water.release } else { 0 }
 }
 
 pub spec fn is_credit(credit: Credit, stream: [Water]) -> Bool {
@@ -136,8 +140,8 @@ pub spec fn is_dam_outflow(stream: [Water], dam: [Hour], ordered: [Flow]) -> Boo
 // The flow that left a reach in an hour, less what its own tributaries' gauges account for. A gap
 // at any of its sites leaves none.
 pub spec fn Stretch.beyond_tributaries(self, hour: Int) -> Int {
-  if any it in @tributaries { it.brings(:missing, hour) } { return 0 }
-  if any it in @outlets(hour) { it.quality is :missing } { return 0 }
+  if any it in @tributaries { it.brings_gap(hour) } { return 0 }
+  if any it in @outlets(hour) { it.quality.has_gap } { return 0 }
   max(@outlets(hour).sum(it => it.flow) - @tributaries.sum(it => it.due(hour)), 0)
 }
 
