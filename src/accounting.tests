@@ -145,6 +145,21 @@ test "a report marks a height beyond its curve, even in an hour that has a gap" 
     .contains("dam dam release=50.000 marked=50.000 all=50.000 beyond=1 gaps=24")
 }
 
+// The marsh is dry but for one wild height, in the morning before the release can have come.
+test "a spell is marked if it rests on a height beyond the curve, whenever in the day that was" {
+  var state = state_after("""
+    DAM dam
+    REACH reach dam 12 1
+    WETLAND marsh reach 300
+    RELEASE autumn dam 2020-03-01 2020-03-01 400
+    """)
+  add_curves(edit state, ["dam", "marsh"])
+  gauge_hours(edit state, "dam", [(24, "4"), (24, "0")])
+  gauge_hours(edit state, "marsh", [(1, "80"), (47, "0")])
+  expect ask(edit state, "REPORT autumn")
+    .ends_with("all=0.000 beyond=0 gaps=0 days=1 from=2020-03-01 marked_days=1")
+}
+
 test "a tributary's water is never credited, whatever its days of service" {
   var state = marsh_and_creek()
   gauge_hours(edit state, "creek", [(144, "3")])
