@@ -62,12 +62,13 @@ pub fn judge_days(hours: [Hour], need: Flow) -> List<Day> {
   List.filled_by(hours.size / 24, day => judge_day(hours[24 * day..24 * day + 24], need))
 }
 
-// `first` is a position in a list of days.
-pub data Spell { first: Size = 0, days: Size = 0 }
+// `first` is a position in a list of days. A marked day has a value from beyond a curve.
+pub data Spell { first: Size = 0, days: Size = 0, marked_days: Size = 0 }
 
 // Returns the earliest of the longest runs of days with enough flow.
 pub fn longest_spell(days: [Day]) -> Spell {
-  // **Spells.** Every day of the spell had enough, and there's no longer run.
+  // **Spells.** Every day of the spell had enough, there's no longer run, and its marks are
+  // counted.
   claim is_longest(result, days)
 
   var best = Spell {}, first = 0
@@ -92,6 +93,8 @@ pub spec fn is_longest(spell: Spell, days: [Day]) -> Bool {
   spell.first + spell.days <= days.size
     and all_enough(days, spell.first, spell.first + spell.days)
     and none_longer(days, days.size, spell.days)
+    and spell.marked_days
+      == days[spell.first..spell.first + spell.days].count(day => day.quality.is_marked)
 }
 
 spec fn all_enough(days: [Day], start: Int, end: Int) -> Bool {
