@@ -7,7 +7,7 @@
 4. **Does a wetland's "enough flow" count only the release?** No, it counts all water, as the wetland would. Only the volume delivered is limited to the release.
 5. **May a report change after it's been read?** Yes. It's worked out afresh each time, so late readings, backdated curves and corrected travel times all apply to it. No earlier version is kept, so save any report that's sent to someone.
 6. **May rounding put releases in a row above a wetland's own volume?** For now, yes. Each report rounds by itself, so if several releases are all of a wetland's water, their credits can add up to slightly more than it measured: about 0.001 ML for each day on which they mix, and for each release, reach and outlet on the way. Their total never exceeds what left the dam. Always rounding down would stop it, but would show a loss on a river that had none.
-7. **Can a height beyond a wetland's curve show that a day had enough?** Yes, by the extended line, which may overstate the flow. WATERING marks such a day. A report's spell has no mark of its own, and its `beyond` counts only the hours when the release could be passing.
+7. **Can a height beyond a wetland's curve show that a day had enough?** Yes, by the extended line, which may overstate the flow. WATERING marks such a day, and a spell counts it in `marked_days`. The alternative is to count no more than the curve's highest flow, and to call the day unknown if that isn't enough.
 
 ## Rules that must always hold
 1. Every height is converted with the curve that was in force when it was measured, however late the height or the curve arrives.

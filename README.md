@@ -43,7 +43,7 @@ total released=400.000 delivered=320.000 pumped=0.000 passed=0.000 lost=80.000 u
 dam burrendong release=400.000 marked=0.000 all=400.000 beyond=0 gaps=0
 reach macquarie lost=80.000 unverified=0.000 travelling=0.000
 tributary creek release=0.000 marked=0.000 all=100.000 beyond=0 gaps=0
-wetland marsh release=320.000 marked=0.000 all=420.000 beyond=0 gaps=0 days=1 from=2025-10-02
+wetland marsh release=320.000 marked=0.000 all=420.000 beyond=0 gaps=0 days=1 from=2025-10-02 marked_days=0
 ```
 
 ## The protocol
@@ -88,7 +88,7 @@ A river is a chain of reaches below a dam. Water that enters a reach begins to l
 ### Reading a report
 What was `released` was `delivered` to wetlands, was `pumped`, `passed` the last gauge, was `lost`, is `unverified` because a site had a gap, or is still `travelling`.
 
-A site's line has its share of the `release`, and how much of that is `marked` as depending on a value from beyond a curve. The rest of the line is about the hours when the release could be passing: `all` of the site's water, and the hours that were `beyond` its curve or had `gaps`. A wetland also has its longest spell of `days` with enough flow.
+A site's line has its share of the `release`, and how much of that is `marked` as depending on a value from beyond a curve. The rest of the line is about the hours when the release could be passing: `all` of the site's water, and the hours that were `beyond` its curve or had `gaps`. A wetland also has its longest spell of `days` with enough flow, and how many of them are `marked_days`, with a height beyond its curve.
 
 Tributary water is taken to arrive in full, so the dam's water bears all of a reach's losses. That relies on the gauges and on the travel times. A tributary with no gauge can hide a loss, though it can't raise a credit above the release that was due.
 
@@ -102,7 +102,7 @@ The proofs run from the saved readings, curves and gaugings to the figures in a 
 - **No more than left the dam.** In each hour, the release is the lesser of the order and the dam's flow. The totals add up to what was released, and none is negative. How the release shares losses with the dam's other water, and whether a shortfall is called lost, unverified or travelling, are only tested.
 - **Releases in a row.** No command can give a dam two releases on one day, and each report counts only what the dam measured on its own days. So together they're credited with no more than it let out. At a wetland, rounding can put their sum slightly above what it measured (question 6 in NOTES.md). That it's no more than rounding is only tested.
 - **No tributary water.** In each hour, a reach's outlets are credited with no more than their measured flow less the tributary water that's due, and with nothing if there's a gap. What's due has every reading of every tributary on the reach, after its travel and whatever its days of service, and the tributary water that passed the gauge above. A tributary below its curve counts as the curve's lowest flow, and one above it as a gap. If nothing is missing or lost, the outlets get all of the release that's due, and a tributary that rises never raises that hour's credit. A report begins early enough for a reach's own tributaries. That it does for those further up is only tested.
-- **Spells.** A day has enough exactly when its hourly means average the wetland's need, and it's never called short if it has a gap. Every day of a report's spell had enough, and no run is longer among the days when the release could be passing.
+- **Spells.** A day has enough exactly when its hourly means average the wetland's need, and it's never called short if it has a gap. Every day of a report's spell had enough, and no run is longer among the days when the release could be passing. Its `marked_days` are exactly those that have a mark.
 - **Readings.** No change alters or removes a saved reading. A datagram is answered `OK` only after a change that recorded each of its values has succeeded, under the key that its site then had.
 - **Permissions.** A command runs with the role that its connection signed in with, and a crew's can only enter or remove a gauging. There's no other way to run a command or to record a reading.
 

@@ -10,9 +10,9 @@ fn megalitres(volume: Volume) -> Text { format_thousandths(volume / 24) }
 
 // `first_day` is the day that the spell counts from.
 pub fn describe_spell(spell: Spell, first_day: time.Date) -> Text {
-  if spell.days == 0 { return "days=0 from=-" }
+  if spell.days == 0 { return "days=0 from=- marked_days=0" }
   from = first_day.plus_days(spell.first) else panic("a day that has readings has a date")
-  "days={spell.days} from={from}"
+  "days={spell.days} from={from} marked_days={spell.marked_days}"
 }
 
 pub fn lines_of(report: Report, first_day: time.Date) -> List<Text> {

@@ -84,7 +84,8 @@ pub fn longest_spell(days: [Day]) -> Spell {
     }
   }
 
-  best
+  spell_days = days[best.first..best.first + best.days]
+  Spell { ..best, marked_days: spell_days.count(day => day.quality.is_marked) }
 }
 
 pub spec fn is_longest(spell: Spell, days: [Day]) -> Bool {

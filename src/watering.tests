@@ -32,7 +32,7 @@ test "a spell is broken by a short day, or by one that the gaps leave in doubt" 
     2020-03-04 enough flow=250.000 data=marked
     2020-03-05 enough flow=108.333 data=missing,marked
     2020-03-06 unknown flow=25.000 data=missing
-    longest days=3 from=2020-03-03
+    longest days=3 from=2020-03-03 marked_days=2
     """
 }
 
@@ -46,13 +46,14 @@ test "a day that has enough only by a height beyond the curve is marked, even if
 test "of two equal spells, the earlier is given" {
   var state = marsh()
   gauge_hours(edit state, "marsh", [(24, "0"), (48, "1"), (24, "0"), (48, "1")])
-  expect ask(edit state, "WATERING marsh 2020-03-01 2020-03-09").ends_with("days=2 from=2020-03-02")
+  expect ask(edit state, "WATERING marsh 2020-03-01 2020-03-09")
+    .ends_with("days=2 from=2020-03-02 marked_days=0")
 }
 
 test "days far in the future are unknown" {
   var state = marsh()
   expect ask(edit state, "WATERING marsh 9999-12-31 9999-12-31")
-    == "OK 2\n9999-12-31 unknown flow=0.000 data=missing\nlongest days=0 from=-"
+    == "OK 2\n9999-12-31 unknown flow=0.000 data=missing\nlongest days=0 from=- marked_days=0"
 }
 
 test "only a wetland has days to count, and ten years at a time" {
