@@ -217,6 +217,24 @@ test "a wetland is credited only on its days of service, though its spell counts
   )
 }
 
+// Twice as much leaves the reach as the dam let out, so half of it is from a creek with no gauge.
+test "a pump's readings show tributary water, whatever its days of service" {
+  var state = state_after("""
+    DAM dam
+    REACH reach dam 0 1
+    PUMP cotton reach
+    WETLAND marsh reach 300
+    RELEASE autumn dam 2020-03-01 2020-03-01 400
+    """)
+  add_curves(edit state, ["dam", "marsh"])
+  for (site, value) in [("dam", "4"), ("cotton", "400"), ("marsh", "4")] {
+    gauge_hours(edit state, site, [(24, value)])
+  }
+
+  run(edit state, "SERVICE cotton 2020-01-01 2020-02-29")
+  expect totals(edit state).starts_with("total released=400.000 delivered=200.000 pumped=200.000 ")
+}
+
 type Few = Int where 1 <= it <= 9
 
 test "beginning earlier would change nothing in a report" (travels: [Few; 6], seed: u32) {
