@@ -21,28 +21,12 @@ spec data Workings {
 
 // ## One site
 
-spec fn is_in_use(
-  hours: [Hour],
-  recorded: [Hour],
-  kind: Kind,
-  period: Period,
-  service: Period?,
-) -> Bool {
-  hours.size == recorded.size and every i, hour in hours {
-    counts = kind is :tributary(_, _) or hourly.is_in_service(service, period, i)
-    hour == if counts { recorded[i] } else { Hour { flow: 0 } }
-  }
-}
-
-// The hours are what the site's readings show. Only a pump's or a wetland's are ever left out.
+// The hours are what the site's readings show, with none left out.
 spec fn is_measured(hours: [Hour], state: State, name: Name, site: Site, span: Span) -> Bool {
   opaque
 
   service: Period? = if site.service is some(days) { span.calendar.period_of(days) } else { none }
-  any recorded: List<Hour> {
-    state.shows(recorded, name, span.period, service)
-      and is_in_use(hours, recorded, site.kind, span.period, service)
-  }
+  state.shows(hours, name, span.period, service)
 }
 
 // The line has the site's water, marks and gaps in the window.
