@@ -69,7 +69,7 @@ A river is a chain of reaches below a dam. Water that enters a reach begins to l
 | `TRIBUTARY site reach delay spread` | Adds a tributary's gauge, with its travel to the reach's foot |
 | `PUMP site reach` | Adds a pump's meter |
 | `WETLAND site reach need` | Adds the gauge on a wetland's inflow, and the mean flow that's enough in a day |
-| `SERVICE site first last` | Says that a tributary, a pump or a wetland has to report only on those days. On others a pump or a wetland is credited with nothing, but any readings from a tributary still count |
+| `SERVICE site first last` | Says that a tributary, a pump or a wetland has to report only on those days. On others its silence is taken for no flow, but any readings that it sends still count |
 | `KEY site` | Issues a site's key, and cancels its old one |
 | `CURVE site time height:flow …` | Enters the curve that's in force from that time |
 | `GAUGING site time height flow` | Enters a measured flow. Replies `agrees`, `suspect`, `shifted`, `beyond` or `no-curve` |
@@ -98,7 +98,7 @@ The proofs run from the saved readings, curves and gaugings to the figures in a 
 - **The curve in force.** A height is converted by the curve that was entered for the time when it was measured. That curve is shifted only by the mean of two gaugings in a row that were made under it and disagree in the same direction. That every such pair does shift it, the 10% within which a gauging agrees, and the verdicts are only tested.
 - **Marks.** A height is marked exactly when it's beyond its curve, and one that isn't gets a flow between those of its neighbouring points. The exact flow is only tested. A mark is carried into its hour and its day, and onto all credit that depends on that hour, in its own reach and those below. A gap doesn't remove it.
 - **Hourly means.** Each hour has the mean flow of the site's saved readings, second by second, with none left out. It's a gap exactly when a reading gave no flow, or none stood while the site was in service.
-- **A report's lines.** Every reach and site of the river has a line, which has that site's own water, marks and gaps, and its own outlet's credit. No line is credited with more than its `all`, and a tributary's with nothing. That a reach's outlets share its credit in proportion to their flows is only tested.
+- **A report's lines.** Every reach and site of the river has a line, which has that site's own water, marks and gaps, whatever its days of service, and its own outlet's credit. No line is credited with more than its `all`, and a tributary's with nothing. That a reach's outlets share its credit in proportion to their flows is only tested.
 - **No more than left the dam.** In each hour, the release is the lesser of the order and the dam's flow. The totals add up to what was released, and none is negative. How the release shares losses with the dam's other water, and whether a shortfall is called lost, unverified or travelling, are only tested.
 - **Releases in a row.** No command can give a dam two releases on one day, and each report counts only what the dam measured on its own days. So together they're credited with no more than it let out. At a wetland, rounding can put their sum slightly above what it measured (question 6 in NOTES.md). That it's no more than rounding is only tested.
 - **No tributary water.** In each hour, a reach's outlets are credited with no more than their measured flow less the tributary water that's due, and with nothing if there's a gap. What's due has every reading of every tributary on the reach, after its travel and whatever its days of service, and the tributary water that passed the gauge above. A tributary below its curve counts as the curve's lowest flow, and one above it as a gap. If nothing is missing or lost, the outlets get all of the release that's due, and a tributary that rises never raises that hour's credit. A report begins early enough for a reach's own tributaries. That it does for those further up is only tested.

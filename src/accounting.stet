@@ -11,8 +11,6 @@ import ./units { Flow, Name, Travel }
 import ./water { Water }
 import ./watering { Day, Spell }
 
-const no_flow = Hour { flow: 0 }
-
 // What a site measured in the hours when the release could be passing it.
 pub data SiteAccount {
   name: Name,
@@ -209,7 +207,7 @@ fn survey(
   }
 
   if leg.sites.count(((_, site)) => site.kind is :gauge(_)) > 1 { panic("one gauge ends a reach") }
-  foot = List.filled(span.period.hours, no_flow)
+  foot = List.filled(span.period.hours, Hour { flow: 0 })
   var stretch = Stretch { travel: leg.reach.travel, tributaries: [], offtakes: [], foot }
   var sites = List<SiteAccount>()
   spec var measured: List<List<Hour>> = []
@@ -248,22 +246,14 @@ fn survey(
   (stretch, sites, proof_only(measured))
 }
 
-// Outside its days of service, a pump or a wetland is left out. A tributary is only excused from
-// reporting, since any of its water that was left out would pass for the release.
+// Days of service only excuse a site's silence. A reading that was left out could hide tributary
+// water, which would then pass for the release.
 fn measure(state: State, name: Name, site: Site, span: Span) -> List<Hour> {
   claim if succeeds {
     is_measured(result, state, name, site, span) and result.size == span.period.hours
   }
 
-  service = site.service.map(days => span.calendar.period_of(days))
-  var hours = state.hours_at(name, span.period, service)
-  if site.kind is not :tributary(_, _) and service is some(in_service) {
-    for i in 0..hours.size {
-      if not in_service.has_hour(span.period, i) { hours[i] = no_flow }
-    }
-  }
-
-  hours
+  state.hours_at(name, span.period, site.service.map(days => span.calendar.period_of(days)))
 }
 
 // Leaves out the part of the window that hasn't come yet.

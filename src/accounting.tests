@@ -208,12 +208,12 @@ test "a tributary below its curve counts as the curve's lowest flow, which it ca
   expect reply.contains("marsh release={delivered} marked={delivered} ")
 }
 
-test "a wetland is credited only on its days of service, though its spell counts every day" {
+test "a wetland's readings count for its credit and its spell, whatever its days of service" {
   var state = marsh_and_creek()
   gauge_hours(edit state, "creek", [(144, "0")])
   run(edit state, "SERVICE marsh 2020-03-03 2020-03-03")
   expect ask(edit state, "REPORT autumn").ends_with(
-    "marsh release=300.000 marked=0.000 all=300.000 beyond=0 gaps=0 days=3 from=2020-03-02 marked_days=0"
+    "marsh release=900.000 marked=0.000 all=900.000 beyond=0 gaps=0 days=3 from=2020-03-02 marked_days=0"
   )
 }
 

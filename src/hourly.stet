@@ -31,7 +31,7 @@ pub spec fn Period.second_of(self, hour: Int) -> Int { @start.seconds() + hour *
 pub fn Period.end(self) -> Moment { @start + 1h * @hours }
 
 // Returns whether one of another period's hours begins in this one.
-pub fn Period.has_hour(self, other: Period, hour: Size) -> Bool {
+fn Period.has_hour(self, other: Period, hour: Size) -> Bool {
   0 <= other.start.seconds() + hour * hour_seconds - @start.seconds() < @hours * hour_seconds
 }
 
@@ -73,7 +73,7 @@ spec fn is_mean(hour: Hour, samples: [Sample], now: Moment, first: Int, must_rep
     and hour.quality == Quality { is_marked, has_gap }
 }
 
-pub spec fn is_in_service(service: Period?, period: Period, hour: Int) -> Bool {
+spec fn is_in_service(service: Period?, period: Period, hour: Int) -> Bool {
   days = service else return true
   days.second_of(0) <= period.second_of(hour) < days.second_of(days.hours)
 }
