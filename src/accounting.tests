@@ -235,6 +235,26 @@ test "a pump's readings show tributary water, whatever its days of service" {
   expect totals(edit state).starts_with("total released=400.000 delivered=200.000 pumped=200.000 ")
 }
 
+// The creek's flood is on record, and reaches the marsh. All of the release soaks away below town.
+test "a creek's flood isn't credited when it takes the river's gauge above its curve" {
+  var state = state_after("""
+    DAM dam
+    REACH upper dam 0 1
+    TRIBUTARY creek upper 0 1
+    GAUGE town upper
+    REACH lower town 0 2
+    WETLAND marsh lower 300
+    RELEASE autumn dam 2020-03-01 2020-03-01 400
+    CURVE town 2020-01-01T00:00:00Z 0:0 4:400
+    """)
+  add_curves(edit state, ["dam", "creek", "marsh"])
+  gauge_hours(edit state, "dam", [(24, "4"), (2, "0")])
+  gauge_hours(edit state, "creek", [(12, "0"), (1, "9.6"), (13, "0")])
+  gauge_hours(edit state, "town", [(12, "4"), (1, "4.8"), (11, "4"), (2, "0")])
+  gauge_hours(edit state, "marsh", [(12, "0"), (2, "4.8"), (12, "0")])
+  expect totals(edit state).starts_with("total released=400.000 delivered=0.000 ")
+}
+
 type Few = Int where 1 <= it <= 9
 
 test "beginning earlier would change nothing in a report" (travels: [Few; 6], seed: u32) {
