@@ -340,6 +340,16 @@ fn leaving(flows: [Int], delay: Int, spread: Int) -> List<Int> {
   )
 }
 
+// Gives a site a curve from `low` to `high` hundreds of ML/day, and reads it each hour from 50
+// hours before the release. Beyond the curve, the height says nothing of the flow.
+fn gauge_between(edit state: State, site: Str, low: Int, high: Int, flows: [Int]) {
+  run(edit state, "CURVE {site} 2020-01-01T00:00:00Z {low}:{low * 100} {high}:{high * 100}")
+  for hour, flow in flows {
+    height = if flow < low * 1_000 { 0 } else { min(flow, high * 1_000 + 1) }
+    state.readings.record(Name(site), first_of_march + 1h * (hour - 50), :height(height))
+  }
+}
+
 test "if the whole release soaks away, no creek's water is credited in its place" (
   creeks: [Creek; 2],
   travels: [Few; 4],
@@ -359,19 +369,14 @@ test "if the whole release soaks away, no creek's water is credited in its place
     name = "creek-{i}"
     (low, high) = (creek.lowest, creek.lowest + creek.range)
     run(edit state, "TRIBUTARY {name} {["upper", "lower"][i]} {creek.delay - 1} {creek.spread}")
-    run(edit state, "CURVE {name} 2020-01-01T00:00:00Z {low}:{low * 100} {high}:{high * 100}")
     if creek.service is some((a, b)) {
       run(edit state, "SERVICE {name} 2020-03-0{min(a, b)} 2020-03-0{max(a, b)}")
     }
 
-    // Beyond the curve, the height says nothing of the flow. A flood is rare, since it's a gap.
+    // A flood is rare, since it's a gap.
     flows =
       List.filled_by(150, _ => rng.below(if rng.below(30) == 0 { 30_000 } else { high * 1_000 }))
-    for hour, flow in flows {
-      height = if flow < low * 1_000 { 0 } else { min(flow, high * 1_000 + 1) }
-      state.readings.record(Name(name), start + 1h * hour, :height(height))
-    }
-
+    gauge_between(edit state, name, low, high, flows)
     joining.push(leaving(flows, creek.delay - 1, creek.spread))
   }
 
@@ -390,6 +395,31 @@ test "if the whole release soaks away, no creek's water is credited in its place
 
   expect totals(edit state).starts_with("total released=800.000 delivered=0.000 ")
   expect ask(edit state, "REPORT autumn").contains("gauge town release=0.000 ")
+}
+
+test "if the release soaks away below a gauge, no creek's water is credited, whatever its curve" (
+  creek: [Few; 2],
+  town: [Few; 2],
+  travels: [Few; 4],
+  seed: u32,
+) {
+  var state = state_after("""
+    DAM dam
+    REACH upper dam 0 1
+    TRIBUTARY creek upper {travels[0] - 1} {travels[1]}
+    GAUGE town upper
+    REACH lower town {travels[2] - 1} {travels[3]}
+    WETLAND marsh lower 300
+    RELEASE autumn dam 2020-03-01 2020-03-02 400
+    """)
+  var rng = random.new(seed)
+  flows = List.filled_by(150, _ => rng.below(if rng.below(10) == 0 { 40_000 } else { 9_000 }))
+  joining = leaving(flows, travels[0] - 1, travels[1])
+  gauge_between(edit state, "dam", 0, 100, List.filled(150, 5_000))
+  gauge_between(edit state, "creek", creek[0] - 1, creek[0] + 4 * creek[1], flows)
+  gauge_between(edit state, "town", town[0], town[0] + 2 * town[1], joining.map(it => it + 5_000))
+  gauge_between(edit state, "marsh", 0, 100, leaving(joining, travels[2] - 1, travels[3]))
+  expect totals(edit state).starts_with("total released=800.000 delivered=0.000 ")
 }
 
 // ## Releases in a row
