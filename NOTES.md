@@ -37,6 +37,7 @@
 - A tributary that's above its curve is marked and counts as a gap, since its flood may be larger than it looks. One that's below its curve counts as the curve's lowest flow, marked, since it can't be more. A report's `all` has that flow, though FLOWS shows the extended line. So begin a creek's curve at zero flow.
 - Outside its days of service, a site is taken to be dry only while it's silent. A height that gives no flow is still a gap.
 - A wetland's days of service don't bear on its spells, so there its silence is always a gap.
+- A river's gauge that's beyond its curve may understate the flow. So all of the tributary water that was due there goes on to the next reach, even if pumps and wetlands took some. If what was due had a gap, so does what goes on.
 - Water that passes a gauge in an unverified hour counts as a tributary's from there on.
 - A report goes up to the last whole hour. Its volumes are rounded down, so they may miss their total by a few thousandths.
 - A day with gaps has enough flow only if the flow on record is enough by itself. Otherwise it's unknown, and ends a spell. Of equal spells, the earliest is given.

@@ -101,7 +101,7 @@ The proofs run from the saved readings, curves and gaugings to the figures in a 
 - **A report's lines.** Every reach and site of the river has a line, which has that site's own water, marks and gaps, whatever its days of service, and its own outlet's credit. No line is credited with more than its `all`, and a tributary's with nothing. That a reach's outlets share its credit in proportion to their flows is only tested.
 - **No more than left the dam.** In each hour, the release is the lesser of the order and the dam's flow. The totals add up to what was released, and none is negative. How the release shares losses with the dam's other water, and whether a shortfall is called lost, unverified or travelling, are only tested.
 - **Releases in a row.** No command can give a dam two releases on one day, and each report counts only what the dam measured on its own days. So together they're credited with no more than it let out. At a wetland, rounding can put their sum slightly above what it measured (question 6 in NOTES.md). That it's no more than rounding is only tested.
-- **No tributary water.** In each hour, a reach's outlets are credited with no more than their measured flow less the tributary water that's due, and with nothing if there's a gap. What's due has every reading of every tributary on the reach, after its travel and whatever its days of service, and the tributary water that passed the gauge above. A tributary below its curve counts as the curve's lowest flow, and one above it as a gap. If nothing is missing or lost, the outlets get all of the release that's due, and a tributary that rises never raises that hour's credit. A report begins early enough for a reach's own tributaries. That it does for those further up is only tested.
+- **No tributary water.** In each hour, a reach's outlets are credited with no more than their measured flow less the tributary water that's due, and with nothing if there's a gap. What's due has every reading of every tributary on the reach, after its travel and whatever its days of service, and the tributary water that passed the gauge above. While that gauge is beyond its curve, this is at least all that was due there. A tributary below its curve counts as the curve's lowest flow, and one above it as a gap. If nothing is missing or lost, the outlets get all of the release that's due, and a tributary that rises never raises that hour's credit. A report begins early enough for a reach's own tributaries. That it does for those further up is only tested.
 - **Spells.** A day has enough exactly when its hourly means average the wetland's need, and it's never called short if it has a gap. Every day of a report's spell had enough, and no run is longer among the days when the release could be passing. Its `marked_days` are exactly those that have a mark.
 - **Readings.** No change alters or removes a saved reading. A datagram is answered `OK` only after a change that recorded each of its values has succeeded, under the key that its site then had.
 - **Permissions.** A command runs with the role that its connection signed in with, and a crew's can only enter or remove a gauging. There's no other way to run a command or to record a reading.

@@ -199,9 +199,10 @@ fn follow_reach(
     outlets = stretch.offtakes.map(offtake => offtake[hour]) + [stretch.foot[hour]]
     shares = water.divide(due[hour], outlets)
     add_shares(edit offtakes, shares[..offtakes.size])
-    stream.push(shares[offtakes.size])
-    spec entry = Settlement { due: due[hour], shares }
-    prove passing(ledger + [entry]) == passing(ledger) + [shares[offtakes.size]]
+    onward = water.past_gauge(shares[offtakes.size], due[hour], stretch.foot[hour])
+    stream.push(onward)
+    spec entry = Settlement { due: due[hour], shares, onward }
+    prove passing(ledger + [entry]) == passing(ledger) + [onward]
     prove outlets == stretch.outlets(hour)
 
     ledger = proof_only(ledger + [entry])

@@ -186,3 +186,25 @@ pub fn divide(due: Water, outlets: [Hour]) -> List<Water> {
 
   shares
 }
+
+// Returns the water that goes on to the next reach, given the share of the gauge at the foot.
+//
+// A gauge that's beyond its curve may understate the flow, and the tributary water that it missed
+// could pass for the release further down. So then all that was due goes on, and so does any gap.
+pub fn past_gauge(share: Water, due: Water, gauge: Hour) -> Water {
+  claim result.release == share.release and result.other == share.other
+  claim result.quality.is_marked or not share.quality.is_marked
+  claim if gauge.quality.is_marked {
+    result.tributary >= max(share.tributary, due.tributary)
+      and result.quality.has_gap == (share.quality.has_gap or due.quality.has_gap)
+  } else {
+    result == share
+  }
+
+  if not gauge.quality.is_marked { return share }
+  Water {
+    ..share,
+    tributary: max(share.tributary, due.tributary),
+    quality: share.quality.with_flaws_of(due.quality),
+  }
+}

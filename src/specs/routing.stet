@@ -55,8 +55,9 @@ spec fn is_due(
     and due.quality == Quality { is_marked: has_mark, has_gap }
 }
 
-// What was due at a reach's foot in an hour, and what left by each offtake and then by the river.
-pub data Settlement { due: Water, shares: List<Water> }
+// What was due at a reach's foot in an hour, what left by each offtake and then by the river, and
+// what the next reach begins with.
+pub data Settlement { due: Water, shares: List<Water>, onward: Water }
 
 // A reach's settlement for each hour.
 pub type Ledger = List<Settlement>
@@ -77,6 +78,11 @@ spec fn is_settled(entry: Settlement, entering: [Water], stretch: Stretch, hour:
 
   is_due(entry.due, entering, stretch.travel, stretch.tributaries, hour)
     and water.are_shares(entry.shares, entry.due, stretch.outlets(hour))
+    and entry.onward == water.past_gauge(
+      at(entry.shares, stretch.offtakes.size),
+      entry.due,
+      hour_at(stretch.foot, hour),
+    )
 }
 
 // The water that left by one outlet in each hour.
@@ -84,9 +90,7 @@ pub spec fn outflow(ledger: [Settlement], outlet: Int) -> [Water] {
   ledger.map(entry => at(entry.shares, outlet))
 }
 
-pub spec fn passing(ledger: [Settlement]) -> [Water] {
-  ledger.map(entry => at(entry.shares, entry.shares.size - 1))
-}
+pub spec fn passing(ledger: [Settlement]) -> [Water] { ledger.map(entry => entry.onward) }
 
 spec fn marked_release(water: Water) -> Int {
   if water.quality.is_marked { water.release } else { 0 }
