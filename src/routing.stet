@@ -34,6 +34,7 @@ pub data Passage {
 pub data Account { released: Credit, passages: List<Passage>, trace: ProofOnly<Trace> }
 
 pub spec fn release_in(stream: [Water]) -> Int { stream.sum(water => water.release) }
+spec fn other_in(stream: [Water]) -> Int { stream.sum(water => water.other) }
 spec fn tributary_in(stream: [Water]) -> Int { stream.sum(water => water.tributary) }
 pub spec fn volume_of(credits: [Credit]) -> Int { credits.sum(credit => credit.volume) }
 

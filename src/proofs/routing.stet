@@ -3,6 +3,7 @@ part of routing
 
 spec fn is_spread(water: Water, sources: [Water], spread: Spread) -> Bool {
   (water.release * spread - release_in(sources)).abs() < spread
+    and water.other == other_in(sources) / spread
     and water.tributary == tributary_in(sources).ceil_div(spread)
     and water.quality.is_marked == has_any_mark(sources)
     and water.quality.has_gap == has_any_gap(sources)
@@ -20,6 +21,7 @@ spec fn is_joined(
   has_mark = before.quality.is_marked or has_any_mark(sources)
 
   ((after.release - before.release) * travel.spread - release_in(sources)).abs() < travel.spread
+    and after.other == before.other + other_in(sources) / travel.spread
     and after.tributary == before.tributary + tributary_in(sources).ceil_div(travel.spread)
     and after.quality == Quality { is_marked: has_mark, has_gap }
 }

@@ -34,8 +34,8 @@ spec fn has_any_mark(stream: [Water]) -> Bool {
   any water in stream { water.quality.is_marked }
 }
 
-// The water is what's due at a reach's foot in an hour. Its release is an even share of what's
-// arriving from above, to within the rounding.
+// The water is what's due at a reach's foot in an hour. Each kind is an even share of what's
+// arriving, to within the rounding.
 spec fn is_due(
   due: Water,
   entering: [Water],
@@ -50,6 +50,7 @@ spec fn is_due(
   has_mark = has_any_mark(from_above) or any it in tributaries { it.brings_mark(hour) }
 
   (due.release * travel.spread - release_in(from_above)).abs() < travel.spread
+    and due.other == other_in(from_above) / travel.spread
     and due.tributary
       == tributary_in(from_above).ceil_div(travel.spread) + tributaries.sum(it => it.due(hour))
     and due.quality == Quality { is_marked: has_mark, has_gap }
