@@ -6,14 +6,19 @@
 3. **When did a riverbed shift?** It's dated from the first gauging that showed it, though the bed moved some time before. A manager who knows better can enter a curve with an earlier date.
 4. **Does a wetland's "enough flow" count only the release?** No, it counts all water, as the wetland would. Only the volume delivered is limited to the release.
 5. **May a report change after it's been read?** Yes. It's worked out afresh each time, so late readings, backdated curves and corrected travel times all apply to it. No earlier version is kept, so save any report that's sent to someone.
-6. **May rounding put releases in a row above a wetland's own volume?** For now, yes. Each report rounds by itself, so if several releases are all of a wetland's water, their credits can add up to slightly more than it measured: about 0.001 ML for each day on which they mix, and for each release, reach and outlet on the way. Their total never exceeds what left the dam. Always rounding down would stop it, but would show a loss on a river that had none.
-7. **Can a height beyond a wetland's curve show that a day had enough?** Yes, by the extended line, which may overstate the flow. WATERING marks such a day, and a spell counts it in `marked_days`. The alternative is to count no more than the curve's highest flow, and to call the day unknown if that isn't enough.
+6. **May rounding put releases in a row above a wetland's own volume?** For now, yes. Each report rounds by itself, so if several releases are all of a wetland's water, their credits can add up to slightly more than it measured: about 0.001 ML for each day on which they mix, and for each release, reach and outlet on the way. Their total never exceeds what left the dam. Always rounding down would stop it, but would show a loss on a river that had none. Hourly means are rounded down too, so about 0.001 ML a day of each tributary can be credited.
+7. **Can a height beyond a wetland's curve show that a day had enough?** Yes, by the extended line, which may overstate the flow. WATERING marks such a day, and a spell counts it in `marked_days`. The alternative is to count no more than the curve's highest flow, and to call the day unknown if that isn't enough. That would also stop an overstated flow from passing a creek's water off as release, which for now is credited and marked.
+8. **May a creek's rise between two readings be credited?** For now it can be, unmarked, since each reading stands until the next. Take a creek that's read every three hours and rises from 0 to 960 ML/day in a day, and a wetland that's read every 15 minutes. If a release of 400 ML all soaks away, 55 ML is still credited. So it is if the creek falls and the wetland is read less often. The alternative is to count a tributary as the higher of the readings on either side, and an outlet as the lower, which would show a loss whenever a flow changes. Until then, read all of a reach's sites often.
+9. **Is a creek with no readings dry?** Yes, if it has no gauge, or is silent outside its days of service. If it does run, its water can hide a loss and be credited, unmarked, up to the release that was due. The alternative for a retired gauge is to leave its reach unverified.
+10. **Should a gauging whose flow is outside the curve shift it?** It doesn't, even if its height is within the curve. So after two gaugings of 20 ML/day at a height where a curve that begins at 100 gives 733, that height still counts as 733, unmarked. The crew is told `beyond`, and a manager has to enter a new curve. The alternative is to shift by the extended line.
+11. **Should a river's gauge have days of service?** It can't. So adding a gauge to a reach leaves every earlier release unverified there, and once it has a reading it can't be removed. The alternative is to take the river as ending there on other days.
+12. **Should a reply say which datagram it's for, and be signed?** It gives only the site and the first time. A gauge that adds a reading to a datagram that it's repeating could take a late `OK` for the longer one, and anyone who can forge the server's address can fake an `OK`. Either way the gauge may drop a reading that was never saved. The alternative is to sign each reply together with its datagram's signature, which every gauge would have to check.
 
 ## Rules that must always hold
 1. Every height is converted with the curve that was in force when it was measured, however late the height or the curve arrives.
 2. A value from beyond its curve is marked.
 3. The release credited downstream never exceeds what left the dam, for one release or for several together.
-4. Tributary water is never credited to the release.
+4. Tributary water is never credited to the release, as far as the readings show it (questions 6 to 9).
 5. A wetland is never said to have had enough flow on a day when its readings don't show that.
 6. A reading that was acknowledged is never lost, changed or counted twice.
 7. Nobody but a site's own gauge can send its readings. Only a manager can enter sites, curves and releases, and only a manager or a crew can enter gaugings.
