@@ -213,6 +213,8 @@ fn survey(
   spec var measured: List<List<Hour>> = []
   for i, (name, site) in leg.sites {
     invariant sites.size == i and measured.size == i and stretch.travel == leg.reach.travel
+
+    // Each line so far has its own site's readings.
     invariant every j, line in sites {
       is_line(line, measured[j], state, leg.sites[j], span, window)
     }
@@ -236,8 +238,6 @@ fn survey(
     }
 
     prove is_line(account, own, state, leg.sites[i], span, window)
-    prove sites.count(line => line.kind is :gauge(_))
-      == leg.sites[..i].count(it => it.1.kind is :gauge(_))
     proof one_more_site(before, stretch, sites, measured, account, own)
     spec measured += [own]
     sites.push(account)

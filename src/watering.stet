@@ -67,8 +67,7 @@ pub data Spell { first: Size = 0, days: Size = 0, marked_days: Size = 0 }
 
 // Returns the earliest of the longest runs of days with enough flow.
 pub fn longest_spell(days: [Day]) -> Spell {
-  // **Spells.** Every day of the spell had enough, there's no longer run, and its marks are
-  // counted.
+  // **Spells.** Every day of the spell had enough, and there's no longer run. It counts its marks.
   claim is_longest(result, days)
 
   var best = Spell {}, first = 0

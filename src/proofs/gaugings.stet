@@ -67,22 +67,6 @@ proof fn one_more_shift(
   claim are_shifts(ratings + [shifted], gaugings, start, end)
 }
 
-proof fn shift_is_sound(
-  before: Rating,
-  after: Rating,
-  curves: [(Moment, Curve)],
-  gaugings: [(Moment, Gauging)],
-  at: Int,
-  start: Int,
-  end: Int,
-) {
-  require is_in_order(curves) and 0 <= at < curves.size and 0 <= start and end <= gaugings.size
-  require every j in start..end { is_entered_for(curves, at, gaugings[j].0) }
-  require is_shift_within(gaugings, start, end, before, after) and curves[at].0 <= before.since
-  require after.source is :shifted and after.curve.value == curves[at].1
-  claim is_sound(after, before, curves, gaugings)
-}
-
 proof fn shifts_are_sound(
   ratings: [Rating],
   made: [Rating],
@@ -99,7 +83,5 @@ proof fn shifts_are_sound(
   require are_shifts(made, gaugings, start, end)
   claim are_sound(ratings + made, curves, gaugings)
 
-  prove every k in 1..made.size { is_sound(made[k], made[k - 1], curves, gaugings) } by {
-    shift_is_sound(made[k - 1], made[k], curves, gaugings, at, start, end)
-  }
+  prove every k in 1..made.size { is_sound(made[k], made[k - 1], curves, gaugings) }
 }
