@@ -1,5 +1,5 @@
 import ./curve { Point }
-import ./session { ask, deliver, run, state_after }
+import ./session { ask, deliver, gauge_day, run, state_after }
 import ./state { State }
 import ./units { Name }
 
@@ -85,4 +85,90 @@ test "a shift never reaches back past the gauging before the one that confirms i
     expect review(curves, dated[..known]).history.rate(at, height)
       == review(curves, dated).history.rate(at, height)
   }
+}
+
+// ## Flows outside the curve
+
+fn inlet(curve: Str = "1:100 2:500 3:1500") -> State {
+  state_after("""
+    DAM dam
+    REACH reach dam 0 1
+    WETLAND inlet reach 300
+    CURVE inlet 2025-01-01T00:00:00+10:00 {curve}
+    """)
+}
+
+// Enters a gauging on each day from 1 September, and returns what the crew is told of each.
+fn replies_to(edit state: State, gaugings: [Str]) -> Text {
+  var replies = List<Text>()
+  for i, gauging in gaugings {
+    reply = ask(edit state, "GAUGING inlet 2025-09-0{i + 1}T10:00:00+10:00 {gauging}")
+    replies.push(reply.trim_prefix("OK "))
+  }
+
+  replies.join(" ")
+}
+
+test "an inlet that has silted up isn't reported as watered" {
+  var state = inlet()
+  expect replies_to(edit state, ["2.2 20", "2.2 20"]) == "suspect shifted"
+  expect ask(edit state, "CURVES inlet").ends_with("\n2025-09-01T00:00:00Z shifted 1.400")
+
+  gauge_day(edit state, "inlet", "2025-10-01", "2.2")
+  flows = ask(edit state, "FLOWS inlet 2025-10-01T00:00:00+10:00 2025-10-02T00:00:00+10:00").lines()
+  expect flows[0] == "OK 8" and flows[1..].all(line => line.ends_with("Z 2.200 20.000 below"))
+  expect ask(edit state, "WATERING inlet 2025-10-01 2025-10-01").lines()[1]
+    == "2025-10-01 short flow=20.000 data=marked"
+}
+
+test "a flow outside the curve can be either one of a pair" {
+  var state = inlet()
+  pair = each(["2.5 1800", "2.5 1400"], ["2.5 1400", "2.5 1800"])
+  expect replies_to(edit state, pair) == "suspect shifted"
+  expect ask(edit state, "CURVES inlet").ends_with(" shifted -0.600")
+}
+
+test "a flow outside the curve that agrees comes between two that don't" {
+  var state = inlet()
+  expect replies_to(edit state, ["2 300", "3 1550", "2 300", "3.5 4000", "0.5 20"])
+    == "suspect agrees suspect beyond beyond"
+  expect not ask(edit state, "CURVES inlet").contains("shifted")
+}
+
+test "a flow outside the curve is compared at the heights that the shifted curve covers" {
+  var state = inlet()
+  (gauging, verdict) = each(
+    ("1.499 20", "beyond"),
+    ("1.5 20", "suspect"),
+    ("3.5 4000", "suspect"),
+    ("3.501 4000", "beyond"),
+  )
+  expect replies_to(edit state, ["2.5 500", "2.5 500", gauging]) == "suspect shifted {verdict}"
+}
+
+test "the extended line's height is rounded down, on either side of the curve" {
+  var state = inlet()
+  (gauging, shift) = each(("2 99.999", "1.001"), ("2 1500.999", "-1.000"))
+  expect replies_to(edit state, [gauging, gauging]) == "suspect shifted"
+  expect ask(edit state, "CURVES inlet").ends_with(" shifted {shift}")
+}
+
+test "a gauging is passed over if the extended line gives a height that no river has" {
+  (curve, gaugings, verdicts) = each(
+    ("0:0 1:1", ["0.5 5000"][..], "beyond"),
+    ("0:0 1:1", ["0.5 3000.001", "0.5 3000"][..], "beyond suspect"),
+    ("0:200 1:201", ["0.5 99.999", "0.5 100"][..], "beyond suspect"),
+    // The line moves with the curve, here by a metre.
+    ("0:0 1:1", ["2 1", "2 1", "2 2999.001", "2 2999"][..], "suspect shifted beyond suspect"),
+    ("0:200 1:201", ["2 201", "2 201", "2 98.999", "2 99"][..], "suspect shifted beyond suspect"),
+  )
+  var state = inlet(curve)
+  expect replies_to(edit state, gaugings) == verdicts
+}
+
+test "a curve that has moved as far as heights go can move as far again" {
+  var state = inlet("-100:5000 -99:5001")
+  expect replies_to(edit state, ["3000 5000", "3000 5000", "3000 1900", "3000 1900"])
+    == "suspect shifted suspect shifted"
+  expect ask(edit state, "CURVES inlet").ends_with(" shifted 6200.000")
 }

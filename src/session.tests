@@ -77,3 +77,14 @@ pub fn gauge_hours(
 
   deliver(edit state, message)
 }
+
+// Sends the same value every three hours from a day's midnight.
+pub fn gauge_day(edit state: State, site: Str, day: Str, value: Str) {
+  deliver(edit state, steady_message(site, day, value))
+}
+
+pub fn steady_message(site: Str, day: Str, value: Str) -> Text {
+  var message = Text(site)
+  for hour in 0..24 by 3 { message.add(" {day}T{hour.zero_pad(2)}:00:00+10:00 {value}") }
+  message
+}
