@@ -172,3 +172,43 @@ test "a curve that has moved as far as heights go can move as far again" {
     == "suspect shifted suspect shifted"
   expect ask(edit state, "CURVES inlet").ends_with(" shifted 6200.000")
 }
+
+// ## What crews measure
+
+// Each step raises the curve by up to 26 cm, and by 1 to 67 ML/day.
+fn curve_rising(lowest: u16, steps: [(u8, u16)]) -> Curve {
+  var points: List<Point> = [Point { height: 0, flow: lowest }]
+  for (higher, more) in steps {
+    top = points[points.size - 1]
+    points.push(Point { height: top.height + higher + 1, flow: top.flow + more + 1_000 })
+  }
+
+  Curve { points }
+}
+
+test "a height within the curve gives any flow that crews have twice measured there" (
+  lowest: u16,
+  steps: [(u8, u16); 3],
+  visits: [(u16, u16, u8); 3],
+) {
+  curve = curve_rising(lowest, steps)
+  curves = [(Moment.epoch(), curve)]
+  var gaugings = List<(Moment, Gauging)>(), shift = 0
+  for (place, measured, times) in visits {
+    height = shift + place % (curve.points[3].height + 1)
+    flow = Int(measured) * (times % 6)
+    for _ in 0..2 {
+      gaugings.push((Moment.from_seconds(gaugings.size), Gauging { height, flow }))
+    }
+
+    ratings = review(curves, gaugings).history.ratings
+    rating = ratings[ratings.size - 1]
+    shift = rating.shift
+
+    // It's right to within 10% of the flow, or a centimetre of the height.
+    expect rating.rate(height).flow is some(given)
+      and rating.rate(height - 10).flow is some(lower)
+      and rating.rate(height + 11).flow is some(higher)
+      and ((given - flow).abs() * 10 <= flow or lower <= flow <= higher)
+  }
+}
