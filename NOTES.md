@@ -10,7 +10,6 @@
 7. **Can a height beyond a wetland's curve show that a day had enough?** Yes, by the extended line, which may overstate the flow. WATERING marks such a day, and a spell counts it in `marked_days`. The alternative is to count no more than the curve's highest flow, and to call the day unknown if that isn't enough. That would also stop an overstated flow from passing a creek's water off as release, which for now is credited and marked.
 8. **May a creek's rise between two readings be credited?** For now it can be, unmarked, since each reading stands until the next. Take a creek that's read every three hours and rises from 0 to 960 ML/day in a day, and a wetland that's read every 15 minutes. If a release of 400 ML all soaks away, 55 ML is still credited. So it is if the creek falls and the wetland is read less often. The alternative is to count a tributary as the higher of the readings on either side, and an outlet as the lower, which would show a loss whenever a flow changes. Until then, read all of a reach's sites often.
 9. **Is a creek with no readings dry?** Yes, if it has no gauge, or is silent outside its days of service. If it does run, its water can hide a loss and be credited, unmarked, up to the release that was due. The alternative for a retired gauge is to leave its reach unverified.
-10. **Should a gauging whose flow is outside the curve shift it?** It doesn't, even if its height is within the curve. So after two gaugings of 20 ML/day at a height where a curve that begins at 100 gives 733, that height still counts as 733, unmarked. The crew is told `beyond`, and a manager has to enter a new curve. The alternative is to shift by the extended line.
 11. **Should a river's gauge have days of service?** It can't. So adding a gauge to a reach leaves every earlier release unverified there, and once it has a reading it can't be removed. The alternative is to take the river as ending there on other days.
 12. **Should a reply say which datagram it's for, and be signed?** It gives only the site and the first time. A gauge that adds a reading to a datagram that it's repeating could take a late `OK` for the longer one, and anyone who can forge the server's address can fake an `OK`. Either way the gauge may drop a reading that was never saved. The alternative is to sign each reply together with its datagram's signature, which every gauge would have to check.
 
@@ -22,6 +21,7 @@
 5. A wetland is never said to have had enough flow on a day when its readings don't show that.
 6. A reading that was acknowledged is never lost, changed or counted twice.
 7. Nobody but a site's own gauge can send its readings. Only a manager can enter sites, curves and releases, and only a manager or a crew can enter gaugings.
+8. Two gaugings in a row under one curve that disagree in the same direction always shift it, unless one is passed over.
 
 ## Other rules
 ### Readings and curves
@@ -31,8 +31,11 @@
 - A reading stands until the next, for three hours at most. An hour that isn't wholly covered is a gap, and its uncovered part counts as dry. An hour that has both a gap and a mark counts in both `gaps` and `beyond`.
 - A height from before its site's first curve is kept, and is a gap until a curve covers it.
 - A curve is straight between its points, and both height and flow have to rise. Beyond it, the nearest line is extended, as far down as zero. If that would be over 10,000,000 ML/day, there's no flow.
-- A gauging agrees if the curve is within 10% of its flow or 1 cm of its height. One whose flow is outside the curve is passed over.
-- Two gaugings in a row that disagree in the same direction shift the whole curve, by the mean of their differences in height. A newly entered curve starts afresh.
+- A gauging agrees if the curve is within 10% of its flow or 1 cm of its height.
+- A gauging is compared with the curve, as shifted so far, if its flow or its height is within that, both ends included. For a flow outside the curve, the curve's height is read off the extended line, rounded down to a millimetre.
+- A gauging is `beyond`, and passed over, if both its height and its flow are outside the curve. So it is if its flow is outside, and the extended line's height, with the shift so far, isn't from -100 to 3,000 m.
+- A shift moves the whole curve, by the mean of the two gaugings' differences in height, and doesn't lengthen it. A newly entered curve starts afresh.
+- Shifts and verdicts aren't saved, so these rules apply to every saved gauging, whenever it was entered.
 
 ### Releases
 - In each hour, the release is the flow that was ordered, or all of the dam's flow if that was less.

@@ -72,7 +72,7 @@ A river is a chain of reaches below a dam. Water that enters a reach begins to l
 | `SERVICE site first last` | Says that a tributary, a pump or a wetland has to report only on those days. On others its silence is taken for no flow, but any readings that it sends still count |
 | `KEY site` | Issues a site's key, and cancels its old one |
 | `CURVE site time height:flow …` | Enters the curve that's in force from that time |
-| `GAUGING site time height flow` | Enters a measured flow. Replies `agrees`, `suspect`, `shifted`, `beyond` or `no-curve` |
+| `GAUGING site time height flow` | Enters a measured flow. Replies `agrees`, `suspect`, `shifted`, `beyond` or `no-curve`. Two in a row that disagree in the same direction shift the curve. One whose height and flow are both outside the curve is `beyond`, and is passed over |
 | `RELEASE name dam first last flow` | Orders a steady flow on those days |
 | `REMOVE SITE name`, `REMOVE REACH name`, `REMOVE RELEASE name`, `REMOVE CURVE site time`, `REMOVE GAUGING site time` | Takes back a mistake. To correct one, just send its command again |
 

@@ -67,22 +67,37 @@ pub fn Curve.rate_at_most(self, height: Level) -> Rated {
   }
 }
 
-// Returns the height at which the curve gives a flow, or none if the flow is beyond the curve.
-pub fn Curve.height_for(self, flow: Flow) -> Height? {
+pub fn Curve.covers_flow(self, flow: Flow) -> Bool {
+  @points[0].flow <= flow <= @points[@points.size - 1].flow
+}
+
+// Returns the height at which the curve gives a flow, rounded down. Beyond the curve, the line
+// through its nearest two points is extended, so this may be a height that no river has.
+pub fn Curve.height_for(self, flow: Flow) -> Int {
   claim never panics
-  claim (result is none) == (flow < @points[0].flow or flow > @points[@points.size - 1].flow)
-  claim if result is some(height) {
+  claim any i in 1..@points.size {
+    (i == 1 or @points[i - 1].flow <= flow)
+      and (i == @points.size - 1 or flow <= @points[i].flow)
+      and is_on_line(result, flow, @points[i - 1], @points[i])
+  }
+
+  claim if @covers_flow(flow) {
     any i in 1..@points.size {
       @points[i - 1].flow <= flow <= @points[i].flow
-        and @points[i - 1].height <= height <= @points[i].height
+        and @points[i - 1].height <= result <= @points[i].height
     }
   }
 
-  upper = @points.partition_point(point => point.flow < flow)
-  high = @points.get(upper) else return none
-  if high.flow == flow { return high.height }
-  low = @points.get(upper - 1) else return none
-  low.height + (high.height - low.height) * (flow - low.flow) / (high.flow - low.flow)
+  upper = @points.partition_point(point => point.flow < flow).clamp(1, @points.size - 1)
+  (low, high) = (@points[upper - 1], @points[upper])
+  low.height + ((high.height - low.height) * (flow - low.flow)).floor_div(high.flow - low.flow)
+}
+
+// The line through two points reaches the flow at that height, or less than a millimetre above it.
+spec fn is_on_line(height: Int, flow: Int, low: Point, high: Point) -> Bool {
+  (height - low.height) * (high.flow - low.flow)
+    <= (flow - low.flow) * (high.height - low.height)
+    < (height + 1 - low.height) * (high.flow - low.flow)
 }
 
 fn along(low: Point, high: Point, height: Level) -> Int {

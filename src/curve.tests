@@ -49,7 +49,7 @@ test "a higher river never has less flow" (steps: [(u8, u16)], height: u16, rise
 }
 
 test "a flow leads back to its height" {
-  heights =
-    [9_999, 10_000, 60_000, 110_000, 1_110_000, 1_110_001].map(flow => sample().height_for(flow))
-  expect heights == [none, some(500), some(750), some(1_000), some(2_000), none]
+  flows = [0, 9_999, 10_000, 60_000, 110_000, 1_110_000, 1_110_001, 2_110_000]
+  expect flows.map(flow => sample().height_for(flow))
+    == [450, 499, 500, 750, 1_000, 2_000, 2_000, 3_000]
 }

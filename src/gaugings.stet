@@ -19,7 +19,7 @@ pub table Verdict | word: Str {
   agrees          | "agrees"
   suspect         | "suspect"  // It disagrees, but one gauging alone may be a mistake.
   shifted         | "shifted"  // It's one of two in a row that disagree in the same direction.
-  beyond          | "beyond"   // Its flow is outside the curve, so it can't be compared.
+  beyond          | "beyond"   // It's too far outside the curve to be compared.
   no_curve        | "no-curve"
 }
 
@@ -31,18 +31,35 @@ type Fit = agrees | beyond | off(Shift)
 
 fn fit(rating: Rating, gauging: Gauging) -> Fit {
   claim never panics
-  claim (result is :beyond) == (rating.curve.height_for(gauging.flow) is none)
+  claim (result is :beyond) == is_passed_over(rating, gauging)
   claim if result is :off(shift) {
     rating.curve.height_for(gauging.flow) == gauging.height - shift
       and (shift - rating.shift).abs() > 10
   }
 
-  expected_height = rating.curve.height_for(gauging.flow) else return :beyond
-  shift = gauging.height - expected_height
-  is_close_in_flow = rating.rate(gauging.height).flow is some(flow)
+  rated = rating.rate(gauging.height)
+  expected_height = rating.curve.height_for(gauging.flow) + rating.shift
+  can_compare = rating.curve.covers_flow(gauging.flow)
+    or (rated.mark is :within and Height.of(expected_height) is not none)
+  if not can_compare { return :beyond }
+
+  rise = gauging.height - expected_height
+  is_close_in_flow = rated.flow is some(flow)
     and (flow - gauging.flow).abs() * 100 <= gauging.flow * flow_tolerance_percent
-  is_close_in_height = (shift - rating.shift).abs() <= height_tolerance_mm
-  if is_close_in_flow or is_close_in_height { :agrees } else { :off(shift) }
+  is_close_in_height = rise.abs() <= height_tolerance_mm
+  if is_close_in_flow or is_close_in_height { :agrees } else { :off(rating.shift + rise) }
+}
+
+// Its flow is outside the curve, as that's been shifted so far. So is its height, or else the
+// extended line's height isn't from -100 to 3,000 m.
+spec fn is_passed_over(rating: Rating, gauging: Gauging) -> Bool {
+  points = rating.curve.points
+  (lowest, highest) = (points[0], points[points.size - 1])
+  has_flow = lowest.flow <= gauging.flow <= highest.flow
+  has_height = lowest.height + rating.shift <= gauging.height <= highest.height + rating.shift
+  line_height = rating.curve.height_for(gauging.flow) + rating.shift
+
+  not has_flow and not (has_height and -100_000 <= line_height <= 3_000_000)
 }
 
 // Each time comes after the one before it.

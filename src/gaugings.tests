@@ -158,9 +158,13 @@ test "a gauging is passed over if the extended line gives a height that no river
     ("0:0 1:1", ["0.5 5000"][..], "beyond"),
     ("0:0 1:1", ["0.5 3000.001", "0.5 3000"][..], "beyond suspect"),
     ("0:200 1:201", ["0.5 99.999", "0.5 100"][..], "beyond suspect"),
-    // The line moves with the curve, here by a metre.
+    // The line moves with the curve, here by 1 m and by 30 m.
     ("0:0 1:1", ["2 1", "2 1", "2 2999.001", "2 2999"][..], "suspect shifted beyond suspect"),
-    ("0:200 1:201", ["2 201", "2 201", "2 98.999", "2 99"][..], "suspect shifted beyond suspect"),
+    (
+      "0:200 1:201",
+      ["31 201", "31 201", "31 69.999", "31 70"][..],
+      "suspect shifted beyond suspect",
+    ),
   )
   var state = inlet(curve)
   expect replies_to(edit state, gaugings) == verdicts

@@ -13,9 +13,11 @@ pub const min_height = -100_000
 pub const max_height = 3_000_000
 pub type Height = Int where min_height <= it <= max_height
 
-// How far a riverbed has risen since its curve was drawn, and a height with that taken off.
-pub type Shift = Int where min_height - max_height <= it <= max_height - min_height
-pub type Level = Int where 2 * min_height - max_height <= it <= 2 * max_height - min_height
+// How far a riverbed has risen since its curve was drawn, and a height with that taken off. A curve
+// can move from one end of the heights to the other, and its extended line as far again.
+const max_shift = 2 * (max_height - min_height)
+pub type Shift = Int where -max_shift <= it <= max_shift
+pub type Level = Int where min_height - max_shift <= it <= max_height + max_shift
 
 // A flow is counted in kilolitres a day, and written in megalitres a day. Australia's greatest
 // floods have been about half of the maximum.
