@@ -95,7 +95,7 @@ Tributary water is taken to arrive in full, so the dam's water bears all of a re
 ## What's proved, and what's only tested
 The proofs run from the saved readings, curves and gaugings to the figures in a report. They hold for every calculation that finishes, and take the store's library on trust.
 
-- **The curve in force.** A height is converted by the curve that was entered for the time when it was measured. That curve is shifted only by the mean of two gaugings in a row that were made under it and disagree in the same direction. That every such pair does shift it, the 10% within which a gauging agrees, and the verdicts are only tested.
+- **The curve in force.** A height is converted by the curve that was entered for the time when it was measured. That curve is shifted only by the mean of two gaugings in a row that were made under it and disagree in the same direction. Every such pair does shift it, unless one of the two was already judged for the shift before. A gauging is passed over exactly when its flow is outside the shifted curve, and either its height is too or the extended line's height isn't from -100 to 3,000 m. The 10% or 1 cm within which a gauging agrees, and the verdicts that crews are given, are only tested.
 - **Marks.** A height is marked exactly when it's beyond its curve, and one that isn't gets a flow between those of its neighbouring points. The exact flow is only tested. A mark is carried into its hour and its day, and onto all credit that depends on that hour, in its own reach and those below. A gap doesn't remove it.
 - **Hourly means.** Each hour has the mean flow of the site's saved readings, second by second, with none left out. It's a gap exactly when a reading gave no flow, or none stood while the site was in service.
 - **A report's lines.** Every reach and site of the river has a line, which has that site's own water, marks and gaps, whatever its days of service, and its own outlet's credit. No line is credited with more than its `all`, and a tributary's with nothing. That a reach's outlets share its credit in proportion to their flows is only tested.

@@ -74,8 +74,17 @@ pub spec fn is_entered_for(curves: [(Moment, Curve)], i: Int, at: Moment) -> Boo
   0 <= i < curves.size and curves[i].0 <= at and (i == curves.size - 1 or at < curves[i + 1].0)
 }
 
-// The gaugings at `i` and `j` are two in a row that disagree with `before` in the same direction,
-// and `after` moves its curve by their mean, from the time of the first.
+// The gaugings at `i` and `j` are two in a row that disagree with a rating in the same direction.
+spec fn is_pair(gaugings: [(Moment, Gauging)], i: Int, j: Int, rating: Rating) -> Bool {
+  0 <= i < j < gaugings.size
+    and fit(rating, gaugings[i].1) is :off(first)
+    and fit(rating, gaugings[j].1) is :off(second)
+    and (first > rating.shift) == (second > rating.shift)
+    and every between in i + 1..j { fit(rating, gaugings[between].1) is :beyond }
+}
+
+// They're such a pair for `before`, and `after` moves its curve by their mean, from the time of the
+// first.
 spec fn show_shift(
   gaugings: [(Moment, Gauging)],
   i: Int,
@@ -83,11 +92,9 @@ spec fn show_shift(
   before: Rating,
   after: Rating,
 ) -> Bool {
-  0 <= i < j < gaugings.size
+  is_pair(gaugings, i, j, before)
     and fit(before, gaugings[i].1) is :off(first)
     and fit(before, gaugings[j].1) is :off(second)
-    and (first > before.shift) == (second > before.shift)
-    and (every between in i + 1..j { fit(before, gaugings[between].1) is :beyond })
     and after.since == gaugings[i].0
     and after.curve == before.curve
     and after.shift == (first + second) / 2
@@ -157,6 +164,51 @@ pub spec fn are_made_from(
   has_all_entered(ratings, curves) and are_sound(ratings, curves, gaugings)
 }
 
+// The gauging at `i` came no later than the second of the two that made the rating.
+spec fn is_spent(gaugings: [(Moment, Gauging)], i: Int, before: Rating?, rating: Rating) -> Bool {
+  opaque
+
+  rating.source is :shifted and before is some(earlier) and any j in 0..gaugings.size {
+    i <= j and any first in 0..j { show_shift(gaugings, first, j, earlier, rating) }
+  }
+}
+
+spec fn is_shifted_by(next: Rating?, at: Moment) -> Bool {
+  next is some(rating) and rating.source is :shifted and rating.since <= at
+}
+
+// If a pair under the rating's own curve disagrees with it, then it's shifted by the time of the
+// first. That leaves out the gaugings that were judged before the rating was made.
+spec fn is_heeded(
+  rating: Rating,
+  before: Rating?,
+  next: Rating?,
+  curves: [(Moment, Curve)],
+  gaugings: [(Moment, Gauging)],
+) -> Bool {
+  opaque
+
+  every j in 0..gaugings.size {
+    every i in 0..j {
+      if is_pair(gaugings, i, j, rating)
+          and rating.since <= gaugings[i].0
+          and every (since, _) in curves { not (rating.since < since <= gaugings[j].0) } {
+        is_shifted_by(next, gaugings[i].0) or is_spent(gaugings, i, before, rating)
+      }
+    }
+  }
+}
+
+spec fn are_heeded(
+  ratings: [Rating],
+  curves: [(Moment, Curve)],
+  gaugings: [(Moment, Gauging)],
+) -> Bool {
+  every k, rating in ratings {
+    is_heeded(rating, ratings.get(k - 1), ratings.get(k + 1), curves, gaugings)
+  }
+}
+
 pub fn review(curves: [(Moment, Curve)], gaugings: [(Moment, Gauging)]) -> Review {
   proved require is_in_order(curves) and is_in_order(gaugings)
 
@@ -164,16 +216,21 @@ pub fn review(curves: [(Moment, Curve)], gaugings: [(Moment, Gauging)]) -> Revie
   claim are_made_from(result.history.ratings, curves, gaugings)
   claim result.verdicts.size == gaugings.size
 
+  // **Every pair.** Two gaugings in a row that disagree in the same direction always make a shift.
+  claim are_heeded(result.history.ratings, curves, gaugings)
+
   var ratings = List<Rating>()
   var verdicts = List.filled(count_before(gaugings, curves.first()), Verdict.no_curve)
   for i, (since, curve) in curves {
     // The gaugings from before this curve have been judged, and no others.
     invariant is_count_before(verdicts.size, gaugings, curves.get(i))
+    invariant are_heeded(ratings, curves, gaugings)
 
     end = count_before(gaugings, curves.get(i + 1))
     entered = Rating { since, curve: Frozen.of(curve) }
     (made, judged) = find_shifts(entered, gaugings, verdicts.size, end)
     proof shifts_are_sound(ratings, made, curves, gaugings, i, verdicts.size, end)
+    proof pairs_are_heeded(ratings, made, curves, gaugings, i, verdicts.size, end)
     ratings.append(made)
     verdicts.append(judged)
   }
@@ -199,16 +256,27 @@ fn find_shifts(
   end: Size,
 ) -> (List<Rating>, List<Verdict>) {
   require start <= end <= gaugings.size
+  proved require is_in_order(gaugings)
   claim result.0.first() == entered and are_shifts(result.0, gaugings, start, end)
   claim result.1.size == end - start
+  claim every k in 0..result.0.size { misses_no_pair(result.0, k, gaugings, start, end) }
 
   var ratings: List<Rating> = [entered], verdicts = List<Verdict>()
   var suspect: (Size, Shift)? = none
+  spec var fresh: Int = start  // The first gauging since the last shift.
   for i in start..end {
     invariant ratings.first() == entered and are_shifts(ratings, gaugings, start, end)
     invariant verdicts.size == i - start
     invariant if suspect is some((first, first_shift)) {
       start <= first < i and is_suspect(gaugings, first, i, ratings[ratings.size - 1], first_shift)
+    }
+
+    invariant every k in 0..ratings.size - 1 { misses_no_pair(ratings, k, gaugings, start, end) }
+    invariant start <= fresh <= i and are_spent(ratings, gaugings, start, fresh)
+    invariant has_no_pair(gaugings, fresh, i, ratings[ratings.size - 1])
+    invariant if suspect is some((first, _)) { fresh <= first }
+    invariant every first in fresh..i {
+      if is_unmatched(gaugings, first, i, ratings[ratings.size - 1]) { suspect?.0 == first }
     }
 
     current = ratings[ratings.size - 1]
@@ -229,6 +297,8 @@ fn find_shifts(
           }
 
           proof one_more_shift(ratings, shifted, gaugings, start, end, first, i)
+          proof pair_is_heeded(ratings, shifted, gaugings, start, end, fresh, first, i)
+          spec fresh = i + 1
           ratings.push(shifted)
           verdicts[first - start] = :shifted
           verdicts.push(:shifted)
