@@ -2,7 +2,7 @@ import random
 import time
 import ./readings { Reading }
 import ./report_text
-import ./session { ask, first_of_march, gauge_hours, run, state_after }
+import ./session { ask, first_of_march, gauge_day, gauge_hours, run, state_after }
 
 // At every site each metre is 100 ML/day, up to 10 m.
 fn add_curves(edit state: State, sites: [Str]) {
@@ -501,4 +501,67 @@ test "releases that are all of a wetland's water add up to it, to within the rou
   state = mixing_river([1, 9, 1, 9], [9_000, 0, 200, 30, 10], (60, 90), seed: 0)
   delivered = totals_of_each(state).sum(it => it.delivered)
   expect (delivered - measured_at(state, "marsh")).abs() < 2 * 24
+}
+
+// ## A river's gauge with days of service
+
+// The bridge retires on the day of the release, and the lagoon gets only the brook's water.
+fn retired_bridge() -> State {
+  var state = state_after("""
+    DAM top
+    REACH upper top 0 1
+    TRIBUTARY brook upper 0 1
+    GAUGE bridge upper
+    REACH lower bridge 0 2
+    WETLAND lagoon lower 100
+    RELEASE autumn top 2025-10-01 2025-10-01 240
+    SERVICE bridge 2025-01-01 2025-10-01
+    """)
+  for site in ["top", "brook", "bridge", "lagoon"] {
+    run(edit state, "CURVE {site} 2025-01-01T00:00:00+10:00 0:0 1:1000")
+  }
+
+  for (day, at_dam) in [("2025-09-30", "0"), ("2025-10-01", "0.24"), ("2025-10-02", "0")] {
+    gauge_day(edit state, "top", day, at_dam)
+    for site in ["brook", "lagoon"] { gauge_day(edit state, site, day, "0.24") }
+  }
+
+  gauge_day(edit state, "bridge", "2025-09-30", "0.24")
+  gauge_day(edit state, "bridge", "2025-10-01", "0.48")
+  state
+}
+
+test "a retired gauge's silence is still a gap for the reach below" {
+  var state = retired_bridge()
+  reply = ask(edit state, "REPORT autumn")
+  expect reply.contains("delivered=0.000 pumped=0.000 passed=0.000 lost=235.000 unverified=5.000")
+  expect reply.contains("reach upper lost=0.000 unverified=0.000 ")
+  expect reply.contains("reach lower lost=235.000 unverified=5.000 ")
+}
+
+test "an hour that a retired gauge covers in part counts in its reach, and is a gap below" {
+  var state = retired_bridge()
+  run(edit state, "RELEASE autumn top 2025-10-02 2025-10-02 240")
+  midnight = units.parse_time("2025-10-02T00:00:00+10:00") else panic("it's a time")
+  gauge_hours(edit state, "top", [(1, "0.24")], start: midnight + 30m)
+  gauge_hours(edit state, "bridge", [(1, "0.72")], start: midnight - 2h - 30m)
+  reply = ask(edit state, "REPORT autumn")
+  expect reply.contains("gauge bridge release=5.000 marked=0.000 all=15.000 beyond=0 gaps=0")
+  expect reply.contains("reach upper lost=20.000 unverified=0.000 ")
+  expect reply.contains("reach lower lost=0.000 unverified=5.000 ")
+}
+
+test "a gauge's silence is a gap on its days of service, and a height with no flow on any day" {
+  var state = marsh_and_creek()
+  gauge_hours(edit state, "creek", [(144, "0")])
+  run(edit state, "GAUGE town reach\nSERVICE town 2020-03-04 2099-12-31")
+  expect totals(edit state)
+    .contains("delivered=600.000 pumped=0.000 passed=0.000 lost=200.000 unverified=400.000")
+
+  gauge_hours(edit state, "town", [(1, "1")], start: first_of_march + 24h)
+  reply = ask(edit state, "REPORT autumn")
+  expect reply.contains(
+    "delivered=562.500 pumped=0.000 passed=0.000 lost=187.500 unverified=450.000"
+  )
+  expect reply.contains("gauge town release=0.000 marked=0.000 all=0.000 beyond=0 gaps=27")
 }

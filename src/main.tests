@@ -3,7 +3,7 @@ import server/scenarios {
   checkpoint, power_loss, send_sigterm, set_disk_fault, start, udp_connect_to, write_bytes,
 }
 import ./rejection { Rejection }
-import ./session { sign }
+import ./session { sign, steady_message }
 import ./state { Key }
 
 with scenarios
@@ -176,5 +176,65 @@ test "when two managers order the same days at once, only one succeeds" {
     })
 
     expect replies.sorted() == [Rejection.overlap.reply(), "OK"]
+  })
+}
+
+fn expect_ok(script: Str) {
+  for line in script.lines() { expect send("manager", line) == "OK" }
+}
+
+// Gives a site the curve in README.md's example, and returns its key.
+fn equip(site: Str) -> Key {
+  expect_ok("CURVE {site} 2025-01-01T00:00:00+10:00 0:0 1:100 2:500")
+  Key(send("manager", "KEY {site}").trim_prefix("OK "))
+}
+
+fn send_readings(key: Key, message: Str) {
+  expect send_datagram(message, sign(key, message)).starts_with("OK")
+}
+
+test "a gauge's days of service bring back the reports from before it was added" {
+  with_server(() => {
+    expect_ok("""
+      DAM burrendong
+      REACH macquarie burrendong 24 1
+      TRIBUTARY creek macquarie 0 1
+      WETLAND marsh macquarie 300
+      RELEASE spring burrendong 2025-10-01 2025-10-01 400
+      """)
+    send_readings(equip("burrendong"), steady_message("burrendong", "2025-10-01", "1.75"))
+    send_readings(equip("creek"), steady_message("creek", "2025-10-02", "1"))
+    send_readings(equip("marsh"), steady_message("marsh", "2025-10-02", "1.8"))
+    example = """
+      total released=400.000 delivered=320.000 pumped=0.000 passed=0.000 lost=80.000 unverified=0.000 travelling=0.000
+      dam burrendong release=400.000 marked=0.000 all=400.000 beyond=0 gaps=0
+      reach macquarie lost=80.000 unverified=0.000 travelling=0.000
+      tributary creek release=0.000 marked=0.000 all=100.000 beyond=0 gaps=0
+      wetland marsh release=320.000 marked=0.000 all=420.000 beyond=0 gaps=0 days=1 from=2025-10-02 marked_days=0
+      """
+    expect send("manager", "REPORT spring") == "OK 5\n{example}"
+
+    expect_ok("GAUGE town macquarie")
+    key = equip("town")
+    send_readings(key, "town 2026-01-15T00:00:00+10:00 1")
+    expect send("manager", "REPORT spring").contains(" unverified=400.000 ")
+
+    expect_ok("SERVICE town 2026-01-01 2099-12-31")
+    expect send("manager", "SERVICE burrendong 2026-01-01 2099-12-31")
+      == Rejection.wrong_kind.reply()
+    restored = "OK 6\n{example}\ngauge town release=0.000 marked=0.000 all=0.000 beyond=0 gaps=0"
+    expect send("manager", "REPORT spring") == restored
+
+    power_loss()
+    start([])
+    sign_in("after")
+    expect send("after", "REPORT spring") == restored
+    expect send("after", "SITES")
+      .ends_with("GAUGE town macquarie\nSERVICE town 2026-01-01 2099-12-31")
+
+    // What it sends for other days still counts.
+    send_readings(key, steady_message("town", "2025-10-02", "0.8"))
+    expect send("after", "REPORT spring")
+      .contains("delivered=336.000 pumped=0.000 passed=64.000 lost=0.000 unverified=0.000")
   })
 }
