@@ -565,3 +565,77 @@ test "a gauge's silence is a gap on its days of service, and a height with no fl
   )
   expect reply.contains("gauge town release=0.000 marked=0.000 all=0.000 beyond=0 gaps=27")
 }
+
+table Added | command: Str {
+  gauge     | "GAUGE added lower"
+  tributary | "TRIBUTARY added lower 0 1"
+  pump      | "PUMP added lower"
+  wetland   | "WETLAND added lower 300"
+}
+
+test "a site that was silent and out of service while a release passed changes no total" (
+  added: Added,
+  is_retired: Bool,
+  travels: [Few; 4],
+  tops: Tops,
+  seed: u32,
+) {
+  var state = mixing_river(travels, tops, (0, mixing_hours), seed)
+  release = state.releases.get(Name("second"))
+  calendar = Calendar { utc_offset: 10h, now: session.now }
+  before = report(state, release, calendar).totals()
+
+  // The release can be passing the foot of the lower reach from the first of these hours.
+  start = 24 + (travels[0] - 1) + (travels[2] - 1)
+  end = start + 24 + (travels[1] * 5 - 1) + (travels[3] * 5 - 1)
+  days = if is_retired {
+    "2020-01-01 2020-03-0{start / 24}"
+  } else {
+    "2020-03-0{end.ceil_div(24) + 1} 2099-12-31"
+  }
+
+  run(edit state, "{added.command}\nSERVICE added {days}")
+  if added is not :pump { add_curves(edit state, ["added"]) }
+
+  // It reads at all other times, and is often beyond its curve.
+  var rng = random.new(seed)
+  for hour in -20..mixing_hours {
+    if start - 3 < hour < end { continue }
+    value = rng.below(15_000)
+    reading: Reading = if added is :pump { :flow(value * 100) } else { :height(value) }
+    state.readings.record(Name("added"), first_of_march + 1h * hour, reading)
+  }
+
+  expect report(state, release, calendar).totals() == before
+}
+
+// The release soaks away below town, whose gauge may wait for four hours between readings.
+test "no creek's water is credited below a gauge, whatever its silences and days of service" (
+  creek: Few,
+  service: (Few, Few),
+  travel: [Few; 2],
+  seed: u32,
+) {
+  var state = state_after("""
+    DAM dam
+    REACH upper dam 0 1
+    TRIBUTARY creek upper 0 1
+    GAUGE town upper
+    REACH lower town {travel[0] - 1} {travel[1]}
+    WETLAND marsh lower 300
+    RELEASE autumn dam 2020-03-02 2020-03-03 400
+    SERVICE town 2020-03-0{min(service.0, service.1)} 2020-03-0{max(service.0, service.1)}
+    """)
+  for (site, height) in [("dam", 5_000), ("creek", creek * 1_000), ("marsh", creek * 1_000)] {
+    gauge_between(edit state, site, 0, 100, List.filled(150, height))
+  }
+
+  run(edit state, "CURVE town 2020-01-01T00:00:00Z 0:0 100:10000")
+  var rng = random.new(seed), at = first_of_march
+  while at < first_of_march + 100h {
+    state.readings.record(Name("town"), at, :height(5_000 + creek * 1_000))
+    at += 1m * (1 + rng.below(240))
+  }
+
+  expect totals(edit state).starts_with("total released=800.000 delivered=0.000 ")
+}
