@@ -10,7 +10,6 @@
 7. **Can a height beyond a wetland's curve show that a day had enough?** Yes, by the extended line, which may overstate the flow. WATERING marks such a day, and a spell counts it in `marked_days`. The alternative is to count no more than the curve's highest flow, and to call the day unknown if that isn't enough. That would also stop an overstated flow from passing a creek's water off as release, which for now is credited and marked.
 8. **May a creek's rise between two readings be credited?** For now it can be, unmarked, since each reading stands until the next. Take a creek that's read every three hours and rises from 0 to 960 ML/day in a day, and a wetland that's read every 15 minutes. If a release of 400 ML all soaks away, 55 ML is still credited. So it is if the creek falls and the wetland is read less often. The alternative is to count a tributary as the higher of the readings on either side, and an outlet as the lower, which would show a loss whenever a flow changes. Until then, read all of a reach's sites often.
 9. **Is a creek with no readings dry?** Yes, if it has no gauge, or is silent outside its days of service. If it does run, its water can hide a loss and be credited, unmarked, up to the release that was due. The alternative for a retired gauge is to leave its reach unverified.
-11. **Should a river's gauge have days of service?** It can't. So adding a gauge to a reach leaves every earlier release unverified there, and once it has a reading it can't be removed. The alternative is to take the river as ending there on other days.
 12. **Should a reply say which datagram it's for, and be signed?** It gives only the site and the first time. A gauge that adds a reading to a datagram that it's repeating could take a late `OK` for the longer one, and anyone who can forge the server's address can fake an `OK`. Either way the gauge may drop a reading that was never saved. The alternative is to sign each reply together with its datagram's signature, which every gauge would have to check.
 
 ## Rules that must always hold
@@ -22,6 +21,7 @@
 6. A reading that was acknowledged is never lost, changed or counted twice.
 7. Nobody but a site's own gauge can send its readings. Only a manager can enter sites, curves and releases, and only a manager or a crew can enter gaugings.
 8. Two gaugings in a row under one curve that disagree in the same direction always shift it, unless one is passed over.
+9. A gauge that's added later changes none of a report's totals, if it was silent and out of service whenever that release could be passing.
 
 ## Other rules
 ### Readings and curves
@@ -44,6 +44,7 @@
 - Accounts are settled by the hour, so water that arrives sooner or later than its reach's travel says can count as lost. Flow beyond what was due counts as a tributary's.
 - A tributary that's above its curve is marked and counts as a gap, since its flood may be larger than it looks. One that's below its curve counts as the curve's lowest flow, marked, since it can't be more. A report's `all` has that flow, though FLOWS shows the extended line. So begin a creek's curve at zero flow.
 - Outside its days of service, a site is taken to be dry only while it's silent. A height that gives no flow is still a gap.
+- If a river's gauge covers part of an hour outside its days of service, that part counts in its own reach. The release that it shows is then unverified in the reach below.
 - A wetland's days of service don't bear on its spells, so there its silence is always a gap.
 - A river's gauge that's beyond its curve may understate the flow. So all of the tributary water that was due there goes on to the next reach, even if pumps and wetlands took some. If what was due had a gap, so does what goes on.
 - Water that passes a gauge in an unverified hour counts as a tributary's from there on.

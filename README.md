@@ -69,7 +69,7 @@ A river is a chain of reaches below a dam. Water that enters a reach begins to l
 | `TRIBUTARY site reach delay spread` | Adds a tributary's gauge, with its travel to the reach's foot |
 | `PUMP site reach` | Adds a pump's meter |
 | `WETLAND site reach need` | Adds the gauge on a wetland's inflow, and the mean flow that's enough in a day |
-| `SERVICE site first last` | Says that a tributary, a pump or a wetland has to report only on those days. On others its silence is taken for no flow, but any readings that it sends still count |
+| `SERVICE site first last` | Says that a site other than a dam has to report only on those days. On others its silence is taken for no flow, but any readings that it sends still count |
 | `KEY site` | Issues a site's key, and cancels its old one |
 | `CURVE site time height:flow …` | Enters the curve that's in force from that time |
 | `GAUGING site time height flow` | Enters a measured flow. Replies `agrees`, `suspect`, `shifted`, `beyond` or `no-curve`. Two in a row that disagree in the same direction shift the curve. One whose height and flow are both outside the curve is `beyond`, and is passed over |
@@ -90,6 +90,8 @@ What was `released` was `delivered` to wetlands, was `pumped`, `passed` the last
 
 A site's line has its share of the `release`, and how much of that is `marked` as depending on a value from beyond a curve. The rest of the line is about the hours when the release could be passing: `all` of the site's water, and the hours that were `beyond` its curve or had `gaps`. A wetland also has its longest spell of `days` with enough flow, and how many of them are `marked_days`, with a height beyond its curve.
 
+While a river's gauge is silent outside its days of service, its reach is settled as if it had no gauge, so **any release that flowed on counts as lost there.** Nobody knows what went past it, though, so for the reach below, an hour that its readings don't wholly cover is still a gap.
+
 Tributary water is taken to arrive in full, so the dam's water bears all of a reach's losses. That relies on the gauges and on the travel times. A tributary with no gauge can hide a loss, and so can one that changes between readings, though neither can raise a credit above the release that was due.
 
 ## What's proved, and what's only tested
@@ -101,7 +103,7 @@ The proofs run from the saved readings, curves and gaugings to the figures in a 
 - **A report's lines.** Every reach and site of the river has a line, which has that site's own water, marks and gaps, whatever its days of service, and its own outlet's credit. No line is credited with more than its `all`, and a tributary's with nothing. That a reach's outlets share its credit in proportion to their flows is only tested.
 - **No more than left the dam.** In each hour, the release is the lesser of the order and the dam's flow. The totals add up to what was released, and none is negative. How the release shares losses with the dam's other water, and whether a shortfall is called lost, unverified or travelling, are only tested.
 - **Releases in a row.** No command can give a dam two releases on one day, and each report counts only what the dam measured on its own days. So together they're credited with no more than it let out. At a wetland, rounding can put their sum slightly above what it measured (question 6 in NOTES.md). That it's no more than rounding is only tested.
-- **No tributary water.** In each hour, a reach's outlets are credited with no more than their measured flow less the tributary water that's due, and with nothing if there's a gap. What's due has every reading of every tributary on the reach, after its travel and whatever its days of service, and the tributary water that passed the gauge above. While that gauge is beyond its curve, this is at least all that was due there. A tributary below its curve counts as the curve's lowest flow, and one above it as a gap. If nothing is missing or lost, the outlets get all of the release that's due, and a tributary that rises never raises that hour's credit. All of this is about hourly means, and not what the river did between readings (question 8 in NOTES.md). A report begins early enough for a reach's own tributaries. That it does for those further up is only tested.
+- **No tributary water.** In each hour, a reach's outlets are credited with no more than their measured flow less the tributary water that's due, and with nothing if there's a gap. What's due has every reading of every tributary on the reach, after its travel and whatever its days of service, and the tributary water that passed the gauge above. While that gauge is beyond its curve, this is at least all that was due there, and an hour that its readings don't wholly cover is a gap, whatever its days of service. A tributary below its curve counts as the curve's lowest flow, and one above it as a gap. If nothing is missing or lost, the outlets get all of the release that's due, and a tributary that rises never raises that hour's credit. All of this is about hourly means, and not what the river did between readings (question 8 in NOTES.md). A report begins early enough for a reach's own tributaries. That it does for those further up is only tested.
 - **Spells.** A day has enough exactly when its hourly means average the wetland's need, and it's never called short if it has a gap. Every day of a report's spell had enough, and no run is longer among the days when the release could be passing. Its `marked_days` are exactly those that have a mark.
 - **Readings.** No change alters or removes a saved reading. A datagram is answered `OK` only after a change that recorded each of its values has succeeded, under the key that its site then had.
 - **Permissions.** A command runs with the role that its connection signed in with, and a crew's can only enter or remove a gauging. There's no other way to run a command or to record a reading.
@@ -111,6 +113,7 @@ These are checked as the server runs: that a reach has one gauge at most, and th
 The rest is only tested:
 - Reading a request, and turning a date into a time.
 - Writing out a reply. That includes what FLOWS lists, and the dates and the longest spell that WATERING gives.
+- That a site which was silent and out of service while a release could be passing changes none of its totals.
 - Checking a token or a signature, and that no reply but KEY's depends on a site's key.
 - That acknowledged readings survive crashes and power failures.
 

@@ -20,7 +20,11 @@ pub fn Quality.with_flaws_of(self, other: Quality) -> Quality {
 }
 
 // Time with no flow on record counts as dry, so the flow of an hour with a gap is a lower bound.
-pub data Hour { flow: Flow, quality: Quality = Quality {} }
+pub data Hour {
+  flow: Flow,
+  quality: Quality = Quality {},
+  is_excused: Bool = false,  // Readings don't wholly cover it, but the site was out of service.
+}
 
 // A run of whole hours. Nothing is known of the time from `now` on.
 pub data Period { start: Moment, hours: Size, now: Moment }
@@ -71,6 +75,7 @@ spec fn is_mean(hour: Hour, samples: [Sample], now: Moment, first: Int, must_rep
 
   hour.flow == range_list(first, end).sum(at => flow_of(standing_in(samples, now, at))) / 3_600
     and hour.quality == Quality { is_marked, has_gap }
+    and hour.is_excused == (is_silent and not must_report)
 }
 
 spec fn is_in_service(service: Period?, period: Period, hour: Int) -> Bool {
@@ -147,8 +152,12 @@ pub fn Averager.finish(self, service: Period? = none) -> List<Hour> {
 }
 
 fn Total.mean(self, must_report: Bool) -> Hour {
-  silence = Quality { has_gap: must_report and @seconds < hour_seconds }
-  Hour { flow: @flow_seconds / hour_seconds, quality: @quality.with_flaws_of(silence) }
+  is_silent = @seconds < hour_seconds
+  Hour {
+    flow: @flow_seconds / hour_seconds,
+    quality: @quality.with_flaws_of(Quality { has_gap: is_silent and must_report }),
+    is_excused: is_silent and not must_report,
+  }
 }
 
 fn Sample.value(self) -> Hour {

@@ -188,11 +188,11 @@ pub fn Layout.declare_reach(edit self, name: Name, reach: Reach) {
   if river_hours > max_river_hours { fail Rejection.too_far }
 }
 
-// Without this, adding a pump would leave every earlier release unverified, for want of its
+// Without this, adding a site would leave every earlier release unverified, for want of its
 // readings, and so would retiring one for every later release.
 pub fn Layout.set_service(edit self, name: Name, days: Days) {
   site = @site(name)
-  if site.kind is :dam | :gauge(_) { fail Rejection.wrong_kind }
+  if site.kind is :dam { fail Rejection.wrong_kind }
   @sites.put(name, Site { ..site, service: days })
 }
 

@@ -32,7 +32,7 @@ test "a river can't fork, loop or hang from nothing" {
     ("REACH upper dubbo 1 1", "exists"),
     ("REACH other marshes 1 1", "wrong_kind"),
     ("REACH other nowhere 1 1", "no_site"),
-    ("SERVICE dubbo 2020-01-01 2020-01-01", "wrong_kind"),
+    ("SERVICE burrendong 2020-01-01 2020-01-01", "wrong_kind"),
     ("PUMP other nowhere", "no_reach"),
     ("REACH lower dubbo 721 1", "bad_travel"),
     ("REACH lower dubbo 1 0", "bad_travel"),

@@ -191,20 +191,27 @@ pub fn divide(due: Water, outlets: [Hour]) -> List<Water> {
 //
 // A gauge that's beyond its curve may understate the flow, and the tributary water that it missed
 // could pass for the release further down. So then all that was due goes on, and so does any gap.
+// One that's silent may miss any amount, so that's a gap below it even when it's out of service.
 pub fn past_gauge(share: Water, due: Water, gauge: Hour) -> Water {
   claim result.release == share.release and result.other == share.other
   claim result.quality.is_marked or not share.quality.is_marked
   claim if gauge.quality.is_marked {
     result.tributary >= max(share.tributary, due.tributary)
-      and result.quality.has_gap == (share.quality.has_gap or due.quality.has_gap)
   } else {
-    result == share
+    result.tributary == share.tributary and result.quality.is_marked == share.quality.is_marked
   }
 
-  if not gauge.quality.is_marked { return share }
-  Water {
-    ..share,
-    tributary: max(share.tributary, due.tributary),
-    quality: share.quality.with_flaws_of(due.quality),
+  claim result.quality.has_gap
+    == (share.quality.has_gap
+      or gauge.is_excused
+      or (gauge.quality.is_marked and due.quality.has_gap))
+
+  var onward = share
+  if gauge.is_excused { onward.quality.has_gap = true }
+  if gauge.quality.is_marked {
+    onward.tributary = max(share.tributary, due.tributary)
+    onward.quality = onward.quality.with_flaws_of(due.quality)
   }
+
+  onward
 }
