@@ -10,7 +10,7 @@ tmp/main --listen 127.0.0.1:7000 --gauges 127.0.0.1:7001
 ```
 The tokens are `name:token` pairs, with commas between them. `--data` names the folder for the records, which is `data` by default. Days begin at midnight in `--utc-offset`, which is `+10:00` by default.
 
-The TCP port isn't encrypted, so keep it on a trusted network or behind a tunnel. Datagrams are signed, so the UDP port can be public, but their replies aren't (question 12 in NOTES.md).
+The TCP port isn't encrypted, so keep it on a trusted network or behind a tunnel. Datagrams are signed, so the UDP port can be public, but their replies aren't. Anyone who can forge the server's address can fake an `OK`, and a gauge may then drop a reading that was never saved.
 
 This bash session releases 400 ML in a day. The marsh gets 420 ML on the next, but 100 of that came down the creek.
 ```bash
@@ -54,7 +54,7 @@ Heights are in metres, flows in ML/day and volumes in ML, to three places. A tim
 
 The value is a height, or from a pump a flow. The signature is the hex HMAC-SHA-256 of all that comes before the last space, with the text of the site's key as the key. A datagram may have 1,400 bytes.
 
-The reply is `OK SITE TIME` once all of its readings are on disk, or `ERR REASON SITE TIME`, with the datagram's first time. A bad signature gets no reply. After silence or `ERR down`, send it again unchanged, since a reply can't tell apart two datagrams that begin with the same time. Readings may be late, repeated or out of order. **Every site has to report at least every three hours,** even an idle pump or a dry creek.
+The reply is `OK SITE TIME` once all of its readings are on disk, or `ERR REASON SITE TIME`, with the datagram's first time. A bad signature gets no reply. After silence or `ERR down`, send it again unchanged, since a reply can't tell apart two datagrams that begin with the same time: a late `OK` for one could be taken for a longer one that was never saved. Readings may be late, repeated or out of order. **Every site has to report at least every three hours,** even an idle pump or a dry creek.
 
 ### Managers and crews, over TCP
 A request is a line, and the first is `LOGIN token`. The reply is `OK …` or `ERR reason message`, and a listing is `OK n` followed by n lines. A line that isn't a command closes the connection. Crews can read everything, and enter or remove gaugings. The rest is for managers.
@@ -92,7 +92,12 @@ A site's line has its share of the `release`, and how much of that is `marked` a
 
 While a river's gauge is silent outside its days of service, its reach is settled as if it had no gauge, so **any release that flowed on counts as lost there.** Nobody knows what went past it, though, so for the reach below, an hour that its readings don't wholly cover is still a gap.
 
-Tributary water is taken to arrive in full, so the dam's water bears all of a reach's losses. That relies on the gauges and on the travel times. A tributary with no gauge can hide a loss, and so can one that changes between readings, though neither can raise a credit above the release that was due.
+Tributary water is taken to arrive in full, so the dam's water bears all of a reach's losses. That relies on the gauges and on the travel times. Some of it can still be credited, unmarked, though never above the release that was due:
+- A creek counts as dry if it has no gauge, or is silent outside its days of service. If it does run, its water can hide a loss.
+- So can flows that change between readings, since each stands until the next. Take a creek that's read every three hours and rises from 0 to 960 ML/day in a day, and a wetland that's read every 15 minutes. If a release of 400 ML all soaks away, 55 ML is still credited. So read all of a reach's sites often.
+- Hourly means are rounded down, so about 0.001 ML a day of each creek can be credited.
+
+Each report rounds by itself. So if releases in a row are all of a wetland's water, their credits can add up to slightly more than it measured: about 0.001 ML for each day on which they mix, and for each release, reach and outlet on the way.
 
 ## What's proved, and what's only tested
 The proofs run from the saved readings, curves and gaugings to the figures in a report. They hold for every calculation that finishes, and take the store's library on trust.
@@ -102,8 +107,8 @@ The proofs run from the saved readings, curves and gaugings to the figures in a 
 - **Hourly means.** Each hour has the mean flow of the site's saved readings, second by second, with none left out. It's a gap exactly when a reading gave no flow, or none stood while the site was in service.
 - **A report's lines.** Every reach and site of the river has a line, which has that site's own water, marks and gaps, whatever its days of service, and its own outlet's credit. No line is credited with more than its `all`, and a tributary's with nothing. That a reach's outlets share its credit in proportion to their flows is only tested.
 - **No more than left the dam.** In each hour, the release is the lesser of the order and the dam's flow. The totals add up to what was released, and none is negative. How the release shares losses with the dam's other water, and whether a shortfall is called lost, unverified or travelling, are only tested.
-- **Releases in a row.** No command can give a dam two releases on one day, and each report counts only what the dam measured on its own days. So together they're credited with no more than it let out. At a wetland, rounding can put their sum slightly above what it measured (question 6 in NOTES.md). That it's no more than rounding is only tested.
-- **No tributary water.** In each hour, a reach's outlets are credited with no more than their measured flow less the tributary water that's due, and with nothing if there's a gap. What's due has every reading of every tributary on the reach, after its travel and whatever its days of service, and the tributary water that passed the gauge above. While that gauge is beyond its curve, this is at least all that was due there, and an hour that its readings don't wholly cover is a gap, whatever its days of service. A tributary below its curve counts as the curve's lowest flow, and one above it as a gap. If nothing is missing or lost, the outlets get all of the release that's due, and a tributary that rises never raises that hour's credit. All of this is about hourly means, and not what the river did between readings (question 8 in NOTES.md). A report begins early enough for a reach's own tributaries. That it does for those further up is only tested.
+- **Releases in a row.** No command can give a dam two releases on one day, and each report counts only what the dam measured on its own days. So together they're credited with no more than it let out. At a wetland, rounding can put their sum slightly above what it measured. That it's no more than rounding is only tested.
+- **No tributary water.** In each hour, a reach's outlets are credited with no more than their measured flow less the tributary water that's due, and with nothing if there's a gap. What's due has every reading of every tributary on the reach, after its travel and whatever its days of service, and the tributary water that passed the gauge above. While that gauge is beyond its curve, this is at least all that was due there, and an hour that its readings don't wholly cover is a gap, whatever its days of service. A tributary below its curve counts as the curve's lowest flow, and one above it as a gap. If nothing is missing or lost, the outlets get all of the release that's due, and a tributary that rises never raises that hour's credit. All of this is about hourly means, and not what the river did between readings. A report begins early enough for a reach's own tributaries. That it does for those further up is only tested.
 - **Spells.** A day has enough exactly when its hourly means average the wetland's need, and it's never called short if it has a gap. Every day of a report's spell had enough, and no run is longer among the days when the release could be passing. Its `marked_days` are exactly those that have a mark.
 - **Readings.** No change alters or removes a saved reading. A datagram is answered `OK` only after a change that recorded each of its values has succeeded, under the key that its site then had.
 - **Permissions.** A command runs with the role that its connection signed in with, and a crew's can only enter or remove a gauging. There's no other way to run a command or to record a reading.
