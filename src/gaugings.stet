@@ -224,7 +224,6 @@ pub fn review(curves: [(Moment, Curve)], gaugings: [(Moment, Gauging)]) -> Revie
   for i, (since, curve) in curves {
     // The gaugings from before this curve have been judged, and no others.
     invariant is_count_before(verdicts.size, gaugings, curves.get(i))
-    invariant are_heeded(ratings, curves, gaugings)
 
     end = count_before(gaugings, curves.get(i + 1))
     entered = Rating { since, curve: Frozen.of(curve) }

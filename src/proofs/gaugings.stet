@@ -164,8 +164,18 @@ proof fn pairs_are_heeded(
 
   prove every k, rating in made {
     is_heeded(rating, made.get(k - 1), made.get(k + 1), curves, gaugings)
+  }
+
+  // `made` begins with an entered curve, so joining the lists matters to neither side.
+  all = ratings + made
+  prove every k, rating in ratings {
+    is_heeded(rating, all.get(k - 1), all.get(k + 1), curves, gaugings)
+  }
+
+  // The same holds from there on.
+  prove every k in ratings.size..all.size {
+    is_heeded(all[k], all.get(k - 1), all.get(k + 1), curves, gaugings)
   } by {
-    prove curves[at].0 <= rating.since
-      and (at + 1 == curves.size or rating.since < curves[at + 1].0)
+    prove all[k] == made[k - ratings.size] and all.get(k + 1) == made.get(k - ratings.size + 1)
   }
 }
