@@ -179,9 +179,12 @@ test "a curve that has moved as far as heights go can move as far again" {
 
 // ## What crews measure
 
+// A visit can move a curve down by 84 m, so from here three can't take it below -100 m.
+const bed = 200_000
+
 // Each step raises the curve by up to 26 cm, and by 1 to 67 ML/day.
 fn curve_rising(lowest: u16, steps: [(u8, u16)]) -> Curve {
-  var points: List<Point> = [Point { height: 0, flow: lowest }]
+  var points: List<Point> = [Point { height: bed, flow: lowest }]
   for (higher, more) in steps {
     top = points[points.size - 1]
     points.push(Point { height: top.height + higher + 1, flow: top.flow + more + 1_000 })
@@ -199,7 +202,7 @@ test "a height within the curve gives any flow that crews have twice measured th
   curves = [(Moment.epoch(), curve)]
   var gaugings = List<(Moment, Gauging)>(), shift = 0
   for (place, measured, times) in visits {
-    height = shift + place % (curve.points[3].height + 1)
+    height = bed + shift + place % (curve.points[3].height - bed + 1)
     flow = Int(measured) * (times % 6)
     for _ in 0..2 {
       gaugings.push((Moment.from_seconds(gaugings.size), Gauging { height, flow }))
