@@ -8,6 +8,9 @@ import ./rejection { Rejection }
 
 pub type Role = manager | crew
 
+// Someone who has signed in, by the name of their token.
+pub data Member { name: Text, role: Role }
+
 pub type Staff { managers: config.Tokens, crews: config.Tokens }
 
 pub fn Staff.from_env() -> Staff {
@@ -25,10 +28,13 @@ pub fn Staff.from_env() -> Staff {
   Staff { managers, crews }
 }
 
-pub fn Staff.sign_in(self, socket: net.Conn, token: Str) -> Role {
-  if auth_throttle.verify_token_text(socket, token, @managers) is :valid(_) { return :manager }
+pub fn Staff.sign_in(self, socket: net.Conn, token: Str) -> Member {
+  if auth_throttle.verify_token_text(socket, token, @managers) is :valid(name) {
+    return Member { name, role: :manager }
+  }
+
   match auth_throttle.verify_token_text(socket, token, @crews) {
-    :valid(_) => :crew
+    :valid(name) => Member { name, role: :crew }
     :invalid => fail Rejection.login
     :try_later => fail Rejection.busy
   }

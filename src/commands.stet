@@ -1,10 +1,11 @@
 // The requests that write. Each edits a draft of the State, which is discarded if it's rejected.
 import ./protocol { Command }
 import ./readings
+import ./repairs { Repair }
 import ./state { State }
 
-// Returns the reply.
-pub fn run(edit state: State, command: Command, now: Moment) -> Text {
+// Returns the reply. `sender` is the name of the token that the command was sent with.
+pub fn run(edit state: State, command: Command, sender: Str, now: Moment) -> Text {
   match command {
     :declare_site(name, kind) => state.layout.declare_site(name, kind)
     :declare_reach(name, reach) => state.layout.declare_reach(name, reach)
@@ -13,6 +14,10 @@ pub fn run(edit state: State, command: Command, now: Moment) -> Text {
     :enter_gauging(site, measured, gauging) => {
       readings.check_not_future(measured, now)
       return "OK {state.enter_gauging(site, measured, gauging).word}"
+    }
+    :enter_repair(site, from, until, flow, reason) => {
+      if flow is not none { readings.check_not_future(until, now) }
+      state.enter_repair(site, from, Repair { until, flow, manager: sender, reason })
     }
     :order_release(name, release) => state.order_release(name, release)
     :remove(entry) => state.remove(entry)

@@ -9,6 +9,7 @@ import ./state { Key }
 with scenarios
 
 const manager_token = "manager-token-0123456789"
+const second_manager_token = "second-manager-token-0123456789"
 const crew_token = "crew-token-0123456789"
 
 // Starts the server, and signs in the connection named "manager".
@@ -18,7 +19,7 @@ fn with_server(scenario: fn()) {
     "127.0.0.1:8090",
     "--gauges",
     "127.0.0.1:8091",
-    "MANAGER_TOKENS=ann:{manager_token}",
+    "MANAGER_TOKENS=ann:{manager_token},cy:{second_manager_token}",
     "CREW_TOKENS=bo:{crew_token}",
   ]
   scenarios.run(main, settings: settings.map(it => it[..]), () => {
@@ -110,6 +111,10 @@ test "a field crew can read and add gaugings, but can't change the river" {
       "REMOVE SITE dam",
       "SERVICE pump 2020-03-01 2020-03-09",
       "RELEASE spring dam 2020-03-01 2020-03-09 100",
+      "WITHDRAW dam 2020-01-01T00:00:00Z 2020-01-02T00:00:00Z x",
+      "ESTIMATE pump 2020-01-01T00:00:00Z 2020-01-02T00:00:00Z 1 x",
+      "REMOVE WITHDRAWAL dam 2020-01-01T00:00:00Z",
+      "REMOVE ESTIMATE pump 2020-01-01T00:00:00Z",
     ] {
       expect send("crew", request).starts_with("ERR forbidden")
     }
@@ -176,6 +181,25 @@ test "when two managers order the same days at once, only one succeeds" {
     })
 
     expect replies.sorted() == [Rejection.overlap.reply(), "OK"]
+  })
+}
+
+test "when two managers withdraw overlapping periods at once, one succeeds, under their own name" {
+  with_server(() => {
+    _ = set_up_dam()
+    sign_in("ann")
+    expect send("cy", "LOGIN {second_manager_token}") == "OK manager"
+    names = ["ann", "cy"]
+    periods = [1, 2].map(day => "2020-01-0{day}T00:00:00Z 2020-01-09T00:00:00Z")
+    replies = simulate(only: [], () => {
+      tasks.map_index(2, i => send(names[i], "WITHDRAW dam {periods[i]} gate log"))
+    })
+
+    expect replies.sorted()
+      == ["ERR overlap the site has another repair of that kind in that period", "OK"]
+    first = if replies[0] == "OK" { 0 } else { 1 }
+    expect send("manager", "REPAIRS dam")
+      == "OK 1\nwithdrawal {periods[first]} - {names[first]} gate log"
   })
 }
 

@@ -6,6 +6,7 @@ import ./gaugings { Gauging }
 import ./layout { Kind, Reach }
 import ./rejection { Rejection }
 import ./releases { Release }
+import ./repairs { Reason }
 import ./state { Entry }
 import ./units { Delay, Flow, Height, Name, Spread, Travel }
 
@@ -17,6 +18,7 @@ pub type Command =
   | set_service(site: Name, days: Days)
   | enter_curve(site: Name, since: Moment, curve: Curve)
   | enter_gauging(site: Name, measured: Moment, gauging: Gauging)
+  | enter_repair(site: Name, from: Moment, until: Moment, flow: Flow?, reason: Reason)
   | issue_key(site: Name)
   | order_release(name: Name, release: Release)
   | remove(Entry)
@@ -26,6 +28,7 @@ pub type Query =
   | curves(site: Name)
   | gaugings(site: Name)
   | flows(site: Name, start: Moment, end: Moment)
+  | repairs(site: Name)
   | watering(wetland: Name, days: Days)
   | releases
   | report(release: Name)
@@ -59,6 +62,9 @@ pub fn parse(line: [u8]) -> Request {
       gauging = Gauging { height: height(level), flow: flow(measured) }
       :command(:enter_gauging(name(site), moment(at), gauging))
     }
+    ["WITHDRAW", site, from, until, _, ..] => :command(repair(site, from, until, none, words[4..]))
+    ["ESTIMATE", site, from, until, steady, _, ..] =>
+      :command(repair(site, from, until, flow(steady), words[5..]))
     ["KEY", site] => :command(:issue_key(name(site)))
     ["RELEASE", label, dam, first, last, ordered] => {
       release = Release { dam: name(dam), days: days(first, last), flow: flow(ordered) }
@@ -69,6 +75,7 @@ pub fn parse(line: [u8]) -> Request {
     ["CURVES", site] => :query(:curves(name(site)))
     ["GAUGINGS", site] => :query(:gaugings(name(site)))
     ["FLOWS", site, start, end] => :query(:flows(name(site), moment(start), moment(end)))
+    ["REPAIRS", site] => :query(:repairs(name(site)))
     ["WATERING", site, first, last] => :query(:watering(name(site), days(first, last)))
     ["RELEASES"] => :query(:releases)
     ["REPORT", release] => :query(:report(name(release)))
@@ -83,8 +90,17 @@ fn entry(words: [Str]) -> Entry {
     ["RELEASE", release] => :release(name(release))
     ["CURVE", site, since] => :curve(name(site), moment(since))
     ["GAUGING", site, at] => :gauging(name(site), moment(at))
+    ["WITHDRAWAL", site, from] => :withdrawal(name(site), moment(from))
+    ["ESTIMATE", site, from] => :estimate(name(site), moment(from))
     else => fail Rejection.unknown
   }
+}
+
+fn repair(site: Str, from_word: Str, until_word: Str, estimate: Flow?, words: [Str]) -> Command {
+  (from, until) = (moment(from_word), moment(until_word))
+  if until <= from { fail Rejection.backward }
+  reason = Reason.of(words.join(" ")) else fail Rejection.bad_reason
+  :enter_repair(name(site), from, until, estimate, reason)
 }
 
 fn name(word: Str) -> Name { Name.of(word) else fail Rejection.bad_name }

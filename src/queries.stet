@@ -9,6 +9,7 @@ import ./ratings { Rating }
 import ./readings { Reading }
 import ./rejection { Rejection }
 import ./releases { Release }
+import ./repairs { Repair }
 import ./report_text
 import ./state { State }
 import ./units { Name, format_thousandths, format_time }
@@ -24,6 +25,7 @@ pub fn run(state: State, query: Query, calendar: Calendar) -> Text {
     :curves(site) => state.history(site).ratings.map(describe_rating)
     :gaugings(site) => list_gaugings(state, site)
     :flows(site, start, end) => list_flows(state, site, start, end)
+    :repairs(site) => list_repairs(state, site)
     :watering(wetland, days) => list_watering(state, wetland, days, calendar)
     :releases => state.releases.all().map(((name, release)) => describe_release(name, release))
     :report(name) => {
@@ -107,6 +109,19 @@ fn describe_reading(reading: Reading, rated: Rated?) -> Text {
     :height(height) => "{format_thousandths(height)} {flow} {rated?.mark.name else "no-curve"}"
     :flow(_) => "- {flow} metered"
   }
+}
+
+fn list_repairs(state: State, site: Name) -> List<Text> {
+  _ = state.layout.site(site)
+  var repairs = state.withdrawals.at(site) + state.estimates.at(site)
+  repairs.sort_by(((from, _)) => from)  // The sort is stable, so withdrawals come first on a tie.
+  repairs.map(((from, repair)) => describe_repair(from, repair))
+}
+
+fn describe_repair(from: Moment, repair: Repair) -> Text {
+  kind = if repair.flow is none { "withdrawal" } else { "estimate" }
+  flow = repair.flow.map(format_thousandths) else "-"
+  "{kind} {format_time(from)} {format_time(repair.until)} {flow} {repair.manager} {repair.reason}"
 }
 
 fn list_watering(state: State, wetland: Name, days: Days, calendar: Calendar) -> List<Text> {

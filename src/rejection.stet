@@ -1,4 +1,4 @@
-// Why a request was rejected. The client gets "ERR", the case's name and the message.
+// Why a request was rejected. The client gets "ERR", the case's code and the message.
 pub table Rejection | message: Str {
   unknown           | "that isn't a command, or it has the wrong number of words"
   login             | "begin with LOGIN and a valid token"
@@ -11,6 +11,7 @@ pub table Rejection | message: Str {
   bad_date          | "a date is written as 2026-10-01"
   bad_curve         | "a curve is two or more points, as HEIGHT:FLOW, and both have to rise"
   bad_need          | "a wetland has to need some flow"
+  bad_reason        | "a reason has 200 characters at most, and no control character"
   bad_travel        | "a delay is 0 to 720 hours, and a spread 1 to 240"
   no_site           | "there's no such site"
   no_reach          | "there's no such reach"
@@ -23,6 +24,7 @@ pub table Rejection | message: Str {
   too_far           | "water would take over 180 days to pass down the river"
   too_long          | "a release may last 366 days"
   overlap           | "the dam has another release on one of those days"
+  repair_overlap    | "the site has another repair of that kind in that period"
   backward          | "the period ends before it begins"
   too_many          | "the reply would be too long, so ask for a shorter period"
   future            | "that time hasn't come yet"
@@ -31,4 +33,8 @@ pub table Rejection | message: Str {
   full              | "there's no room for another"
 }
 
-pub fn Rejection.reply(self) -> Text { "ERR {@name} {@message}" }
+pub fn Rejection.code(self) -> Str {
+  if self is :repair_overlap { "overlap" } else { @name }
+}
+
+pub fn Rejection.reply(self) -> Text { "ERR {@code()} {@message}" }

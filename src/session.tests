@@ -16,9 +16,9 @@ pub const now = Moment.from_seconds(1_893_456_000)
 // This is 2020-03-01T00:00:00+10:00.
 pub const first_of_march = Moment.from_seconds(1_582_984_800)
 
-// Returns the reply, which for a rejection is just "ERR" and its name.
+// Returns the reply, which for a rejection is just "ERR" and its code. The manager is ann.
 pub fn ask(edit state: State, line: Str) -> Text {
-  respond(edit state, line) catch Rejection(reason) { "ERR {reason.name}" }
+  respond(edit state, line) catch Rejection(reason) { "ERR {reason.code()}" }
 }
 
 fn respond(edit state: State, line: Str) -> Text {
@@ -26,7 +26,7 @@ fn respond(edit state: State, line: Str) -> Text {
     :query(query) => queries.run(state, query, Calendar { utc_offset: 10h, now })
     :command(command) => {
       var draft = copy state
-      reply = commands.run(edit draft, command, now)
+      reply = commands.run(edit draft, command, "ann", now)
       state = draft
       reply
     }

@@ -11,6 +11,7 @@ import ./ratings { History }
 import ./readings { Station, Readings }
 import ./rejection { Rejection }
 import ./releases { Release, Releases }
+import ./repairs { Repair, Repairs }
 import ./units { Name }
 import ./watering { Day }
 
@@ -24,6 +25,8 @@ pub type State {
   pub layout: Layout = Layout.new(),
   pub readings: Readings = Readings.new(),
   pub readonly releases: Releases = Releases.new(),
+  pub readonly withdrawals: Repairs = Repairs.new(),
+  pub readonly estimates: Repairs = Repairs.new(),
   keys: store.Table<Name, Key> = store.Table(),
   curves: store.Table<(Name, Moment), Curve> = store.Table(),
   gaugings: store.Table<(Name, Moment), Gauging> = store.Table(),
@@ -143,6 +146,16 @@ pub fn State.order_release(edit self, name: Name, release: Release) {
   @releases.order(name, release)
 }
 
+// ## Repairs
+
+// What left a dam bounds all credit, so it's never estimated.
+pub fn State.enter_repair(edit self, site: Name, from: Moment, repair: Repair) {
+  is_dam = @layout.site(site).kind is :dam
+  if repair.flow is none { return @withdrawals.enter(site, from, repair) }
+  if is_dam { fail Rejection.wrong_kind }
+  @estimates.enter(site, from, repair)
+}
+
 // ## Mistakes
 
 // Something that was entered by mistake.
@@ -152,6 +165,8 @@ pub type Entry =
   | release(Name)
   | curve(site: Name, since: Moment)
   | gauging(site: Name, measured: Moment)
+  | withdrawal(site: Name, from: Moment)
+  | estimate(site: Name, from: Moment)
 
 pub fn State.remove(edit self, entry: Entry) {
   match entry {
@@ -166,6 +181,8 @@ pub fn State.remove(edit self, entry: Entry) {
       if not @gaugings.has((site, measured)) { fail Rejection.no_entry }
       @gaugings.remove((site, measured))
     }
+    :withdrawal(site, from) => @withdrawals.remove(site, from)
+    :estimate(site, from) => @estimates.remove(site, from)
   }
 }
 
@@ -176,6 +193,8 @@ fn State.remove_site(edit self, name: Name) {
   @keys.remove(name)
   for key in @curves.all().under(name).keys() { @curves.remove(key) }
   for key in @gaugings.all().under(name).keys() { @gaugings.remove(key) }
+  @withdrawals.remove_site(name)
+  @estimates.remove_site(name)
 }
 
 // ## Flows

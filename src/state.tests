@@ -56,6 +56,9 @@ test "no reply but KEY's depends on a site's key" {
     "SERVICE marsh 2020-01-01 2020-12-31",
     "CURVE town {new_year} 0:0 1:200",
     "GAUGING town {new_year} 1 100",
+    "WITHDRAW town {new_year} 2020-01-02T00:00:00Z x",
+    "ESTIMATE town {new_year} 2020-01-02T00:00:00Z 1 x",
+    "REPAIRS town",
     "SITES",
     "RELEASES",
     "CURVES town",

@@ -4,7 +4,7 @@ import error
 import net
 import server/listener
 import server/store
-import ./access { Role, Staff }
+import ./access { Member, Staff }
 import ./calendar { Calendar }
 import ./commands
 import ./protocol
@@ -22,20 +22,22 @@ pub const options: listener.Options = listener.Options {
 }
 
 pub fn handle_connection(edit connection: listener.Connection, staff: Staff, utc_offset: Duration) {
-  // Each request has the role that its connection signed in with.
-  claim before respond(role, _, _) { last Staff.sign_in returned signed_in and signed_in == role }
+  // Each request has the name and the role that its connection signed in with.
+  claim before respond(member, _, _) {
+    last Staff.sign_in returned signed_in and signed_in == member
+  }
 
   connection.mark_idle()
   login = connection.read_line(max_line_size)
-  role = staff.sign_in(connection.socket, protocol.parse_login(login)) catch reason {
+  member = staff.sign_in(connection.socket, protocol.parse_login(login)) catch reason {
     return connection.send("{reason.reply()}\n")
   }
 
-  connection.send("OK {role.name}\n")
+  connection.send("OK {member.role.name}\n")
   loop {
     connection.mark_idle()  // A shutdown doesn't wait for a connection that is between requests.
     line = connection.read_line(max_line_size)
-    reply = respond(role, line, utc_offset) catch e {
+    reply = respond(member, line, utc_offset) catch e {
       match e {
         // The client may be speaking another protocol, so its later lines mustn't run as commands.
         Rejection(:unknown) => return connection.send("{Rejection.unknown.reply()}\n")
@@ -51,11 +53,13 @@ pub fn handle_connection(edit connection: listener.Connection, staff: Staff, utc
   }
 }
 
-fn respond(role: Role, line: [u8], utc_offset: Duration) -> Text {
+fn respond(member: Member, line: [u8], utc_offset: Duration) -> Text {
   // **Permissions.** A crew can only enter and remove gaugings.
-  claim before commands.run(_, command, _) {
-    role is :manager or command is :enter_gauging(_, _, _) | :remove(:gauging(_, _))
+  claim before commands.run(_, command, _, _) {
+    member.role is :manager or command is :enter_gauging(_, _, _) | :remove(:gauging(_, _))
   }
+
+  claim before commands.run(_, _, sender, _) { sender == member.name }
 
   match protocol.parse(line) {
     :query(query) => {
@@ -63,8 +67,8 @@ fn respond(role: Role, line: [u8], utc_offset: Duration) -> Text {
       store.read_state(database.state(), state => queries.run(state, query, calendar))
     }
     :command(command) => {
-      if not role.may_run(command) { fail Rejection.forbidden }
-      change((state, now) => commands.run(edit state, command, now))
+      if not member.role.may_run(command) { fail Rejection.forbidden }
+      change((state, now) => commands.run(edit state, command, member.name, now))
     }
   }
 }

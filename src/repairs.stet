@@ -1,0 +1,52 @@
+// The withdrawals and estimates with which managers mend a site's record. They're kept apart from
+// the readings, and applied whenever those are read, so taking one back leaves no trace.
+import server/store
+import ./rejection { Rejection }
+import ./units { Flow, Name }
+
+const max_repairs_per_site = 5_000  // There's room for this many of each kind.
+
+pub type Reason = Text where it.char_count() <= 200 and not it.has_controls()
+
+// It applies from the time that it's filed under, until just before `until`.
+pub data Repair {
+  until: Moment,
+  flow: Flow?,  // An estimate supplies one, and a withdrawal doesn't.
+  manager: Text,
+  reason: Reason,
+}
+
+// Every site's repairs of one kind.
+pub type Repairs { rows: store.Table<(Name, Moment), Repair> = store.Table() }
+
+pub Repairs is store.Tables
+
+pub fn Repairs.new() -> Repairs { Repairs {} }
+
+// Replaces any that begins at the same time.
+pub fn Repairs.enter(edit self, site: Name, from: Moment, repair: Repair) {
+  for row in @rows.all().under(site) {
+    other = row.key().1
+    if other != from and other < repair.until and from < row.value().until {
+      fail Rejection.repair_overlap
+    }
+  }
+
+  is_new = not @rows.has((site, from))
+  if is_new and @rows.count_under(site) >= max_repairs_per_site { fail Rejection.full }
+  @rows.put((site, from), repair)
+}
+
+pub fn Repairs.remove(edit self, site: Name, from: Moment) {
+  if not @rows.has((site, from)) { fail Rejection.no_entry }
+  @rows.remove((site, from))
+}
+
+pub fn Repairs.remove_site(edit self, site: Name) {
+  for key in @rows.all().under(site).keys() { @rows.remove(key) }
+}
+
+// Returns a site's repairs in order of time.
+pub fn Repairs.at(self, site: Name) -> List<(Moment, Repair)> {
+  @rows.all().under(site).to_list().map((((_, from), repair)) => (from, repair))
+}

@@ -1,0 +1,139 @@
+import ./session { ask, first_of_march, run, state_after }
+import ./state { State }
+
+// Midnight on a day of October 2025.
+fn day(number: Int) -> Text { "2025-10-{number.zero_pad(2)}T00:00:00+10:00" }
+
+fn river() -> State {
+  state_after("""
+    DAM top
+    REACH upper top 0 1
+    TRIBUTARY brook upper 0 1
+    PUMP farm upper
+    """)
+}
+
+table Sort   | command: Str | rest: Str | word: Str {
+  withdrawal | "WITHDRAW"   | "x"       | "WITHDRAWAL"
+  estimate   | "ESTIMATE"   | "1 x"     | "ESTIMATE"
+}
+
+test "repairs are listed by when they begin, with withdrawals first on a tie" {
+  var state = river()
+  run(edit state, """
+    ESTIMATE brook {day(3)} {day(4)} 360   staff \t gauge photo
+    WITHDRAW brook {day(5)} {day(6)} débris
+    WITHDRAW brook {day(3)} {day(5)} sensor fouled
+    ESTIMATE brook {day(1)} {day(2)} 0 dry
+    WITHDRAW farm {day(1)} {day(9)} meter stuck
+    """)
+  expect ask(edit state, "REPAIRS brook") == """
+    OK 4
+    estimate 2025-09-30T14:00:00Z 2025-10-01T14:00:00Z 0.000 ann dry
+    withdrawal 2025-10-02T14:00:00Z 2025-10-04T14:00:00Z - ann sensor fouled
+    estimate 2025-10-02T14:00:00Z 2025-10-03T14:00:00Z 360.000 ann staff gauge photo
+    withdrawal 2025-10-04T14:00:00Z 2025-10-05T14:00:00Z - ann débris
+    """
+  expect ask(edit state, "REPAIRS top") == "OK 0"
+  expect ask(edit state, "REPAIRS nowhere") == "ERR no_site"
+}
+
+test "a repair needs a site that can have it, a period and a reason" {
+  var state = river()
+  (line, reply) = each(
+    ("ESTIMATE top {day(1)} {day(2)} 600 gate log", "ERR wrong_kind"),
+    ("WITHDRAW top {day(1)} {day(2)} gate log", "OK"),
+    ("WITHDRAW nowhere {day(1)} {day(2)} x", "ERR no_site"),
+    ("ESTIMATE nowhere {day(1)} {day(2)} 1 x", "ERR no_site"),
+    ("ESTIMATE brook {day(2)} {day(2)} 1 x", "ERR backward"),
+    ("WITHDRAW brook {day(2)} {day(1)} x", "ERR backward"),
+    ("ESTIMATE brook {day(1)} {day(2)} -1 x", "ERR bad_flow"),
+    ("ESTIMATE brook {day(1)} 2099-01-01T00:00:00Z 1 x", "ERR future"),
+    ("WITHDRAW brook {day(1)} 2099-01-01T00:00:00Z x", "OK"),
+    ("ESTIMATE brook {day(1)} {session.now + 10m} 1 x", "OK"),
+    ("ESTIMATE brook {day(1)} {session.now + 10m + 1s} 1 x", "ERR future"),
+    ("ESTIMATE brook {day(1)} {day(2)} 1", "ERR unknown"),
+    ("WITHDRAW brook {day(1)} {day(2)} ", "ERR unknown"),
+  )
+  expect ask(edit state, line) == reply
+}
+
+test "a reason has 200 characters at most, and no control character" {
+  var state = river()
+  (reason, reply) = each(
+    ("é".repeat(200), "OK"),
+    ("a".repeat(201), "ERR bad_reason"),
+    ("{"a".repeat(198)}     b", "OK"),
+    ("{"a".repeat(199)} b", "ERR bad_reason"),
+    ("a\u{1b}b", "ERR bad_reason"),
+    ("a \u{7f}", "ERR bad_reason"),
+    ("\u{85}", "ERR bad_reason"),
+  )
+  command = each("WITHDRAW brook {day(1)} {day(2)}", "ESTIMATE brook {day(1)} {day(2)} 1")
+  expect ask(edit state, "{command} {reason}") == reply
+}
+
+test "two of a kind may touch but not overlap, and one that begins with another replaces it" {
+  var state = river()
+  sort = each(Sort.all)
+  for (from, until, reply) in [
+    (2, 4, "OK"),
+    (3, 5, "ERR overlap"),
+    (1, 3, "ERR overlap"),
+    (1, 9, "ERR overlap"),
+    (4, 5, "OK"),
+    (1, 2, "OK"),
+    (2, 5, "ERR overlap"),
+    (2, 3, "OK"),
+    (3, 4, "OK"),
+  ] {
+    expect ask(edit state, "{sort.command} brook {day(from)} {day(until)} {sort.rest}") == reply
+  }
+
+  expect ask(edit state, "REPAIRS brook").starts_with("OK 4\n")
+}
+
+test "a repair is taken back once, and the other kind stays" {
+  var state = river()
+  for it in Sort.all {
+    run(edit state, "{it.command} brook {day(1)} {day(3)} {it.rest}")
+  }
+
+  sort = each(Sort.all)
+  expect ask(edit state, "REMOVE {sort.word} brook {day(2)}") == "ERR no_entry"
+  expect ask(edit state, "REMOVE {sort.word} brook {day(1)}") == "OK"
+  expect ask(edit state, "REMOVE {sort.word} brook {day(1)}") == "ERR no_entry"
+
+  listing = ask(edit state, "REPAIRS brook")
+  expect listing.starts_with("OK 1\n") and not listing.contains(sort.name)
+}
+
+test "repairs go with a site that's removed" {
+  var state = river()
+  for site in ["brook", "farm"] {
+    for it in Sort.all {
+      run(edit state, "{it.command} {site} {day(1)} {day(3)} {it.rest}")
+    }
+  }
+
+  run(edit state, "REMOVE SITE brook\nDAM brook")
+  expect ask(edit state, "REPAIRS brook") == "OK 0"
+  expect ask(edit state, "REPAIRS farm").starts_with("OK 2\n")
+}
+
+test "a site has room for 5,000 of each kind" {
+  var state = river()
+  for i in 0..4_999 {
+    from = first_of_march + 1h * i
+    repair = Repair { until: from + 1h, flow: none, manager: "ann", reason: Reason("x") }
+    state.enter_repair(Name("brook"), from, repair)
+  }
+
+  run(edit state, "WITHDRAW brook {day(1)} {day(2)} the last")
+  expect ask(edit state, "WITHDRAW brook {day(5)} {day(6)} x") == "ERR full"
+  run(edit state, """
+    WITHDRAW brook {day(1)} {day(3)} in place of the last
+    ESTIMATE brook {day(5)} {day(6)} 1 x
+    WITHDRAW farm {day(5)} {day(6)} x
+    """)
+}
