@@ -119,11 +119,11 @@ pub fn Averager.new(period: Period) -> Averager {
 }
 
 // Add the readings in order of time. One that gives no flow is a gap for as long as it stands.
-pub fn Averager.add(edit self, measured: Moment, rated: Rated?) {
-  require (@latest?.measured else measured) <= measured
-  claim @samples == old @samples + [Sample { measured, rated }] and @period == old @period
+pub fn Averager.add(edit self, sample: Sample) {
+  require (@latest?.measured else sample.measured) <= sample.measured
+  claim @samples == old @samples + [sample] and @period == old @period
 
-  sample = Sample { measured, rated }
+  measured = sample.measured
   spec before = @totals
   if @latest is some(latest) { add_up(edit @totals, @period, latest, measured.seconds()) }
   proof totals_move_on(before, @totals, @samples, @period, measured.seconds())

@@ -5,7 +5,10 @@ type Timed = (Int, Rated?)
 
 fn average(samples: [Timed], hours: Size, now: Int = 9_999) -> List<Hour> {
   var averager = Averager(Period { start: Moment.epoch(), hours, now: Moment.epoch() + 1m * now })
-  for (minute, rated) in samples { averager.add(Moment.epoch() + 1m * minute, rated) }
+  for (minute, rated) in samples {
+    averager.add(Sample { measured: Moment.epoch() + 1m * minute, rated })
+  }
+
   averager.finish()
 }
 

@@ -92,12 +92,17 @@ fn list_gaugings(state: State, site: Name) -> List<Text> {
 fn list_flows(state: State, site: Name, start: Moment, end: Moment) -> List<Text> {
   if end < start { fail Rejection.backward }
   history = state.history(site)
+  withdrawals = state.withdrawals.at(site)
   var lines = List<Text>()
   state.readings.scan(site, start, end, (measured, reading) => {
     if lines.size == max_flow_lines { fail Rejection.too_many }
-    lines.push(
-      "{format_time(measured)} {describe_reading(reading, reading.convert(measured, history))}"
-    )
+    description = if withdrawals.covers(measured) {
+      describe_withdrawn(reading)
+    } else {
+      describe_reading(reading, reading.convert(measured, history))
+    }
+
+    lines.push("{format_time(measured)} {description}")
   })
 
   lines
@@ -111,9 +116,16 @@ fn describe_reading(reading: Reading, rated: Rated?) -> Text {
   }
 }
 
+fn describe_withdrawn(reading: Reading) -> Text {
+  match reading {
+    :height(height) => "{format_thousandths(height)} - withdrawn"
+    :flow(flow) => "- {format_thousandths(flow)} withdrawn"
+  }
+}
+
 fn list_repairs(state: State, site: Name) -> List<Text> {
   _ = state.layout.site(site)
-  var repairs = state.withdrawals.at(site) + state.estimates.at(site)
+  var repairs = state.withdrawals.at(site).repairs + state.estimates.at(site).repairs
   repairs.sort_by(((from, _)) => from)  // The sort is stable, so withdrawals come first on a tie.
   repairs.map(((from, repair)) => describe_repair(from, repair))
 }

@@ -5,6 +5,7 @@ import ./curve { Rated }
 import ./hourly { Averager, Hour, Period, Sample, are_means }
 import ./ratings { History }
 import ./rejection { Rejection }
+import ./repairs { Timeline }
 import ./units { Flow, Height, Name }
 
 const max_clock_lead = 10m  // A clock in the field may run this far ahead of the server's.
@@ -72,7 +73,20 @@ pub fn Readings.scan<E>(
 }
 
 // What's needed to turn a site's readings into flows.
-pub data Station { site: Name, history: History, is_tributary: Bool, service: Period? }
+pub data Station {
+  site: Name,
+  history: History,
+  is_tributary: Bool,
+  service: Period?,
+  withdrawals: Timeline,
+}
+
+// A withdrawn reading gives no flow and no mark. It still stands, so that it's a gap even outside
+// the site's days of service.
+fn Station.sample(self, measured: Moment, reading: Reading) -> Sample {
+  if @withdrawals.covers(measured) { return Sample { measured, rated: none } }
+  Sample { measured, rated: reading.counted(measured, @history, @is_tributary) }
+}
 
 spec data Samples { list: List<Sample> }
 
@@ -84,7 +98,7 @@ spec fn can_stand_in(period: Period, measured: Moment) -> Bool {
 spec fn Readings.are_converted(self, samples: [Sample], station: Station) -> Bool {
   every sample in samples {
     @rows.row((station.site, sample.measured)) is some(reading)
-      and sample.rated == reading.counted(sample.measured, station.history, station.is_tributary)
+      and sample == station.sample(sample.measured, reading)
   }
 }
 
@@ -118,8 +132,7 @@ pub fn Readings.average(self, station: Station, period: Period) -> List<Hour> {
       }
     }
 
-    measured = row.key().1
-    averager.add(measured, row.value().counted(measured, station.history, station.is_tributary))
+    averager.add(station.sample(row.key().1, row.value()))
   }
 
   hours = averager.finish(station.service)

@@ -46,7 +46,23 @@ pub fn Repairs.remove_site(edit self, site: Name) {
   for key in @rows.all().under(site).keys() { @rows.remove(key) }
 }
 
-// Returns a site's repairs in order of time.
-pub fn Repairs.at(self, site: Name) -> List<(Moment, Repair)> {
-  @rows.all().under(site).to_list().map((((_, from), repair)) => (from, repair))
+pub fn Repairs.at(self, site: Name) -> Timeline {
+  Timeline { repairs: @rows.all().under(site).to_list().map((((_, from), it)) => (from, it)) }
+}
+
+// ## Finding the repair that applies
+
+// One site's repairs of one kind, in order of time.
+pub type Timeline { pub readonly repairs: List<(Moment, Repair)> }
+  where every i, (from, repair) in repairs {
+    from < repair.until and (i == 0 or repairs[i - 1].1.until <= from)
+  }
+
+// Returns how many of them have ended by a second of Unix time.
+fn Timeline.count_ended(self, second: Int) -> Size {
+  @repairs.partition_point(((_, repair)) => repair.until.seconds() <= second)
+}
+
+pub fn Timeline.covers(self, at: Moment) -> Bool {
+  @repairs.get(@count_ended(at.seconds())) is some((from, _)) and from.seconds() <= at.seconds()
 }

@@ -1,17 +1,55 @@
-import ./session { ask, first_of_march, run, state_after }
+import ./session { ask, deliver, first_of_march, gauge_day, run, state_after }
 import ./state { State }
 
 // Midnight on a day of October 2025.
 fn day(number: Int) -> Text { "2025-10-{number.zero_pad(2)}T00:00:00+10:00" }
 
+// The river of the owner's cases, with no readings yet.
 fn river() -> State {
-  state_after("""
+  var state = state_after("""
     DAM top
     REACH upper top 0 1
     TRIBUTARY brook upper 0 1
     PUMP farm upper
+    GAUGE bridge upper
+    REACH lower bridge 24 1
+    WETLAND lagoon lower 300
+    RELEASE autumn top 2025-10-01 2025-10-03 600
     """)
+  for site in ["top", "brook", "bridge", "lagoon"] {
+    run(edit state, "CURVE {site} 2025-01-01T00:00:00+10:00 0:0 1:1000")
+  }
+
+  state
 }
+
+// Every site is steady for three days. A fault is a site, a day of October, and what it reads then
+// instead, or "silent".
+fn running_river(fault: (Str, Int, Str) = ("", 0, "")) -> State {
+  var state = river()
+  for (site, first, usual) in [
+    ("top", 1, "0.6"),
+    ("brook", 1, "0.1"),
+    ("farm", 1, "140"),
+    ("bridge", 1, "0.56"),
+    ("lagoon", 2, "0.38"),
+  ] {
+    for number in first..first + 3 {
+      value = if site == fault.0 and number == fault.1 { fault.2 } else { usual }
+      if value != "silent" { gauge_day(edit state, site, "2025-10-0{number}", value) }
+    }
+  }
+
+  state
+}
+
+// Returns the line of the report that begins with some words.
+fn reported(edit state: State, start: Str) -> Text {
+  reply = ask(edit state, "REPORT autumn")
+  reply.lines().first_where(line => line.starts_with("{start} ")) else panic("there's no such line")
+}
+
+// ## Entering repairs
 
 table Sort   | command: Str | rest: Str | word: Str {
   withdrawal | "WITHDRAW"   | "x"       | "WITHDRAWAL"
@@ -136,4 +174,61 @@ test "a site has room for 5,000 of each kind" {
     ESTIMATE brook {day(5)} {day(6)} 1 x
     WITHDRAW farm {day(5)} {day(6)} x
     """)
+}
+
+// ## Withdrawals
+
+test "a faulty sensor's readings are set aside, until the withdrawal is taken back" {
+  var state = running_river(("lagoon", 3, "0"))
+  before = ask(edit state, "REPORT autumn")
+  expect before.contains("delivered=600.000 pumped=360.000 passed=0.000 lost=840.000 ")
+
+  run(edit state, "WITHDRAW lagoon {day(3)} {day(4)} sensor fouled")
+  expect reported(edit state, "total").contains(" lost=360.000 unverified=480.000 ")
+  expect ask(edit state, "FLOWS lagoon {day(3)} {day(4)}").lines()[1]
+    == "2025-10-02T14:00:00Z 0.000 - withdrawn"
+  expect ask(edit state, "WATERING lagoon 2025-10-03 2025-10-03")
+    .contains("2025-10-03 unknown flow=0.000 data=missing")
+
+  run(edit state, "REMOVE WITHDRAWAL lagoon {day(3)}")
+  expect ask(edit state, "REPORT autumn") == before
+}
+
+test "a withdrawn reading is a gap even outside its site's days of service" {
+  var state = running_river()
+  run(edit state, "SERVICE brook 2025-01-01 2025-09-30")
+  run(edit state, "WITHDRAW brook {day(2)} {day(3)} logger fault")
+  expect reported(edit state, "tributary brook").contains(" gaps=24")
+  expect reported(edit state, "total")
+    .contains("delivered=600.000 pumped=240.000 passed=0.000 lost=360.000 unverified=600.000")
+}
+
+test "a withdrawn height gives no mark, and can't show that a day had enough" {
+  var state = running_river(("lagoon", 3, "9"))
+  run(edit state, "WITHDRAW lagoon {day(3)} {day(4)} a boat hit it")
+  expect reported(edit state, "wetland lagoon").contains(" all=760.000 beyond=0 gaps=24 ")
+  expect reported(edit state, "wetland lagoon").contains(" days=1 from=2025-10-02 marked_days=0")
+}
+
+test "a withdrawal takes the readings that were measured in its period, even those that come later" {
+  var state = river()
+  run(edit state, "WITHDRAW farm 2025-10-01T01:00:00Z 2025-10-01T02:00:00Z meter stuck")
+  for at in ["00:59:59", "01:00:00", "01:59:59", "02:00:00"] {
+    deliver(edit state, "farm 2025-10-01T{at}Z 140")
+  }
+
+  expect ask(edit state, "FLOWS farm {day(1)} {day(2)}") == """
+    OK 4
+    2025-10-01T00:59:59Z - 140.000 metered
+    2025-10-01T01:00:00Z - 140.000 withdrawn
+    2025-10-01T01:59:59Z - 140.000 withdrawn
+    2025-10-01T02:00:00Z - 140.000 metered
+    """
+}
+
+test "what a dam's withdrawn readings showed isn't counted as released" {
+  var state = running_river()
+  run(edit state, "WITHDRAW top {day(1)} {day(2)} gate log")
+  expect reported(edit state, "total").starts_with("total released=1200.000 delivered=600.000 ")
+  expect reported(edit state, "dam top").contains(" gaps=24")
 }

@@ -218,8 +218,17 @@ pub fn State.hours_at(self, site: Name, period: Period, service: Period? = none)
     @shows(result, site, period, service) and result.size == period.hours
   }
 
-  is_tributary = @layout.site(site).kind is :tributary(_, _)
-  @readings.average(Station { site, history: @history(site), is_tributary, service }, period)
+  @readings.average(@station(site, service), period)
+}
+
+fn State.station(self, site: Name, service: Period?) -> Station {
+  Station {
+    site,
+    history: @history(site),
+    is_tributary: @layout.site(site).kind is :tributary(_, _),
+    service,
+    withdrawals: @withdrawals.at(site),
+  }
 }
 
 // The days are judged from all of a wetland's readings, against its own need.
