@@ -148,8 +148,9 @@ fn follow(state: State, release: Release, legs: [Leg], calendar: Calendar, lead:
   var window = Window { start: 0, end: release.days.count() * 24 }
   start = Moment.from_seconds(calendar.start_of(release.days.first).seconds() - 3_600 * lead)
   hours_to_pass = lead + window.end + legs.sum(leg => leg.reach.travel.longest())
-  hours = ((calendar.now.seconds() - start.seconds()) / 3_600).clamp(0, hours_to_pass)
-  span = Span { period: Period { start, hours, now: calendar.now }, lead, calendar }
+  period = Period { start, hours: hours_to_pass, now: calendar.now }.so_far()
+  hours = period.hours
+  span = Span { period, lead, calendar }
 
   dam_hours = state.hours_at(release.dam, span.period)
   ordered: List<Flow> =

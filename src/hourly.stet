@@ -34,6 +34,11 @@ pub spec fn Period.second_of(self, hour: Int) -> Int { @start.seconds() + hour *
 
 pub fn Period.end(self) -> Moment { @start + 1h * @hours }
 
+// Leaves out the hours that haven't ended.
+pub fn Period.so_far(self) -> Period {
+  Period { ..self, hours: ((@now.seconds() - @start.seconds()) / hour_seconds).clamp(0, @hours) }
+}
+
 // Returns whether one of another period's hours begins in this one.
 fn Period.has_hour(self, other: Period, hour: Size) -> Bool {
   0 <= other.start.seconds() + hour * hour_seconds - @start.seconds() < @hours * hour_seconds

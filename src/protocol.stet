@@ -29,6 +29,7 @@ pub type Query =
   | gaugings(site: Name)
   | flows(site: Name, start: Moment, end: Moment)
   | repairs(site: Name)
+  | gaps(site: Name, days: Days)
   | watering(wetland: Name, days: Days)
   | releases
   | report(release: Name)
@@ -76,6 +77,7 @@ pub fn parse(line: [u8]) -> Request {
     ["GAUGINGS", site] => :query(:gaugings(name(site)))
     ["FLOWS", site, start, end] => :query(:flows(name(site), moment(start), moment(end)))
     ["REPAIRS", site] => :query(:repairs(name(site)))
+    ["GAPS", site, first, last] => :query(:gaps(name(site), days(first, last)))
     ["WATERING", site, first, last] => :query(:watering(name(site), days(first, last)))
     ["RELEASES"] => :query(:releases)
     ["REPORT", release] => :query(:report(name(release)))

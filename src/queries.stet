@@ -2,6 +2,7 @@
 import ./accounting
 import ./calendar { Calendar, Days }
 import ./curve { Rated }
+import ./gaps
 import ./hourly { Quality }
 import ./layout { Kind, Layout }
 import ./protocol { Query }
@@ -16,7 +17,7 @@ import ./units { Name, format_thousandths, format_time }
 import ./watering
 
 const max_flow_lines = 10_000
-const max_watering_days = 3_660
+const max_days = 3_660
 
 // Returns the reply, which is a count of lines followed by those lines.
 pub fn run(state: State, query: Query, calendar: Calendar) -> Text {
@@ -26,6 +27,7 @@ pub fn run(state: State, query: Query, calendar: Calendar) -> Text {
     :gaugings(site) => list_gaugings(state, site)
     :flows(site, start, end) => list_flows(state, site, start, end)
     :repairs(site) => list_repairs(state, site)
+    :gaps(site, days) => list_gaps(state, site, days, calendar)
     :watering(wetland, days) => list_watering(state, wetland, days, calendar)
     :releases => state.releases.all().map(((name, release)) => describe_release(name, release))
     :report(name) => {
@@ -136,9 +138,18 @@ fn describe_repair(from: Moment, repair: Repair) -> Text {
   "{kind} {format_time(from)} {format_time(repair.until)} {flow} {repair.manager} {repair.reason}"
 }
 
+fn list_gaps(state: State, site: Name, days: Days, calendar: Calendar) -> List<Text> {
+  service = state.layout.site(site).service.map(it => calendar.period_of(it))
+  if days.count() > max_days { fail Rejection.too_many }
+  period = calendar.period_of(days).so_far()
+  gaps.runs_in(state.hours_at(site, period, service)).map(run => {
+    "{format_time(period.start + 1h * run.start)} {format_time(period.start + 1h * run.end)}"
+  })
+}
+
 fn list_watering(state: State, wetland: Name, days: Days, calendar: Calendar) -> List<Text> {
   if state.layout.site(wetland).kind is not :wetland(_, _) { fail Rejection.wrong_kind }
-  if days.count() > max_watering_days { fail Rejection.too_many }
+  if days.count() > max_days { fail Rejection.too_many }
   judged = state.days_at(wetland, calendar.period_of(days))
   dates = days.first.through(days.last)
 

@@ -59,6 +59,7 @@ test "no reply but KEY's depends on a site's key" {
     "WITHDRAW town {new_year} 2020-01-02T00:00:00Z x",
     "ESTIMATE town {new_year} 2020-01-02T00:00:00Z 1 x",
     "REPAIRS town",
+    "GAPS town 2020-03-01 2020-03-02",
     "SITES",
     "RELEASES",
     "CURVES town",
