@@ -18,6 +18,7 @@ pub data SiteAccount {
   all_water: Volume,
   marked_hours: Size,
   gap_hours: Size,
+  filled_hours: Size,  // An estimate was used in these.
   release: Credit = Credit {},
   spell: Spell = Spell {},  // A wetland's longest, in days from the release's first.
 }
@@ -32,6 +33,7 @@ pub data Totals {
   lost: Volume = 0,
   unverified: Volume = 0,
   travelling: Volume = 0,
+  estimated: Volume = 0,  // The part of `delivered` that depends on an estimate.
 }
 
 pub data Report { dam: SiteAccount, reaches: List<ReachAccount>, workings: ProofOnly<Workings> }
@@ -106,6 +108,7 @@ pub fn Report.totals(self) -> Totals {
   claim result.released == @dam.release.volume
   claim result.delivered == @reaches.sum(reach => delivered_to(reach.sites))
   claim result.pumped == @reaches.sum(reach => pumped_by(reach.sites))
+  claim result.estimated == @reaches.sum(reach => delivered_by_estimate(reach.sites))
 
   // **Totals.** They add up to what was released, and none is negative.
   claim if is_balanced(self) {
@@ -131,6 +134,12 @@ pub fn Report.totals(self) -> Totals {
 
 fn Totals.add(edit self, reach: ReachAccount) {
   @delivered += reach.sites.sum(it => if it.kind is :wetland(_, _) { it.release.volume } else { 0 })
+  @estimated += reach.sites.sum(it => if it.kind is :wetland(_, _) {
+    it.release.estimated
+  } else {
+    0
+  })
+
   @pumped += reach.sites.sum(it => if it.kind is :pump(_) { it.release.volume } else { 0 })
   @passed = reach.passage.passed.volume
   @lost += reach.passage.lost
@@ -269,6 +278,7 @@ fn summarize(name: Name, kind: Kind, hours: [Hour]) -> SiteAccount {
     all_water: hours.sum(hour => hour.flow),
     marked_hours: hours.count(hour => hour.quality.is_marked),
     gap_hours: hours.count(hour => hour.quality.has_gap),
+    filled_hours: hours.count(hour => hour.quality.is_estimated),
   }
 }
 

@@ -39,14 +39,14 @@ test "a release is followed past a tributary and a pump to a wetland" {
   var state = river()
   expect ask(edit state, "REPORT autumn") == """
     OK 8
-    total released=800.000 delivered=384.000 pumped=128.000 passed=0.000 lost=288.000 unverified=0.000 travelling=0.000
-    dam dam release=800.000 marked=0.000 all=1000.000 beyond=0 gaps=0
+    total released=800.000 delivered=384.000 pumped=128.000 passed=0.000 lost=288.000 unverified=0.000 travelling=0.000 estimated=0.000
+    dam dam release=800.000 marked=0.000 all=1000.000 beyond=0 gaps=0 estimated=0.000 filled=0
     reach upper lost=160.000 unverified=0.000 travelling=0.000
-    pump cotton release=128.000 marked=0.000 all=200.000 beyond=0 gaps=0
-    tributary creek release=0.000 marked=0.000 all=200.000 beyond=0 gaps=0
-    gauge town release=512.000 marked=0.000 all=800.000 beyond=0 gaps=0
+    pump cotton release=128.000 marked=0.000 all=200.000 beyond=0 gaps=0 estimated=0.000 filled=0
+    tributary creek release=0.000 marked=0.000 all=200.000 beyond=0 gaps=0 estimated=0.000 filled=0
+    gauge town release=512.000 marked=0.000 all=800.000 beyond=0 gaps=0 estimated=0.000 filled=0
     reach lower lost=128.000 unverified=0.000 travelling=0.000
-    wetland marsh release=384.000 marked=0.000 all=640.000 beyond=0 gaps=0 days=2 from=2020-03-03 marked_days=0
+    wetland marsh release=384.000 marked=0.000 all=640.000 beyond=0 gaps=0 estimated=0.000 filled=0 days=2 from=2020-03-03 marked_days=0
     """
   expect ask(edit state, "REPORT spring") == "ERR no_release"
 }
@@ -91,7 +91,7 @@ test "a release that's under way is reported as far as the last whole hour" {
     time.date(first_of_march + 10h),
   )
   expect lines[0]
-    == "total released=600.000 delivered=0.000 pumped=32.000 passed=0.000 lost=40.000 unverified=0.000 travelling=528.000"
+    == "total released=600.000 delivered=0.000 pumped=32.000 passed=0.000 lost=40.000 unverified=0.000 travelling=528.000 estimated=0.000"
 }
 
 test "a release at either end of time has nothing to show" {
@@ -156,8 +156,9 @@ test "a spell is marked if it rests on a height beyond the curve, whenever in th
   add_curves(edit state, ["dam", "marsh"])
   gauge_hours(edit state, "dam", [(24, "4"), (24, "0")])
   gauge_hours(edit state, "marsh", [(1, "80"), (47, "0")])
-  expect ask(edit state, "REPORT autumn")
-    .ends_with("all=0.000 beyond=0 gaps=0 days=1 from=2020-03-01 marked_days=1")
+  expect ask(edit state, "REPORT autumn").ends_with(
+    "all=0.000 beyond=0 gaps=0 estimated=0.000 filled=0 days=1 from=2020-03-01 marked_days=1"
+  )
 }
 
 test "a tributary's water is never credited, whatever its days of service" {
@@ -213,7 +214,7 @@ test "a wetland's readings count for its credit and its spell, whatever its days
   gauge_hours(edit state, "creek", [(144, "0")])
   run(edit state, "SERVICE marsh 2020-03-03 2020-03-03")
   expect ask(edit state, "REPORT autumn").ends_with(
-    "marsh release=900.000 marked=0.000 all=900.000 beyond=0 gaps=0 days=3 from=2020-03-02 marked_days=0"
+    "marsh release=900.000 marked=0.000 all=900.000 beyond=0 gaps=0 estimated=0.000 filled=0 days=3 from=2020-03-02 marked_days=0"
   )
 }
 
@@ -316,15 +317,15 @@ test "each figure is written on its own site's line, under its own name" {
     time.date(first_of_march + 10h),
   )
   expect lines.join("\n") == """
-    total released=4800.000 delivered=945.000 pumped=405.000 passed=1350.000 lost=900.000 unverified=240.000 travelling=960.000
-    dam dam release=4800.000 marked=0.000 all=4800.000 beyond=0 gaps=0
+    total released=4800.000 delivered=945.000 pumped=405.000 passed=1350.000 lost=900.000 unverified=240.000 travelling=960.000 estimated=0.000
+    dam dam release=4800.000 marked=0.000 all=4800.000 beyond=0 gaps=0 estimated=0.000 filled=0
     reach reach lost=900.000 unverified=240.000 travelling=960.000
-    wetland a release=270.000 marked=54.000 all=384.000 beyond=0 gaps=0 days=4 from=2020-03-02 marked_days=0
-    tributary b release=0.000 marked=0.000 all=800.000 beyond=0 gaps=0
-    gauge c release=1350.000 marked=270.000 all=1920.000 beyond=0 gaps=0
-    pump d release=405.000 marked=81.000 all=576.000 beyond=0 gaps=0
-    tributary e release=0.000 marked=0.000 all=146.666 beyond=0 gaps=8
-    wetland f release=675.000 marked=135.000 all=960.000 beyond=24 gaps=0 days=0 from=- marked_days=0
+    wetland a release=270.000 marked=54.000 all=384.000 beyond=0 gaps=0 estimated=0.000 filled=0 days=4 from=2020-03-02 marked_days=0
+    tributary b release=0.000 marked=0.000 all=800.000 beyond=0 gaps=0 estimated=0.000 filled=0
+    gauge c release=1350.000 marked=270.000 all=1920.000 beyond=0 gaps=0 estimated=0.000 filled=0
+    pump d release=405.000 marked=81.000 all=576.000 beyond=0 gaps=0 estimated=0.000 filled=0
+    tributary e release=0.000 marked=0.000 all=146.666 beyond=0 gaps=8 estimated=0.000 filled=0
+    wetland f release=675.000 marked=135.000 all=960.000 beyond=24 gaps=0 estimated=0.000 filled=0 days=0 from=- marked_days=0
     """
 }
 

@@ -9,14 +9,19 @@ pub const max_reading_age = 3h
 
 const hour_seconds = 3_600
 
-// It has neither a mark nor a gap if it all comes from within a curve, or from a meter.
+// It has no flaw if it all comes from within a curve, or from a meter.
 pub data Quality {
-  is_marked: Bool = false,  // Some of it comes from beyond a curve.
-  has_gap: Bool = false,    // Some of the time has no flow on record.
+  is_marked: Bool = false,     // Some of it comes from beyond a curve.
+  has_gap: Bool = false,       // Some of the time has no flow on record.
+  is_estimated: Bool = false,  // Some of it comes from an estimate.
 }
 
 pub fn Quality.with_flaws_of(self, other: Quality) -> Quality {
-  Quality { is_marked: @is_marked or other.is_marked, has_gap: @has_gap or other.has_gap }
+  Quality {
+    is_marked: @is_marked or other.is_marked,
+    has_gap: @has_gap or other.has_gap,
+    is_estimated: @is_estimated or other.is_estimated,
+  }
 }
 
 // Time with no flow on record counts as dry, so the flow of an hour with a gap is a lower bound.

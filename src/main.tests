@@ -230,11 +230,11 @@ test "a gauge's days of service bring back the reports from before it was added"
     send_readings(equip("creek"), steady_message("creek", "2025-10-02", "1"))
     send_readings(equip("marsh"), steady_message("marsh", "2025-10-02", "1.8"))
     example = """
-      total released=400.000 delivered=320.000 pumped=0.000 passed=0.000 lost=80.000 unverified=0.000 travelling=0.000
-      dam burrendong release=400.000 marked=0.000 all=400.000 beyond=0 gaps=0
+      total released=400.000 delivered=320.000 pumped=0.000 passed=0.000 lost=80.000 unverified=0.000 travelling=0.000 estimated=0.000
+      dam burrendong release=400.000 marked=0.000 all=400.000 beyond=0 gaps=0 estimated=0.000 filled=0
       reach macquarie lost=80.000 unverified=0.000 travelling=0.000
-      tributary creek release=0.000 marked=0.000 all=100.000 beyond=0 gaps=0
-      wetland marsh release=320.000 marked=0.000 all=420.000 beyond=0 gaps=0 days=1 from=2025-10-02 marked_days=0
+      tributary creek release=0.000 marked=0.000 all=100.000 beyond=0 gaps=0 estimated=0.000 filled=0
+      wetland marsh release=320.000 marked=0.000 all=420.000 beyond=0 gaps=0 estimated=0.000 filled=0 days=1 from=2025-10-02 marked_days=0
       """
     expect send("manager", "REPORT spring") == "OK 5\n{example}"
 
@@ -246,7 +246,7 @@ test "a gauge's days of service bring back the reports from before it was added"
     expect_ok("SERVICE town 2026-01-01 2099-12-31")
     expect send("manager", "SERVICE burrendong 2026-01-01 2099-12-31")
       == Rejection.wrong_kind.reply()
-    restored = "OK 6\n{example}\ngauge town release=0.000 marked=0.000 all=0.000 beyond=0 gaps=0"
+    restored = "OK 6\n{example}\ngauge town release=0.000 marked=0.000 all=0.000 beyond=0 gaps=0 estimated=0.000 filled=0"
     expect send("manager", "REPORT spring") == restored
 
     power_loss()

@@ -29,10 +29,10 @@ pub fn lines_of(report: Report, first_day: time.Date) -> List<Text> {
 }
 
 fn describe_totals(totals: Totals) -> Text {
-  Totals { released, delivered, pumped, passed, lost, unverified, travelling } = totals
+  Totals { released, delivered, pumped, passed, lost, unverified, travelling, estimated } = totals
   "total released={megalitres(released)} delivered={megalitres(delivered)}"
     + " pumped={megalitres(pumped)} passed={megalitres(passed)}"
-    + " {describe_rest(lost, unverified, travelling)}"
+    + " {describe_rest(lost, unverified, travelling)} estimated={megalitres(estimated)}"
 }
 
 fn describe_rest(lost: Volume, unverified: Volume, travelling: Volume) -> Text {
@@ -43,5 +43,6 @@ fn describe_site(site: SiteAccount, first_day: time.Date) -> Text {
   line = "{site.kind.word()} {site.name} release={megalitres(site.release.volume)}"
     + " marked={megalitres(site.release.marked)} all={megalitres(site.all_water)}"
     + " beyond={site.marked_hours} gaps={site.gap_hours}"
+    + " estimated={megalitres(site.release.estimated)} filled={site.filled_hours}"
   if site.kind is :wetland(_, _) { "{line} {describe_spell(site.spell, first_day)}" } else { line }
 }

@@ -19,8 +19,9 @@ pub data Stretch {
   foot: List<Hour>,
 }
 
-// `marked` is the part of the volume that depends on a value from beyond a curve.
-pub data Credit { volume: Volume = 0, marked: Volume = 0 }
+// `marked` is the part of the volume that depends on a value from beyond a curve, and `estimated`
+// the part that depends on an estimate. Some may be in both.
+pub data Credit { volume: Volume = 0, marked: Volume = 0, estimated: Volume = 0 }
 
 // What became of the release that entered a reach.
 pub data Passage {
@@ -54,6 +55,7 @@ pub spec fn has_nothing_negative(passage: Passage) -> Bool {
 fn Credit.add(edit self, water: Water) {
   @volume += water.release
   if water.quality.is_marked { @marked += water.release }
+  if water.quality.is_estimated { @estimated += water.release }
 }
 
 fn credit_of(stream: [Water]) -> Credit {
@@ -87,6 +89,7 @@ fn spread_out(entering: [Water], spread: Spread) -> List<Water> {
   tributary = window_sums(entering, spread, it => it.tributary)
   marked = window_sums(entering, spread, it => if it.quality.is_marked { 1 } else { 0 })
   missing = window_sums(entering, spread, it => if it.quality.has_gap { 1 } else { 0 })
+  estimated = window_sums(entering, spread, it => if it.quality.is_estimated { 1 } else { 0 })
 
   var leaving = List<Water>(), carried = 0
   for hour in 0..release.size {
@@ -98,13 +101,18 @@ fn spread_out(entering: [Water], spread: Spread) -> List<Water> {
 
     prove (marked[hour] > 0) == has_any_mark(window(entering, hour, spread))
     prove (missing[hour] > 0) == has_any_gap(window(entering, hour, spread))
+    prove (estimated[hour] > 0) == has_any_estimate(window(entering, hour, spread))
 
     carried += release[hour]
     leaving.push(Water {
       release: carried / spread,
       other: other[hour] / spread,
       tributary: tributary[hour].ceil_div(spread),
-      quality: Quality { is_marked: marked[hour] > 0, has_gap: missing[hour] > 0 },
+      quality: Quality {
+        is_marked: marked[hour] > 0,
+        has_gap: missing[hour] > 0,
+        is_estimated: estimated[hour] > 0,
+      },
     })
 
     carried %= spread
@@ -137,7 +145,7 @@ fn due_at_foot(entering: [Water], stretch: Stretch) -> List<Water> {
   claim release_in(result) == release_in(entering)
   claim result.size >= entering.size
 
-  // **What's due.** It has the water, the marks and the gaps from above and from every tributary.
+  // **What's due.** It has the water and the flaws from above and from every tributary.
   claim every hour in 0..entering.size {
     is_due(result[hour], entering, stretch.travel, stretch.tributaries, hour)
   }
@@ -224,6 +232,7 @@ fn add_shares(edit credits: List<Credit>, shares: [Water]) {
   claim every i, credit in credits {
     credit.volume == (old credits)[i].volume + shares[i].release
       and credit.marked == (old credits)[i].marked + marked_release(shares[i])
+      and credit.estimated == (old credits)[i].estimated + estimated_release(shares[i])
   }
 
   for i, share in shares { credits[i].add(share) }

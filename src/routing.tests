@@ -85,3 +85,21 @@ test "a tributary that rises and runs through the river changes no reach's accou
   after = follow_release(dam, ordered, [upper, lower])
   expect after.released == before.released and after.passages == before.passages
 }
+
+test "an estimate travels as a mark does, through a tributary, a spread and the reach below" {
+  var upper = plain_reach(0, 1, [70, 70, 70, 70])
+  upper.tributaries.push(Tributary {
+    travel: Travel { delay: 1, spread: 1 },
+    hours: good([10, 10, 10, 10]),
+  })
+
+  upper.tributaries[0].hours[0].quality.is_estimated = true
+  upper.foot[1].quality.is_marked = true
+  upper.foot[3].quality.is_marked = true
+
+  passages = follow([60, 60, 60, 60], [upper, plain_reach(0, 2, [70, 70, 70, 70])])
+  expect passages.map(it => it.passed) == [
+    Credit { volume: 240, marked: 120, estimated: 60 },
+    Credit { volume: 210, marked: 180, estimated: 120 },
+  ]
+}

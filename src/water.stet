@@ -125,13 +125,14 @@ pub spec fn room_for_dam(due: Water, outlets: [Hour]) -> Int {
   max(outlets.sum(outlet => outlet.flow) - due.tributary, 0)
 }
 
-// Each share is its outlet's flow, and all but the dam's part goes on as tributary water. A mark
-// anywhere is on every share, and an outlet's own gap goes on with its water.
+// Each share is its outlet's flow, and all but the dam's part goes on as tributary water. A mark or
+// an estimate anywhere is on every share, and an outlet's own gap goes on with its water.
 pub spec fn are_shares(shares: [Water], due: Water, outlets: [Hour]) -> Bool {
   opaque
 
   has_gap = has_gap_in(due, outlets)
-  has_mark = due.quality.is_marked or any outlet in outlets { outlet.quality.is_marked }
+  is_marked = due.quality.is_marked or any outlet in outlets { outlet.quality.is_marked }
+  is_estimated = due.quality.is_estimated or any outlet in outlets { outlet.quality.is_estimated }
   credited = shares.sum(share => share.release)
 
   shares.size == outlets.size
@@ -145,7 +146,7 @@ pub spec fn are_shares(shares: [Water], due: Water, outlets: [Hour]) -> Bool {
     and every i, share in shares {
       share.total() == outlets[i].flow
         and share.quality
-          == if has_gap { outlets[i].quality } else { Quality { is_marked: has_mark } }
+          == if has_gap { outlets[i].quality } else { Quality { is_marked, is_estimated } }
     }
 }
 
@@ -173,6 +174,7 @@ pub fn divide(due: Water, outlets: [Hour]) -> List<Water> {
 
   var pool = identify(due, outlets.sum(outlet => outlet.flow))
   if outlets.any(outlet => outlet.quality.is_marked) { pool.quality.is_marked = true }
+  if outlets.any(outlet => outlet.quality.is_estimated) { pool.quality.is_estimated = true }
 
   spec whole = pool
   var shares = List<Water>()
@@ -205,6 +207,9 @@ pub fn past_gauge(share: Water, due: Water, gauge: Hour) -> Water {
     == (share.quality.has_gap
       or gauge.is_excused
       or (gauge.quality.is_marked and due.quality.has_gap))
+
+  claim result.quality.is_estimated
+    == (share.quality.is_estimated or (gauge.quality.is_marked and due.quality.is_estimated))
 
   var onward = share
   if gauge.is_excused { onward.quality.has_gap = true }

@@ -31,3 +31,9 @@ test "a gap at one outlet leaves the others measured, but not credited" {
     divide(Water { release: 9 }, [good(5), Hour { flow: 0, quality: Quality { has_gap: true } }])
   expect shares == [Water { tributary: 5 }, Water { quality: Quality { has_gap: true } }]
 }
+
+test "an estimate at any outlet is on every share, since each depends on the total" {
+  estimated = Quality { is_estimated: true }
+  shares = divide(Water { release: 9 }, [good(5), Hour { flow: 0, quality: estimated }, good(4)])
+  expect shares.all(share => share.quality == estimated)
+}

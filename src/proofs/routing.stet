@@ -7,6 +7,7 @@ spec fn is_spread(water: Water, sources: [Water], spread: Spread) -> Bool {
     and water.tributary == tributary_in(sources).ceil_div(spread)
     and water.quality.is_marked == has_any_mark(sources)
     and water.quality.has_gap == has_any_gap(sources)
+    and water.quality.is_estimated == has_any_estimate(sources)
 }
 
 spec fn is_joined(
@@ -19,11 +20,12 @@ spec fn is_joined(
   sources = arriving(entering, travel, hour)
   has_gap = before.quality.has_gap or has_any_gap(sources)
   has_mark = before.quality.is_marked or has_any_mark(sources)
+  is_estimated = before.quality.is_estimated or has_any_estimate(sources)
 
   ((after.release - before.release) * travel.spread - release_in(sources)).abs() < travel.spread
     and after.other == before.other + other_in(sources) / travel.spread
     and after.tributary == before.tributary + tributary_in(sources).ceil_div(travel.spread)
-    and after.quality == Quality { is_marked: has_mark, has_gap }
+    and after.quality == Quality { is_marked: has_mark, has_gap, is_estimated }
 }
 
 proof fn tributary_joins(

@@ -29,7 +29,7 @@ spec fn is_measured(hours: [Hour], state: State, name: Name, site: Site, span: S
   state.shows(hours, name, span.period, service)
 }
 
-// The line has the site's water, marks and gaps in the window.
+// The line has the site's water, marks, gaps and estimates in the window.
 spec fn is_summary(line: SiteAccount, hours: [Hour], span: Span, window: Window) -> Bool {
   start = min(span.lead + window.start, hours.size)
   seen = hours[start..max(min(span.lead + window.end, hours.size), start)]
@@ -37,6 +37,7 @@ spec fn is_summary(line: SiteAccount, hours: [Hour], span: Span, window: Window)
   line.all_water == seen.sum(hour => hour.flow)
     and line.marked_hours == seen.count(hour => hour.quality.is_marked)
     and line.gap_hours == seen.count(hour => hour.quality.has_gap)
+    and line.filled_hours == seen.count(hour => hour.quality.is_estimated)
 }
 
 // The spell is the longest in the days that the window touches.
@@ -216,12 +217,17 @@ spec fn delivered_to(lines: [SiteAccount]) -> Int {
   lines.sum(line => if line.kind is :wetland(_, _) { line.release.volume } else { 0 })
 }
 
+spec fn delivered_by_estimate(lines: [SiteAccount]) -> Int {
+  lines.sum(line => if line.kind is :wetland(_, _) { line.release.estimated } else { 0 })
+}
+
 spec fn pumped_by(lines: [SiteAccount]) -> Int {
   lines.sum(line => if line.kind is :pump(_) { line.release.volume } else { 0 })
 }
 
 spec fn is_modest(line: SiteAccount) -> Bool {
   0 <= line.release.marked <= line.release.volume <= line.all_water
+    and 0 <= line.release.estimated <= line.release.volume
     and (line.kind is not :tributary(_, _) or line.release.volume == 0)
 }
 

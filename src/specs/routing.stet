@@ -26,12 +26,20 @@ spec fn Tributary.brings_mark(self, hour: Int) -> Bool {
   any measured in arriving(@hours, @travel, hour) { measured.quality.is_marked }
 }
 
+spec fn Tributary.brings_estimate(self, hour: Int) -> Bool {
+  any measured in arriving(@hours, @travel, hour) { measured.quality.is_estimated }
+}
+
 spec fn has_any_gap(stream: [Water]) -> Bool {
   any water in stream { water.quality.has_gap }
 }
 
 spec fn has_any_mark(stream: [Water]) -> Bool {
   any water in stream { water.quality.is_marked }
+}
+
+spec fn has_any_estimate(stream: [Water]) -> Bool {
+  any water in stream { water.quality.is_estimated }
 }
 
 // The water is what's due at a reach's foot in an hour. Each kind is an even share of what's
@@ -48,12 +56,13 @@ spec fn is_due(
   from_above = arriving(entering, travel, hour)
   has_gap = has_any_gap(from_above) or any it in tributaries { it.brings_gap(hour) }
   has_mark = has_any_mark(from_above) or any it in tributaries { it.brings_mark(hour) }
+  is_estimated = has_any_estimate(from_above) or any it in tributaries { it.brings_estimate(hour) }
 
   (due.release * travel.spread - release_in(from_above)).abs() < travel.spread
     and due.other == other_in(from_above) / travel.spread
     and due.tributary
       == tributary_in(from_above).ceil_div(travel.spread) + tributaries.sum(it => it.due(hour))
-    and due.quality == Quality { is_marked: has_mark, has_gap }
+    and due.quality == Quality { is_marked: has_mark, has_gap, is_estimated }
 }
 
 // What was due at a reach's foot in an hour, what left by each offtake and then by the river, and
@@ -97,8 +106,14 @@ spec fn marked_release(water: Water) -> Int {
   if water.quality.is_marked { water.release } else { 0 }
 }
 
+spec fn estimated_release(water: Water) -> Int {
+  if water.quality.is_estimated { water.release } else { 0 }
+}
+
 pub spec fn is_credit(credit: Credit, stream: [Water]) -> Bool {
-  credit.volume == release_in(stream) and credit.marked == stream.sum(it => marked_release(it))
+  credit.volume == release_in(stream)
+    and credit.marked == stream.sum(it => marked_release(it))
+    and credit.estimated == stream.sum(it => estimated_release(it))
 }
 
 // Every hour is settled, and each outlet is credited with its own shares.
