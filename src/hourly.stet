@@ -1,7 +1,8 @@
-// Turns readings, which come at any time, into a mean flow for each hour.
+// Turns readings, which come at any time, and estimates into a mean flow for each hour.
 part proofs/hourly
 
 import ./curve { Rated }
+import ./repairs { Timeline }
 import ./units { Flow }
 
 // A reading stands until the next one, but for no longer than this.
@@ -28,7 +29,7 @@ pub fn Quality.with_flaws_of(self, other: Quality) -> Quality {
 pub data Hour {
   flow: Flow,
   quality: Quality = Quality {},
-  is_excused: Bool = false,  // Readings don't wholly cover it, but the site was out of service.
+  is_excused: Bool = false,  // It isn't wholly covered, but the site was out of service.
 }
 
 // A run of whole hours. Nothing is known of the time from `now` on.
@@ -50,41 +51,58 @@ fn Period.has_hour(self, other: Period, hour: Size) -> Bool {
 }
 
 // A reading, as its curve or its meter gives it.
-pub data Sample { measured: Moment, rated: Rated? }
+pub data Sample {
+  measured: Moment,
+  rated: Rated?,
+  least: Flow = 0,  // If it gives no flow, an estimate in its place counts as at least this.
+}
 
 // ## What an hour's mean is
 
+// All that's known of a site's flow.
+spec data Record { samples: List<Sample>, estimates: Timeline, now: Moment }
+
 // The reading that stands in a second of Unix time. That's the latest one, unless it's three hours
-// old or the second hasn't come.
-spec fn standing_in(samples: [Sample], now: Moment, second: Int) -> Sample? {
+// old.
+spec fn standing_in(samples: [Sample], second: Int) -> Sample? {
   latest = try samples.last()
   age = second - latest.measured.seconds()
-  if age < 0 { return standing_in(samples[..samples.size - 1], now, second) }
-  if age < 3 * 3_600 and second < now.seconds() { latest } else { none }
+  if age < 0 { return standing_in(samples[..samples.size - 1], second) }
+  if age < 3 * 3_600 { latest } else { none }
 }
 
-spec fn flow_of(standing: Sample?) -> Int { standing?.rated?.flow else 0 }
+// What a second counts for. It's none if it hasn't come, or has neither a reading nor an estimate.
+spec fn Record.value_in(self, second: Int) -> Value? {
+  if second >= @now.seconds() { return none }
+  standing = standing_in(@samples, second)
+  is_marked = standing?.rated?.mark is some(:below | :above)
+  if standing?.rated?.flow is some(flow) { return Value { flow, quality: Quality { is_marked } } }
+  if @estimates.flow_in(second) is some(estimate) {
+    flow = max(estimate, standing?.least else 0)
+    return Value { flow, quality: Quality { is_marked, is_estimated: true } }
+  }
 
-spec fn gives_no_flow(standing: Sample?) -> Bool {
-  standing is some(sample) and sample.rated?.flow is none
+  if standing is none { return none }
+  Value { flow: 0, quality: Quality { is_marked, has_gap: true } }
 }
 
-spec fn is_beyond_curve(standing: Sample?) -> Bool {
-  standing?.rated?.mark is some(:below | :above)
-}
+spec fn Record.flow_in(self, second: Int) -> Int { @value_in(second)?.flow else 0 }
 
-// The hour that begins at `first` has the mean of the flows that stood in each of its seconds.
-spec fn is_mean(hour: Hour, samples: [Sample], now: Moment, first: Int, must_report: Bool) -> Bool {
+spec fn Record.flaws_in(self, second: Int) -> Quality { @value_in(second)?.quality else Quality {} }
+
+// The hour that begins at `first` has the mean flow of its seconds, and all of their flaws.
+spec fn is_mean(hour: Hour, record: Record, first: Int, must_report: Bool) -> Bool {
   opaque
 
   end = first + 3_600
-  is_silent = any second in first..end { standing_in(samples, now, second) is none }
-  is_unusable = any second in first..end { gives_no_flow(standing_in(samples, now, second)) }
-  is_marked = any second in first..end { is_beyond_curve(standing_in(samples, now, second)) }
+  is_silent = any second in first..end { record.value_in(second) is none }
+  is_unusable = any second in first..end { record.flaws_in(second).has_gap }
+  is_marked = any second in first..end { record.flaws_in(second).is_marked }
+  is_estimated = any second in first..end { record.flaws_in(second).is_estimated }
   has_gap = is_unusable or (is_silent and must_report)
 
-  hour.flow == range_list(first, end).sum(at => flow_of(standing_in(samples, now, at))) / 3_600
-    and hour.quality == Quality { is_marked, has_gap }
+  hour.flow == range_list(first, end).sum(at => record.flow_in(at)) / 3_600
+    and hour.quality == Quality { is_marked, has_gap, is_estimated }
     and hour.is_excused == (is_silent and not must_report)
 }
 
@@ -93,9 +111,16 @@ spec fn is_in_service(service: Period?, period: Period, hour: Int) -> Bool {
   days.second_of(0) <= period.second_of(hour) < days.second_of(days.hours)
 }
 
-pub spec fn are_means(hours: [Hour], samples: [Sample], period: Period, service: Period?) -> Bool {
+pub spec fn are_means(
+  hours: [Hour],
+  samples: [Sample],
+  estimates: Timeline,
+  period: Period,
+  service: Period?,
+) -> Bool {
+  record = Record { samples, estimates, now: period.now }
   hours.size == period.hours and every i, hour in hours {
-    is_mean(hour, samples, period.now, period.second_of(i), is_in_service(service, period, i))
+    is_mean(hour, record, period.second_of(i), is_in_service(service, period, i))
   }
 }
 
@@ -105,56 +130,64 @@ pub spec fn are_in_order(samples: [Sample]) -> Bool {
 
 // ## Working it out
 
-// `seconds` counts those in which a reading stood, and the quality has the flaws of those readings.
+// What a reading or an estimate counts for, in each second that it applies to.
+data Value { flow: Flow, quality: Quality }
+
+// `seconds` counts those that had a value, and the quality has the flaws of those values.
 data Total { flow_seconds: Int = 0, seconds: Int = 0, quality: Quality = Quality {} }
 
 pub type Averager {
   pub readonly period: Period,
+  pub readonly estimates: Timeline,
   totals: List<Total>,
   latest: Sample? = none,
   pub readonly samples: ProofOnly<List<Sample>> = proof_only([]),
 }
   claim @latest == @samples.last() and are_in_order(@samples)
   // The totals cover the time up to the latest reading.
-  claim if @latest is some(latest) {
-    are_totals(@totals, @samples, @period, latest.measured.seconds())
-  } else {
-    @totals.size == @period.hours and every total in @totals { total == Total {} }
-  }
+  claim are_totals(
+    @totals,
+    Record { samples: @samples, estimates: @estimates, now: @period.now },
+    @period,
+    (@latest?.measured else @period.start).seconds(),
+  )
 
-pub fn Averager.new(period: Period) -> Averager {
-  claim result.period == period and result.samples.is_empty()
+pub fn Averager.new(period: Period, take estimates: Timeline) -> Averager {
+  claim result.period == period and result.estimates == estimates and result.samples.is_empty()
 
-  Averager { period, totals: List.filled(period.hours, Total {}) }
+  totals = List.filled(period.hours, Total {})
+  proof totals_begin(totals, Record { samples: [], estimates, now: period.now }, period)
+  Averager { period, estimates, totals }
 }
 
-// Add the readings in order of time. One that gives no flow is a gap for as long as it stands.
+// Add the readings in order of time. One that gives no flow is a gap for as long as it stands,
+// unless an estimate fills it.
 pub fn Averager.add(edit self, sample: Sample) {
   require (@latest?.measured else sample.measured) <= sample.measured
   claim @samples == old @samples + [sample] and @period == old @period
+  claim @estimates == old @estimates
 
-  measured = sample.measured
-  spec before = @totals
-  if @latest is some(latest) { add_up(edit @totals, @period, latest, measured.seconds()) }
-  proof totals_move_on(before, @totals, @samples, @period, measured.seconds())
-  proof totals_ignore_later(@totals, @samples, sample, @period)
+  add_up(edit @totals, @period, @estimates, @latest, sample.measured.seconds(), @samples)
+  spec record = Record { samples: @samples, estimates: @estimates, now: @period.now }
+  proof totals_ignore_later(@totals, record, sample, @period)
   @latest = sample
   @samples = proof_only(@samples + [sample])
 }
 
 // If the site has a period of service, its silence at any other time isn't a gap.
 pub fn Averager.finish(self, service: Period? = none) -> List<Hour> {
-  // **Hourly means.** Each has the flow, the mark and the gaps of the readings that stood in it.
-  claim are_means(result, @samples, @period, service)
+  // **Hourly means.** Each has the flow and the flaws of the readings that stood in it, and of the
+  // estimates for the seconds in which those gave no flow.
+  claim are_means(result, @samples, @estimates, @period, service)
 
   var totals = copy @totals
-  if @latest is some(latest) { add_up(edit totals, @period, latest, Int.max_value()) }
-  proof totals_move_on(@totals, totals, @samples, @period, Int.max_value())
+  add_up(edit totals, @period, @estimates, @latest, Int.max_value(), @samples)
 
+  spec record = Record { samples: @samples, estimates: @estimates, now: @period.now }
   var hours = List<Hour>()
   for i, total in totals {
     must_report = service?.has_hour(@period, i) else true
-    proof whole_total_is_mean(total, @samples, @period.now, @period.second_of(i), must_report)
+    proof whole_total_is_mean(total, record, @period.second_of(i), must_report)
     hours.push(total.mean(must_report))
   }
 
@@ -170,25 +203,68 @@ fn Total.mean(self, must_report: Bool) -> Hour {
   }
 }
 
-fn Sample.value(self) -> Hour {
-  Rated { flow, mark } = @rated else return Hour { flow: 0, quality: Quality { has_gap: true } }
-  quality = Quality { is_marked: mark is not :within, has_gap: flow is none }
-  Hour { flow: flow else 0, quality }
+// A reading that gives a flow wins over an estimate. One that gives none still keeps its mark.
+fn Sample.value(self, estimate: Flow?) -> Value {
+  is_marked = @rated?.mark is some(:below | :above)
+  match (@rated?.flow, estimate) {
+    (some(flow), _) => Value { flow, quality: Quality { is_marked } }
+    (none, some(flow)) => Value {
+      flow: max(flow, @least),
+      quality: Quality { is_marked, is_estimated: true },
+    }
+    (none, none) => Value { flow: 0, quality: Quality { is_marked, has_gap: true } }
+  }
 }
 
-// Adds a reading to each hour in which it stood, given the second at which the next was measured.
-fn add_up(edit totals: List<Total>, period: Period, sample: Sample, next: Int) {
-  require totals.size == period.hours
-  claim is_added(old totals, totals, period, sample, next)
+// Returns what a second counts for, given the latest reading by then, and a later second until
+// which that holds if no other reading comes.
+fn value_from(second: Int, latest: Sample?, estimates: Timeline) -> (Value?, Int) {
+  (estimate, until) = estimates.flow_from(second)
+  if latest is some(sample) {
+    expiry = sample.measured.seconds() + max_reading_age.seconds()
+    if second < expiry { return (sample.value(estimate), min(until, expiry)) }
+  }
 
-  // These count seconds from the start of the period.
-  since = sample.measured.seconds() - period.start.seconds()
-  last_known = min(next, period.now.seconds()) - period.start.seconds()
-  start = max(since, 0)
-  end = min(min(since + max_reading_age.seconds(), last_known), period.hours * hour_seconds)
-  if end <= start { return }
+  (estimate.map(flow => Value { flow, quality: Quality { is_estimated: true } }), until)
+}
 
-  value = sample.value()
+// Adds the time from the latest reading, if there is one, until the second of the next.
+fn add_up(
+  edit totals: List<Total>,
+  period: Period,
+  estimates: Timeline,
+  latest: Sample?,
+  next: Int,
+  samples: ProofOnly<List<Sample>>,
+) {
+  spec record = Record { samples, estimates, now: period.now }
+  proved require latest == samples.last() and (latest?.measured.seconds() else next) <= next
+  proved require are_totals(totals, record, period, (latest?.measured else period.start).seconds())
+  claim are_totals(totals, record, period, next)
+
+  first = period.start.seconds()
+  end = min(min(next, period.now.seconds()), first + period.hours * hour_seconds)
+  var at = max(latest?.measured.seconds() else first, first)
+  while at < end {
+    invariant at >= max(latest?.measured.seconds() else first, first)
+    invariant at <= max(next, first) and are_totals(totals, record, period, at)
+
+    (value, change) = value_from(at, latest, estimates)
+    until = min(change, end)
+    spec before = totals
+    if value is some(steady) { add_steady(edit totals, steady, at - first, until - first) }
+    proof totals_move_on(before, totals, record, period, value, at, until)
+    at = until
+  }
+
+  proof totals_end(totals, record, period, at, next)
+}
+
+// Adds a value to each hour in which it held. `start` and `end` count seconds from the first hour.
+fn add_steady(edit totals: List<Total>, value: Value, start: Int, end: Int) {
+  require 0 <= start < end <= totals.size * hour_seconds
+  claim is_added(old totals, totals, value, start, end)
+
   for hour in start / hour_seconds..(end - 1) / hour_seconds + 1 {
     seconds = min(end, (hour + 1) * hour_seconds) - max(start, hour * hour_seconds)
     edit total = totals[hour]

@@ -4,7 +4,8 @@ import ./curve { Mark }
 type Timed = (Int, Rated?)
 
 fn average(samples: [Timed], hours: Size, now: Int = 9_999) -> List<Hour> {
-  var averager = Averager(Period { start: Moment.epoch(), hours, now: Moment.epoch() + 1m * now })
+  period = Period { start: Moment.epoch(), hours, now: Moment.epoch() + 1m * now }
+  var averager = Averager(period, Timeline.empty())
   for (minute, rated) in samples {
     averager.add(Sample { measured: Moment.epoch() + 1m * minute, rated })
   }

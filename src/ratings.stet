@@ -1,6 +1,6 @@
 // A site's curves through time.
 import ./curve { Curve, Rated }
-import ./units { Height, Shift }
+import ./units { Flow, Height, Shift }
 
 pub type Source = entered | shifted
 
@@ -48,4 +48,13 @@ pub fn History.rate_at_most(self, measured: Moment, height: Height) -> Rated? {
 
   rating = try @in_force(measured)
   rating.curve.rate_at_most(height - rating.shift)
+}
+
+// Returns the highest flow of the curve that was in force at a given time.
+pub fn History.highest_flow(self, measured: Moment) -> Flow? {
+  claim every i, rating in @ratings {
+    if is_in_force(@ratings, i, measured) { result == rating.curve.points.last()?.flow }
+  }
+
+  (try @in_force(measured)).curve.points.last()?.flow
 }

@@ -79,13 +79,20 @@ pub data Station {
   is_tributary: Bool,
   service: Period?,
   withdrawals: Timeline,
+  estimates: Timeline,
 }
 
 // A withdrawn reading gives no flow and no mark. It still stands, so that it's a gap even outside
 // the site's days of service.
 fn Station.sample(self, measured: Moment, reading: Reading) -> Sample {
   if @withdrawals.covers(measured) { return Sample { measured, rated: none } }
-  Sample { measured, rated: reading.counted(measured, @history, @is_tributary) }
+  rated = reading.counted(measured, @history, @is_tributary)
+  if @is_tributary and rated?.mark is some(:above) {
+    least = @history.highest_flow(measured) else panic("a height that's above a curve has one")
+    return Sample { measured, rated, least }
+  }
+
+  Sample { measured, rated }
 }
 
 spec data Samples { list: List<Sample> }
@@ -102,12 +109,12 @@ spec fn Readings.are_converted(self, samples: [Sample], station: Station) -> Boo
   }
 }
 
-// The hours are the means of the site's readings, taken in order and with none left out.
+// The hours are the means of the site's estimates and readings, in order and with none left out.
 pub spec fn Readings.show(self, hours: [Hour], station: Station, period: Period) -> Bool {
   opaque
 
   any samples: Samples {
-    are_means(hours, samples.list, period, station.service)
+    are_means(hours, samples.list, station.estimates, period, station.service)
       and hourly.are_in_order(samples.list)
       and @are_converted(samples.list, station)
       and every at: Moment {
@@ -122,9 +129,10 @@ pub fn Readings.average(self, station: Station, period: Period) -> List<Hour> {
   claim @show(result, station, period) and result.size == period.hours
 
   start = period.start - hourly.max_reading_age
-  var averager = Averager(period)
+  var averager = Averager(period, station.estimates)
   for row in @rows.all().from((station.site, start)).before((station.site, period.end())) {
-    invariant averager.period == period and @are_converted(averager.samples, station)
+    invariant averager.period == period and averager.estimates == station.estimates
+    invariant @are_converted(averager.samples, station)
     invariant every at: Moment {
       if can_stand_in(period, at) and @rows.row((station.site, at)) is not none {
         _rest.rows_left().has((station.site, at))
@@ -137,7 +145,7 @@ pub fn Readings.average(self, station: Station, period: Period) -> List<Hour> {
 
   hours = averager.finish(station.service)
   spec samples = Samples { list: averager.samples }
-  prove are_means(hours, samples.list, period, station.service)
+  prove are_means(hours, samples.list, station.estimates, period, station.service)
   hours
 }
 

@@ -58,6 +58,8 @@ pub type Timeline { pub readonly repairs: List<(Moment, Repair)> }
     from < repair.until and (i == 0 or repairs[i - 1].1.until <= from)
   }
 
+pub fn Timeline.empty() -> Timeline { Timeline { repairs: [] } }
+
 // Returns how many of them have ended by a second of Unix time.
 fn Timeline.count_ended(self, second: Int) -> Size {
   @repairs.partition_point(((_, repair)) => repair.until.seconds() <= second)
@@ -65,4 +67,24 @@ fn Timeline.count_ended(self, second: Int) -> Size {
 
 pub fn Timeline.covers(self, at: Moment) -> Bool {
   @repairs.get(@count_ended(at.seconds())) is some((from, _)) and from.seconds() <= at.seconds()
+}
+
+// Returns the flow that's estimated for a second, if any, and a later one until which that holds.
+pub fn Timeline.flow_from(self, second: Int) -> (Flow?, Int) {
+  claim every at in second..result.1 { @flow_in(at) == result.0 }
+  claim result.1 > second or second == Int.max_value()
+
+  (from, repair) = @repairs.get(@count_ended(second)) else return (none, Int.max_value())
+  if second < from.seconds() {
+    (none, from.seconds())
+  } else {
+    (repair.flow, repair.until.seconds())
+  }
+}
+
+// The flow of the estimate whose period has that second.
+pub spec fn Timeline.flow_in(self, second: Int) -> Flow? {
+  (_, repair) =
+    try @repairs.first_where(((from, it)) => from.seconds() <= second < it.until.seconds())
+  repair.flow
 }

@@ -232,3 +232,83 @@ test "what a dam's withdrawn readings showed isn't counted as released" {
   expect reported(edit state, "total").starts_with("total released=1200.000 delivered=600.000 ")
   expect reported(edit state, "dam top").contains(" gaps=24")
 }
+
+// ## Estimates
+
+const usual_totals = "total released=1800.000 delivered=900.000 pumped=360.000 passed=0.000 lost=540.000 unverified=0.000 travelling=0.000 estimated=0.000"
+
+test "an estimate fills a creek's silence, until its readings arrive" {
+  var usual = running_river(), state = running_river(("brook", 2, "silent"))
+  expect reported(edit usual, "total") == usual_totals
+  expect reported(edit state, "total")
+    .contains("delivered=600.000 pumped=240.000 passed=0.000 lost=360.000 unverified=600.000")
+  expect ask(edit state, "GAPS brook 2025-10-01 2025-10-03")
+    == "OK 1\n2025-10-01T14:00:00Z 2025-10-02T14:00:00Z"
+
+  run(edit state, "ESTIMATE brook {day(1)} {day(4)} 170 from the next creek")
+  expect ask(edit state, "GAPS brook 2025-10-01 2025-10-03") == "OK 0"
+  expect reported(edit state, "total").ends_with(
+    "delivered=844.000 pumped=346.000 passed=0.000 lost=610.000 unverified=0.000 travelling=0.000 estimated=244.000"
+  )
+  expect reported(edit state, "tributary brook")
+    .ends_with("all=370.000 beyond=0 gaps=0 estimated=0.000 filled=24")
+  expect reported(edit state, "pump farm").ends_with(" estimated=106.000 filled=0")
+  expect reported(edit state, "gauge bridge").ends_with(" estimated=424.000 filled=0")
+
+  gauge_day(edit state, "brook", "2025-10-02", "0.1")
+  expect ask(edit state, "REPORT autumn") == ask(edit usual, "REPORT autumn")
+}
+
+test "a tributary above its curve counts as the estimate or the curve's top, whichever is more" {
+  var state = running_river(("brook", 2, "1.2"))
+  run(edit state, "CURVE brook {day(9)} 0:0 1:9000")
+  (estimate, all) = each(("170", "1200.000"), ("1500", "1700.000"))
+  run(edit state, "ESTIMATE brook {day(1)} {day(4)} {estimate} from the next creek")
+  expect reported(edit state, "tributary brook")
+    .ends_with("all={all} beyond=24 gaps=0 estimated=0.000 filled=24")
+  expect reported(edit state, "total")
+    .contains("delivered=600.000 pumped=240.000 passed=0.000 lost=960.000 unverified=0.000")
+}
+
+test "a tributary's height that's withdrawn doesn't raise the estimate, or mark it" {
+  var state = running_river(("brook", 2, "1.2"))
+  run(edit state, "ESTIMATE brook {day(1)} {day(4)} 170 x\nWITHDRAW brook {day(2)} {day(3)} x")
+  expect reported(edit state, "tributary brook").contains(" all=370.000 beyond=0 gaps=0 ")
+}
+
+test "credit that depends on an estimate for a height beyond its curve is marked too" {
+  var state = running_river()
+  run(edit state, "CURVE brook {day(1)} 0:0 0.05:50\nESTIMATE brook {day(1)} {day(4)} 100 x")
+  expect reported(edit state, "wetland lagoon")
+    .contains(" release=900.000 marked=900.000 all=1140.000 beyond=0 gaps=0 estimated=900.000 ")
+}
+
+test "an hour that an estimate covers in part is filled, and still a gap" {
+  var state = running_river()
+  run(edit state, "WITHDRAW farm {day(2)} 2025-10-02T00:00:01+10:00 meter stuck")
+  run(edit state, "ESTIMATE farm {day(2)} 2025-10-02T01:30:00+10:00 140 pump log")
+  expect ask(edit state, "FLOWS farm {day(2)} {day(3)}").lines()[1]
+    == "2025-10-01T14:00:00Z - 140.000 withdrawn"
+  expect ask(edit state, "GAPS farm 2025-10-01 2025-10-03")
+    == "OK 1\n2025-10-01T15:00:00Z 2025-10-01T17:00:00Z"
+  expect reported(edit state, "pump farm")
+    == "pump farm release=350.000 marked=0.000 all=411.250 beyond=0 gaps=2 estimated=5.000 filled=2"
+  expect reported(edit state, "total").contains(" delivered=875.000 ")
+  expect reported(edit state, "total")
+    .ends_with(" unverified=50.000 travelling=0.000 estimated=12.500")
+}
+
+test "an estimate for a retired gauge leaves no gap in the reach below" {
+  var state = running_river(("bridge", 3, "silent"))
+  run(edit state, "SERVICE bridge 2025-01-01 2025-10-02")
+  expect reported(edit state, "total").contains(" delivered=600.000 ")
+
+  run(edit state, "ESTIMATE bridge {day(3)} {day(4)} 560 held steady")
+  expect reported(edit state, "gauge bridge").ends_with(" estimated=480.000 filled=24")
+  expect reported(edit state, "total").contains(" delivered=900.000 ")
+  expect reported(edit state, "total").ends_with(" estimated=300.000")
+
+  // If it stops a second short, its last hour is a gap below.
+  run(edit state, "ESTIMATE bridge {day(3)} 2025-10-03T23:59:59+10:00 560 held steady")
+  expect reported(edit state, "total").contains(" delivered=887.500 ")
+}

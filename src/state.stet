@@ -11,7 +11,7 @@ import ./ratings { History }
 import ./readings { Station, Readings }
 import ./rejection { Rejection }
 import ./releases { Release, Releases }
-import ./repairs { Repair, Repairs }
+import ./repairs { Repair, Repairs, Timeline }
 import ./units { Name }
 import ./watering { Day }
 
@@ -228,6 +228,7 @@ fn State.station(self, site: Name, service: Period?) -> Station {
     is_tributary: @layout.site(site).kind is :tributary(_, _),
     service,
     withdrawals: @withdrawals.at(site),
+    estimates: @estimates.at(site),
   }
 }
 
@@ -247,5 +248,6 @@ pub fn State.days_at(self, wetland: Name, period: Period) -> List<Day> {
   }
 
   :wetland(_, need) = @layout.site(wetland).kind else fail Rejection.wrong_kind
-  watering.judge_days(@hours_at(wetland, period), need)
+  unaided = Station { ..@station(wetland, none), estimates: Timeline.empty() }
+  watering.judge_days(@readings.average(unaided, period), need)
 }
