@@ -9,7 +9,7 @@ import ./routing { Credit, Passage, Settlement, Stretch, Trace, Tributary, Volum
 import ./state { State }
 import ./units { Flow, Name, Travel }
 import ./water { Water }
-import ./watering { Day, Spell }
+import ./watering { Spell, Spells, Watering }
 
 // What a site measured in the hours when the release could be passing it.
 pub data SiteAccount {
@@ -20,7 +20,7 @@ pub data SiteAccount {
   gap_hours: Size,
   filled_hours: Size,  // An estimate was used in these.
   release: Credit = Credit {},
-  spell: Spell = Spell {},  // A wetland's longest, in days from the release's first.
+  spells: Spells = Spells {},  // A wetland's longest, in days from the release's first.
 }
 
 pub data ReachAccount { name: Name, passage: Passage, sites: List<SiteAccount> }
@@ -243,7 +243,7 @@ fn survey(
       :pump(_) => stretch.offtakes.push(hours)
       :wetland(_, _) => {
         stretch.offtakes.push(hours)
-        account.spell = longest_spell(state, name, span, window)
+        account.spells = longest_spells(state, name, span, window)
       }
     }
 
@@ -283,14 +283,15 @@ fn summarize(name: Name, kind: Kind, hours: [Hour]) -> SiteAccount {
 }
 
 // Looks at every day that the window touches.
-fn longest_spell(state: State, wetland: Name, span: Span, window: Window) -> Spell {
-  claim if succeeds { is_spell(result, state, wetland, span, window) }
+fn longest_spells(state: State, wetland: Name, span: Span, window: Window) -> Spells {
+  claim if succeeds { are_spells(result, state, wetland, span, window) }
 
   first_day = window.start / 24
   start = Moment.from_seconds(span.period.start.seconds() + 3_600 * (span.lead + 24 * first_day))
   period = Period { ..span.period, start, hours: (window.end.ceil_div(24) - first_day) * 24 }
-  spell = watering.longest_spell(state.days_at(wetland, period))
-  Spell { ..spell, first: first_day + spell.first }
+  var spells = state.days_at(wetland, period).spells()
+  spells.measured.first += first_day
+  spells
 }
 
 fn credit_sites(name: Name, passage: Passage, take sites: List<SiteAccount>) -> ReachAccount {

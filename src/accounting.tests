@@ -46,7 +46,7 @@ test "a release is followed past a tributary and a pump to a wetland" {
     tributary creek release=0.000 marked=0.000 all=200.000 beyond=0 gaps=0 estimated=0.000 filled=0
     gauge town release=512.000 marked=0.000 all=800.000 beyond=0 gaps=0 estimated=0.000 filled=0
     reach lower lost=128.000 unverified=0.000 travelling=0.000
-    wetland marsh release=384.000 marked=0.000 all=640.000 beyond=0 gaps=0 estimated=0.000 filled=0 days=2 from=2020-03-03 marked_days=0
+    wetland marsh release=384.000 marked=0.000 all=640.000 beyond=0 gaps=0 estimated=0.000 filled=0 days=2 from=2020-03-03 marked_days=0 days_with_estimates=2
     """
   expect ask(edit state, "REPORT spring") == "ERR no_release"
 }
@@ -157,7 +157,7 @@ test "a spell is marked if it rests on a height beyond the curve, whenever in th
   gauge_hours(edit state, "dam", [(24, "4"), (24, "0")])
   gauge_hours(edit state, "marsh", [(1, "80"), (47, "0")])
   expect ask(edit state, "REPORT autumn").ends_with(
-    "all=0.000 beyond=0 gaps=0 estimated=0.000 filled=0 days=1 from=2020-03-01 marked_days=1"
+    "all=0.000 beyond=0 gaps=0 estimated=0.000 filled=0 days=1 from=2020-03-01 marked_days=1 days_with_estimates=1"
   )
 }
 
@@ -214,7 +214,7 @@ test "a wetland's readings count for its credit and its spell, whatever its days
   gauge_hours(edit state, "creek", [(144, "0")])
   run(edit state, "SERVICE marsh 2020-03-03 2020-03-03")
   expect ask(edit state, "REPORT autumn").ends_with(
-    "marsh release=900.000 marked=0.000 all=900.000 beyond=0 gaps=0 estimated=0.000 filled=0 days=3 from=2020-03-02 marked_days=0"
+    "marsh release=900.000 marked=0.000 all=900.000 beyond=0 gaps=0 estimated=0.000 filled=0 days=3 from=2020-03-02 marked_days=0 days_with_estimates=3"
   )
 }
 
@@ -320,12 +320,12 @@ test "each figure is written on its own site's line, under its own name" {
     total released=4800.000 delivered=945.000 pumped=405.000 passed=1350.000 lost=900.000 unverified=240.000 travelling=960.000 estimated=0.000
     dam dam release=4800.000 marked=0.000 all=4800.000 beyond=0 gaps=0 estimated=0.000 filled=0
     reach reach lost=900.000 unverified=240.000 travelling=960.000
-    wetland a release=270.000 marked=54.000 all=384.000 beyond=0 gaps=0 estimated=0.000 filled=0 days=4 from=2020-03-02 marked_days=0
+    wetland a release=270.000 marked=54.000 all=384.000 beyond=0 gaps=0 estimated=0.000 filled=0 days=4 from=2020-03-02 marked_days=0 days_with_estimates=4
     tributary b release=0.000 marked=0.000 all=800.000 beyond=0 gaps=0 estimated=0.000 filled=0
     gauge c release=1350.000 marked=270.000 all=1920.000 beyond=0 gaps=0 estimated=0.000 filled=0
     pump d release=405.000 marked=81.000 all=576.000 beyond=0 gaps=0 estimated=0.000 filled=0
     tributary e release=0.000 marked=0.000 all=146.666 beyond=0 gaps=8 estimated=0.000 filled=0
-    wetland f release=675.000 marked=135.000 all=960.000 beyond=24 gaps=0 estimated=0.000 filled=0 days=0 from=- marked_days=0
+    wetland f release=675.000 marked=135.000 all=960.000 beyond=24 gaps=0 estimated=0.000 filled=0 days=0 from=- marked_days=0 days_with_estimates=0
     """
 }
 

@@ -118,7 +118,7 @@ test "an inlet that has silted up isn't reported as watered" {
   flows = ask(edit state, "FLOWS inlet 2025-10-01T00:00:00+10:00 2025-10-02T00:00:00+10:00").lines()
   expect flows[0] == "OK 8" and flows[1..].all(line => line.ends_with("Z 2.200 20.000 below"))
   expect ask(edit state, "WATERING inlet 2025-10-01 2025-10-01").lines()[1]
-    == "2025-10-01 short flow=20.000 data=marked"
+    == "2025-10-01 short flow=20.000 data=marked with_estimates=20.000"
 }
 
 test "a flow outside the curve can be either one of a pair" {

@@ -234,7 +234,7 @@ test "a gauge's days of service bring back the reports from before it was added"
       dam burrendong release=400.000 marked=0.000 all=400.000 beyond=0 gaps=0 estimated=0.000 filled=0
       reach macquarie lost=80.000 unverified=0.000 travelling=0.000
       tributary creek release=0.000 marked=0.000 all=100.000 beyond=0 gaps=0 estimated=0.000 filled=0
-      wetland marsh release=320.000 marked=0.000 all=420.000 beyond=0 gaps=0 estimated=0.000 filled=0 days=1 from=2025-10-02 marked_days=0
+      wetland marsh release=320.000 marked=0.000 all=420.000 beyond=0 gaps=0 estimated=0.000 filled=0 days=1 from=2025-10-02 marked_days=0 days_with_estimates=1
       """
     expect send("manager", "REPORT spring") == "OK 5\n{example}"
 
@@ -260,5 +260,63 @@ test "a gauge's days of service bring back the reports from before it was added"
     send_readings(key, steady_message("town", "2025-10-02", "0.8"))
     expect send("after", "REPORT spring")
       .contains("delivered=336.000 pumped=0.000 passed=64.000 lost=0.000 unverified=0.000")
+  })
+}
+
+test "repairs survive a restart, leave datagrams as they were, and can be taken back" {
+  with_server(() => {
+    expect_ok("""
+      DAM top
+      REACH upper top 0 1
+      TRIBUTARY brook upper 0 1
+      PUMP farm upper
+      GAUGE bridge upper
+      REACH lower bridge 24 1
+      WETLAND lagoon lower 300
+      RELEASE autumn top 2025-10-01 2025-10-03 600
+      """)
+    var keys = Map<Text, Key>()
+    for (site, first, values) in [
+      ("top", 1, ["0.6"; 3]),
+      ("brook", 1, ["0.1"; 3]),
+      ("farm", 1, ["140"; 3]),
+      ("bridge", 1, ["0.56"; 3]),
+      ("lagoon", 2, ["0.38", "0", "0.38"]),
+    ] {
+      if site != "farm" {
+        expect_ok("CURVE {site} 2025-01-01T00:00:00+10:00 0:0 1:1000")
+      }
+
+      keys[site] = Key(send("manager", "KEY {site}").trim_prefix("OK "))
+      for i, value in values {
+        send_readings(keys[site], steady_message(site, "2025-10-0{first + i}", value))
+      }
+    }
+
+    unrepaired = send("manager", "REPORT autumn")
+    from = "2025-10-03T00:00:00+10:00"
+    expect_ok("""
+      WITHDRAW lagoon {from} 2025-10-04T00:00:00+10:00 sensor fouled
+      ESTIMATE lagoon {from} 2025-10-04T00:00:00+10:00 360 staff gauge photo
+      """)
+    power_loss()
+    start([])
+    expect send("crew", "LOGIN {crew_token}") == "OK crew"
+    expect send("crew", "REPAIRS lagoon") == """
+      OK 2
+      withdrawal 2025-10-02T14:00:00Z 2025-10-03T14:00:00Z - ann sensor fouled
+      estimate 2025-10-02T14:00:00Z 2025-10-03T14:00:00Z 360.000 ann staff gauge photo
+      """
+    expect send_datagram("same", sign(keys["lagoon"], "lagoon {from} 0")).starts_with("OK lagoon")
+    expect send_datagram("other", sign(keys["lagoon"], "lagoon {from} 0.36"))
+      .starts_with("ERR conflict lagoon")
+
+    sign_in("after")
+    expect send("after", "REMOVE WITHDRAWAL lagoon {from}") == "OK"
+    expect send("after", "REPORT autumn") == unrepaired
+    expect unrepaired.contains(
+      "delivered=600.000 pumped=360.000 passed=0.000 lost=840.000 unverified=0.000 travelling=0.000 estimated=0.000"
+    )
+    expect send("after", "REMOVE WITHDRAWAL lagoon {from}") == Rejection.no_entry.reply()
   })
 }

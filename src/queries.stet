@@ -14,7 +14,6 @@ import ./repairs { Repair }
 import ./report_text
 import ./state { State }
 import ./units { Name, format_thousandths, format_time }
-import ./watering
 
 const max_flow_lines = 10_000
 const max_days = 3_660
@@ -154,12 +153,16 @@ fn list_watering(state: State, wetland: Name, days: Days, calendar: Calendar) ->
   dates = days.first.through(days.last)
 
   var lines = List<Text>()
-  for i, day in judged {
+  for i, day in judged.measured {
     flow = format_thousandths(day.mean_flow)
-    lines.push("{dates[i]} {day.verdict.name} flow={flow} data={describe_quality(day.quality)}")
+    with_estimates = format_thousandths(judged.with_estimates[i].mean_flow)
+    lines.push(
+      "{dates[i]} {day.verdict.name} flow={flow} data={describe_quality(day.quality)}"
+        + " with_estimates={with_estimates}"
+    )
   }
 
-  lines.push("longest {report_text.describe_spell(watering.longest_spell(judged), days.first)}")
+  lines.push("longest {report_text.describe_spells(judged.spells(), days.first)}")
   lines
 }
 

@@ -312,3 +312,34 @@ test "an estimate for a retired gauge leaves no gap in the reach below" {
   run(edit state, "ESTIMATE bridge {day(3)} 2025-10-03T23:59:59+10:00 560 held steady")
   expect reported(edit state, "total").contains(" delivered=887.500 ")
 }
+
+// ## A wetland's days
+
+test "a day's verdict and the spell rest on readings alone, and estimates are shown beside them" {
+  var state = running_river(("lagoon", 3, "0"))
+  run(edit state, "WITHDRAW lagoon {day(3)} {day(4)} sensor fouled")
+  run(edit state, "ESTIMATE lagoon {day(3)} {day(4)} 360 staff gauge photo")
+  expect reported(edit state, "wetland lagoon")
+    == "wetland lagoon release=880.000 marked=0.000 all=1120.000 beyond=0 gaps=0 estimated=280.000 filled=24 days=1 from=2025-10-02 marked_days=0 days_with_estimates=3"
+  expect ask(edit state, "WATERING lagoon 2025-10-02 2025-10-04") == """
+    OK 4
+    2025-10-02 enough flow=380.000 data=good with_estimates=380.000
+    2025-10-03 unknown flow=0.000 data=missing with_estimates=360.000
+    2025-10-04 enough flow=380.000 data=good with_estimates=380.000
+    longest days=1 from=2025-10-02 marked_days=0 days_with_estimates=3
+    """
+
+  run(edit state, "ESTIMATE lagoon {day(3)} {day(4)} 299.999 staff gauge photo")
+  expect reported(edit state, "wetland lagoon").ends_with(" days_with_estimates=1")
+}
+
+// It's ten in the morning.
+test "an estimate supplies nothing for time that hasn't come" {
+  var state = river()
+  run(edit state, "ESTIMATE lagoon {day(1)} {session.now + 10m} 720 x")
+  expect ask(edit state, "WATERING lagoon 2030-01-01 2030-01-01") == """
+    OK 2
+    2030-01-01 unknown flow=0.000 data=missing with_estimates=300.000
+    longest days=0 from=- marked_days=0 days_with_estimates=1
+    """
+}

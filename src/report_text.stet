@@ -3,13 +3,17 @@ import time
 import ./accounting { Report, SiteAccount, Totals }
 import ./routing { Volume }
 import ./units { format_thousandths }
-import ./watering { Spell }
+import ./watering { Spell, Spells }
 
 // A volume is written in megalitres, rounded down so that no credit is overstated.
 fn megalitres(volume: Volume) -> Text { format_thousandths(volume / 24) }
 
-// `first_day` is the day that the spell counts from.
-pub fn describe_spell(spell: Spell, first_day: time.Date) -> Text {
+// `first_day` is the day that the spells count from.
+pub fn describe_spells(spells: Spells, first_day: time.Date) -> Text {
+  "{describe_spell(spells.measured, first_day)} days_with_estimates={spells.days_with_estimates}"
+}
+
+fn describe_spell(spell: Spell, first_day: time.Date) -> Text {
   if spell.days == 0 { return "days=0 from=- marked_days=0" }
   from = first_day.plus_days(spell.first) else panic("a day that has readings has a date")
   "days={spell.days} from={from} marked_days={spell.marked_days}"
@@ -44,5 +48,9 @@ fn describe_site(site: SiteAccount, first_day: time.Date) -> Text {
     + " marked={megalitres(site.release.marked)} all={megalitres(site.all_water)}"
     + " beyond={site.marked_hours} gaps={site.gap_hours}"
     + " estimated={megalitres(site.release.estimated)} filled={site.filled_hours}"
-  if site.kind is :wetland(_, _) { "{line} {describe_spell(site.spell, first_day)}" } else { line }
+  if site.kind is :wetland(_, _) {
+    "{line} {describe_spells(site.spells, first_day)}"
+  } else {
+    line
+  }
 }

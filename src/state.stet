@@ -13,7 +13,7 @@ import ./rejection { Rejection }
 import ./releases { Release, Releases }
 import ./repairs { Repair, Repairs, Timeline }
 import ./units { Name }
-import ./watering { Day }
+import ./watering { Watering }
 
 const max_curves_per_site = 1_000
 const max_gaugings_per_site = 5_000
@@ -199,8 +199,16 @@ fn State.remove_site(edit self, name: Name) {
 
 // ## Flows
 
-// The hours are the means of a site's readings, by the curves that its entries and gaugings make.
-pub spec fn State.shows(self, hours: [Hour], site: Name, period: Period, service: Period?) -> Bool {
+// The hours are the means of some estimates and the site's readings that aren't withdrawn, by the
+// curves that its entries and gaugings make.
+spec fn State.shows_with(
+  self,
+  estimates: Timeline,
+  hours: [Hour],
+  site: Name,
+  period: Period,
+  service: Period?,
+) -> Bool {
   opaque
 
   any station: Station {
@@ -208,8 +216,16 @@ pub spec fn State.shows(self, hours: [Hour], site: Name, period: Period, service
       and station.service == service
       and station.is_tributary == (@layout.row(site)?.kind is some(:tributary(_, _)))
       and gaugings.are_made_from(station.history.ratings, @curves_at(site), @gaugings_at(site))
+      and station.withdrawals == @withdrawals.at(site)
+      and station.estimates == estimates
       and @readings.show(hours, station, period)
   }
+}
+
+pub spec fn State.shows(self, hours: [Hour], site: Name, period: Period, service: Period?) -> Bool {
+  opaque
+
+  @shows_with(@estimates.at(site), hours, site, period, service)
 }
 
 // If a period of service is given, silence at any other time counts as dry, and not as a gap.
@@ -232,22 +248,33 @@ fn State.station(self, site: Name, service: Period?) -> Station {
   }
 }
 
-// The days are judged from all of a wetland's readings, against its own need.
-pub spec fn State.shows_days(self, days: [Day], wetland: Name, period: Period) -> Bool {
+// The days are judged against the wetland's own need, and the measured ones with no estimate.
+pub spec fn State.shows_days(self, days: Watering, wetland: Name, period: Period) -> Bool {
   opaque
 
-  @layout.row(wetland)?.kind is some(:wetland(_, need)) and any hours: List<Hour> {
-    @shows(hours, wetland, period, none) and watering.are_judged(days, hours, need)
-  }
+  @layout.row(wetland)?.kind is some(:wetland(_, need))
+    and (any hours: List<Hour> {
+      @shows_with(Timeline.empty(), hours, wetland, period, none)
+        and watering.are_judged(days.measured, hours, need)
+    })
+    and any hours: List<Hour> {
+      @shows(hours, wetland, period, none) and watering.are_judged(days.with_estimates, hours, need)
+    }
 }
 
 // The period has to be whole days.
-pub fn State.days_at(self, wetland: Name, period: Period) -> List<Day> {
+pub fn State.days_at(self, wetland: Name, period: Period) -> Watering {
   claim if succeeds {
-    @shows_days(result, wetland, period) and 24 * result.size == period.hours
+    @shows_days(result, wetland, period) and 24 * result.measured.size == period.hours
   }
 
   :wetland(_, need) = @layout.site(wetland).kind else fail Rejection.wrong_kind
-  unaided = Station { ..@station(wetland, none), estimates: Timeline.empty() }
-  watering.judge_days(@readings.average(unaided, period), need)
+  station = @station(wetland, none)
+  with_estimates = watering.judge_days(@readings.average(station, period), need)
+  if station.estimates == Timeline.empty() {
+    return Watering { measured: with_estimates, with_estimates }
+  }
+
+  hours = @readings.average(Station { ..station, estimates: Timeline.empty() }, period)
+  Watering { measured: watering.judge_days(hours, need), with_estimates }
 }

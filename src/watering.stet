@@ -62,11 +62,33 @@ pub fn judge_days(hours: [Hour], need: Flow) -> List<Day> {
   List.filled_by(hours.size / 24, day => judge_day(hours[24 * day..24 * day + 24], need))
 }
 
+// A wetland's days, judged from its readings alone and again with its estimates. Only the first
+// says what a day's verdict is.
+pub data Watering { measured: List<Day>, with_estimates: List<Day> }
+
 // `first` is a position in a list of days. A marked day has a value from beyond a curve.
 pub data Spell { first: Size = 0, days: Size = 0, marked_days: Size = 0 }
 
+// The longest spell that readings show, and how long the longest would be with estimates.
+pub data Spells { measured: Spell = Spell {}, days_with_estimates: Size = 0 }
+
+pub fn Watering.spells(self) -> Spells {
+  claim are_longest(result, self)
+
+  Spells {
+    measured: longest_spell(@measured),
+    days_with_estimates: longest_spell(@with_estimates).days,
+  }
+}
+
+pub spec fn are_longest(spells: Spells, watering: Watering) -> Bool {
+  is_longest(spells.measured, watering.measured) and any spell: Spell {
+    is_longest(spell, watering.with_estimates) and spell.days == spells.days_with_estimates
+  }
+}
+
 // Returns the earliest of the longest runs of days with enough flow.
-pub fn longest_spell(days: [Day]) -> Spell {
+fn longest_spell(days: [Day]) -> Spell {
   // **Spells.** Every day of the spell had enough, and there's no longer run. It counts its marks.
   claim is_longest(result, days)
 
@@ -87,7 +109,7 @@ pub fn longest_spell(days: [Day]) -> Spell {
   Spell { ..best, marked_days: spell_days.count(day => day.quality.is_marked) }
 }
 
-pub spec fn is_longest(spell: Spell, days: [Day]) -> Bool {
+spec fn is_longest(spell: Spell, days: [Day]) -> Bool {
   opaque
 
   spell.first + spell.days <= days.size

@@ -26,13 +26,13 @@ test "a spell is broken by a short day, or by one that the gaps leave in doubt" 
   deliver(edit state, "marsh 2020-03-05T09:00:00+10:00 7 2020-03-06T09:00:00+10:00 2")
   expect ask(edit state, "WATERING marsh 2020-03-01 2020-03-06") == """
     OK 7
-    2020-03-01 enough flow=100.000 data=good
-    2020-03-02 short flow=99.995 data=good
-    2020-03-03 enough flow=100.000 data=good
-    2020-03-04 enough flow=250.000 data=marked
-    2020-03-05 enough flow=108.333 data=missing,marked
-    2020-03-06 unknown flow=25.000 data=missing
-    longest days=3 from=2020-03-03 marked_days=2
+    2020-03-01 enough flow=100.000 data=good with_estimates=100.000
+    2020-03-02 short flow=99.995 data=good with_estimates=99.995
+    2020-03-03 enough flow=100.000 data=good with_estimates=100.000
+    2020-03-04 enough flow=250.000 data=marked with_estimates=250.000
+    2020-03-05 enough flow=108.333 data=missing,marked with_estimates=108.333
+    2020-03-06 unknown flow=25.000 data=missing with_estimates=25.000
+    longest days=3 from=2020-03-03 marked_days=2 days_with_estimates=3
     """
 }
 
@@ -40,20 +40,20 @@ test "a day that has enough only by a height beyond the curve is marked, even if
   var state = marsh()
   deliver(edit state, "marsh 2020-03-01T09:00:00+10:00 30")
   expect ask(edit state, "WATERING marsh 2020-03-01 2020-03-01").lines()[1]
-    == "2020-03-01 enough flow=375.000 data=missing,marked"
+    == "2020-03-01 enough flow=375.000 data=missing,marked with_estimates=375.000"
 }
 
 test "of two equal spells, the earlier is given" {
   var state = marsh()
   gauge_hours(edit state, "marsh", [(24, "0"), (48, "1"), (24, "0"), (48, "1")])
   expect ask(edit state, "WATERING marsh 2020-03-01 2020-03-09")
-    .ends_with("days=2 from=2020-03-02 marked_days=0")
+    .ends_with("days=2 from=2020-03-02 marked_days=0 days_with_estimates=2")
 }
 
 test "days far in the future are unknown" {
   var state = marsh()
   expect ask(edit state, "WATERING marsh 9999-12-31 9999-12-31")
-    == "OK 2\n9999-12-31 unknown flow=0.000 data=missing\nlongest days=0 from=- marked_days=0"
+    == "OK 2\n9999-12-31 unknown flow=0.000 data=missing with_estimates=0.000\nlongest days=0 from=- marked_days=0 days_with_estimates=0"
 }
 
 test "only a wetland has days to count, and ten years at a time" {

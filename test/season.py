@@ -84,4 +84,6 @@ with server("--utc-offset", "+09:30"):
     total = numbers_in(report[0])
     assert truly_delivered * 0.97 <= total["delivered"] <= truly_delivered
     assert abs(2 * total["released"] - sum(total.values())) < 0.01
-    assert report[-1].endswith(f"days={len(wet_days)} from={wet_days[0]} marked_days=0")
+    days = len(wet_days)
+    assert report[-1].endswith(
+        f"days={days} from={wet_days[0]} marked_days=0 days_with_estimates={days}")

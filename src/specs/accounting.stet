@@ -40,18 +40,28 @@ spec fn is_summary(line: SiteAccount, hours: [Hour], span: Span, window: Window)
     and line.filled_hours == seen.count(hour => hour.quality.is_estimated)
 }
 
-// The spell is the longest in the days that the window touches.
-spec fn is_spell(spell: Spell, state: State, wetland: Name, span: Span, window: Window) -> Bool {
+// The spells are the longest in the days that the window touches.
+spec fn are_spells(
+  spells: Spells,
+  state: State,
+  wetland: Name,
+  span: Span,
+  window: Window,
+) -> Bool {
   opaque
 
   skipped = window.start / 24
+  spell = spells.measured
   spell.first >= skipped and any period: Period {
     period.second_of(0) == span.period.second_of(span.lead + 24 * skipped)
       and period.hours == 24 * (window.end.ceil_div(24) - skipped)
       and period.now == span.period.now
-      and any days: List<Day> {
+      and any days: Watering {
         state.shows_days(days, wetland, period)
-          and watering.is_longest(Spell { ..spell, first: spell.first - skipped }, days)
+          and watering.are_longest(
+            Spells { ..spells, measured: Spell { ..spell, first: spell.first - skipped } },
+            days,
+          )
       }
   }
 }
@@ -72,7 +82,7 @@ spec fn is_line(
     and line.release == Credit {}
     and is_measured(hours, state, name, site, span)
     and is_summary(line, hours, span, window)
-    and (site.kind is not :wetland(_, _) or is_spell(line.spell, state, name, span, window))
+    and (site.kind is not :wetland(_, _) or are_spells(line.spells, state, name, span, window))
 }
 
 // ## One reach
