@@ -1,3 +1,8 @@
+import random
+import ./accounting { SiteAccount }
+import ./calendar { Calendar }
+import ./hourly { Hour, Period, Quality }
+import ./readings { Reading }
 import ./session { ask, deliver, first_of_march, gauge_day, run, state_after }
 import ./state { State }
 
@@ -342,4 +347,231 @@ test "an estimate supplies nothing for time that hasn't come" {
     2030-01-01 unknown flow=0.000 data=missing with_estimates=300.000
     longest days=0 from=- marked_days=0 days_with_estimates=1
     """
+}
+
+// ## Drawn rivers
+
+type Few = Int where 1 <= it <= 4
+
+// Times are in minutes from the first of March, and flows in ML/day.
+data Lapse { from: Int, until: Int, flow: Int }
+
+// A site's record. A height of n millimetres is n ML/day, and its curve runs from 20 to 500.
+data Drawn {
+  site: Text,
+  readings: List<(Int, Int)>,
+  curve_since: Int,
+  last_day: Int,  // Its service ends on this day of March.
+  withdrawals: List<Lapse>,
+  estimates: List<Lapse>,
+}
+
+const drawn_hours = 96
+
+fn minute(number: Int) -> Moment { first_of_march + 1m * number }
+
+fn draw_lapses(edit rng: random.Rng, most_apart: Int, usual: Int) -> List<Lapse> {
+  var lapses = List<Lapse>(), from = -300 + 10 * rng.below(most_apart)
+  while from < 60 * drawn_hours {
+    until = from + 10 * (1 + rng.below(60))
+    lapses.push(Lapse { from, until, flow: rng.below(4 * usual) })
+    from = until + 10 * rng.below(most_apart) * rng.below(2)
+  }
+
+  lapses
+}
+
+// The site is silent now and then, and is sometimes beyond its curve.
+fn draw_site(edit rng: random.Rng, site: Str, usual: Int) -> Drawn {
+  var readings = List<(Int, Int)>(), at = -600
+  while at < 60 * drawn_hours {
+    readings.push((at, if rng.below(20) == 0 { rng.below(900) } else { usual + rng.below(usual) }))
+    at += 10 * (1 + rng.below(if rng.below(20) == 0 { 100 } else { 18 }))
+  }
+
+  Drawn {
+    site,
+    readings,
+    curve_since: 10 * rng.below(50) - 300,
+    last_day: if site == "top" { 9 } else { 1 + rng.below(6) },
+    withdrawals: draw_lapses(edit rng, 900, usual),
+    estimates: if site == "top" { [] } else { draw_lapses(edit rng, 150, usual) },
+  }
+}
+
+// Returns a river with no repairs yet, and what was drawn for each of its sites.
+fn drawn_river(spreads: [Few; 3], seed: u32) -> (State, List<Drawn>) {
+  var state = state_after("""
+    DAM top
+    REACH upper top 1 {spreads[0]}
+    TRIBUTARY brook upper 2 {spreads[1]}
+    PUMP farm upper
+    GAUGE bridge upper
+    REACH lower bridge 3 {spreads[2]}
+    WETLAND lagoon lower 200
+    RELEASE autumn top 2020-03-01 2020-03-03 300
+    """)
+  var rng = random.new(seed), sites = List<Drawn>()
+  for (site, usual) in [
+    ("top", 250),
+    ("brook", 40),
+    ("farm", 30),
+    ("bridge", 240),
+    ("lagoon", 160),
+  ] {
+    drawn = draw_site(edit rng, site, usual)
+    if site != "top" {
+      run(edit state, "SERVICE {site} 2020-01-01 2020-03-0{drawn.last_day}")
+    }
+
+    if site != "farm" {
+      run(edit state, "CURVE {site} {minute(drawn.curve_since)} 0.02:20 0.5:500")
+    }
+
+    for (at, value) in drawn.readings {
+      reading: Reading = if site == "farm" { :flow(1_000 * value) } else { :height(value) }
+      state.readings.record(Name(site), minute(at), reading)
+    }
+
+    sites.push(drawn)
+  }
+
+  (state, sites)
+}
+
+fn Drawn.lapses(self, sort: Sort) -> List<Lapse> {
+  if sort is :withdrawal { @withdrawals } else { @estimates }
+}
+
+fn enter_all(edit state: State, sites: [Drawn], sort: Sort) {
+  for drawn in sites {
+    for it in drawn.lapses(sort) {
+      run(
+        edit state,
+        "{sort.command} {drawn.site} {minute(it.from)} {minute(it.until)} {it.flow} x",
+      )
+    }
+  }
+}
+
+// A slow model of an hour, which takes each ten minutes by itself.
+fn Drawn.hour(self, hour: Int, estimates: [Lapse]) -> Hour {
+  var total = 0, quality = Quality {}, is_excused = false
+  for at in 60 * hour..60 * hour + 60 by 10 {
+    var flow: Int? = none, least = 0
+    standing = @readings.last_where(it => at - 180 < it.0 <= at)
+    if standing is some((measured, value))
+        and not @withdrawals.any(it => it.from <= measured < it.until)
+        and (@site == "farm" or measured >= @curve_since) {
+      if @site != "farm" and not (20 <= value <= 500) { quality.is_marked = true }
+      if @site != "brook" {
+        flow = value
+      } else if value > 500 {
+        least = 500
+      } else {
+        flow = max(value, 20)
+      }
+    }
+
+    if flow is some(known) {
+      total += known
+    } else if estimates.first_where(it => it.from <= at < it.until) is some(estimate) {
+      total += max(estimate.flow, least)
+      quality.is_estimated = true
+    } else if standing is none and hour >= 24 * @last_day {
+      is_excused = true
+    } else {
+      quality.has_gap = true
+    }
+  }
+
+  Hour { flow: 1_000 * total / 6, quality, is_excused }
+}
+
+const drawn_calendar = Calendar { utc_offset: 10h, now: session.now }
+
+test "hours and their gaps match a slow model" (seed: u32) {
+  (unrepaired, sites) = drawn_river([1, 1, 1], seed)
+  var state = unrepaired
+  for sort in Sort.all { enter_all(edit state, sites, sort) }
+  for drawn in sites {
+    expected = List.filled_by(drawn_hours, hour => drawn.hour(hour, drawn.estimates))
+    period = Period { start: first_of_march, hours: drawn_hours, now: session.now }
+    service = Period { ..period, hours: 24 * drawn.last_day }
+    expect state.hours_at(Name(drawn.site), period, service) == expected
+
+    runs = ask(edit state, "GAPS {drawn.site} 2020-03-01 2020-03-04").lines()
+    for i, hour in expected {
+      at = units.format_time(minute(60 * i))
+      expect hour.quality.has_gap == runs[1..].any(it => it[..20] <= at[..] < it[21..])
+    }
+  }
+}
+
+test "a day is called enough only if readings that aren't withdrawn show it" (seed: u32) {
+  (unrepaired, sites) = drawn_river([1, 1, 1], seed)
+  var state = unrepaired
+  for sort in Sort.all { enter_all(edit state, sites, sort) }
+  lagoon = sites[4]
+  lines = ask(edit state, "WATERING lagoon 2020-03-01 2020-03-04").lines()
+  for i, line in lines[1..5] {
+    alone = List.filled_by(24, hour => lagoon.hour(24 * i + hour, []).flow).sum() / 24
+    aided = List.filled_by(24, hour => lagoon.hour(24 * i + hour, lagoon.estimates).flow).sum() / 24
+    expect line.contains(" enough ") == (alone >= 200_000)
+    expect line.contains(" flow={units.format_thousandths(alone)} ")
+    expect line.ends_with(" with_estimates={units.format_thousandths(aided)}")
+  }
+}
+
+fn site_lines(state: State) -> List<SiteAccount> {
+  report = accounting.report(state, state.releases.get(Name("autumn")), drawn_calendar)
+  [report.dam] + report.reaches.flat_map(reach => reach.sites)
+}
+
+test "an estimate never passes for a measurement" (spreads: [Few; 3], seed: u32) {
+  (unrepaired, sites) = drawn_river(spreads, seed)
+  var state = unrepaired
+  enter_all(edit state, sites, :withdrawal)
+  unaided = site_lines(state)
+  enter_all(edit state, sites, :estimate)
+
+  // The lower reach's spread carries what it rounds off from one hour to the next, so estimates can
+  // move a unit, which is 42 litres, into any hour. Nothing else rounds differently.
+  rounding = if spreads[2] == 1 { 0 } else { drawn_hours }
+  for i, line in site_lines(state) {
+    allowed = unaided[i].release.volume + if line.name == "lagoon" { rounding } else { 0 }
+    expect line.release.volume - line.release.estimated <= allowed
+    expect line.spells.measured == unaided[i].spells.measured
+  }
+}
+
+fn every_answer(edit state: State, sites: [Drawn]) -> List<Text> {
+  var requests: List<Text> = ["SITES", "REPORT autumn", "WATERING lagoon 2020-02-29 2020-03-05"]
+  for Drawn { site, .. } in sites {
+    requests.push("FLOWS {site} {minute(-600)} {session.now}")
+    requests.push("GAPS {site} 2020-02-29 2020-03-05")
+    requests.push("REPAIRS {site}")
+  }
+
+  requests.map(request => ask(edit state, request))
+}
+
+test "taking back repairs restores every answer" (spreads: [Few; 3], first: Sort, seed: u32) {
+  (unrepaired, sites) = drawn_river(spreads, seed)
+  var state = unrepaired, answers = List<List<Text>>()
+  sorts: [Sort; 2] = [first, if first is :estimate { :withdrawal } else { :estimate }]
+  for sort in sorts {
+    answers.push(every_answer(edit state, sites))
+    enter_all(edit state, sites, sort)
+  }
+
+  for i, sort in reverse sorts {
+    for drawn in sites {
+      for it in drawn.lapses(sort) {
+        run(edit state, "REMOVE {sort.word} {drawn.site} {minute(it.from)}")
+      }
+    }
+
+    expect every_answer(edit state, sites) == answers[i]
+  }
 }
