@@ -3,7 +3,8 @@
 
 It has 500 sites, takes 180 days, and spreads its water as widely as it may. Every site reads each
 three hours, or as many times an hour as the first argument says. Other clients have to be served
-while the report is worked out.
+while the report is worked out. Then the wetland gets as many repairs as it has room for, with the
+longest reasons, and a tributary as many gaps as can be listed.
 """
 import concurrent.futures
 import datetime
@@ -58,5 +59,35 @@ with server() as process:
     assert len(waits) >= 5, "gauges weren't served during the report"
     assert len(manager.list(f"WATERING g{REACHES} 2015-01-01 2025-01-07")) == 3661
     assert len(manager.list("SITES")) == 500 + REACHES
+
+    def repair(command, flow, first):
+        """Enters a tenth of the repairs, which cover every other hour."""
+        client = Manager()
+        for i in range(first, 5000, 10):
+            start = FIRST_DAY + datetime.timedelta(days=90, hours=2 * i)
+            period = f"{stamp(start)} {stamp(start + datetime.timedelta(hours=1))}"
+            client.run(f"{command} g{REACHES} {period} {flow} {'🌊' * 200}")
+
+    def timed(request):
+        started = time.monotonic()
+        lines = manager.list(request)
+        print(f"{request} took {time.monotonic() - started:.2f} s")
+        return lines
+
+    with concurrent.futures.ThreadPoolExecutor(10) as pool:
+        list(pool.map(lambda first: repair("WITHDRAW", "", first), range(10)))
+        list(pool.map(lambda first: repair("ESTIMATE", flows[f"g{REACHES}"], first), range(10)))
+    assert len(timed(f"REPAIRS g{REACHES}")) == 10_000
+    assert len(timed(f"WATERING g{REACHES} 2015-01-01 2025-01-07")) == 3661
+    repaired = numbers_in(timed("REPORT year")[0])
+    assert 0 < repaired["estimated"] < repaired["delivered"]
+    assert abs(repaired["delivered"] + repaired["unverified"] - total["delivered"]) < 1
+
+    # A tributary that's above its curve in every other hour has the most gaps.
+    start = FIRST_DAY - datetime.timedelta(days=4000)
+    send_readings(site, key, [(stamp(start + datetime.timedelta(hours=hour)), 3 * (hour % 2))
+                              for hour in range(3660 * 24)])
+    last = start + datetime.timedelta(days=3659)
+    assert len(timed(f"GAPS {site} {start.date()} {last.date()}")) == 3660 * 12
     with open(f"/proc/{process.pid}/status") as status:
         print(*(line for line in status if line.startswith("VmHWM")), end="")

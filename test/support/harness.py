@@ -31,7 +31,7 @@ def server(*flags):
 
 class Manager:
     def __init__(self):
-        self.file = socket.create_connection(ADDRESS, timeout=300).makefile("rw")
+        self.file = socket.create_connection(ADDRESS, timeout=300).makefile("rw", encoding="utf-8")
         self.run(f"LOGIN {TOKEN}")
 
     def run(self, request):
