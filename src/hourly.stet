@@ -128,6 +128,35 @@ pub spec fn are_in_order(samples: [Sample]) -> Bool {
   every i in 1..samples.size { samples[i - 1].measured <= samples[i].measured }
 }
 
+// **Estimates.** An hour that isn't called estimated is just what it would be with no estimates,
+// and an estimate removes no mark.
+pub proof fn an_estimate_always_shows(
+  aided: [Hour],
+  unaided: [Hour],
+  samples: [Sample],
+  estimates: Timeline,
+  period: Period,
+  service: Period?,
+) {
+  require are_means(aided, samples, estimates, period, service)
+  require are_means(unaided, samples, Timeline.empty(), period, service)
+  claim every i, hour in aided { is_alike(hour, unaided[i]) } by {
+    record = Record { samples, estimates, now: period.now }
+    means_are_alike(
+      hour,
+      unaided[i],
+      record,
+      period.second_of(i),
+      is_in_service(service, period, i),
+    )
+  }
+}
+
+spec fn is_alike(aided: Hour, unaided: Hour) -> Bool {
+  (aided.quality.is_estimated or aided == unaided)
+    and aided.quality.is_marked == unaided.quality.is_marked
+}
+
 // ## Working it out
 
 // What a reading or an estimate counts for, in each second that it applies to.

@@ -85,6 +85,17 @@ pub data Station {
 // A withdrawn reading gives no flow and no mark. It still stands, so that it's a gap even outside
 // the site's days of service.
 fn Station.sample(self, measured: Moment, reading: Reading) -> Sample {
+  spec is_withdrawn = @withdrawals.covers(measured)
+  spec is_in_flood = @is_tributary and result.rated?.mark is some(:above)
+  claim result.measured == measured
+  claim result.rated
+    == if is_withdrawn { none } else { reading.counted(measured, @history, @is_tributary) }
+  claim if is_in_flood {
+    @history.highest_flow(measured) == result.least
+  } else {
+    result.least == 0
+  }
+
   if @withdrawals.covers(measured) { return Sample { measured, rated: none } }
   rated = reading.counted(measured, @history, @is_tributary)
   if @is_tributary and rated?.mark is some(:above) {

@@ -68,6 +68,13 @@ spec fn Releases.has_room_for(self, name: Name, release: Release) -> Bool {
   }
 }
 
+// What `adds_no_overlap_to` tests.
+pub spec fn Releases.had_room_since(self, before: Releases) -> Bool {
+  every name: Name {
+    if @rows.row(name) is some(it) and before.rows.row(name) != it { @has_room_for(name, it) }
+  }
+}
+
 pub spec fn Releases.are_all_apart(self) -> Bool {
   every first: Name {
     every second: Name {

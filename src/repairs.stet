@@ -2,6 +2,7 @@
 // the readings, and applied whenever those are read, so taking one back leaves no trace.
 import server/store
 import ./rejection { Rejection }
+import ./state
 import ./units { Flow, Name }
 
 const max_repairs_per_site = 5_000  // There's room for this many of each kind.
@@ -25,6 +26,14 @@ pub fn Repairs.new() -> Repairs { Repairs {} }
 
 // Replaces any that begins at the same time.
 pub fn Repairs.enter(edit self, site: Name, from: Moment, repair: Repair) {
+  claim @rows.differs_only_at(old @rows, (site, from))
+  claim if succeeds {
+    @rows.row((site, from)) == repair and (old self).has_room_for(site, from, repair)
+  }
+
+  // It's refused as an overlap only if there is one.
+  claim if fails Rejection.repair_overlap { not (old self).has_room_for(site, from, repair) }
+
   for row in @rows.all().under(site) {
     other = row.key().1
     if other != from and other < repair.until and from < row.value().until {
@@ -37,7 +46,18 @@ pub fn Repairs.enter(edit self, site: Name, from: Moment, repair: Repair) {
   @rows.put((site, from), repair)
 }
 
+spec fn Repairs.has_room_for(self, site: Name, from: Moment, repair: Repair) -> Bool {
+  every other: Moment {
+    if other != from and @rows.row((site, other)) is some(it) {
+      it.until <= from or repair.until <= other
+    }
+  }
+}
+
 pub fn Repairs.remove(edit self, site: Name, from: Moment) {
+  claim @rows.differs_only_at(old @rows, (site, from))
+  claim if succeeds { @rows.row((site, from)) is none }
+
   if not @rows.has((site, from)) { fail Rejection.no_entry }
   @rows.remove((site, from))
 }
@@ -46,7 +66,15 @@ pub fn Repairs.remove_site(edit self, site: Name) {
   for key in @rows.all().under(site).keys() { @rows.remove(key) }
 }
 
+pub spec fn Repairs.are_listed(self, timeline: Timeline, site: Name) -> Bool {
+  opaque
+
+  state.lists(timeline.repairs, @rows.contents(), site)
+}
+
 pub fn Repairs.at(self, site: Name) -> Timeline {
+  claim @are_listed(result, site)
+
   Timeline { repairs: @rows.all().under(site).to_list().map((((_, from), it)) => (from, it)) }
 }
 
@@ -66,6 +94,9 @@ fn Timeline.count_ended(self, second: Int) -> Size {
 }
 
 pub fn Timeline.covers(self, at: Moment) -> Bool {
+  claim result
+    == any (from, repair) in @repairs { from.seconds() <= at.seconds() < repair.until.seconds() }
+
   @repairs.get(@count_ended(at.seconds())) is some((from, _)) and from.seconds() <= at.seconds()
 }
 

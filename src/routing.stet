@@ -203,6 +203,7 @@ fn follow_reach(
     invariant ledger.size == hour and offtakes.size == stretch.offtakes.size
     invariant every i, entry in ledger { is_settled(entry, entering, stretch, i) }
     invariant stream == passing(ledger)
+    invariant every i, credit in offtakes { is_credit(credit, outflow(ledger, i)) }
     invariant volume_of(offtakes) + release_in(stream) == ledger.sum(it => release_in(it.shares))
 
     outlets = stretch.offtakes.map(offtake => offtake[hour]) + [stretch.foot[hour]]

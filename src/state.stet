@@ -102,7 +102,7 @@ pub fn State.enter_gauging(edit self, site: Name, measured: Moment, gauging: Gau
 }
 
 // The list has all of a site's rows and no others, in order of time.
-spec fn lists<T: Copy + Equal>(
+pub spec fn lists<T: Copy + Equal>(
   dated: [(Moment, T)],
   rows: SpecMap<(Name, Moment), T>,
   site: Name,
@@ -150,6 +150,8 @@ pub fn State.order_release(edit self, name: Name, release: Release) {
 
 // What left a dam bounds all credit, so it's never estimated.
 pub fn State.enter_repair(edit self, site: Name, from: Moment, repair: Repair) {
+  claim identical(self, State { ..old self, withdrawals: @withdrawals, estimates: @estimates })
+
   is_dam = @layout.site(site).kind is :dam
   if repair.flow is none { return @withdrawals.enter(site, from, repair) }
   if is_dam { fail Rejection.wrong_kind }
@@ -169,6 +171,11 @@ pub type Entry =
   | estimate(site: Name, from: Moment)
 
 pub fn State.remove(edit self, entry: Entry) {
+  // **Taking back.** Like entering a repair, it touches nothing but the repairs.
+  claim if entry is :withdrawal(_, _) | :estimate(_, _) {
+    identical(self, State { ..old self, withdrawals: @withdrawals, estimates: @estimates })
+  }
+
   match entry {
     :site(name) => @remove_site(name)
     :reach(name) => @layout.remove_reach(name)
@@ -188,6 +195,8 @@ pub fn State.remove(edit self, entry: Entry) {
 
 // Nothing is left behind for a later site of the same name.
 fn State.remove_site(edit self, name: Name) {
+  claim identical(@releases, old @releases) and identical(@readings, old @readings)
+
   if @readings.has_any_from(name) or @releases.has_any_from(name) { fail Rejection.in_use }
   @layout.remove_site(name)
   @keys.remove(name)
@@ -199,33 +208,37 @@ fn State.remove_site(edit self, name: Name) {
 
 // ## Flows
 
-// The hours are the means of some estimates and the site's readings that aren't withdrawn, by the
-// curves that its entries and gaugings make.
-spec fn State.shows_with(
-  self,
-  estimates: Timeline,
-  hours: [Hour],
-  site: Name,
-  period: Period,
-  service: Period?,
-) -> Bool {
+// The station has the site's withdrawals, and the curves that its entries and gaugings make.
+spec fn State.has_station(self, station: Station, site: Name, service: Period?) -> Bool {
+  opaque
+
+  station.site == site
+    and station.service == service
+    and station.is_tributary == (@layout.row(site)?.kind is some(:tributary(_, _)))
+    and gaugings.are_made_from(station.history.ratings, @curves_at(site), @gaugings_at(site))
+    and @withdrawals.are_listed(station.withdrawals, site)
+}
+
+// The hours are the means of a site's readings and estimates.
+pub spec fn State.shows(self, hours: [Hour], site: Name, period: Period, service: Period?) -> Bool {
   opaque
 
   any station: Station {
-    station.site == site
-      and station.service == service
-      and station.is_tributary == (@layout.row(site)?.kind is some(:tributary(_, _)))
-      and gaugings.are_made_from(station.history.ratings, @curves_at(site), @gaugings_at(site))
-      and station.withdrawals == @withdrawals.at(site)
-      and station.estimates == estimates
+    @has_station(station, site, service)
+      and @estimates.are_listed(station.estimates, site)
       and @readings.show(hours, station, period)
   }
 }
 
-pub spec fn State.shows(self, hours: [Hour], site: Name, period: Period, service: Period?) -> Bool {
+// The hours are the means of a site's readings alone.
+spec fn State.shows_unaided(self, hours: [Hour], site: Name, period: Period) -> Bool {
   opaque
 
-  @shows_with(@estimates.at(site), hours, site, period, service)
+  any station: Station {
+    @has_station(station, site, none)
+      and station.estimates.repairs.is_empty()
+      and @readings.show(hours, station, period)
+  }
 }
 
 // If a period of service is given, silence at any other time counts as dry, and not as a gap.
@@ -238,6 +251,10 @@ pub fn State.hours_at(self, site: Name, period: Period, service: Period? = none)
 }
 
 fn State.station(self, site: Name, service: Period?) -> Station {
+  claim if succeeds {
+    @has_station(result, site, service) and @estimates.are_listed(result.estimates, site)
+  }
+
   Station {
     site,
     history: @history(site),
@@ -254,8 +271,7 @@ pub spec fn State.shows_days(self, days: Watering, wetland: Name, period: Period
 
   @layout.row(wetland)?.kind is some(:wetland(_, need))
     and (any hours: List<Hour> {
-      @shows_with(Timeline.empty(), hours, wetland, period, none)
-        and watering.are_judged(days.measured, hours, need)
+      @shows_unaided(hours, wetland, period) and watering.are_judged(days.measured, hours, need)
     })
     and any hours: List<Hour> {
       @shows(hours, wetland, period, none) and watering.are_judged(days.with_estimates, hours, need)
@@ -271,7 +287,7 @@ pub fn State.days_at(self, wetland: Name, period: Period) -> Watering {
   :wetland(_, need) = @layout.site(wetland).kind else fail Rejection.wrong_kind
   station = @station(wetland, none)
   with_estimates = watering.judge_days(@readings.average(station, period), need)
-  if station.estimates == Timeline.empty() {
+  if station.estimates.repairs.is_empty() {
     return Watering { measured: with_estimates, with_estimates }
   }
 

@@ -31,9 +31,9 @@ proof fn one_more_site(
   prove (lines + [line])[..lines.size] == lines
 }
 
-proof fn marked_is_part(credit: Credit, stream: [Water]) {
+proof fn parts_are_within(credit: Credit, stream: [Water]) {
   require routing.is_credit(credit, stream)
-  claim 0 <= credit.marked <= credit.volume
+  claim 0 <= credit.marked <= credit.volume and 0 <= credit.estimated <= credit.volume
 }
 
 proof fn credits_add_up(lines: [SiteAccount], before: [SiteAccount], passage: Passage, count: Int) {
@@ -90,11 +90,13 @@ proof fn reach_does_no_harm(
     line.release == Credit {} and is_summary(line, survey.hours[i], span, survey.window)
   }
 
-  prove every i, credit in reach.passage.offtakes { 0 <= credit.marked <= credit.volume } by {
-    marked_is_part(credit, routing.outflow(ledger, i))
+  prove every i, credit in reach.passage.offtakes {
+    0 <= credit.marked <= credit.volume and 0 <= credit.estimated <= credit.volume
+  } by {
+    parts_are_within(credit, routing.outflow(ledger, i))
   }
 
-  marked_is_part(reach.passage.passed, routing.passing(ledger))
+  parts_are_within(reach.passage.passed, routing.passing(ledger))
   prove every i, line in reach.sites { is_modest(line) } by {
     prove is_credited(line, survey.lines, i, reach.passage)
     summary_is_flow(survey.lines[i], survey.hours[i], span, survey.window)

@@ -125,3 +125,22 @@ proof fn whole_total_is_mean(total: Total, record: Record, first: Int, must_repo
   require is_total(total, record, first, first + 3_600)
   claim if total.mean(must_report) returns hour { is_mean(hour, record, first, must_report) }
 }
+
+proof fn means_are_alike(
+  aided: Hour,
+  unaided: Hour,
+  record: Record,
+  first: Int,
+  must_report: Bool,
+) {
+  spec bare = Record { ..record, estimates: Timeline.empty() }
+
+  require is_mean(aided, record, first, must_report) and is_mean(unaided, bare, first, must_report)
+
+  claim is_alike(aided, unaided)
+
+  prove every second in first..first + 3_600 {
+    record.flaws_in(second).is_marked == bare.flaws_in(second).is_marked
+      and (record.flaws_in(second).is_estimated or record.value_in(second) == bare.value_in(second))
+  }
+}

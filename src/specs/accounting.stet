@@ -101,8 +101,9 @@ spec fn has_site(stretch: Stretch, above: [SiteAccount], kind: Kind, hours: List
   match kind {
     :dam => false
     :gauge(_) => stretch.foot == hours
-    :tributary(_, travel) => stretch.tributaries.get(tributaries_in(above))
-      == Tributary { travel, hours }
+    :tributary(_, travel) => stretch.tributaries.get(tributaries_in(above)) is some(it)
+      and it.travel == travel
+      and it.hours == hours
     :pump(_) | :wetland(_, _) => stretch.offtakes.get(offtakes_in(above)) == hours
   }
 }
