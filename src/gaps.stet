@@ -10,6 +10,7 @@ pub fn runs_in(hours: [Hour]) -> List<Run> {
 
   var runs = List<Run>()
   for i, hour in hours {
+    // These are the runs of the hours so far.
     invariant are_runs(runs, hours[..i])
 
     if not hour.quality.has_gap { continue }

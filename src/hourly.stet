@@ -184,9 +184,7 @@ pub type Averager {
 pub fn Averager.new(period: Period, take estimates: Timeline) -> Averager {
   claim result.period == period and result.estimates == estimates and result.samples.is_empty()
 
-  totals = List.filled(period.hours, Total {})
-  proof totals_begin(totals, Record { samples: [], estimates, now: period.now }, period)
-  Averager { period, estimates, totals }
+  Averager { period, estimates, totals: List.filled(period.hours, Total {}) }
 }
 
 // Add the readings in order of time. One that gives no flow is a gap for as long as it stands,
@@ -276,6 +274,8 @@ fn add_up(
   var at = max(latest?.measured.seconds() else first, first)
   while at < end {
     invariant at >= max(latest?.measured.seconds() else first, first)
+
+    // The totals cover the time before `at`.
     invariant at <= max(next, first) and are_totals(totals, record, period, at)
 
     (value, change) = value_from(at, latest, estimates)

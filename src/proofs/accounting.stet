@@ -27,8 +27,6 @@ proof fn one_more_site(
 
   require line.kind is not :dam and (line.kind is not :gauge(_) or gauges_in(lines) == 0)
   claim is_stretch_of(after, lines + [line], measured + [hours])
-
-  prove (lines + [line])[..lines.size] == lines
 }
 
 proof fn parts_are_within(credit: Credit, stream: [Water]) {
@@ -52,12 +50,6 @@ proof fn credits_add_up(lines: [SiteAccount], before: [SiteAccount], passage: Pa
     credits_add_up(lines, before, passage, count - 1)
     prove is_credited(lines[count - 1], before, count - 1, passage)
   }
-}
-
-proof fn summary_is_flow(line: SiteAccount, hours: [Hour], span: Span, window: Window) {
-  require is_summary(line, hours, span, window)
-  claim line.all_water == routing.flow_in(hours, span.lead + window.start, span.lead + window.end)
-  claim line.all_water >= 0
 }
 
 proof fn reach_does_no_harm(
@@ -99,7 +91,6 @@ proof fn reach_does_no_harm(
   parts_are_within(reach.passage.passed, routing.passing(ledger))
   prove every i, line in reach.sites { is_modest(line) } by {
     prove is_credited(line, survey.lines, i, reach.passage)
-    summary_is_flow(survey.lines[i], survey.hours[i], span, survey.window)
   }
 
   credits_add_up(reach.sites, survey.lines, reach.passage, reach.sites.size)

@@ -75,11 +75,6 @@ proof fn total_moves_on(
   steady_flow(record, first, from, end, value?.flow else 0)
 }
 
-proof fn totals_begin(totals: [Total], record: Record, period: Period) {
-  require totals.size == period.hours and every total in totals { total == Total {} }
-  claim are_totals(totals, record, period, period.start.seconds())
-}
-
 proof fn totals_move_on(
   before: [Total],
   after: [Total],
