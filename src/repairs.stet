@@ -26,10 +26,7 @@ pub fn Repairs.new() -> Repairs { Repairs {} }
 
 // Replaces any that begins at the same time.
 pub fn Repairs.enter(edit self, site: Name, from: Moment, repair: Repair) {
-  claim @rows.differs_only_at(old @rows, (site, from))
-  claim if succeeds {
-    @rows.row((site, from)) == repair and (old self).has_room_for(site, from, repair)
-  }
+  claim if succeeds { @has_gained(old self, site, from, repair) }
 
   // It's refused as an overlap only if there is one.
   claim if fails Rejection.repair_overlap { not (old self).has_room_for(site, from, repair) }
@@ -46,7 +43,23 @@ pub fn Repairs.enter(edit self, site: Name, from: Moment, repair: Repair) {
   @rows.put((site, from), repair)
 }
 
-spec fn Repairs.has_room_for(self, site: Name, from: Moment, repair: Repair) -> Bool {
+pub spec fn Repairs.has_gained(
+  self,
+  before: Repairs,
+  site: Name,
+  from: Moment,
+  repair: Repair,
+) -> Bool {
+  before.has_room_for(site, from, repair)
+    and @rows.row((site, from)) == repair
+    and @rows.differs_only_at(before.rows, (site, from))
+}
+
+pub spec fn Repairs.has_lost(self, before: Repairs, site: Name, from: Moment) -> Bool {
+  @rows.row((site, from)) is none and @rows.differs_only_at(before.rows, (site, from))
+}
+
+pub spec fn Repairs.has_room_for(self, site: Name, from: Moment, repair: Repair) -> Bool {
   every other: Moment {
     if other != from and @rows.row((site, other)) is some(it) {
       it.until <= from or repair.until <= other
@@ -55,8 +68,7 @@ spec fn Repairs.has_room_for(self, site: Name, from: Moment, repair: Repair) -> 
 }
 
 pub fn Repairs.remove(edit self, site: Name, from: Moment) {
-  claim @rows.differs_only_at(old @rows, (site, from))
-  claim if succeeds { @rows.row((site, from)) is none }
+  claim if succeeds { @has_lost(old self, site, from) }
 
   if not @rows.has((site, from)) { fail Rejection.no_entry }
   @rows.remove((site, from))

@@ -150,7 +150,22 @@ pub fn State.order_release(edit self, name: Name, release: Release) {
 
 // What left a dam bounds all credit, so it's never estimated.
 pub fn State.enter_repair(edit self, site: Name, from: Moment, repair: Repair) {
-  claim identical(self, State { ..old self, withdrawals: @withdrawals, estimates: @estimates })
+  // **Repairs.** It's saved among those of its own kind, and nothing else changes.
+  claim if repair.flow is none {
+    identical(self, State { ..old self, withdrawals: @withdrawals })
+      and (fails or @withdrawals.has_gained(old @withdrawals, site, from, repair))
+  } else {
+    identical(self, State { ..old self, estimates: @estimates })
+      and (fails or @estimates.has_gained(old @estimates, site, from, repair))
+  }
+
+  claim if fails Rejection.repair_overlap {
+    if repair.flow is none {
+      not (old @withdrawals).has_room_for(site, from, repair)
+    } else {
+      not (old @estimates).has_room_for(site, from, repair)
+    }
+  }
 
   is_dam = @layout.site(site).kind is :dam
   if repair.flow is none { return @withdrawals.enter(site, from, repair) }
@@ -171,9 +186,15 @@ pub type Entry =
   | estimate(site: Name, from: Moment)
 
 pub fn State.remove(edit self, entry: Entry) {
-  // **Taking back.** Like entering a repair, it touches nothing but the repairs.
-  claim if entry is :withdrawal(_, _) | :estimate(_, _) {
-    identical(self, State { ..old self, withdrawals: @withdrawals, estimates: @estimates })
+  // **Taking back.** That repair goes, and nothing else changes.
+  claim if succeeds and entry is :withdrawal(site, from) {
+    identical(self, State { ..old self, withdrawals: @withdrawals })
+      and @withdrawals.has_lost(old @withdrawals, site, from)
+  }
+
+  claim if succeeds and entry is :estimate(site, from) {
+    identical(self, State { ..old self, estimates: @estimates })
+      and @estimates.has_lost(old @estimates, site, from)
   }
 
   match entry {
