@@ -35,7 +35,7 @@
 - An estimate fills each second in which no reading gives a flow, in or out of service: silence, a withdrawn reading, or a height that gives none. It supplies nothing for a second that hasn't come.
 - A tributary that's above its curve counts as the estimate or the highest flow of the curve that was in force for that height, whichever is more. If the height is withdrawn, it counts as the estimate.
 - An hour in which an estimate was used for even a second counts in `filled`, and all credit that depends on that hour is `estimated`. It may count in `gaps` too.
-- A repair that's replaced is gone, so taking back the new one doesn't bring it back. It's listed with the name of the manager who last entered it.
+- A repair that's replaced is gone, so taking back the new one doesn't bring it back. It's listed with the name of the manager who last entered it, which is as the token gives it, even if it has a space.
 - A reason's characters are Unicode code points. A tab between its words is a space.
 - GAPS cuts a run off at either end of the days that were asked for.
 

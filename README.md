@@ -39,11 +39,31 @@ gauge marsh 2025-10-02 1.8
 ask REPORT spring; head -5 <&3
 ```
 ```text
-total released=400.000 delivered=320.000 pumped=0.000 passed=0.000 lost=80.000 unverified=0.000 travelling=0.000
-dam burrendong release=400.000 marked=0.000 all=400.000 beyond=0 gaps=0
+total released=400.000 delivered=320.000 pumped=0.000 passed=0.000 lost=80.000 unverified=0.000 travelling=0.000 estimated=0.000
+dam burrendong release=400.000 marked=0.000 all=400.000 beyond=0 gaps=0 estimated=0.000 filled=0
 reach macquarie lost=80.000 unverified=0.000 travelling=0.000
-tributary creek release=0.000 marked=0.000 all=100.000 beyond=0 gaps=0
-wetland marsh release=320.000 marked=0.000 all=420.000 beyond=0 gaps=0 days=1 from=2025-10-02 marked_days=0
+tributary creek release=0.000 marked=0.000 all=100.000 beyond=0 gaps=0 estimated=0.000 filled=0
+wetland marsh release=320.000 marked=0.000 all=420.000 beyond=0 gaps=0 estimated=0.000 filled=0 days=1 from=2025-10-02 marked_days=0 days_with_estimates=1
+```
+
+Now say that the creek's sensor turns out to have been fouled from noon. Withdrawing those readings leaves a gap, and an estimate fills it. The credit for those hours then depends on that estimate, and the report says so.
+```bash
+ask WITHDRAW creek 2025-10-02T12:00:00+10:00 2025-10-03T00:00:00+10:00 sensor fouled
+ask GAPS creek 2025-10-02 2025-10-02; head -1 <&3
+ask ESTIMATE creek 2025-10-02T12:00:00+10:00 2025-10-03T00:00:00+10:00 140 from the next creek
+ask REPORT spring; head -5 <&3
+```
+```text
+OK
+OK 1
+2025-10-02T02:00:00Z 2025-10-02T14:00:00Z
+OK
+OK 5
+total released=400.000 delivered=300.000 pumped=0.000 passed=0.000 lost=100.000 unverified=0.000 travelling=0.000 estimated=140.000
+dam burrendong release=400.000 marked=0.000 all=400.000 beyond=0 gaps=0 estimated=0.000 filled=0
+reach macquarie lost=100.000 unverified=0.000 travelling=0.000
+tributary creek release=0.000 marked=0.000 all=120.000 beyond=0 gaps=0 estimated=0.000 filled=12
+wetland marsh release=300.000 marked=0.000 all=420.000 beyond=0 gaps=0 estimated=140.000 filled=0 days=1 from=2025-10-02 marked_days=0 days_with_estimates=1
 ```
 
 ## The protocol
@@ -74,51 +94,67 @@ A river is a chain of reaches below a dam. Water that enters a reach begins to l
 | `CURVE site time height:flow …` | Enters the curve that's in force from that time |
 | `GAUGING site time height flow` | Enters a measured flow. Replies `agrees`, `suspect`, `shifted`, `beyond` or `no-curve`. Two in a row that disagree in the same direction shift the curve. One whose height and flow are both outside the curve is `beyond`, and is passed over |
 | `RELEASE name dam first last flow` | Orders a steady flow on those days |
-| `REMOVE SITE name`, `REMOVE REACH name`, `REMOVE RELEASE name`, `REMOVE CURVE site time`, `REMOVE GAUGING site time` | Takes back a mistake. To correct one, just send its command again |
+| `WITHDRAW site from until reason` | Sets aside the readings that were measured from `from` until just before `until`, including any that arrive later |
+| `ESTIMATE site from until flow reason` | Supplies a steady flow for each second of that period in which no reading gives one. A dam can't have one, and `until` may be ten minutes ahead at most |
+| `REMOVE SITE name`, `REMOVE REACH name`, `REMOVE RELEASE name`, `REMOVE CURVE site time`, `REMOVE GAUGING site time`, `REMOVE WITHDRAWAL site from`, `REMOVE ESTIMATE site from` | Takes back a mistake. To correct one, just send its command again |
 
 | Listing | Its lines |
 |-|-|
 | `SITES`, `RELEASES` | The commands that would declare them |
 | `CURVES site` | Each curve that was entered, and each shift from it in metres |
 | `GAUGINGS site` | Each gauging, with its verdict as it now stands |
-| `FLOWS site from until` | Each reading's time, height, flow and mark: `within`, `below`, `above`, `no-curve` or `metered` |
-| `WATERING wetland first last` | Whether each day was `enough`, `short` or `unknown`, and whether its data is `good`, `marked`, `missing` in part or `missing,marked`. Then the longest spell |
+| `FLOWS site from until` | Each reading's time, height, flow and mark: `within`, `below`, `above`, `no-curve` or `metered`. One that's `withdrawn` has only the value that was sent |
+| `REPAIRS site` | `withdrawal from until - name reason` or `estimate from until flow name reason`, in order of `from`, with the name of the manager's token |
+| `GAPS site first last` | `from until` for each run of hours that a report would count in its `gaps`, up to the last whole hour |
+| `WATERING wetland first last` | Whether each day was `enough`, `short` or `unknown`, and whether its data is `good`, `marked`, `missing` in part or `missing,marked`, all from readings alone, and its mean flow `with_estimates`. Then the longest spell, and `days_with_estimates` |
 | `REPORT release` | The totals, and then the dam, and each reach with its sites |
 
+### Repairs
+A withdrawn reading stays saved, and datagrams are answered as before. But it gives no flow and no mark, and is a gap for as long as it stands, even outside days of service.
+
+An estimate counts as a reading would, in or out of service, and an hour that readings and estimates wholly cover is no gap. Readings win, however late they arrive, so withdraw a faulty one before you estimate in its place. A tributary that's above its curve counts as the estimate or the curve's highest flow, whichever is more, and stays marked.
+
+Two repairs of a kind at a site may touch, but not overlap, and one with the same `from` replaces the old. The reason is the rest of the line's words, with 200 characters at most and no control character. Taking a repair back restores every answer, and removing a site takes its repairs with it.
+
 ### Reading a report
-What was `released` was `delivered` to wetlands, was `pumped`, `passed` the last gauge, was `lost`, is `unverified` because a site had a gap, or is still `travelling`.
+What was `released` was `delivered` to wetlands, was `pumped`, `passed` the last gauge, was `lost`, is `unverified` because a site had a gap, or is still `travelling`. The totals end with the part of `delivered` that was `estimated`.
 
-A site's line has its share of the `release`, and how much of that is `marked` as depending on a value from beyond a curve. The rest of the line is about the hours when the release could be passing: `all` of the site's water, and the hours that were `beyond` its curve or had `gaps`. A wetland also has its longest spell of `days` with enough flow, and how many of them are `marked_days`, with a height beyond its curve.
+A site's line has its share of the `release`, and how much of that is `marked` as depending on a value from beyond a curve. The rest of the line is about the hours when the release could be passing: `all` of the site's water, and the hours that were `beyond` its curve or had `gaps`. `estimated` is the part of its `release` that depends on an estimate, here or upstream, which may be `marked` too, and `filled` is its own hours in which one was used. A wetland also has its longest spell of `days` with enough flow, and how many of them are `marked_days`, with a height beyond its curve. Those rest on readings alone, while `days_with_estimates` is the longest run in which the mean flow with estimates meets its need.
 
-While a river's gauge is silent outside its days of service, its reach is settled as if it had no gauge, so **any release that flowed on counts as lost there.** Nobody knows what went past it, though, so for the reach below, an hour that its readings don't wholly cover is still a gap.
+While a river's gauge is silent outside its days of service, and has no estimate, its reach is settled as if it had no gauge, so **any release that flowed on counts as lost there.** Nobody knows what went past it, though, so for the reach below, an hour that its readings and estimates don't wholly cover is still a gap.
 
 Tributary water is taken to arrive in full, so the dam's water bears all of a reach's losses. That relies on the gauges and on the travel times. Some tributary water can still be credited, unmarked, though never above the release that was due:
 - A creek counts as dry if it has no gauge, or is silent outside its days of service. If it does run, its water can hide a loss.
 - So can flows that change between readings, since each stands until the next. Take a creek that's read every three hours and rises from 0 to 960 ML/day in a day, and a wetland that's read every 15 minutes. If a release of 400 ML all soaks away, 55 ML is still credited. So read all of a reach's sites often.
 - Hourly means are rounded down, so about 0.001 ML a day of each creek can be credited.
 
+**Too low an estimate for a creek lets its water be credited, as `estimated`.** So can one that's too low for the gauge above a reach, or too high for one of its outlets.
+
 Each report rounds by itself. So if releases in a row are all of a wetland's water, their credits can add up to slightly more than it measured: about 0.001 ML for each day on which they mix, and for each release, reach and outlet on the way.
 
 ## What's proved, and what's only tested
-The proofs run from the saved readings, curves and gaugings to the figures in a report. They hold for every calculation that finishes, and take the store's library on trust.
+The proofs run from the saved readings, curves, gaugings and repairs to the figures in a report. They hold for every calculation that finishes, and take the store's library on trust.
 
 - **The curve in force.** A height is converted by the curve that was entered for the time when it was measured. That curve is shifted only by the mean of two gaugings in a row that were made under it and disagree in the same direction. Every such pair does shift it, unless one of the two was already judged for the shift before. A gauging is passed over exactly when its flow is outside the shifted curve, and either its height is too or the extended line's height isn't from -100 to 3,000 m. The 10% or 1 cm within which a gauging agrees, and the verdicts that crews are given, are only tested.
-- **Marks.** A height is marked exactly when it's beyond its curve, and one that isn't gets a flow between those of its neighbouring points. The exact flow is only tested. A mark is carried into its hour and its day, and onto all credit that depends on that hour, in its own reach and those below. A gap doesn't remove it.
-- **Hourly means.** Each hour has the mean flow of the site's saved readings, second by second, with none left out. It's a gap exactly when a reading gave no flow, or none stood while the site was in service.
-- **A report's lines.** Every reach and site of the river has a line, which has that site's own water, marks and gaps, whatever its days of service, and its own outlet's credit. No line is credited with more than its `all`, and a tributary's with nothing. That a reach's outlets share its credit in proportion to their flows is only tested.
+- **Marks.** A height that isn't withdrawn is marked exactly when it's beyond its curve, and one that isn't gets a flow between those of its neighbouring points. The exact flow is only tested. A mark is carried into its hour and its day, and onto all credit that depends on that hour, in its own reach and those below. Neither a gap nor an estimate removes it.
+- **Hourly means.** Each hour has the mean flow of the site's saved readings, second by second, with none left out. A reading gives no flow if a saved withdrawal covers the time when it was measured. A saved estimate counts in just those seconds that have come and in which no reading gives a flow, and for a tributary above its curve it's raised to the curve's highest flow. An hour is a gap exactly when it has a second with no estimate in which a reading gave no flow, or none stood while the site was in service.
+- **Estimates.** An hour is `filled` exactly when an estimate was used in it, and any other hour is just what it would be with no estimates. That dependence is carried as a mark is, onto all credit in its own reach and those below. A line's `estimated` is that credit, and the total's is the wetlands' sum. That a line's `release` less its `estimated` is no more than it would get with no estimates, apart from rounding, is only tested.
+- **Repairs.** One is accepted only if it overlaps no other of its kind at its site, and is refused as an overlap only if it does. Entering or taking back a repair changes nothing else that's saved. That every answer is then restored is only tested.
+- **A report's lines.** Every reach and site of the river has a line, which has that site's own water, marks, gaps and filled hours, whatever its days of service, and its own outlet's credit. No line is credited with more than its `all`, and a tributary's with nothing. That a reach's outlets share its credit in proportion to their flows is only tested.
 - **No more than left the dam.** In each hour, the release is the lesser of the order and the dam's flow. The totals add up to what was released, and none is negative. How the release shares losses with the dam's other water, and whether a shortfall is called lost, unverified or travelling, are only tested.
 - **Releases in a row.** No command can give a dam two releases on one day, and each report counts only what the dam measured on its own days. So together they're credited with no more than it let out. At a wetland, rounding can put their sum slightly above what it measured. That it's no more than rounding is only tested.
-- **No tributary water.** In each hour, a reach's outlets are credited with no more than their measured flow less the tributary water that's due, and with nothing if there's a gap. What's due has every reading of every tributary on the reach, after its travel and whatever its days of service, and the tributary water that passed the gauge above. While that gauge is beyond its curve, this is at least all that was due there. An hour that its readings don't wholly cover is a gap in what's due, whatever its days of service. A tributary below its curve counts as the curve's lowest flow, and one above it as a gap. If nothing is missing or lost, the outlets get all of the release that's due, and a tributary that rises never raises that hour's credit. All of this is about hourly means, and not what the river did between readings. A report begins early enough for a reach's own tributaries. That it does for those further up is only tested.
-- **Spells.** A day has enough exactly when its hourly means average the wetland's need, and it's never called short if it has a gap. Every day of a report's spell had enough, and no run is longer among the days when the release could be passing. Its `marked_days` are exactly those that have a mark.
+- **No tributary water.** In each hour, a reach's outlets are credited with no more than their measured flow less the tributary water that's due, and with nothing if there's a gap. What's due has every reading of every tributary on the reach, after its travel and whatever its days of service, and the tributary water that passed the gauge above. While that gauge is beyond its curve, this is at least all that was due there. An hour that its readings and estimates don't wholly cover is a gap in what's due, whatever its days of service. A tributary below its curve counts as the curve's lowest flow, and one above it as a gap unless it has an estimate. If nothing is missing or lost, the outlets get all of the release that's due, and a tributary that rises never raises that hour's credit. All of this is about hourly means, with their estimates, and not what the river did between readings. A report begins early enough for a reach's own tributaries. That it does for those further up is only tested.
+- **Spells.** A day has enough exactly when its hourly means, with no estimate and no withdrawn reading, average the wetland's need, and it's never called short if it has a gap. Every day of a report's spell had enough, and no run is longer among the days when the release could be passing. Its `marked_days` are exactly those that have a mark. Its `days_with_estimates` is the longest run by the means with estimates.
 - **Readings.** No change alters or removes a saved reading. A datagram is answered `OK` only after a change that recorded each of its values has succeeded, under the key that its site then had.
-- **Permissions.** A command runs with the role that its connection signed in with, and a crew's can only enter or remove a gauging. There's no other way to run a command or to record a reading.
+- **Permissions.** A command runs with the name and the role that its connection signed in with, and a crew's can only enter or remove a gauging. There's no other way to run a command or to record a reading.
 
-These are checked as the server runs: that a reach has one gauge at most, and that a site's readings and curves come in order of time. So are the two rules above about saved readings and overlapping releases, on every write.
+These are checked as the server runs: that a reach has one gauge at most, that a site's readings, curves and repairs come in order of time, and that its repairs of a kind don't overlap. So are the two rules above about saved readings and overlapping releases, on every write.
 
 The rest is only tested:
 - Reading a request, and turning a date into a time.
-- Writing out a reply. That includes what FLOWS lists, and the dates and the longest spell that WATERING gives.
-- That a site which was silent and out of service while a release could be passing changes none of its totals.
+- Writing out a reply. That includes what FLOWS and REPAIRS list, and the dates and the longest spells that WATERING gives. GAPS is proved to find the runs in the hours that it's given, but that those are the hours that a report would count is only tested.
+- That a dam has no estimate, and the limits on a repair's time, reason and number.
+- That a site which was silent, out of service and without an estimate while a release could be passing changes none of its totals.
 - Checking a token or a signature, and that no reply but KEY's depends on a site's key.
 - That acknowledged readings survive crashes and power failures.
 
@@ -126,7 +162,7 @@ On a simulated river that doesn't follow the server's model, the volume delivere
 
 ## The code
 - **main**, **talk** and **collector** serve the two ports. **protocol**, **datagram** and **access** check what comes in, and **commands** and **queries** carry it out.
-- **state** has the saved data, with **layout**, **readings** and **releases**.
-- **curve**, **ratings** and **gaugings** turn heights into flows, **hourly** averages them, and **watering** finds the spells.
+- **state** has the saved data, with **layout**, **readings**, **repairs** and **releases**.
+- **curve**, **ratings** and **gaugings** turn heights into flows, **hourly** averages them with the estimates, **gaps** finds what's missing, and **watering** finds the spells.
 - **water** divides one hour's flow, **routing** and **sliding** carry it down the river, and **accounting** and **report_text** make the report.
 - **specs/** defines the terms in routing's and accounting's claims, and **proofs/** has the lemmas. Neither is needed to follow the code.
