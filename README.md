@@ -158,7 +158,7 @@ The rest is only tested:
 - Checking a token or a signature, and that no reply but KEY's depends on a site's key.
 - That acknowledged readings survive crashes and power failures.
 
-On a simulated river that doesn't follow the server's model, the volume delivered comes out 2% under the truth (test/season.py). A year's release past 500 sites, with 37 million readings, takes about 6 s to report and under 300 MB of memory (`test/largest.py 4`).
+On a simulated river that doesn't follow the server's model, the volume delivered comes out 2% under the truth (test/season.py). A year's release past 500 sites, with 37 million readings, takes about 6 s to report and under 300 MB of memory (`test/largest.py 4`). Repairs are kept in memory, and 800,000 of them with 200-letter reasons add about 250 MB and under a second.
 
 ## The code
 - **main**, **talk** and **collector** serve the two ports. **protocol**, **datagram** and **access** check what comes in, and **commands** and **queries** carry it out.
