@@ -1,5 +1,8 @@
 # Notes
 
+## Open question
+**Who goes short when a dam lets out less than its releases' orders add up to?** The ticket that let releases share days doesn't say. If each took all that it ordered, up to the dam's flow, they'd be credited with the same water, against rule 3. So they share the flow in proportion to their orders. If one holder's water should come first, RELEASE needs a way to say so.
+
 ## Rules that must always hold
 1. Every height is converted with the curve that was in force when it was measured, however late the height or the curve arrives.
 2. A value from beyond its curve is marked. An estimate removes no mark.
@@ -12,6 +15,8 @@
 9. A gauge that's added later changes none of a report's totals, if it was silent, out of service and without an estimate whenever that release could be passing.
 10. An estimate never passes for a measurement: apart from rounding, a line's `release` less its `estimated` is no more than it would get with no estimates.
 11. Taking back a repair restores every answer.
+12. A release that has its days to itself reports as it would if there were no other.
+13. No report depends on the order in which different releases were entered.
 
 ## Other rules
 ### Readings and curves
@@ -40,9 +45,10 @@
 - GAPS cuts a run off at either end of the days that were asked for.
 
 ### Releases
-- In each hour, the release is the flow that was ordered, or all of the dam's flow if that was less.
-- A dam has one release on any day. To vary the flow, order several in a row.
-- The release shares losses in proportion with the dam's other water. Every outlet of a reach takes the same mixture.
+- Any number of releases from a dam may share days.
+- In each hour, a release is the flow that was ordered, if the dam's flow covered all of that day's orders. If it didn't, they share it in proportion to their orders, so a release that's alone gets all of it. Entering, replacing or removing one release then changes the others' reports.
+- A share of the dam's flow is rounded down, by less than 0.001 ML a day. What's left over belongs to no release.
+- The release shares losses in proportion with the dam's other water, which includes the other releases. Every outlet of a reach takes the same mixture.
 - Nothing is credited while a site has a gap. What was due is reported as unverified, apart from losses, and is credited if the readings arrive later, or an estimate fills the gap.
 - Accounts are settled by the hour, so water that arrives sooner or later than its reach's travel says can count as lost. Flow beyond what was due counts as a tributary's.
 - Outside its days of service, a site is taken to be dry only while it's silent and has no estimate. A height that gives no flow is still a gap.
