@@ -8,7 +8,7 @@ import ./releases { Release }
 import ./routing { Credit, Passage, Settlement, Stretch, Trace, Tributary, Volume }
 import ./state { State }
 import ./units { Flow, Name, Travel }
-import ./water { Water }
+import ./water { Order, Water }
 import ./watering { Spell, Spells, Watering }
 
 // What a site measured in the hours when the release could be passing it.
@@ -162,8 +162,9 @@ fn follow(state: State, release: Release, legs: [Leg], calendar: Calendar, lead:
   span = Span { period, lead, calendar }
 
   dam_hours = state.hours_at(release.dam, span.period)
-  ordered: List<Flow> =
-    List.filled_by(hours, hour => if 0 <= hour - lead < window.end { release.flow } else { 0 })
+  alone = Order { own: release.flow, total: release.flow }
+  ordered =
+    List.filled_by(hours, hour => if 0 <= hour - lead < window.end { alone } else { Order {} })
   dam = summarize(release.dam, :dam, span.hours_in(window, dam_hours))
 
   var stretches = List<Stretch>(), sites = List<List<SiteAccount>>()

@@ -4,7 +4,7 @@ part specs/routing, proofs/routing
 import ./hourly { Hour, Quality }
 import ./sliding
 import ./units { Flow, Spread, Travel }
-import ./water { Water }
+import ./water { Order, Water }
 
 // A sum of hourly flows. It's exact, and 24 of these units make a kilolitre.
 pub type Volume = Int
@@ -239,8 +239,8 @@ fn add_shares(edit credits: List<Credit>, shares: [Water]) {
   for i, share in shares { credits[i].add(share) }
 }
 
-// `ordered` is the release's flow in each hour, and the stretches are in order from the dam down.
-pub fn follow_release(dam: [Hour], ordered: [Flow], stretches: [Stretch]) -> Account {
+// `ordered` has each hour's order, and the stretches are in order from the dam down.
+pub fn follow_release(dam: [Hour], ordered: [Order], stretches: [Stretch]) -> Account {
   require dam.size == ordered.size
 
   spec left_the_dam = dam.sum(hour => hour.flow)
@@ -250,7 +250,8 @@ pub fn follow_release(dam: [Hour], ordered: [Flow], stretches: [Stretch]) -> Acc
   // credited with no more than was released, and that's no more than left the dam or was ordered.
   claim result.passages.sum(passage => volume_of(passage.offtakes)) + passed_the_end
     <= result.released.volume
-  claim result.released.volume <= left_the_dam and result.released.volume <= ordered.sum()
+  claim result.released.volume <= left_the_dam
+  claim result.released.volume <= ordered.sum(order => order.own)
 
   // **Balance.** All of the release is accounted for, and no entry hides a gain by being negative.
   claim result.passages.sum(passage => ended_in(passage)) + passed_the_end == result.released.volume

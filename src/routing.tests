@@ -1,11 +1,13 @@
 fn good(flows: [Flow]) -> List<Hour> { flows.map(flow => Hour { flow }) }
 
+fn alone(flows: [Flow]) -> List<Order> { flows.map(own => Order { own, total: own }) }
+
 fn plain_reach(delay: units.Delay, spread: Spread, foot: [Flow]) -> Stretch {
   Stretch { travel: Travel { delay, spread }, tributaries: [], offtakes: [], foot: good(foot) }
 }
 
 fn follow(release: [Flow], stretches: [Stretch]) -> List<Passage> {
-  follow_release(good(release), release, stretches).passages
+  follow_release(good(release), alone(release), stretches).passages
 }
 
 test "water is delayed, and spread evenly to the last unit" {
@@ -70,7 +72,7 @@ test "a tributary that rises and runs through the river changes no reach's accou
 ) {
   lag = Int(delay % 3)
   dam = good(hours.map(it => Flow(it.dam)))
-  ordered = hours.map(it => Flow(it.ordered))
+  ordered = alone(hours.map(it => Flow(it.ordered)))
   var upper = plain_reach(1, 2, hours.map(it => Flow(it.upper)))
   var lower = plain_reach(lag, 1, hours.map(it => Flow(it.lower)))
   before = follow_release(dam, ordered, [upper, lower])

@@ -22,14 +22,26 @@ pub fn Water.add(edit self, joining: Water) {
   @quality = @quality.with_flaws_of(joining.quality)
 }
 
-// The release is the flow that was ordered, or all of the dam's flow if that was less.
-pub fn leaving_dam(measured: Hour, ordered: Flow) -> Water {
-  claim result.release <= measured.flow and result.release <= ordered
-  claim result.release == measured.flow or result.release == ordered
+// What's ordered from a dam in an hour, for one release and for all of them together.
+pub data Order { own: Flow = 0, total: Amount = 0 } where own <= total
+
+// The release is the flow that was ordered, if the dam filled every order. If it didn't, they all
+// fall short in the same proportion, so that no water is counted for two of them.
+pub fn leaving_dam(measured: Hour, order: Order) -> Water {
+  claim is_share(result.release, order.own, order.total, measured.flow)
+  claim result.release <= measured.flow and result.release <= order.own
   claim result.total() == measured.flow
 
-  release = min(measured.flow, ordered)
+  // **Alone.** With no other order, it's the lesser of its own and the dam's flow.
+  claim if order.own == order.total { result.release == min(measured.flow, order.own) }
+
+  release = portion(order.own, order.total - order.own, min(measured.flow, order.total))
   Water { release, other: measured.flow - release, quality: measured.quality }
+}
+
+// The share is one order's part of a dam's flow, rounded down.
+pub spec fn is_share(share: Int, own: Int, total: Int, flow: Int) -> Bool {
+  if total <= flow { share == own } else { share * total <= own * flow < (share + 1) * total }
 }
 
 pub fn from_tributary(measured: Hour) -> Water {

@@ -1,5 +1,25 @@
 fn good(flow: Flow) -> Hour { Hour { flow } }
 
+test "orders that the dam doesn't fill all fall short in the same proportion" {
+  (flow, release) = each((900, 300), (450, 300), (449, 299), (300, 200), (2, 1), (1, 0), (0, 0))
+  expect leaving_dam(good(flow), Order { own: 300, total: 450 })
+    == Water { release, other: flow - release }
+}
+
+test "the largest orders are shared without overflow" {
+  most = units.max_flow
+  expect leaving_dam(good(most), Order { own: most, total: 10_000 * most }).release == most / 10_000
+}
+
+test "orders together take all that the dam let out for them, but for the rounding, and no more" (
+  orders: [u16],
+  flow: u16,
+) {
+  total = orders.sum(own => Int(own))
+  released = orders.sum(own => leaving_dam(good(flow), Order { own, total }).release)
+  expect 0 <= min(Int(flow), total) - released < max(orders.size, 1)
+}
+
 test "the dam's water bears the losses, in proportion, and gains aren't the dam's" {
   due = Water { release: 300, other: 100, tributary: 200 }
   expect identify(due, 600) == due

@@ -14,7 +14,7 @@ spec data Workings {
   span: Span,
   legs: List<Leg>,
   dam_hours: List<Hour>,
-  ordered: List<Flow>,
+  ordered: List<Order>,
   surveys: List<Survey>,
   trace: Trace,
 }
@@ -178,8 +178,9 @@ spec fn is_dam_line(report: Report, state: State, release: Release) -> Bool {
     and state.shows(dam_hours, release.dam, span.period, none)
     and dam_hours.size == span.period.hours
     and is_summary(report.dam, dam_hours, span, window)
-    and (every hour, flow in ordered {
-      flow == if 0 <= hour - span.lead < window.end { release.flow } else { 0 }
+    and (every hour, order in ordered {
+      order.total == order.own
+        and order.own == if 0 <= hour - span.lead < window.end { release.flow } else { 0 }
     })
     and routing.is_dam_outflow(trace.from_dam, dam_hours, ordered)
     and routing.is_credit(report.dam.release, trace.from_dam)

@@ -147,13 +147,13 @@ pub spec fn are_followed(passages: [Passage], trace: Trace, stretches: [Stretch]
     }
 }
 
-// In each hour, the release is the flow that was ordered, or all of the dam's if that was less.
-pub spec fn is_dam_outflow(stream: [Water], dam: [Hour], ordered: [Flow]) -> Bool {
-  stream.size == dam.size and ordered.size == dam.size and every hour, water in stream {
-    water.release == min(dam[hour].flow, ordered[hour])
-      and water.other == dam[hour].flow - water.release
-      and water.tributary == 0
-      and water.quality == dam[hour].quality
+// In each hour, the release is its order's share of the dam's flow.
+pub spec fn is_dam_outflow(stream: [Water], dam: [Hour], ordered: [Order]) -> Bool {
+  stream.size == dam.size and ordered.size == dam.size and every hour, it in stream {
+    water.is_share(it.release, ordered[hour].own, ordered[hour].total, dam[hour].flow)
+      and it.other == dam[hour].flow - it.release
+      and it.tributary == 0
+      and it.quality == dam[hour].quality
   }
 }
 
