@@ -3,50 +3,17 @@ import ./accounting { SiteAccount }
 import ./calendar { Calendar }
 import ./hourly { Hour, Period, Quality }
 import ./readings { Reading }
-import ./session { ask, deliver, first_of_march, gauge_day, run, state_after }
+import ./session { Fault, ask, deliver, first_of_march, gauge_day, no_fault, run, state_after }
 import ./state { State }
 
 // Midnight on a day of October 2025.
 fn day(number: Int) -> Text { "2025-10-{number.zero_pad(2)}T00:00:00+10:00" }
 
-// The river of the owner's cases, with no readings yet.
-fn river() -> State {
-  var state = state_after("""
-    DAM top
-    REACH upper top 0 1
-    TRIBUTARY brook upper 0 1
-    PUMP farm upper
-    GAUGE bridge upper
-    REACH lower bridge 24 1
-    WETLAND lagoon lower 300
-    RELEASE autumn top 2025-10-01 2025-10-03 600
-    """)
-  for site in ["top", "brook", "bridge", "lagoon"] {
-    run(edit state, "CURVE {site} 2025-01-01T00:00:00+10:00 0:0 1:1000")
-  }
+const autumn = "RELEASE autumn top 2025-10-01 2025-10-03 600"
 
-  state
-}
+fn river() -> State { session.river(autumn) }
 
-// Every site is steady for three days. A fault is a site, a day of October, and what it reads then
-// instead, or "silent".
-fn running_river(fault: (Str, Int, Str) = ("", 0, "")) -> State {
-  var state = river()
-  for (site, first, usual) in [
-    ("top", 1, "0.6"),
-    ("brook", 1, "0.1"),
-    ("farm", 1, "140"),
-    ("bridge", 1, "0.56"),
-    ("lagoon", 2, "0.38"),
-  ] {
-    for number in first..first + 3 {
-      value = if site == fault.0 and number == fault.1 { fault.2 } else { usual }
-      if value != "silent" { gauge_day(edit state, site, "2025-10-0{number}", value) }
-    }
-  }
-
-  state
-}
+fn running_river(fault: Fault = no_fault) -> State { session.running_river(autumn, fault) }
 
 // Returns the line of the report that begins with some words.
 fn reported(edit state: State, start: Str) -> Text {

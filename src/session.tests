@@ -88,3 +88,48 @@ pub fn steady_message(site: Str, day: Str, value: Str) -> Text {
   for hour in 0..24 by 3 { message.add(" {day}T{hour.zero_pad(2)}:00:00+10:00 {value}") }
   message
 }
+
+// ## The river of the owner's cases
+
+// It has these releases, and no readings yet.
+pub fn river(releases: Str) -> State {
+  var state = state_after("""
+    DAM top
+    REACH upper top 0 1
+    TRIBUTARY brook upper 0 1
+    PUMP farm upper
+    GAUGE bridge upper
+    REACH lower bridge 24 1
+    WETLAND lagoon lower 300
+    {releases}
+    """)
+  for site in ["top", "brook", "bridge", "lagoon"] {
+    run(edit state, "CURVE {site} 2025-01-01T00:00:00+10:00 0:0 1:1000")
+  }
+
+  state
+}
+
+// A site, a day of October, and what it reads then instead, or "silent".
+pub type Fault = (Str, Int, Str)
+
+pub const no_fault: Fault = ("", 0, "")
+
+// Every site is steady for three days.
+pub fn running_river(releases: Str, fault: Fault = no_fault) -> State {
+  var state = river(releases)
+  for (site, first, usual) in [
+    ("top", 1, "0.6"),
+    ("brook", 1, "0.1"),
+    ("farm", 1, "140"),
+    ("bridge", 1, "0.56"),
+    ("lagoon", 2, "0.38"),
+  ] {
+    for number in first..first + 3 {
+      value = if site == fault.0 and number == fault.1 { fault.2 } else { usual }
+      if value != "silent" { gauge_day(edit state, site, "2025-10-0{number}", value) }
+    }
+  }
+
+  state
+}
