@@ -4,10 +4,10 @@ part specs/accounting, proofs/accounting
 import ./calendar { Calendar }
 import ./hourly { Hour, Period }
 import ./layout { Kind, Leg, Site }
-import ./releases { Release }
+import ./releases { Release, Releases }
 import ./routing { Credit, Passage, Settlement, Stretch, Trace, Tributary, Volume }
 import ./state { State }
-import ./units { Flow, Name, Travel }
+import ./units { Name, Travel }
 import ./water { Order, Water }
 import ./watering { Spell, Spells, Watering }
 
@@ -65,6 +65,7 @@ fn lead_hours(legs: [Leg]) -> Size {
   legs.sum(leg => leg.reach.travel.spread - 1) + slowest_tributary
 }
 
+// The release has to be one of the state's own.
 pub fn report(state: State, release: Release, calendar: Calendar) -> Report {
   // **The river.** It's the saved one, and is followed from before any tributary's water set out.
   claim if succeeds {
@@ -158,13 +159,10 @@ fn follow(state: State, release: Release, legs: [Leg], calendar: Calendar, lead:
   start = Moment.from_seconds(calendar.start_of(release.days.first).seconds() - 3_600 * lead)
   hours_to_pass = lead + window.end + legs.sum(leg => leg.reach.travel.longest())
   period = Period { start, hours: hours_to_pass, now: calendar.now }.so_far()
-  hours = period.hours
   span = Span { period, lead, calendar }
 
   dam_hours = state.hours_at(release.dam, span.period)
-  alone = Order { own: release.flow, total: release.flow }
-  ordered =
-    List.filled_by(hours, hour => if 0 <= hour - lead < window.end { alone } else { Order {} })
+  ordered = hourly_orders(state.releases, release, span)
   dam = summarize(release.dam, :dam, span.hours_in(window, dam_hours))
 
   var stretches = List<Stretch>(), sites = List<List<SiteAccount>>()
@@ -199,6 +197,14 @@ fn follow(state: State, release: Release, legs: [Leg], calendar: Calendar, lead:
       Workings { span, legs, dam_hours, ordered, surveys, trace: account.trace }
     ),
   }
+}
+
+fn hourly_orders(releases: Releases, release: Release, span: Span) -> List<Order> {
+  totals = releases.daily_totals(release.dam, release.days)
+  List.filled_by(span.period.hours, hour => {
+    day = (hour - span.lead).floor_div(24)
+    if totals.get(day) is some(total) { Order { own: release.flow, total } } else { Order {} }
+  })
 }
 
 // Reads a reach's sites. Its offtakes come in the same order in the stretch and in the lines.

@@ -6,9 +6,8 @@ import ./state { State }
 
 // Returns the reply. `sender` is the name of the token that the command was sent with.
 pub fn run(edit state: State, command: Command, sender: Str, now: Moment) -> Text {
-  // The store's rules are proved from these, and needn't look into each command.
+  // The store's rule is proved from this, and needn't look into each command.
   claim identical(state.readings, (old state).readings)
-  claim state.releases.had_room_since((old state).releases)
 
   match command {
     :declare_site(name, kind) => state.layout.declare_site(name, kind)

@@ -172,15 +172,15 @@ test "whatever fails, an acknowledged reading is kept, and one that's sent again
   })
 }
 
-test "when two managers order the same days at once, only one succeeds" {
+test "when two managers order the same days at once, both succeed" {
   with_server(() => {
     _ = set_up_dam()
     for i in 0..2 { sign_in("manager-{i}") }
-    replies = simulate(only: [], () => {
-      tasks.map_index(2, i => send("manager-{i}", "RELEASE r{i} dam 2020-03-01 2020-03-09 100"))
-    })
+    orders = [0, 1].map(i => "RELEASE r{i} dam 2020-03-01 2020-03-09 100.000")
+    replies = simulate(only: [], () => tasks.map_index(2, i => send("manager-{i}", orders[i])))
 
-    expect replies.sorted() == [Rejection.overlap.reply(), "OK"]
+    expect replies == ["OK", "OK"]
+    expect send("manager", "RELEASES") == "OK 2\n{orders.join("\n")}"
   })
 }
 

@@ -23,7 +23,6 @@ pub table Rejection | message: Str {
   fork              | "one reach may begin at a site, and one gauge may end a reach"
   too_far           | "water would take over 180 days to pass down the river"
   too_long          | "a release may last 366 days"
-  overlap           | "the dam has another release on one of those days"
   repair_overlap    | "the site has another repair of that kind in that period"
   backward          | "the period ends before it begins"
   too_many          | "the reply would be too long, so ask for a shorter period"

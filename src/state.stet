@@ -45,17 +45,8 @@ pub State is saved_state.Stored {
       after.readings.keeps_all_of(before.readings),
     )
     proved require kept_readings
-
-    kept_releases_apart = tx.keeps_rule(
-      "a dam has one release on any day",
-      after.releases.adds_no_overlap_to(before.releases),
-    )
-    proved require kept_releases_apart
-    proved require if before.releases.are_all_apart() { after.releases.are_all_apart() }
   }
 }
-
-pub proof fn a_new_server_has_no_overlap() { claim State {}.releases.are_all_apart() }
 
 // Runs `apply` on a draft of the State and the time, and returns its reply once its edits are on
 // disk. If it fails, they're discarded.

@@ -179,8 +179,7 @@ spec fn is_dam_line(report: Report, state: State, release: Release) -> Bool {
     and dam_hours.size == span.period.hours
     and is_summary(report.dam, dam_hours, span, window)
     and (every hour, order in ordered {
-      order.total == order.own
-        and order.own == if 0 <= hour - span.lead < window.end { release.flow } else { 0 }
+      order.own == if 0 <= hour - span.lead < window.end { release.flow } else { 0 }
     })
     and routing.is_dam_outflow(trace.from_dam, dam_hours, ordered)
     and routing.is_credit(report.dam.release, trace.from_dam)
