@@ -1,4 +1,4 @@
-// Why a request was rejected. The client gets "ERR", the case's code and the message.
+// Why a request was rejected. The client gets "ERR", the case's name and the message.
 pub table Rejection | message: Str {
   unknown           | "that isn't a command, or it has the wrong number of words"
   login             | "begin with LOGIN and a valid token"
@@ -23,7 +23,7 @@ pub table Rejection | message: Str {
   fork              | "one reach may begin at a site, and one gauge may end a reach"
   too_far           | "water would take over 180 days to pass down the river"
   too_long          | "a release may last 366 days"
-  repair_overlap    | "the site has another repair of that kind in that period"
+  overlap           | "the site has another repair of that kind in that period"
   backward          | "the period ends before it begins"
   too_many          | "the reply would be too long, so ask for a shorter period"
   future            | "that time hasn't come yet"
@@ -32,8 +32,4 @@ pub table Rejection | message: Str {
   full              | "there's no room for another"
 }
 
-pub fn Rejection.code(self) -> Str {
-  if self is :repair_overlap { "overlap" } else { @name }
-}
-
-pub fn Rejection.reply(self) -> Text { "ERR {@code()} {@message}" }
+pub fn Rejection.reply(self) -> Text { "ERR {@name} {@message}" }

@@ -29,12 +29,12 @@ pub fn Repairs.enter(edit self, site: Name, from: Moment, repair: Repair) {
   claim if succeeds { @has_gained(old self, site, from, repair) }
 
   // It's refused as an overlap only if there is one.
-  claim if fails Rejection.repair_overlap { not (old self).has_room_for(site, from, repair) }
+  claim if fails Rejection.overlap { not (old self).has_room_for(site, from, repair) }
 
   for row in @rows.all().under(site) {
     other = row.key().1
     if other != from and other < repair.until and from < row.value().until {
-      fail Rejection.repair_overlap
+      fail Rejection.overlap
     }
   }
 

@@ -18,7 +18,7 @@ pub const first_of_march = Moment.from_seconds(1_582_984_800)
 
 // Returns the reply, which for a rejection is just "ERR" and its code. The manager is ann.
 pub fn ask(edit state: State, line: Str) -> Text {
-  respond(edit state, line) catch Rejection(reason) { "ERR {reason.code()}" }
+  respond(edit state, line) catch Rejection(reason) { "ERR {reason.name}" }
 }
 
 fn respond(edit state: State, line: Str) -> Text {

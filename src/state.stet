@@ -150,7 +150,7 @@ pub fn State.enter_repair(edit self, site: Name, from: Moment, repair: Repair) {
       and (fails or @estimates.has_gained(old @estimates, site, from, repair))
   }
 
-  claim if fails Rejection.repair_overlap {
+  claim if fails Rejection.overlap {
     if repair.flow is none {
       not (old @withdrawals).has_room_for(site, from, repair)
     } else {
