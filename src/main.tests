@@ -263,36 +263,42 @@ test "a gauge's days of service bring back the reports from before it was added"
   })
 }
 
-test "repairs survive a restart, leave datagrams as they were, and can be taken back" {
-  with_server(() => {
-    expect_ok("""
-      DAM top
-      REACH upper top 0 1
-      TRIBUTARY brook upper 0 1
-      PUMP farm upper
-      GAUGE bridge upper
-      REACH lower bridge 24 1
-      WETLAND lagoon lower 300
-      RELEASE autumn top 2025-10-01 2025-10-03 600
-      """)
-    var keys = Map<Text, Key>()
-    for (site, first, values) in [
-      ("top", 1, ["0.6"; 3]),
-      ("brook", 1, ["0.1"; 3]),
-      ("farm", 1, ["140"; 3]),
-      ("bridge", 1, ["0.56"; 3]),
-      ("lagoon", 2, ["0.38", "0", "0.38"]),
-    ] {
-      if site != "farm" {
-        expect_ok("CURVE {site} 2025-01-01T00:00:00+10:00 0:0 1:1000")
-      }
-
-      keys[site] = Key(send("manager", "KEY {site}").trim_prefix("OK "))
-      for i, value in values {
-        send_readings(keys[site], steady_message(site, "2025-10-0{first + i}", value))
-      }
+// Sets up the river of the owner's cases, with the lagoon's height on each day. Returns the keys.
+fn set_up_river(lagoon: [Str; 3] = ["0.38"; 3]) -> Map<Text, Key> {
+  expect_ok("""
+    DAM top
+    REACH upper top 0 1
+    TRIBUTARY brook upper 0 1
+    PUMP farm upper
+    GAUGE bridge upper
+    REACH lower bridge 24 1
+    WETLAND lagoon lower 300
+    """)
+  var keys = Map<Text, Key>()
+  for (site, first, values) in [
+    ("top", 1, ["0.6"; 3]),
+    ("brook", 1, ["0.1"; 3]),
+    ("farm", 1, ["140"; 3]),
+    ("bridge", 1, ["0.56"; 3]),
+    ("lagoon", 2, lagoon),
+  ] {
+    if site != "farm" {
+      expect_ok("CURVE {site} 2025-01-01T00:00:00+10:00 0:0 1:1000")
     }
 
+    keys[site] = Key(send("manager", "KEY {site}").trim_prefix("OK "))
+    for i, value in values {
+      send_readings(keys[site], steady_message(site, "2025-10-0{first + i}", value))
+    }
+  }
+
+  keys
+}
+
+test "repairs survive a restart, leave datagrams as they were, and can be taken back" {
+  with_server(() => {
+    keys = set_up_river(lagoon: ["0.38", "0", "0.38"])
+    expect_ok("RELEASE autumn top 2025-10-01 2025-10-03 600")
     unrepaired = send("manager", "REPORT autumn")
     from = "2025-10-03T00:00:00+10:00"
     expect_ok("""
@@ -318,5 +324,41 @@ test "repairs survive a restart, leave datagrams as they were, and can be taken 
       "delivered=600.000 pumped=360.000 passed=0.000 lost=840.000 unverified=0.000 travelling=0.000 estimated=0.000"
     )
     expect send("after", "REMOVE WITHDRAWAL lagoon {from}") == Rejection.no_entry.reply()
+  })
+}
+
+test "releases that share days survive a restart, whatever order they were entered in" {
+  order = each([0, 1, 2], [0, 2, 1], [1, 0, 2], [1, 2, 0], [2, 0, 1], [2, 1, 0])
+  releases = [
+    "RELEASE a top 2025-10-01 2025-10-02 100.000",
+    "RELEASE b top 2025-10-02 2025-10-03 200.000",
+    "RELEASE c top 2025-10-01 2025-10-03 250.000",
+  ]
+  with_server(() => {
+    _ = set_up_river()
+    for i in order { expect_ok(releases[i]) }
+    power_loss()
+    start([])
+    sign_in("after")
+    expect send("after", "RELEASES") == "OK 3\n{releases.join("\n")}"
+    for (name, delivered) in [("a", 100), ("b", 200), ("c", 375)] {
+      expect send("after", "REPORT {name}").contains(" delivered={delivered}.000 ")
+    }
+  })
+}
+
+test "sharing days lifts no other refusal" {
+  with_server(() => {
+    _ = set_up_river()
+    expect_ok("""
+      RELEASE state top 2025-10-01 2025-10-03 300
+      RELEASE federal top 2025-10-01 2025-10-03 150
+      WITHDRAW brook 2025-10-01T00:00:00+10:00 2025-10-03T00:00:00+10:00 fouled
+      """)
+    expect send("manager", "RELEASE long top 2025-10-01 2026-10-02 1").starts_with("ERR too_long ")
+    expect send("crew", "LOGIN {crew_token}") == "OK crew"
+    expect send("crew", "RELEASE extra top 2025-10-01 2025-10-01 1").starts_with("ERR forbidden ")
+    expect send("manager", "WITHDRAW brook 2025-10-02T00:00:00+10:00 2025-10-04T00:00:00+10:00 x")
+      .starts_with("ERR overlap ")
   })
 }
