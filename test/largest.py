@@ -4,7 +4,7 @@
 It has 500 sites, takes 180 days, and spreads its water as widely as it may. Every site reads each
 three hours, or as many times an hour as the first argument says. Other clients have to be served
 while the report is worked out. Then the wetland gets as many repairs as it has room for, with the
-longest reasons, and a tributary as many gaps as can be listed.
+longest reasons, the dam as many releases, and a tributary as many gaps as can be listed.
 """
 import concurrent.futures
 import datetime
@@ -82,6 +82,22 @@ with server() as process:
     repaired = numbers_in(timed("REPORT year")[0])
     assert 0 < repaired["estimated"] < repaired["delivered"]
     assert abs(repaired["delivered"] + repaired["unverified"] - total["delivered"]) < 1
+
+    def order(first):
+        """Enters a tenth of the other releases, which all share the year's days."""
+        client = Manager()
+        for i in range(first, 9999, 10):
+            client.run(f"RELEASE other-{i} g0 2020-01-01 2020-12-31 1")
+
+    with concurrent.futures.ThreadPoolExecutor(10) as pool:
+        list(pool.map(order, range(10)))
+    manager.run("RELEASE year g0 2020-01-01 2020-12-31 9999")
+    assert manager.ask("RELEASE extra g0 2020-01-01 2020-01-01 1").startswith("ERR full ")
+    assert len(timed("RELEASES")) == 10_000
+
+    # This one has half of the orders, and so half of the dam's flow, as it did before.
+    assert numbers_in(timed("REPORT year")[0]) == repaired
+    assert numbers_in(timed("REPORT other-0")[0])["released"] == 18.3
 
     # A tributary that's above its curve in every other hour has the most gaps.
     start = FIRST_DAY - datetime.timedelta(days=4000)

@@ -34,10 +34,13 @@ class Manager:
         self.file = socket.create_connection(ADDRESS, timeout=300).makefile("rw", encoding="utf-8")
         self.run(f"LOGIN {TOKEN}")
 
+    def ask(self, request):
+        print(request, file=self.file, flush=True)
+        return self.file.readline()
+
     def run(self, request):
         """Returns what follows OK in the reply."""
-        print(request, file=self.file, flush=True)
-        reply = self.file.readline()
+        reply = self.ask(request)
         assert reply.startswith("OK"), f"{request[:80]} gave {reply!r}"
         return reply[2:].strip()
 
