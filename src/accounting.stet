@@ -1,6 +1,7 @@
 // Gathers the flows that bear on a release, and works out what each site saw of it.
 part specs/accounting, proofs/accounting
 
+import time
 import ./calendar { Calendar }
 import ./hourly { Hour, Period }
 import ./layout { Kind, Leg, Site }
@@ -81,6 +82,9 @@ pub fn report(state: State, release: Release, calendar: Calendar) -> Report {
   claim if succeeds {
     0 <= result.dam.release.volume <= result.dam.all_water and is_balanced(result)
   }
+
+  // **Shared days.** It takes only its share, so `releases.shares_fit_the_flow` holds of each hour.
+  claim if succeeds { has_its_share(result, state, release) }
 
   // **No more than was measured.** No line is credited with more than its own water.
   claim if succeeds {
@@ -200,6 +204,8 @@ fn follow(state: State, release: Release, legs: [Leg], calendar: Calendar, lead:
 }
 
 fn hourly_orders(releases: Releases, release: Release, span: Span) -> List<Order> {
+  claim result.size == span.period.hours and are_orders(result, releases, release, span)
+
   totals = releases.daily_totals(release.dam, release.days)
   List.filled_by(span.period.hours, hour => {
     day = (hour - span.lead).floor_div(24)

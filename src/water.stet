@@ -44,6 +44,19 @@ pub spec fn is_share(share: Int, own: Int, total: Int, flow: Int) -> Bool {
   if total <= flow { share == own } else { share * total <= own * flow < (share + 1) * total }
 }
 
+pub proof fn shares_add_up(shares: [Int], orders: [Int], total: Int, flow: Flow) {
+  require shares.size == orders.size
+  require every i, share in shares { is_share(share, orders[i], total, flow) }
+  claim if total <= flow {
+    shares.sum() == orders.sum()
+  } else {
+    shares.sum() * total <= orders.sum() * flow <= (shares.sum() + shares.size) * total
+  }
+
+  last = shares.size - 1
+  if last >= 0 { shares_add_up(shares[..last], orders[..last], total, flow) }
+}
+
 pub fn from_tributary(measured: Hour) -> Water {
   claim result.release == 0 and result.other == 0 and result.tributary == measured.flow
 

@@ -115,6 +115,7 @@ spec fn is_harmless(reach: ReachAccount, survey: Survey, span: Span) -> Bool {
 proof fn dam_does_no_harm(report: Report, state: State, release: Release) {
   require is_dam_line(report, state, release)
   claim 0 <= report.dam.release.volume <= report.dam.all_water
+  claim has_its_share(report, state, release)
   claim is_passing(
     report.workings.trace.from_dam,
     report.workings.span,

@@ -168,6 +168,33 @@ spec fn window_above(surveys: [Survey], release: Release, reach: Int) -> Window 
   surveys.get(reach - 1)?.window else Window { start: 0, end: release.days.count() * 24 }
 }
 
+// The day of one of the span's hours, counted from 1970.
+spec fn day_of(hour: Int, release: Release, span: Span) -> Int {
+  time.epoch_day(release.days.first) + (hour - span.lead).floor_div(24)
+}
+
+// In the release's own hours, each has its flow and that of all the dam's releases for the day.
+spec fn are_orders(ordered: [Order], releases: Releases, release: Release, span: Span) -> Bool {
+  every hour, order in ordered {
+    if 0 <= hour - span.lead < release.days.count() * 24 {
+      order.own == release.flow
+        and order.total == releases.total_on(release.dam, day_of(hour, release, span))
+    } else {
+      order == Order {}
+    }
+  }
+}
+
+// In each hour, the release has its share of what the dam's gauge measured.
+spec fn has_its_share(report: Report, state: State, release: Release) -> Bool {
+  Workings { span, dam_hours, trace, .. } = report.workings
+  trace.from_dam.size == dam_hours.size and every hour, it in trace.from_dam {
+    day = day_of(hour, release, span)
+    total = state.releases.total_on(release.dam, day)
+    water.is_share(it.release, release.flow_on(release.dam, day), total, dam_hours[hour].flow)
+  }
+}
+
 spec fn is_dam_line(report: Report, state: State, release: Release) -> Bool {
   opaque
 
@@ -178,9 +205,7 @@ spec fn is_dam_line(report: Report, state: State, release: Release) -> Bool {
     and state.shows(dam_hours, release.dam, span.period, none)
     and dam_hours.size == span.period.hours
     and is_summary(report.dam, dam_hours, span, window)
-    and (every hour, order in ordered {
-      order.own == if 0 <= hour - span.lead < window.end { release.flow } else { 0 }
-    })
+    and are_orders(ordered, state.releases, release, span)
     and routing.is_dam_outflow(trace.from_dam, dam_hours, ordered)
     and routing.is_credit(report.dam.release, trace.from_dam)
 }
