@@ -168,6 +168,8 @@ proof fn pairs_are_heeded(
 
   // `made` begins with an entered curve, so joining the lists matters to neither side.
   all = ratings + made
+
+  // So each of the earlier ratings is still heeded.
   prove every k, rating in ratings {
     is_heeded(rating, all.get(k - 1), all.get(k + 1), curves, gaugings)
   }
