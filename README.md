@@ -93,7 +93,7 @@ A river is a chain of reaches below a dam. Water that enters a reach begins to l
 | `KEY site` | Issues a site's key, and cancels its old one |
 | `CURVE site time height:flow …` | Enters the curve that's in force from that time |
 | `GAUGING site time height flow` | Enters a measured flow. Replies `agrees`, `suspect`, `shifted`, `beyond` or `no-curve`. Two in a row that disagree in the same direction shift the curve. One whose height and flow are both outside the curve is `beyond`, and is passed over |
-| `RELEASE name dam first last flow` | Orders a steady flow on those days |
+| `RELEASE name dam first last flow` | Orders a steady flow on those days, which it may share with any number of other releases |
 | `WITHDRAW site from until reason` | Sets aside the readings that were measured from `from` until just before `until`, including any that arrive later |
 | `ESTIMATE site from until flow reason` | Supplies a steady flow for each second of that period in which no reading gives one. A dam can't have one, and `until` may be ten minutes ahead at most |
 | `REMOVE SITE name`, `REMOVE REACH name`, `REMOVE RELEASE name`, `REMOVE CURVE site time`, `REMOVE GAUGING site time`, `REMOVE WITHDRAWAL site from`, `REMOVE ESTIMATE site from` | Takes back a mistake. To correct one, just send its command again |
@@ -108,6 +108,11 @@ A river is a chain of reaches below a dam. Water that enters a reach begins to l
 | `GAPS site first last` | `from until` for each run of hours that a report would count in its `gaps`, up to the last whole hour |
 | `WATERING wetland first last` | Whether each day was `enough`, `short` or `unknown`, and whether its data is `good`, `marked`, `missing` in part or `missing,marked`, all from readings alone, and its mean flow `with_estimates`. Then the longest spell, and `days_with_estimates` |
 | `REPORT release` | The totals, and then the dam, and each reach with its sites |
+
+### Releases that share days
+Releases from one dam may share some or all of their days, as when two holders order the same weeks, or a pulse is added to a steady order. Each has its own report, in which the others are part of the dam's other water. So they share losses in proportion, and every outlet takes the same mixture. A site's `all`, `beyond`, `gaps`, `filled` and spells describe all of its water, so don't add those up across reports.
+
+**In an hour when the dam lets out less than the orders add up to, they share its flow in proportion to their orders.** If 900 and 300 ML/day are ordered, and it lets out 600, they're `released` at 450 and 150. So entering, replacing or removing one release can change another's report. Shares are rounded down, by less than 0.001 ML a day each.
 
 ### Repairs
 A withdrawn reading stays saved, and datagrams are answered as before. But it gives no flow and no mark, and is a gap for as long as it stands, even outside days of service.
@@ -130,7 +135,7 @@ Tributary water is taken to arrive in full, so the dam's water bears all of a re
 
 **Too low an estimate for a creek lets its water be credited, as `estimated`.** So can one that's too low for the gauge above a reach, or too high for one of its outlets.
 
-Each report rounds by itself. So if releases in a row are all of a wetland's water, their credits can add up to slightly more than it measured: about 0.001 ML for each day on which they mix, and for each release, reach and outlet on the way.
+Each report rounds by itself. So if several releases are all of a wetland's water, their credits can add up to slightly more than it measured: about 0.001 ML for each day on which they mix, and for each release, reach and outlet on the way.
 
 ## What's proved, and what's only tested
 The proofs run from the saved readings, curves, gaugings and repairs to the figures in a report. They hold for every calculation that finishes, and take the store's library on trust.
@@ -141,24 +146,25 @@ The proofs run from the saved readings, curves, gaugings and repairs to the figu
 - **Estimates.** An hour is `filled` exactly when an estimate was used in it, and any other hour is just what it would be with no estimates. That dependence is carried as a mark is, onto all credit in its own reach and those below. A line's `estimated` is that credit, and the total's is the wetlands' sum. That a line's `release` less its `estimated` is no more than it would get with no estimates, apart from rounding, is only tested.
 - **Repairs.** One is accepted only if it overlaps no other of its kind at its site, and is refused as an overlap only if it does. Entering or taking back a repair changes nothing else that's saved. That every answer is then restored is only tested.
 - **A report's lines.** Every reach and site of the river has a line, which has that site's own water, marks, gaps and filled hours, whatever its days of service, and its own outlet's credit. No line is credited with more than its `all`, and a tributary's with nothing. That a reach's outlets share its credit in proportion to their flows is only tested.
-- **No more than left the dam.** In each hour, the release is the lesser of the order and the dam's flow. The totals add up to what was released, and none is negative. How the release shares losses with the dam's other water, and whether a shortfall is called lost, unverified or travelling, are only tested.
-- **Releases in a row.** No command can give a dam two releases on one day, and each report counts only what the dam measured on its own days. So together they're credited with no more than it let out. At a wetland, rounding can put their sum slightly above what it measured. That it's no more than rounding is only tested.
+- **No more than left the dam.** In each hour, a release has its order if the dam's flow covers all of that day's saved orders, and otherwise its proportion of the flow, rounded down. So one that's alone has the lesser of its order and the flow. The totals add up to what was released, and none is negative. How the release shares losses with the dam's other water, and whether a shortfall is called lost, unverified or travelling, are only tested.
+- **Releases together.** The shares of an hour's flow that a dam's releases get add up to no more than that flow, and to all of it that was ordered, apart from rounding. So together they're credited with no more than it let out. Once its dam is found, an order is refused only if it's too long or there's no room, and saving or removing one changes no other order. At a wetland, rounding can put their sum slightly above what it measured. That it's no more than rounding is only tested.
 - **No tributary water.** In each hour, a reach's outlets are credited with no more than their measured flow less the tributary water that's due, and with nothing if there's a gap. What's due has every reading of every tributary on the reach, after its travel and whatever its days of service, and the tributary water that passed the gauge above. While that gauge is beyond its curve, this is at least all that was due there. An hour that its readings and estimates don't wholly cover is a gap in what's due, whatever its days of service. A tributary below its curve counts as the curve's lowest flow, and one above it as a gap unless it has an estimate. If nothing is missing or lost, the outlets get all of the release that's due, and a tributary that rises never raises that hour's credit. All of this is about hourly means, with their estimates, and not what the river did between readings. A report begins early enough for a reach's own tributaries. That it does for those further up is only tested.
 - **Spells.** A day has enough exactly when its hourly means, with no estimate and no withdrawn reading, average the wetland's need, and it's never called short if it has a gap. Every day of a report's spell had enough, and no run is longer among the days when the release could be passing. Its `marked_days` are exactly those that have a mark. Its `days_with_estimates` is the longest run by the means with estimates.
 - **Readings.** No change alters or removes a saved reading. A datagram is answered `OK` only after a change that recorded each of its values has succeeded, under the key that its site then had.
 - **Permissions.** A command runs with the name and the role that its connection signed in with, and a crew's can only enter or remove a gauging. There's no other way to run a command or to record a reading.
 
-These are checked as the server runs: that a reach has one gauge at most, that a site's readings, curves and repairs come in order of time, and that its repairs of a kind don't overlap. So are the two rules above about saved readings and overlapping releases, on every write.
+These are checked as the server runs: that a reach has one gauge at most, that a site's readings, curves and repairs come in order of time, and that its repairs of a kind don't overlap. So is the rule above about saved readings, on every write.
 
 The rest is only tested:
 - Reading a request, and turning a date into a time.
 - Writing out a reply. That includes what FLOWS and REPAIRS list, and the dates and the longest spells that WATERING gives. GAPS is proved to find the runs in the hours that it's given, but that those are the hours that a report would count is only tested.
 - That a dam has no estimate, and the limits on a repair's time, reason and number.
+- That a whole report is the same in whatever order releases were entered, and whatever is ordered on other days or from other dams.
 - That a site which was silent, out of service and without an estimate while a release could be passing changes none of its totals.
 - Checking a token or a signature, and that no reply but KEY's depends on a site's key.
 - That acknowledged readings survive crashes and power failures.
 
-On a simulated river that doesn't follow the server's model, the volume delivered comes out 2% under the truth (test/season.py). A year's release past 500 sites, with 37 million readings, takes about 6 s to report and under 300 MB of memory (`test/largest.py 4`). Repairs are kept in memory, and 800,000 of them with 200-letter reasons add about 250 MB and under a second.
+On a simulated river that doesn't follow the server's model, the volume delivered comes out 2% under the truth (test/season.py). A year's release past 500 sites, with 37 million readings, takes about 6 s to report and under 300 MB of memory (`test/largest.py 4`). Repairs are kept in memory, and 800,000 of them with 200-letter reasons add about 250 MB and under a second. Sharing the year with 9,999 other releases adds about 0.1 s.
 
 ## The code
 - **main**, **talk** and **collector** serve the two ports. **protocol**, **datagram** and **access** check what comes in, and **commands** and **queries** carry it out.
