@@ -138,31 +138,39 @@ Tributary water is taken to arrive in full, so the dam's water bears all of a re
 Each report rounds by itself. So if several releases are all of a wetland's water, their credits can add up to slightly more than it measured: about 0.001 ML for each day on which they mix, and for each release, reach and outlet on the way.
 
 ## What's proved, and what's only tested
-The proofs run from the saved readings, curves, gaugings and repairs to the figures in a report. They hold for every calculation that finishes, and take the store's library on trust.
+The proofs run from the saved readings, curves, gaugings and repairs to the figures in a report. They're about what the records show, and not what the river did between readings. They hold for every calculation that finishes, and take the store's library on trust.
 
-- **The curve in force.** A height is converted by the curve that was entered for the time when it was measured. That curve is shifted only by the mean of two gaugings in a row that were made under it and disagree in the same direction. Every such pair does shift it, unless one of the two was already judged for the shift before. A gauging is passed over exactly when its flow is outside the shifted curve, and either its height is too or the extended line's height isn't from -100 to 3,000 m. The 10% or 1 cm within which a gauging agrees, and the verdicts that crews are given, are only tested.
-- **Marks.** A height that isn't withdrawn is marked exactly when it's beyond its curve, and one that isn't gets a flow between those of its neighbouring points. The exact flow is only tested. A mark is carried into its hour and its day, and onto all credit that depends on that hour, in its own reach and those below. Neither a gap nor an estimate removes it.
-- **Hourly means.** Each hour has the mean flow of the site's saved readings, second by second, with none left out. A reading gives no flow if a saved withdrawal covers the time when it was measured. A saved estimate counts in just those seconds that have come and in which no reading gives a flow, and for a tributary above its curve it's raised to the curve's highest flow. An hour is a gap exactly when it has a second with no estimate in which a reading gave no flow, or none stood while the site was in service.
-- **Estimates.** An hour is `filled` exactly when an estimate was used in it, and any other hour is just what it would be with no estimates. That dependence is carried as a mark is, onto all credit in its own reach and those below. A line's `estimated` is that credit, and the total's is the wetlands' sum. That a line's `release` less its `estimated` is no more than it would get with no estimates, apart from rounding, is only tested.
-- **Repairs.** One is accepted only if it overlaps no other of its kind at its site, and is refused as an overlap only if it does. Entering or taking back a repair changes nothing else that's saved. That every answer is then restored is only tested.
-- **A report's lines.** Every reach and site of the river has a line, which has that site's own water, marks, gaps and filled hours, whatever its days of service, and its own outlet's credit. No line is credited with more than its `all`, and a tributary's with nothing. That a reach's outlets share its credit in proportion to their flows is only tested.
-- **No more than left the dam.** In each hour, a release has its order if the dam's flow covers all of that day's saved orders, and otherwise its proportion of the flow, rounded down. So one that's alone has the lesser of its order and the flow. The totals add up to what was released, and none is negative. How the release shares losses with the dam's other water, and whether a shortfall is called lost, unverified or travelling, are only tested.
-- **Releases together.** The shares of an hour's flow that a dam's releases get add up to no more than that flow, and to all of it that was ordered, apart from rounding. So together they're credited with no more than it let out. Once its dam is found, an order is refused only if it's too long or there's no room, and saving or removing one changes no other order. At a wetland, rounding can put their sum slightly above what it measured. That it's no more than rounding is only tested.
-- **No tributary water.** In each hour, a reach's outlets are credited with no more than their measured flow less the tributary water that's due, and with nothing if there's a gap. What's due has every reading of every tributary on the reach, after its travel and whatever its days of service, and the tributary water that passed the gauge above. While that gauge is beyond its curve, this is at least all that was due there. An hour that its readings and estimates don't wholly cover is a gap in what's due, whatever its days of service. A tributary below its curve counts as the curve's lowest flow, and one above it as a gap unless it has an estimate. If nothing is missing or lost, the outlets get all of the release that's due, and a tributary that rises never raises that hour's credit. All of this is about hourly means, with their estimates, and not what the river did between readings. A report begins early enough for a reach's own tributaries. That it does for those further up is only tested.
-- **Spells.** A day has enough exactly when its hourly means, with no estimate and no withdrawn reading, average the wetland's need, and it's never called short if it has a gap. Every day of a report's spell had enough, and no run is longer among the days when the release could be passing. Its `marked_days` are exactly those that have a mark. Its `days_with_estimates` is the longest run by the means with estimates.
-- **Readings.** No change alters or removes a saved reading. A datagram is answered `OK` only after a change that recorded each of its values has succeeded, under the key that its site then had.
-- **Permissions.** A command runs with the name and the role that its connection signed in with, and a crew's can only enter or remove a gauging. There's no other way to run a command or to record a reading.
+These are proved:
+- **The curve in force.** A height is converted by the curve that was entered for the time when it was measured.
+- **Shifts.** A curve is shifted only by the mean of two gaugings in a row under it that disagree in the same direction. Every such pair makes a shift, unless one of the two was already used for the shift before. A gauging is passed over only when it's too far outside the curve, as NOTES.md defines.
+- **Marks.** A height is marked exactly when it's beyond its curve and isn't withdrawn. A height within its curve gets a flow between those of the points on either side. A mark stays on its hour and its day, even if they have a gap or an estimate.
+- **Hourly means.** Each hour has the mean flow of all the site's saved readings, second by second. A withdrawn reading gives no flow. An hour is a gap exactly when, for some second that has no estimate, a reading gave no flow or the site was silent while in service.
+- **Estimates.** An estimate counts only in seconds that have passed and in which no reading gives a flow. An hour is `filled` exactly when one was used, and any other hour is what it would be with no estimates.
+- **Marked and estimated credit.** Credit is `marked` or `estimated` if it's worked out from such an hour, in its own reach or one above. The exception is an hour in which a reach has a gap. Then only its gauge's own mark or estimate is sure to reach the credit below.
+- **Repairs.** A repair is never accepted if it overlaps another of its kind at its site, and never refused as an overlap if it doesn't. Entering or taking back one changes nothing else that's saved.
+- **A report's lines.** Every reach and site of the river has a line. It has that site's own water, marks, gaps and filled hours, for the hours when the release could be passing. No line is credited with more than its `all`, and a tributary is credited with nothing.
+- **No more than left the dam.** In each hour, a release gets its order if the dam's measured flow covers all of that day's orders, and otherwise its proportion of that flow, rounded down. These shares add up to no more than the flow. A report's totals add up to what was released, and none is negative.
+- **Orders.** Saving or removing a release changes no other order. Once its dam has been checked, a release is refused only if it's too long or there's no room.
+- **No tributary water.** In each hour, a reach credits a release with no more than its outlets measured, less the tributary water that was due. It credits nothing if there's a gap, and all that was due if nothing is missing or lost. A tributary that rises never raises that hour's credit. "Reading a report" lists the ways in which the readings can miss tributary water.
+- **The tributary water that's due.** It includes every tributary on the reach, after its travel, and the tributary water that passed the gauge above. If that gauge is beyond its curve, all that was due there counts. A tributary below its curve counts as the curve's lowest flow. One above it is a gap, or with an estimate counts as at least the curve's highest flow.
+- **Spells.** A day has enough exactly when its hourly means, from readings alone, average the wetland's need. It's never called short if it has a gap. A report's spell is the longest run of such days while the release could be passing, and its `marked_days` are those that have a mark. `days_with_estimates` is the longest run when estimates count too.
+- **Readings.** No change alters or removes a saved reading. A datagram is answered `OK` only once each of its values is saved, under the key that its site then had.
+- **Permissions.** A command runs with the name and the role that its connection signed in with, and a crew can only enter or remove a gauging. There's no other way to run a command or to record a reading.
 
-These are checked as the server runs: that a reach has one gauge at most, that a site's readings, curves and repairs come in order of time, and that its repairs of a kind don't overlap. So is the rule above about saved readings, on every write.
+**A report's lines don't show every gap, mark or estimate that bears on it.** Other hours can matter too, if a tributary has a travel time or a reach spreads its water. A gap in one of them, at a pump, a wetland or a tributary, can even turn delivered water into `lost` in a reach below, with no warning. REVIEWS.md has the cases. So check GAPS for the days around a release as well.
+
+The server checks as it runs that a reach has one gauge at most, that a site's readings, curves and repairs come in order of time, that its repairs of a kind don't overlap, and that no write alters a saved reading.
 
 The rest is only tested:
-- Reading a request, and turning a date into a time.
-- Writing out a reply. That includes what FLOWS and REPAIRS list, and the dates and the longest spells that WATERING gives. GAPS is proved to find the runs in the hours that it's given, but that those are the hours that a report would count is only tested.
-- That a dam has no estimate, and the limits on a repair's time, reason and number.
-- That a whole report is the same in whatever order releases were entered, and whatever is ordered on other days or from other dams.
-- That a site which was silent, out of service and without an estimate while a release could be passing changes none of its totals.
-- Checking a token or a signature, and that no reply but KEY's depends on a site's key.
-- That acknowledged readings survive crashes and power failures.
+- **Requests.** Reading a request or a datagram, turning a date into a time, and handing each command to the proved code. That a dam has no estimate, and the limits on a repair's time, reason and number.
+- **Replies.** Writing them out, including what FLOWS, REPAIRS and WATERING list. That GAPS looks at the same hours as a report would.
+- **Curves.** The exact flow that a height gives, the 10% or 1 cm within which a gauging agrees, and the verdicts that crews are given. That reports use every shift that's found.
+- **Dividing the water.** How much of a loss a release bears, and whether it's called lost, unverified or travelling. That every outlet takes the same mixture, which decides how much tributary water goes on to the next reach. That a report begins early enough for the tributaries of the reaches above.
+- **Several reports together.** That they see the same flow at the dam, and together get no more than a wetland measured, apart from rounding. That a report doesn't depend on the order in which releases were entered, or on orders for other days or other dams.
+- **Repairs.** That taking one back restores every answer. That a line's `release` less its `estimated` is no more than it would get with no estimates, apart from rounding.
+- **Sites that are added later.** That a site changes none of a report's totals if it was silent, out of service and without an estimate while the release could be passing. This is tested only on a river's last reach, and for a tributary with no travel time. Elsewhere it can fail, as described above.
+- **Secrets.** Checking a token or a signature, and that no reply but KEY's depends on a site's key.
+- **Crashes.** That acknowledged readings survive crashes and power failures.
 
 On a simulated river that doesn't follow the server's model, the volume delivered comes out 2% under the truth (test/season.py). A year's release past 500 sites, with 37 million readings, takes about 6 s to report and under 300 MB of memory (`test/largest.py 4`). Repairs are kept in memory, and 800,000 of them with 200-letter reasons add about 250 MB and under a second. Sharing the year with 9,999 other releases adds about 0.1 s.
 
