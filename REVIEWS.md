@@ -49,3 +49,36 @@ These gaps are already described, and the owner has accepted most of them. Each 
 - Once the bridge was retired, 280 of a release's 300 ML was `lost` above it, while the lagoon below ran at 560.
 - A day's gap at the dam lowered `released` from 900 to 600, with `unverified=0.000`. Only the dam's `gaps=24` shows it.
 - Rounding gave 300 releases on one day 100.2 ML in all, at a wetland that measured 100.
+
+## 2027-01-09, a second look
+No new bug was found, though the first question below comes close. **The bug above is still there,** with the same figures. This review looked at curves, gaugings, storage and load, on the built server, with the same conventions as above.
+
+### What was tried
+- 600 drawn wetlands at +10:00, +09:30 and -03:00, against a model of NOTES.md's rules. They had several curves, over 300 shifts in all, repairs and irregular readings, entered in any order. Every line of GAUGINGS, FLOWS, GAPS and WATERING agreed.
+- Data that was saved by the first version, and by the last before shared days, after a stop and after a kill. Listings and keys survived. 80 releases that had their days to themselves reported exactly as before shared days.
+- Each file of a folder with 3 million readings was removed, halved or had a bit changed. The server refused to start, answered `ERR down`, or gave the same answers. Writes got `ERR down` once the folder was moved, removed or replaced in use, or the journal couldn't grow. 30 kills lost none of 8.8 million acknowledged readings.
+- A year of readings each minute from 150 sites, or 79 million. A report took 37 s, and eight at once took 195 s and under 400 MB, while other tests ran. No gauge waited over 0.04 s.
+- Signatures cut short, empty datagrams, a leap second, times before 1970, 2,000 commands sent without waiting, 900 idle strangers, 30 slow readers, replaying SITES, and removing a site with all the entries that it has room for.
+- The limit on wrong tokens wasn't tried, since it doesn't apply to a local address.
+
+### For the owner to decide
+Questions 1 to 4 each start afresh from this river. From 1 to 3 October, top is steady at 400 ML/day, bridge at 250 and lagoon at 120. The report has `delivered=360.000 passed=750.000 lost=90.000`, and lagoon has `days=3`.
+```text
+DAM top
+REACH upper top 0 1
+GAUGE bridge upper
+WETLAND lagoon upper 100
+RELEASE spring top 2025-10-01 2025-10-03 400
+```
+1. **Should extending a river change its old reports?** Next year, add a gauge further down, by `REACH lower bridge 0 1`, `GAUGE weir lower` and `SERVICE weir 2026-06-01 2099-12-31`. Spring now has `passed=0.000 lost=840.000`, with `gaps=0` everywhere. Once the weir has a reading, that can't be taken back. Rule 9 is meant to stop a new gauge from doing this. It isn't counted as a bug only because the REACH alone does it, and README.md says that water past a silent gauge counts as lost. But a gauge can't be added there without a reach, and a reach has no days of service.
+2. **Should a shift be limited, or show in a report?** Both of these follow the rules, and leave every line with `marked=0.000` and `beyond=0`:
+   - Lagoon reads 0 m throughout, so `delivered=0.000`. In March a crew twice measured 900 ML/day at 0.8 m. That moves the foot of the curve too, so the dry lagoon has `delivered=300.000` and `days=3`, and WATERING says `enough flow=100.000 data=good`.
+   - A gauging of 100 ML/day at 0.115 m in March 2025 is `suspect`. In March 2026, a crew types 0.19 m for 0.09, with 90 ML/day. The two are 15 and 100 mm off, and a year apart, but shift the curve from March 2025. Spring then has `delivered=189.000` and `days=0`. Nothing records who entered or removed a gauging.
+3. **Should a wetland's need be dated?** Sending `WETLAND lagoon upper 150` for a new season takes spring's spell from `days=3` to `days=0`. NOTES.md says that corrected travel times apply to old reports, but doesn't mention needs.
+4. **May a spell count hours when the release couldn't be passing?** It counts the whole of every day that those hours touch. With `REACH upper top 1 1`, a release on 1 October alone has `days=2`. In another run with that delay, the lagoon was dry until a creek rose at 03:00 on 2 October, after the release had passed. Its line had `release=0.000`, `all=0.000` and `days=1`.
+5. **Should one bad value refuse a whole datagram?** A pump sent a day's eight readings, and one was `-0.001`. It got `ERR bad_flow` with only the first time, and none was saved. `NaN` and `0.30000000000000004` do the same. README.md doesn't tell a gauge to send the rest again without it.
+
+These gaps are already described, and the last review didn't try them. None gave a mark or a gap:
+- A release of 400 ML that all arrived, but six hours later than its reach's delay, had `delivered=300.000 lost=100.000`.
+- A creek's water that arrived six hours later than its travel says had 100 ML credited, to a release that all soaked away. README.md says that the credit relies on travel times, but NOTES.md's list of exceptions to rule 4 leaves this out.
+- With a release of 200 ML, a creek's 800 and a wetland that got 800, the report had `delivered=0.000`. A loss shared in proportion would give 160.
