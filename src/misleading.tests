@@ -1,0 +1,83 @@
+// The owner's cases of reports that could mislead a manager. Days are in 2025.
+import time
+import ./session { ask, gauge_day, run, state_after }
+import ./state { State }
+
+// At each of the sites, a millimetre is 1 ML/day.
+fn add_curves(edit state: State, sites: [Str]) {
+  for site in sites {
+    run(edit state, "CURVE {site} 2025-01-01T00:00:00+10:00 0:0 1:1000")
+  }
+}
+
+fn date(day: Str) -> time.Date { time.Date.parse("2025-{day}") else panic("it's a date") }
+
+fn steady(edit state: State, site: Str, first: Str, last: Str, value: Str) {
+  for day in date(first).through(date(last)) { gauge_day(edit state, site, "{day}", value) }
+}
+
+// Returns the line of the report that begins with some words.
+fn reported(edit state: State, start: Str) -> Text {
+  reply = ask(edit state, "REPORT spring")
+  reply.lines().first_where(line => line.starts_with("{start} ")) else panic("there's no such line")
+}
+
+// The lower reach spreads its water over two days, and loses half of it.
+fn long_river() -> State {
+  var state = state_after("""
+    DAM top
+    REACH upper top 0 1
+    GAUGE bridge upper
+    REACH lower bridge 0 48
+    WETLAND lagoon lower 100
+    RELEASE spring top 2025-10-01 2025-10-01 400
+    """)
+  add_curves(edit state, ["top", "bridge", "lagoon"])
+  for (site, height) in [("top", "0.4"), ("bridge", "0.4"), ("lagoon", "0.2")] {
+    steady(edit state, site, "09-28", "10-04", height)
+  }
+
+  state
+}
+
+// The owner gives the long river's volumes to within 0.01 ML.
+fn expect_totals_near(edit state: State, volumes: [(Str, F64)]) {
+  words = reported(edit state, "total").words().map(word => Text(word))
+  for (name, volume) in volumes {
+    figures = words.filter_map(word => word.strip_prefix("{name}=")?.to_float())
+    expect figures.size == 1 and (figures[0] - volume).abs() <= 0.01
+  }
+}
+
+// ## An outage upstream
+
+const measured_totals = [("delivered", 200.0), ("lost", 200.0), ("unverified", 0.0)]
+const outage_totals = [("delivered", 111.348), ("lost", 52.083), ("unverified", 236.568)]
+
+fn river_with_outage() -> State {
+  var state = long_river()
+  run(edit state, "PUMP farm upper")
+  steady(edit state, "farm", "09-28", "09-29", "0")
+  steady(edit state, "farm", "10-01", "10-04", "0")
+  state
+}
+
+const outage_estimate = "ESTIMATE farm 2025-09-30T00:00:00+10:00 2025-10-01T00:00:00+10:00 0 idle"
+
+test "a pump's silence on the day before a release leaves water below unverified, and not lost" {
+  var state = river_with_outage()
+  expect_totals_near(edit state, outage_totals)
+
+  run(edit state, outage_estimate)
+  expect_totals_near(edit state, measured_totals + [("estimated", 147.916)])
+}
+
+test "so does a pump that should have reported until the release began" {
+  var state = long_river()
+  before = reported(edit state, "total")
+  run(edit state, "PUMP farm upper\nSERVICE farm 2025-01-01 2025-09-30")
+  expect_totals_near(edit state, outage_totals)
+
+  run(edit state, "SERVICE farm 2025-01-01 2025-09-28")
+  expect reported(edit state, "total") == before
+}
