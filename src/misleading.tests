@@ -1,5 +1,7 @@
-// The owner's cases of reports that could mislead a manager. Days are in 2025.
+// Reports that could mislead a manager. The owner's cases are in 2025, and drawn rivers in 2020.
+import random
 import time
+import ./drawn { draw_river, report_on }
 import ./session { ask, gauge_day, run, state_after }
 import ./state { State }
 
@@ -80,4 +82,16 @@ test "so does a pump that should have reported until the release began" {
 
   run(edit state, "SERVICE farm 2025-01-01 2025-09-28")
   expect reported(edit state, "total") == before
+}
+
+test "no reach loses more for want of a reading, wherever and whenever that's missing" (seed: u32) {
+  var rng = random.new(seed)
+  river = draw_river(edit rng)
+  whole = report_on(river.entered())
+
+  // A spread carries what it rounds off from one hour to the next. So in each of three reaches, a
+  // gap can move a unit, which is 42 litres, into any of the 69 hours that a release takes to pass.
+  for i, reach in report_on(river.with_outages(edit rng).entered()).reaches {
+    expect reach.passage.lost <= whole.reaches[i].passage.lost + 3 * 69
+  }
 }

@@ -1,0 +1,98 @@
+// Draws rivers of any shape, with a release on the first of March, for tests of whole reports.
+import random
+import ./accounting { Report }
+import ./calendar { Calendar }
+import ./layout { Kind, Reach }
+import ./readings { Reading }
+import ./session { first_of_march, run, state_after }
+import ./state { State }
+import ./units { Name, Travel }
+
+// A site reads every three hours, through these hours from the start of the release.
+pub const first_hour = -120
+pub const end_hour = 168
+
+// `values` has a flow in ML/day for each reading, or none where it's silent. At a site that has a
+// curve, a flow over 500 is beyond it.
+pub data Post { name: Name, kind: Kind, values: List<Int?> }
+
+// The reaches are named r1, r2 and so on, and the gauges that end them g1, g2. The dam is g0.
+pub data River { travels: List<Travel>, posts: List<Post> }
+
+pub fn draw_travel(edit rng: random.Rng) -> Travel {
+  Travel { delay: rng.below(2) * rng.below(9), spread: 1 + rng.below(2) * rng.below(16) }
+}
+
+// It's sometimes dry, and now and then in flood.
+pub fn draw_post(edit rng: random.Rng, name: Str, kind: Kind) -> Post {
+  usual = if kind is :dam | :gauge(_) { 400 } else { 60 }
+  var values = List<Int?>()
+  for _ in first_hour..end_hour by 3 {
+    values.push(match rng.below(40) {
+      0 => 500 + rng.below(100)
+      1..=4 => 0
+      else => usual / 2 + rng.below(usual / 2)
+    })
+  }
+
+  Post { name: Name(name), kind, values }
+}
+
+// It has one to three reaches, each with a gauge, and every site reports throughout.
+pub fn draw_river(edit rng: random.Rng) -> River {
+  var river = River { travels: [], posts: [draw_post(edit rng, "g0", :dam)] }
+  for number in 1..=rng.between(1, 3) {
+    river.travels.push(draw_travel(edit rng))
+    reach = Name("r{number}")
+    kinds: [Kind; 3] = [:tributary(reach, draw_travel(edit rng)), :pump(reach), :wetland(reach, 1)]
+    for kind in kinds {
+      if rng.below(3) > 0 {
+        river.posts.push(draw_post(edit rng, "{kind.word()}{number}", kind))
+      }
+    }
+
+    river.posts.push(draw_post(edit rng, "g{number}", :gauge(reach)))
+  }
+
+  river
+}
+
+// Silences a few of the readings from the days around the release.
+pub fn River.with_outages(self, edit rng: random.Rng) -> River {
+  var river = copy self
+  for _ in 0..=rng.below(4) {
+    post = rng.below(river.posts.size)
+    river.posts[post].values[(rng.between(-36, 72) - first_hour) / 3] = none
+  }
+
+  river
+}
+
+pub fn Post.enter(self, edit state: State) {
+  state.layout.declare_site(@name, @kind)
+  if @kind is not :pump(_) {
+    run(edit state, "CURVE {@name} 2020-01-01T00:00:00Z 0:0 0.5:500")
+  }
+
+  for i, value in @values {
+    flow = value else continue
+    reading: Reading = if @kind is :pump(_) { :flow(1_000 * flow) } else { :height(flow) }
+    state.readings.record(@name, first_of_march + 1h * (first_hour + 3 * i), reading)
+  }
+}
+
+pub fn River.entered(self) -> State {
+  var state = state_after("DAM g0\nRELEASE autumn g0 2020-03-01 2020-03-01 300")
+  for i, travel in @travels {
+    reach = Name("r{i + 1}")
+    state.layout.declare_reach(reach, Reach { head: Name("g{i}"), travel })
+    state.layout.declare_site(Name("g{i + 1}"), :gauge(reach))
+  }
+
+  for post in @posts { post.enter(edit state) }
+  state
+}
+
+pub fn report_on(state: State, now: Moment = session.now) -> Report {
+  accounting.report(state, state.releases.get(Name("autumn")), Calendar { utc_offset: 10h, now })
+}
