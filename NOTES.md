@@ -54,7 +54,7 @@
 - Outside its days of service, a site is taken to be dry only while it's silent and has no estimate. A height that gives no flow is still a gap.
 - If a river's gauge, with its estimates, covers only part of an hour outside its days of service, that part counts in its own reach. The release that it shows is then unverified in the reach below.
 - A river's gauge that's beyond its curve may understate the flow. So all of the tributary water that was due there goes on to the next reach, even if pumps and wetlands took some. If what was due had a gap, so does what goes on.
-- Water that passes a gauge in an unverified hour counts as a tributary's from there on.
+- Water that passes a gauge in an unverified hour counts as a tributary's from there on. In every hour when any of it could be due at the foot of a reach below, the release that isn't credited there is `unverified`, and not `lost`. A gauge that reads no flow in an hour passes none of it on.
 - A report goes up to the last whole hour. Its volumes are rounded down, so they may miss their total by a few thousandths.
 - A report is worked out afresh each time, so late readings, repairs, backdated curves and corrected travel times all apply to it. No earlier version is kept.
 - Each report rounds by itself. So if several releases are all of a wetland's water, their credits can add up to slightly more than it measured: about 0.001 ML for each day on which they mix, and for each release, reach and outlet on the way.

@@ -28,7 +28,7 @@ pub data Passage {
   offtakes: List<Credit>,
   passed: Credit,  // It went on past the foot.
   lost: Volume,
-  unverified: Volume,  // It was due while a site had no flow on record.
+  unverified: Volume,  // It was due in a gap, or along with water from one further up.
   travelling: Volume,  // It isn't due until after the period.
 }
 
@@ -90,6 +90,7 @@ fn spread_out(entering: [Water], spread: Spread) -> List<Water> {
   marked = window_sums(entering, spread, it => if it.quality.is_marked { 1 } else { 0 })
   missing = window_sums(entering, spread, it => if it.quality.has_gap { 1 } else { 0 })
   estimated = window_sums(entering, spread, it => if it.quality.is_estimated { 1 } else { 0 })
+  doubtful = window_sums(entering, spread, it => if it.is_in_doubt { 1 } else { 0 })
 
   var leaving = List<Water>(), carried = 0
   for hour in 0..release.size {
@@ -102,6 +103,7 @@ fn spread_out(entering: [Water], spread: Spread) -> List<Water> {
     prove (marked[hour] > 0) == has_any_mark(window(entering, hour, spread))
     prove (missing[hour] > 0) == has_any_gap(window(entering, hour, spread))
     prove (estimated[hour] > 0) == has_any_estimate(window(entering, hour, spread))
+    prove (doubtful[hour] > 0) == has_any_doubt(window(entering, hour, spread))
 
     carried += release[hour]
     leaving.push(Water {
@@ -113,6 +115,7 @@ fn spread_out(entering: [Water], spread: Spread) -> List<Water> {
         has_gap: missing[hour] > 0,
         is_estimated: estimated[hour] > 0,
       },
+      is_in_doubt: doubtful[hour] > 0,
     })
 
     carried %= spread
@@ -205,20 +208,23 @@ fn follow_reach(
     invariant stream == passing(ledger)
     invariant every i, credit in offtakes { is_credit(credit, outflow(ledger, i)) }
     invariant volume_of(offtakes) + release_in(stream) == ledger.sum(it => release_in(it.shares))
+    invariant lost == ledger.sum(it => it.lost())
+      and unverified == ledger.sum(it => it.unverified())
 
     outlets = stretch.offtakes.map(offtake => offtake[hour]) + [stretch.foot[hour]]
     shares = water.divide(due[hour], outlets)
     add_shares(edit offtakes, shares[..offtakes.size])
-    onward = water.past_gauge(shares[offtakes.size], due[hour], stretch.foot[hour])
+    is_in_doubt = not water.can_show_loss(due[hour], outlets)
+    onward = water.past_gauge(shares[offtakes.size], due[hour], stretch.foot[hour], is_in_doubt)
     stream.push(onward)
-    spec entry = Settlement { due: due[hour], shares, onward }
+    spec entry = Settlement { due: due[hour], is_in_doubt, shares, onward }
     prove passing(ledger + [entry]) == passing(ledger) + [onward]
     prove outlets == stretch.outlets(hour)
 
     ledger = proof_only(ledger + [entry])
 
     shortfall = due[hour].release - credit_of(shares).volume
-    if water.can_verify(due[hour], outlets) { lost += shortfall } else { unverified += shortfall }
+    if is_in_doubt { unverified += shortfall } else { lost += shortfall }
   }
 
   travelling = credit_of(due[hours..]).volume

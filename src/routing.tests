@@ -105,3 +105,17 @@ test "an estimate travels as a mark does, through a tributary, a spread and the 
     Credit { volume: 210, marked: 180, estimated: 120 },
   ]
 }
+
+test "water that passes a gauge unverified puts losses in doubt, as far down as any of it goes" {
+  (passing_first, passing_second, unverified) =
+    each((1, 60, [0, 0, 30]), (0, 60, [0, 0, 0]), (1, 0, [0, 0, 0]))
+  var first = plain_reach(0, 1, [passing_first, 60, 0, 0])
+  first.offtakes.push(good([0, 0, 0, 0]))
+  first.offtakes[0][0].quality.has_gap = true
+  second = plain_reach(0, 1, [passing_second, 60, 0, 0])
+
+  // The third reach mixes each hour with the next, and loses it all.
+  passages = follow([0, 60, 0, 0], [first, second, plain_reach(0, 2, [0, 0, 0, 0])])
+  expect passages.map(it => it.unverified) == unverified
+  expect passages[2].lost == 60 - unverified[2]
+}

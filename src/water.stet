@@ -11,6 +11,8 @@ pub data Water {
   other: Amount = 0,      // The rest of what left the dam.
   tributary: Amount = 0,  // All that can't be shown to have come from the dam.
   quality: Quality = Quality {},
+  // Some of it passed a gauge unverified, so it may be the dam's after all.
+  is_in_doubt: Bool = false,
 }
 
 pub fn Water.total(self) -> Int { @release + @other + @tributary }
@@ -20,6 +22,7 @@ pub fn Water.add(edit self, joining: Water) {
   @other += joining.other
   @tributary += joining.tributary
   @quality = @quality.with_flaws_of(joining.quality)
+  if joining.is_in_doubt { @is_in_doubt = true }
 }
 
 // What's ordered from a dam in an hour, for one release and for all of them together.
@@ -140,6 +143,12 @@ pub fn can_verify(due: Water, outlets: [Hour]) -> Bool {
   not due.quality.has_gap and outlets.all(outlet => not outlet.quality.has_gap)
 }
 
+// Water that's in doubt is taken to arrive in full, as a tributary's is, so it can make the release
+// seem to be lost.
+pub fn can_show_loss(due: Water, outlets: [Hour]) -> Bool {
+  can_verify(due, outlets) and not due.is_in_doubt
+}
+
 pub spec fn has_gap_in(due: Water, outlets: [Hour]) -> Bool {
   due.quality.has_gap or any outlet in outlets { outlet.quality.has_gap }
 }
@@ -219,8 +228,12 @@ pub fn divide(due: Water, outlets: [Hour]) -> List<Water> {
 // A gauge that's beyond its curve may understate the flow, and the tributary water that it missed
 // could pass for the release further down. So then all that was due goes on, and so does any gap.
 // One that's silent may miss any amount, so that's a gap below it even when it's out of service.
-pub fn past_gauge(share: Water, due: Water, gauge: Hour) -> Water {
+pub fn past_gauge(share: Water, due: Water, gauge: Hour, is_in_doubt: Bool) -> Water {
   claim result.release == share.release and result.other == share.other
+
+  // **Doubt.** If the hour is in doubt, so is any water that goes on, however little.
+  claim result.is_in_doubt == (is_in_doubt and result.total() > 0)
+
   claim result.quality.is_marked or not share.quality.is_marked
   claim if gauge.quality.is_marked {
     result.tributary >= max(share.tributary, due.tributary)
@@ -243,5 +256,6 @@ pub fn past_gauge(share: Water, due: Water, gauge: Hour) -> Water {
     onward.quality = onward.quality.with_flaws_of(due.quality)
   }
 
+  onward.is_in_doubt = is_in_doubt and onward.total() > 0
   onward
 }

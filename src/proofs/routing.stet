@@ -8,6 +8,7 @@ spec fn is_spread(water: Water, sources: [Water], spread: Spread) -> Bool {
     and water.quality.is_marked == has_any_mark(sources)
     and water.quality.has_gap == has_any_gap(sources)
     and water.quality.is_estimated == has_any_estimate(sources)
+    and water.is_in_doubt == has_any_doubt(sources)
 }
 
 spec fn is_joined(
@@ -26,6 +27,7 @@ spec fn is_joined(
     and after.other == before.other + other_in(sources) / travel.spread
     and after.tributary == before.tributary + tributary_in(sources).ceil_div(travel.spread)
     and after.quality == Quality { is_marked: has_mark, has_gap, is_estimated }
+    and after.is_in_doubt == (before.is_in_doubt or has_any_doubt(sources))
 }
 
 proof fn tributary_joins(

@@ -42,6 +42,10 @@ spec fn has_any_estimate(stream: [Water]) -> Bool {
   any water in stream { water.quality.is_estimated }
 }
 
+spec fn has_any_doubt(stream: [Water]) -> Bool {
+  any water in stream { water.is_in_doubt }
+}
+
 // The water is what's due at a reach's foot in an hour. Each kind is an even share of what's
 // arriving, to within the rounding.
 spec fn is_due(
@@ -63,11 +67,21 @@ spec fn is_due(
     and due.tributary
       == tributary_in(from_above).ceil_div(travel.spread) + tributaries.sum(it => it.due(hour))
     and due.quality == Quality { is_marked: has_mark, has_gap, is_estimated }
+    and due.is_in_doubt == has_any_doubt(from_above)
 }
 
 // What was due at a reach's foot in an hour, what left by each offtake and then by the river, and
 // what the next reach begins with.
-pub data Settlement { due: Water, shares: List<Water>, onward: Water }
+pub data Settlement { due: Water, is_in_doubt: Bool, shares: List<Water>, onward: Water }
+
+// The release that was due and isn't credited is unverified if the hour is in doubt, or else lost.
+spec fn Settlement.lost(self) -> Int {
+  if @is_in_doubt { 0 } else { @due.release - release_in(@shares) }
+}
+
+spec fn Settlement.unverified(self) -> Int {
+  if @is_in_doubt { @due.release - release_in(@shares) } else { 0 }
+}
 
 // A reach's settlement for each hour.
 pub type Ledger = List<Settlement>
@@ -88,10 +102,13 @@ spec fn is_settled(entry: Settlement, entering: [Water], stretch: Stretch, hour:
 
   is_due(entry.due, entering, stretch.travel, stretch.tributaries, hour)
     and water.are_shares(entry.shares, entry.due, stretch.outlets(hour))
+    and entry.is_in_doubt
+      == (entry.due.is_in_doubt or water.has_gap_in(entry.due, stretch.outlets(hour)))
     and entry.onward == water.past_gauge(
       at(entry.shares, stretch.offtakes.size),
       entry.due,
       hour_at(stretch.foot, hour),
+      entry.is_in_doubt,
     )
 }
 
@@ -132,6 +149,8 @@ pub spec fn is_followed(
     and is_credit(passage.passed, passing(ledger))
     and volume_of(passage.offtakes) + passage.passed.volume
       == ledger.sum(it => release_in(it.shares))
+    and passage.lost == ledger.sum(it => it.lost())
+    and passage.unverified == ledger.sum(it => it.unverified())
 }
 
 // A reach begins with the water that passed the foot of the one above.
