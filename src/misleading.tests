@@ -95,3 +95,39 @@ test "no reach loses more for want of a reading, wherever and whenever that's mi
     expect reach.passage.lost <= whole.reaches[i].passage.lost + 3 * 69
   }
 }
+
+// ## A second season
+
+fn short_river(lagoon: Str = "0.12") -> State {
+  var state = state_after("""
+    DAM top
+    REACH upper top 0 1
+    GAUGE bridge upper
+    WETLAND lagoon upper 100
+    RELEASE spring top 2025-10-01 2025-10-03 400
+    """)
+  add_curves(edit state, ["top", "bridge", "lagoon"])
+  for (site, height) in [("top", "0.4"), ("bridge", "0.25"), ("lagoon", lagoon)] {
+    steady(edit state, site, "10-01", "10-03", height)
+  }
+
+  state
+}
+
+const seasons = ["SERVICE creek 2025-09-01 2025-12-31", "SERVICE creek 2026-09-01 2026-12-31"]
+
+// The creek has no readings.
+fn river_with_seasons(first: Int = 0) -> State {
+  var state = short_river()
+  run(edit state, "TRIBUTARY creek upper 0 1\n{seasons[first]}\n{seasons[1 - first]}")
+  add_curves(edit state, ["creek"])
+  state
+}
+
+test "a creek's second season leaves its first as it was" {
+  var state = river_with_seasons(first: each(0, 1))
+  expect reported(edit state, "total")
+    .contains(" delivered=0.000 pumped=0.000 passed=0.000 lost=0.000 unverified=1200.000 ")
+  expect reported(edit state, "tributary creek").contains(" gaps=72 ")
+  expect ask(edit state, "SITES").contains("upper 0 1\n{seasons.join("\n")}\nWETLAND")
+}
