@@ -1,0 +1,54 @@
+import ./session { ask, first_of_march, run, state_after }
+import ./state { State }
+import ./units
+
+// Some days of March 2020 at one of two pumps, which never report.
+data Season { site: Pump, first: Day, more_days: Few }
+type Pump = cotton | rice
+type Day = Int where 1 <= it <= 12
+type Few = Int where 0 <= it <= 3
+
+fn march(day: Int) -> Text { "2020-03-{day.zero_pad(2)}" }
+
+fn Season.has(self, day: Int) -> Bool { @first <= day <= @first + @more_days }
+
+fn Season.command(self) -> Text {
+  "SERVICE {@site.name} {march(@first)} {march(@first + @more_days)}"
+}
+
+fn pumps() -> State {
+  state_after("DAM dam\nREACH reach dam 0 1\nPUMP cotton reach\nPUMP rice reach")
+}
+
+// Each pump is listed with its seasons, and has to report in them, or always if it has none.
+fn expect_seasons(edit state: State, seasons: [Season]) {
+  var lines = List<Text>()
+  for site in Pump.all {
+    own = seasons.filter(it => it.site == site).sorted_by(it => it.first)
+    lines += ["PUMP {site.name} reach"] + own.map(it => it.command())
+    for day in 1..=16 {
+      midnight = first_of_march + 24h * (day - 1)
+      all_day = "OK 1\n{units.format_time(midnight)} {units.format_time(midnight + 24h)}"
+      expect ask(edit state, "GAPS {site.name} {march(day)} {march(day)}")
+        == if own.is_empty() or own.any(it => it.has(day)) { all_day } else { "OK 0" }
+    }
+  }
+
+  expect ask(edit state, "SITES").ends_with("reach dam 0 1\n{lines.join("\n")}")
+}
+
+test "a period of service stands until its site gets another that shares a day with it" (
+  entered: [Season],
+) {
+  var state = pumps(), standing = List<Season>()
+  for season in entered {
+    run(edit state, season.command())
+    for day in 1..=16 {
+      standing.retain(it => not (it.site == season.site and it.has(day) and season.has(day)))
+    }
+
+    standing.push(season)
+  }
+
+  expect_seasons(edit state, standing)
+}
