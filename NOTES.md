@@ -80,5 +80,5 @@
 - A site or a reach can't be moved. A site can't be removed if it has readings, releases or a reach below it, nor a reach if it has sites.
 - Names are 1 to 32 lower-case letters, digits and hyphens. Heights are from -100 to 3,000 m, and a line may have 4,096 bytes.
 - A delay may be 720 hours, a spread 240, a whole river 180 days and a release 366.
-- There's room for 500 sites and 10,000 releases, and at each site 1,000 curves, 5,000 gaugings, 5,000 withdrawals and 5,000 estimates. Readings are limited only by the disk.
+- There's room for 500 sites and 10,000 releases, and at each site 1,000 periods of service, 1,000 curves, 5,000 gaugings, 5,000 withdrawals and 5,000 estimates. Readings are limited only by the disk.
 - FLOWS refuses to list more than 10,000 readings, and WATERING and GAPS more than 3,660 days.

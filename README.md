@@ -89,7 +89,7 @@ A river is a chain of reaches below a dam. Water that enters a reach begins to l
 | `TRIBUTARY site reach delay spread` | Adds a tributary's gauge, with its travel to the reach's foot |
 | `PUMP site reach` | Adds a pump's meter |
 | `WETLAND site reach need` | Adds the gauge on a wetland's inflow, and the mean flow that's enough in a day |
-| `SERVICE site first last` | Says that a site other than a dam has to report only on those days. On others its silence is taken for no flow, but any readings that it sends still count |
+| `SERVICE site first last` | Adds a period in which a site other than a dam has to report, and replaces any of its others that share a day with it. Outside its periods its silence is taken for no flow, but any readings that it sends still count. A site with none always has to report |
 | `KEY site` | Issues a site's key, and cancels its old one |
 | `CURVE site time height:flow …` | Enters the curve that's in force from that time |
 | `GAUGING site time height flow` | Enters a measured flow. Replies `agrees`, `suspect`, `shifted`, `beyond` or `no-curve`. Two in a row that disagree in the same direction shift the curve. One whose height and flow are both outside the curve is `beyond`, and is passed over |
@@ -100,7 +100,7 @@ A river is a chain of reaches below a dam. Water that enters a reach begins to l
 
 | Listing | Its lines |
 |-|-|
-| `SITES`, `RELEASES` | The commands that would declare them |
+| `SITES`, `RELEASES` | The commands that would declare them, with a site's periods of service in order of date |
 | `CURVES site` | Each curve that was entered, and each shift from it in metres |
 | `GAUGINGS site` | Each gauging, with its verdict as it now stands |
 | `FLOWS site from until` | Each reading's time, height, flow and mark: `within`, `below`, `above`, `no-curve` or `metered`. One that's `withdrawn` has only the value that was sent |
@@ -176,7 +176,7 @@ On a simulated river that doesn't follow the server's model, the volume delivere
 
 ## The code
 - **main**, **talk** and **collector** serve the two ports. **protocol**, **datagram** and **access** check what comes in, and **commands** and **queries** carry it out.
-- **state** has the saved data, with **layout**, **readings**, **repairs** and **releases**.
+- **state** has the saved data, with **layout**, **service**, **readings**, **repairs** and **releases**.
 - **curve**, **ratings** and **gaugings** turn heights into flows, **hourly** averages them with the estimates, **gaps** finds what's missing, and **watering** finds the spells.
 - **water** divides one hour's flow, **routing** and **sliding** carry it down the river, and **accounting** and **report_text** make the report.
 - **specs/** defines the terms in routing's and accounting's claims, and **proofs/** has the lemmas. Neither is needed to follow the code.

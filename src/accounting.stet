@@ -276,7 +276,7 @@ fn measure(state: State, name: Name, site: Site, span: Span) -> List<Hour> {
     is_measured(result, state, name, site, span) and result.size == span.period.hours
   }
 
-  state.hours_at(name, span.period, site.service.map(days => span.calendar.period_of(days)))
+  state.hours_at(name, span.period, site.service.in_hours(span.calendar))
 }
 
 // Leaves out the part of the window that hasn't come yet.

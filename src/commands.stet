@@ -12,7 +12,7 @@ pub fn run(edit state: State, command: Command, sender: Str, now: Moment) -> Tex
   match command {
     :declare_site(name, kind) => state.layout.declare_site(name, kind)
     :declare_reach(name, reach) => state.layout.declare_reach(name, reach)
-    :set_service(site, days) => state.layout.set_service(site, days)
+    :add_service(site, days) => state.layout.add_service(site, days)
     :enter_curve(site, since, curve) => state.enter_curve(site, since, curve)
     :enter_gauging(site, measured, gauging) => {
       readings.check_not_future(measured, now)

@@ -38,16 +38,15 @@ pub data Period { start: Moment, hours: Size, now: Moment }
 // The Unix time at which one of its hours begins.
 pub spec fn Period.second_of(self, hour: Int) -> Int { @start.seconds() + hour * 3_600 }
 
+spec fn Period.has_second(self, second: Int) -> Bool {
+  @second_of(0) <= second < @second_of(@hours)
+}
+
 pub fn Period.end(self) -> Moment { @start + 1h * @hours }
 
 // Leaves out the hours that haven't ended.
 pub fn Period.so_far(self) -> Period {
   Period { ..self, hours: ((@now.seconds() - @start.seconds()) / hour_seconds).clamp(0, @hours) }
-}
-
-// Returns whether one of another period's hours begins in this one.
-fn Period.has_hour(self, other: Period, hour: Size) -> Bool {
-  0 <= other.start.seconds() + hour * hour_seconds - @start.seconds() < @hours * hour_seconds
 }
 
 // A reading, as its curve or its meter gives it.
@@ -106,9 +105,8 @@ spec fn is_mean(hour: Hour, record: Record, first: Int, must_report: Bool) -> Bo
     and hour.is_excused == (is_silent and not must_report)
 }
 
-spec fn is_in_service(service: Period?, period: Period, hour: Int) -> Bool {
-  days = service else return true
-  days.second_of(0) <= period.second_of(hour) < days.second_of(days.hours)
+spec fn is_in_service(service: [Period], period: Period, hour: Int) -> Bool {
+  service.is_empty() or any days in service { days.has_second(period.second_of(hour)) }
 }
 
 pub spec fn are_means(
@@ -116,7 +114,7 @@ pub spec fn are_means(
   samples: [Sample],
   estimates: Timeline,
   period: Period,
-  service: Period?,
+  service: [Period],
 ) -> Bool {
   record = Record { samples, estimates, now: period.now }
   hours.size == period.hours and every i, hour in hours {
@@ -136,7 +134,7 @@ pub proof fn an_estimate_always_shows(
   samples: [Sample],
   estimates: Timeline,
   period: Period,
-  service: Period?,
+  service: [Period],
 ) {
   require are_means(aided, samples, estimates, period, service)
   require are_means(unaided, samples, Timeline.empty(), period, service)
@@ -201,8 +199,8 @@ pub fn Averager.add(edit self, sample: Sample) {
   @samples = proof_only(@samples + [sample])
 }
 
-// If the site has a period of service, its silence at any other time isn't a gap.
-pub fn Averager.finish(self, service: Period? = none) -> List<Hour> {
+// If the site has periods of service, its silence at any other time isn't a gap.
+pub fn Averager.finish(self, service: [Period] = []) -> List<Hour> {
   // **Hourly means.** Each has the flow and the flaws of the readings that stood in it, and of the
   // estimates for the seconds in which those gave no flow.
   claim are_means(result, @samples, @estimates, @period, service)
@@ -211,11 +209,31 @@ pub fn Averager.finish(self, service: Period? = none) -> List<Hour> {
   add_up(edit totals, @period, @estimates, @latest, Int.max_value(), @samples)
 
   spec record = Record { samples: @samples, estimates: @estimates, now: @period.now }
+  must_report = hours_in_service(service, @period)
   var hours = List<Hour>()
   for i, total in totals {
-    must_report = service?.has_hour(@period, i) else true
-    proof whole_total_is_mean(total, record, @period.second_of(i), must_report)
-    hours.push(total.mean(must_report))
+    proof whole_total_is_mean(total, record, @period.second_of(i), must_report[i])
+    hours.push(total.mean(must_report[i]))
+  }
+
+  hours
+}
+
+// Returns whether the site has to report, for each hour of the period.
+fn hours_in_service(service: [Period], period: Period) -> List<Bool> {
+  claim result.size == period.hours
+  claim every i, must_report in result { must_report == is_in_service(service, period, i) }
+
+  var hours = List.filled(period.hours, service.is_empty())
+  for done, days in service {
+    invariant hours.size == period.hours and every i, it in hours {
+      it
+        == (service.is_empty()
+          or any past in service[..done] { past.has_second(period.second_of(i)) })
+    }
+
+    first = (days.start.seconds() - period.start.seconds()).ceil_div(hour_seconds)
+    for hour in max(first, 0)..min(first + days.hours, period.hours) { hours[hour] = true }
   }
 
   hours

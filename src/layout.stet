@@ -5,6 +5,7 @@
 import server/store
 import ./calendar { Days }
 import ./rejection { Rejection }
+import ./service { Service }
 import ./units { Flow, Name, Travel }
 
 const max_sites = 500
@@ -35,7 +36,22 @@ pub fn Kind.word(self) -> Str {
 }
 
 // Outside its days of service, if it has any, a site needn't send readings.
-pub data Site { kind: Kind, service: Days? = none }
+pub data Site { kind: Kind, service: Service = Service {} }
+
+pub Site is store.Row {
+  version = 2
+
+  fn upgrade(take old: SiteV1) -> Site {
+    days = old.service else return Site { kind: old.kind }
+    Site { kind: old.kind, service: Service { periods: [days] } }
+  }
+}
+
+// A site as it was saved when it could have only one period of service.
+data SiteV1 { kind: Kind, service: Days? = none }
+
+pub SiteV1 is store.Row
+
 pub data Reach { head: Name, travel: Travel }
 
 // A reach with its name and its sites.
@@ -188,12 +204,11 @@ pub fn Layout.declare_reach(edit self, name: Name, reach: Reach) {
   if river_hours > max_river_hours { fail Rejection.too_far }
 }
 
-// Without this, adding a site would leave every earlier release unverified, for want of its
-// readings, and so would retiring one for every later release.
-pub fn Layout.set_service(edit self, name: Name, days: Days) {
-  site = @site(name)
+pub fn Layout.add_service(edit self, name: Name, days: Days) {
+  var site = @site(name)
   if site.kind is :dam { fail Rejection.wrong_kind }
-  @sites.put(name, Site { ..site, service: days })
+  site.service.add(days)
+  @sites.put(name, site)
 }
 
 // ## Removing

@@ -1,3 +1,4 @@
+import time
 import ./session { ask, run, state_after }
 
 const macquarie = """
@@ -58,4 +59,13 @@ test "there's room for 500 sites" {
   for i in 0..500 { state.layout.declare_site(Name("dam-{i}"), :dam) }
   expect ask(edit state, "DAM another") == "ERR full"
   expect ask(edit state, "DAM dam-0") == "OK"
+}
+
+test "a site that was saved with one period of service, or none, keeps what it had" {
+  day = time.date(session.now)
+  kind: Kind = :pump(Name("reach"))
+  days = Days { first: day, last: day }
+  expect Site.upgrade(SiteV1 { kind, service: days })
+    == Site { kind, service: Service { periods: [days] } }
+  expect Site.upgrade(SiteV1 { kind }) == Site { kind }
 }

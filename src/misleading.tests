@@ -131,3 +131,14 @@ test "a creek's second season leaves its first as it was" {
   expect reported(edit state, "tributary creek").contains(" gaps=72 ")
   expect ask(edit state, "SITES").contains("upper 0 1\n{seasons.join("\n")}\nWETLAND")
 }
+
+test "a period replaces just those that it shares a day with" {
+  var state = river_with_seasons()
+  january = "SERVICE creek 2026-01-01 2026-01-31"
+  run(edit state, january)
+  expect ask(edit state, "SITES").contains("0 1\n{seasons[0]}\n{january}\n{seasons[1]}\nWETLAND")
+
+  between = "SERVICE creek 2026-01-31 2026-09-01"
+  run(edit state, between)
+  expect ask(edit state, "SITES").contains("0 1\n{seasons[0]}\n{between}\nWETLAND")
+}

@@ -15,7 +15,7 @@ pub type Request = command(Command) | query(Query)
 pub type Command =
   | declare_site(name: Name, kind: Kind)
   | declare_reach(name: Name, reach: Reach)
-  | set_service(site: Name, days: Days)
+  | add_service(site: Name, days: Days)
   | enter_curve(site: Name, since: Moment, curve: Curve)
   | enter_gauging(site: Name, measured: Moment, gauging: Gauging)
   | enter_repair(site: Name, from: Moment, until: Moment, flow: Flow?, reason: Reason)
@@ -56,7 +56,7 @@ pub fn parse(line: [u8]) -> Request {
       head: name(head),
       travel: travel(delay, spread),
     }))
-    ["SERVICE", site, first, last] => :command(:set_service(name(site), days(first, last)))
+    ["SERVICE", site, first, last] => :command(:add_service(name(site), days(first, last)))
     ["CURVE", site, since, ..] =>
       :command(:enter_curve(name(site), moment(since), points(words[3..])))
     ["GAUGING", site, at, level, measured] => {

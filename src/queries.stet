@@ -50,7 +50,7 @@ fn list_sites(layout: Layout) -> List<Text> {
       lines.push("REACH {leg.name} {leg.reach.head} {travel.delay} {travel.spread}")
       for (name, site) in leg.sites {
         lines.push(declaration(name, site.kind))
-        if site.service is some(days) { lines.push("SERVICE {name} {days.first} {days.last}") }
+        for days in site.service.periods { lines.push("SERVICE {name} {days.first} {days.last}") }
       }
     }
   }
@@ -138,7 +138,7 @@ fn describe_repair(from: Moment, repair: Repair) -> Text {
 }
 
 fn list_gaps(state: State, site: Name, days: Days, calendar: Calendar) -> List<Text> {
-  service = state.layout.site(site).service.map(it => calendar.period_of(it))
+  service = state.layout.site(site).service.in_hours(calendar)
   if days.count() > max_days { fail Rejection.too_many }
   period = calendar.period_of(days).so_far()
   gaps.runs_in(state.hours_at(site, period, service)).map(run => {

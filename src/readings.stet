@@ -77,7 +77,7 @@ pub data Station {
   site: Name,
   history: History,
   is_tributary: Bool,
-  service: Period?,
+  service: List<Period>,
   withdrawals: Timeline,
   estimates: Timeline,
 }

@@ -465,7 +465,7 @@ test "hours and their gaps match a slow model" (seed: u32) {
     expected = List.filled_by(drawn_hours, hour => drawn.hour(hour, drawn.estimates))
     period = Period { start: first_of_march, hours: drawn_hours, now: session.now }
     service = Period { ..period, hours: 24 * drawn.last_day }
-    expect state.hours_at(Name(drawn.site), period, service) == expected
+    expect state.hours_at(Name(drawn.site), period, [service]) == expected
 
     runs = ask(edit state, "GAPS {drawn.site} 2020-03-01 2020-03-04").lines()
     for i, hour in expected {

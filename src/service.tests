@@ -52,3 +52,16 @@ test "a period of service stands until its site gets another that shares a day w
 
   expect_seasons(edit state, standing)
 }
+
+test "a site has room for 1,000 periods, and then only for one that replaces another" {
+  var state = pumps()
+  for year in 2000..3000 { run(edit state, "SERVICE rice {year}-09-01 {year}-12-31") }
+  expect ask(edit state, "SERVICE rice 2020-01-01 2020-08-31") == "ERR full"
+  run(edit state, """
+    SERVICE cotton 2020-01-01 2020-08-31
+    SERVICE rice 2020-01-01 2020-09-01
+    SERVICE rice 2021-12-31 2022-09-01
+    SERVICE rice 2023-01-01 2023-08-31
+    """)
+  expect ask(edit state, "SERVICE rice 2024-01-01 2024-08-31") == "ERR full"
+}

@@ -221,7 +221,7 @@ fn State.remove_site(edit self, name: Name) {
 // ## Flows
 
 // The station has the site's withdrawals, and the curves that its entries and gaugings make.
-spec fn State.has_station(self, station: Station, site: Name, service: Period?) -> Bool {
+spec fn State.has_station(self, station: Station, site: Name, service: [Period]) -> Bool {
   opaque
 
   station.site == site
@@ -232,7 +232,13 @@ spec fn State.has_station(self, station: Station, site: Name, service: Period?) 
 }
 
 // The hours are the means of a site's readings and estimates.
-pub spec fn State.shows(self, hours: [Hour], site: Name, period: Period, service: Period?) -> Bool {
+pub spec fn State.shows(
+  self,
+  hours: [Hour],
+  site: Name,
+  period: Period,
+  service: [Period],
+) -> Bool {
   opaque
 
   any station: Station {
@@ -247,14 +253,14 @@ spec fn State.shows_unaided(self, hours: [Hour], site: Name, period: Period) -> 
   opaque
 
   any station: Station {
-    @has_station(station, site, none)
+    @has_station(station, site, [])
       and station.estimates.repairs.is_empty()
       and @readings.show(hours, station, period)
   }
 }
 
-// If a period of service is given, silence at any other time counts as dry, and not as a gap.
-pub fn State.hours_at(self, site: Name, period: Period, service: Period? = none) -> List<Hour> {
+// If periods of service are given, silence at any other time counts as dry, and not as a gap.
+pub fn State.hours_at(self, site: Name, period: Period, service: [Period] = []) -> List<Hour> {
   claim if succeeds {
     @shows(result, site, period, service) and result.size == period.hours
   }
@@ -262,7 +268,7 @@ pub fn State.hours_at(self, site: Name, period: Period, service: Period? = none)
   @readings.average(@station(site, service), period)
 }
 
-fn State.station(self, site: Name, service: Period?) -> Station {
+fn State.station(self, site: Name, service: [Period]) -> Station {
   claim if succeeds {
     @has_station(result, site, service) and @estimates.are_listed(result.estimates, site)
   }
@@ -286,7 +292,7 @@ pub spec fn State.shows_days(self, days: Watering, wetland: Name, period: Period
       @shows_unaided(hours, wetland, period) and watering.are_judged(days.measured, hours, need)
     })
     and any hours: List<Hour> {
-      @shows(hours, wetland, period, none) and watering.are_judged(days.with_estimates, hours, need)
+      @shows(hours, wetland, period, []) and watering.are_judged(days.with_estimates, hours, need)
     }
 }
 
@@ -297,7 +303,7 @@ pub fn State.days_at(self, wetland: Name, period: Period) -> Watering {
   }
 
   :wetland(_, need) = @layout.site(wetland).kind else fail Rejection.wrong_kind
-  station = @station(wetland, none)
+  station = @station(wetland, [])
   with_estimates = watering.judge_days(@readings.average(station, period), need)
   if station.estimates.repairs.is_empty() {
     return Watering { measured: with_estimates, with_estimates }

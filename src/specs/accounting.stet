@@ -25,7 +25,7 @@ spec data Workings {
 spec fn is_measured(hours: [Hour], state: State, name: Name, site: Site, span: Span) -> Bool {
   opaque
 
-  service: Period? = if site.service is some(days) { span.calendar.period_of(days) } else { none }
+  service = site.service.periods.map(days => span.calendar.period_of(days))
   state.shows(hours, name, span.period, service)
 }
 
@@ -202,7 +202,7 @@ spec fn is_dam_line(report: Report, state: State, release: Release) -> Bool {
   window = window_above([], release, 0)
 
   report.dam.name == release.dam
-    and state.shows(dam_hours, release.dam, span.period, none)
+    and state.shows(dam_hours, release.dam, span.period, [])
     and dam_hours.size == span.period.hours
     and is_summary(report.dam, dam_hours, span, window)
     and are_orders(ordered, state.releases, release, span)

@@ -1,0 +1,32 @@
+// The days on which a site has to report.
+//
+// Without them, adding a site would leave every earlier release unverified, for want of its
+// readings, and so would retiring one for every later release.
+import ./calendar { Calendar, Days }
+import ./hourly { Period }
+import ./rejection { Rejection }
+
+const max_periods = 1_000
+
+// They're in order of date, and share no day. A site that has none always has to report.
+pub data Service { periods: List<Days> = [] }
+  where every i in 1..periods.size { periods[i - 1].last < periods[i].first }
+
+pub fn Service.add(edit self, days: Days) {
+  // **Periods of service.** The new one replaces those that share a day with it, and no others.
+  claim if succeeds {
+    every it: Days {
+      is_apart = it.last < days.first or days.last < it.first
+      @periods.has(it) == (it == days or (is_apart and (old @periods).has(it)))
+    }
+  }
+
+  before = @periods.filter(it => it.last < days.first)
+  after = @periods.filter(it => days.last < it.first)
+  if before.size + after.size >= max_periods { fail Rejection.full }
+  @periods = before + [days] + after
+}
+
+pub fn Service.in_hours(self, calendar: Calendar) -> List<Period> {
+  @periods.map(days => calendar.period_of(days))
+}
