@@ -96,7 +96,7 @@ A river is a chain of reaches below a dam. Water that enters a reach begins to l
 | `RELEASE name dam first last flow` | Orders a steady flow on those days, which it may share with any number of other releases |
 | `WITHDRAW site from until reason` | Sets aside the readings that were measured from `from` until just before `until`, including any that arrive later |
 | `ESTIMATE site from until flow reason` | Supplies a steady flow for each second of that period in which no reading gives one. A dam can't have one, and `until` may be ten minutes ahead at most |
-| `REMOVE SITE name`, `REMOVE REACH name`, `REMOVE RELEASE name`, `REMOVE CURVE site time`, `REMOVE GAUGING site time`, `REMOVE WITHDRAWAL site from`, `REMOVE ESTIMATE site from` | Takes back a mistake. To correct one, just send its command again |
+| `REMOVE SITE name`, `REMOVE REACH name`, `REMOVE RELEASE name`, `REMOVE SERVICE site first`, `REMOVE CURVE site time`, `REMOVE GAUGING site time`, `REMOVE WITHDRAWAL site from`, `REMOVE ESTIMATE site from` | Takes back a mistake. To correct one, just send its command again |
 
 | Listing | Its lines |
 |-|-|

@@ -2,6 +2,7 @@
 //
 // A river is a chain of reaches. The first begins at a dam, and each of the others at the gauge
 // that ends the one above. Tributaries join a reach at its foot, and pumps and wetlands draw there.
+import time
 import server/store
 import ./calendar { Days }
 import ./rejection { Rejection }
@@ -217,6 +218,12 @@ pub fn Layout.remove_site(edit self, name: Name) {
   _ = @site(name)
   if @reaches.find(it => it.head, name) is not none { fail Rejection.in_use }
   @sites.remove(name)
+}
+
+pub fn Layout.remove_service(edit self, name: Name, first: time.Date) {
+  var site = @sites.get(name) else fail Rejection.no_entry
+  site.service.remove(first)
+  @sites.put(name, site)
 }
 
 pub fn Layout.remove_reach(edit self, name: Name) {

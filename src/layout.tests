@@ -1,4 +1,3 @@
-import time
 import ./session { ask, run, state_after }
 
 const macquarie = """

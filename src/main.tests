@@ -110,6 +110,7 @@ test "a field crew can read and add gaugings, but can't change the river" {
       "REMOVE RELEASE spring",
       "REMOVE SITE dam",
       "SERVICE pump 2020-03-01 2020-03-09",
+      "REMOVE SERVICE pump 2020-03-01",
       "RELEASE spring dam 2020-03-01 2020-03-09 100",
       "WITHDRAW dam 2020-01-01T00:00:00Z 2020-01-02T00:00:00Z x",
       "ESTIMATE pump 2020-01-01T00:00:00Z 2020-01-02T00:00:00Z 1 x",
@@ -260,6 +261,23 @@ test "a gauge's days of service bring back the reports from before it was added"
     send_readings(key, steady_message("town", "2025-10-02", "0.8"))
     expect send("after", "REPORT spring")
       .contains("delivered=336.000 pumped=0.000 passed=64.000 lost=0.000 unverified=0.000")
+  })
+}
+
+test "two seasons that are entered at once both survive a restart, and a crew can't take one back" {
+  with_server(() => {
+    river = "DAM top\nREACH upper top 0 1\nTRIBUTARY creek upper 0 1"
+    expect_ok(river)
+    seasons = [2025, 2026].map(year => "SERVICE creek {year}-09-01 {year}-12-31")
+    for i in 0..2 { sign_in("manager-{i}") }
+    replies = simulate(only: [], () => tasks.map_index(2, i => send("manager-{i}", seasons[i])))
+    expect replies == ["OK", "OK"]
+
+    power_loss()
+    start([])
+    expect send("crew", "LOGIN {crew_token}") == "OK crew"
+    expect send("crew", "REMOVE SERVICE creek 2025-09-01") == Rejection.forbidden.reply()
+    expect send("crew", "SITES") == "OK 5\n{river}\n{seasons.join("\n")}"
   })
 }
 

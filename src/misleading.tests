@@ -142,3 +142,12 @@ test "a period replaces just those that it shares a day with" {
   run(edit state, between)
   expect ask(edit state, "SITES").contains("0 1\n{seasons[0]}\n{between}\nWETLAND")
 }
+
+test "a season can be taken back, and a creek with none always has to report" {
+  var state = river_with_seasons()
+  expect ask(edit state, "REMOVE SERVICE creek 2025-09-01") == "OK"
+  expect reported(edit state, "total").contains(" delivered=360.000 ")
+  expect ask(edit state, "REMOVE SERVICE creek 2025-09-01") == "ERR no_entry"
+  expect ask(edit state, "REMOVE SERVICE creek 2026-09-01") == "OK"
+  expect reported(edit state, "total").contains(" unverified=1200.000 ")
+}

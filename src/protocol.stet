@@ -90,6 +90,7 @@ fn entry(words: [Str]) -> Entry {
     ["SITE", site] => :site(name(site))
     ["REACH", reach] => :reach(name(reach))
     ["RELEASE", release] => :release(name(release))
+    ["SERVICE", site, first] => :service(name(site), date(first))
     ["CURVE", site, since] => :curve(name(site), moment(since))
     ["GAUGING", site, at] => :gauging(name(site), moment(at))
     ["WITHDRAWAL", site, from] => :withdrawal(name(site), moment(from))
@@ -109,9 +110,10 @@ fn name(word: Str) -> Name { Name.of(word) else fail Rejection.bad_name }
 
 pub fn moment(word: Str) -> Moment { units.parse_time(word) else fail Rejection.bad_time }
 
+fn date(word: Str) -> time.Date { time.Date.parse(word) else fail Rejection.bad_date }
+
 fn days(first_word: Str, last_word: Str) -> Days {
-  first = time.Date.parse(first_word) else fail Rejection.bad_date
-  last = time.Date.parse(last_word) else fail Rejection.bad_date
+  (first, last) = (date(first_word), date(last_word))
   if last < first { fail Rejection.backward }
   Days { first, last }
 }

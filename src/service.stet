@@ -2,6 +2,7 @@
 //
 // Without them, adding a site would leave every earlier release unverified, for want of its
 // readings, and so would retiring one for every later release.
+import time
 import ./calendar { Calendar, Days }
 import ./hourly { Period }
 import ./rejection { Rejection }
@@ -25,6 +26,17 @@ pub fn Service.add(edit self, days: Days) {
   after = @periods.filter(it => days.last < it.first)
   if before.size + after.size >= max_periods { fail Rejection.full }
   @periods = before + [days] + after
+}
+
+pub fn Service.remove(edit self, first: time.Date) {
+  // **Taking back.** The period that begins on that day goes, and no other.
+  claim succeeds == any it in old @periods { it.first == first }
+  claim every it: Days {
+    @periods.has(it) == (it.first != first and (old @periods).has(it))
+  }
+
+  if not @periods.any(it => it.first == first) { fail Rejection.no_entry }
+  @periods = @periods.filter(it => it.first != first)
 }
 
 pub fn Service.in_hours(self, calendar: Calendar) -> List<Period> {

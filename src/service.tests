@@ -37,17 +37,29 @@ fn expect_seasons(edit state: State, seasons: [Season]) {
   expect ask(edit state, "SITES").ends_with("reach dam 0 1\n{lines.join("\n")}")
 }
 
-test "a period of service stands until its site gets another that shares a day with it" (
-  entered: [Season],
+type Step = enter(Season) | take_back(site: Pump, first: Day)
+
+test "a period of service stands until it's taken back, or shares a day with its site's next" (
+  steps: [Step],
 ) {
   var state = pumps(), standing = List<Season>()
-  for season in entered {
-    run(edit state, season.command())
-    for day in 1..=16 {
-      standing.retain(it => not (it.site == season.site and it.has(day) and season.has(day)))
-    }
+  for step in steps {
+    match step {
+      :enter(season) => {
+        run(edit state, season.command())
+        for day in 1..=16 {
+          standing.retain(it => not (it.site == season.site and it.has(day) and season.has(day)))
+        }
 
-    standing.push(season)
+        standing.push(season)
+      }
+      :take_back(site, first) => {
+        reply = ask(edit state, "REMOVE SERVICE {site.name} {march(first)}")
+        found = standing.find_where(it => it.site == site and it.first == first)
+        expect reply == if found is none { "ERR no_entry" } else { "OK" }
+        if found is some(i) { _ = standing.remove(i) }
+      }
+    }
   }
 
   expect_seasons(edit state, standing)
@@ -64,4 +76,21 @@ test "a site has room for 1,000 periods, and then only for one that replaces ano
     SERVICE rice 2023-01-01 2023-08-31
     """)
   expect ask(edit state, "SERVICE rice 2024-01-01 2024-08-31") == "ERR full"
+}
+
+test "a period is taken back by its first day, and goes with a site that's removed" {
+  var state = pumps()
+  run(edit state, "SERVICE rice 2020-03-01 2020-03-04")
+  for (period, reason) in [
+    ("rice 2020-03-04", "no_entry"),
+    ("dam 2020-03-01", "no_entry"),
+    ("nowhere 2020-03-01", "no_entry"),
+    ("rice 2020-03-01T00:00:00Z", "bad_date"),
+    ("rice 2020-03-01 2020-03-04", "unknown"),
+  ] {
+    expect ask(edit state, "REMOVE SERVICE {period}") == "ERR {reason}"
+  }
+
+  run(edit state, "REMOVE SITE rice\nPUMP rice reach")
+  expect_seasons(edit state, [])
 }

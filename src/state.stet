@@ -1,5 +1,6 @@
 // The stored data, and the rules that every change to it has to follow.
 import codec
+import time
 import server/rules
 import server/saved_state
 import server/store
@@ -171,6 +172,7 @@ pub type Entry =
   | site(Name)
   | reach(Name)
   | release(Name)
+  | service(site: Name, first: time.Date)
   | curve(site: Name, since: Moment)
   | gauging(site: Name, measured: Moment)
   | withdrawal(site: Name, from: Moment)
@@ -192,6 +194,7 @@ pub fn State.remove(edit self, entry: Entry) {
     :site(name) => @remove_site(name)
     :reach(name) => @layout.remove_reach(name)
     :release(name) => @releases.remove(name)
+    :service(site, first) => @layout.remove_service(site, first)
     :curve(site, since) => {
       if not @curves.has((site, since)) { fail Rejection.no_entry }
       @curves.remove((site, since))

@@ -54,6 +54,7 @@ test "no reply but KEY's depends on a site's key" {
     "RELEASE autumn dam 2020-03-01 2020-03-01 1",
     "WETLAND marsh reach 1",
     "SERVICE marsh 2020-01-01 2020-12-31",
+    "REMOVE SERVICE town 2020-01-01",
     "CURVE town {new_year} 0:0 1:200",
     "GAUGING town {new_year} 1 100",
     "WITHDRAW town {new_year} 2020-01-02T00:00:00Z x",
