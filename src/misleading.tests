@@ -151,3 +151,47 @@ test "a season can be taken back, and a creek with none always has to report" {
   expect ask(edit state, "REMOVE SERVICE creek 2026-09-01") == "OK"
   expect reported(edit state, "total").contains(" unverified=1200.000 ")
 }
+
+// ## A shifted curve
+
+// Two gaugings in a flood move the site's curve down by 0.1 m.
+fn gauge_flood(edit state: State, site: Str) {
+  for day in [1, 2] {
+    run(edit state, "GAUGING {site} 2025-03-0{day}T00:00:00+10:00 0.8 900")
+  }
+}
+
+// Returns what FLOWS says of a height on 4 October.
+fn flow_at(edit state: State, site: Str, height: Str) -> Text {
+  session.deliver(edit state, "{site} 2025-10-04T00:00:00+10:00 {height}")
+  reply = ask(edit state, "FLOWS {site} 2025-10-04T00:00:00+10:00 2025-10-05T00:00:00+10:00")
+  reply.trim_prefix("OK 1\n2025-10-03T14:00:00Z {height} ")
+}
+
+test "a dry wetland that only a shift shows as watered is marked" {
+  var state = short_river(lagoon: "0")
+  gauge_flood(edit state, "lagoon")
+  flows = ask(edit state, "FLOWS lagoon 2025-10-01T00:00:00+10:00 2025-10-04T00:00:00+10:00")
+  expect flows.starts_with("OK 24\n") and flows.count(" 0.000 100.000 shifted") == 24
+  expect ask(edit state, "WATERING lagoon 2025-10-01 2025-10-03")
+      .count(" enough flow=100.000 data=marked ")
+    == 3
+
+  line = reported(edit state, "wetland lagoon")
+  expect line.contains(" release=300.000 marked=300.000 all=300.000 beyond=72 ")
+  expect line.contains(" marked_days=3 ")
+}
+
+test "a height is marked as shifted only at a wetland, and only if its flow is more than doubled" {
+  (site, height, rated) = each(
+    ("lagoon", "0.099", "199.000 shifted"),
+    ("lagoon", "0.100", "200.000 within"),
+    ("lagoon", "-0.050", "50.000 shifted"),
+    ("lagoon", "-0.100", "0.000 within"),
+    ("lagoon", "-0.200", "0.000 below"),
+    ("bridge", "0.000", "100.000 within"),
+  )
+  var state = short_river(lagoon: "0")
+  gauge_flood(edit state, site)
+  expect flow_at(edit state, site, height) == rated
+}
