@@ -4,6 +4,7 @@ import time
 import ./drawn { draw_river, report_on }
 import ./session { ask, gauge_day, run, state_after }
 import ./state { State }
+import ./units
 
 // At each of the sites, a millimetre is 1 ML/day.
 fn add_curves(edit state: State, sites: [Str]) {
@@ -194,4 +195,53 @@ test "a height is marked as shifted only at a wetland, and only if its flow is m
   var state = short_river(lagoon: "0")
   gauge_flood(edit state, site)
   expect flow_at(edit state, site, height) == rated
+}
+
+// Returns each reading's flow, in thousandths, and its mark.
+fn flows_at(edit state: State, site: Str) -> List<(Int, Text)> {
+  lines = ask(edit state, "FLOWS {site} 2025-10-01T00:00:00Z 2025-10-09T00:00:00Z").lines()
+  lines[1..].map(line => {
+    [_, _, flow, mark] = line.words().list() else panic("a line has four words")
+    (units.parse_thousandths(flow) else panic("it has a flow"), Text(mark))
+  })
+}
+
+test "whatever crews measure, a wetland's good data is at most twice what its own curve gives" (
+  seed: u32,
+) {
+  // The river's gauge has the same record as the lagoon, and so has a pool that's never gauged.
+  var state = state_after("""
+    DAM top
+    REACH upper top 0 1
+    GAUGE bridge upper
+    WETLAND lagoon upper 100
+    WETLAND pool upper 50
+    """)
+  var rng = random.new(seed)
+  curve = "0.{rng.below(3)}:{10 * rng.below(3)} 0.5:{rng.between(50, 400)} 1:1000"
+  heights = List.filled_by(4, _ => units.format_thousandths(rng.between(-200, 600)))
+  for site in ["bridge", "lagoon", "pool"] {
+    run(edit state, "CURVE {site} 2025-01-01T00:00:00Z {curve}")
+    for i, height in heights { gauge_day(edit state, site, "2025-10-0{i + 2}", height) }
+  }
+
+  for day in ["03-01", "03-02", "10-03", "10-04"] {
+    gauging = "2025-{day}T00:00:00Z 0.{rng.below(10)} {rng.below(1_000)}"
+    run(edit state, "GAUGING bridge {gauging}\nGAUGING lagoon {gauging}")
+  }
+
+  (river, ungauged) = (flows_at(edit state, "bridge"), flows_at(edit state, "pool"))
+  for i, (flow, mark) in flows_at(edit state, "lagoon") {
+    expect flow == river[i].0
+    expect mark
+      == if river[i].1 == "within" and flow > 2 * ungauged[i].0 { "shifted" } else { river[i].1 }
+  }
+
+  // The pool needs half as much.
+  pool_days = ask(edit state, "WATERING pool 2025-10-02 2025-10-05").lines()
+  for i, day in ask(edit state, "WATERING lagoon 2025-10-02 2025-10-05").lines() {
+    if day.contains(" enough ") and day.contains("=good ") {
+      expect pool_days[i].contains(" enough ")
+    }
+  }
 }
