@@ -5,7 +5,7 @@
 
 ## Rules that must always hold
 1. Every height is converted with the curve that was in force when it was measured, however late the height or the curve arrives.
-2. A value from beyond its curve is marked. An estimate removes no mark.
+2. A value from beyond its curve is marked, and so is a wetland's flow that a shift more than doubles. An estimate removes no mark.
 3. The release credited downstream never exceeds what left the dam, for one release or for several together.
 4. Tributary water is never credited to the release, as far as the readings show it. "Tributaries" below says where they don't.
 5. A wetland's day is called enough only if readings that aren't withdrawn show it.
@@ -31,6 +31,7 @@
 - A gauging is compared with the curve, as shifted so far, if its flow or its height is within that, both ends included. For a flow outside the curve, the curve's height is read off the extended line, rounded down to a millimetre.
 - A gauging is `beyond`, and passed over, if both its height and its flow are outside the curve. So it is if its flow is outside, and the extended line's height, with the shift so far, isn't from -100 to 3,000 m.
 - A shift moves the whole curve, by the mean of the two gaugings' differences in height, and doesn't lengthen it. A newly entered curve starts afresh.
+- To tell whether a wetland's height is `shifted`, the curve as entered is extended if the height is beyond it. That mark has no bearing on a gauging's verdict.
 - A shift is dated from the first gauging that showed it. A manager who knows that the bed moved sooner can enter a curve with an earlier date.
 - Shifts and verdicts aren't saved, so these rules apply to every saved gauging, whenever it was entered.
 

@@ -103,11 +103,16 @@ A river is a chain of reaches below a dam. Water that enters a reach begins to l
 | `SITES`, `RELEASES` | The commands that would declare them, with a site's periods of service in order of date |
 | `CURVES site` | Each curve that was entered, and each shift from it in metres |
 | `GAUGINGS site` | Each gauging, with its verdict as it now stands |
-| `FLOWS site from until` | Each reading's time, height, flow and mark: `within`, `below`, `above`, `no-curve` or `metered`. One that's `withdrawn` has only the value that was sent |
+| `FLOWS site from until` | Each reading's time, height, flow and mark: `within`, `below`, `above`, `shifted`, `no-curve` or `metered`. One that's `withdrawn` has only the value that was sent |
 | `REPAIRS site` | `withdrawal from until - name reason` or `estimate from until flow name reason`, in order of `from`, with the name of the manager's token |
 | `GAPS site first last` | `from until` for each run of hours that a report would count in its `gaps`, up to the last whole hour |
 | `WATERING wetland first last` | Whether each day was `enough`, `short` or `unknown`, and whether its data is `good`, `marked`, `missing` in part or `missing,marked`, all from readings alone, and its mean flow `with_estimates`. Then the longest spell, and `days_with_estimates` |
 | `REPORT release` | The totals, and then the dam, and each reach with its sites |
+
+### Shifted curves
+A shift moves the whole curve, so gaugings in a flood can give a flow to a wetland that's dry. At a wetland, FLOWS marks a height `shifted`, in place of `within`, if its flow is more than twice what the curve as entered gives. It keeps its flow, and counts everywhere as a height beyond the curve does: in `marked`, `beyond`, `marked_days` and WATERING's `data`.
+
+**No other effect of a shift is marked,** such as a smaller rise, a fall, or any change at a dam, a gauge or a tributary. CURVES lists the shifts.
 
 ### Releases that share days
 Releases from one dam may share some or all of their days, as when two holders order the same weeks, or a pulse is added to a steady order. Each has its own report, in which the others are part of the dam's other water. So they share losses in proportion, and every outlet takes the same mixture. A site's `all`, `beyond`, `gaps`, `filled` and spells describe all of its water, so don't add those up across reports.

@@ -17,8 +17,9 @@ pub fn Curve.through(take points: List<Point>) -> Curve? {
   if points.size >= 2 and rises(points) { Curve { points } } else { none }
 }
 
-// Where a height lies, against the heights that its curve covers.
-pub type Mark = within | below | above
+// Where a height lies, against the heights that its curve covers. One that's `shifted` is within
+// them, but owes most of its flow to a shift, and counts as beyond the curve.
+pub type Mark = within | below | above | shifted
 
 // The flow is none if the height is so far above the curve that no river could carry it.
 pub data Rated { flow: Flow?, mark: Mark }
@@ -26,6 +27,7 @@ pub data Rated { flow: Flow?, mark: Mark }
 // Beyond the curve, the line through its nearest two points is extended, as far as a flow of zero.
 pub fn Curve.rate(self, height: Level) -> Rated {
   // **Marks.** A value is marked exactly when its height is beyond the curve.
+  claim result.mark is not :shifted
   claim (result.mark is :below) == (height < @points[0].height)
   claim (result.mark is :above) == (height > @points[@points.size - 1].height)
 
@@ -61,7 +63,7 @@ pub fn Curve.rate_at_most(self, height: Level) -> Rated {
 
   rated = @rate(height)
   match rated.mark {
-    :within => rated
+    :within | :shifted => rated
     :below => Rated { ..rated, flow: @points[0].flow }
     :above => Rated { ..rated, flow: none }
   }

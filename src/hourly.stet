@@ -74,7 +74,7 @@ spec fn standing_in(samples: [Sample], second: Int) -> Sample? {
 spec fn Record.value_in(self, second: Int) -> Value? {
   if second >= @now.seconds() { return none }
   standing = standing_in(@samples, second)
-  is_marked = standing?.rated?.mark is some(:below | :above)
+  is_marked = standing?.rated?.mark is some(:below | :above | :shifted)
   if standing?.rated?.flow is some(flow) { return Value { flow, quality: Quality { is_marked } } }
   if @estimates.flow_in(second) is some(estimate) {
     flow = max(estimate, standing?.least else 0)
@@ -250,7 +250,7 @@ fn Total.mean(self, must_report: Bool) -> Hour {
 
 // A reading that gives a flow wins over an estimate. One that gives none still keeps its mark.
 fn Sample.value(self, estimate: Flow?) -> Value {
-  is_marked = @rated?.mark is some(:below | :above)
+  is_marked = @rated?.mark is some(:below | :above | :shifted)
   match (@rated?.flow, estimate) {
     (some(flow), _) => Value { flow, quality: Quality { is_marked } }
     (none, some(flow)) => Value {

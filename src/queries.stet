@@ -92,6 +92,7 @@ fn list_gaugings(state: State, site: Name) -> List<Text> {
 
 fn list_flows(state: State, site: Name, start: Moment, end: Moment) -> List<Text> {
   if end < start { fail Rejection.backward }
+  kind = state.layout.site(site).kind
   history = state.history(site)
   withdrawals = state.withdrawals.at(site)
   var lines = List<Text>()
@@ -100,7 +101,7 @@ fn list_flows(state: State, site: Name, start: Moment, end: Moment) -> List<Text
     description = if withdrawals.covers(measured) {
       describe_withdrawn(reading)
     } else {
-      describe_reading(reading, reading.convert(measured, history))
+      describe_reading(reading, reading.convert(measured, history, kind))
     }
 
     lines.push("{format_time(measured)} {description}")

@@ -50,6 +50,30 @@ pub fn History.rate_at_most(self, measured: Moment, height: Height) -> Rated? {
   rating.curve.rate_at_most(height - rating.shift)
 }
 
+// The same as `rate`, but it marks a flow that's mostly owed to a shift. Gaugings in a flood move
+// the foot of the curve too, which could show a dry wetland as watered.
+pub fn History.rate_at_wetland(self, measured: Moment, height: Height) -> Rated? {
+  claim (result is none) == every rating in @ratings { measured < rating.since }
+
+  // **Shifts.** It keeps its flow. If that's within the curve, it's marked exactly when it's more
+  // than twice what the curve as entered gives.
+  claim every i, rating in @ratings {
+    if is_in_force(@ratings, i, measured) {
+      Rated { flow, mark } = rating.curve.rate(height - rating.shift)
+      is_doubled = flow is some(shifted)
+        and rating.curve.rate(height).flow is some(entered)
+        and shifted > 2 * entered
+      result == Rated { flow, mark: if mark is :within and is_doubled { :shifted } else { mark } }
+    }
+  }
+
+  rating = try @in_force(measured)
+  rated = rating.rate(height)
+  if rating.shift == 0 or rated.mark is not :within { return rated }
+  (some(flow), some(entered)) = (rated.flow, rating.curve.rate(height).flow) else return rated
+  if flow > 2 * entered { Rated { flow, mark: :shifted } } else { rated }
+}
+
 // Returns the highest flow of the curve that was in force at a given time.
 pub fn History.highest_flow(self, measured: Moment) -> Flow? {
   claim every i, rating in @ratings {

@@ -3,6 +3,7 @@
 import server/store
 import ./curve { Rated }
 import ./hourly { Averager, Hour, Period, Sample, are_means }
+import ./layout { Kind }
 import ./ratings { History }
 import ./rejection { Rejection }
 import ./repairs { Timeline }
@@ -18,8 +19,9 @@ pub fn check_not_future(measured: Moment, now: Moment) {
 pub type Reading = height(Height) | flow(Flow)
 
 // Returns none for a height that was measured before its site's first curve.
-pub fn Reading.convert(self, measured: Moment, history: History) -> Rated? {
+pub fn Reading.convert(self, measured: Moment, history: History, kind: Kind) -> Rated? {
   match self {
+    :height(height) if kind is :wetland(_, _) => history.rate_at_wetland(measured, height)
     :height(height) => history.rate(measured, height)
     :flow(flow) => Rated { flow, mark: :within }
   }
@@ -27,15 +29,19 @@ pub fn Reading.convert(self, measured: Moment, history: History) -> Rated? {
 
 // The flow that a reading counts for in a mean. If a tributary's were understated, the difference
 // could pass for a release.
-fn Reading.counted(self, measured: Moment, history: History, is_tributary: Bool) -> Rated? {
+fn Reading.counted(self, measured: Moment, history: History, kind: Kind) -> Rated? {
   claim result == match self {
-    :height(height) if is_tributary => history.rate_at_most(measured, height)
+    :height(height) if kind is :tributary(_, _) => history.rate_at_most(measured, height)
+    :height(height) if kind is :wetland(_, _) => history.rate_at_wetland(measured, height)
     :height(height) => history.rate(measured, height)
     :flow(flow) => some(Rated { flow, mark: :within })
   }
 
-  if is_tributary and self is :height(height) { return history.rate_at_most(measured, height) }
-  @convert(measured, history)
+  if kind is :tributary(_, _) and self is :height(height) {
+    return history.rate_at_most(measured, height)
+  }
+
+  @convert(measured, history, kind)
 }
 
 pub type Readings { rows: store.Table<(Name, Moment), Reading, store.OnDisk> = store.Table() }
@@ -75,8 +81,8 @@ pub fn Readings.scan<E>(
 // What's needed to turn a site's readings into flows.
 pub data Station {
   site: Name,
+  kind: Kind,
   history: History,
-  is_tributary: Bool,
   service: List<Period>,
   withdrawals: Timeline,
   estimates: Timeline,
@@ -86,10 +92,9 @@ pub data Station {
 // the site's days of service.
 fn Station.sample(self, measured: Moment, reading: Reading) -> Sample {
   spec is_withdrawn = @withdrawals.covers(measured)
-  spec is_in_flood = @is_tributary and result.rated?.mark is some(:above)
+  spec is_in_flood = @kind is :tributary(_, _) and result.rated?.mark is some(:above)
   claim result.measured == measured
-  claim result.rated
-    == if is_withdrawn { none } else { reading.counted(measured, @history, @is_tributary) }
+  claim result.rated == if is_withdrawn { none } else { reading.counted(measured, @history, @kind) }
   claim if is_in_flood {
     @history.highest_flow(measured) == result.least
   } else {
@@ -97,8 +102,8 @@ fn Station.sample(self, measured: Moment, reading: Reading) -> Sample {
   }
 
   if @withdrawals.covers(measured) { return Sample { measured, rated: none } }
-  rated = reading.counted(measured, @history, @is_tributary)
-  if @is_tributary and rated?.mark is some(:above) {
+  rated = reading.counted(measured, @history, @kind)
+  if @kind is :tributary(_, _) and rated?.mark is some(:above) {
     least = @history.highest_flow(measured) else panic("a height that's above a curve has one")
     return Sample { measured, rated, least }
   }

@@ -229,7 +229,7 @@ spec fn State.has_station(self, station: Station, site: Name, service: [Period])
 
   station.site == site
     and station.service == service
-    and station.is_tributary == (@layout.row(site)?.kind is some(:tributary(_, _)))
+    and @layout.row(site)?.kind == station.kind
     and gaugings.are_made_from(station.history.ratings, @curves_at(site), @gaugings_at(site))
     and @withdrawals.are_listed(station.withdrawals, site)
 }
@@ -278,8 +278,8 @@ fn State.station(self, site: Name, service: [Period]) -> Station {
 
   Station {
     site,
+    kind: @layout.site(site).kind,
     history: @history(site),
-    is_tributary: @layout.site(site).kind is :tributary(_, _),
     service,
     withdrawals: @withdrawals.at(site),
     estimates: @estimates.at(site),
