@@ -245,3 +245,44 @@ test "whatever crews measure, a wetland's good data is at most twice what its ow
     }
   }
 }
+
+// ## Which site to repair
+
+test "a distant creek's line has the hours whose water could meet the release" {
+  var state = state_after("""
+    DAM top
+    REACH upper top 24 1
+    TRIBUTARY creek upper 24 1
+    WETLAND marsh upper 300
+    RELEASE spring top 2025-10-01 2025-10-01 400
+    """)
+  add_curves(edit state, ["top", "creek", "marsh"])
+  steady(edit state, "top", "10-01", "10-01", "0.4")
+  steady(edit state, "creek", "10-02", "10-02", "0.05")
+  steady(edit state, "marsh", "10-02", "10-02", "0.42")
+  expect reported(edit state, "total").contains(" unverified=400.000 ")
+  expect reported(edit state, "tributary creek").contains(" all=0.000 beyond=0 gaps=24 ")
+
+  run(edit state, "ESTIMATE creek 2025-10-01T00:00:00+10:00 2025-10-02T00:00:00+10:00 100 x")
+  expect reported(edit state, "total").contains(" delivered=320.000 ")
+  expect reported(edit state, "total").ends_with(" estimated=320.000")
+  expect reported(edit state, "tributary creek")
+    .ends_with(" all=100.000 beyond=0 gaps=0 estimated=0.000 filled=24")
+}
+
+test "a pump's line has an outage whose water meets the release in the reach below" {
+  var state = river_with_outage()
+  expect reported(edit state, "pump farm").ends_with(" gaps=24 estimated=0.000 filled=0")
+
+  run(edit state, outage_estimate)
+  expect reported(edit state, "pump farm").ends_with(" gaps=0 estimated=0.000 filled=24")
+}
+
+test "a retired pump's line goes back as far as the reach below spreads its water" {
+  var state = long_river()
+  run(edit state, "PUMP farm upper")
+  for (last_day, gaps) in [(30, 47), (28, 0)] {
+    run(edit state, "SERVICE farm 2025-01-01 2025-09-{last_day}")
+    expect reported(edit state, "pump farm").contains(" gaps={gaps} ")
+  }
+}
