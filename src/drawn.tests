@@ -1,6 +1,6 @@
 // Draws rivers of any shape, with a release on the first of March, for tests of whole reports.
 import random
-import ./accounting { Report }
+import ./accounting { Report, SiteAccount }
 import ./calendar { Calendar }
 import ./layout { Kind, Reach }
 import ./readings { Reading }
@@ -57,10 +57,10 @@ pub fn draw_river(edit rng: random.Rng) -> River {
   river
 }
 
-// Silences a few of the readings from the days around the release.
-pub fn River.with_outages(self, edit rng: random.Rng) -> River {
+// Silences some of the readings from the days around the release.
+pub fn River.with_outages(self, edit rng: random.Rng, most: Int = 4) -> River {
   var river = copy self
-  for _ in 0..=rng.below(4) {
+  for _ in 0..=rng.below(most) {
     post = rng.below(river.posts.size)
     river.posts[post].values[(rng.between(-36, 72) - first_hour) / 3] = none
   }
@@ -95,4 +95,39 @@ pub fn River.entered(self) -> State {
 
 pub fn report_on(state: State, now: Moment = session.now) -> Report {
   accounting.report(state, state.releases.get(Name("autumn")), Calendar { utc_offset: 10h, now })
+}
+
+pub fn site_lines(report: Report) -> List<SiteAccount> {
+  [report.dam] + report.reaches.flat_map(reach => reach.sites)
+}
+
+// ## A slow model of the hours that bear on a release
+
+// Returns the hours at one end of a channel whose water is at the other in any of the given ones.
+fn across(hours: Set<Int>, travel: Travel, direction: Int) -> Set<Int> {
+  var found = Set<Int>()
+  for hour in hours {
+    for late in 0..travel.spread { _ = found.add(hour + direction * (travel.delay + late)) }
+  }
+
+  found
+}
+
+// When the release could be at the foot of a reach. Reach 0 is the dam.
+pub fn River.passing(self, reach: Int) -> Set<Int> {
+  if reach == 0 { return Set.of(List.filled_by(24, hour => hour)) }
+  across(@passing(reach - 1), @travels[reach - 1], 1)
+}
+
+// When the water there could meet it, there or at any foot further on.
+fn River.meeting(self, reach: Int) -> Set<Int> {
+  below = @travels.get(reach) else return @passing(reach)
+  @passing(reach).union(across(@meeting(reach + 1), below, -1))
+}
+
+// Returns the hours that a site's `all` covers, and those that its counts do.
+pub fn River.hours_of(self, kind: Kind) -> (Set<Int>, Set<Int>) {
+  reach = kind.reach()?.trim_prefix("r").to_int() else 0
+  :tributary(_, travel) = kind else return (@passing(reach), @meeting(reach))
+  (across(@passing(reach), travel, -1), across(@meeting(reach), travel, -1))
 }

@@ -1,8 +1,9 @@
 // Reports that could mislead a manager. The owner's cases are in 2025, and drawn rivers in 2020.
 import random
 import time
-import ./drawn { draw_river, report_on }
-import ./session { ask, gauge_day, run, state_after }
+import ./drawn { draw_river, report_on, site_lines }
+import ./hourly { Period }
+import ./session { ask, first_of_march, gauge_day, run, state_after }
 import ./state { State }
 import ./units
 
@@ -285,4 +286,45 @@ test "a retired pump's line goes back as far as the reach below spreads its wate
     run(edit state, "SERVICE farm 2025-01-01 2025-09-{last_day}")
     expect reported(edit state, "pump farm").contains(" gaps={gaps} ")
   }
+}
+
+test "every line covers the hours that a slow model finds, as far as they've come" (seed: u32) {
+  var rng = random.new(seed)
+  river = draw_river(edit rng).with_outages(edit rng, most: 100)
+  var state = river.entered()
+  for post in river.posts[1..] {
+    from = first_of_march + 1h * rng.between(-60, 60)
+    run(edit state, "ESTIMATE {post.name} {from} {from + 1h * rng.between(1, 60)} 50 x")
+  }
+
+  end = rng.between(-20, drawn.end_hour)
+  now = first_of_march + 1h * end
+  period = Period {
+    start: first_of_march + 1h * drawn.first_hour,
+    hours: end - drawn.first_hour,
+    now,
+  }
+
+  for line in site_lines(report_on(state, now)) {
+    record = state.hours_at(line.name, period)
+    (own, meeting) = river.hours_of(line.kind)
+    counted = meeting.filter_map(hour => record.get(hour - drawn.first_hour)?.quality)
+    expect line.all_water == own.filter_map(hour => record.get(hour - drawn.first_hour)?.flow).sum()
+    expect line.marked_hours == counted.count(it => it.is_marked)
+    expect line.gap_hours == counted.count(it => it.has_gap)
+    expect line.filled_hours == counted.count(it => it.is_estimated)
+  }
+}
+
+test "if any water is unverified, some line has gaps" (seed: u32) {
+  var rng = random.new(seed), river = draw_river(edit rng)
+  for edit post in river.posts {
+    // A tributary's flood is a gap, and would hide the outages.
+    if post.kind is :tributary(_, _) {
+      post.values = post.values.map(it => it.map(flow => min(flow, 500)))
+    }
+  }
+
+  report = report_on(river.with_outages(edit rng, most: 2).entered())
+  expect report.totals().unverified == 0 or site_lines(report).any(line => line.gap_hours > 0)
 }
