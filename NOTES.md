@@ -17,6 +17,7 @@
 11. Taking back a repair restores every answer.
 12. A release that has its days to itself reports as it would if there were no other.
 13. No report depends on the order in which different releases were entered.
+14. If a report has `unverified` water, some line has `gaps`, unless a river's gauge was out of service.
 
 ## Other rules
 ### Readings and curves

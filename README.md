@@ -129,7 +129,11 @@ Two repairs of a kind at a site may touch, but not overlap, and one with the sam
 ### Reading a report
 What was `released` was `delivered` to wetlands, was `pumped`, `passed` the last gauge, was `lost`, is `unverified` because a site had a gap, or is still `travelling`. The totals end with the part of `delivered` that was `estimated`.
 
-A site's line has its share of the `release`, and how much of that is `marked` as depending on a value from beyond a curve. The rest of the line is about the hours when the release could be passing: `all` of the site's water, and the hours that were `beyond` its curve or had `gaps`. `estimated` is the part of its `release` that depends on an estimate, here or upstream, which may be `marked` too, and `filled` is its own hours in which one was used. A wetland also has its longest spell of `days` with enough flow, and how many of them are `marked_days`, with a height beyond its curve. Those rest on readings alone, while `days_with_estimates` is the longest run in which the mean flow with estimates meets its need.
+A site's line has its share of the `release`, and how much of that is `marked` as depending on a value from beyond a curve. `estimated` is the part that depends on an estimate, here or upstream, which may be `marked` too. `all` is the site's water in the hours when the release could be passing it, or for a tributary, in those whose water could meet the release at its reach's foot.
+
+`beyond`, `gaps` and `filled` count the site's own hours that were beyond its curve, had a gap or used an estimate. They cover every hour whose water, by the travel times, could meet the release at that site or at the foot of any reach further on. So **if any water is `unverified`, `gaps` says which site to repair,** unless a river's gauge was out of service. A gap can leave water unverified in the reaches below, and on other days, since what passed a gauge meanwhile can't be told from a tributary's water.
+
+A wetland also has its longest spell of `days` with enough flow while the release could be passing, and how many of them are `marked_days`, with a height beyond its curve. Those rest on readings alone, while `days_with_estimates` is the longest run in which the mean flow with estimates meets its need.
 
 While a river's gauge is silent outside its days of service, and has no estimate, its reach is settled as if it had no gauge, so **any release that flowed on counts as lost there.** Nobody knows what went past it, though, so for the reach below, an hour that its readings and estimates don't wholly cover is still a gap.
 
@@ -153,7 +157,7 @@ These are proved:
 - **Estimates.** An estimate counts only in seconds that have passed and in which no reading gives a flow. An hour is `filled` exactly when one was used, and any other hour is what it would be with no estimates.
 - **Marked and estimated credit.** Credit is `marked` or `estimated` if it's worked out from such an hour, in its own reach or one above. The exception is an hour in which a reach has a gap. Then only its gauge's own mark or estimate is sure to reach the credit below.
 - **Repairs.** A repair is never accepted if it overlaps another of its kind at its site, and never refused as an overlap if it doesn't. Entering or taking back one changes nothing else that's saved.
-- **A report's lines.** Every reach and site of the river has a line. It has that site's own water, marks, gaps and filled hours, for the hours when the release could be passing. No line is credited with more than its `all`, and a tributary is credited with nothing.
+- **A report's lines.** Every reach and site of the river has a line. It has that site's own water, marks, gaps and filled hours, for the hours that "Reading a report" gives. No line is credited with more than its `all`, and a tributary is credited with nothing.
 - **No more than left the dam.** In each hour, a release gets its order if the dam's measured flow covers all of that day's orders, and otherwise its proportion of that flow, rounded down. These shares add up to no more than the flow. A report's totals add up to what was released, and none is negative.
 - **Orders.** Saving or removing a release changes no other order. Once its dam has been checked, a release is refused only if it's too long or there's no room.
 - **No tributary water.** In each hour, a reach credits a release with no more than its outlets measured, less the tributary water that was due. It credits nothing if there's a gap, and all that was due if nothing is missing or lost. A tributary that rises never raises that hour's credit. "Reading a report" lists the ways in which the readings can miss tributary water.
@@ -161,8 +165,6 @@ These are proved:
 - **Spells.** A day has enough exactly when its hourly means, from readings alone, average the wetland's need. It's never called short if it has a gap. A report's spell is the longest run of such days while the release could be passing, and its `marked_days` are those that have a mark. `days_with_estimates` is the longest run when estimates count too.
 - **Readings.** No change alters or removes a saved reading. A datagram is answered `OK` only once each of its values is saved, under the key that its site then had.
 - **Permissions.** A command runs with the name and the role that its connection signed in with, and a crew can only enter or remove a gauging. There's no other way to run a command or to record a reading.
-
-**A report's lines don't show every gap, mark or estimate that bears on it.** Other hours can matter too, if a tributary has a travel time or a reach spreads its water. A gap in one of them, at a pump, a wetland or a tributary, can even turn delivered water into `lost` in a reach below, with no warning. REVIEWS.md has the cases. So check GAPS for the days around a release as well.
 
 The server checks as it runs that a reach has one gauge at most, that a site's readings, curves and repairs come in order of time, that its repairs of a kind don't overlap, and that no write alters a saved reading.
 

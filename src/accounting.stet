@@ -12,7 +12,8 @@ import ./units { Name, Travel }
 import ./water { Order, Water }
 import ./watering { Spell, Spells, Watering }
 
-// What a site measured in the hours when the release could be passing it.
+// What a site measured. `all_water` is what could meet the release at its own reach's foot, and the
+// counts are of the hours whose water could meet it there or at any foot further on.
 pub data SiteAccount {
   name: Name,
   kind: Kind,
@@ -46,6 +47,9 @@ fn Window.after(self, travel: Travel) -> Window {
   Window { start: @start + travel.delay, end: @end + travel.longest() }
 }
 
+// Water that enters these reaches this many hours apart can still meet in them.
+fn mixing_margin(legs: [Leg]) -> Size { legs.sum(leg => leg.reach.travel.spread - 1) }
+
 // The period that's followed. It begins `lead` hours before the release, and ends once that has
 // all passed, or with the last whole hour before now.
 data Span { period: Period, lead: Size, calendar: Calendar }
@@ -63,7 +67,7 @@ fn lead_hours(legs: [Leg]) -> Size {
     }
   }
 
-  legs.sum(leg => leg.reach.travel.spread - 1) + slowest_tributary
+  mixing_margin(legs) + slowest_tributary
 }
 
 // The release has to be one of the state's own.
@@ -167,7 +171,7 @@ fn follow(state: State, release: Release, legs: [Leg], calendar: Calendar, lead:
 
   dam_hours = state.hours_at(release.dam, span.period)
   ordered = hourly_orders(state.releases, release, span)
-  dam = summarize(release.dam, :dam, span.hours_in(window, dam_hours))
+  dam = summarize(release.dam, :dam, dam_hours, span, window, mixing_margin(legs))
 
   var stretches = List<Stretch>(), sites = List<List<SiteAccount>>()
   spec var surveys: List<Survey> = []
@@ -178,14 +182,16 @@ fn follow(state: State, release: Release, legs: [Leg], calendar: Calendar, lead:
       == release.days.count() * 24 + legs[..i].sum(it => it.reach.travel.longest())
     invariant every j, it in surveys {
       it.window.is_after(window_above(surveys, release, j), legs[j].reach.travel)
+        and it.margin == spreads_in(legs[j + 1..])
         and it.stretch == stretches[j]
         and it.lines == sites[j]
         and is_survey(it, state, legs[j], span)
     }
 
     window = window.after(leg.reach.travel)
-    (stretch, on_reach, measured) = survey(state, leg, span, window)
-    spec surveys += [Survey { window, hours: measured, stretch, lines: on_reach }]
+    margin = mixing_margin(legs[i + 1..])
+    (stretch, on_reach, measured) = survey(state, leg, span, window, margin)
+    spec surveys += [Survey { window, margin, hours: measured, stretch, lines: on_reach }]
     stretches.push(stretch)
     sites.push(on_reach)
   }
@@ -219,10 +225,11 @@ fn survey(
   leg: Leg,
   span: Span,
   window: Window,
+  margin: Size,
 ) -> (Stretch, List<SiteAccount>, ProofOnly<List<List<Hour>>>) {
   claim if succeeds {
     is_survey(
-      Survey { window, hours: result.2, stretch: result.0, lines: result.1 },
+      Survey { window, margin, hours: result.2, stretch: result.0, lines: result.1 },
       state,
       leg,
       span,
@@ -239,14 +246,14 @@ fn survey(
 
     // Each line so far has its own site's readings.
     invariant every j, line in sites {
-      is_line(line, measured[j], state, leg.sites[j], span, window)
+      is_line(line, measured[j], state, leg.sites[j], span, window, margin)
     }
 
     invariant sites.map(line => line.kind) == leg.sites[..i].map(it => it.1.kind)
     invariant is_stretch_of(stretch, sites, measured)
 
     hours = measure(state, name, site, span)
-    var account = summarize(name, site.kind, span.hours_in(window, hours))
+    var account = summarize(name, site.kind, hours, span, window, margin)
     spec before = stretch
     spec own = hours
     match site.kind {
@@ -260,7 +267,7 @@ fn survey(
       }
     }
 
-    prove is_line(account, own, state, leg.sites[i], span, window)
+    prove is_line(account, own, state, leg.sites[i], span, window, margin)
     proof one_more_site(before, stretch, sites, measured, account, own)
     spec measured += [own]
     sites.push(account)
@@ -279,19 +286,37 @@ fn measure(state: State, name: Name, site: Site, span: Span) -> List<Hour> {
   state.hours_at(name, span.period, site.service.in_hours(span.calendar))
 }
 
-// Leaves out the part of the window that hasn't come yet.
-fn Span.hours_in(self, window: Window, hours: [Hour]) -> List<Hour> {
-  copy hours[min(@lead + window.start, hours.size)..min(@lead + window.end, hours.size)]
+// Returns a site's hours whose water can be at its reach's foot in the window, or within the margin
+// of it. Leaves out those that haven't come yet.
+fn Span.hours_in(self, window: Window, margin: Size, kind: Kind, hours: [Hour]) -> List<Hour> {
+  var start = @lead + window.start - margin, end = @lead + window.end + margin
+  if kind is :tributary(_, travel) {
+    start -= travel.longest()
+    end -= travel.delay
+  }
+
+  copy hours[min(start, hours.size)..min(end, hours.size)]
 }
 
-fn summarize(name: Name, kind: Kind, hours: [Hour]) -> SiteAccount {
+// The window is at the foot of the site's reach, and the margin is that of the reaches below.
+fn summarize(
+  name: Name,
+  kind: Kind,
+  hours: [Hour],
+  span: Span,
+  window: Window,
+  margin: Size,
+) -> SiteAccount {
+  claim is_summary(result, hours, span, window, margin)
+
+  counted = span.hours_in(window, margin, kind, hours)
   SiteAccount {
     name,
     kind,
-    all_water: hours.sum(hour => hour.flow),
-    marked_hours: hours.count(hour => hour.quality.is_marked),
-    gap_hours: hours.count(hour => hour.quality.has_gap),
-    filled_hours: hours.count(hour => hour.quality.is_estimated),
+    all_water: span.hours_in(window, margin: 0, kind, hours).sum(hour => hour.flow),
+    marked_hours: counted.count(hour => hour.quality.is_marked),
+    gap_hours: counted.count(hour => hour.quality.has_gap),
+    filled_hours: counted.count(hour => hour.quality.is_estimated),
   }
 }
 

@@ -324,7 +324,7 @@ test "each figure is written on its own site's line, under its own name" {
     tributary b release=0.000 marked=0.000 all=800.000 beyond=0 gaps=0 estimated=0.000 filled=0
     gauge c release=1350.000 marked=270.000 all=1920.000 beyond=0 gaps=0 estimated=0.000 filled=0
     pump d release=405.000 marked=81.000 all=576.000 beyond=0 gaps=0 estimated=0.000 filled=0
-    tributary e release=0.000 marked=0.000 all=146.666 beyond=0 gaps=8 estimated=0.000 filled=0
+    tributary e release=0.000 marked=0.000 all=150.000 beyond=0 gaps=8 estimated=0.000 filled=0
     wetland f release=675.000 marked=135.000 all=960.000 beyond=24 gaps=0 estimated=0.000 filled=0 days=0 from=- marked_days=0 days_with_estimates=0
     """
 }

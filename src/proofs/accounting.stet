@@ -79,7 +79,8 @@ proof fn reach_does_no_harm(
   )
   prove is_stretch_of(survey.stretch, survey.lines, survey.hours)
   prove every i, line in survey.lines {
-    line.release == Credit {} and is_summary(line, survey.hours[i], span, survey.window)
+    line.release == Credit {}
+      and is_summary(line, survey.hours[i], span, survey.window, survey.margin)
   }
 
   prove every i, credit in reach.passage.offtakes {

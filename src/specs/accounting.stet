@@ -4,6 +4,7 @@ part of accounting
 // What was read on a reach. `hours` and `lines` have an item for each site, with no credit yet.
 spec data Survey {
   window: Window,
+  margin: Int,
   hours: List<List<Hour>>,
   stretch: Stretch,
   lines: List<SiteAccount>,
@@ -29,15 +30,25 @@ spec fn is_measured(hours: [Hour], state: State, name: Name, site: Site, span: S
   state.shows(hours, name, span.period, service)
 }
 
-// The line has the site's water, marks, gaps and estimates in the window.
-spec fn is_summary(line: SiteAccount, hours: [Hour], span: Span, window: Window) -> Bool {
-  start = min(span.lead + window.start, hours.size)
-  seen = hours[start..max(min(span.lead + window.end, hours.size), start)]
+// The line has the site's water that's at its reach's foot in the window. Its marks, gaps and
+// estimates also cover the margin on either side, and the span begins early enough for that.
+spec fn is_summary(
+  line: SiteAccount,
+  hours: [Hour],
+  span: Span,
+  window: Window,
+  margin: Int,
+) -> Bool {
+  travel = if line.kind is :tributary(_, it) { it } else { Travel { delay: 0, spread: 1 } }
+  start = span.lead + window.start - (travel.delay + travel.spread - 1)
+  end = span.lead + window.end - travel.delay
+  counted = routing.between(hours, start - margin, end + margin)
 
-  line.all_water == seen.sum(hour => hour.flow)
-    and line.marked_hours == seen.count(hour => hour.quality.is_marked)
-    and line.gap_hours == seen.count(hour => hour.quality.has_gap)
-    and line.filled_hours == seen.count(hour => hour.quality.is_estimated)
+  start - margin >= 0
+    and line.all_water == routing.flow_in(hours, start, end)
+    and line.marked_hours == counted.count(hour => hour.quality.is_marked)
+    and line.gap_hours == counted.count(hour => hour.quality.has_gap)
+    and line.filled_hours == counted.count(hour => hour.quality.is_estimated)
 }
 
 // The spells are the longest in the days that the window touches.
@@ -73,6 +84,7 @@ spec fn is_line(
   entry: (Name, Site),
   span: Span,
   window: Window,
+  margin: Int,
 ) -> Bool {
   opaque
 
@@ -81,7 +93,7 @@ spec fn is_line(
     and line.kind == site.kind
     and line.release == Credit {}
     and is_measured(hours, state, name, site, span)
-    and is_summary(line, hours, span, window)
+    and is_summary(line, hours, span, window, margin)
     and (site.kind is not :wetland(_, _) or are_spells(line.spells, state, name, span, window))
 }
 
@@ -128,7 +140,7 @@ spec fn is_survey(survey: Survey, state: State, leg: Leg, span: Span) -> Bool {
     and survey.stretch.travel == leg.reach.travel
     and is_stretch_of(survey.stretch, survey.lines, survey.hours)
     and every i, line in survey.lines {
-      is_line(line, survey.hours[i], state, leg.sites[i], span, survey.window)
+      is_line(line, survey.hours[i], state, leg.sites[i], span, survey.window, survey.margin)
     }
 }
 
@@ -162,6 +174,9 @@ spec fn covers_tributaries(lead: Int, legs: [Leg]) -> Bool {
 spec fn Window.is_after(self, above: Window, travel: Travel) -> Bool {
   @start == above.start + travel.delay and @end == above.end + travel.delay + travel.spread - 1
 }
+
+// How many hours the reaches together add to the time that water takes to pass.
+spec fn spreads_in(legs: [Leg]) -> Int { legs.sum(leg => leg.reach.travel.spread - 1) }
 
 // The window at the head of a reach. At the dam, that's the release's days.
 spec fn window_above(surveys: [Survey], release: Release, reach: Int) -> Window {
@@ -198,13 +213,14 @@ spec fn has_its_share(report: Report, state: State, release: Release) -> Bool {
 spec fn is_dam_line(report: Report, state: State, release: Release) -> Bool {
   opaque
 
-  Workings { span, dam_hours, ordered, trace, .. } = report.workings
+  Workings { span, legs, dam_hours, ordered, trace, .. } = report.workings
   window = window_above([], release, 0)
 
   report.dam.name == release.dam
+    and report.dam.kind is :dam
     and state.shows(dam_hours, release.dam, span.period, [])
     and dam_hours.size == span.period.hours
-    and is_summary(report.dam, dam_hours, span, window)
+    and is_summary(report.dam, dam_hours, span, window, spreads_in(legs))
     and are_orders(ordered, state.releases, release, span)
     and routing.is_dam_outflow(trace.from_dam, dam_hours, ordered)
     and routing.is_credit(report.dam.release, trace.from_dam)
@@ -239,6 +255,7 @@ spec fn is_worked_out(report: Report, state: State, release: Release, calendar: 
       survey = surveys[i]
       reach.name == legs[i].name
         and survey.window.is_after(window_above(surveys, release, i), legs[i].reach.travel)
+        and survey.margin == spreads_in(legs[i + 1..])
         and is_survey(survey, state, legs[i], span)
         and routing.is_followed(reach.passage, trace.ledgers[i], trace.entering(i), survey.stretch)
         and are_credited(reach.sites, survey.lines, reach.passage)

@@ -188,7 +188,11 @@ pub spec fn has_release_only_in(stream: [Water], start: Int, end: Int) -> Bool {
   every hour, water in stream { water.release == 0 or start <= hour < end }
 }
 
-// The flow from `start` until just before `end`, or in as much of that as is in the period.
+// The hours from `start` until just before `end`, or as many of them as are in the period.
+pub spec fn between(hours: [Hour], start: Int, end: Int) -> [Hour] {
+  hours[min(max(start, 0), hours.size)..min(max(max(start, end), 0), hours.size)]
+}
+
 pub spec fn flow_in(hours: [Hour], start: Int, end: Int) -> Int {
-  hours[min(max(start, 0), hours.size)..min(max(max(start, end), 0), hours.size)].sum(it => it.flow)
+  between(hours, start, end).sum(it => it.flow)
 }
