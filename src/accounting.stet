@@ -106,10 +106,20 @@ pub fn report(state: State, release: Release, calendar: Calendar) -> Report {
     }
   }
 
+  // **Which site to repair.** Nothing is unverified unless a line has gaps, or a river's gauge was
+  // out of service.
+  claim if succeeds and shows_no_gap(result) {
+    every reach in result.reaches { reach.passage.unverified == 0 }
+  }
+
   legs = state.layout.course(release.dam)
   worked_out = follow(state, release, legs, calendar, lead_hours(legs))
   proof dam_does_no_harm(worked_out, state, release)
   proof reaches_do_no_harm(worked_out, state, release, calendar, worked_out.reaches.size)
+  proof if shows_no_gap(worked_out) {
+    reaches_are_verified(worked_out, state, release, calendar, worked_out.reaches.size)
+  }
+
   worked_out
 }
 
@@ -250,7 +260,7 @@ fn survey(
     }
 
     invariant sites.map(line => line.kind) == leg.sites[..i].map(it => it.1.kind)
-    invariant is_stretch_of(stretch, sites, measured)
+    invariant is_stretch_of(stretch, sites, measured) and stretch.foot.size == span.period.hours
 
     hours = measure(state, name, site, span)
     var account = summarize(name, site.kind, hours, span, window, margin)

@@ -167,3 +167,101 @@ proof fn reaches_do_no_harm(
     )
   }
 }
+
+// ## Why unverified water shows in some line's gaps
+
+proof fn none_counted(hours: [Hour], start: Int, end: Int) {
+  require routing.between(hours, start, end).count(hour => hour.quality.has_gap) == 0
+  claim routing.has_no_gap(hours, start, end)
+
+  prove every i, hour in hours {
+    if start <= i < end {
+      routing.between(hours, start, end)[i - max(start, 0)] == hour
+    }
+  }
+}
+
+proof fn survey_is_on_record(survey: Survey, state: State, leg: Leg, span: Span) {
+  spec first = span.lead + survey.window.start - survey.margin
+  spec end = span.lead + survey.window.end + survey.margin
+
+  require is_survey(survey, state, leg, span)
+  require every line in survey.lines { line.gap_hours == 0 }
+
+  claim survey.stretch.is_on_record(span.period.hours, first, end)
+
+  prove every i, line in survey.lines {
+    survey.hours[i].size == span.period.hours
+      and if line.kind is :tributary(_, travel) {
+        routing.has_no_gap(
+          survey.hours[i],
+          first - (travel.delay + travel.spread - 1),
+          end - travel.delay,
+        )
+      } else {
+        routing.has_no_gap(survey.hours[i], first, end)
+      }
+  } by {
+    prove is_summary(line, survey.hours[i], span, survey.window, survey.margin)
+    if line.kind is :tributary(_, travel) {
+      none_counted(survey.hours[i], first - (travel.delay + travel.spread - 1), end - travel.delay)
+    } else {
+      none_counted(survey.hours[i], first, end)
+    }
+  }
+
+  prove is_stretch_of(survey.stretch, survey.lines, survey.hours)
+  prove routing.has_no_gap(survey.stretch.foot, first, end)
+}
+
+proof fn reaches_are_verified(
+  report: Report,
+  state: State,
+  release: Release,
+  calendar: Calendar,
+  count: Int,
+) {
+  require is_worked_out(report, state, release, calendar) and 0 <= count <= report.reaches.size
+  require shows_no_gap(report)
+
+  spec workings = report.workings
+  spec window = window_above(workings.surveys, release, count)
+  spec margin = spreads_in(workings.legs[count..])
+  claim routing.is_certain(
+    workings.trace.entering(count),
+    workings.span.lead + window.start - margin,
+    workings.span.lead + window.end + margin,
+  )
+  claim every i in 0..count { report.reaches[i].passage.unverified == 0 }
+
+  decreases count
+
+  span = workings.span
+  if count == 0 {
+    prove is_dam_line(report, state, release)
+    prove workings.legs[0..] == workings.legs
+    none_counted(workings.dam_hours, span.lead - margin, span.lead + window.end + margin)
+  } else {
+    i = count - 1
+    survey = workings.surveys[i]
+    above = window_above(workings.surveys, release, i)
+    reaches_are_verified(report, state, release, calendar, i)
+    reaches_do_no_harm(report, state, release, calendar, i)
+    prove are_credited(report.reaches[i].sites, survey.lines, report.reaches[i].passage)
+    prove every j, line in survey.lines { line.gap_hours == 0 } by {
+      prove is_credited(report.reaches[i].sites[j], survey.lines, j, report.reaches[i].passage)
+    }
+
+    survey_is_on_record(survey, state, workings.legs[i], span)
+    prove spreads_in(workings.legs[i..]) == survey.stretch.travel.spread - 1 + margin
+    routing.reach_is_verified(
+      report.reaches[i].passage,
+      workings.trace.ledgers[i],
+      workings.trace.entering(i),
+      survey.stretch,
+      span.lead + above.start,
+      span.lead + above.end,
+      margin,
+    )
+  }
+}

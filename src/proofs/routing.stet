@@ -97,3 +97,90 @@ pub proof fn within_flow(stream: [Water], hours: [Hour], first: Int, last: Int) 
 
   if stream.size > 0 { within_flow(stream[..stream.size - 1], hours, first, last) }
 }
+
+// ## Why water is unverified only if a site has a gap
+
+pub spec fn has_no_gap(hours: [Hour], start: Int, end: Int) -> Bool {
+  every i, hour in hours {
+    if start <= i < end { not hour.quality.has_gap }
+  }
+}
+
+pub spec fn is_certain(stream: [Water], start: Int, end: Int) -> Bool {
+  every hour, water in stream {
+    if start <= hour < end { not water.quality.has_gap and not water.is_in_doubt }
+  }
+}
+
+// No site on the reach has a gap in the water that's at its foot from `start` until `end`.
+pub spec fn Stretch.is_on_record(self, size: Int, start: Int, end: Int) -> Bool {
+  @foot.size == size
+    and has_no_gap(@foot, start, end)
+    and (every hours in @offtakes { hours.size == size and has_no_gap(hours, start, end) })
+    and every it in @tributaries {
+      has_no_gap(it.hours, start - (it.travel.delay + it.travel.spread - 1), end - it.travel.delay)
+    }
+}
+
+proof fn settled_is_certain(
+  entry: Settlement,
+  entering: [Water],
+  stretch: Stretch,
+  hour: Int,
+  start: Int,
+  end: Int,
+) {
+  spec travel = stretch.travel
+
+  require is_settled(entry, entering, stretch, hour) and 0 <= hour < entering.size
+  require start <= hour < end and stretch.is_on_record(entering.size, start, end)
+  require is_certain(entering, start - (travel.delay + travel.spread - 1), end - travel.delay)
+  require not stretch.foot[hour].is_excused
+
+  claim not entry.is_in_doubt and not entry.onward.is_in_doubt and not entry.onward.quality.has_gap
+
+  prove every it in stretch.tributaries { not it.brings_gap(hour) }
+  prove not has_any_gap(arriving(entering, travel, hour))
+  prove not has_any_doubt(arriving(entering, travel, hour))
+  prove not water.has_gap_in(entry.due, stretch.outlets(hour))
+}
+
+// Take a release that enters a reach only from `start` until `end`, and a margin of hours at its
+// foot.
+pub proof fn reach_is_verified(
+  passage: Passage,
+  ledger: [Settlement],
+  entering: [Water],
+  stretch: Stretch,
+  start: Int,
+  end: Int,
+  margin: Int,
+) {
+  spec mixing = stretch.travel.spread - 1
+  spec first = start + stretch.travel.delay - margin
+  spec last = end + stretch.travel.delay + mixing + margin
+
+  require is_followed(passage, ledger, entering, stretch) and margin >= 0
+  require has_release_only_in(entering, start, end)
+  require is_certain(entering, start - mixing - margin, end + mixing + margin)
+  require stretch.is_on_record(entering.size, first, last)
+  require every i, hour in stretch.foot {
+    if first <= i < last { not hour.is_excused }
+  }
+
+  claim passage.unverified == 0 and is_certain(passing(ledger), first, last)
+
+  prove every hour, entry in ledger {
+    if first <= hour < last {
+      not entry.is_in_doubt and not entry.onward.is_in_doubt and not entry.onward.quality.has_gap
+    }
+  } by {
+    settled_is_certain(entry, entering, stretch, hour, first, last)
+  }
+
+  // No release is due in any other hour.
+  prove every hour, entry in ledger { entry.unverified() == 0 } by {
+    settled_is_bounded(entry, entering, stretch, hour, start, end)
+    prove first <= hour < last or release_in(arriving(entering, stretch.travel, hour)) == 0
+  }
+}

@@ -93,6 +93,7 @@ spec fn is_line(
     and line.kind == site.kind
     and line.release == Credit {}
     and is_measured(hours, state, name, site, span)
+    and hours.size == span.period.hours
     and is_summary(line, hours, span, window, margin)
     and (site.kind is not :wetland(_, _) or are_spells(line.spells, state, name, span, window))
 }
@@ -120,6 +121,19 @@ spec fn has_site(stretch: Stretch, above: [SiteAccount], kind: Kind, hours: List
   }
 }
 
+spec fn has_only_sites(stretch: Stretch, lines: [SiteAccount], hours: [List<Hour>]) -> Bool {
+  (every offtake in stretch.offtakes {
+    any i, line in lines {
+      line.kind is :pump(_) | :wetland(_, _) and hours.get(i) == offtake
+    }
+  })
+    and every it in stretch.tributaries {
+      any i, line in lines {
+        line.kind is :tributary(_, travel) and travel == it.travel and hours.get(i) == it.hours
+      }
+    }
+}
+
 // The stretch has each site's hours in that site's own place, and nothing else.
 spec fn is_stretch_of(stretch: Stretch, lines: [SiteAccount], hours: [List<Hour>]) -> Bool {
   opaque
@@ -128,8 +142,9 @@ spec fn is_stretch_of(stretch: Stretch, lines: [SiteAccount], hours: [List<Hour>
     and stretch.tributaries.size == tributaries_in(lines)
     and stretch.offtakes.size == offtakes_in(lines)
     and (gauges_in(lines) == 1
-      or (gauges_in(lines) == 0 and every hour in stretch.foot { hour.flow == 0 }))
-    and every i, line in lines { has_site(stretch, lines[..i], line.kind, hours[i]) }
+      or (gauges_in(lines) == 0 and every hour in stretch.foot { hour == Hour { flow: 0 } }))
+    and (every i, line in lines { has_site(stretch, lines[..i], line.kind, hours[i]) })
+    and has_only_sites(stretch, lines, hours)
 }
 
 spec fn is_survey(survey: Survey, state: State, leg: Leg, span: Span) -> Bool {
@@ -138,6 +153,7 @@ spec fn is_survey(survey: Survey, state: State, leg: Leg, span: Span) -> Bool {
   survey.lines.size == leg.sites.size
     and survey.hours.size == leg.sites.size
     and survey.stretch.travel == leg.reach.travel
+    and survey.stretch.foot.size == span.period.hours
     and is_stretch_of(survey.stretch, survey.lines, survey.hours)
     and every i, line in survey.lines {
       is_line(line, survey.hours[i], state, leg.sites[i], span, survey.window, survey.margin)
@@ -302,6 +318,23 @@ spec fn beyond_tributaries(survey: Survey, span: Span) -> Int {
   end = span.lead + survey.window.end
   range_list(0, span.period.hours)
     .sum(hour => if first <= hour < end { survey.stretch.beyond_tributaries(hour) } else { 0 })
+}
+
+// No line has gaps, and no river's gauge was silent out of service in the hours that they cover.
+spec fn shows_no_gap(report: Report) -> Bool {
+  report.dam.gap_hours == 0
+    and (every reach in report.reaches {
+      every line in reach.sites { line.gap_hours == 0 }
+    })
+    and every survey in report.workings.surveys { is_gauged(survey, report.workings.span) }
+}
+
+spec fn is_gauged(survey: Survey, span: Span) -> Bool {
+  first = span.lead + survey.window.start - survey.margin
+  end = span.lead + survey.window.end + survey.margin
+  every i, hour in survey.stretch.foot {
+    if first <= i < end { not hour.is_excused }
+  }
 }
 
 spec fn Totals.accounted_for(self) -> Int {

@@ -173,6 +173,7 @@ pub spec fn is_dam_outflow(stream: [Water], dam: [Hour], ordered: [Order]) -> Bo
       and it.other == dam[hour].flow - it.release
       and it.tributary == 0
       and it.quality == dam[hour].quality
+      and not it.is_in_doubt
   }
 }
 
