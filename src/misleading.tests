@@ -328,3 +328,41 @@ test "if any water is unverified, some line has gaps" (seed: u32) {
   report = report_on(river.with_outages(edit rng, most: 2).entered())
   expect report.totals().unverified == 0 or site_lines(report).any(line => line.gap_hours > 0)
 }
+
+// ## Extending the river
+
+const empty_reach = "reach lower lost=0.000 unverified=0.000 travelling=0.000"
+
+test "a reach for next year's weir leaves an old report as it was" {
+  var state = short_river()
+  before = ask(edit state, "REPORT spring").trim_prefix("OK 5\n")
+  expect before.contains(" delivered=360.000 pumped=0.000 passed=750.000 lost=90.000 ")
+
+  run(edit state, "REACH lower bridge 0 1")
+  expect ask(edit state, "REPORT spring") == "OK 6\n{before}\n{empty_reach}"
+
+  run(edit state, "GAUGE weir lower\nSERVICE weir 2026-06-01 2099-12-31")
+  weir = "gauge weir release=0.000 marked=0.000 all=0.000 beyond=0 gaps=0 estimated=0.000 filled=0"
+  expect ask(edit state, "REPORT spring") == "OK 7\n{before}\n{empty_reach}\n{weir}"
+
+  run(edit state, "SERVICE weir 2025-10-03 2099-12-31")
+  expect reported(edit state, "total").contains(" passed=0.000 lost=590.000 unverified=250.000 ")
+  expect reported(edit state, "gauge weir").contains(" gaps=24 ")
+}
+
+// The release was yesterday, and is due on 30 January.
+test "water is still travelling towards a wetland that will have to report when it arrives" {
+  var state = state_after("""
+    DAM top
+    REACH upper top 720 1
+    WETLAND lagoon upper 100
+    RELEASE spring top 2029-12-31 2029-12-31 400
+    """)
+  add_curves(edit state, ["top", "lagoon"])
+  gauge_day(edit state, "top", "2029-12-31", "0.4")
+  travelling = " passed=0.000 lost=0.000 unverified=0.000 travelling=400.000 "
+  expect reported(edit state, "total").contains(travelling)
+
+  run(edit state, "SERVICE lagoon 2030-01-30 2030-01-30")
+  expect reported(edit state, "total").contains(travelling)
+}
