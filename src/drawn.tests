@@ -1,5 +1,6 @@
 // Draws rivers of any shape, with a release on the first of March, for tests of whole reports.
 import random
+import time
 import ./accounting { Report, SiteAccount }
 import ./calendar { Calendar }
 import ./layout { Kind, Reach }
@@ -38,20 +39,24 @@ pub fn draw_post(edit rng: random.Rng, name: Str, kind: Kind) -> Post {
   Post { name: Name(name), kind, values }
 }
 
+// A site of each kind that a reach can have any number of.
+pub fn draw_kinds(edit rng: random.Rng, number: Int) -> [Kind; 3] {
+  reach = Name("r{number}")
+  [:tributary(reach, draw_travel(edit rng)), :pump(reach), :wetland(reach, 1)]
+}
+
 // It has one to three reaches, each with a gauge, and every site reports throughout.
 pub fn draw_river(edit rng: random.Rng) -> River {
   var river = River { travels: [], posts: [draw_post(edit rng, "g0", :dam)] }
   for number in 1..=rng.between(1, 3) {
     river.travels.push(draw_travel(edit rng))
-    reach = Name("r{number}")
-    kinds: [Kind; 3] = [:tributary(reach, draw_travel(edit rng)), :pump(reach), :wetland(reach, 1)]
-    for kind in kinds {
+    for kind in draw_kinds(edit rng, number) {
       if rng.below(3) > 0 {
         river.posts.push(draw_post(edit rng, "{kind.word()}{number}", kind))
       }
     }
 
-    river.posts.push(draw_post(edit rng, "g{number}", :gauge(reach)))
+    river.posts.push(draw_post(edit rng, "g{number}", :gauge(Name("r{number}"))))
   }
 
   river
@@ -78,6 +83,44 @@ pub fn Post.enter(self, edit state: State) {
     flow = value else continue
     reading: Reading = if @kind is :pump(_) { :flow(1_000 * flow) } else { :height(flow) }
     state.readings.record(@name, first_of_march + 1h * (first_hour + 3 * i), reading)
+  }
+}
+
+// The site is silent, out of service and without an estimate in these hours. It has readings,
+// service and estimates as near to them as it can.
+pub fn Post.enter_idle(self, edit state: State, hours: Set<Int>) {
+  (some(start), some(last)) = (hours.keys().min(), hours.keys().max()) else panic("there are some")
+  var post = copy self
+  for i, edit value in post.values {
+    if start - 3 < first_hour + 3 * i <= last { value = none }
+  }
+
+  post.enter(edit state)
+  midnight = first_of_march + 10h  // As `time.date` reads it, this is in the river's own time.
+  run(edit state, """
+    SERVICE {@name} 2020-01-01 {time.date(midnight + 1h * (start - 24))}
+    SERVICE {@name} {time.date(midnight + 1h * (last + 24))} 2099-12-31
+    ESTIMATE {@name} 2020-01-01T00:00:00Z {first_of_march + 1h * start} 50 x
+    ESTIMATE {@name} {first_of_march + 1h * (last + 1)} 2021-01-01T00:00:00Z 50 x
+    """)
+}
+
+// Adds one or two reaches whose outlets, if any, are idle while the release could be passing.
+pub fn River.extend_idly(edit self, edit state: State, edit rng: random.Rng) {
+  end = @travels.size + rng.between(1, 2)
+  for number in @travels.size + 1..=end {
+    (reach, travel) = (Name("r{number}"), draw_travel(edit rng))
+    @travels.push(travel)
+    state.layout.declare_reach(reach, Reach { head: Name("g{number - 1}"), travel })
+    for kind in draw_kinds(edit rng, number) {
+      if rng.below(2) == 0 { continue }
+      post = draw_post(edit rng, "{kind.word()}{number}", kind)
+      if kind is :tributary(_, _) { post.enter(edit state) } else { post.enter_idle(edit state, @passing(number)) }
+    }
+
+    if number < end or rng.below(2) == 0 {
+      draw_post(edit rng, "g{number}", :gauge(reach)).enter_idle(edit state, @passing(number))
+    }
   }
 }
 

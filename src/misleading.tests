@@ -1,8 +1,9 @@
 // Reports that could mislead a manager. The owner's cases are in 2025, and drawn rivers in 2020.
 import random
 import time
-import ./drawn { draw_river, report_on, site_lines }
+import ./drawn { draw_kinds, draw_post, draw_river, report_on, site_lines }
 import ./hourly { Period }
+import ./report_text
 import ./session { ask, first_of_march, gauge_day, run, state_after }
 import ./state { State }
 import ./units
@@ -365,4 +366,39 @@ test "water is still travelling towards a wetland that will have to report when 
 
   run(edit state, "SERVICE lagoon 2030-01-30 2030-01-30")
   expect reported(edit state, "total").contains(travelling)
+}
+
+fn lines_by(state: State, now: Moment) -> List<Text> {
+  report_text.lines_of(report_on(state, now), time.date(first_of_march + 10h))
+}
+
+test "reaches that nobody was watching add lines to a report, and change none" (seed: u32) {
+  var rng = random.new(seed), river = draw_river(edit rng).with_outages(edit rng, most: 20)
+  var state = river.entered()
+  now = first_of_march + 1h * rng.below(drawn.end_hour)
+  before = lines_by(state, now)
+  river.extend_idly(edit state, edit rng)
+
+  after = lines_by(state, now)
+  expect after[..before.size] == before[..]
+  expect after.count(line => line.starts_with("reach ")) == river.travels.size
+  for line in after[before.size..] {
+    expect line.ends_with(" lost=0.000 unverified=0.000 travelling=0.000")
+      or line.contains(" release=0.000 marked=0.000 ")
+  }
+}
+
+test "a site that was idle in every hour that its gaps could count changes no total" (seed: u32) {
+  var rng = random.new(seed)
+  watched = draw_river(edit rng).with_outages(edit rng)
+  var state = watched.entered(), river = copy watched
+  if rng.below(2) == 0 { river.extend_idly(edit state, edit rng) }
+  now = first_of_march + 1h * rng.below(drawn.end_hour)
+  before = report_on(state, now).totals()
+
+  number = rng.between(1, river.travels.size)
+  kind = draw_kinds(edit rng, number)[rng.below(3)]
+  (_, counted) = (if number <= watched.travels.size { watched } else { river }).hours_of(kind)
+  draw_post(edit rng, "added", kind).enter_idle(edit state, counted)
+  expect report_on(state, now).totals() == before
 }
