@@ -12,7 +12,7 @@
 6. A reading that was acknowledged is never lost, changed or counted twice.
 7. Nobody but a site's own gauge can send its readings. Only a manager can enter sites, curves, releases and repairs, and only a manager or a crew can enter gaugings.
 8. Two gaugings in a row under one curve that disagree in the same direction always shift it, unless one is passed over.
-9. A gauge that's added later changes none of a report's totals, if it was silent, out of service and without an estimate whenever that release could be passing.
+9. A site that's added later changes none of a report's totals, if it was silent, out of service and without an estimate in every hour that its `gaps` could count.
 10. An estimate never passes for a measurement: apart from rounding, a line's `release` less its `estimated` is no more than it would get with no estimates.
 11. Taking back a repair restores every answer.
 12. A release that has its days to itself reports as it would if there were no other.
@@ -57,6 +57,8 @@
 - If a river's gauge, with its estimates, covers only part of an hour outside its days of service, that part counts in its own reach. The release that it shows is then unverified in the reach below.
 - A river's gauge that's beyond its curve may understate the flow. So all of the tributary water that was due there goes on to the next reach, even if pumps and wetlands took some. If what was due had a gap, so does what goes on.
 - Water that passes a gauge in an unverified hour counts as a tributary's from there on. In every hour when any of it could be due at the foot of a reach below, the release that isn't credited there is `unverified`, and not `lost`. A gauge that reads no flow in an hour passes none of it on.
+- A reach is watched if any reading at one of its outlets stands, or will stand, for a second of the release's time there, even one that's withdrawn or gives no flow. If no reach of a river was watched, all that was released has `passed`.
+- On an unwatched reach at a river's end, a site's `beyond`, `gaps` and `filled` allow for the spreads of all the reaches below. On the lines above, they leave those reaches out.
 - A report goes up to the last whole hour. Its volumes are rounded down, so they may miss their total by a few thousandths.
 - A report is worked out afresh each time, so late readings, repairs, backdated curves and corrected travel times all apply to it. No earlier version is kept.
 - Each report rounds by itself. So if several releases are all of a wetland's water, their credits can add up to slightly more than it measured: about 0.001 ML for each day on which they mix, and for each release, reach and outlet on the way.

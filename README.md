@@ -135,7 +135,9 @@ A site's line has its share of the `release`, and how much of that is `marked` a
 
 A wetland also has its longest spell of `days` with enough flow while the release could be passing, and how many of them are `marked_days`, with a height beyond its curve. Those rest on readings alone, while `days_with_estimates` is the longest run in which the mean flow with estimates meets its need.
 
-While a river's gauge is silent outside its days of service, and has no estimate, its reach is settled as if it had no gauge, so **any release that flowed on counts as lost there.** Nobody knows what went past it, though, so for the reach below, an hour that its readings and estimates don't wholly cover is still a gap.
+**Extending a river leaves its old reports alone.** A reach is unwatched if its gauge, pumps and wetlands, if any, are all silent, out of service and without an estimate in every hour, past or to come, when the release could be passing. For such reaches at a river's end, the totals and the lines above are as they'd be without them. Their own lines stay, with nothing lost, unverified or travelling. So give a new site its SERVICE, since one that has none always has to report.
+
+On any other reach, while a river's gauge is silent outside its days of service, and has no estimate, the reach is settled as if it had no gauge, so **any release that flowed on counts as lost there.** Nobody knows what went past it, though, so for the reach below, an hour that its readings and estimates don't wholly cover is still a gap.
 
 Tributary water is taken to arrive in full, so the dam's water bears all of a reach's losses. That relies on the gauges and on the travel times. Some tributary water can still be credited, unmarked, though never above the release that was due:
 - A creek counts as dry if it has no gauge, or is silent outside its days of service. If it does run, its water can hide a loss.

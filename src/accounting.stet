@@ -38,7 +38,12 @@ pub data Totals {
   estimated: Volume = 0,  // The part of `delivered` that depends on an estimate.
 }
 
-pub data Report { dam: SiteAccount, reaches: List<ReachAccount>, workings: ProofOnly<Workings> }
+pub data Report {
+  dam: SiteAccount,
+  reaches: List<ReachAccount>,
+  unwatched: List<ReachAccount> = [],  // The rest of the river, where the release isn't followed.
+  workings: ProofOnly<Workings>,
+}
 
 // The hours in which the release can be passing a place, counted from when it begins.
 data Window { start: Size, end: Size }
@@ -47,12 +52,29 @@ fn Window.after(self, travel: Travel) -> Window {
   Window { start: @start + travel.delay, end: @end + travel.longest() }
 }
 
+// The window at the foot of the last of these reaches, which begin at the release's dam.
+fn window_below(release: Release, legs: [Leg]) -> Window {
+  Window {
+    start: legs.sum(leg => leg.reach.travel.delay),
+    end: release.days.count() * 24 + legs.sum(leg => leg.reach.travel.longest()),
+  }
+}
+
 // Water that enters these reaches this many hours apart can still meet in them.
 fn mixing_margin(legs: [Leg]) -> Size { legs.sum(leg => leg.reach.travel.spread - 1) }
 
 // The period that's followed. It begins `lead` hours before the release, and ends once that has
 // all passed, or with the last whole hour before now.
 data Span { period: Period, lead: Size, calendar: Calendar }
+
+fn Span.new(release: Release, legs: [Leg], calendar: Calendar, lead: Size) -> Span {
+  claim result.lead == lead
+    and result.runs_until(window_below(release, legs).end, release, calendar)
+
+  start = Moment.from_seconds(calendar.start_of(release.days.first).seconds() - 3_600 * lead)
+  hours = lead + window_below(release, legs).end
+  Span { period: Period { start, hours, now: calendar.now }.so_far(), lead, calendar }
+}
 
 // A release is mixed with water that set out before it did. This is how long before.
 fn lead_hours(legs: [Leg]) -> Size {
@@ -72,10 +94,20 @@ fn lead_hours(legs: [Leg]) -> Size {
 
 // The release has to be one of the state's own.
 pub fn report(state: State, release: Release, calendar: Calendar) -> Report {
+  spec course = state.layout.course(release.dam)
+
   // **The river.** It's the saved one, and is followed from before any tributary's water set out.
   claim if succeeds {
-    state.layout.is_course(result.workings.legs, release.dam)
+    state.layout.is_course(course, release.dam)
+      and result.workings.legs == course[..result.reaches.size]
       and covers_tributaries(result.workings.span.lead, result.workings.legs)
+  }
+
+  // **The river's end.** It's followed as far as the last reach that was watched. Those below that
+  // have their lines, and none of the release.
+  claim if succeeds {
+    is_last_watched(result.reaches.size, state, release, course, calendar)
+      and are_listed(result.unwatched, state, release, course, result.reaches.size, calendar)
   }
 
   // **The lines.** Each has its own site's readings, and its own share of the release.
@@ -112,8 +144,10 @@ pub fn report(state: State, release: Release, calendar: Calendar) -> Report {
     every reach in result.reaches { reach.passage.unverified == 0 }
   }
 
-  legs = state.layout.course(release.dam)
-  worked_out = follow(state, release, legs, calendar, lead_hours(legs))
+  river = state.layout.course(release.dam)
+  legs = river[..count_watched(state, release, river, calendar)]
+  var worked_out = follow(state, release, legs, calendar, lead_hours(legs))
+  worked_out.unwatched = list_unwatched(state, release, river, legs.size, calendar)
   proof dam_does_no_harm(worked_out, state, release)
   proof reaches_do_no_harm(worked_out, state, release, calendar, worked_out.reaches.size)
   proof if shows_no_gap(worked_out) {
@@ -121,6 +155,81 @@ pub fn report(state: State, release: Release, calendar: Calendar) -> Report {
   }
 
   worked_out
+}
+
+// Counts the reaches as far as the last that was watched while the release could be passing. Below
+// that it would all seem to be lost, so a river that's extended would change its old reports.
+fn count_watched(state: State, release: Release, river: [Leg], calendar: Calendar) -> Size {
+  claim is_last_watched(result, state, release, river, calendar)
+
+  var count = river.size
+  while count > 0 and not is_watched(state, release, river[..count], calendar) {
+    invariant count <= river.size and every i in count..river.size {
+      is_verdict(false, state, release, river[..i + 1], calendar)
+    }
+
+    count -= 1
+  }
+
+  count
+}
+
+// Returns whether the last of these reaches was watched.
+fn is_watched(state: State, release: Release, legs: [Leg], calendar: Calendar) -> Bool {
+  require not legs.is_empty()
+  claim is_verdict(result, state, release, legs, calendar)
+
+  window = window_below(release, legs)
+  start =
+    Moment.from_seconds(calendar.start_of(release.days.first).seconds() + 3_600 * window.start)
+  period = Period { start, hours: window.end - window.start, now: calendar.now }
+  prove window.is_below(release, legs)
+  not is_idle(state, legs[legs.size - 1], period, calendar)
+}
+
+// Tributaries are left out, since their gauges can't see the release.
+fn is_idle(state: State, leg: Leg, period: Period, calendar: Calendar) -> Bool {
+  claim result == has_idle_outlets(leg, state, period, calendar)
+
+  for (name, site) in leg.sites {
+    if site.kind is :tributary(_, _) { continue }
+    if not state.is_idle(name, period, site.service.in_hours(calendar)) { return false }
+  }
+
+  true
+}
+
+// Gives each reach below those that were watched its lines.
+fn list_unwatched(
+  state: State,
+  release: Release,
+  river: [Leg],
+  watched: Size,
+  calendar: Calendar,
+) -> List<ReachAccount> {
+  require watched <= river.size
+  claim if succeeds { are_listed(result, state, release, river, watched, calendar) }
+
+  span = Span(release, river, calendar, lead_hours(river))
+  var reaches = List<ReachAccount>()
+  for i in watched..river.size {
+    invariant reaches.size == i - watched
+    invariant every j, it in reaches { is_listed(it, watched + j, state, release, river, span) }
+
+    window = window_below(release, river[..i + 1])
+    margin = mixing_margin(river[i + 1..])
+    (stretch, sites, measured) = survey(state, river[i], span, window, margin)
+    prove is_survey(
+      Survey { window, margin, hours: measured, stretch, lines: sites },
+      state,
+      river[i],
+      span,
+    )
+    passage = Passage { offtakes: [], passed: Credit {}, lost: 0, unverified: 0, travelling: 0 }
+    reaches.push(ReachAccount { name: river[i].name, passage, sites })
+  }
+
+  reaches
 }
 
 pub fn Report.totals(self) -> Totals {
@@ -174,10 +283,7 @@ fn follow(state: State, release: Release, legs: [Leg], calendar: Calendar, lead:
   }
 
   var window = Window { start: 0, end: release.days.count() * 24 }
-  start = Moment.from_seconds(calendar.start_of(release.days.first).seconds() - 3_600 * lead)
-  hours_to_pass = lead + window.end + legs.sum(leg => leg.reach.travel.longest())
-  period = Period { start, hours: hours_to_pass, now: calendar.now }.so_far()
-  span = Span { period, lead, calendar }
+  span = Span(release, legs, calendar, lead)
 
   dam_hours = state.hours_at(release.dam, span.period)
   ordered = hourly_orders(state.releases, release, span)
@@ -206,6 +312,7 @@ fn follow(state: State, release: Release, legs: [Leg], calendar: Calendar, lead:
     sites.push(on_reach)
   }
 
+  prove span.runs_until(window_above(surveys, release, legs.size).end, release, calendar)
   account = routing.follow_release(dam_hours, ordered, stretches)
   Report {
     dam: SiteAccount { ..dam, release: account.released },

@@ -115,7 +115,11 @@ pub fn River.extend_idly(edit self, edit state: State, edit rng: random.Rng) {
     for kind in draw_kinds(edit rng, number) {
       if rng.below(2) == 0 { continue }
       post = draw_post(edit rng, "{kind.word()}{number}", kind)
-      if kind is :tributary(_, _) { post.enter(edit state) } else { post.enter_idle(edit state, @passing(number)) }
+      if kind is :tributary(_, _) {
+        post.enter(edit state)
+      } else {
+        post.enter_idle(edit state, @passing(number))
+      }
     }
 
     if number < end or rng.below(2) == 0 {
@@ -141,7 +145,7 @@ pub fn report_on(state: State, now: Moment = session.now) -> Report {
 }
 
 pub fn site_lines(report: Report) -> List<SiteAccount> {
-  [report.dam] + report.reaches.flat_map(reach => reach.sites)
+  [report.dam] + (report.reaches + report.unwatched).flat_map(reach => reach.sites)
 }
 
 // ## A slow model of the hours that bear on a release

@@ -105,7 +105,7 @@ spec fn is_mean(hour: Hour, record: Record, first: Int, must_report: Bool) -> Bo
     and hour.is_excused == (is_silent and not must_report)
 }
 
-spec fn is_in_service(service: [Period], period: Period, hour: Int) -> Bool {
+pub spec fn is_in_service(service: [Period], period: Period, hour: Int) -> Bool {
   service.is_empty() or any days in service { days.has_second(period.second_of(hour)) }
 }
 
@@ -220,7 +220,7 @@ pub fn Averager.finish(self, service: [Period] = []) -> List<Hour> {
 }
 
 // Returns whether the site has to report, for each hour of the period.
-fn hours_in_service(service: [Period], period: Period) -> List<Bool> {
+pub fn hours_in_service(service: [Period], period: Period) -> List<Bool> {
   claim result.size == period.hours
   claim every i, must_report in result { must_report == is_in_service(service, period, i) }
 

@@ -402,3 +402,57 @@ test "a site that was idle in every hour that its gaps could count changes no to
   draw_post(edit rng, "added", kind).enter_idle(edit state, counted)
   expect report_on(state, now).totals() == before
 }
+
+// The release could be passing the weir from 06:00 on 1 October until 06:00 on the 4th.
+test "a reach is followed if it has a reading, an estimate or service for any of the release's time" {
+  (record, is_followed) = each(
+    ("weir 2025-10-01T03:00:00+10:00 0", false),
+    ("weir 2025-10-01T03:00:01+10:00 0", true),
+    ("weir 2025-10-04T05:59:59+10:00 0", true),
+    ("weir 2025-10-04T06:00:00+10:00 0", false),
+    ("ESTIMATE weir 2025-10-01T00:00:00+10:00 2025-10-01T06:00:00+10:00 0 x", false),
+    ("ESTIMATE weir 2025-10-01T00:00:00+10:00 2025-10-01T06:00:01+10:00 0 x", true),
+    ("ESTIMATE weir 2025-10-04T05:59:59+10:00 2025-10-05T00:00:00+10:00 0 x", true),
+    ("ESTIMATE weir 2025-10-04T06:00:00+10:00 2025-10-05T00:00:00+10:00 0 x", false),
+    ("SERVICE weir 2025-09-01 2025-09-30", false),
+    ("SERVICE weir 2025-09-01 2025-10-01", true),
+    ("SERVICE weir 2025-10-04 2025-10-31", true),
+    ("SERVICE weir 2025-10-05 2025-10-31", false),
+    ("TRIBUTARY creek lower 0 1", false),
+    ("PUMP farm lower", true),
+    ("REACH last weir 0 1\nWETLAND marsh last 1", true),
+  )
+  var state = short_river()
+  run(edit state, "REACH lower bridge 6 1\nGAUGE weir lower\nSERVICE weir 2026-06-01 2099-12-31")
+
+  // A withdrawal doesn't make a site silent.
+  run(edit state, "WITHDRAW weir 2025-01-01T00:00:00Z 2026-01-01T00:00:00Z x")
+  if record.starts_with("weir") {
+    session.deliver(edit state, record)
+  } else {
+    run(edit state, record)
+  }
+
+  expect reported(edit state, "total")
+    .contains(if is_followed { " passed=0.000 " } else { " passed=750.000 " })
+  expect (reported(edit state, "reach lower") != empty_reach) == is_followed
+}
+
+test "if no reach was watched, the release has all passed, and the creek still has its line" {
+  var state = state_after("""
+    DAM top
+    REACH upper top 0 2
+    TRIBUTARY creek upper 0 1
+    RELEASE spring top 2025-10-01 2025-10-01 400
+    """)
+  add_curves(edit state, ["top", "creek"])
+  steady(edit state, "top", "10-01", "10-01", "0.4")
+  steady(edit state, "creek", "10-01", "10-01", "0.05")
+  expect ask(edit state, "REPORT spring") == """
+    OK 4
+    total released=400.000 delivered=0.000 pumped=0.000 passed=400.000 lost=0.000 unverified=0.000 travelling=0.000 estimated=0.000
+    dam top release=400.000 marked=0.000 all=400.000 beyond=0 gaps=0 estimated=0.000 filled=0
+    reach upper lost=0.000 unverified=0.000 travelling=0.000
+    tributary creek release=0.000 marked=0.000 all=50.000 beyond=0 gaps=1 estimated=0.000 filled=0
+    """
+}

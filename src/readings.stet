@@ -67,6 +67,24 @@ pub fn Readings.has_any_from(self, site: Name) -> Bool {
   @rows.all().under(site).limit(1).count() > 0
 }
 
+// None of the site's readings stands in any part of the period, or will when its time comes.
+pub spec fn Readings.are_absent(self, site: Name, period: Period) -> Bool {
+  every at: Moment {
+    if period.start - 3h < at < period.end() { @rows.row((site, at)) is none }
+  }
+}
+
+pub fn Readings.is_silent(self, site: Name, period: Period) -> Bool {
+  claim result == @are_absent(site, period)
+
+  start = period.start - hourly.max_reading_age
+  for row in @rows.all().from((site, start)).before((site, period.end())) {
+    if row.key().1 > start { return false }
+  }
+
+  true
+}
+
 // Visits a site's readings in order of time, from `start` until just before `end`.
 pub fn Readings.scan<E>(
   self,

@@ -67,6 +67,23 @@ pub spec fn Repairs.has_room_for(self, site: Name, from: Moment, repair: Repair)
   }
 }
 
+// None of the site's repairs covers any time from `start` until just before `end`.
+pub spec fn Repairs.are_absent(self, site: Name, start: Moment, end: Moment) -> Bool {
+  every from: Moment {
+    if @rows.row((site, from)) is some(it) { it.until <= start or end <= from }
+  }
+}
+
+pub fn Repairs.has_none_in(self, site: Name, start: Moment, end: Moment) -> Bool {
+  claim result == @are_absent(site, start, end)
+
+  for row in @rows.all().under(site) {
+    if row.key().1 < end and start < row.value().until { return false }
+  }
+
+  true
+}
+
 pub fn Repairs.remove(edit self, site: Name, from: Moment) {
   claim if succeeds { @has_lost(old self, site, from) }
 

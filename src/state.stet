@@ -286,6 +286,23 @@ fn State.station(self, site: Name, service: [Period]) -> Station {
   }
 }
 
+// The site is out of service, silent and without an estimate in every hour, past or to come.
+pub spec fn State.shows_idle(self, site: Name, period: Period, service: [Period]) -> Bool {
+  opaque
+
+  (every hour in 0..period.hours { not hourly.is_in_service(service, period, hour) })
+    and @readings.are_absent(site, period)
+    and @estimates.are_absent(site, period.start, period.end())
+}
+
+pub fn State.is_idle(self, site: Name, period: Period, service: [Period]) -> Bool {
+  claim result == @shows_idle(site, period, service)
+
+  not hourly.hours_in_service(service, period).has(true)
+    and @readings.is_silent(site, period)
+    and @estimates.has_none_in(site, period.start, period.end())
+}
+
 // The days are judged against the wetland's own need, and the measured ones with no estimate.
 pub spec fn State.shows_days(self, days: Watering, wetland: Name, period: Period) -> Bool {
   opaque

@@ -251,17 +251,22 @@ spec fn is_conserved(report: Report) -> Bool {
     and every reach in report.reaches { routing.has_nothing_negative(reach.passage) }
 }
 
+// It ends that many hours after the release begins, or with the last whole hour before now.
+spec fn Span.runs_until(self, end: Int, release: Release, calendar: Calendar) -> Bool {
+  hours_so_far = (calendar.now.seconds() - @period.start.seconds()) / 3_600
+
+  @calendar == calendar
+    and @period.now == calendar.now
+    and @period.second_of(@lead) == calendar.start_of(release.days.first).seconds()
+    and @period.hours == min(max(hours_so_far, 0), @lead + end)
+}
+
 spec fn is_worked_out(report: Report, state: State, release: Release, calendar: Calendar) -> Bool {
   opaque
 
   Workings { span, legs, surveys, trace, .. } = report.workings
-  hours_so_far = (calendar.now.seconds() - span.period.start.seconds()) / 3_600
 
-  span.calendar == calendar
-    and span.period.now == calendar.now
-    and span.period.second_of(span.lead) == calendar.start_of(release.days.first).seconds()
-    and span.period.hours
-      == min(max(hours_so_far, 0), span.lead + window_above(surveys, release, legs.size).end)
+  span.runs_until(window_above(surveys, release, legs.size).end, release, calendar)
     and is_dam_line(report, state, release)
     and is_conserved(report)
     and report.reaches.size == legs.size
@@ -276,6 +281,100 @@ spec fn is_worked_out(report: Report, state: State, release: Release, calendar: 
         and routing.is_followed(reach.passage, trace.ledgers[i], trace.entering(i), survey.stretch)
         and are_credited(reach.sites, survey.lines, reach.passage)
     }
+}
+
+// ## The river's end
+
+// The window is the one at the foot of the last of these reaches.
+spec fn Window.is_below(self, release: Release, legs: [Leg]) -> Bool {
+  @start == legs.sum(leg => leg.reach.travel.delay)
+    and @end == release.days.count() * 24 + legs.sum(leg => leg.reach.travel.longest())
+}
+
+spec fn has_idle_outlets(leg: Leg, state: State, period: Period, calendar: Calendar) -> Bool {
+  opaque
+
+  every (name, site) in leg.sites {
+    service = site.service.periods.map(days => calendar.period_of(days))
+    site.kind is :tributary(_, _) or state.shows_idle(name, period, service)
+  }
+}
+
+// The last of the reaches was watched unless its outlets were all idle throughout its window.
+spec fn is_verdict(
+  was_watched: Bool,
+  state: State,
+  release: Release,
+  legs: [Leg],
+  calendar: Calendar,
+) -> Bool {
+  opaque
+
+  last = legs.last() else return false
+  any window: Window {
+    window.is_below(release, legs) and any period: Period {
+      period.second_of(-window.start) == calendar.start_of(release.days.first).seconds()
+        and period.hours == window.end - window.start
+        and was_watched != has_idle_outlets(last, state, period, calendar)
+    }
+  }
+}
+
+spec fn is_last_watched(
+  count: Int,
+  state: State,
+  release: Release,
+  river: [Leg],
+  calendar: Calendar,
+) -> Bool {
+  opaque
+
+  0 <= count <= river.size
+    and (count == 0 or is_verdict(true, state, release, river[..count], calendar))
+    and every i in count..river.size { is_verdict(false, state, release, river[..i + 1], calendar) }
+}
+
+// The reach has a line for each of its sites, and none of the release.
+spec fn is_listed(
+  reach: ReachAccount,
+  i: Int,
+  state: State,
+  release: Release,
+  river: [Leg],
+  span: Span,
+) -> Bool {
+  opaque
+
+  0 <= i < river.size
+    and reach.name == river[i].name
+    and reach.passage.lost == 0
+    and reach.passage.unverified == 0
+    and reach.passage.travelling == 0
+    and any survey: Survey {
+      survey.window.is_below(release, river[..i + 1])
+        and survey.margin == spreads_in(river[i + 1..])
+        and is_survey(survey, state, river[i], span)
+        and reach.sites == survey.lines
+    }
+}
+
+spec fn are_listed(
+  reaches: [ReachAccount],
+  state: State,
+  release: Release,
+  river: [Leg],
+  watched: Int,
+  calendar: Calendar,
+) -> Bool {
+  opaque
+
+  watched + reaches.size == river.size and any span: Span {
+    span.runs_until(
+      release.days.count() * 24 + river.sum(leg => leg.reach.travel.longest()),
+      release,
+      calendar,
+    ) and every i, reach in reaches { is_listed(reach, watched + i, state, release, river, span) }
+  }
 }
 
 // ## What must never happen
