@@ -181,7 +181,7 @@ The rest is only tested:
 - **Secrets.** Checking a token or a signature, and that no reply but KEY's depends on a site's key.
 - **Crashes.** That acknowledged readings survive crashes and power failures.
 
-On a simulated river that doesn't follow the server's model, the volume delivered comes out 2% under the truth (test/season.py). A year's release past 500 sites, with 37 million readings, takes about 6 s to report and under 300 MB of memory (`test/largest.py 4`). Repairs are kept in memory, and 800,000 of them with 200-letter reasons add about 250 MB and under a second. Sharing the year with 9,999 other releases adds about 0.1 s.
+On a simulated river that doesn't follow the server's model, the volume delivered comes out 2% under the truth (test/season.py). A year's release past 500 sites, with 37 million readings, takes about 6 s to report and under 300 MB of memory (`test/largest.py 4`). Repairs are kept in memory, and 800,000 of them with 200-letter reasons add about 250 MB and under a second. Sharing the year with 9,999 other releases adds about 0.1 s. With 1,000 periods of service at every site, a report takes no longer, SITES takes 0.3 s, and the server needs about 320 MB (`test/largest.py 4 499`).
 
 ## The code
 - **main**, **talk** and **collector** serve the two ports. **protocol**, **datagram** and **access** check what comes in, and **commands** and **queries** carry it out.

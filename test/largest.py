@@ -4,7 +4,8 @@
 It has 500 sites, takes 180 days, and spreads its water as widely as it may. Every site reads each
 three hours, or as many times an hour as the first argument says. Other clients have to be served
 while the report is worked out. Then the wetland gets as many repairs as it has room for, with the
-longest reasons, the dam as many releases, and a tributary as many gaps as can be listed.
+longest reasons, the dam as many releases, and a tributary as many gaps as can be listed. Last, 20
+sites, or as many as the second argument says, get as many periods of service.
 """
 import concurrent.futures
 import datetime
@@ -105,5 +106,23 @@ with server() as process:
                               for hour in range(3660 * 24)])
     last = start + datetime.timedelta(days=3659)
     assert len(timed(f"GAPS {site} {start.date()} {last.date()}")) == 3660 * 12
+
+    def serve(site):
+        """Gives the site a period on each day of the report, and on others up to the limit."""
+        client = Manager()
+        for i in range(1000):
+            day = (FIRST_DAY + datetime.timedelta(days=i - 300)).date()
+            client.run(f"SERVICE {site} {day} {day}")
+        assert client.ask(f"SERVICE {site} 2030-01-01 2030-01-01").startswith("ERR full ")
+
+    seasonal = list(flows)[1:][:int(sys.argv[2]) if len(sys.argv) > 2 else 20]
+    with concurrent.futures.ThreadPoolExecutor(20) as pool:
+        list(pool.map(serve, seasonal))
+    assert len(timed("SITES")) == 500 + REACHES + 1000 * len(seasonal)
+    assert numbers_in(timed("REPORT year")[0]) == repaired
+
+    # Nobody was watching any reach in 1990.
+    manager.run("RELEASE year g0 1990-01-01 1990-12-31 500")
+    assert len(timed("REPORT year")) == 1 + 500 + REACHES
     with open(f"/proc/{process.pid}/status") as status:
         print(*(line for line in status if line.startswith("VmHWM")), end="")
