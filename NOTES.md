@@ -1,8 +1,5 @@
 # Notes
 
-## Open question
-**Who goes short when a dam lets out less than its releases' orders add up to?** The ticket that let releases share days doesn't say. If each took all that it ordered, up to the dam's flow, they'd be credited with the same water, against rule 3. So they share the flow in proportion to their orders. If one holder's water should come first, RELEASE needs a way to say so.
-
 ## Rules that must always hold
 1. Every height is converted with the curve that was in force when it was measured, however late the height or the curve arrives.
 2. A value from beyond its curve is marked, and so is a wetland's flow that a shift more than doubles. An estimate removes no mark.
@@ -11,7 +8,7 @@
 5. A wetland's day is called enough only if readings that aren't withdrawn show it.
 6. A reading that was acknowledged is never lost, changed or counted twice.
 7. Nobody but a site's own gauge can send its readings. Only a manager can enter sites, curves, releases and repairs, and only a manager or a crew can enter gaugings.
-8. Two gaugings in a row under one curve that disagree in the same direction always shift it, unless one is passed over.
+8. Two gaugings in a row under one curve that disagree in the same direction always shift it, unless one is passed over, or was already used for the shift before.
 9. A site that's added later changes none of a report's totals, if it was silent, out of service and without an estimate in every hour that its `gaps` could count.
 10. An estimate never passes for a measurement: apart from rounding, a line's `release` less its `estimated` is no more than it would get with no estimates.
 11. Taking back a repair restores every answer.
@@ -33,6 +30,7 @@
 - A gauging is `beyond`, and passed over, if both its height and its flow are outside the curve. So it is if its flow is outside, and the extended line's height, with the shift so far, isn't from -100 to 3,000 m.
 - A shift moves the whole curve, by the mean of the two gaugings' differences in height, and doesn't lengthen it. A newly entered curve starts afresh.
 - To tell whether a wetland's height is `shifted`, the curve as entered is extended if the height is beyond it. That mark has no bearing on a gauging's verdict.
+- A shift has no limit, and its two gaugings may be any time apart. So one mistyped gauging can pair with one from a year before, and change every report since. Nothing records who entered or removed a gauging.
 - A shift is dated from the first gauging that showed it. A manager who knows that the bed moved sooner can enter a curve with an earlier date.
 - Shifts and verdicts aren't saved, so these rules apply to every saved gauging, whenever it was entered.
 
@@ -48,7 +46,7 @@
 
 ### Releases
 - Any number of releases from a dam may share days.
-- In each hour, a release is the flow that was ordered, if the dam's flow covered all of that day's orders. If it didn't, they share it in proportion to their orders, so a release that's alone gets all of it. Entering, replacing or removing one release then changes the others' reports.
+- In each hour, a release is the flow that was ordered, if the dam's flow covered all of that day's orders. If it didn't, they share it in proportion to their orders, and none comes first. A release that's alone gets all of it. Entering, replacing or removing one release then changes the others' reports.
 - A share of the dam's flow is rounded down, by less than 0.001 ML a day. What's left over belongs to no release.
 - The release shares losses in proportion with the dam's other water, which includes the other releases. Every outlet of a reach takes the same mixture.
 - Nothing is credited while a site has a gap. What was due is reported as unverified, apart from losses, and is credited if the readings arrive later, or an estimate fills the gap.
@@ -67,6 +65,7 @@
 - Tributary water is taken to arrive in full, and the dam's water bears all of a reach's losses. The credit is then a lower bound, and in a tributary's flood it can be well below the truth.
 - A tributary that's above its curve is marked and, unless it has an estimate, counts as a gap, since its flood may be larger than it looks. One that's below its curve counts as the curve's lowest flow, marked, since it can't be more. A report's `all` has that flow, though FLOWS shows the extended line. So begin a creek's curve at zero flow.
 - A creek counts as dry if it has no gauge, or is silent outside its days of service. If it does run, its water can hide a loss and be credited, unmarked, up to the release that was due.
+- A creek's water that arrives sooner or later than its travel says can be credited, unmarked.
 - Each reading stands until the next, so a creek's water can be credited, unmarked, if flows change between readings.
 - A wetland's extended line may overstate its flow, and so pass a creek's water off as release. That's credited, and marked.
 - Estimates count as readings do. So one that's too low for a creek or for the gauge above, or too high for an outlet, lets a creek's water be credited, as estimated.
@@ -76,6 +75,8 @@
 - "Enough flow" counts all of a wetland's water. Only the volume delivered is limited to the release.
 - A height beyond a wetland's curve can show that a day had enough, by the extended line. WATERING marks such a day, and a spell counts it in `marked_days`.
 - A day with gaps has enough flow only if the flow on record is enough by itself. Otherwise it's unknown, and ends a spell. Of equal spells, the earliest is given.
+- A wetland's need isn't dated, so changing it changes the spells in old reports, and WATERING's verdicts.
+- A report's spell counts the whole of every day that's touched by the hours when the release could be passing. So it can include a day whose water all came before or after the release.
 - Estimates bear only on `with_estimates` and `days_with_estimates`. Those count any time that's still a gap as dry.
 - A wetland's days of service don't bear on its spells, so there its silence is always a gap.
 

@@ -8,7 +8,7 @@ stet build
 export MANAGER_TOKENS=ann:change-this-manager-token CREW_TOKENS=bo:change-this-crew-token
 tmp/main --listen 127.0.0.1:7000 --gauges 127.0.0.1:7001
 ```
-The tokens are `name:token` pairs, with commas between them. `--data` names the folder for the records, which is `data` by default. Days begin at midnight in `--utc-offset`, which is `+10:00` by default.
+The tokens are `name:token` pairs, with commas between them. `--data` names the folder for the records, which is `data` by default. Days begin at midnight in `--utc-offset`, which is `+10:00` by default. **That isn't saved with the data,** so restarting with another offset moves the days of every release and period of service, with no warning.
 
 The TCP port isn't encrypted, so keep it on a trusted network or behind a tunnel. Datagrams are signed, so the UDP port can be public, but their replies aren't. Anyone who can forge the server's address can fake an `OK`, and a gauge may then drop a reading that was never saved.
 
@@ -74,7 +74,7 @@ Heights are in metres, flows in ML/day and volumes in ML, to three places. A tim
 
 The value is a height, or from a pump a flow. The signature is the hex HMAC-SHA-256 of all that comes before the last space, with the text of the site's key as the key. A datagram may have 1,400 bytes.
 
-The reply is `OK SITE TIME` once all of its readings are on disk, or `ERR REASON SITE TIME`, with the datagram's first time. A bad signature gets no reply. After silence or `ERR down`, send it again unchanged, since a reply can't tell apart two datagrams that begin with the same time: a late `OK` for one could be taken for a longer one that was never saved. Readings may be late, repeated or out of order. **Every site has to report at least every three hours,** even an idle pump or a dry creek.
+The reply is `OK SITE TIME` once all of its readings are on disk, or `ERR REASON SITE TIME`, with the datagram's first time. A bad signature gets no reply. After silence or `ERR down`, send it again unchanged, since a reply can't tell apart two datagrams that begin with the same time: a late `OK` for one could be taken for a longer one that was never saved. Readings may be late, repeated or out of order. **One bad value refuses its whole datagram,** such as `NaN`, a negative flow or a fourth decimal place. The reply doesn't say which it was, so send the others again without it. **Every site has to report at least every three hours,** even an idle pump or a dry creek.
 
 ### Managers and crews, over TCP
 A request is a line, and the first is `LOGIN token`. The reply is `OK …` or `ERR reason message`, and a listing is `OK n` followed by n lines. A line that isn't a command closes the connection. Crews can read everything, and enter or remove gaugings. The rest is for managers.
@@ -117,7 +117,7 @@ A shift moves the whole curve, so gaugings in a flood can give a flow to a wetla
 ### Releases that share days
 Releases from one dam may share some or all of their days, as when two holders order the same weeks, or a pulse is added to a steady order. Each has its own report, in which the others are part of the dam's other water. So they share losses in proportion, and every outlet takes the same mixture. A site's `all`, `beyond`, `gaps`, `filled` and spells describe all of its water, so don't add those up across reports.
 
-**In an hour when the dam lets out less than the orders add up to, they share its flow in proportion to their orders.** If 900 and 300 ML/day are ordered, and it lets out 600, they're `released` at 450 and 150. So entering, replacing or removing one release can change another's report. Shares are rounded down, by less than 0.001 ML a day each.
+**In an hour when the dam lets out less than the orders add up to, they share its flow in proportion to their orders, and none comes first.** If 900 and 300 ML/day are ordered, and it lets out 600, they're `released` at 450 and 150. So entering, replacing or removing one release can change another's report. A report doesn't show its order or the other releases, or say that the dam fell short. An order that's sent again under a mistyped name can halve its share, so check RELEASES. Shares are rounded down, by less than 0.001 ML a day each.
 
 ### Repairs
 A withdrawn reading stays saved, and datagrams are answered as before. But it gives no flow and no mark, and is a gap for as long as it stands, even outside days of service.
@@ -127,7 +127,7 @@ An estimate counts as a reading would, in or out of service, and an hour that re
 Two repairs of a kind at a site may touch, but not overlap, and one with the same `from` replaces the old. The reason is the rest of the line's words, with 200 characters at most and no control character. Taking a repair back restores every answer, and removing a site takes its repairs with it.
 
 ### Reading a report
-What was `released` was `delivered` to wetlands, was `pumped`, `passed` the last gauge, was `lost`, is `unverified` because a site had a gap, or is still `travelling`. The totals end with the part of `delivered` that was `estimated`.
+What was `released` was `delivered` to wetlands, was `pumped`, `passed` the last gauge, was `lost`, is `unverified` because a site had a gap, or is still `travelling`. The totals end with the part of `delivered` that was `estimated`. A gap at the dam lowers `released` itself, which only the dam's `gaps` shows.
 
 A site's line has its share of the `release`, and how much of that is `marked` as depending on a value from beyond a curve. `estimated` is the part that depends on an estimate, here or upstream, which may be `marked` too. `all` is the site's water in the hours when the release could be passing it, or for a tributary, in those whose water could meet the release at its reach's foot.
 
@@ -142,6 +142,7 @@ On any other reach, while a river's gauge is silent outside its days of service,
 Tributary water is taken to arrive in full, so the dam's water bears all of a reach's losses. That relies on the gauges and on the travel times. Some tributary water can still be credited, unmarked, though never above the release that was due:
 - A creek counts as dry if it has no gauge, or is silent outside its days of service. If it does run, its water can hide a loss.
 - So can flows that change between readings, since each stands until the next. Take a creek that's read every three hours and rises from 0 to 960 ML/day in a day, and a wetland that's read every 15 minutes. If a release of 400 ML all soaks away, 55 ML is still credited. So read all of a reach's sites often.
+- So can a creek's water that arrives sooner or later than its travel says. Likewise, a release that's early or late can count as lost.
 - Hourly means are rounded down, so about 0.001 ML a day of each creek can be credited.
 
 **Too low an estimate for a creek lets its water be credited, as `estimated`.** So can one that's too low for the gauge above a reach, or too high for one of its outlets.

@@ -1,4 +1,5 @@
 # Reviews
+These describe the server as it was on their dates, and the owner has since answered them. The first review's bug and its questions 1 and 3 are mended. So is the second's question 1, and the dry wetland in its question 2. The rest stand as built, and README.md or NOTES.md gives each limit.
 
 ## 2027-01-09, after releases came to share days
 One bug was found. Everything below was seen on the built server. Days are in 2025 and +10:00, every curve is `0:0 1:1000` unless it's given, and a steady site reports every three hours from midnight.
