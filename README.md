@@ -155,12 +155,16 @@ The proofs run from the saved readings, curves, gaugings and repairs to the figu
 These are proved:
 - **The curve in force.** A height is converted by the curve that was entered for the time when it was measured.
 - **Shifts.** A curve is shifted only by the mean of two gaugings in a row under it that disagree in the same direction. Every such pair makes a shift, unless one of the two was already used for the shift before. A gauging is passed over only when it's too far outside the curve, as NOTES.md defines.
-- **Marks.** A height is marked exactly when it's beyond its curve and isn't withdrawn. A height within its curve gets a flow between those of the points on either side. A mark stays on its hour and its day, even if they have a gap or an estimate.
+- **Marks.** A height that isn't withdrawn is marked exactly when it's beyond its curve, or at a wetland, when a shift more than doubles its flow. A height within its curve gets a flow between those of the points on either side. A mark stays on its hour and its day, even if they have a gap or an estimate.
 - **Hourly means.** Each hour has the mean flow of all the site's saved readings, second by second. A withdrawn reading gives no flow. An hour is a gap exactly when, for some second that has no estimate, a reading gave no flow or the site was silent while in service.
+- **Periods of service.** A new period replaces those that share a day with it, and no others. Taking one back leaves the rest. A site has to report in each of its periods, or always if it has none. Saving them with their site is only tested.
 - **Estimates.** An estimate counts only in seconds that have passed and in which no reading gives a flow. An hour is `filled` exactly when one was used, and any other hour is what it would be with no estimates.
 - **Marked and estimated credit.** Credit is `marked` or `estimated` if it's worked out from such an hour, in its own reach or one above. The exception is an hour in which a reach has a gap. Then only its gauge's own mark or estimate is sure to reach the credit below.
 - **Repairs.** A repair is never accepted if it overlaps another of its kind at its site, and never refused as an overlap if it doesn't. Entering or taking back one changes nothing else that's saved.
 - **A report's lines.** Every reach and site of the river has a line. It has that site's own water, marks, gaps and filled hours, for the hours that "Reading a report" gives. No line is credited with more than its `all`, and a tributary is credited with nothing.
+- **Lost or unverified.** Release that was due and isn't credited is unverified in an hour when its reach has a gap, or when any water is due that passed the gauge above in an unverified hour. In any other hour it's lost.
+- **Which site to repair.** Nothing is unverified unless some line has `gaps`, or a river's gauge was silent out of service in the hours that its line covers.
+- **The river's end.** A report is worked out from the reaches as far as the last that was watched. Those below have nothing credited, lost, unverified or travelling.
 - **No more than left the dam.** In each hour, a release gets its order if the dam's measured flow covers all of that day's orders, and otherwise its proportion of that flow, rounded down. These shares add up to no more than the flow. A report's totals add up to what was released, and none is negative.
 - **Orders.** Saving or removing a release changes no other order. Once its dam has been checked, a release is refused only if it's too long or there's no room.
 - **No tributary water.** In each hour, a reach credits a release with no more than its outlets measured, less the tributary water that was due. It credits nothing if there's a gap, and all that was due if nothing is missing or lost. A tributary that rises never raises that hour's credit. "Reading a report" lists the ways in which the readings can miss tributary water.
@@ -169,16 +173,16 @@ These are proved:
 - **Readings.** No change alters or removes a saved reading. A datagram is answered `OK` only once each of its values is saved, under the key that its site then had.
 - **Permissions.** A command runs with the name and the role that its connection signed in with, and a crew can only enter or remove a gauging. There's no other way to run a command or to record a reading.
 
-The server checks as it runs that a reach has one gauge at most, that a site's readings, curves and repairs come in order of time, that its repairs of a kind don't overlap, and that no write alters a saved reading.
+The server checks as it runs that a reach has one gauge at most, that a site's readings, curves and repairs come in order of time, that its periods of service and its repairs of a kind don't overlap, that a report begins early enough for every hour that its lines count, and that no write alters a saved reading.
 
 The rest is only tested:
-- **Requests.** Reading a request or a datagram, turning a date into a time, and handing each command to the proved code. That a dam has no estimate, and the limits on a repair's time, reason and number.
+- **Requests.** Reading a request or a datagram, turning a date into a time, and handing each command to the proved code. That a dam has no estimate, the limits on a repair's time, reason and number, and the limit on periods of service.
 - **Replies.** Writing them out, including what FLOWS, REPAIRS and WATERING list. That GAPS looks at the same hours as a report would.
 - **Curves.** The exact flow that a height gives, the 10% or 1 cm within which a gauging agrees, and the verdicts that crews are given. That reports use every shift that's found.
-- **Dividing the water.** How much of a loss a release bears, and whether it's called lost, unverified or travelling. That every outlet takes the same mixture, which decides how much tributary water goes on to the next reach. That a report begins early enough for the tributaries of the reaches above.
+- **Dividing the water.** How much of a loss a release bears. That a missing reading in service never adds to a reach's `lost`, apart from rounding. That every outlet takes the same mixture, which decides how much tributary water goes on to the next reach.
 - **Several reports together.** That they see the same flow at the dam, and together get no more than a wetland measured, apart from rounding. That a report doesn't depend on the order in which releases were entered, or on orders for other days or other dams.
 - **Repairs.** That taking one back restores every answer. That a line's `release` less its `estimated` is no more than it would get with no estimates, apart from rounding.
-- **Sites that are added later.** That a site changes none of a report's totals if it was silent, out of service and without an estimate while the release could be passing. This is tested only on a river's last reach, and for a tributary with no travel time. Elsewhere it can fail, as described above.
+- **Sites and reaches that are added later.** That a site changes none of a report's totals if it was silent, out of service and without an estimate in every hour that its `gaps` could count. That unwatched reaches at a river's end leave the totals and the lines above exactly as they were.
 - **Secrets.** Checking a token or a signature, and that no reply but KEY's depends on a site's key.
 - **Crashes.** That acknowledged readings survive crashes and power failures.
 

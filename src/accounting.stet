@@ -236,6 +236,8 @@ pub fn Report.totals(self) -> Totals {
   claim result.released == @dam.release.volume
   claim result.delivered == @reaches.sum(reach => delivered_to(reach.sites))
   claim result.pumped == @reaches.sum(reach => pumped_by(reach.sites))
+  claim result.lost == @reaches.sum(reach => reach.passage.lost)
+  claim result.unverified == @reaches.sum(reach => reach.passage.unverified)
   claim result.estimated == @reaches.sum(reach => delivered_by_estimate(reach.sites))
 
   // **Totals.** They add up to what was released, and none is negative.
