@@ -163,13 +163,7 @@ fn count_watched(state: State, release: Release, river: [Leg], calendar: Calenda
   claim is_last_watched(result, state, release, river, calendar)
 
   var count = river.size
-  while count > 0 and not is_watched(state, release, river[..count], calendar) {
-    invariant count <= river.size and every i in count..river.size {
-      is_verdict(false, state, release, river[..i + 1], calendar)
-    }
-
-    count -= 1
-  }
+  while count > 0 and not is_watched(state, release, river[..count], calendar) { count -= 1 }
 
   count
 }
@@ -183,7 +177,6 @@ fn is_watched(state: State, release: Release, legs: [Leg], calendar: Calendar) -
   start =
     Moment.from_seconds(calendar.start_of(release.days.first).seconds() + 3_600 * window.start)
   period = Period { start, hours: window.end - window.start, now: calendar.now }
-  prove window.is_below(release, legs)
   not is_idle(state, legs[legs.size - 1], period, calendar)
 }
 
@@ -316,7 +309,7 @@ fn follow(state: State, release: Release, legs: [Leg], calendar: Calendar, lead:
 
   prove span.runs_until(window_above(surveys, release, legs.size).end, release, calendar)
   account = routing.follow_release(dam_hours, ordered, stretches)
-  Report {
+  worked_out = Report {
     dam: SiteAccount { ..dam, release: account.released },
     reaches: List.filled_by(
       legs.size,
@@ -326,6 +319,9 @@ fn follow(state: State, release: Release, legs: [Leg], calendar: Calendar, lead:
       Workings { span, legs, dam_hours, ordered, surveys, trace: account.trace }
     ),
   }
+
+  proof passages_are_conserved(worked_out, account.passages)
+  worked_out
 }
 
 fn hourly_orders(releases: Releases, release: Release, span: Span) -> List<Order> {

@@ -225,13 +225,7 @@ pub fn hours_in_service(service: [Period], period: Period) -> List<Bool> {
   claim every i, must_report in result { must_report == is_in_service(service, period, i) }
 
   var hours = List.filled(period.hours, service.is_empty())
-  for done, days in service {
-    invariant hours.size == period.hours and every i, it in hours {
-      it
-        == (service.is_empty()
-          or any past in service[..done] { past.has_second(period.second_of(i)) })
-    }
-
+  for days in service {
     first = (days.start.seconds() - period.start.seconds()).ceil_div(hour_seconds)
     for hour in max(first, 0)..min(first + days.hours, period.hours) { hours[hour] = true }
   }

@@ -204,6 +204,8 @@ fn follow_reach(
       == volume_of(offtakes) + release_in(stream) + lost + unverified
     invariant lost >= 0 and unverified >= 0 and every credit in offtakes { credit.volume >= 0 }
     invariant ledger.size == hour and offtakes.size == stretch.offtakes.size
+
+    // Every hour so far is settled, and the credits are the ledger's.
     invariant every i, entry in ledger { is_settled(entry, entering, stretch, i) }
     invariant stream == passing(ledger)
     invariant every i, credit in offtakes { is_credit(credit, outflow(ledger, i)) }
@@ -270,6 +272,7 @@ pub fn follow_release(dam: [Hour], ordered: [Order], stretches: [Stretch]) -> Ac
 
   var stream = List<Water>()
   for hour, measured in dam {
+    // The release so far is no more than has left the dam.
     invariant release_in(stream) <= dam[..hour].sum(it => it.flow)
     invariant is_dam_outflow(stream, dam[..hour], ordered[..hour])
 

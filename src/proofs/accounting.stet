@@ -29,6 +29,18 @@ proof fn one_more_site(
   claim is_stretch_of(after, lines + [line], measured + [hours])
 }
 
+proof fn passages_are_conserved(report: Report, passages: [Passage]) {
+  spec released = report.dam.release.volume
+
+  require passages.size == report.reaches.size
+  require every i, reach in report.reaches { reach.passage == passages[i] }
+  require every passage in passages { routing.has_nothing_negative(passage) }
+  require passages.sum(it => routing.ended_in(it)) + (passages.last()?.passed.volume else released)
+    == released
+
+  claim is_conserved(report)
+}
+
 proof fn parts_are_within(credit: Credit, stream: [Water]) {
   require routing.is_credit(credit, stream)
   claim 0 <= credit.marked <= credit.volume and 0 <= credit.estimated <= credit.volume
@@ -173,12 +185,6 @@ proof fn reaches_do_no_harm(
 proof fn none_counted(hours: [Hour], start: Int, end: Int) {
   require routing.between(hours, start, end).count(hour => hour.quality.has_gap) == 0
   claim routing.has_no_gap(hours, start, end)
-
-  prove every i, hour in hours {
-    if start <= i < end {
-      routing.between(hours, start, end)[i - max(start, 0)] == hour
-    }
-  }
 }
 
 proof fn survey_is_on_record(survey: Survey, state: State, leg: Leg, span: Span) {
@@ -203,15 +209,7 @@ proof fn survey_is_on_record(survey: Survey, state: State, leg: Leg, span: Span)
       }
   } by {
     prove is_summary(line, survey.hours[i], span, survey.window, survey.margin)
-    if line.kind is :tributary(_, travel) {
-      none_counted(survey.hours[i], first - (travel.delay + travel.spread - 1), end - travel.delay)
-    } else {
-      none_counted(survey.hours[i], first, end)
-    }
   }
-
-  prove is_stretch_of(survey.stretch, survey.lines, survey.hours)
-  prove routing.has_no_gap(survey.stretch.foot, first, end)
 }
 
 proof fn reaches_are_verified(
@@ -238,8 +236,6 @@ proof fn reaches_are_verified(
 
   span = workings.span
   if count == 0 {
-    prove is_dam_line(report, state, release)
-    prove workings.legs[0..] == workings.legs
     none_counted(workings.dam_hours, span.lead - margin, span.lead + window.end + margin)
   } else {
     i = count - 1
@@ -247,10 +243,6 @@ proof fn reaches_are_verified(
     above = window_above(workings.surveys, release, i)
     reaches_are_verified(report, state, release, calendar, i)
     reaches_do_no_harm(report, state, release, calendar, i)
-    prove are_credited(report.reaches[i].sites, survey.lines, report.reaches[i].passage)
-    prove every j, line in survey.lines { line.gap_hours == 0 } by {
-      prove is_credited(report.reaches[i].sites[j], survey.lines, j, report.reaches[i].passage)
-    }
 
     survey_is_on_record(survey, state, workings.legs[i], span)
     prove spreads_in(workings.legs[i..]) == survey.stretch.travel.spread - 1 + margin

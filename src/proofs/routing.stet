@@ -138,11 +138,6 @@ proof fn settled_is_certain(
   require not stretch.foot[hour].is_excused
 
   claim not entry.is_in_doubt and not entry.onward.is_in_doubt and not entry.onward.quality.has_gap
-
-  prove every it in stretch.tributaries { not it.brings_gap(hour) }
-  prove not has_any_gap(arriving(entering, travel, hour))
-  prove not has_any_doubt(arriving(entering, travel, hour))
-  prove not water.has_gap_in(entry.due, stretch.outlets(hour))
 }
 
 // Take a release that enters a reach only from `start` until `end`, and a margin of hours at its
@@ -181,6 +176,5 @@ pub proof fn reach_is_verified(
   // No release is due in any other hour.
   prove every hour, entry in ledger { entry.unverified() == 0 } by {
     settled_is_bounded(entry, entering, stretch, hour, start, end)
-    prove first <= hour < last or release_in(arriving(entering, stretch.travel, hour)) == 0
   }
 }
