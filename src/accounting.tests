@@ -1,8 +1,8 @@
 import random
-import time
 import ./readings { Reading }
-import ./report_text
-import ./session { ask, first_of_march, gauge_day, gauge_hours, run, state_after }
+import ./session {
+  ask, first_of_march, gauge_day, gauge_hours, report_lines, report_on, reported, run, state_after,
+}
 
 // At every site each metre is 100 ML/day, up to 10 m.
 fn add_curves(edit state: State, sites: [Str]) {
@@ -33,8 +33,6 @@ fn river(creek: [(Int, Str)] = [(120, "1")]) -> State {
   state
 }
 
-fn totals(edit state: State) -> Text { ask(edit state, "REPORT autumn").lines()[1] }
-
 test "a release is followed past a tributary and a pump to a wetland" {
   var state = river()
   expect ask(edit state, "REPORT autumn") == """
@@ -54,24 +52,24 @@ test "a release is followed past a tributary and a pump to a wetland" {
 test "an order that the dam didn't fill counts only as what left it" {
   var state = river()
   run(edit state, "RELEASE autumn dam 2020-03-01 2020-03-03 9000")
-  expect totals(edit state).starts_with("total released=1000.000 delivered=480.000 ")
+  expect reported(edit state, "autumn").starts_with("total released=1000.000 delivered=480.000 ")
 }
 
 test "what's due while a tributary is silent is credited only once its readings arrive" {
   var state = river(creek: [(46, "1")])
-  expect totals(edit state)
+  expect reported(edit state, "autumn")
     .contains("delivered=192.000 pumped=64.000 passed=0.000 lost=144.000 unverified=400.000")
   expect ask(edit state, "REPORT autumn")
     .contains("creek release=0.000 marked=0.000 all=100.000 beyond=0 gaps=24")
 
   gauge_hours(edit state, "creek", [(120, "1")])
-  expect totals(edit state).contains("delivered=384.000")
+  expect reported(edit state, "autumn").contains("delivered=384.000")
 }
 
 test "a tributary above its curve may be carrying any amount, so nothing is credited" {
   var state = river()
   run(edit state, "CURVE creek 2020-03-03T00:00:00+10:00 0:0 0.5:50")
-  expect totals(edit state)
+  expect reported(edit state, "autumn")
     .contains("delivered=192.000 pumped=64.000 passed=0.000 lost=144.000 unverified=400.000")
 }
 
@@ -85,11 +83,7 @@ test "a mark upstream is carried down to the volume delivered" {
 
 test "a release that's under way is reported as far as the last whole hour" {
   var state = river()
-  calendar = Calendar { utc_offset: 10h, now: first_of_march + 36h + 59m }
-  lines = report_text.lines_of(
-    report(state, state.releases.get(Name("autumn")), calendar),
-    time.date(first_of_march + 10h),
-  )
+  lines = report_lines(state, "autumn", at: first_of_march + 36h + 59m)
   expect lines[0]
     == "total released=600.000 delivered=0.000 pumped=32.000 passed=0.000 lost=40.000 unverified=0.000 travelling=528.000 estimated=0.000"
 }
@@ -98,13 +92,13 @@ test "a release at either end of time has nothing to show" {
   var state = river()
   day = each("0000-01-01", "9999-12-31")
   run(edit state, "RELEASE autumn dam {day} {day} 400")
-  expect totals(edit state).starts_with("total released=0.000 delivered=0.000")
+  expect reported(edit state, "autumn").starts_with("total released=0.000 delivered=0.000")
 }
 
 test "a pump needs readings only for its days of service" {
   var state = river()
   run(edit state, "PUMP rice upper")
-  expect totals(edit state).contains("unverified=800.000")
+  expect reported(edit state, "autumn").contains("unverified=800.000")
 
   (days, unverified) = each(
     ("2020-03-04 9999-12-31", "0"),
@@ -113,7 +107,7 @@ test "a pump needs readings only for its days of service" {
     ("0000-01-01 2020-03-01", "0"),
   )
   run(edit state, "SERVICE rice {days}\nPUMP rice upper")
-  expect totals(edit state).contains("unverified={unverified}.000")
+  expect reported(edit state, "autumn").contains("unverified={unverified}.000")
   expect ask(edit state, "SITES").contains("PUMP rice upper\nSERVICE rice {days}\n")
 }
 
@@ -181,7 +175,7 @@ test "a tributary that's silent is taken to be dry only outside its days of serv
     ("04", "delivered=0.000 pumped=0.000 passed=0.000 lost=200.000 unverified=1000.000"),
   )
   run(edit state, "SERVICE creek 2020-01-01 2020-03-{last_day}")
-  expect totals(edit state).contains(account)
+  expect reported(edit state, "autumn").contains(account)
 }
 
 test "a tributary's height that gives no flow is a gap, even outside its days of service" {
@@ -192,7 +186,8 @@ test "a tributary's height that gives no flow is a gap, even outside its days of
     edit state,
     each("CURVE creek 2020-01-01T00:00:00Z 0:0 1:10", "REMOVE CURVE creek 2020-01-01T00:00:00Z"),
   )
-  expect totals(edit state).contains("delivered=0.000 pumped=0.000 passed=0.000 lost=0.000")
+  expect reported(edit state, "autumn")
+    .contains("delivered=0.000 pumped=0.000 passed=0.000 lost=0.000")
 }
 
 test "a tributary below its curve counts as the curve's lowest flow, which it can't exceed" {
@@ -233,7 +228,8 @@ test "a pump's readings show tributary water, whatever its days of service" {
   }
 
   run(edit state, "SERVICE cotton 2020-01-01 2020-02-29")
-  expect totals(edit state).starts_with("total released=400.000 delivered=200.000 pumped=200.000 ")
+  expect reported(edit state, "autumn")
+    .starts_with("total released=400.000 delivered=200.000 pumped=200.000 ")
 }
 
 // The creek's flood is on record, and reaches the marsh. All of the release soaks away below town.
@@ -253,7 +249,7 @@ test "a creek's flood isn't credited when it takes the river's gauge above its c
   gauge_hours(edit state, "creek", [(12, "0"), (1, "9.6"), (13, "0")])
   gauge_hours(edit state, "town", [(12, "4"), (1, "4.8"), (11, "4"), (2, "0")])
   gauge_hours(edit state, "marsh", [(12, "0"), (2, "4.8"), (12, "0")])
-  expect totals(edit state).starts_with("total released=400.000 delivered=0.000 ")
+  expect reported(edit state, "autumn").starts_with("total released=400.000 delivered=0.000 ")
 }
 
 type Few = Int where 1 <= it <= 9
@@ -278,9 +274,9 @@ test "beginning earlier would change nothing in a report" (travels: [Few; 6], se
   }
 
   release = state.releases.get(Name("autumn"))
-  calendar = Calendar { utc_offset: 10h, now: session.now }
-  usual = report(state, release, calendar)
-  earlier = follow(state, release, state.layout.course(release.dam), calendar, lead: 50)
+  usual = report_on(state, "autumn")
+  legs = state.layout.course(release.dam)
+  earlier = follow(state, release, legs, session.calendar_at(session.now), lead: 50)
   expect usual.dam == earlier.dam and usual.reaches == earlier.reaches
 }
 
@@ -311,11 +307,7 @@ test "each figure is written on its own site's line, under its own name" {
   }
 
   gauge_hours(edit state, "e", [(110, "0.4")])  // Its last six hours at the foot are a gap.
-  calendar = Calendar { utc_offset: 10h, now: first_of_march + 120h }
-  lines = report_text.lines_of(
-    report(state, state.releases.get(Name("autumn")), calendar),
-    time.date(first_of_march + 10h),
-  )
+  lines = report_lines(state, "autumn", at: first_of_march + 120h)
   expect lines.join("\n") == """
     total released=4800.000 delivered=945.000 pumped=405.000 passed=1350.000 lost=900.000 unverified=240.000 travelling=960.000 estimated=0.000
     dam dam release=4800.000 marked=0.000 all=4800.000 beyond=0 gaps=0 estimated=0.000 filled=0
@@ -394,7 +386,7 @@ test "if the whole release soaks away, no creek's water is credited in its place
     state.readings.record(Name("marsh"), at, :height(from_town[hour] + joining[1][hour]))
   }
 
-  expect totals(edit state).starts_with("total released=800.000 delivered=0.000 ")
+  expect reported(edit state, "autumn").starts_with("total released=800.000 delivered=0.000 ")
   expect ask(edit state, "REPORT autumn").contains("gauge town release=0.000 ")
 }
 
@@ -420,7 +412,7 @@ test "if the release soaks away below a gauge, no creek's water is credited, wha
   gauge_between(edit state, "creek", creek[0] - 1, creek[0] + 4 * creek[1], flows)
   gauge_between(edit state, "town", town[0], town[0] + 2 * town[1], joining.map(it => it + 5_000))
   gauge_between(edit state, "marsh", 0, 100, leaving(joining, travels[2] - 1, travels[3]))
-  expect totals(edit state).starts_with("total released=800.000 delivered=0.000 ")
+  expect reported(edit state, "autumn").starts_with("total released=800.000 delivered=0.000 ")
 }
 
 // ## Releases in a row
@@ -472,8 +464,7 @@ fn measured_at(state: State, site: Str) -> Volume {
 }
 
 fn totals_of_each(state: State) -> List<Totals> {
-  calendar = Calendar { utc_offset: 10h, now: session.now }
-  state.releases.all().map(((_, release)) => report(state, release, calendar).totals())
+  state.releases.all().map(((name, _)) => report_on(state, name).totals())
 }
 
 // Each report rounds by itself. In an hour, each of three releases can gain or lose a unit, which
@@ -677,7 +668,7 @@ test "a gauge's silence is a gap on its days of service, and a height with no fl
   var state = marsh_and_creek()
   gauge_hours(edit state, "creek", [(144, "0")])
   run(edit state, "GAUGE town reach\nSERVICE town 2020-03-04 2099-12-31")
-  expect totals(edit state)
+  expect reported(edit state, "autumn")
     .contains("delivered=600.000 pumped=0.000 passed=0.000 lost=200.000 unverified=400.000")
 
   gauge_hours(edit state, "town", [(1, "1")], start: first_of_march + 24h)
@@ -703,9 +694,7 @@ test "a site that was silent and out of service while a release passed changes n
   seed: u32,
 ) {
   var state = mixing_river(travels, tops, (0, mixing_hours), seed)
-  release = state.releases.get(Name("second"))
-  calendar = Calendar { utc_offset: 10h, now: session.now }
-  before = report(state, release, calendar).totals()
+  before = report_on(state, "second").totals()
 
   // The release can be passing the foot of the lower reach from the first of these hours.
   start = 24 + (travels[0] - 1) + (travels[2] - 1)
@@ -728,7 +717,7 @@ test "a site that was silent and out of service while a release passed changes n
     state.readings.record(Name("added"), first_of_march + 1h * hour, reading)
   }
 
-  expect report(state, release, calendar).totals() == before
+  expect report_on(state, "second").totals() == before
 }
 
 // The release soaks away below town, whose gauge may wait for four hours between readings.
@@ -759,5 +748,5 @@ test "no creek's water is credited below a gauge, whatever its silences and days
     at += 1m * (1 + rng.below(240))
   }
 
-  expect totals(edit state).starts_with("total released=800.000 delivered=0.000 ")
+  expect reported(edit state, "autumn").starts_with("total released=800.000 delivered=0.000 ")
 }

@@ -1,8 +1,6 @@
 // Draws rivers of any shape, with a release on the first of March, for tests of whole reports.
 import random
 import time
-import ./accounting { Report, SiteAccount }
-import ./calendar { Calendar }
 import ./layout { Kind, Reach }
 import ./readings { Reading }
 import ./session { first_of_march, run, state_after }
@@ -138,14 +136,6 @@ pub fn River.entered(self) -> State {
 
   for post in @posts { post.enter(edit state) }
   state
-}
-
-pub fn report_on(state: State, now: Moment = session.now) -> Report {
-  accounting.report(state, state.releases.get(Name("autumn")), Calendar { utc_offset: 10h, now })
-}
-
-pub fn site_lines(report: Report) -> List<SiteAccount> {
-  [report.dam] + (report.reaches + report.unwatched).flat_map(reach => reach.sites)
 }
 
 // ## A slow model of the hours that bear on a release

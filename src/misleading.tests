@@ -1,10 +1,11 @@
 // Reports that could mislead a manager. The owner's cases are in 2025, and drawn rivers in 2020.
 import random
 import time
-import ./drawn { draw_kinds, draw_post, draw_river, report_on, site_lines }
+import ./drawn { draw_kinds, draw_post, draw_river }
 import ./hourly { Period }
-import ./report_text
-import ./session { ask, first_of_march, gauge_day, run, state_after }
+import ./session {
+  ask, first_of_march, gauge_day, report_lines, report_on, reported, run, site_lines, state_after,
+}
 import ./state { State }
 import ./units
 
@@ -19,12 +20,6 @@ fn date(day: Str) -> time.Date { time.Date.parse("2025-{day}") else panic("it's 
 
 fn steady(edit state: State, site: Str, first: Str, last: Str, value: Str) {
   for day in date(first).through(date(last)) { gauge_day(edit state, site, "{day}", value) }
-}
-
-// Returns the line of the report that begins with some words.
-fn reported(edit state: State, start: Str) -> Text {
-  reply = ask(edit state, "REPORT spring")
-  reply.lines().first_where(line => line.starts_with("{start} ")) else panic("there's no such line")
 }
 
 // The lower reach spreads its water over two days, and loses half of it.
@@ -47,7 +42,7 @@ fn long_river() -> State {
 
 // The owner gives the long river's volumes to within 0.01 ML.
 fn expect_totals_near(edit state: State, volumes: [(Str, F64)]) {
-  words = reported(edit state, "total").words().map(word => Text(word))
+  words = reported(edit state, "spring").words().map(word => Text(word))
   for (name, volume) in volumes {
     figures = words.filter_map(word => word.strip_prefix("{name}=")?.to_float())
     expect figures.size == 1 and (figures[0] - volume).abs() <= 0.01
@@ -79,22 +74,22 @@ test "a pump's silence on the day before a release leaves water below unverified
 
 test "so does a pump that should have reported until the release began" {
   var state = long_river()
-  before = reported(edit state, "total")
+  before = reported(edit state, "spring")
   run(edit state, "PUMP farm upper\nSERVICE farm 2025-01-01 2025-09-30")
   expect_totals_near(edit state, outage_totals)
 
   run(edit state, "SERVICE farm 2025-01-01 2025-09-28")
-  expect reported(edit state, "total") == before
+  expect reported(edit state, "spring") == before
 }
 
 test "no reach loses more for want of a reading, wherever and whenever that's missing" (seed: u32) {
   var rng = random.new(seed)
   river = draw_river(edit rng)
-  whole = report_on(river.entered())
+  whole = report_on(river.entered(), "autumn")
 
   // A spread carries what it rounds off from one hour to the next. So in each of three reaches, a
   // gap can move a unit, which is 42 litres, into any of the 69 hours that a release takes to pass.
-  for i, reach in report_on(river.with_outages(edit rng).entered()).reaches {
+  for i, reach in report_on(river.with_outages(edit rng).entered(), "autumn").reaches {
     expect reach.passage.lost <= whole.reaches[i].passage.lost + 3 * 69
   }
 }
@@ -129,9 +124,9 @@ fn river_with_seasons(first: Int = 0) -> State {
 
 test "a creek's second season leaves its first as it was" {
   var state = river_with_seasons(first: each(0, 1))
-  expect reported(edit state, "total")
+  expect reported(edit state, "spring")
     .contains(" delivered=0.000 pumped=0.000 passed=0.000 lost=0.000 unverified=1200.000 ")
-  expect reported(edit state, "tributary creek").contains(" gaps=72 ")
+  expect reported(edit state, "spring", "tributary creek").contains(" gaps=72 ")
   expect ask(edit state, "SITES").contains("upper 0 1\n{seasons.join("\n")}\nWETLAND")
 }
 
@@ -149,10 +144,10 @@ test "a period replaces just those that it shares a day with" {
 test "a season can be taken back, and a creek with none always has to report" {
   var state = river_with_seasons()
   expect ask(edit state, "REMOVE SERVICE creek 2025-09-01") == "OK"
-  expect reported(edit state, "total").contains(" delivered=360.000 ")
+  expect reported(edit state, "spring").contains(" delivered=360.000 ")
   expect ask(edit state, "REMOVE SERVICE creek 2025-09-01") == "ERR no_entry"
   expect ask(edit state, "REMOVE SERVICE creek 2026-09-01") == "OK"
-  expect reported(edit state, "total").contains(" unverified=1200.000 ")
+  expect reported(edit state, "spring").contains(" unverified=1200.000 ")
 }
 
 // ## A shifted curve
@@ -180,7 +175,7 @@ test "a dry wetland that only a shift shows as watered is marked" {
       .count(" enough flow=100.000 data=marked ")
     == 3
 
-  line = reported(edit state, "wetland lagoon")
+  line = reported(edit state, "spring", "wetland lagoon")
   expect line.contains(" release=300.000 marked=300.000 all=300.000 beyond=72 ")
   expect line.contains(" marked_days=3 ")
 }
@@ -262,22 +257,22 @@ test "a distant creek's line has the hours whose water could meet the release" {
   steady(edit state, "top", "10-01", "10-01", "0.4")
   steady(edit state, "creek", "10-02", "10-02", "0.05")
   steady(edit state, "marsh", "10-02", "10-02", "0.42")
-  expect reported(edit state, "total").contains(" unverified=400.000 ")
-  expect reported(edit state, "tributary creek").contains(" all=0.000 beyond=0 gaps=24 ")
+  expect reported(edit state, "spring").contains(" unverified=400.000 ")
+  expect reported(edit state, "spring", "tributary creek").contains(" all=0.000 beyond=0 gaps=24 ")
 
   run(edit state, "ESTIMATE creek 2025-10-01T00:00:00+10:00 2025-10-02T00:00:00+10:00 100 x")
-  expect reported(edit state, "total").contains(" delivered=320.000 ")
-  expect reported(edit state, "total").ends_with(" estimated=320.000")
-  expect reported(edit state, "tributary creek")
+  expect reported(edit state, "spring").contains(" delivered=320.000 ")
+  expect reported(edit state, "spring").ends_with(" estimated=320.000")
+  expect reported(edit state, "spring", "tributary creek")
     .ends_with(" all=100.000 beyond=0 gaps=0 estimated=0.000 filled=24")
 }
 
 test "a pump's line has an outage whose water meets the release in the reach below" {
   var state = river_with_outage()
-  expect reported(edit state, "pump farm").ends_with(" gaps=24 estimated=0.000 filled=0")
+  expect reported(edit state, "spring", "pump farm").ends_with(" gaps=24 estimated=0.000 filled=0")
 
   run(edit state, outage_estimate)
-  expect reported(edit state, "pump farm").ends_with(" gaps=0 estimated=0.000 filled=24")
+  expect reported(edit state, "spring", "pump farm").ends_with(" gaps=0 estimated=0.000 filled=24")
 }
 
 test "a retired pump's line goes back as far as the reach below spreads its water" {
@@ -285,7 +280,7 @@ test "a retired pump's line goes back as far as the reach below spreads its wate
   run(edit state, "PUMP farm upper")
   for (last_day, gaps) in [(30, 47), (28, 0)] {
     run(edit state, "SERVICE farm 2025-01-01 2025-09-{last_day}")
-    expect reported(edit state, "pump farm").contains(" gaps={gaps} ")
+    expect reported(edit state, "spring", "pump farm").contains(" gaps={gaps} ")
   }
 }
 
@@ -306,7 +301,7 @@ test "every line covers the hours that a slow model finds, as far as they've com
     now,
   }
 
-  for line in site_lines(report_on(state, now)) {
+  for line in site_lines(report_on(state, "autumn", now)) {
     record = state.hours_at(line.name, period)
     (own, meeting) = river.hours_of(line.kind)
     counted = meeting.filter_map(hour => record.get(hour - drawn.first_hour)?.quality)
@@ -326,7 +321,7 @@ test "if any water is unverified, some line has gaps" (seed: u32) {
     }
   }
 
-  report = report_on(river.with_outages(edit rng, most: 2).entered())
+  report = report_on(river.with_outages(edit rng, most: 2).entered(), "autumn")
   expect report.totals().unverified == 0 or site_lines(report).any(line => line.gap_hours > 0)
 }
 
@@ -347,8 +342,8 @@ test "a reach for next year's weir leaves an old report as it was" {
   expect ask(edit state, "REPORT spring") == "OK 7\n{before}\n{empty_reach}\n{weir}"
 
   run(edit state, "SERVICE weir 2025-10-03 2099-12-31")
-  expect reported(edit state, "total").contains(" passed=0.000 lost=590.000 unverified=250.000 ")
-  expect reported(edit state, "gauge weir").contains(" gaps=24 ")
+  expect reported(edit state, "spring").contains(" passed=0.000 lost=590.000 unverified=250.000 ")
+  expect reported(edit state, "spring", "gauge weir").contains(" gaps=24 ")
 }
 
 // The release was yesterday, and is due on 30 January.
@@ -362,24 +357,20 @@ test "water is still travelling towards a wetland that will have to report when 
   add_curves(edit state, ["top", "lagoon"])
   gauge_day(edit state, "top", "2029-12-31", "0.4")
   travelling = " passed=0.000 lost=0.000 unverified=0.000 travelling=400.000 "
-  expect reported(edit state, "total").contains(travelling)
+  expect reported(edit state, "spring").contains(travelling)
 
   run(edit state, "SERVICE lagoon 2030-01-30 2030-01-30")
-  expect reported(edit state, "total").contains(travelling)
-}
-
-fn lines_by(state: State, now: Moment) -> List<Text> {
-  report_text.lines_of(report_on(state, now), time.date(first_of_march + 10h))
+  expect reported(edit state, "spring").contains(travelling)
 }
 
 test "reaches that nobody was watching add lines to a report, and change none" (seed: u32) {
   var rng = random.new(seed), river = draw_river(edit rng).with_outages(edit rng, most: 20)
   var state = river.entered()
   now = first_of_march + 1h * rng.below(drawn.end_hour)
-  before = lines_by(state, now)
+  before = report_lines(state, "autumn", now)
   river.extend_idly(edit state, edit rng)
 
-  after = lines_by(state, now)
+  after = report_lines(state, "autumn", now)
   expect after[..before.size] == before[..]
   expect after.count(line => line.starts_with("reach ")) == river.travels.size
   for line in after[before.size..] {
@@ -394,13 +385,13 @@ test "a site that was idle in every hour that its gaps could count changes no to
   var state = watched.entered(), river = copy watched
   if rng.below(2) == 0 { river.extend_idly(edit state, edit rng) }
   now = first_of_march + 1h * rng.below(drawn.end_hour)
-  before = report_on(state, now).totals()
+  before = report_on(state, "autumn", now).totals()
 
   number = rng.between(1, river.travels.size)
   kind = draw_kinds(edit rng, number)[rng.below(3)]
   (_, counted) = (if number <= watched.travels.size { watched } else { river }).hours_of(kind)
   draw_post(edit rng, "added", kind).enter_idle(edit state, counted)
-  expect report_on(state, now).totals() == before
+  expect report_on(state, "autumn", now).totals() == before
 }
 
 // The release could be passing the weir from 06:00 on 1 October until 06:00 on the 4th.
@@ -433,9 +424,9 @@ test "a reach is followed if it has a reading, an estimate or service for any of
     run(edit state, record)
   }
 
-  expect reported(edit state, "total")
+  expect reported(edit state, "spring")
     .contains(if is_followed { " passed=0.000 " } else { " passed=750.000 " })
-  expect (reported(edit state, "reach lower") != empty_reach) == is_followed
+  expect (reported(edit state, "spring", "reach lower") != empty_reach) == is_followed
 }
 
 test "if no reach was watched, the release has all passed, and the creek still has its line" {

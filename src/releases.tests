@@ -1,5 +1,4 @@
-import ./session { ask, run, running_river, state_after }
-import ./state { State }
+import ./session { ask, reported, run, running_river, state_after }
 
 test "a release may share any of its days with another" {
   var state = state_after("DAM a\nDAM b\nRELEASE spring a 2020-03-10 2020-03-20 100")
@@ -43,12 +42,6 @@ const state_and_federal = """
   """
 
 const state_totals = "total released=900.000 delivered=450.000 pumped=180.000 passed=0.000 lost=270.000 unverified=0.000 travelling=0.000 estimated=0.000"
-
-// Returns the line of a release's report that begins with some words.
-fn reported(edit state: State, release: Str, start: Str = "total") -> Text {
-  reply = ask(edit state, "REPORT {release}")
-  reply.lines().first_where(line => line.starts_with("{start} ")) else panic("there's no such line")
-}
 
 test "two holders' releases on the same days each have their own report" {
   var state = running_river(state_and_federal)

@@ -1,9 +1,10 @@
 import random
-import ./accounting { SiteAccount }
-import ./calendar { Calendar }
 import ./hourly { Hour, Period, Quality }
 import ./readings { Reading }
-import ./session { Fault, ask, deliver, first_of_march, gauge_day, no_fault, run, state_after }
+import ./session {
+  Fault, ask, deliver, first_of_march, gauge_day, no_fault, report_on, reported, run, site_lines,
+  state_after,
+}
 import ./state { State }
 
 // Midnight on a day of October 2025.
@@ -14,12 +15,6 @@ const autumn = "RELEASE autumn top 2025-10-01 2025-10-03 600"
 fn river() -> State { session.river(autumn) }
 
 fn running_river(fault: Fault = no_fault) -> State { session.running_river(autumn, fault) }
-
-// Returns the line of the report that begins with some words.
-fn reported(edit state: State, start: Str) -> Text {
-  reply = ask(edit state, "REPORT autumn")
-  reply.lines().first_where(line => line.starts_with("{start} ")) else panic("there's no such line")
-}
 
 // ## Entering repairs
 
@@ -156,7 +151,7 @@ test "a faulty sensor's readings are set aside, until the withdrawal is taken ba
   expect before.contains("delivered=600.000 pumped=360.000 passed=0.000 lost=840.000 ")
 
   run(edit state, "WITHDRAW lagoon {day(3)} {day(4)} sensor fouled")
-  expect reported(edit state, "total").contains(" lost=360.000 unverified=480.000 ")
+  expect reported(edit state, "autumn").contains(" lost=360.000 unverified=480.000 ")
   expect ask(edit state, "FLOWS lagoon {day(3)} {day(4)}").lines()[1]
     == "2025-10-02T14:00:00Z 0.000 - withdrawn"
   expect ask(edit state, "WATERING lagoon 2025-10-03 2025-10-03")
@@ -170,16 +165,17 @@ test "a withdrawn reading is a gap even outside its site's days of service" {
   var state = running_river()
   run(edit state, "SERVICE brook 2025-01-01 2025-09-30")
   run(edit state, "WITHDRAW brook {day(2)} {day(3)} logger fault")
-  expect reported(edit state, "tributary brook").contains(" gaps=24")
-  expect reported(edit state, "total")
+  expect reported(edit state, "autumn", "tributary brook").contains(" gaps=24")
+  expect reported(edit state, "autumn")
     .contains("delivered=600.000 pumped=240.000 passed=0.000 lost=360.000 unverified=600.000")
 }
 
 test "a withdrawn height gives no mark, and can't show that a day had enough" {
   var state = running_river(("lagoon", 3, "9"))
   run(edit state, "WITHDRAW lagoon {day(3)} {day(4)} a boat hit it")
-  expect reported(edit state, "wetland lagoon").contains(" all=760.000 beyond=0 gaps=24 ")
-  expect reported(edit state, "wetland lagoon").contains(" days=1 from=2025-10-02 marked_days=0")
+  expect reported(edit state, "autumn", "wetland lagoon").contains(" all=760.000 beyond=0 gaps=24 ")
+  expect reported(edit state, "autumn", "wetland lagoon")
+    .contains(" days=1 from=2025-10-02 marked_days=0")
 }
 
 test "a withdrawal takes the readings that were measured in its period, even those that come later" {
@@ -201,8 +197,8 @@ test "a withdrawal takes the readings that were measured in its period, even tho
 test "what a dam's withdrawn readings showed isn't counted as released" {
   var state = running_river()
   run(edit state, "WITHDRAW top {day(1)} {day(2)} gate log")
-  expect reported(edit state, "total").starts_with("total released=1200.000 delivered=600.000 ")
-  expect reported(edit state, "dam top").contains(" gaps=24")
+  expect reported(edit state, "autumn").starts_with("total released=1200.000 delivered=600.000 ")
+  expect reported(edit state, "autumn", "dam top").contains(" gaps=24")
 }
 
 // ## Estimates
@@ -211,21 +207,21 @@ const usual_totals = "total released=1800.000 delivered=900.000 pumped=360.000 p
 
 test "an estimate fills a creek's silence, until its readings arrive" {
   var usual = running_river(), state = running_river(("brook", 2, "silent"))
-  expect reported(edit usual, "total") == usual_totals
-  expect reported(edit state, "total")
+  expect reported(edit usual, "autumn") == usual_totals
+  expect reported(edit state, "autumn")
     .contains("delivered=600.000 pumped=240.000 passed=0.000 lost=360.000 unverified=600.000")
   expect ask(edit state, "GAPS brook 2025-10-01 2025-10-03")
     == "OK 1\n2025-10-01T14:00:00Z 2025-10-02T14:00:00Z"
 
   run(edit state, "ESTIMATE brook {day(1)} {day(4)} 170 from the next creek")
   expect ask(edit state, "GAPS brook 2025-10-01 2025-10-03") == "OK 0"
-  expect reported(edit state, "total").ends_with(
+  expect reported(edit state, "autumn").ends_with(
     "delivered=844.000 pumped=346.000 passed=0.000 lost=610.000 unverified=0.000 travelling=0.000 estimated=244.000"
   )
-  expect reported(edit state, "tributary brook")
+  expect reported(edit state, "autumn", "tributary brook")
     .ends_with("all=370.000 beyond=0 gaps=0 estimated=0.000 filled=24")
-  expect reported(edit state, "pump farm").ends_with(" estimated=106.000 filled=0")
-  expect reported(edit state, "gauge bridge").ends_with(" estimated=424.000 filled=0")
+  expect reported(edit state, "autumn", "pump farm").ends_with(" estimated=106.000 filled=0")
+  expect reported(edit state, "autumn", "gauge bridge").ends_with(" estimated=424.000 filled=0")
 
   gauge_day(edit state, "brook", "2025-10-02", "0.1")
   expect ask(edit state, "REPORT autumn") == ask(edit usual, "REPORT autumn")
@@ -236,22 +232,22 @@ test "a tributary above its curve counts as the estimate or the curve's top, whi
   run(edit state, "CURVE brook {day(9)} 0:0 1:9000")
   (estimate, all) = each(("170", "1200.000"), ("1500", "1700.000"))
   run(edit state, "ESTIMATE brook {day(1)} {day(4)} {estimate} from the next creek")
-  expect reported(edit state, "tributary brook")
+  expect reported(edit state, "autumn", "tributary brook")
     .ends_with("all={all} beyond=24 gaps=0 estimated=0.000 filled=24")
-  expect reported(edit state, "total")
+  expect reported(edit state, "autumn")
     .contains("delivered=600.000 pumped=240.000 passed=0.000 lost=960.000 unverified=0.000")
 }
 
 test "a tributary's height that's withdrawn doesn't raise the estimate, or mark it" {
   var state = running_river(("brook", 2, "1.2"))
   run(edit state, "ESTIMATE brook {day(1)} {day(4)} 170 x\nWITHDRAW brook {day(2)} {day(3)} x")
-  expect reported(edit state, "tributary brook").contains(" all=370.000 beyond=0 gaps=0 ")
+  expect reported(edit state, "autumn", "tributary brook").contains(" all=370.000 beyond=0 gaps=0 ")
 }
 
 test "credit that depends on an estimate for a height beyond its curve is marked too" {
   var state = running_river()
   run(edit state, "CURVE brook {day(1)} 0:0 0.05:50\nESTIMATE brook {day(1)} {day(4)} 100 x")
-  expect reported(edit state, "wetland lagoon")
+  expect reported(edit state, "autumn", "wetland lagoon")
     .contains(" release=900.000 marked=900.000 all=1140.000 beyond=0 gaps=0 estimated=900.000 ")
 }
 
@@ -263,26 +259,26 @@ test "an hour that an estimate covers in part is filled, and still a gap" {
     == "2025-10-01T14:00:00Z - 140.000 withdrawn"
   expect ask(edit state, "GAPS farm 2025-10-01 2025-10-03")
     == "OK 1\n2025-10-01T15:00:00Z 2025-10-01T17:00:00Z"
-  expect reported(edit state, "pump farm")
+  expect reported(edit state, "autumn", "pump farm")
     == "pump farm release=350.000 marked=0.000 all=411.250 beyond=0 gaps=2 estimated=5.000 filled=2"
-  expect reported(edit state, "total").contains(" delivered=875.000 ")
-  expect reported(edit state, "total")
+  expect reported(edit state, "autumn").contains(" delivered=875.000 ")
+  expect reported(edit state, "autumn")
     .ends_with(" unverified=50.000 travelling=0.000 estimated=12.500")
 }
 
 test "an estimate for a retired gauge leaves no gap in the reach below" {
   var state = running_river(("bridge", 3, "silent"))
   run(edit state, "SERVICE bridge 2025-01-01 2025-10-02")
-  expect reported(edit state, "total").contains(" delivered=600.000 ")
+  expect reported(edit state, "autumn").contains(" delivered=600.000 ")
 
   run(edit state, "ESTIMATE bridge {day(3)} {day(4)} 560 held steady")
-  expect reported(edit state, "gauge bridge").ends_with(" estimated=480.000 filled=24")
-  expect reported(edit state, "total").contains(" delivered=900.000 ")
-  expect reported(edit state, "total").ends_with(" estimated=300.000")
+  expect reported(edit state, "autumn", "gauge bridge").ends_with(" estimated=480.000 filled=24")
+  expect reported(edit state, "autumn").contains(" delivered=900.000 ")
+  expect reported(edit state, "autumn").ends_with(" estimated=300.000")
 
   // If it stops a second short, its last hour is a gap below.
   run(edit state, "ESTIMATE bridge {day(3)} 2025-10-03T23:59:59+10:00 560 held steady")
-  expect reported(edit state, "total").contains(" delivered=887.500 ")
+  expect reported(edit state, "autumn").contains(" delivered=887.500 ")
 }
 
 // ## A wetland's days
@@ -291,7 +287,7 @@ test "a day's verdict and the spell rest on readings alone, and estimates are sh
   var state = running_river(("lagoon", 3, "0"))
   run(edit state, "WITHDRAW lagoon {day(3)} {day(4)} sensor fouled")
   run(edit state, "ESTIMATE lagoon {day(3)} {day(4)} 360 staff gauge photo")
-  expect reported(edit state, "wetland lagoon")
+  expect reported(edit state, "autumn", "wetland lagoon")
     == "wetland lagoon release=880.000 marked=0.000 all=1120.000 beyond=0 gaps=0 estimated=280.000 filled=24 days=1 from=2025-10-02 marked_days=0 days_with_estimates=3"
   expect ask(edit state, "WATERING lagoon 2025-10-02 2025-10-04") == """
     OK 4
@@ -302,7 +298,7 @@ test "a day's verdict and the spell rest on readings alone, and estimates are sh
     """
 
   run(edit state, "ESTIMATE lagoon {day(3)} {day(4)} 299.999 staff gauge photo")
-  expect reported(edit state, "wetland lagoon").ends_with(" days_with_estimates=1")
+  expect reported(edit state, "autumn", "wetland lagoon").ends_with(" days_with_estimates=1")
 }
 
 // It's ten in the morning.
@@ -455,8 +451,6 @@ fn Drawn.hour(self, hour: Int, estimates: [Lapse]) -> Hour {
   Hour { flow: 1_000 * total / 6, quality, is_excused }
 }
 
-const drawn_calendar = Calendar { utc_offset: 10h, now: session.now }
-
 test "hours and their gaps match a slow model" (seed: u32) {
   (unrepaired, sites) = drawn_river([1, 1, 1], seed)
   var state = unrepaired
@@ -490,22 +484,17 @@ test "a day is called enough only if readings that aren't withdrawn show it" (se
   }
 }
 
-fn site_lines(state: State) -> List<SiteAccount> {
-  report = accounting.report(state, state.releases.get(Name("autumn")), drawn_calendar)
-  [report.dam] + report.reaches.flat_map(reach => reach.sites)
-}
-
 test "an estimate never passes for a measurement" (spreads: [Few; 3], seed: u32) {
   (unrepaired, sites) = drawn_river(spreads, seed)
   var state = unrepaired
   enter_all(edit state, sites, :withdrawal)
-  unaided = site_lines(state)
+  unaided = site_lines(report_on(state, "autumn"))
   enter_all(edit state, sites, :estimate)
 
   // The lower reach's spread carries what it rounds off from one hour to the next, so estimates can
   // move a unit, which is 42 litres, into any hour. Nothing else rounds differently.
   rounding = if spreads[2] == 1 { 0 } else { drawn_hours }
-  for i, line in site_lines(state) {
+  for i, line in site_lines(report_on(state, "autumn")) {
     allowed = unaided[i].release.volume + if line.name == "lagoon" { rounding } else { 0 }
     expect line.release.volume - line.release.estimated <= allowed
     expect line.spells.measured == unaided[i].spells.measured

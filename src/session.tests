@@ -1,12 +1,14 @@
 // Helpers for the tests that send requests straight to a State, with no server.
 import codec
 import sha256
+import ./accounting { Report, SiteAccount }
 import ./calendar { Calendar }
 import ./commands
 import ./datagram
 import ./protocol
 import ./queries
 import ./rejection { Rejection }
+import ./report_text
 import ./state { Key, State }
 import ./units { Name }
 
@@ -16,6 +18,10 @@ pub const now = Moment.from_seconds(1_893_456_000)
 // This is 2020-03-01T00:00:00+10:00.
 pub const first_of_march = Moment.from_seconds(1_582_984_800)
 
+pub fn calendar_at(time: Moment) -> Calendar { Calendar { utc_offset: 10h, now: time } }
+
+// ## Requests
+
 // Returns the reply, which for a rejection is just "ERR" and its code. The manager is ann.
 pub fn ask(edit state: State, line: Str) -> Text {
   respond(edit state, line) catch Rejection(reason) { "ERR {reason.name}" }
@@ -23,7 +29,7 @@ pub fn ask(edit state: State, line: Str) -> Text {
 
 fn respond(edit state: State, line: Str) -> Text {
   match protocol.parse(line) {
-    :query(query) => queries.run(state, query, Calendar { utc_offset: 10h, now })
+    :query(query) => queries.run(state, query, calendar_at(now))
     :command(command) => {
       var draft = copy state
       reply = commands.run(edit draft, command, "ann", now)
@@ -43,6 +49,30 @@ pub fn state_after(script: Str) -> State {
   run(edit state, script)
   state
 }
+
+// ## Reports
+
+// Returns the line of a release's report that begins with some words.
+pub fn reported(edit state: State, release: Str, start: Str = "total") -> Text {
+  reply = ask(edit state, "REPORT {release}")
+  reply.lines().first_where(line => line.starts_with("{start} ")) else panic("there's no such line")
+}
+
+// Returns a release's report as it stood at some time.
+pub fn report_on(state: State, release: Str, at: Moment = now) -> Report {
+  accounting.report(state, state.releases.get(Name(release)), calendar_at(at))
+}
+
+// The same, as the lines that REPORT lists.
+pub fn report_lines(state: State, release: Str, at: Moment) -> List<Text> {
+  report_text.lines_of(report_on(state, release, at), state.releases.get(Name(release)).days.first)
+}
+
+pub fn site_lines(report: Report) -> List<SiteAccount> {
+  [report.dam] + (report.reaches + report.unwatched).flat_map(reach => reach.sites)
+}
+
+// ## Readings
 
 pub fn sign(key: Key, message: Str) -> Text {
   "{message} {codec.hex(sha256.hmac(key, message).to_send())}"
