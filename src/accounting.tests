@@ -1,5 +1,5 @@
 import random
-import ./readings { Reading }
+import ./drawn { Few, Line, Post, River, Tops, each_hour, mixing_hours, mixing_river, reach }
 import ./session {
   ask, first_of_march, gauge_day, gauge_hours, report_lines, report_on, reported, run, state_after,
 }
@@ -252,27 +252,29 @@ test "a creek's flood isn't credited when it takes the river's gauge above its c
   expect reported(edit state, "autumn").starts_with("total released=400.000 delivered=0.000 ")
 }
 
-type Few = Int where 1 <= it <= 9
+fn travel_of(delay: Few, spread: Few) -> Travel { Travel { delay: delay - 1, spread } }
+
+const marsh: Kind = :wetland(reach(2), 3_000_000)
 
 test "beginning earlier would change nothing in a report" (travels: [Few; 6], seed: u32) {
-  var state = state_after("""
-    DAM dam
-    REACH upper dam {travels[0] - 1} {travels[1]}
-    TRIBUTARY creek upper {travels[2] - 1} {travels[3]}
-    GAUGE town upper
-    REACH lower town {travels[4] - 1} {travels[5]}
-    WETLAND marsh lower 300
-    RELEASE autumn dam 2020-03-01 2020-03-01 400
-    """)
-  var rng = random.new(seed)
-  for site in ["dam", "creek", "town", "marsh"] {
-    add_curves(edit state, [site])
-    top = if site == "creek" { 2_000 } else { 9_000 }
-    for hour in -50..60 {
-      state.readings.record(Name(site), first_of_march + 1h * hour, :height(rng.below(top)))
-    }
+  sites: [(Str, Kind, Int); 4] = [
+    ("dam", :dam, 9_000),
+    ("creek", :tributary(reach(1), travel_of(travels[2], travels[3])), 2_000),
+    ("town", :gauge(reach(1)), 9_000),
+    ("marsh", marsh, 9_000),
+  ]
+  var rng = random.new(seed), posts = List<Post>()
+  for (name, kind, top) in sites {
+    readings = each_hour(from: -50, List.filled_by(110, _ => rng.below(top)))
+    posts.push(Post { name: Name(name), kind, curve: Line { highest: 10_000 }, readings })
   }
 
+  river = River {
+    travels: [travel_of(travels[0], travels[1]), travel_of(travels[4], travels[5])],
+    posts,
+  }
+
+  state = river.entered("RELEASE autumn dam 2020-03-01 2020-03-01 4000")
   release = state.releases.get(Name("autumn"))
   usual = report_on(state, "autumn")
   legs = state.layout.course(release.dam)
@@ -321,72 +323,59 @@ test "each figure is written on its own site's line, under its own name" {
     """
 }
 
-// A creek's curve runs from `lowest` for `range` hundreds of ML/day, and it may have days of
+// A creek's curve runs from `lowest` for `range` thousands of ML/day, and it may have days of
 // service.
 data Creek { delay: Few, spread: Few, lowest: Few, range: Few, service: (Few, Few)? }
 
-// What leaves a channel in an hour, of flows that begin 50 hours before the release.
-fn leaving(flows: [Int], delay: Int, spread: Int) -> List<Int> {
+// What leaves a channel in each hour, of the flows that enter it.
+fn leaving(flows: [Int], travel: Travel) -> List<Int> {
+  Travel { delay, spread } = travel
   List.filled_by(
     flows.size,
     hour => flows[max(hour - delay - spread + 1, 0)..max(hour - delay + 1, 0)].sum() / spread,
   )
 }
 
-// Gives a site a curve from `low` to `high` hundreds of ML/day, and reads it each hour from 50
-// hours before the release. Beyond the curve, the height says nothing of the flow.
-fn gauge_between(edit state: State, site: Str, low: Int, high: Int, flows: [Int]) {
-  run(edit state, "CURVE {site} 2020-01-01T00:00:00Z {low}:{low * 100} {high}:{high * 100}")
-  for hour, flow in flows {
-    height = if flow < low * 1_000 { 0 } else { min(flow, high * 1_000 + 1) }
-    state.readings.record(Name(site), first_of_march + 1h * (hour - 50), :height(height))
-  }
+// A site that's read each hour from 50 hours before the first of March. Its curve runs from `low`
+// to `high` thousands of ML/day, and beyond that its height says nothing of the flow.
+fn gauged(name: Str, kind: Kind, flows: [Int], low: Int = 0, high: Int = 100) -> Post {
+  curve = Line { lowest: 1_000 * low, highest: 1_000 * high }
+  heights = flows.map(flow => if flow < curve.lowest { 0 } else { min(flow, curve.highest + 1) })
+  Post { name: Name(name), kind, curve, readings: each_hour(from: -50, heights) }
 }
+
+fn steady_dam() -> Post { gauged("dam", :dam, List.filled(150, 5_000)) }
+
+const at_once = Travel { delay: 0, spread: 1 }
 
 test "if the whole release soaks away, no creek's water is credited in its place" (
   creeks: [Creek; 2],
   travels: [Few; 4],
   seed: u32,
 ) {
-  var state = state_after("""
-    DAM dam
-    REACH upper dam {travels[0] - 1} {travels[1]}
-    GAUGE town upper
-    REACH lower town {travels[2] - 1} {travels[3]}
-    WETLAND marsh lower 300
-    RELEASE autumn dam 2020-03-01 2020-03-02 400
-    """)
-  start = first_of_march - 50h
-  var rng = random.new(seed), joining = List<List<Int>>()
+  var rng = random.new(seed), posts: List<Post> = [steady_dam()], joining = List<List<Int>>()
+  var script = "RELEASE autumn dam 2020-03-01 2020-03-02 4000"
   for i, creek in creeks {
-    name = "creek-{i}"
+    (name, travel) = ("creek-{i}", travel_of(creek.delay, creek.spread))
     (low, high) = (creek.lowest, creek.lowest + creek.range)
-    run(edit state, "TRIBUTARY {name} {["upper", "lower"][i]} {creek.delay - 1} {creek.spread}")
     if creek.service is some((a, b)) {
-      run(edit state, "SERVICE {name} 2020-03-0{min(a, b)} 2020-03-0{max(a, b)}")
+      script.add("\nSERVICE {name} 2020-03-0{min(a, b)} 2020-03-0{max(a, b)}")
     }
 
     // A flood is rare, since it's a gap.
     flows =
       List.filled_by(150, _ => rng.below(if rng.below(30) == 0 { 30_000 } else { high * 1_000 }))
-    gauge_between(edit state, name, low, high, flows)
-    joining.push(leaving(flows, creek.delay - 1, creek.spread))
+    posts.push(gauged(name, :tributary(reach(i + 1), travel), flows, low, high))
+    joining.push(leaving(flows, travel))
   }
 
-  from_town = leaving(joining[0], travels[2] - 1, travels[3])
-  add_curves(edit state, ["dam"])
-  for site in ["town", "marsh"] {
-    run(edit state, "CURVE {site} 2020-01-01T00:00:00Z 0:0 100:10000")
-  }
+  (upper, lower) = (travel_of(travels[0], travels[1]), travel_of(travels[2], travels[3]))
+  from_town = leaving(joining[0], lower)
+  posts.push(gauged("town", :gauge(reach(1)), joining[0]))
+  posts.push(gauged("marsh", marsh, List.filled_by(150, at => from_town[at] + joining[1][at])))
 
-  for hour in 0..150 {
-    at = start + 1h * hour
-    state.readings.record(Name("dam"), at, :height(5_000))
-    state.readings.record(Name("town"), at, :height(joining[0][hour]))
-    state.readings.record(Name("marsh"), at, :height(from_town[hour] + joining[1][hour]))
-  }
-
-  expect reported(edit state, "autumn").starts_with("total released=800.000 delivered=0.000 ")
+  var state = River { travels: [upper, lower], posts }.entered(script)
+  expect reported(edit state, "autumn").starts_with("total released=8000.000 delivered=0.000 ")
   expect ask(edit state, "REPORT autumn").contains("gauge town release=0.000 ")
 }
 
@@ -396,67 +385,30 @@ test "if the release soaks away below a gauge, no creek's water is credited, wha
   travels: [Few; 4],
   seed: u32,
 ) {
-  var state = state_after("""
-    DAM dam
-    REACH upper dam 0 1
-    TRIBUTARY creek upper {travels[0] - 1} {travels[1]}
-    GAUGE town upper
-    REACH lower town {travels[2] - 1} {travels[3]}
-    WETLAND marsh lower 300
-    RELEASE autumn dam 2020-03-01 2020-03-02 400
-    """)
+  (travel, lower) = (travel_of(travels[0], travels[1]), travel_of(travels[2], travels[3]))
   var rng = random.new(seed)
   flows = List.filled_by(150, _ => rng.below(if rng.below(10) == 0 { 40_000 } else { 9_000 }))
-  joining = leaving(flows, travels[0] - 1, travels[1])
-  gauge_between(edit state, "dam", 0, 100, List.filled(150, 5_000))
-  gauge_between(edit state, "creek", creek[0] - 1, creek[0] + 4 * creek[1], flows)
-  gauge_between(edit state, "town", town[0], town[0] + 2 * town[1], joining.map(it => it + 5_000))
-  gauge_between(edit state, "marsh", 0, 100, leaving(joining, travels[2] - 1, travels[3]))
-  expect reported(edit state, "autumn").starts_with("total released=800.000 delivered=0.000 ")
+  joining = leaving(flows, travel)
+  at_town = joining.map(it => it + 5_000)
+  posts: List<Post> = [
+    steady_dam(),
+    gauged("creek", :tributary(reach(1), travel), flows, creek[0] - 1, creek[0] + 4 * creek[1]),
+    gauged("town", :gauge(reach(1)), at_town, town[0], town[0] + 2 * town[1]),
+    gauged("marsh", marsh, leaving(joining, lower)),
+  ]
+  river = River { travels: [at_once, lower], posts }
+  var state = river.entered("RELEASE autumn dam 2020-03-01 2020-03-02 4000")
+  expect reported(edit state, "autumn").starts_with("total released=8000.000 delivered=0.000 ")
 }
 
 // ## Releases in a row
 
-// The most that each site reads, in millimetres. The pump's flow is what such a height would give.
-type Tops = [u16; 5]
-
-const mixing_sites = ["dam", "creek", "town", "cotton", "marsh"]
-const mixing_hours = 220  // By then, all of the water has passed.
-
-// Three releases in a row, which mix in two reaches. The marsh runs only in the hours given.
-fn mixing_river(travels: [Few; 4], tops: Tops, wet: (Int, Int), seed: u32) -> State {
-  var state = state_after("""
-    DAM dam
-    REACH upper dam {travels[0] - 1} {travels[1] * 5}
-    TRIBUTARY creek upper 1 2
-    GAUGE town upper
-    REACH lower town {travels[2] - 1} {travels[3] * 5}
-    PUMP cotton lower
-    WETLAND marsh lower 300
-    RELEASE first dam 2020-03-01 2020-03-01 9000
-    RELEASE second dam 2020-03-02 2020-03-02 9000
-    RELEASE third dam 2020-03-03 2020-03-04 9000
-    """)
-  add_curves(edit state, ["dam", "creek", "town", "marsh"])
-  var rng = random.new(seed)
-  for i, site in mixing_sites {
-    (start, end) = if site == "marsh" {
-      wet
-    } else if site == "dam" {
-      (0, 96)
-    } else {
-      (-100, mixing_hours)
-    }
-
-    for hour in -100..mixing_hours {
-      value = if start <= hour < end { tops[i] / 2 + rng.below(tops[i] / 2 + 1) } else { 0 }
-      reading: Reading = if site == "cotton" { :flow(value * 100) } else { :height(value) }
-      state.readings.record(Name(site), first_of_march + 1h * hour, reading)
-    }
-  }
-
-  state
-}
+// They order more than the dam can let out.
+const three_in_a_row = """
+  RELEASE first dam 2020-03-01 2020-03-01 90000
+  RELEASE second dam 2020-03-02 2020-03-02 90000
+  RELEASE third dam 2020-03-03 2020-03-04 90000
+  """
 
 fn measured_at(state: State, site: Str) -> Volume {
   period = Period { start: first_of_march, hours: mixing_hours, now: session.now }
@@ -476,7 +428,7 @@ test "releases in a row share the water that one long release would have had" (
   tops: Tops,
   seed: u32,
 ) {
-  var state = mixing_river(travels, tops, (40, 100), seed)
+  var state = mixing_river(travels, tops, (40, 100), seed).entered(three_in_a_row)
   apart = totals_of_each(state)
   delivered = apart.sum(it => it.delivered)
   expect apart.sum(it => it.released) == measured_at(state, "dam")
@@ -484,13 +436,14 @@ test "releases in a row share the water that one long release would have had" (
   expect delivered <= measured_at(state, "marsh") + rounding_over(60)
 
   run(edit state, "REMOVE RELEASE second\nREMOVE RELEASE third")
-  run(edit state, "RELEASE first dam 2020-03-01 2020-03-04 9000")
+  run(edit state, "RELEASE first dam 2020-03-01 2020-03-04 90000")
   expect (delivered - totals_of_each(state)[0].delivered).abs() <= rounding_over(60)
 }
 
 // Here they come to 0.001 ML more than the marsh measured, as NOTES.md explains.
 test "releases that are all of a wetland's water add up to it, to within the rounding" {
-  state = mixing_river([1, 9, 1, 9], [9_000, 0, 200, 30, 10], (60, 90), seed: 0)
+  state =
+    mixing_river([1, 9, 1, 9], [9_000, 0, 200, 30, 10], (60, 90), seed: 0).entered(three_in_a_row)
   delivered = totals_of_each(state).sum(it => it.delivered)
   expect (delivered - measured_at(state, "marsh")).abs() < 2 * 24
 }
@@ -503,7 +456,7 @@ type Start = Int where 1 <= it <= 5
 type Length = Int where 1 <= it <= 3
 type Percent = Int where 0 <= it <= 200
 
-fn Wish.flow(self, tops: Tops) -> Int { Int(tops[0]) * @percent }
+fn Wish.flow(self, tops: Tops) -> Int { 10 * Int(tops[0]) * @percent }
 
 fn Wish.covers(self, day: Int) -> Bool { @first <= day < @first + @days }
 
@@ -513,9 +466,7 @@ fn Wish.command(self, name: Str, dam: Str, tops: Tops) -> Text {
 }
 
 fn river_without_releases(travels: [Few; 4], tops: Tops, seed: u32) -> State {
-  var state = mixing_river(travels, tops, (40, 100), seed)
-  for name in ["first", "second", "third"] { run(edit state, "REMOVE RELEASE {name}") }
-  state
+  mixing_river(travels, tops, (40, 100), seed).entered("")
 }
 
 test "releases that share days match a slow model, and get no more than left the dam" (
@@ -553,7 +504,7 @@ test "releases on the same days share the water that one larger release would ha
   seed: u32,
 ) {
   var state = river_without_releases(travels, tops, seed)
-  flows = percents.map(it => Int(tops[0]) * it / 4)
+  flows = percents.map(it => 10 * Int(tops[0]) * it / 4)
   for i, flow in flows {
     run(edit state, "RELEASE r{i} dam 2020-03-01 2020-03-04 {units.format_thousandths(flow)}")
   }
@@ -679,44 +630,42 @@ test "a gauge's silence is a gap on its days of service, and a height with no fl
   expect reply.contains("gauge town release=0.000 marked=0.000 all=0.000 beyond=0 gaps=27")
 }
 
-table Added | command: Str {
-  gauge     | "GAUGE added lower"
-  tributary | "TRIBUTARY added lower 0 1"
-  pump      | "PUMP added lower"
-  wetland   | "WETLAND added lower 300"
-}
+type Added = gauge | tributary | pump | wetland
 
-test "a site that was silent and out of service while a release passed changes no total" (
+// On a river's last reach, a site's `gaps` count only the hours when the release could be passing.
+test "a gauge, or any site, that's added to the last reach changes no total if it was idle then" (
   added: Added,
   is_retired: Bool,
   travels: [Few; 4],
   tops: Tops,
   seed: u32,
 ) {
-  var state = mixing_river(travels, tops, (0, mixing_hours), seed)
+  river = mixing_river(travels, tops, (0, mixing_hours), seed)
+  var state = river.entered(three_in_a_row)
   before = report_on(state, "second").totals()
 
-  // The release can be passing the foot of the lower reach from the first of these hours.
-  start = 24 + (travels[0] - 1) + (travels[2] - 1)
-  end = start + 24 + (travels[1] * 5 - 1) + (travels[3] * 5 - 1)
-  days = if is_retired {
-    "2020-01-01 2020-03-0{start / 24}"
-  } else {
-    "2020-03-0{end.ceil_div(24) + 1} 2099-12-31"
+  kind: Kind = match added {
+    :gauge => :gauge(reach(2))
+    :tributary => :tributary(reach(2), Travel { delay: 0, spread: 1 })
+    :pump => :pump(reach(2))
+    :wetland => :wetland(reach(2), 3_000_000)
   }
 
-  run(edit state, "{added.command}\nSERVICE added {days}")
-  if added is not :pump { add_curves(edit state, ["added"]) }
+  // The slow model's hours are for a release on the day before.
+  counted = Set.of(river.hours_of(kind).1.map(hour => hour + 24))
+  (start, last) = drawn.ends_of(counted)
+  days = if is_retired {
+    "2020-01-01 {drawn.date_of(start - 24)}"
+  } else {
+    "{drawn.date_of(last + 24)} 2099-12-31"
+  }
 
   // It reads at all other times, and is often beyond its curve.
   var rng = random.new(seed)
-  for hour in -20..mixing_hours {
-    if start - 3 < hour < end { continue }
-    value = rng.below(15_000)
-    reading: Reading = if added is :pump { :flow(value * 100) } else { :height(value) }
-    state.readings.record(Name("added"), first_of_march + 1h * hour, reading)
-  }
-
+  readings = each_hour(from: -20, List.filled_by(20 + mixing_hours, _ => rng.below(15_000)))
+  post = Post { name: Name("added"), kind, curve: Line { highest: 10_000 }, readings }
+  post.silent_in(counted).enter(edit state)
+  run(edit state, "SERVICE added {days}")
   expect report_on(state, "second").totals() == before
 }
 
@@ -727,26 +676,23 @@ test "no creek's water is credited below a gauge, whatever its silences and days
   travel: [Few; 2],
   seed: u32,
 ) {
-  var state = state_after("""
-    DAM dam
-    REACH upper dam 0 1
-    TRIBUTARY creek upper 0 1
-    GAUGE town upper
-    REACH lower town {travel[0] - 1} {travel[1]}
-    WETLAND marsh lower 300
-    RELEASE autumn dam 2020-03-02 2020-03-03 400
+  var rng = random.new(seed), town = gauged("town", :gauge(reach(1)), []), at = 0
+  while at < 60 * 100 {
+    town.readings.push((at, 5_000 + creek * 1_000))
+    at += 1 + rng.below(240)
+  }
+
+  flows = List.filled(150, creek * 1_000)
+  posts: List<Post> = [
+    steady_dam(),
+    gauged("creek", :tributary(reach(1), at_once), flows),
+    town,
+    gauged("marsh", marsh, flows),
+  ]
+  river = River { travels: [at_once, travel_of(travel[0], travel[1])], posts }
+  var state = river.entered("""
+    RELEASE autumn dam 2020-03-02 2020-03-03 4000
     SERVICE town 2020-03-0{min(service.0, service.1)} 2020-03-0{max(service.0, service.1)}
     """)
-  for (site, height) in [("dam", 5_000), ("creek", creek * 1_000), ("marsh", creek * 1_000)] {
-    gauge_between(edit state, site, 0, 100, List.filled(150, height))
-  }
-
-  run(edit state, "CURVE town 2020-01-01T00:00:00Z 0:0 100:10000")
-  var rng = random.new(seed), at = first_of_march
-  while at < first_of_march + 100h {
-    state.readings.record(Name("town"), at, :height(5_000 + creek * 1_000))
-    at += 1m * (1 + rng.below(240))
-  }
-
-  expect reported(edit state, "autumn").starts_with("total released=800.000 delivered=0.000 ")
+  expect reported(edit state, "autumn").starts_with("total released=8000.000 delivered=0.000 ")
 }

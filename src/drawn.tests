@@ -1,51 +1,106 @@
-// Draws rivers of any shape, with a release on the first of March, for tests of whole reports.
+// Rivers whose shapes and readings are drawn at random, for tests of whole reports.
+//
+// Times are in minutes from the first of March. Flows are in ML/day, and at a site that has a
+// curve, each is sent as a height of that many millimetres.
 import random
 import time
 import ./layout { Kind, Reach }
 import ./readings { Reading }
 import ./session { first_of_march, run, state_after }
 import ./state { State }
-import ./units { Name, Travel }
+import ./units { Name, Travel, format_thousandths }
 
-// A site reads every three hours, through these hours from the start of the release.
+// ## A river, and how it's entered
+
+// A curve that's straight from one flow to another, and by default is in force from January.
+pub data Line { lowest: Int = 0, highest: Int, since: Int = -60 * 24 * 60 }
+
+// A site, with the time and the flow of each reading. A pump makes no use of its curve.
+pub data Post { name: Name, kind: Kind, curve: Line, readings: List<(Int, Int)> }
+
+// The first post is the dam, and each reach but the last has a gauge among the others.
+pub data River { travels: List<Travel>, posts: List<Post> }
+
+pub type Few = Int where 1 <= it <= 9
+
+// Reaches are numbered from 1.
+pub fn reach(number: Int) -> Name { Name("r{number}") }
+
+pub fn minute(number: Int) -> Moment { first_of_march + 1m * number }
+
+pub fn each_hour(from: Int, flows: [Int]) -> List<(Int, Int)> {
+  List.filled_by(flows.size, hour => (60 * (from + hour), flows[hour]))
+}
+
+pub fn Post.enter(self, edit state: State) {
+  state.layout.declare_site(@name, @kind)
+  if @kind is not :pump(_) {
+    points = [@curve.lowest, @curve.highest].map(flow => "{format_thousandths(flow)}:{flow}")
+    run(edit state, "CURVE {@name} {minute(@curve.since)} {points.join(" ")}")
+  }
+
+  for (at, flow) in @readings {
+    reading: Reading = if @kind is :pump(_) { :flow(1_000 * flow) } else { :height(flow) }
+    state.readings.record(@name, minute(at), reading)
+  }
+}
+
+fn River.enter_reach(self, edit state: State, number: Int) {
+  head = @posts.first_where(it => it.kind == :gauge(reach(number - 1))) else @posts[0]
+  state.layout.declare_reach(reach(number), Reach { head: head.name, travel: @travels[number - 1] })
+}
+
+// Enters the river, and then runs a script.
+pub fn River.entered(self, script: Str = "RELEASE autumn dam 2020-03-01 2020-03-01 300") -> State {
+  var state = State.new()
+  @posts[0].enter(edit state)
+  for number in 1..=@travels.size {
+    @enter_reach(edit state, number)
+    for post in @posts {
+      if post.kind.reach() == reach(number) { post.enter(edit state) }
+    }
+  }
+
+  run(edit state, script)
+  state
+}
+
+// ## Rivers of any shape
+
+// Their sites read every three hours, through these hours.
 pub const first_hour = -120
 pub const end_hour = 168
 
-// `values` has a flow in ML/day for each reading, or none where it's silent. At a site that has a
-// curve, a flow over 500 is beyond it.
-pub data Post { name: Name, kind: Kind, values: List<Int?> }
-
-// The reaches are named r1, r2 and so on, and the gauges that end them g1, g2. The dam is g0.
-pub data River { travels: List<Travel>, posts: List<Post> }
-
-pub fn draw_travel(edit rng: random.Rng) -> Travel {
+fn draw_travel(edit rng: random.Rng) -> Travel {
   Travel { delay: rng.below(2) * rng.below(9), spread: 1 + rng.below(2) * rng.below(16) }
 }
 
-// It's sometimes dry, and now and then in flood.
+// It's sometimes dry, and now and then in flood, above its curve.
 pub fn draw_post(edit rng: random.Rng, name: Str, kind: Kind) -> Post {
   usual = if kind is :dam | :gauge(_) { 400 } else { 60 }
-  var values = List<Int?>()
-  for _ in first_hour..end_hour by 3 {
-    values.push(match rng.below(40) {
+  var readings = List<(Int, Int)>()
+  for hour in first_hour..end_hour by 3 {
+    flow = match rng.below(40) {
       0 => 500 + rng.below(100)
       1..=4 => 0
       else => usual / 2 + rng.below(usual / 2)
-    })
+    }
+
+    readings.push((60 * hour, flow))
   }
 
-  Post { name: Name(name), kind, values }
+  Post { name: Name(name), kind, curve: Line { highest: 500 }, readings }
 }
 
 // A site of each kind that a reach can have any number of.
 pub fn draw_kinds(edit rng: random.Rng, number: Int) -> [Kind; 3] {
-  reach = Name("r{number}")
-  [:tributary(reach, draw_travel(edit rng)), :pump(reach), :wetland(reach, 1)]
+  on = reach(number)
+  [:tributary(on, draw_travel(edit rng)), :pump(on), :wetland(on, 1)]
 }
 
 // It has one to three reaches, each with a gauge, and every site reports throughout.
 pub fn draw_river(edit rng: random.Rng) -> River {
-  var river = River { travels: [], posts: [draw_post(edit rng, "g0", :dam)] }
+  var river = River { travels: [], posts: [draw_post(edit rng, "dam", :dam)] }
   for number in 1..=rng.between(1, 3) {
     river.travels.push(draw_travel(edit rng))
     for kind in draw_kinds(edit rng, number) {
@@ -54,7 +109,7 @@ pub fn draw_river(edit rng: random.Rng) -> River {
       }
     }
 
-    river.posts.push(draw_post(edit rng, "g{number}", :gauge(Name("r{number}"))))
+    river.posts.push(draw_post(edit rng, "g{number}", :gauge(reach(number))))
   }
 
   river
@@ -65,41 +120,37 @@ pub fn River.with_outages(self, edit rng: random.Rng, most: Int = 4) -> River {
   var river = copy self
   for _ in 0..=rng.below(most) {
     post = rng.below(river.posts.size)
-    river.posts[post].values[(rng.between(-36, 72) - first_hour) / 3] = none
+    hour = 3 * rng.between(-36, 72).floor_div(3)
+    river.posts[post].readings.retain(((at, _)) => at != 60 * hour)
   }
 
   river
 }
 
-pub fn Post.enter(self, edit state: State) {
-  state.layout.declare_site(@name, @kind)
-  if @kind is not :pump(_) {
-    run(edit state, "CURVE {@name} 2020-01-01T00:00:00Z 0:0 0.5:500")
-  }
-
-  for i, value in @values {
-    flow = value else continue
-    reading: Reading = if @kind is :pump(_) { :flow(1_000 * flow) } else { :height(flow) }
-    state.readings.record(@name, first_of_march + 1h * (first_hour + 3 * i), reading)
-  }
+// Leaves out each reading that would stand in any of these hours, which have to be in a row.
+pub fn Post.silent_in(self, hours: Set<Int>) -> Post {
+  (start, last) = ends_of(hours)
+  Post { ..self, readings: @readings.filter(((at, _)) => not (start - 3 < at / 60 <= last)) }
 }
+
+pub fn ends_of(hours: Set<Int>) -> (Int, Int) {
+  (some(start), some(last)) = (hours.keys().min(), hours.keys().max()) else panic("there are some")
+  (start, last)
+}
+
+// The river's own date in one of its hours.
+pub fn date_of(hour: Int) -> time.Date { time.date(minute(60 * hour) + 10h) }
 
 // The site is silent, out of service and without an estimate in these hours. It has readings,
 // service and estimates as near to them as it can.
 pub fn Post.enter_idle(self, edit state: State, hours: Set<Int>) {
-  (some(start), some(last)) = (hours.keys().min(), hours.keys().max()) else panic("there are some")
-  var post = copy self
-  for i, edit value in post.values {
-    if start - 3 < first_hour + 3 * i <= last { value = none }
-  }
-
-  post.enter(edit state)
-  midnight = first_of_march + 10h  // As `time.date` reads it, this is in the river's own time.
+  (start, last) = ends_of(hours)
+  @silent_in(hours).enter(edit state)
   run(edit state, """
-    SERVICE {@name} 2020-01-01 {time.date(midnight + 1h * (start - 24))}
-    SERVICE {@name} {time.date(midnight + 1h * (last + 24))} 2099-12-31
-    ESTIMATE {@name} 2020-01-01T00:00:00Z {first_of_march + 1h * start} 50 x
-    ESTIMATE {@name} {first_of_march + 1h * (last + 1)} 2021-01-01T00:00:00Z 50 x
+    SERVICE {@name} 2020-01-01 {date_of(start - 24)}
+    SERVICE {@name} {date_of(last + 24)} 2099-12-31
+    ESTIMATE {@name} 2020-01-01T00:00:00Z {minute(60 * start)} 50 x
+    ESTIMATE {@name} {minute(60 * (last + 1))} 2021-01-01T00:00:00Z 50 x
     """)
 }
 
@@ -107,9 +158,8 @@ pub fn Post.enter_idle(self, edit state: State, hours: Set<Int>) {
 pub fn River.extend_idly(edit self, edit state: State, edit rng: random.Rng) {
   end = @travels.size + rng.between(1, 2)
   for number in @travels.size + 1..=end {
-    (reach, travel) = (Name("r{number}"), draw_travel(edit rng))
-    @travels.push(travel)
-    state.layout.declare_reach(reach, Reach { head: Name("g{number - 1}"), travel })
+    @travels.push(draw_travel(edit rng))
+    @enter_reach(edit state, number)
     for kind in draw_kinds(edit rng, number) {
       if rng.below(2) == 0 { continue }
       post = draw_post(edit rng, "{kind.word()}{number}", kind)
@@ -121,21 +171,49 @@ pub fn River.extend_idly(edit self, edit state: State, edit rng: random.Rng) {
     }
 
     if number < end or rng.below(2) == 0 {
-      draw_post(edit rng, "g{number}", :gauge(reach)).enter_idle(edit state, @passing(number))
+      gauge = draw_post(edit rng, "g{number}", :gauge(reach(number)))
+      gauge.enter_idle(edit state, @passing(number))
+      @posts.push(gauge)  // The next reach begins at it.
     }
   }
 }
 
-pub fn River.entered(self) -> State {
-  var state = state_after("DAM g0\nRELEASE autumn g0 2020-03-01 2020-03-01 300")
-  for i, travel in @travels {
-    reach = Name("r{i + 1}")
-    state.layout.declare_reach(reach, Reach { head: Name("g{i}"), travel })
-    state.layout.declare_site(Name("g{i + 1}"), :gauge(reach))
+// ## A river whose water mixes for days
+
+// The most that the dam, the creek, town, the pump and the marsh each read.
+pub type Tops = [u16; 5]
+
+pub const mixing_hours = 220  // By then, all of the water has passed.
+
+// It has two reaches, and no gauge on the second. Every site reads each hour, at half of its top or
+// more. The dam runs for four days, and the marsh only in the hours that are `wet`.
+pub fn mixing_river(travels: [Few; 4], tops: Tops, wet: (Int, Int), seed: u32) -> River {
+  always = (-100, mixing_hours)
+  sites: [(Str, Kind, (Int, Int)); 5] = [
+    ("dam", :dam, (0, 96)),
+    ("creek", :tributary(reach(1), Travel { delay: 1, spread: 2 }), always),
+    ("town", :gauge(reach(1)), always),
+    ("cotton", :pump(reach(2)), always),
+    ("marsh", :wetland(reach(2), 3_000_000), wet),
+  ]
+  var rng = random.new(seed), posts = List<Post>()
+  for i, (name, kind, (start, end)) in sites {
+    var flows = List<Int>()
+    for hour in -100..mixing_hours {
+      flows.push(if start <= hour < end { tops[i] / 2 + rng.below(tops[i] / 2 + 1) } else { 0 })
+    }
+
+    curve = Line { highest: 10_000 }
+    posts.push(Post { name: Name(name), kind, curve, readings: each_hour(from: -100, flows) })
   }
 
-  for post in @posts { post.enter(edit state) }
-  state
+  River {
+    travels: [
+      Travel { delay: travels[0] - 1, spread: travels[1] * 5 },
+      Travel { delay: travels[2] - 1, spread: travels[3] * 5 },
+    ],
+    posts,
+  }
 }
 
 // ## A slow model of the hours that bear on a release
@@ -151,20 +229,20 @@ fn across(hours: Set<Int>, travel: Travel, direction: Int) -> Set<Int> {
 }
 
 // When the release could be at the foot of a reach. Reach 0 is the dam.
-pub fn River.passing(self, reach: Int) -> Set<Int> {
-  if reach == 0 { return Set.of(List.filled_by(24, hour => hour)) }
-  across(@passing(reach - 1), @travels[reach - 1], 1)
+pub fn River.passing(self, number: Int) -> Set<Int> {
+  if number == 0 { return Set.of(List.filled_by(24, hour => hour)) }
+  across(@passing(number - 1), @travels[number - 1], 1)
 }
 
 // When the water there could meet it, there or at any foot further on.
-fn River.meeting(self, reach: Int) -> Set<Int> {
-  below = @travels.get(reach) else return @passing(reach)
-  @passing(reach).union(across(@meeting(reach + 1), below, -1))
+fn River.meeting(self, number: Int) -> Set<Int> {
+  below = @travels.get(number) else return @passing(number)
+  @passing(number).union(across(@meeting(number + 1), below, -1))
 }
 
 // Returns the hours that a site's `all` covers, and those that its counts do.
 pub fn River.hours_of(self, kind: Kind) -> (Set<Int>, Set<Int>) {
-  reach = kind.reach()?.trim_prefix("r").to_int() else 0
-  :tributary(_, travel) = kind else return (@passing(reach), @meeting(reach))
-  (across(@passing(reach), travel, -1), across(@meeting(reach), travel, -1))
+  number = kind.reach()?.trim_prefix("r").to_int() else 0
+  :tributary(_, travel) = kind else return (@passing(number), @meeting(number))
+  (across(@passing(number), travel, -1), across(@meeting(number), travel, -1))
 }

@@ -317,7 +317,7 @@ test "if any water is unverified, some line has gaps" (seed: u32) {
   for edit post in river.posts {
     // A tributary's flood is a gap, and would hide the outages.
     if post.kind is :tributary(_, _) {
-      post.values = post.values.map(it => it.map(flow => min(flow, 500)))
+      post.readings = post.readings.map(((at, flow)) => (at, min(flow, 500)))
     }
   }
 

@@ -1,11 +1,13 @@
 import random
+import ./drawn { Line, Post, River, minute, reach }
 import ./hourly { Hour, Period, Quality }
-import ./readings { Reading }
+import ./layout { Kind }
 import ./session {
   Fault, ask, deliver, first_of_march, gauge_day, no_fault, report_on, reported, run, site_lines,
   state_after,
 }
 import ./state { State }
+import ./units { Travel }
 
 // Midnight on a day of October 2025.
 fn day(number: Int) -> Text { "2025-10-{number.zero_pad(2)}T00:00:00+10:00" }
@@ -314,24 +316,20 @@ test "an estimate supplies nothing for time that hasn't come" {
 
 // ## Drawn rivers
 
-type Few = Int where 1 <= it <= 4
+type Narrow = Int where 1 <= it <= 4
 
 // Times are in minutes from the first of March, and flows in ML/day.
 data Lapse { from: Int, until: Int, flow: Int }
 
-// A site's record. A height of n millimetres is n ML/day, and its curve runs from 20 to 500.
-data Drawn {
-  site: Text,
-  readings: List<(Int, Int)>,
-  curve_since: Int,
+// A site, whose curve runs from 20 to 500 ML/day, and the repairs that it's to have.
+data Patchy {
+  post: Post,
   last_day: Int,  // Its service ends on this day of March.
   withdrawals: List<Lapse>,
   estimates: List<Lapse>,
 }
 
 const drawn_hours = 96
-
-fn minute(number: Int) -> Moment { first_of_march + 1m * number }
 
 fn draw_lapses(edit rng: random.Rng, most_apart: Int, usual: Int) -> List<Lapse> {
   var lapses = List<Lapse>(), from = -300 + 10 * rng.below(most_apart)
@@ -345,89 +343,77 @@ fn draw_lapses(edit rng: random.Rng, most_apart: Int, usual: Int) -> List<Lapse>
 }
 
 // The site is silent now and then, and is sometimes beyond its curve.
-fn draw_site(edit rng: random.Rng, site: Str, usual: Int) -> Drawn {
+fn draw_patchy(edit rng: random.Rng, name: Str, kind: Kind, usual: Int) -> Patchy {
   var readings = List<(Int, Int)>(), at = -600
   while at < 60 * drawn_hours {
     readings.push((at, if rng.below(20) == 0 { rng.below(900) } else { usual + rng.below(usual) }))
     at += 10 * (1 + rng.below(if rng.below(20) == 0 { 100 } else { 18 }))
   }
 
-  Drawn {
-    site,
-    readings,
-    curve_since: 10 * rng.below(50) - 300,
-    last_day: if site == "top" { 9 } else { 1 + rng.below(6) },
+  curve = Line { lowest: 20, highest: 500, since: 10 * rng.below(50) - 300 }
+  Patchy {
+    post: Post { name: Name(name), kind, curve, readings },
+    last_day: if kind is :dam { 9 } else { 1 + rng.below(6) },
     withdrawals: draw_lapses(edit rng, 900, usual),
-    estimates: if site == "top" { [] } else { draw_lapses(edit rng, 150, usual) },
+    estimates: if kind is :dam { [] } else { draw_lapses(edit rng, 150, usual) },
   }
 }
 
 // Returns a river with no repairs yet, and what was drawn for each of its sites.
-fn drawn_river(spreads: [Few; 3], seed: u32) -> (State, List<Drawn>) {
-  var state = state_after("""
-    DAM top
-    REACH upper top 1 {spreads[0]}
-    TRIBUTARY brook upper 2 {spreads[1]}
-    PUMP farm upper
-    GAUGE bridge upper
-    REACH lower bridge 3 {spreads[2]}
-    WETLAND lagoon lower 200
-    RELEASE autumn top 2020-03-01 2020-03-03 300
-    """)
-  var rng = random.new(seed), sites = List<Drawn>()
-  for (site, usual) in [
-    ("top", 250),
-    ("brook", 40),
-    ("farm", 30),
-    ("bridge", 240),
-    ("lagoon", 160),
-  ] {
-    drawn = draw_site(edit rng, site, usual)
-    if site != "top" {
-      run(edit state, "SERVICE {site} 2020-01-01 2020-03-0{drawn.last_day}")
-    }
+fn patchy_river(spreads: [Narrow; 3], seed: u32) -> (State, List<Patchy>) {
+  var rng = random.new(seed)
+  sites: List<Patchy> = [
+    draw_patchy(edit rng, "top", :dam, 250),
+    draw_patchy(
+      edit rng,
+      "brook",
+      :tributary(reach(1), Travel { delay: 2, spread: spreads[1] }),
+      40,
+    ),
+    draw_patchy(edit rng, "farm", :pump(reach(1)), 30),
+    draw_patchy(edit rng, "bridge", :gauge(reach(1)), 240),
+    draw_patchy(edit rng, "lagoon", :wetland(reach(2), 200_000), 160),
+  ]
+  river = River {
+    travels: [Travel { delay: 1, spread: spreads[0] }, Travel { delay: 3, spread: spreads[2] }],
+    posts: sites.map(it => it.post),
+  }
 
-    if site != "farm" {
-      run(edit state, "CURVE {site} {minute(drawn.curve_since)} 0.02:20 0.5:500")
-    }
-
-    for (at, value) in drawn.readings {
-      reading: Reading = if site == "farm" { :flow(1_000 * value) } else { :height(value) }
-      state.readings.record(Name(site), minute(at), reading)
-    }
-
-    sites.push(drawn)
+  var state = river.entered("RELEASE autumn top 2020-03-01 2020-03-03 300")
+  for site in sites[1..] {
+    run(edit state, "SERVICE {site.post.name} 2020-01-01 2020-03-0{site.last_day}")
   }
 
   (state, sites)
 }
 
-fn Drawn.lapses(self, sort: Sort) -> List<Lapse> {
+fn Patchy.lapses(self, sort: Sort) -> List<Lapse> {
   if sort is :withdrawal { @withdrawals } else { @estimates }
 }
 
-fn enter_all(edit state: State, sites: [Drawn], sort: Sort) {
-  for drawn in sites {
-    for it in drawn.lapses(sort) {
+fn enter_all(edit state: State, sites: [Patchy], sort: Sort) {
+  for site in sites {
+    for it in site.lapses(sort) {
       run(
         edit state,
-        "{sort.command} {drawn.site} {minute(it.from)} {minute(it.until)} {it.flow} x",
+        "{sort.command} {site.post.name} {minute(it.from)} {minute(it.until)} {it.flow} x",
       )
     }
   }
 }
 
 // A slow model of an hour, which takes each ten minutes by itself.
-fn Drawn.hour(self, hour: Int, estimates: [Lapse]) -> Hour {
+fn Patchy.hour(self, hour: Int, estimates: [Lapse]) -> Hour {
+  Post { kind, curve, readings, .. } = @post
   var total = 0, quality = Quality {}, is_excused = false
   for at in 60 * hour..60 * hour + 60 by 10 {
     var flow: Int? = none, least = 0
-    standing = @readings.last_where(it => at - 180 < it.0 <= at)
+    standing = readings.last_where(it => at - 180 < it.0 <= at)
     if standing is some((measured, value))
         and not @withdrawals.any(it => it.from <= measured < it.until)
-        and (@site == "farm" or measured >= @curve_since) {
-      if @site != "farm" and not (20 <= value <= 500) { quality.is_marked = true }
-      if @site != "brook" {
+        and (kind is :pump(_) or measured >= curve.since) {
+      if kind is not :pump(_) and not (20 <= value <= 500) { quality.is_marked = true }
+      if kind is not :tributary(_, _) {
         flow = value
       } else if value > 500 {
         least = 500
@@ -452,16 +438,16 @@ fn Drawn.hour(self, hour: Int, estimates: [Lapse]) -> Hour {
 }
 
 test "hours and their gaps match a slow model" (seed: u32) {
-  (unrepaired, sites) = drawn_river([1, 1, 1], seed)
+  (unrepaired, sites) = patchy_river([1, 1, 1], seed)
   var state = unrepaired
   for sort in Sort.all { enter_all(edit state, sites, sort) }
-  for drawn in sites {
-    expected = List.filled_by(drawn_hours, hour => drawn.hour(hour, drawn.estimates))
+  for site in sites {
+    expected = List.filled_by(drawn_hours, hour => site.hour(hour, site.estimates))
     period = Period { start: first_of_march, hours: drawn_hours, now: session.now }
-    service = Period { ..period, hours: 24 * drawn.last_day }
-    expect state.hours_at(Name(drawn.site), period, [service]) == expected
+    service = Period { ..period, hours: 24 * site.last_day }
+    expect state.hours_at(site.post.name, period, [service]) == expected
 
-    runs = ask(edit state, "GAPS {drawn.site} 2020-03-01 2020-03-04").lines()
+    runs = ask(edit state, "GAPS {site.post.name} 2020-03-01 2020-03-04").lines()
     for i, hour in expected {
       at = units.format_time(minute(60 * i))
       expect hour.quality.has_gap == runs[1..].any(it => it[..20] <= at[..] < it[21..])
@@ -470,7 +456,7 @@ test "hours and their gaps match a slow model" (seed: u32) {
 }
 
 test "a day is called enough only if readings that aren't withdrawn show it" (seed: u32) {
-  (unrepaired, sites) = drawn_river([1, 1, 1], seed)
+  (unrepaired, sites) = patchy_river([1, 1, 1], seed)
   var state = unrepaired
   for sort in Sort.all { enter_all(edit state, sites, sort) }
   lagoon = sites[4]
@@ -484,8 +470,8 @@ test "a day is called enough only if readings that aren't withdrawn show it" (se
   }
 }
 
-test "an estimate never passes for a measurement" (spreads: [Few; 3], seed: u32) {
-  (unrepaired, sites) = drawn_river(spreads, seed)
+test "an estimate never passes for a measurement" (spreads: [Narrow; 3], seed: u32) {
+  (unrepaired, sites) = patchy_river(spreads, seed)
   var state = unrepaired
   enter_all(edit state, sites, :withdrawal)
   unaided = site_lines(report_on(state, "autumn"))
@@ -501,9 +487,9 @@ test "an estimate never passes for a measurement" (spreads: [Few; 3], seed: u32)
   }
 }
 
-fn every_answer(edit state: State, sites: [Drawn]) -> List<Text> {
+fn every_answer(edit state: State, sites: [Patchy]) -> List<Text> {
   var requests: List<Text> = ["SITES", "REPORT autumn", "WATERING lagoon 2020-02-29 2020-03-05"]
-  for Drawn { site, .. } in sites {
+  for site in sites.map(it => it.post.name) {
     requests.push("FLOWS {site} {minute(-600)} {session.now}")
     requests.push("GAPS {site} 2020-02-29 2020-03-05")
     requests.push("REPAIRS {site}")
@@ -512,8 +498,8 @@ fn every_answer(edit state: State, sites: [Drawn]) -> List<Text> {
   requests.map(request => ask(edit state, request))
 }
 
-test "taking back repairs restores every answer" (spreads: [Few; 3], first: Sort, seed: u32) {
-  (unrepaired, sites) = drawn_river(spreads, seed)
+test "taking back repairs restores every answer" (spreads: [Narrow; 3], first: Sort, seed: u32) {
+  (unrepaired, sites) = patchy_river(spreads, seed)
   var state = unrepaired, answers = List<List<Text>>()
   sorts: [Sort; 2] = [first, if first is :estimate { :withdrawal } else { :estimate }]
   for sort in sorts {
@@ -522,9 +508,9 @@ test "taking back repairs restores every answer" (spreads: [Few; 3], first: Sort
   }
 
   for i, sort in reverse sorts {
-    for drawn in sites {
-      for it in drawn.lapses(sort) {
-        run(edit state, "REMOVE {sort.word} {drawn.site} {minute(it.from)}")
+    for site in sites {
+      for it in site.lapses(sort) {
+        run(edit state, "REMOVE {sort.word} {site.post.name} {minute(it.from)}")
       }
     }
 
