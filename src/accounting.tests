@@ -1,40 +1,13 @@
 import random
 import ./drawn { Few, Line, Post, River, Tops, each_hour, mixing_hours, mixing_river, reach }
+import ./rivers { march_river, marsh_and_creek }
 import ./session {
-  ask, first_of_march, gauge_day, gauge_hours, report_lines, report_on, reported, run, state_after,
-}
-
-// At every site each metre is 100 ML/day, up to 10 m.
-fn add_curves(edit state: State, sites: [Str]) {
-  for site in sites {
-    run(edit state, "CURVE {site} 2020-01-01T00:00:00Z 0:0 10:1000")
-  }
-}
-
-// The dam lets out 500 ML/day for two days, of which 400 is the release, and a fifth of it is lost
-// in the upper reach. The creek adds 100 ML/day, and the pump takes a fifth of what's there.
-fn river(creek: [(Int, Str)] = [(120, "1")]) -> State {
-  var state = state_after("""
-    DAM dam
-    REACH upper dam 24 1
-    TRIBUTARY creek upper 0 1
-    PUMP cotton upper
-    GAUGE town upper
-    REACH lower town 24 1
-    WETLAND marsh lower 300
-    RELEASE autumn dam 2020-03-01 2020-03-02 400
-    """)
-  add_curves(edit state, ["dam", "creek", "town", "marsh"])
-  gauge_hours(edit state, "dam", [(48, "5"), (72, "0")])
-  gauge_hours(edit state, "creek", creek)
-  gauge_hours(edit state, "cotton", [(24, "0"), (48, "100"), (48, "0")])
-  gauge_hours(edit state, "town", [(24, "1"), (48, "4"), (48, "1")])
-  gauge_hours(edit state, "marsh", [(48, "1"), (48, "3.2"), (24, "1")])
-  state
+  add_curves, ask, first_of_march, gauge_day, gauge_hours, report_lines, report_on, reported, run,
+  state_after,
 }
 
 test "a release is followed past a tributary and a pump to a wetland" {
-  var state = river()
+  var state = march_river()
   expect ask(edit state, "REPORT autumn") == """
     OK 8
     total released=800.000 delivered=384.000 pumped=128.000 passed=0.000 lost=288.000 unverified=0.000 travelling=0.000 estimated=0.000
@@ -50,53 +23,53 @@ test "a release is followed past a tributary and a pump to a wetland" {
 }
 
 test "an order that the dam didn't fill counts only as what left it" {
-  var state = river()
+  var state = march_river()
   run(edit state, "RELEASE autumn dam 2020-03-01 2020-03-03 9000")
   expect reported(edit state, "autumn").starts_with("total released=1000.000 delivered=480.000 ")
 }
 
 test "what's due while a tributary is silent is credited only once its readings arrive" {
-  var state = river(creek: [(46, "1")])
+  var state = march_river(creek: [(46, "0.1")])
   expect reported(edit state, "autumn")
     .contains("delivered=192.000 pumped=64.000 passed=0.000 lost=144.000 unverified=400.000")
   expect ask(edit state, "REPORT autumn")
     .contains("creek release=0.000 marked=0.000 all=100.000 beyond=0 gaps=24")
 
-  gauge_hours(edit state, "creek", [(120, "1")])
+  gauge_hours(edit state, "creek", [(120, "0.1")])
   expect reported(edit state, "autumn").contains("delivered=384.000")
 }
 
 test "a tributary above its curve may be carrying any amount, so nothing is credited" {
-  var state = river()
-  run(edit state, "CURVE creek 2020-03-03T00:00:00+10:00 0:0 0.5:50")
+  var state = march_river()
+  run(edit state, "CURVE creek 2020-03-03T00:00:00+10:00 0:0 0.05:50")
   expect reported(edit state, "autumn")
     .contains("delivered=192.000 pumped=64.000 passed=0.000 lost=144.000 unverified=400.000")
 }
 
 test "a mark upstream is carried down to the volume delivered" {
-  var state = river()
-  run(edit state, "CURVE dam 2020-03-02T00:00:00+10:00 0:0 1:100")
+  var state = march_river()
+  run(edit state, "CURVE dam 2020-03-02T00:00:00+10:00 0:0 0.1:100")
   reply = ask(edit state, "REPORT autumn")
   expect reply.contains("dam release=800.000 marked=400.000 all=1000.000 beyond=24")
   expect reply.contains("marsh release=384.000 marked=192.000 all=640.000 beyond=0")
 }
 
 test "a release that's under way is reported as far as the last whole hour" {
-  var state = river()
+  var state = march_river()
   lines = report_lines(state, "autumn", at: first_of_march + 36h + 59m)
   expect lines[0]
     == "total released=600.000 delivered=0.000 pumped=32.000 passed=0.000 lost=40.000 unverified=0.000 travelling=528.000 estimated=0.000"
 }
 
 test "a release at either end of time has nothing to show" {
-  var state = river()
+  var state = march_river()
   day = each("0000-01-01", "9999-12-31")
   run(edit state, "RELEASE autumn dam {day} {day} 400")
   expect reported(edit state, "autumn").starts_with("total released=0.000 delivered=0.000")
 }
 
 test "a pump needs readings only for its days of service" {
-  var state = river()
+  var state = march_river()
   run(edit state, "PUMP rice upper")
   expect reported(edit state, "autumn").contains("unverified=800.000")
 
@@ -111,30 +84,15 @@ test "a pump needs readings only for its days of service" {
   expect ask(edit state, "SITES").contains("PUMP rice upper\nSERVICE rice {days}\n")
 }
 
-// The dam lets out 400 ML/day for three days, and the marsh gets 300 ML/day for six.
-fn marsh_and_creek() -> State {
-  var state = state_after("""
-    DAM dam
-    REACH reach dam 24 1
-    TRIBUTARY creek reach 0 1
-    WETLAND marsh reach 300
-    RELEASE autumn dam 2020-03-01 2020-03-03 400
-    """)
-  add_curves(edit state, ["dam", "creek", "marsh"])
-  gauge_hours(edit state, "dam", [(72, "4"), (72, "0")])
-  gauge_hours(edit state, "marsh", [(144, "3")])
-  state
-}
-
 test "a report marks a height beyond its curve, even in an hour that has a gap" {
   var state = marsh_and_creek()
-  gauge_hours(edit state, "creek", [(144, "11")])
+  gauge_hours(edit state, "creek", [(144, "1.1")])
   expect ask(edit state, "REPORT autumn")
     .contains("creek release=0.000 marked=0.000 all=0.000 beyond=72 gaps=72")
 
   // The dam's gauge comes back at half past the hour, above its curve.
   run(edit state, "RELEASE winter dam 2020-06-01 2020-06-01 2400")
-  gauge_hours(edit state, "dam", [(1, "24")], start: first_of_march + 24h * 92 + 23h + 30m)
+  gauge_hours(edit state, "dam", [(1, "2.4")], start: first_of_march + 24h * 92 + 23h + 30m)
   expect ask(edit state, "REPORT winter")
     .contains("dam dam release=50.000 marked=50.000 all=50.000 beyond=1 gaps=24")
 }
@@ -147,9 +105,9 @@ test "a spell is marked if it rests on a height beyond the curve, whenever in th
     WETLAND marsh reach 300
     RELEASE autumn dam 2020-03-01 2020-03-01 400
     """)
-  add_curves(edit state, ["dam", "marsh"])
-  gauge_hours(edit state, "dam", [(24, "4"), (24, "0")])
-  gauge_hours(edit state, "marsh", [(1, "80"), (47, "0")])
+  add_curves(edit state, ["dam", "marsh"], year: 2020)
+  gauge_hours(edit state, "dam", [(24, "0.4"), (24, "0")])
+  gauge_hours(edit state, "marsh", [(1, "8"), (47, "0")])
   expect ask(edit state, "REPORT autumn").ends_with(
     "all=0.000 beyond=0 gaps=0 estimated=0.000 filled=0 days=1 from=2020-03-01 marked_days=1 days_with_estimates=1"
   )
@@ -157,7 +115,7 @@ test "a spell is marked if it rests on a height beyond the curve, whenever in th
 
 test "a tributary's water is never credited, whatever its days of service" {
   var state = marsh_and_creek()
-  gauge_hours(edit state, "creek", [(144, "3")])
+  gauge_hours(edit state, "creek", [(144, "0.3")])
   before = ask(edit state, "REPORT autumn")
   expect before.contains("delivered=0.000 pumped=0.000 passed=0.000 lost=1200.000")
 
@@ -168,7 +126,7 @@ test "a tributary's water is never credited, whatever its days of service" {
 
 test "a tributary that's silent is taken to be dry only outside its days of service" {
   var state = marsh_and_creek()
-  gauge_hours(edit state, "creek", [(34, "3")])  // The last stands until noon on the 2nd.
+  gauge_hours(edit state, "creek", [(34, "0.3")])  // The last stands until noon on the 2nd.
   (last_day, account) = each(
     ("01", "delivered=750.000 pumped=0.000 passed=0.000 lost=450.000 unverified=0.000"),
     ("02", "delivered=600.000 pumped=0.000 passed=0.000 lost=400.000 unverified=200.000"),
@@ -180,11 +138,14 @@ test "a tributary that's silent is taken to be dry only outside its days of serv
 
 test "a tributary's height that gives no flow is a gap, even outside its days of service" {
   var state = marsh_and_creek()
-  gauge_hours(edit state, "creek", [(144, "3")])
+  gauge_hours(edit state, "creek", [(144, "0.3")])
   run(edit state, "SERVICE creek 2020-01-01 2020-02-29")
   run(
     edit state,
-    each("CURVE creek 2020-01-01T00:00:00Z 0:0 1:10", "REMOVE CURVE creek 2020-01-01T00:00:00Z"),
+    each(
+      "CURVE creek 2020-01-01T00:00:00+10:00 0:0 0.1:10",
+      "REMOVE CURVE creek 2020-01-01T00:00:00+10:00",
+    ),
   )
   expect reported(edit state, "autumn")
     .contains("delivered=0.000 pumped=0.000 passed=0.000 lost=0.000")
@@ -192,11 +153,11 @@ test "a tributary's height that gives no flow is a gap, even outside its days of
 
 test "a tributary below its curve counts as the curve's lowest flow, which it can't exceed" {
   var state = marsh_and_creek()
-  gauge_hours(edit state, "creek", [(144, "0.3")])
+  gauge_hours(edit state, "creek", [(144, "0.03")])
   (curve, creek, delivered) = each(
-    ("0.5:500 0.6:800", "1500.000", "0.000"),
-    ("0.5:100 0.6:800", "300.000", "600.000"),
-    ("0.5:0 0.6:800", "0.000", "900.000"),
+    ("0.05:500 0.06:800", "1500.000", "0.000"),
+    ("0.05:100 0.06:800", "300.000", "600.000"),
+    ("0.05:0 0.06:800", "0.000", "900.000"),
   )
   run(edit state, "CURVE creek 2020-02-01T00:00:00Z {curve}")
   reply = ask(edit state, "REPORT autumn")
@@ -222,8 +183,8 @@ test "a pump's readings show tributary water, whatever its days of service" {
     WETLAND marsh reach 300
     RELEASE autumn dam 2020-03-01 2020-03-01 400
     """)
-  add_curves(edit state, ["dam", "marsh"])
-  for (site, value) in [("dam", "4"), ("cotton", "400"), ("marsh", "4")] {
+  add_curves(edit state, ["dam", "marsh"], year: 2020)
+  for (site, value) in [("dam", "0.4"), ("cotton", "400"), ("marsh", "0.4")] {
     gauge_hours(edit state, site, [(24, value)])
   }
 
@@ -242,13 +203,13 @@ test "a creek's flood isn't credited when it takes the river's gauge above its c
     REACH lower town 0 2
     WETLAND marsh lower 300
     RELEASE autumn dam 2020-03-01 2020-03-01 400
-    CURVE town 2020-01-01T00:00:00Z 0:0 4:400
+    CURVE town 2020-01-01T00:00:00Z 0:0 0.4:400
     """)
-  add_curves(edit state, ["dam", "creek", "marsh"])
-  gauge_hours(edit state, "dam", [(24, "4"), (2, "0")])
-  gauge_hours(edit state, "creek", [(12, "0"), (1, "9.6"), (13, "0")])
-  gauge_hours(edit state, "town", [(12, "4"), (1, "4.8"), (11, "4"), (2, "0")])
-  gauge_hours(edit state, "marsh", [(12, "0"), (2, "4.8"), (12, "0")])
+  add_curves(edit state, ["dam", "creek", "marsh"], year: 2020)
+  gauge_hours(edit state, "dam", [(24, "0.4"), (2, "0")])
+  gauge_hours(edit state, "creek", [(12, "0"), (1, "0.96"), (13, "0")])
+  gauge_hours(edit state, "town", [(12, "0.4"), (1, "0.48"), (11, "0.4"), (2, "0")])
+  gauge_hours(edit state, "marsh", [(12, "0"), (2, "0.48"), (12, "0")])
   expect reported(edit state, "autumn").starts_with("total released=400.000 delivered=0.000 ")
 }
 
@@ -295,20 +256,20 @@ test "each figure is written on its own site's line, under its own name" {
     WETLAND f reach 999
     RELEASE autumn dam 2020-03-01 2020-03-05 960
     """)
-  add_curves(edit state, ["dam", "a", "b", "c", "e", "f"])
-  run(edit state, "CURVE f 2020-03-05T00:00:00+10:00 0:0 1:100")
+  add_curves(edit state, ["dam", "a", "b", "c", "e", "f"], year: 2020)
+  run(edit state, "CURVE f 2020-03-05T00:00:00+10:00 0:0 0.1:100")
   for (site, value) in [
-    ("dam", "9.6"),
-    ("a", "0.96"),
-    ("b", "2"),
-    ("c", "4.8"),
+    ("dam", "0.96"),
+    ("a", "0.096"),
+    ("b", "0.2"),
+    ("c", "0.48"),
     ("d", "144"),
-    ("f", "2.4"),
+    ("f", "0.24"),
   ] {
     gauge_hours(edit state, site, [(120, value)])
   }
 
-  gauge_hours(edit state, "e", [(110, "0.4")])  // Its last six hours at the foot are a gap.
+  gauge_hours(edit state, "e", [(110, "0.04")])  // Its last six hours at the foot are a gap.
   lines = report_lines(state, "autumn", at: first_of_march + 120h)
   expect lines.join("\n") == """
     total released=4800.000 delivered=945.000 pumped=405.000 passed=1350.000 lost=900.000 unverified=240.000 travelling=960.000 estimated=0.000
@@ -581,10 +542,7 @@ fn retired_bridge() -> State {
     RELEASE autumn top 2025-10-01 2025-10-01 240
     SERVICE bridge 2025-01-01 2025-10-01
     """)
-  for site in ["top", "brook", "bridge", "lagoon"] {
-    run(edit state, "CURVE {site} 2025-01-01T00:00:00+10:00 0:0 1:1000")
-  }
-
+  add_curves(edit state, ["top", "brook", "bridge", "lagoon"])
   for (day, at_dam) in [("2025-09-30", "0"), ("2025-10-01", "0.24"), ("2025-10-02", "0")] {
     gauge_day(edit state, "top", day, at_dam)
     for site in ["brook", "lagoon"] { gauge_day(edit state, site, day, "0.24") }
@@ -622,7 +580,7 @@ test "a gauge's silence is a gap on its days of service, and a height with no fl
   expect reported(edit state, "autumn")
     .contains("delivered=600.000 pumped=0.000 passed=0.000 lost=200.000 unverified=400.000")
 
-  gauge_hours(edit state, "town", [(1, "1")], start: first_of_march + 24h)
+  gauge_hours(edit state, "town", [(1, "0.1")], start: first_of_march + 24h)
   reply = ask(edit state, "REPORT autumn")
   expect reply.contains(
     "delivered=562.500 pumped=0.000 passed=0.000 lost=187.500 unverified=450.000"

@@ -3,6 +3,7 @@ import server/scenarios {
   checkpoint, power_loss, send_sigterm, set_disk_fault, start, udp_connect_to, write_bytes,
 }
 import ./rejection { Rejection }
+import ./rivers { Fault, no_fault }
 import ./session { sign, steady_message }
 import ./state { Key }
 
@@ -38,10 +39,12 @@ fn send(connection: Str, request: Str) -> Text {
   write_bytes(connection, "{request}\n", 10s).bytes().utf8_lossy().trim_end()
 }
 
+fn issue_key(site: Str) -> Key { Key(send("manager", "KEY {site}").trim_prefix("OK ")) }
+
 // Declares the site "dam", and returns its key.
 fn set_up_dam() -> Key {
   expect send("manager", "DAM dam") == "OK"
-  Key(send("manager", "KEY dam").trim_prefix("OK "))
+  issue_key("dam")
 }
 
 fn send_datagram(gauge: Str, datagram: Str) -> Text {
@@ -211,7 +214,7 @@ fn expect_ok(script: Str) {
 // Gives a site the curve in README.md's example, and returns its key.
 fn equip(site: Str) -> Key {
   expect_ok("CURVE {site} 2025-01-01T00:00:00+10:00 0:0 1:100 2:500")
-  Key(send("manager", "KEY {site}").trim_prefix("OK "))
+  issue_key(site)
 }
 
 fn send_readings(key: Key, message: Str) {
@@ -281,33 +284,14 @@ test "two seasons that are entered at once both survive a restart, and a crew ca
   })
 }
 
-// Sets up the river of the owner's cases, with the lagoon's height on each day. Returns the keys.
-fn set_up_river(lagoon: [Str; 3] = ["0.38"; 3]) -> Map<Text, Key> {
-  expect_ok("""
-    DAM top
-    REACH upper top 0 1
-    TRIBUTARY brook upper 0 1
-    PUMP farm upper
-    GAUGE bridge upper
-    REACH lower bridge 24 1
-    WETLAND lagoon lower 300
-    """)
+// Sends all of `rivers.full_river` but its releases to the server, and returns the sites' keys.
+fn send_full_river(fault: Fault = no_fault) -> Map<Text, Key> {
+  expect_ok(rivers.full_river_script())
   var keys = Map<Text, Key>()
-  for (site, first, values) in [
-    ("top", 1, ["0.6"; 3]),
-    ("brook", 1, ["0.1"; 3]),
-    ("farm", 1, ["140"; 3]),
-    ("bridge", 1, ["0.56"; 3]),
-    ("lagoon", 2, lagoon),
-  ] {
-    if site != "farm" {
-      expect_ok("CURVE {site} 2025-01-01T00:00:00+10:00 0:0 1:1000")
-    }
-
-    keys[site] = Key(send("manager", "KEY {site}").trim_prefix("OK "))
-    for i, value in values {
-      send_readings(keys[site], steady_message(site, "2025-10-0{first + i}", value))
-    }
+  for message in rivers.full_river_messages(fault) {
+    (site, _) = message.cut(' ')
+    if not keys.has(site) { keys[site] = issue_key(site) }
+    send_readings(keys[site], message)
   }
 
   keys
@@ -315,7 +299,7 @@ fn set_up_river(lagoon: [Str; 3] = ["0.38"; 3]) -> Map<Text, Key> {
 
 test "repairs survive a restart, leave datagrams as they were, and can be taken back" {
   with_server(() => {
-    keys = set_up_river(lagoon: ["0.38", "0", "0.38"])
+    keys = send_full_river(("lagoon", 3, "0"))
     expect_ok("RELEASE autumn top 2025-10-01 2025-10-03 600")
     unrepaired = send("manager", "REPORT autumn")
     from = "2025-10-03T00:00:00+10:00"
@@ -353,7 +337,7 @@ test "releases that share days survive a restart, whatever order they were enter
     "RELEASE c top 2025-10-01 2025-10-03 250.000",
   ]
   with_server(() => {
-    _ = set_up_river()
+    _ = send_full_river()
     for i in order { expect_ok(releases[i]) }
     power_loss()
     start([])
@@ -367,7 +351,7 @@ test "releases that share days survive a restart, whatever order they were enter
 
 test "sharing days lifts no other refusal" {
   with_server(() => {
-    _ = set_up_river()
+    _ = send_full_river()
     expect_ok("""
       RELEASE state top 2025-10-01 2025-10-03 300
       RELEASE federal top 2025-10-01 2025-10-03 150

@@ -1,46 +1,16 @@
-// Reports that could mislead a manager. The owner's cases are in 2025, and drawn rivers in 2020.
+// Reports that could mislead a manager.
 import random
-import time
 import ./drawn { draw_kinds, draw_post, draw_river }
 import ./hourly { Period }
+import ./rivers { long_river, short_river }
 import ./session {
-  ask, first_of_march, gauge_day, report_lines, report_on, reported, run, site_lines, state_after,
+  add_curves, ask, first_of_march, gauge_day, gauge_days, report_lines, report_on, reported, run,
+  site_lines, state_after,
 }
 import ./state { State }
 import ./units
 
-// At each of the sites, a millimetre is 1 ML/day.
-fn add_curves(edit state: State, sites: [Str]) {
-  for site in sites {
-    run(edit state, "CURVE {site} 2025-01-01T00:00:00+10:00 0:0 1:1000")
-  }
-}
-
-fn date(day: Str) -> time.Date { time.Date.parse("2025-{day}") else panic("it's a date") }
-
-fn steady(edit state: State, site: Str, first: Str, last: Str, value: Str) {
-  for day in date(first).through(date(last)) { gauge_day(edit state, site, "{day}", value) }
-}
-
-// The lower reach spreads its water over two days, and loses half of it.
-fn long_river() -> State {
-  var state = state_after("""
-    DAM top
-    REACH upper top 0 1
-    GAUGE bridge upper
-    REACH lower bridge 0 48
-    WETLAND lagoon lower 100
-    RELEASE spring top 2025-10-01 2025-10-01 400
-    """)
-  add_curves(edit state, ["top", "bridge", "lagoon"])
-  for (site, height) in [("top", "0.4"), ("bridge", "0.4"), ("lagoon", "0.2")] {
-    steady(edit state, site, "09-28", "10-04", height)
-  }
-
-  state
-}
-
-// The owner gives the long river's volumes to within 0.01 ML.
+// Each volume has to be within 0.01 ML.
 fn expect_totals_near(edit state: State, volumes: [(Str, F64)]) {
   words = reported(edit state, "spring").words().map(word => Text(word))
   for (name, volume) in volumes {
@@ -57,8 +27,8 @@ const outage_totals = [("delivered", 111.348), ("lost", 52.083), ("unverified", 
 fn river_with_outage() -> State {
   var state = long_river()
   run(edit state, "PUMP farm upper")
-  steady(edit state, "farm", "09-28", "09-29", "0")
-  steady(edit state, "farm", "10-01", "10-04", "0")
+  gauge_days(edit state, "farm", "09-28", "09-29", "0")
+  gauge_days(edit state, "farm", "10-01", "10-04", "0")
   state
 }
 
@@ -95,22 +65,6 @@ test "no reach loses more for want of a reading, wherever and whenever that's mi
 }
 
 // ## A second season
-
-fn short_river(lagoon: Str = "0.12") -> State {
-  var state = state_after("""
-    DAM top
-    REACH upper top 0 1
-    GAUGE bridge upper
-    WETLAND lagoon upper 100
-    RELEASE spring top 2025-10-01 2025-10-03 400
-    """)
-  add_curves(edit state, ["top", "bridge", "lagoon"])
-  for (site, height) in [("top", "0.4"), ("bridge", "0.25"), ("lagoon", lagoon)] {
-    steady(edit state, site, "10-01", "10-03", height)
-  }
-
-  state
-}
 
 const seasons = ["SERVICE creek 2025-09-01 2025-12-31", "SERVICE creek 2026-09-01 2026-12-31"]
 
@@ -254,9 +208,9 @@ test "a distant creek's line has the hours whose water could meet the release" {
     RELEASE spring top 2025-10-01 2025-10-01 400
     """)
   add_curves(edit state, ["top", "creek", "marsh"])
-  steady(edit state, "top", "10-01", "10-01", "0.4")
-  steady(edit state, "creek", "10-02", "10-02", "0.05")
-  steady(edit state, "marsh", "10-02", "10-02", "0.42")
+  gauge_days(edit state, "top", "10-01", "10-01", "0.4")
+  gauge_days(edit state, "creek", "10-02", "10-02", "0.05")
+  gauge_days(edit state, "marsh", "10-02", "10-02", "0.42")
   expect reported(edit state, "spring").contains(" unverified=400.000 ")
   expect reported(edit state, "spring", "tributary creek").contains(" all=0.000 beyond=0 gaps=24 ")
 
@@ -437,8 +391,8 @@ test "if no reach was watched, the release has all passed, and the creek still h
     RELEASE spring top 2025-10-01 2025-10-01 400
     """)
   add_curves(edit state, ["top", "creek"])
-  steady(edit state, "top", "10-01", "10-01", "0.4")
-  steady(edit state, "creek", "10-01", "10-01", "0.05")
+  gauge_days(edit state, "top", "10-01", "10-01", "0.4")
+  gauge_days(edit state, "creek", "10-01", "10-01", "0.05")
   expect ask(edit state, "REPORT spring") == """
     OK 4
     total released=400.000 delivered=0.000 pumped=0.000 passed=400.000 lost=0.000 unverified=0.000 travelling=0.000 estimated=0.000

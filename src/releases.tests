@@ -1,4 +1,5 @@
-import ./session { ask, reported, run, running_river, state_after }
+import ./rivers { full_river }
+import ./session { ask, reported, run, state_after }
 
 test "a release may share any of its days with another" {
   var state = state_after("DAM a\nDAM b\nRELEASE spring a 2020-03-10 2020-03-20 100")
@@ -44,7 +45,7 @@ const state_and_federal = """
 const state_totals = "total released=900.000 delivered=450.000 pumped=180.000 passed=0.000 lost=270.000 unverified=0.000 travelling=0.000 estimated=0.000"
 
 test "two holders' releases on the same days each have their own report" {
-  var state = running_river(state_and_federal)
+  var state = full_river(state_and_federal)
   expect reported(edit state, "state") == state_totals
   expect reported(edit state, "federal")
     .contains("released=450.000 delivered=225.000 pumped=90.000 passed=0.000 lost=135.000")
@@ -56,7 +57,7 @@ test "two holders' releases on the same days each have their own report" {
 }
 
 test "a pulse on top of a steady order leaves that order's spell whole" {
-  var state = running_river("""
+  var state = full_river("""
     RELEASE base top 2025-10-01 2025-10-03 200
     RELEASE pulse top 2025-10-02 2025-10-02 250
     """)
@@ -68,7 +69,7 @@ test "a pulse on top of a steady order leaves that order's spell whole" {
 }
 
 test "replacing or removing a release touches only the one that's named" {
-  var state = running_river(state_and_federal)
+  var state = full_river(state_and_federal)
   expect ask(edit state, "RELEASE federal top 2025-10-02 2025-10-03 100") == "OK"
   expect ask(edit state, "RELEASES") == """
     OK 2
@@ -83,7 +84,7 @@ test "replacing or removing a release touches only the one that's named" {
 }
 
 test "a gap, and the estimate that fills it, bear on each release in proportion" {
-  var state = running_river(state_and_federal, ("brook", 2, "silent"))
+  var state = full_river(state_and_federal, ("brook", 2, "silent"))
   (name, measured, with_estimate, estimated) =
     each(("state", 300, 422, 122), ("federal", 150, 211, 61))
   expect reported(edit state, name).contains(" delivered={measured}.000 ")
@@ -99,7 +100,7 @@ test "a gap, and the estimate that fills it, bear on each release in proportion"
 
 // On the 2nd, the dam lets out 300 ML of the 450 that were ordered.
 test "releases share a dam's shortfall in proportion, on just the days when it falls short" {
-  var state = running_river(state_and_federal, ("top", 2, "0.3"))
+  var state = full_river(state_and_federal, ("top", 2, "0.3"))
   expect reported(edit state, "state").starts_with("total released=800.000 ")
   expect reported(edit state, "federal").starts_with("total released=400.000 ")
 
@@ -108,7 +109,7 @@ test "releases share a dam's shortfall in proportion, on just the days when it f
 }
 
 test "orders for more than the dam let out are together credited with just what it did" {
-  var state = running_river("""
+  var state = full_river("""
     RELEASE large top 2025-10-01 2025-10-03 900
     RELEASE small top 2025-10-01 2025-10-03 300
     RELEASE nothing top 2025-10-01 2025-10-03 0

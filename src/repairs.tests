@@ -2,9 +2,9 @@ import random
 import ./drawn { Line, Post, River, minute, reach }
 import ./hourly { Hour, Period, Quality }
 import ./layout { Kind }
+import ./rivers { full_river }
 import ./session {
-  Fault, ask, deliver, first_of_march, gauge_day, no_fault, report_on, reported, run, site_lines,
-  state_after,
+  ask, deliver, first_of_march, gauge_day, report_on, reported, run, site_lines, state_after,
 }
 import ./state { State }
 import ./units { Travel }
@@ -14,9 +14,7 @@ fn day(number: Int) -> Text { "2025-10-{number.zero_pad(2)}T00:00:00+10:00" }
 
 const autumn = "RELEASE autumn top 2025-10-01 2025-10-03 600"
 
-fn river() -> State { session.river(autumn) }
-
-fn running_river(fault: Fault = no_fault) -> State { session.running_river(autumn, fault) }
+fn river_without_readings() -> State { state_after("{rivers.full_river_script()}\n{autumn}") }
 
 // ## Entering repairs
 
@@ -26,7 +24,7 @@ table Sort   | command: Str | rest: Str | word: Str {
 }
 
 test "repairs are listed by when they begin, with withdrawals first on a tie" {
-  var state = river()
+  var state = river_without_readings()
   run(edit state, """
     ESTIMATE brook {day(3)} {day(4)} 360   staff \t gauge photo
     WITHDRAW brook {day(5)} {day(6)} débris
@@ -46,7 +44,7 @@ test "repairs are listed by when they begin, with withdrawals first on a tie" {
 }
 
 test "a repair needs a site that can have it, a period and a reason" {
-  var state = river()
+  var state = river_without_readings()
   (line, reply) = each(
     ("ESTIMATE top {day(1)} {day(2)} 600 gate log", "ERR wrong_kind"),
     ("WITHDRAW top {day(1)} {day(2)} gate log", "OK"),
@@ -66,7 +64,7 @@ test "a repair needs a site that can have it, a period and a reason" {
 }
 
 test "a reason has 200 characters at most, and no control character" {
-  var state = river()
+  var state = river_without_readings()
   (reason, reply) = each(
     ("é".repeat(200), "OK"),
     ("a".repeat(201), "ERR bad_reason"),
@@ -81,7 +79,7 @@ test "a reason has 200 characters at most, and no control character" {
 }
 
 test "two of a kind may touch but not overlap, and one that begins with another replaces it" {
-  var state = river()
+  var state = river_without_readings()
   sort = each(Sort.all)
   for (from, until, reply) in [
     (2, 4, "OK"),
@@ -101,7 +99,7 @@ test "two of a kind may touch but not overlap, and one that begins with another 
 }
 
 test "a repair is taken back once, and the other kind stays" {
-  var state = river()
+  var state = river_without_readings()
   for it in Sort.all {
     run(edit state, "{it.command} brook {day(1)} {day(3)} {it.rest}")
   }
@@ -116,7 +114,7 @@ test "a repair is taken back once, and the other kind stays" {
 }
 
 test "repairs go with a site that's removed" {
-  var state = river()
+  var state = river_without_readings()
   for site in ["brook", "farm"] {
     for it in Sort.all {
       run(edit state, "{it.command} {site} {day(1)} {day(3)} {it.rest}")
@@ -129,7 +127,7 @@ test "repairs go with a site that's removed" {
 }
 
 test "a site has room for 5,000 of each kind" {
-  var state = river()
+  var state = river_without_readings()
   for i in 0..4_999 {
     from = first_of_march + 1h * i
     repair = Repair { until: from + 1h, flow: none, manager: "ann", reason: Reason("x") }
@@ -148,7 +146,7 @@ test "a site has room for 5,000 of each kind" {
 // ## Withdrawals
 
 test "a faulty sensor's readings are set aside, until the withdrawal is taken back" {
-  var state = running_river(("lagoon", 3, "0"))
+  var state = full_river(autumn, ("lagoon", 3, "0"))
   before = ask(edit state, "REPORT autumn")
   expect before.contains("delivered=600.000 pumped=360.000 passed=0.000 lost=840.000 ")
 
@@ -164,7 +162,7 @@ test "a faulty sensor's readings are set aside, until the withdrawal is taken ba
 }
 
 test "a withdrawn reading is a gap even outside its site's days of service" {
-  var state = running_river()
+  var state = full_river(autumn)
   run(edit state, "SERVICE brook 2025-01-01 2025-09-30")
   run(edit state, "WITHDRAW brook {day(2)} {day(3)} logger fault")
   expect reported(edit state, "autumn", "tributary brook").contains(" gaps=24")
@@ -173,7 +171,7 @@ test "a withdrawn reading is a gap even outside its site's days of service" {
 }
 
 test "a withdrawn height gives no mark, and can't show that a day had enough" {
-  var state = running_river(("lagoon", 3, "9"))
+  var state = full_river(autumn, ("lagoon", 3, "9"))
   run(edit state, "WITHDRAW lagoon {day(3)} {day(4)} a boat hit it")
   expect reported(edit state, "autumn", "wetland lagoon").contains(" all=760.000 beyond=0 gaps=24 ")
   expect reported(edit state, "autumn", "wetland lagoon")
@@ -181,7 +179,7 @@ test "a withdrawn height gives no mark, and can't show that a day had enough" {
 }
 
 test "a withdrawal takes the readings that were measured in its period, even those that come later" {
-  var state = river()
+  var state = river_without_readings()
   run(edit state, "WITHDRAW farm 2025-10-01T01:00:00Z 2025-10-01T02:00:00Z meter stuck")
   for at in ["00:59:59", "01:00:00", "01:59:59", "02:00:00"] {
     deliver(edit state, "farm 2025-10-01T{at}Z 140")
@@ -197,7 +195,7 @@ test "a withdrawal takes the readings that were measured in its period, even tho
 }
 
 test "what a dam's withdrawn readings showed isn't counted as released" {
-  var state = running_river()
+  var state = full_river(autumn)
   run(edit state, "WITHDRAW top {day(1)} {day(2)} gate log")
   expect reported(edit state, "autumn").starts_with("total released=1200.000 delivered=600.000 ")
   expect reported(edit state, "autumn", "dam top").contains(" gaps=24")
@@ -208,7 +206,7 @@ test "what a dam's withdrawn readings showed isn't counted as released" {
 const usual_totals = "total released=1800.000 delivered=900.000 pumped=360.000 passed=0.000 lost=540.000 unverified=0.000 travelling=0.000 estimated=0.000"
 
 test "an estimate fills a creek's silence, until its readings arrive" {
-  var usual = running_river(), state = running_river(("brook", 2, "silent"))
+  var usual = full_river(autumn), state = full_river(autumn, ("brook", 2, "silent"))
   expect reported(edit usual, "autumn") == usual_totals
   expect reported(edit state, "autumn")
     .contains("delivered=600.000 pumped=240.000 passed=0.000 lost=360.000 unverified=600.000")
@@ -230,7 +228,7 @@ test "an estimate fills a creek's silence, until its readings arrive" {
 }
 
 test "a tributary above its curve counts as the estimate or the curve's top, whichever is more" {
-  var state = running_river(("brook", 2, "1.2"))
+  var state = full_river(autumn, ("brook", 2, "1.2"))
   run(edit state, "CURVE brook {day(9)} 0:0 1:9000")
   (estimate, all) = each(("170", "1200.000"), ("1500", "1700.000"))
   run(edit state, "ESTIMATE brook {day(1)} {day(4)} {estimate} from the next creek")
@@ -241,20 +239,20 @@ test "a tributary above its curve counts as the estimate or the curve's top, whi
 }
 
 test "a tributary's height that's withdrawn doesn't raise the estimate, or mark it" {
-  var state = running_river(("brook", 2, "1.2"))
+  var state = full_river(autumn, ("brook", 2, "1.2"))
   run(edit state, "ESTIMATE brook {day(1)} {day(4)} 170 x\nWITHDRAW brook {day(2)} {day(3)} x")
   expect reported(edit state, "autumn", "tributary brook").contains(" all=370.000 beyond=0 gaps=0 ")
 }
 
 test "credit that depends on an estimate for a height beyond its curve is marked too" {
-  var state = running_river()
+  var state = full_river(autumn)
   run(edit state, "CURVE brook {day(1)} 0:0 0.05:50\nESTIMATE brook {day(1)} {day(4)} 100 x")
   expect reported(edit state, "autumn", "wetland lagoon")
     .contains(" release=900.000 marked=900.000 all=1140.000 beyond=0 gaps=0 estimated=900.000 ")
 }
 
 test "an hour that an estimate covers in part is filled, and still a gap" {
-  var state = running_river()
+  var state = full_river(autumn)
   run(edit state, "WITHDRAW farm {day(2)} 2025-10-02T00:00:01+10:00 meter stuck")
   run(edit state, "ESTIMATE farm {day(2)} 2025-10-02T01:30:00+10:00 140 pump log")
   expect ask(edit state, "FLOWS farm {day(2)} {day(3)}").lines()[1]
@@ -269,7 +267,7 @@ test "an hour that an estimate covers in part is filled, and still a gap" {
 }
 
 test "an estimate for a retired gauge leaves no gap in the reach below" {
-  var state = running_river(("bridge", 3, "silent"))
+  var state = full_river(autumn, ("bridge", 3, "silent"))
   run(edit state, "SERVICE bridge 2025-01-01 2025-10-02")
   expect reported(edit state, "autumn").contains(" delivered=600.000 ")
 
@@ -286,7 +284,7 @@ test "an estimate for a retired gauge leaves no gap in the reach below" {
 // ## A wetland's days
 
 test "a day's verdict and the spell rest on readings alone, and estimates are shown beside them" {
-  var state = running_river(("lagoon", 3, "0"))
+  var state = full_river(autumn, ("lagoon", 3, "0"))
   run(edit state, "WITHDRAW lagoon {day(3)} {day(4)} sensor fouled")
   run(edit state, "ESTIMATE lagoon {day(3)} {day(4)} 360 staff gauge photo")
   expect reported(edit state, "autumn", "wetland lagoon")
@@ -305,7 +303,7 @@ test "a day's verdict and the spell rest on readings alone, and estimates are sh
 
 // It's ten in the morning.
 test "an estimate supplies nothing for time that hasn't come" {
-  var state = river()
+  var state = river_without_readings()
   run(edit state, "ESTIMATE lagoon {day(1)} {session.now + 10m} 720 x")
   expect ask(edit state, "WATERING lagoon 2030-01-01 2030-01-01") == """
     OK 2

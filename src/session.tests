@@ -1,6 +1,7 @@
 // Helpers for the tests that send requests straight to a State, with no server.
 import codec
 import sha256
+import time
 import ./accounting { Report, SiteAccount }
 import ./calendar { Calendar }
 import ./commands
@@ -72,7 +73,16 @@ pub fn site_lines(report: Report) -> List<SiteAccount> {
   [report.dam] + (report.reaches + report.unwatched).flat_map(reach => reach.sites)
 }
 
-// ## Readings
+// ## Curves and readings
+
+// From the start of the year, a millimetre at the site is 1 ML/day, up to a metre.
+pub fn curve_for(site: Str, year: Int = 2025) -> Text {
+  "CURVE {site} {year}-01-01T00:00:00+10:00 0:0 1:1000"
+}
+
+pub fn add_curves(edit state: State, sites: [Str], year: Int = 2025) {
+  for site in sites { run(edit state, curve_for(site, year)) }
+}
 
 pub fn sign(key: Key, message: Str) -> Text {
   "{message} {codec.hex(sha256.hmac(key, message).to_send())}"
@@ -113,53 +123,15 @@ pub fn gauge_day(edit state: State, site: Str, day: Str, value: Str) {
   deliver(edit state, steady_message(site, day, value))
 }
 
+// The same, on each day of 2025 from `first` to `last`, which are written as 10-01.
+pub fn gauge_days(edit state: State, site: Str, first: Str, last: Str, value: Str) {
+  for day in date(first).through(date(last)) { gauge_day(edit state, site, "{day}", value) }
+}
+
+fn date(day: Str) -> time.Date { time.Date.parse("2025-{day}") else panic("it's a date") }
+
 pub fn steady_message(site: Str, day: Str, value: Str) -> Text {
   var message = Text(site)
   for hour in 0..24 by 3 { message.add(" {day}T{hour.zero_pad(2)}:00:00+10:00 {value}") }
   message
-}
-
-// ## The river of the owner's cases
-
-// It has these releases, and no readings yet.
-pub fn river(releases: Str) -> State {
-  var state = state_after("""
-    DAM top
-    REACH upper top 0 1
-    TRIBUTARY brook upper 0 1
-    PUMP farm upper
-    GAUGE bridge upper
-    REACH lower bridge 24 1
-    WETLAND lagoon lower 300
-    {releases}
-    """)
-  for site in ["top", "brook", "bridge", "lagoon"] {
-    run(edit state, "CURVE {site} 2025-01-01T00:00:00+10:00 0:0 1:1000")
-  }
-
-  state
-}
-
-// A site, a day of October, and what it reads then instead, or "silent".
-pub type Fault = (Str, Int, Str)
-
-pub const no_fault: Fault = ("", 0, "")
-
-// Every site is steady for three days.
-pub fn running_river(releases: Str, fault: Fault = no_fault) -> State {
-  var state = river(releases)
-  for (site, first, usual) in [
-    ("top", 1, "0.6"),
-    ("brook", 1, "0.1"),
-    ("farm", 1, "140"),
-    ("bridge", 1, "0.56"),
-    ("lagoon", 2, "0.38"),
-  ] {
-    for number in first..first + 3 {
-      value = if site == fault.0 and number == fault.1 { fault.2 } else { usual }
-      if value != "silent" { gauge_day(edit state, site, "2025-10-0{number}", value) }
-    }
-  }
-
-  state
 }
