@@ -6,7 +6,7 @@ import random
 import time
 import ./layout { Kind, Reach }
 import ./readings { Reading }
-import ./session { first_of_march, run, state_after }
+import ./session { first_of_march, run }
 import ./state { State }
 import ./units { Name, Travel, format_thousandths }
 

@@ -1,5 +1,8 @@
+import random
 import server/saved_state
-import ./session { ask, deliver, run, state_after }
+import ./rivers { short_river }
+import ./session { ask, deliver, gauge_day, reported, run, state_after }
+import ./state { State }
 
 const january = "2020-01-01T00:00:00Z 2020-02-01T00:00:00Z"
 
@@ -55,4 +58,97 @@ test "the store's rules let a reading be added, but not changed or removed" {
 
   saved_state.run_rules(before, after, edit tx)
   expect (tx.broken_rule is none) == (change == "add")
+}
+
+// ## A wetland's shifted curve
+
+// Two gaugings in a flood move the site's curve down by 0.1 m.
+fn gauge_flood(edit state: State, site: Str) {
+  for day in [1, 2] {
+    run(edit state, "GAUGING {site} 2025-03-0{day}T00:00:00+10:00 0.8 900")
+  }
+}
+
+// Returns what FLOWS says of a height on 4 October.
+fn flow_at(edit state: State, site: Str, height: Str) -> Text {
+  deliver(edit state, "{site} 2025-10-04T00:00:00+10:00 {height}")
+  reply = ask(edit state, "FLOWS {site} 2025-10-04T00:00:00+10:00 2025-10-05T00:00:00+10:00")
+  reply.trim_prefix("OK 1\n2025-10-03T14:00:00Z {height} ")
+}
+
+test "a dry wetland that only a shift shows as watered is marked" {
+  var state = short_river(lagoon: "0")
+  gauge_flood(edit state, "lagoon")
+  flows = ask(edit state, "FLOWS lagoon 2025-10-01T00:00:00+10:00 2025-10-04T00:00:00+10:00")
+  expect flows.starts_with("OK 24\n") and flows.count(" 0.000 100.000 shifted") == 24
+  expect ask(edit state, "WATERING lagoon 2025-10-01 2025-10-03")
+      .count(" enough flow=100.000 data=marked ")
+    == 3
+
+  line = reported(edit state, "spring", "wetland lagoon")
+  expect line.contains(" release=300.000 marked=300.000 all=300.000 beyond=72 ")
+  expect line.contains(" marked_days=3 ")
+}
+
+test "a height is marked as shifted only at a wetland, and only if its flow is more than doubled" {
+  (site, height, rated) = each(
+    ("lagoon", "0.099", "199.000 shifted"),
+    ("lagoon", "0.100", "200.000 within"),
+    ("lagoon", "-0.050", "50.000 shifted"),
+    ("lagoon", "-0.100", "0.000 within"),
+    ("lagoon", "-0.200", "0.000 below"),
+    ("bridge", "0.000", "100.000 within"),
+  )
+  var state = short_river(lagoon: "0")
+  gauge_flood(edit state, site)
+  expect flow_at(edit state, site, height) == rated
+}
+
+// Returns each reading's flow, in thousandths, and its mark.
+fn flows_at(edit state: State, site: Str) -> List<(Int, Text)> {
+  lines = ask(edit state, "FLOWS {site} 2025-10-01T00:00:00Z 2025-10-09T00:00:00Z").lines()
+  lines[1..].map(line => {
+    [_, _, flow, mark] = line.words().list() else panic("a line has four words")
+    (units.parse_thousandths(flow) else panic("it has a flow"), Text(mark))
+  })
+}
+
+test "whatever crews measure, a wetland's good data is at most twice what its own curve gives" (
+  seed: u32,
+) {
+  // The river's gauge has the same record as the lagoon, and so has a pool that's never gauged.
+  var state = state_after("""
+    DAM top
+    REACH upper top 0 1
+    GAUGE bridge upper
+    WETLAND lagoon upper 100
+    WETLAND pool upper 50
+    """)
+  var rng = random.new(seed)
+  curve = "0.{rng.below(3)}:{10 * rng.below(3)} 0.5:{rng.between(50, 400)} 1:1000"
+  heights = List.filled_by(4, _ => units.format_thousandths(rng.between(-200, 600)))
+  for site in ["bridge", "lagoon", "pool"] {
+    run(edit state, "CURVE {site} 2025-01-01T00:00:00Z {curve}")
+    for i, height in heights { gauge_day(edit state, site, "2025-10-0{i + 2}", height) }
+  }
+
+  for day in ["03-01", "03-02", "10-03", "10-04"] {
+    gauging = "2025-{day}T00:00:00Z 0.{rng.below(10)} {rng.below(1_000)}"
+    run(edit state, "GAUGING bridge {gauging}\nGAUGING lagoon {gauging}")
+  }
+
+  (river, ungauged) = (flows_at(edit state, "bridge"), flows_at(edit state, "pool"))
+  for i, (flow, mark) in flows_at(edit state, "lagoon") {
+    expect flow == river[i].0
+    expect mark
+      == if river[i].1 == "within" and flow > 2 * ungauged[i].0 { "shifted" } else { river[i].1 }
+  }
+
+  // The pool needs half as much.
+  pool_days = ask(edit state, "WATERING pool 2025-10-02 2025-10-05").lines()
+  for i, day in ask(edit state, "WATERING lagoon 2025-10-02 2025-10-05").lines() {
+    if day.contains(" enough ") and day.contains("=good ") {
+      expect pool_days[i].contains(" enough ")
+    }
+  }
 }

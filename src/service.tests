@@ -1,12 +1,13 @@
-import ./session { ask, first_of_march, run, state_after }
+import ./rivers { short_river }
+import ./session { add_curves, ask, first_of_march, reported, run, state_after }
 import ./state { State }
 import ./units
 
 // Some days of March 2020 at one of two pumps, which never report.
-data Season { site: Pump, first: Day, more_days: Few }
+data Season { site: Pump, first: Day, more_days: Extra }
 type Pump = cotton | rice
 type Day = Int where 1 <= it <= 12
-type Few = Int where 0 <= it <= 3
+type Extra = Int where 0 <= it <= 3
 
 fn march(day: Int) -> Text { "2020-03-{day.zero_pad(2)}" }
 
@@ -93,4 +94,44 @@ test "a period is taken back by its first day, and goes with a site that's remov
 
   run(edit state, "REMOVE SITE rice\nPUMP rice reach")
   expect_seasons(edit state, [])
+}
+
+// ## A second season
+
+const springs = ["SERVICE creek 2025-09-01 2025-12-31", "SERVICE creek 2026-09-01 2026-12-31"]
+
+// The creek has no readings.
+fn river_with_seasons(first: Int = 0) -> State {
+  var state = short_river()
+  run(edit state, "TRIBUTARY creek upper 0 1\n{springs[first]}\n{springs[1 - first]}")
+  add_curves(edit state, ["creek"])
+  state
+}
+
+test "a creek's second season leaves its first as it was" {
+  var state = river_with_seasons(first: each(0, 1))
+  expect reported(edit state, "spring")
+    .contains(" delivered=0.000 pumped=0.000 passed=0.000 lost=0.000 unverified=1200.000 ")
+  expect reported(edit state, "spring", "tributary creek").contains(" gaps=72 ")
+  expect ask(edit state, "SITES").contains("upper 0 1\n{springs.join("\n")}\nWETLAND")
+}
+
+test "a period replaces just those that it shares a day with" {
+  var state = river_with_seasons()
+  january = "SERVICE creek 2026-01-01 2026-01-31"
+  run(edit state, january)
+  expect ask(edit state, "SITES").contains("0 1\n{springs[0]}\n{january}\n{springs[1]}\nWETLAND")
+
+  between = "SERVICE creek 2026-01-31 2026-09-01"
+  run(edit state, between)
+  expect ask(edit state, "SITES").contains("0 1\n{springs[0]}\n{between}\nWETLAND")
+}
+
+test "a season can be taken back, and a creek with none always has to report" {
+  var state = river_with_seasons()
+  expect ask(edit state, "REMOVE SERVICE creek 2025-09-01") == "OK"
+  expect reported(edit state, "spring").contains(" delivered=360.000 ")
+  expect ask(edit state, "REMOVE SERVICE creek 2025-09-01") == "ERR no_entry"
+  expect ask(edit state, "REMOVE SERVICE creek 2026-09-01") == "OK"
+  expect reported(edit state, "spring").contains(" unverified=1200.000 ")
 }

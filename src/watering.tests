@@ -1,4 +1,4 @@
-import ./session { ask, deliver, gauge_hours, run, state_after }
+import ./session { ask, deliver, gauge_hours, state_after }
 import ./state { State }
 
 // At the marsh, each metre is 100 ML/day.
