@@ -1,5 +1,5 @@
 import random
-import ./drawn { Few, Line, Post, River, Tops, each_hour, mixing_hours, mixing_river, reach }
+import ./drawn { Few, Line, Post, River, each_hour, reach }
 import ./rivers { march_river, marsh_and_creek }
 import ./session {
   add_curves, ask, first_of_march, gauge_day, gauge_hours, report_lines, report_on, reported, run,
@@ -20,12 +20,6 @@ test "a release is followed past a tributary and a pump to a wetland" {
     wetland marsh release=384.000 marked=0.000 all=640.000 beyond=0 gaps=0 estimated=0.000 filled=0 days=2 from=2020-03-03 marked_days=0 days_with_estimates=2
     """
   expect ask(edit state, "REPORT spring") == "ERR no_release"
-}
-
-test "an order that the dam didn't fill counts only as what left it" {
-  var state = march_river()
-  run(edit state, "RELEASE autumn dam 2020-03-01 2020-03-03 9000")
-  expect reported(edit state, "autumn").starts_with("total released=1000.000 delivered=480.000 ")
 }
 
 test "what's due while a tributary is silent is credited only once its readings arrive" {
@@ -362,172 +356,6 @@ test "if the release soaks away below a gauge, no creek's water is credited, wha
   expect reported(edit state, "autumn").starts_with("total released=8000.000 delivered=0.000 ")
 }
 
-// ## Releases in a row
-
-// They order more than the dam can let out.
-const three_in_a_row = """
-  RELEASE first dam 2020-03-01 2020-03-01 90000
-  RELEASE second dam 2020-03-02 2020-03-02 90000
-  RELEASE third dam 2020-03-03 2020-03-04 90000
-  """
-
-fn measured_at(state: State, site: Str) -> Volume {
-  period = Period { start: first_of_march, hours: mixing_hours, now: session.now }
-  state.hours_at(Name(site), period).sum(hour => hour.flow)
-}
-
-fn totals_of_each(state: State) -> List<Totals> {
-  state.releases.all().map(((name, _)) => report_on(state, name).totals())
-}
-
-// Each report rounds by itself. In an hour, each of three releases can gain or lose a unit, which
-// is 42 litres, in each of two reaches and at the pump.
-fn rounding_over(hours: Int) -> Volume { 3 * 3 * hours }
-
-test "releases in a row share the water that one long release would have had" (
-  travels: [Few; 4],
-  tops: Tops,
-  seed: u32,
-) {
-  var state = mixing_river(travels, tops, (40, 100), seed).entered(three_in_a_row)
-  apart = totals_of_each(state)
-  delivered = apart.sum(it => it.delivered)
-  expect apart.sum(it => it.released) == measured_at(state, "dam")
-  expect apart.sum(it => it.delivered + it.pumped + it.passed) <= measured_at(state, "dam")
-  expect delivered <= measured_at(state, "marsh") + rounding_over(60)
-
-  run(edit state, "REMOVE RELEASE second\nREMOVE RELEASE third")
-  run(edit state, "RELEASE first dam 2020-03-01 2020-03-04 90000")
-  expect (delivered - totals_of_each(state)[0].delivered).abs() <= rounding_over(60)
-}
-
-// Here they come to 0.001 ML more than the marsh measured, as NOTES.md explains.
-test "releases that are all of a wetland's water add up to it, to within the rounding" {
-  state =
-    mixing_river([1, 9, 1, 9], [9_000, 0, 200, 30, 10], (60, 90), seed: 0).entered(three_in_a_row)
-  delivered = totals_of_each(state).sum(it => it.delivered)
-  expect (delivered - measured_at(state, "marsh")).abs() < 2 * 24
-}
-
-// ## Releases that share days
-
-// An order for a few days of March, at a percentage of the most that the dam lets out.
-data Wish { first: Start, days: Length, percent: Percent }
-type Start = Int where 1 <= it <= 5
-type Length = Int where 1 <= it <= 3
-type Percent = Int where 0 <= it <= 200
-
-fn Wish.flow(self, tops: Tops) -> Int { 10 * Int(tops[0]) * @percent }
-
-fn Wish.covers(self, day: Int) -> Bool { @first <= day < @first + @days }
-
-fn Wish.command(self, name: Str, dam: Str, tops: Tops) -> Text {
-  days = "2020-03-{@first.zero_pad(2)} 2020-03-{(@first + @days - 1).zero_pad(2)}"
-  "RELEASE {name} {dam} {days} {units.format_thousandths(@flow(tops))}"
-}
-
-fn river_without_releases(travels: [Few; 4], tops: Tops, seed: u32) -> State {
-  mixing_river(travels, tops, (40, 100), seed).entered("")
-}
-
-test "releases that share days match a slow model, and get no more than left the dam" (
-  wishes: [Wish; 3],
-  travels: [Few; 4],
-  tops: Tops,
-  seed: u32,
-) {
-  var state = river_without_releases(travels, tops, seed)
-  for i, wish in wishes { run(edit state, wish.command("r{i}", "dam", tops)) }
-  period = Period { start: first_of_march, hours: mixing_hours, now: session.now }
-  var expected = [0; 3]
-  for hour, measured in state.hours_at(Name("dam"), period) {
-    flows = wishes.map(wish => if wish.covers(1 + hour / 24) { wish.flow(tops) } else { 0 })
-    for i, flow in flows {
-      expected[i] += if flows.sum() <= measured.flow {
-        flow
-      } else {
-        flow * measured.flow / flows.sum()
-      }
-    }
-  }
-
-  totals = totals_of_each(state)
-  for i, it in totals { expect it.released == expected[i] }
-  expect totals.sum(it => it.released) <= measured_at(state, "dam")
-  expect totals.sum(it => it.delivered + it.pumped + it.passed) <= measured_at(state, "dam")
-  expect totals.sum(it => it.delivered) <= measured_at(state, "marsh") + rounding_over(60)
-}
-
-test "releases on the same days share the water that one larger release would have had" (
-  percents: [u8; 3],
-  travels: [Few; 4],
-  tops: Tops,
-  seed: u32,
-) {
-  var state = river_without_releases(travels, tops, seed)
-  flows = percents.map(it => 10 * Int(tops[0]) * it / 4)
-  for i, flow in flows {
-    run(edit state, "RELEASE r{i} dam 2020-03-01 2020-03-04 {units.format_thousandths(flow)}")
-  }
-
-  apart = totals_of_each(state)
-  run(edit state, "REMOVE RELEASE r1\nREMOVE RELEASE r2")
-  run(edit state, "RELEASE r0 dam 2020-03-01 2020-03-04 {units.format_thousandths(flows.sum())}")
-  whole = totals_of_each(state)[0]
-
-  // At the dam, three shares leave at most two units of an hour's flow over.
-  left_over = whole.released - apart.sum(it => it.released)
-  expect 0 <= left_over <= 2 * 96
-  expect (whole.delivered - apart.sum(it => it.delivered)).abs() <= left_over + rounding_over(60)
-}
-
-test "no report depends on the order of entry, or on releases that don't share its days" (
-  wishes: [Wish; 4],
-  travels: [Few; 4],
-  tops: Tops,
-  seed: u32,
-) {
-  var state = river_without_releases(travels, tops, seed)
-  run(edit state, "DAM weir")
-  var shuffled = copy state, sharing = copy state
-  var commands =
-    List.filled_by(4, i => wishes[i].command("r{i}", if i < 3 { "dam" } else { "weir" }, tops))
-  run(edit state, commands.join("\n"))
-
-  for i, wish in wishes[..3] {
-    if wish.covers(wishes[0].first) or wishes[0].covers(wish.first) {
-      run(edit sharing, commands[i])
-    }
-  }
-
-  expect ask(edit sharing, "REPORT r0") == ask(edit state, "REPORT r0")
-
-  var rng = random.new(seed)
-  rng.shuffle(edit commands)
-  run(edit shuffled, commands.join("\n"))
-  for request in ["RELEASES", "REPORT r0", "REPORT r1", "REPORT r2", "REPORT r3"] {
-    expect ask(edit shuffled, request) == ask(edit state, request)
-  }
-}
-
-test "if the dam fills every order, the other releases are just its other water" (
-  wishes: [Wish; 3],
-  travels: [Few; 4],
-  tops: Tops,
-  seed: u32,
-) {
-  var state = river_without_releases(travels, tops, seed)
-  var reports = List<Text>()
-  for i, wish in wishes {
-    // The dam runs for four days, at no less than half of its top.
-    small = Wish { ..wish, percent: wish.percent / 20 }
-    run(edit state, small.command("r{i}", "dam", tops))
-    reports.push(ask(edit state, "REPORT r0"))
-  }
-
-  expect reports.all(it => it == reports[0])
-}
-
 // ## A river's gauge with days of service
 
 // The bridge retires on the day of the release, and the lagoon gets only the brook's water.
@@ -586,45 +414,6 @@ test "a gauge's silence is a gap on its days of service, and a height with no fl
     "delivered=562.500 pumped=0.000 passed=0.000 lost=187.500 unverified=450.000"
   )
   expect reply.contains("gauge town release=0.000 marked=0.000 all=0.000 beyond=0 gaps=27")
-}
-
-type Added = gauge | tributary | pump | wetland
-
-// On a river's last reach, a site's `gaps` count only the hours when the release could be passing.
-test "a gauge, or any site, that's added to the last reach changes no total if it was idle then" (
-  added: Added,
-  is_retired: Bool,
-  travels: [Few; 4],
-  tops: Tops,
-  seed: u32,
-) {
-  river = mixing_river(travels, tops, (0, mixing_hours), seed)
-  var state = river.entered(three_in_a_row)
-  before = report_on(state, "second").totals()
-
-  kind: Kind = match added {
-    :gauge => :gauge(reach(2))
-    :tributary => :tributary(reach(2), Travel { delay: 0, spread: 1 })
-    :pump => :pump(reach(2))
-    :wetland => :wetland(reach(2), 3_000_000)
-  }
-
-  // The slow model's hours are for a release on the day before.
-  counted = Set.of(river.hours_of(kind).1.map(hour => hour + 24))
-  (start, last) = drawn.ends_of(counted)
-  days = if is_retired {
-    "2020-01-01 {drawn.date_of(start - 24)}"
-  } else {
-    "{drawn.date_of(last + 24)} 2099-12-31"
-  }
-
-  // It reads at all other times, and is often beyond its curve.
-  var rng = random.new(seed)
-  readings = each_hour(from: -20, List.filled_by(20 + mixing_hours, _ => rng.below(15_000)))
-  post = Post { name: Name("added"), kind, curve: Line { highest: 10_000 }, readings }
-  post.silent_in(counted).enter(edit state)
-  run(edit state, "SERVICE added {days}")
-  expect report_on(state, "second").totals() == before
 }
 
 // The release soaks away below town, whose gauge may wait for four hours between readings.

@@ -216,6 +216,13 @@ pub fn mixing_river(travels: [Few; 4], tops: Tops, wet: (Int, Int), seed: u32) -
   }
 }
 
+// Releases for that river, which order more than its dam can let out.
+pub const three_in_a_row = """
+  RELEASE first dam 2020-03-01 2020-03-01 90000
+  RELEASE second dam 2020-03-02 2020-03-02 90000
+  RELEASE third dam 2020-03-03 2020-03-04 90000
+  """
+
 // ## A slow model of the hours that bear on a release
 
 // Returns the hours at one end of a channel whose water is at the other in any of the given ones.

@@ -1,11 +1,16 @@
 // Reaches and sites that are added to a river later, and what they leave of its old reports.
 import random
-import ./drawn { draw_kinds, draw_post, draw_river }
+import ./drawn {
+  Few, Line, Post, Tops, draw_kinds, draw_post, draw_river, each_hour, mixing_hours, mixing_river,
+  reach, three_in_a_row,
+}
+import ./layout { Kind }
 import ./rivers { short_river }
 import ./session {
   add_curves, ask, first_of_march, gauge_day, gauge_days, report_lines, report_on, reported, run,
   state_after,
 }
+import ./units { Name, Travel }
 
 // ## Reaches at the river's end
 
@@ -130,4 +135,43 @@ test "a site that was idle in every hour that its gaps could count changes no to
   (_, counted) = (if number <= watched.travels.size { watched } else { river }).hours_of(kind)
   draw_post(edit rng, "added", kind).enter_idle(edit state, counted)
   expect report_on(state, "autumn", now).totals() == before
+}
+
+type Added = gauge | tributary | pump | wetland
+
+// On a river's last reach, a site's `gaps` count only the hours when the release could be passing.
+test "a gauge, or any site, that's added to the last reach changes no total if it was idle then" (
+  added: Added,
+  is_retired: Bool,
+  travels: [Few; 4],
+  tops: Tops,
+  seed: u32,
+) {
+  river = mixing_river(travels, tops, (0, mixing_hours), seed)
+  var state = river.entered(three_in_a_row)
+  before = report_on(state, "second").totals()
+
+  kind: Kind = match added {
+    :gauge => :gauge(reach(2))
+    :tributary => :tributary(reach(2), Travel { delay: 0, spread: 1 })
+    :pump => :pump(reach(2))
+    :wetland => :wetland(reach(2), 3_000_000)
+  }
+
+  // The slow model's hours are for a release on the day before.
+  counted = Set.of(river.hours_of(kind).1.map(hour => hour + 24))
+  (start, last) = drawn.ends_of(counted)
+  days = if is_retired {
+    "2020-01-01 {drawn.date_of(start - 24)}"
+  } else {
+    "{drawn.date_of(last + 24)} 2099-12-31"
+  }
+
+  // It reads at all other times, and is often beyond its curve.
+  var rng = random.new(seed)
+  readings = each_hour(from: -20, List.filled_by(20 + mixing_hours, _ => rng.below(15_000)))
+  post = Post { name: Name("added"), kind, curve: Line { highest: 10_000 }, readings }
+  post.silent_in(counted).enter(edit state)
+  run(edit state, "SERVICE added {days}")
+  expect report_on(state, "second").totals() == before
 }
