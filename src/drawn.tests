@@ -23,6 +23,8 @@ pub data River { travels: List<Travel>, posts: List<Post> }
 
 pub type Few = Int where 1 <= it <= 9
 
+pub fn travel_of(delay: Few, spread: Few) -> Travel { Travel { delay: delay - 1, spread } }
+
 // Reaches are numbered from 1.
 pub fn reach(number: Int) -> Name { Name("r{number}") }
 

@@ -1,4 +1,4 @@
-import ./session { ask, deliver, gauge_hours, state_after }
+import ./session { add_curves, ask, deliver, gauge_hours, state_after }
 import ./state { State }
 
 // At the marsh, each metre is 100 ML/day.
@@ -65,4 +65,20 @@ test "only a wetland has days to count, and ten years at a time" {
     ("WATERING marsh 2010-01-01 2020-03-01", "too_many"),
   )
   expect ask(edit state, line) == "ERR {reason}"
+}
+
+// The marsh is dry but for one wild height, in the morning before the release can have come.
+test "a spell is marked if it rests on a height beyond the curve, whenever in the day that was" {
+  var state = state_after("""
+    DAM dam
+    REACH reach dam 12 1
+    WETLAND marsh reach 300
+    RELEASE autumn dam 2020-03-01 2020-03-01 400
+    """)
+  add_curves(edit state, ["dam", "marsh"], year: 2020)
+  gauge_hours(edit state, "dam", [(24, "0.4"), (24, "0")])
+  gauge_hours(edit state, "marsh", [(1, "8"), (47, "0")])
+  expect ask(edit state, "REPORT autumn").ends_with(
+    "all=0.000 beyond=0 gaps=0 estimated=0.000 filled=0 days=1 from=2020-03-01 marked_days=1 days_with_estimates=1"
+  )
 }
