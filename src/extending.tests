@@ -33,6 +33,49 @@ test "a reach for next year's weir leaves an old report as it was" {
   expect reported(edit state, "spring", "gauge weir").contains(" gaps=24 ")
 }
 
+test "a site on an unwatched reach counts its gaps by the whole river below it" {
+  var state = short_river()
+  before = ask(edit state, "REPORT spring").lines()
+  run(edit state, """
+    REACH lower bridge 0 1
+    GAUGE weir lower
+    SERVICE weir 2025-10-04 2025-10-04
+    REACH last weir 0 12
+    WETLAND marsh last 50
+    SERVICE marsh 2026-01-01 2026-12-31
+    """)
+  add_curves(edit state, ["weir", "marsh"])
+  expect ask(edit state, "REPORT spring").lines()[1..6] == before[1..]
+  expect reported(edit state, "spring").contains(" passed=750.000 ")
+  for line in ["reach lower", "reach last"] {
+    expect reported(edit state, "spring", line)
+      == "{line} lost=0.000 unverified=0.000 travelling=0.000"
+  }
+
+  expect reported(edit state, "spring", "gauge weir").contains(" gaps=11 ")
+  marsh = reported(edit state, "spring", "wetland marsh")
+  expect marsh.contains(" gaps=0 ") and marsh.contains(" days=0 from=- ")
+}
+
+test "of two releases that share days, a reach is followed only for one that it watched" {
+  var state = short_river()
+  run(edit state, """
+    RELEASE spring top 2025-10-01 2025-10-03 300
+    RELEASE pulse top 2025-10-01 2025-10-01 100
+    REACH lower bridge 0 1
+    GAUGE weir lower
+    SERVICE weir 2025-10-03 2099-12-31
+    """)
+  add_curves(edit state, ["weir"])
+  gauge_day(edit state, "weir", "2025-10-03", "0.2")
+  expect reported(edit state, "spring")
+    .contains(" released=900.000 delivered=270.000 pumped=0.000 passed=150.000 lost=480.000 ")
+  expect reported(edit state, "spring", "reach lower").contains(" lost=412.500 ")
+  expect reported(edit state, "pulse")
+    .contains(" released=100.000 delivered=30.000 pumped=0.000 passed=62.500 lost=7.500 ")
+  expect reported(edit state, "pulse", "reach lower").contains(" lost=0.000 ")
+}
+
 // The release was yesterday, and is due on 30 January.
 test "water is still travelling towards a wetland that will have to report when it arrives" {
   var state = state_after("""

@@ -83,12 +83,41 @@ test "a line that isn't a command closes the connection, and the lines after it 
   })
 }
 
+test "a line may have 4,096 bytes, and a longer one closes the connection" {
+  with_server(() => {
+    expect send("manager", "DAM top".pad_end(4_096)) == "OK"
+    reply = write_bytes("manager", "{"DAM top".pad_end(4_097)}\n", 10s)
+    expect reply.bytes() == "ERR long a line may have 4096 bytes\n" and reply.is_closed()
+  })
+}
+
 test "a shutdown doesn't wait for an idle client" {
   with_server(() => {
     expect send("manager", "SITES") == "OK 0"
     since = checkpoint()
     send_sigterm()
     expect since.exit_codes() == [0] and checkpoint().at - since.at < 1000
+  })
+}
+
+fn has_folder(name: Str) -> Bool {
+  scenarios.main_host().edit_disk(disk => disk.is_folder(name))
+}
+
+// A simulated machine begins with a folder named data, so this asks for another.
+test "a bad setting is explained, and the server exits with 2 before it makes a data folder" {
+  (variable, flag, message) = each(
+    ("", "--utc-offset 10", "--utc-offset is written as +09:30"),
+    ("CREW_TOKENS=bo:{manager_token}", "", "CREW_TOKENS: has a manager's token"),
+  )
+  flags = "--listen 127.0.0.1:8090 --gauges 127.0.0.1:8091 --data records"
+  scenarios.run(main, autostart: false, settings: ["MANAGER_TOKENS=ann:{manager_token}"], () => {
+    outcome = scenarios.run_command("{variable} {flags} {flag}")
+    expect outcome.exit_code == 2 and outcome.stderr.contains(message)
+    expect not has_folder("records")
+
+    start(flags.words().map(word => Text(word)))
+    expect has_folder("records")
   })
 }
 
@@ -140,6 +169,20 @@ test "a gauge is answered only if it signs, and a datagram is kept whole or not 
     expect send_datagram("gauge", sign(key, "dam {second} 2 2020-01-01T00:00:00Z 3"))
       == "ERR conflict dam {second}"
     expect send_datagram("gauge", sign(key, "{first} 1 {second} 4")) == "OK {first}"
+  })
+}
+
+test "a datagram may have 1,400 bytes, and a longer one is dropped" {
+  with_server(() => {
+    key = set_up_dam()
+    (first, second) = ("2025-10-01T00:00:00Z", "2025-10-01T03:00:00Z")
+    longest = sign(key, "dam {first} 1".pad_end(1_335))
+    too_long = sign(key, "dam {second} 1".pad_end(1_336))
+    expect longest.size == 1_400 and too_long.size == 1_401
+    expect send_datagram("gauge", longest) == "OK dam {first}"
+    expect send_datagram("gauge", too_long) == ""
+    expect send("manager", "FLOWS dam {first} 2025-10-02T00:00:00Z")
+      == "OK 1\n{first} 1.000 - no-curve"
   })
 }
 

@@ -90,6 +90,22 @@ test "a dry wetland that only a shift shows as watered is marked" {
   expect line.contains(" marked_days=3 ")
 }
 
+test "a shifted height that's withdrawn loses its mark, and an estimate in its place isn't shifted" {
+  var state = short_river(lagoon: "0")
+  gauge_flood(edit state, "lagoon")
+  second = "2025-10-02T00:00:00+10:00 2025-10-03T00:00:00+10:00"
+  run(edit state, "WITHDRAW lagoon {second} x\nESTIMATE lagoon {second} 0 x")
+  totals = reported(edit state, "spring")
+  expect totals.contains(" delivered=200.000 pumped=0.000 passed=750.000 lost=250.000 ")
+  expect totals.ends_with(" estimated=0.000")
+  expect reported(edit state, "spring", "gauge bridge")
+    == "gauge bridge release=750.000 marked=500.000 all=750.000 beyond=0 gaps=0 estimated=250.000 filled=0"
+  expect reported(edit state, "spring", "wetland lagoon")
+    == "wetland lagoon release=200.000 marked=200.000 all=200.000 beyond=48 gaps=0 estimated=0.000 filled=24 days=1 from=2025-10-01 marked_days=1 days_with_estimates=1"
+  expect ask(edit state, "WATERING lagoon 2025-10-01 2025-10-03").lines()[2]
+    == "2025-10-02 unknown flow=0.000 data=missing with_estimates=0.000"
+}
+
 test "a height is marked as shifted only at a wetland, and only if its flow is more than doubled" {
   (site, height, rated) = each(
     ("lagoon", "0.099", "199.000 shifted"),

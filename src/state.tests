@@ -1,4 +1,4 @@
-import ./session { ask, deliver, run, state_after }
+import ./session { ask, deliver, first_of_march, run, state_after }
 
 const new_year = "2020-01-01T00:00:00Z"
 
@@ -40,6 +40,29 @@ test "a site that's removed leaves nothing to another of its name" {
   expect ask(edit state, "SITES") == "OK 2\nDAM town\nDAM weir"
   expect ask(edit state, "CURVES town") == "OK 0" and ask(edit state, "GAUGINGS town") == "OK 0"
   expect state.key_of(Name("town")) is none
+}
+
+test "a site has room for 1,000 curves, and then only for one that replaces another" {
+  var state = state_after("DAM dam")
+  for i in 0..1_000 {
+    run(edit state, "CURVE dam {first_of_march + 1h * i} 0:0 1:1000")
+  }
+
+  expect ask(edit state, "CURVE dam {new_year} 0:0 1:500") == "ERR full"
+  expect ask(edit state, "CURVE dam {first_of_march} 0:0 1:500") == "OK"
+}
+
+test "a site has room for 5,000 gaugings, and then only for one that replaces another" {
+  var state = state_after("DAM dam\nCURVE dam {new_year} 0:0 1:1000")
+
+  // A command would review all of those before it.
+  for i in 0..4_999 {
+    state.gaugings.put((Name("dam"), first_of_march + 1h * i), Gauging { height: 1, flow: 1_000 })
+  }
+
+  expect ask(edit state, "GAUGING dam {first_of_march + 1h * 4_999} 0.5 500") == "OK agrees"
+  expect ask(edit state, "GAUGING dam {new_year} 0.5 500") == "ERR full"
+  expect ask(edit state, "GAUGING dam {first_of_march} 0.5 500") == "OK agrees"
 }
 
 test "no reply but KEY's depends on a site's key" {
