@@ -71,9 +71,8 @@ fn Span.new(release: Release, legs: [Leg], calendar: Calendar, lead: Size) -> Sp
   claim result.lead == lead
     and result.runs_until(window_below(release, legs).end, release, calendar)
 
-  start = Moment.from_seconds(calendar.start_of(release.days.first).seconds() - 3_600 * lead)
-  hours = lead + window_below(release, legs).end
-  Span { period: Period { start, hours, now: calendar.now }.so_far(), lead, calendar }
+  period = calendar.period_of(release.days).between(-lead, window_below(release, legs).end)
+  Span { period: period.so_far(), lead, calendar }
 }
 
 // A release is mixed with water that set out before it did. This is how long before.
@@ -174,9 +173,7 @@ fn is_watched(state: State, release: Release, legs: [Leg], calendar: Calendar) -
   claim is_verdict(result, state, release, legs, calendar)
 
   window = window_below(release, legs)
-  start =
-    Moment.from_seconds(calendar.start_of(release.days.first).seconds() + 3_600 * window.start)
-  period = Period { start, hours: window.end - window.start, now: calendar.now }
+  period = calendar.period_of(release.days).between(window.start, window.end)
   not is_idle(state, legs[legs.size - 1], period, calendar)
 }
 
@@ -439,9 +436,8 @@ fn summarize(
 fn longest_spells(state: State, wetland: Name, span: Span, window: Window) -> Spells {
   claim if succeeds { are_spells(result, state, wetland, span, window) }
 
-  first_day = window.start / 24
-  start = Moment.from_seconds(span.period.start.seconds() + 3_600 * (span.lead + 24 * first_day))
-  period = Period { ..span.period, start, hours: (window.end.ceil_div(24) - first_day) * 24 }
+  (first_day, end_day) = (window.start / 24, window.end.ceil_div(24))
+  period = span.period.between(span.lead + 24 * first_day, span.lead + 24 * end_day)
   var spells = state.days_at(wetland, period).spells()
   spells.measured.first += first_day
   spells

@@ -44,6 +44,17 @@ spec fn Period.has_second(self, second: Int) -> Bool {
 
 pub fn Period.end(self) -> Moment { @start + 1h * @hours }
 
+// Returns the hours from `first` until just before `end`. They're counted from this period's start,
+// and may lie outside it.
+pub fn Period.between(self, first: Int, end: Int) -> Period {
+  claim result.second_of(0) == @second_of(first)
+    and result.hours == end - first
+    and result.now == @now
+
+  start = Moment.from_seconds(@start.seconds() + first * hour_seconds)
+  Period { start, hours: end - first, now: @now }
+}
+
 // Leaves out the hours that haven't ended.
 pub fn Period.so_far(self) -> Period {
   Period { ..self, hours: ((@now.seconds() - @start.seconds()) / hour_seconds).clamp(0, @hours) }
