@@ -45,18 +45,20 @@ pub data Report {
   workings: ProofOnly<Workings>,
 }
 
-// The hours in which the release can be passing a place, counted from when it begins.
-data Window { start: Size, end: Size }
+// The hours in which the release can be passing a place, counted from when it begins. Water that
+// passes within the margin of them, on either side, can still meet it further down.
+data Window { start: Size, end: Size, margin: Size }
 
-fn Window.after(self, travel: Travel) -> Window {
-  Window { start: @start + travel.delay, end: @end + travel.longest() }
-}
+// The window at the foot of the first `count` reaches, or with none, at the dam.
+fn Window.below(release: Release, legs: [Leg], count: Size) -> Window {
+  require count <= legs.size
+  claim result.is_below(release, legs, count)
 
-// The window at the foot of the last of these reaches, which begin at the release's dam.
-fn window_below(release: Release, legs: [Leg]) -> Window {
+  above = legs[..count]
   Window {
-    start: legs.sum(leg => leg.reach.travel.delay),
-    end: release.days.count() * 24 + legs.sum(leg => leg.reach.travel.longest()),
+    start: above.sum(leg => leg.reach.travel.delay),
+    end: release.days.count() * 24 + above.sum(leg => leg.reach.travel.longest()),
+    margin: mixing_margin(legs[count..]),
   }
 }
 
@@ -68,11 +70,10 @@ fn mixing_margin(legs: [Leg]) -> Size { legs.sum(leg => leg.reach.travel.spread 
 data Span { period: Period, lead: Size, calendar: Calendar }
 
 fn Span.new(release: Release, legs: [Leg], calendar: Calendar, lead: Size) -> Span {
-  claim result.lead == lead
-    and result.runs_until(window_below(release, legs).end, release, calendar)
+  claim result.lead == lead and result.follows(release, legs, calendar)
 
-  period = calendar.period_of(release.days).between(-lead, window_below(release, legs).end)
-  Span { period: period.so_far(), lead, calendar }
+  end = Window.below(release, legs, legs.size).end
+  Span { period: calendar.period_of(release.days).between(-lead, end).so_far(), lead, calendar }
 }
 
 // A release is mixed with water that set out before it did. This is how long before.
@@ -172,7 +173,7 @@ fn is_watched(state: State, release: Release, legs: [Leg], calendar: Calendar) -
   require not legs.is_empty()
   claim is_verdict(result, state, release, legs, calendar)
 
-  window = window_below(release, legs)
+  window = Window.below(release, legs, legs.size)
   period = calendar.period_of(release.days).between(window.start, window.end)
   not is_idle(state, legs[legs.size - 1], period, calendar)
 }
@@ -206,17 +207,9 @@ fn list_unwatched(
     invariant reaches.size == i - watched
     invariant every j, it in reaches { is_listed(it, watched + j, state, release, river, span) }
 
-    window = window_below(release, river[..i + 1])
-    margin = mixing_margin(river[i + 1..])
-    (stretch, sites, measured) = survey(state, river[i], span, window, margin)
-    prove is_survey(
-      Survey { window, margin, hours: measured, stretch, lines: sites },
-      state,
-      river[i],
-      span,
-    )
+    survey = Survey(state, river[i], span, Window.below(release, river, i + 1))
     passage = Passage { offtakes: [], passed: Credit {}, lost: 0, unverified: 0, travelling: 0 }
-    reaches.push(ReachAccount { name: river[i].name, passage, sites })
+    reaches.push(ReachAccount { name: river[i].name, passage, sites: survey.lines })
   }
 
   reaches
@@ -274,37 +267,29 @@ fn follow(state: State, release: Release, legs: [Leg], calendar: Calendar, lead:
       and result.workings.span.lead == lead
   }
 
-  var window = Window { start: 0, end: release.days.count() * 24 }
   span = Span(release, legs, calendar, lead)
-
+  dam_window = Window.below(release, legs, 0)
   dam_hours = state.hours_at(release.dam, span.period)
   ordered = hourly_orders(state.releases, release, span)
-  dam = summarize(release.dam, :dam, dam_hours, span, window, mixing_margin(legs))
+  dam = summarize(release.dam, :dam, dam_hours, span, dam_window)
 
   var stretches = List<Stretch>(), sites = List<List<SiteAccount>>()
   spec var surveys: List<Survey> = []
   for i, leg in legs {
     invariant stretches.size == i and sites.size == i and surveys.size == i
-    invariant window == window_above(surveys, release, i)
-    invariant window.end
-      == release.days.count() * 24 + legs[..i].sum(it => it.reach.travel.longest())
     invariant every j, it in surveys {
-      it.window.is_after(window_above(surveys, release, j), legs[j].reach.travel)
-        and it.margin == spreads_in(legs[j + 1..])
+      it.window.is_below(release, legs, j + 1)
         and it.stretch == stretches[j]
         and it.lines == sites[j]
         and is_survey(it, state, legs[j], span)
     }
 
-    window = window.after(leg.reach.travel)
-    margin = mixing_margin(legs[i + 1..])
-    (stretch, on_reach, measured) = survey(state, leg, span, window, margin)
-    spec surveys += [Survey { window, margin, hours: measured, stretch, lines: on_reach }]
-    stretches.push(stretch)
-    sites.push(on_reach)
+    survey = Survey(state, leg, span, Window.below(release, legs, i + 1))
+    spec surveys += [survey]
+    stretches.push(survey.stretch)
+    sites.push(survey.lines)
   }
 
-  prove span.runs_until(window_above(surveys, release, legs.size).end, release, calendar)
   account = routing.follow_release(dam_hours, ordered, stretches)
   worked_out = Report {
     dam: SiteAccount { ..dam, release: account.released },
@@ -313,7 +298,7 @@ fn follow(state: State, release: Release, legs: [Leg], calendar: Calendar, lead:
       i => credit_sites(legs[i].name, account.passages[i], sites[i]),
     ),
     workings: proof_only(
-      Workings { span, legs, dam_hours, ordered, surveys, trace: account.trace }
+      Workings { span, legs, dam_window, dam_hours, ordered, surveys, trace: account.trace }
     ),
   }
 
@@ -331,21 +316,17 @@ fn hourly_orders(releases: Releases, release: Release, span: Span) -> List<Order
   })
 }
 
-// Reads a reach's sites. Its offtakes come in the same order in the stretch and in the lines.
-fn survey(
-  state: State,
-  leg: Leg,
-  span: Span,
+// What was read on a reach. Its offtakes come in the same order in the stretch and in the lines.
+data Survey {
   window: Window,
-  margin: Size,
-) -> (Stretch, List<SiteAccount>, ProofOnly<List<List<Hour>>>) {
+  stretch: Stretch,
+  lines: List<SiteAccount>,  // Each site has one, with no credit yet.
+  hours: ProofOnly<List<List<Hour>>>,
+}
+
+fn Survey.new(state: State, leg: Leg, span: Span, window: Window) -> Survey {
   claim if succeeds {
-    is_survey(
-      Survey { window, margin, hours: result.2, stretch: result.0, lines: result.1 },
-      state,
-      leg,
-      span,
-    )
+    result.window == window and is_survey(result, state, leg, span)
   }
 
   if leg.sites.count(((_, site)) => site.kind is :gauge(_)) > 1 { panic("one gauge ends a reach") }
@@ -358,14 +339,14 @@ fn survey(
 
     // Each line so far has its own site's readings.
     invariant every j, line in sites {
-      is_line(line, measured[j], state, leg.sites[j], span, window, margin)
+      is_line(line, measured[j], state, leg.sites[j], span, window)
     }
 
     invariant sites.map(line => line.kind) == leg.sites[..i].map(it => it.1.kind)
     invariant is_stretch_of(stretch, sites, measured) and stretch.foot.size == span.period.hours
 
     hours = measure(state, name, site, span)
-    var account = summarize(name, site.kind, hours, span, window, margin)
+    var account = summarize(name, site.kind, hours, span, window)
     spec before = stretch
     spec own = hours
     match site.kind {
@@ -379,13 +360,13 @@ fn survey(
       }
     }
 
-    prove is_line(account, own, state, leg.sites[i], span, window, margin)
+    prove is_line(account, own, state, leg.sites[i], span, window)
     proof one_more_site(before, stretch, sites, measured, account, own)
     spec measured += [own]
     sites.push(account)
   }
 
-  (stretch, sites, proof_only(measured))
+  Survey { window, stretch, lines: sites, hours: proof_only(measured) }
 }
 
 // Days of service only excuse a site's silence. A reading that was left out could hide tributary
@@ -398,10 +379,10 @@ fn measure(state: State, name: Name, site: Site, span: Span) -> List<Hour> {
   state.hours_at(name, span.period, site.service.in_hours(span.calendar))
 }
 
-// Returns a site's hours whose water can be at its reach's foot in the window, or within the margin
-// of it. Leaves out those that haven't come yet.
-fn Span.hours_in(self, window: Window, margin: Size, kind: Kind, hours: [Hour]) -> List<Hour> {
-  var start = @lead + window.start - margin, end = @lead + window.end + margin
+// Returns a site's hours whose water can be at its reach's foot in the window, or within its
+// margin. Leaves out those that haven't come yet.
+fn Span.hours_in(self, window: Window, kind: Kind, hours: [Hour]) -> List<Hour> {
+  var start = @lead + window.start - window.margin, end = @lead + window.end + window.margin
   if kind is :tributary(_, travel) {
     start -= travel.longest()
     end -= travel.delay
@@ -410,22 +391,16 @@ fn Span.hours_in(self, window: Window, margin: Size, kind: Kind, hours: [Hour]) 
   copy hours[min(start, hours.size)..min(end, hours.size)]
 }
 
-// The window is at the foot of the site's reach, and the margin is that of the reaches below.
-fn summarize(
-  name: Name,
-  kind: Kind,
-  hours: [Hour],
-  span: Span,
-  window: Window,
-  margin: Size,
-) -> SiteAccount {
-  claim is_summary(result, hours, span, window, margin)
+// The window is at the foot of the site's reach.
+fn summarize(name: Name, kind: Kind, hours: [Hour], span: Span, window: Window) -> SiteAccount {
+  claim is_summary(result, hours, span, window)
 
-  counted = span.hours_in(window, margin, kind, hours)
+  passing = span.hours_in(Window { ..window, margin: 0 }, kind, hours)
+  counted = span.hours_in(window, kind, hours)
   SiteAccount {
     name,
     kind,
-    all_water: span.hours_in(window, margin: 0, kind, hours).sum(hour => hour.flow),
+    all_water: passing.sum(hour => hour.flow),
     marked_hours: counted.count(hour => hour.quality.is_marked),
     gap_hours: counted.count(hour => hour.quality.has_gap),
     filled_hours: counted.count(hour => hour.quality.is_estimated),

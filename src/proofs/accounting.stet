@@ -64,6 +64,22 @@ proof fn credits_add_up(lines: [SiteAccount], before: [SiteAccount], passage: Pa
   }
 }
 
+// The window at the head of a reach.
+spec fn Workings.window_above(self, reach: Int) -> Window {
+  @surveys.get(reach - 1)?.window else @dam_window
+}
+
+spec fn Window.is_after(self, above: Window, travel: Travel) -> Bool {
+  @start == above.start + travel.delay
+    and @end == above.end + travel.delay + travel.spread - 1
+    and @margin == above.margin - (travel.spread - 1)
+}
+
+proof fn windows_follow(above: Window, below: Window, release: Release, legs: [Leg], reach: Int) {
+  require above.is_below(release, legs, reach) and below.is_below(release, legs, reach + 1)
+  claim below.is_after(above, legs[reach].reach.travel)
+}
+
 proof fn reach_does_no_harm(
   reach: ReachAccount,
   survey: Survey,
@@ -91,8 +107,7 @@ proof fn reach_does_no_harm(
   )
   prove is_stretch_of(survey.stretch, survey.lines, survey.hours)
   prove every i, line in survey.lines {
-    line.release == Credit {}
-      and is_summary(line, survey.hours[i], span, survey.window, survey.margin)
+    line.release == Credit {} and is_summary(line, survey.hours[i], span, survey.window)
   }
 
   prove every i, credit in reach.passage.offtakes {
@@ -129,15 +144,10 @@ proof fn dam_does_no_harm(report: Report, state: State, release: Release) {
   require is_dam_line(report, state, release)
   claim 0 <= report.dam.release.volume <= report.dam.all_water
   claim has_its_share(report, state, release)
-  claim is_passing(
-    report.workings.trace.from_dam,
-    report.workings.span,
-    window_above([], release, 0),
-  )
+  claim is_passing(report.workings.trace.from_dam, report.workings.span, report.workings.dam_window)
 
-  Workings { span, dam_hours, trace, .. } = report.workings
-  window = window_above([], release, 0)
-  routing.within_flow(trace.from_dam, dam_hours, span.lead, span.lead + window.end)
+  Workings { span, dam_window, dam_hours, trace, .. } = report.workings
+  routing.within_flow(trace.from_dam, dam_hours, span.lead, span.lead + dam_window.end)
 }
 
 proof fn reaches_do_no_harm(
@@ -150,11 +160,7 @@ proof fn reaches_do_no_harm(
   require is_worked_out(report, state, release, calendar) and 0 <= count <= report.reaches.size
 
   spec workings = report.workings
-  claim is_passing(
-    workings.trace.entering(count),
-    workings.span,
-    window_above(workings.surveys, release, count),
-  )
+  claim is_passing(workings.trace.entering(count), workings.span, workings.window_above(count))
   claim every i in 0..count {
     is_harmless(report.reaches[i], workings.surveys[i], workings.span)
   }
@@ -167,12 +173,13 @@ proof fn reaches_do_no_harm(
   } else {
     i = count - 1
     reaches_do_no_harm(report, state, release, calendar, i)
+    windows_follow(workings.window_above(i), workings.surveys[i].window, release, workings.legs, i)
     reach_does_no_harm(
       report.reaches[i],
       workings.surveys[i],
       workings.trace.ledgers[i],
       workings.trace.entering(i),
-      window_above(workings.surveys, release, i),
+      workings.window_above(i),
       state,
       workings.legs[i],
       workings.span,
@@ -188,8 +195,8 @@ proof fn none_counted(hours: [Hour], start: Int, end: Int) {
 }
 
 proof fn survey_is_on_record(survey: Survey, state: State, leg: Leg, span: Span) {
-  spec first = span.lead + survey.window.start - survey.margin
-  spec end = span.lead + survey.window.end + survey.margin
+  spec first = span.lead + survey.window.start - survey.window.margin
+  spec end = span.lead + survey.window.end + survey.window.margin
 
   require is_survey(survey, state, leg, span)
   require every line in survey.lines { line.gap_hours == 0 }
@@ -208,7 +215,7 @@ proof fn survey_is_on_record(survey: Survey, state: State, leg: Leg, span: Span)
         routing.has_no_gap(survey.hours[i], first, end)
       }
   } by {
-    prove is_summary(line, survey.hours[i], span, survey.window, survey.margin)
+    prove is_summary(line, survey.hours[i], span, survey.window)
   }
 }
 
@@ -223,12 +230,11 @@ proof fn reaches_are_verified(
   require shows_no_gap(report)
 
   spec workings = report.workings
-  spec window = window_above(workings.surveys, release, count)
-  spec margin = spreads_in(workings.legs[count..])
+  spec window = workings.window_above(count)
   claim routing.is_certain(
     workings.trace.entering(count),
-    workings.span.lead + window.start - margin,
-    workings.span.lead + window.end + margin,
+    workings.span.lead + window.start - window.margin,
+    workings.span.lead + window.end + window.margin,
   )
   claim every i in 0..count { report.reaches[i].passage.unverified == 0 }
 
@@ -236,16 +242,20 @@ proof fn reaches_are_verified(
 
   span = workings.span
   if count == 0 {
-    none_counted(workings.dam_hours, span.lead - margin, span.lead + window.end + margin)
+    none_counted(
+      workings.dam_hours,
+      span.lead - window.margin,
+      span.lead + window.end + window.margin,
+    )
   } else {
     i = count - 1
     survey = workings.surveys[i]
-    above = window_above(workings.surveys, release, i)
+    above = workings.window_above(i)
     reaches_are_verified(report, state, release, calendar, i)
     reaches_do_no_harm(report, state, release, calendar, i)
 
     survey_is_on_record(survey, state, workings.legs[i], span)
-    prove spreads_in(workings.legs[i..]) == survey.stretch.travel.spread - 1 + margin
+    windows_follow(above, window, release, workings.legs, i)
     routing.reach_is_verified(
       report.reaches[i].passage,
       workings.trace.ledgers[i],
@@ -253,7 +263,7 @@ proof fn reaches_are_verified(
       survey.stretch,
       span.lead + above.start,
       span.lead + above.end,
-      margin,
+      window.margin,
     )
   }
 }

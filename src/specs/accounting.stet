@@ -1,19 +1,11 @@
 // The terms that accounting's claims use, which tie each line of a report to the saved data.
 part of accounting
 
-// What was read on a reach. `hours` and `lines` have an item for each site, with no credit yet.
-spec data Survey {
-  window: Window,
-  margin: Int,
-  hours: List<List<Hour>>,
-  stretch: Stretch,
-  lines: List<SiteAccount>,
-}
-
 // How a report was worked out. Only proofs have this.
 spec data Workings {
   span: Span,
   legs: List<Leg>,
+  dam_window: Window,
   dam_hours: List<Hour>,
   ordered: List<Order>,
   surveys: List<Survey>,
@@ -32,19 +24,13 @@ spec fn is_measured(hours: [Hour], state: State, name: Name, site: Site, span: S
 
 // The line has the site's water that's at its reach's foot in the window. Its marks, gaps and
 // estimates also cover the margin on either side, and the span begins early enough for that.
-spec fn is_summary(
-  line: SiteAccount,
-  hours: [Hour],
-  span: Span,
-  window: Window,
-  margin: Int,
-) -> Bool {
+spec fn is_summary(line: SiteAccount, hours: [Hour], span: Span, window: Window) -> Bool {
   travel = if line.kind is :tributary(_, it) { it } else { Travel { delay: 0, spread: 1 } }
   start = span.lead + window.start - (travel.delay + travel.spread - 1)
   end = span.lead + window.end - travel.delay
-  counted = routing.between(hours, start - margin, end + margin)
+  counted = routing.between(hours, start - window.margin, end + window.margin)
 
-  start - margin >= 0
+  start - window.margin >= 0
     and line.all_water == routing.flow_in(hours, start, end)
     and line.marked_hours == counted.count(hour => hour.quality.is_marked)
     and line.gap_hours == counted.count(hour => hour.quality.has_gap)
@@ -84,7 +70,6 @@ spec fn is_line(
   entry: (Name, Site),
   span: Span,
   window: Window,
-  margin: Int,
 ) -> Bool {
   opaque
 
@@ -94,7 +79,7 @@ spec fn is_line(
     and line.release == Credit {}
     and is_measured(hours, state, name, site, span)
     and hours.size == span.period.hours
-    and is_summary(line, hours, span, window, margin)
+    and is_summary(line, hours, span, window)
     and (site.kind is not :wetland(_, _) or are_spells(line.spells, state, name, span, window))
 }
 
@@ -156,7 +141,7 @@ spec fn is_survey(survey: Survey, state: State, leg: Leg, span: Span) -> Bool {
     and survey.stretch.foot.size == span.period.hours
     and is_stretch_of(survey.stretch, survey.lines, survey.hours)
     and every i, line in survey.lines {
-      is_line(line, survey.hours[i], state, leg.sites[i], span, survey.window, survey.margin)
+      is_line(line, survey.hours[i], state, leg.sites[i], span, survey.window)
     }
 }
 
@@ -187,16 +172,21 @@ spec fn covers_tributaries(lead: Int, legs: [Leg]) -> Bool {
   }
 }
 
-spec fn Window.is_after(self, above: Window, travel: Travel) -> Bool {
-  @start == above.start + travel.delay and @end == above.end + travel.delay + travel.spread - 1
+// How many hours the slowest of the water takes to pass through the reaches.
+spec fn longest_in(legs: [Leg]) -> Int {
+  legs.sum(leg => leg.reach.travel.delay + leg.reach.travel.spread - 1)
 }
 
 // How many hours the reaches together add to the time that water takes to pass.
 spec fn spreads_in(legs: [Leg]) -> Int { legs.sum(leg => leg.reach.travel.spread - 1) }
 
-// The window at the head of a reach. At the dam, that's the release's days.
-spec fn window_above(surveys: [Survey], release: Release, reach: Int) -> Window {
-  surveys.get(reach - 1)?.window else Window { start: 0, end: release.days.count() * 24 }
+// The window is the one at the foot of the first `count` reaches. At the dam, that's the release's
+// days.
+spec fn Window.is_below(self, release: Release, legs: [Leg], count: Int) -> Bool {
+  0 <= count <= legs.size
+    and @start == legs[..count].sum(leg => leg.reach.travel.delay)
+    and @end == release.days.count() * 24 + longest_in(legs[..count])
+    and @margin == spreads_in(legs[count..])
 }
 
 // The day of one of the span's hours, counted from 1970.
@@ -229,14 +219,14 @@ spec fn has_its_share(report: Report, state: State, release: Release) -> Bool {
 spec fn is_dam_line(report: Report, state: State, release: Release) -> Bool {
   opaque
 
-  Workings { span, legs, dam_hours, ordered, trace, .. } = report.workings
-  window = window_above([], release, 0)
+  Workings { span, legs, dam_window, dam_hours, ordered, trace, .. } = report.workings
 
   report.dam.name == release.dam
     and report.dam.kind is :dam
     and state.shows(dam_hours, release.dam, span.period, [])
     and dam_hours.size == span.period.hours
-    and is_summary(report.dam, dam_hours, span, window, spreads_in(legs))
+    and dam_window.is_below(release, legs, 0)
+    and is_summary(report.dam, dam_hours, span, dam_window)
     and are_orders(ordered, state.releases, release, span)
     and routing.is_dam_outflow(trace.from_dam, dam_hours, ordered)
     and routing.is_credit(report.dam.release, trace.from_dam)
@@ -251,8 +241,10 @@ spec fn is_conserved(report: Report) -> Bool {
     and every reach in report.reaches { routing.has_nothing_negative(reach.passage) }
 }
 
-// It ends that many hours after the release begins, or with the last whole hour before now.
-spec fn Span.runs_until(self, end: Int, release: Release, calendar: Calendar) -> Bool {
+// It ends once the release has all passed through the reaches, or with the last whole hour before
+// now.
+spec fn Span.follows(self, release: Release, legs: [Leg], calendar: Calendar) -> Bool {
+  end = release.days.count() * 24 + longest_in(legs)
   hours_so_far = (calendar.now.seconds() - @period.start.seconds()) / 3_600
 
   @calendar == calendar
@@ -266,7 +258,7 @@ spec fn is_worked_out(report: Report, state: State, release: Release, calendar: 
 
   Workings { span, legs, surveys, trace, .. } = report.workings
 
-  span.runs_until(window_above(surveys, release, legs.size).end, release, calendar)
+  span.follows(release, legs, calendar)
     and is_dam_line(report, state, release)
     and is_conserved(report)
     and report.reaches.size == legs.size
@@ -275,8 +267,7 @@ spec fn is_worked_out(report: Report, state: State, release: Release, calendar: 
     and every i, reach in report.reaches {
       survey = surveys[i]
       reach.name == legs[i].name
-        and survey.window.is_after(window_above(surveys, release, i), legs[i].reach.travel)
-        and survey.margin == spreads_in(legs[i + 1..])
+        and survey.window.is_below(release, legs, i + 1)
         and is_survey(survey, state, legs[i], span)
         and routing.is_followed(reach.passage, trace.ledgers[i], trace.entering(i), survey.stretch)
         and are_credited(reach.sites, survey.lines, reach.passage)
@@ -284,12 +275,6 @@ spec fn is_worked_out(report: Report, state: State, release: Release, calendar: 
 }
 
 // ## The river's end
-
-// The window is the one at the foot of the last of these reaches.
-spec fn Window.is_below(self, release: Release, legs: [Leg]) -> Bool {
-  @start == legs.sum(leg => leg.reach.travel.delay)
-    and @end == release.days.count() * 24 + legs.sum(leg => leg.reach.travel.longest())
-}
 
 spec fn has_idle_outlets(leg: Leg, state: State, period: Period, calendar: Calendar) -> Bool {
   opaque
@@ -312,7 +297,7 @@ spec fn is_verdict(
 
   last = legs.last() else return false
   any window: Window {
-    window.is_below(release, legs) and any period: Period {
+    window.is_below(release, legs, legs.size) and any period: Period {
       period.second_of(-window.start) == calendar.start_of(release.days.first).seconds()
         and period.hours == window.end - window.start
         and was_watched != has_idle_outlets(last, state, period, calendar)
@@ -351,8 +336,7 @@ spec fn is_listed(
     and reach.passage.unverified == 0
     and reach.passage.travelling == 0
     and any survey: Survey {
-      survey.window.is_below(release, river[..i + 1])
-        and survey.margin == spreads_in(river[i + 1..])
+      survey.window.is_below(release, river, i + 1)
         and is_survey(survey, state, river[i], span)
         and reach.sites == survey.lines
     }
@@ -369,11 +353,8 @@ spec fn are_listed(
   opaque
 
   watched + reaches.size == river.size and any span: Span {
-    span.runs_until(
-      release.days.count() * 24 + river.sum(leg => leg.reach.travel.longest()),
-      release,
-      calendar,
-    ) and every i, reach in reaches { is_listed(reach, watched + i, state, release, river, span) }
+    span.follows(release, river, calendar)
+      and every i, reach in reaches { is_listed(reach, watched + i, state, release, river, span) }
   }
 }
 
@@ -429,8 +410,8 @@ spec fn shows_no_gap(report: Report) -> Bool {
 }
 
 spec fn is_gauged(survey: Survey, span: Span) -> Bool {
-  first = span.lead + survey.window.start - survey.margin
-  end = span.lead + survey.window.end + survey.margin
+  first = span.lead + survey.window.start - survey.window.margin
+  end = span.lead + survey.window.end + survey.window.margin
   every i, hour in survey.stretch.foot {
     if first <= i < end { not hour.is_excused }
   }
