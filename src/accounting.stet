@@ -38,12 +38,9 @@ pub data Totals {
   estimated: Volume = 0,  // The part of `delivered` that depends on an estimate.
 }
 
-pub data Report {
-  dam: SiteAccount,
-  reaches: List<ReachAccount>,
-  unwatched: List<ReachAccount> = [],  // The rest of the river, where the release isn't followed.
-  workings: ProofOnly<Workings>,
-}
+// It has every reach of the river. The release passes untouched through any at the end that nobody
+// was watching.
+pub data Report { dam: SiteAccount, reaches: List<ReachAccount>, workings: ProofOnly<Workings> }
 
 // The hours in which the release can be passing a place, counted from when it begins. Water that
 // passes within the margin of them, on either side, can still meet it further down.
@@ -95,23 +92,26 @@ fn lead_hours(legs: [Leg]) -> Size {
 // The release has to be one of the state's own.
 pub fn report(state: State, release: Release, calendar: Calendar) -> Report {
   spec course = state.layout.course(release.dam)
+  spec followed = result.as_followed()
 
   // **The river.** It's the saved one, and is followed from before any tributary's water set out.
   claim if succeeds {
     state.layout.is_course(course, release.dam)
-      and result.workings.legs == course[..result.reaches.size]
+      and result.workings.legs == course[..followed.reaches.size]
       and covers_tributaries(result.workings.span.lead, result.workings.legs)
   }
 
   // **The river's end.** It's followed as far as the last reach that was watched. Those below that
   // have their lines, and none of the release.
   claim if succeeds {
-    is_last_watched(result.reaches.size, state, release, course, calendar)
-      and are_listed(result.unwatched, state, release, course, result.reaches.size, calendar)
+    watched = followed.reaches.size
+    is_last_watched(watched, state, release, course, calendar)
+      and are_listed(result.reaches[watched..], state, release, course, watched, calendar)
+      and result.passed() == followed.passed()
   }
 
   // **The lines.** Each has its own site's readings, and its own share of the release.
-  claim if succeeds { is_worked_out(result, state, release, calendar) }
+  claim if succeeds { is_worked_out(followed, state, release, calendar) }
 
   // **No more than left the dam.** What was released is at most what the dam's gauge measured on
   // the release's own days. The lines and the losses add up to it, and none of them is negative.
@@ -124,7 +124,7 @@ pub fn report(state: State, release: Release, calendar: Calendar) -> Report {
 
   // **No more than was measured.** No line is credited with more than its own water.
   claim if succeeds {
-    every reach in result.reaches {
+    every reach in followed.reaches {
       every line in reach.sites { is_modest(line) }
     }
   }
@@ -132,7 +132,7 @@ pub fn report(state: State, release: Release, calendar: Calendar) -> Report {
   // **No tributary water.** A reach's lines together are credited with no more than its outlets
   // measured beyond its tributaries' water, in the hours when the release could be passing.
   claim if succeeds {
-    every i, reach in result.reaches {
+    every i, reach in followed.reaches {
       credited_to(reach.sites)
         <= beyond_tributaries(result.workings.surveys[i], result.workings.span)
     }
@@ -140,22 +140,28 @@ pub fn report(state: State, release: Release, calendar: Calendar) -> Report {
 
   // **Which site to repair.** Nothing is unverified unless a line has gaps, or a river's gauge was
   // out of service.
-  claim if succeeds and shows_no_gap(result) {
+  claim if succeeds and shows_no_gap(followed) {
     every reach in result.reaches { reach.passage.unverified == 0 }
   }
 
   river = state.layout.course(release.dam)
   legs = river[..count_watched(state, release, river, calendar)]
-  var worked_out = follow(state, release, legs, calendar, lead_hours(legs))
-  worked_out.unwatched = list_unwatched(state, release, river, legs.size, calendar)
-  proof dam_does_no_harm(worked_out, state, release)
-  proof reaches_do_no_harm(worked_out, state, release, calendar, worked_out.reaches.size)
-  proof if shows_no_gap(worked_out) {
-    reaches_are_verified(worked_out, state, release, calendar, worked_out.reaches.size)
+  upper = follow(state, release, legs, calendar, lead_hours(legs))
+  proof dam_does_no_harm(upper, state, release)
+  proof reaches_do_no_harm(upper, state, release, calendar, legs.size)
+  proof if shows_no_gap(upper) {
+    reaches_are_verified(upper, state, release, calendar, legs.size)
   }
 
-  worked_out
+  rest = list_unwatched(state, release, river, legs.size, upper.passed(), calendar)
+  spec parts = (upper, rest)
+  whole = Report { ..upper, reaches: upper.reaches + rest }
+  proof rest_changes_nothing(parts.0, parts.1, whole)
+  whole
 }
+
+// Returns what went on past its last reach.
+fn Report.passed(self) -> Credit { @reaches.last()?.passage.passed else @dam.release }
 
 // Counts the reaches as far as the last that was watched while the release could be passing. Below
 // that it would all seem to be lost, so a river that's extended would change its old reports.
@@ -171,7 +177,7 @@ fn count_watched(state: State, release: Release, river: [Leg], calendar: Calenda
 // Returns whether the last of these reaches was watched.
 fn is_watched(state: State, release: Release, legs: [Leg], calendar: Calendar) -> Bool {
   require not legs.is_empty()
-  claim is_verdict(result, state, release, legs, calendar)
+  claim tells_if_watched(result, state, release, legs, calendar)
 
   window = Window.below(release, legs, legs.size)
   period = calendar.period_of(release.days).between(window.start, window.end)
@@ -190,25 +196,30 @@ fn is_idle(state: State, leg: Leg, period: Period, calendar: Calendar) -> Bool {
   true
 }
 
-// Gives each reach below those that were watched its lines.
+// Gives each reach below those that were watched its lines. What `passed` those goes on through it.
 fn list_unwatched(
   state: State,
   release: Release,
   river: [Leg],
   watched: Size,
+  passed: Credit,
   calendar: Calendar,
 ) -> List<ReachAccount> {
   require watched <= river.size
   claim if succeeds { are_listed(result, state, release, river, watched, calendar) }
+  claim if succeeds {
+    every reach in result { passes_on(reach, passed) }
+  }
 
   span = Span(release, river, calendar, lead_hours(river))
+  passage = Passage { offtakes: [], passed, lost: 0, unverified: 0, travelling: 0 }
   var reaches = List<ReachAccount>()
   for i in watched..river.size {
     invariant reaches.size == i - watched
     invariant every j, it in reaches { is_listed(it, watched + j, state, release, river, span) }
+    invariant every it in reaches { passes_on(it, passed) }
 
     survey = Survey(state, river[i], span, Window.below(release, river, i + 1))
-    passage = Passage { offtakes: [], passed: Credit {}, lost: 0, unverified: 0, travelling: 0 }
     reaches.push(ReachAccount { name: river[i].name, passage, sites: survey.lines })
   }
 
@@ -260,6 +271,7 @@ fn Totals.add(edit self, reach: ReachAccount) {
   @travelling += reach.passage.travelling
 }
 
+// Returns the report as it would be if the river ended with these reaches.
 fn follow(state: State, release: Release, legs: [Leg], calendar: Calendar, lead: Size) -> Report {
   claim if succeeds {
     is_worked_out(result, state, release, calendar)

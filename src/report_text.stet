@@ -21,7 +21,7 @@ fn describe_spell(spell: Spell, first_day: time.Date) -> Text {
 
 pub fn lines_of(report: Report, first_day: time.Date) -> List<Text> {
   var lines: List<Text> = [describe_totals(report.totals()), describe_site(report.dam, first_day)]
-  for reach in report.reaches + report.unwatched {
+  for reach in report.reaches {
     passage = reach.passage
     lines.push(
       "reach {reach.name} {describe_rest(passage.lost, passage.unverified, passage.travelling)}"

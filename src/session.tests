@@ -70,7 +70,7 @@ pub fn report_lines(state: State, release: Str, at: Moment) -> List<Text> {
 }
 
 pub fn site_lines(report: Report) -> List<SiteAccount> {
-  [report.dam] + (report.reaches + report.unwatched).flat_map(reach => reach.sites)
+  [report.dam] + report.reaches.flat_map(reach => reach.sites)
 }
 
 // ## Curves and readings

@@ -187,6 +187,14 @@ proof fn reaches_do_no_harm(
   }
 }
 
+// ## Why the unwatched end changes no total
+
+proof fn rest_changes_nothing(upper: Report, rest: [ReachAccount], whole: Report) {
+  require is_balanced(upper) and every reach in rest { passes_on(reach, upper.passed()) }
+  require whole.dam == upper.dam and whole.reaches == upper.reaches + rest
+  claim is_balanced(whole) and whole.passed() == upper.passed()
+}
+
 // ## Why unverified water shows in some line's gaps
 
 proof fn none_counted(hours: [Hour], start: Int, end: Int) {

@@ -276,6 +276,17 @@ spec fn is_worked_out(report: Report, state: State, release: Release, calendar: 
 
 // ## The river's end
 
+// The report as far as the release was followed.
+spec fn Report.as_followed(self) -> Report {
+  Report { ..self, reaches: @reaches[..min(@workings.legs.size, @reaches.size)] }
+}
+
+// The reach takes none of what passed the one above.
+spec fn passes_on(reach: ReachAccount, passed: Credit) -> Bool {
+  reach.passage == Passage { offtakes: [], passed, lost: 0, unverified: 0, travelling: 0 }
+    and every line in reach.sites { line.release == Credit {} }
+}
+
 spec fn has_idle_outlets(leg: Leg, state: State, period: Period, calendar: Calendar) -> Bool {
   opaque
 
@@ -286,7 +297,7 @@ spec fn has_idle_outlets(leg: Leg, state: State, period: Period, calendar: Calen
 }
 
 // The last of the reaches was watched unless its outlets were all idle throughout its window.
-spec fn is_verdict(
+spec fn tells_if_watched(
   was_watched: Bool,
   state: State,
   release: Release,
@@ -315,8 +326,10 @@ spec fn is_last_watched(
   opaque
 
   0 <= count <= river.size
-    and (count == 0 or is_verdict(true, state, release, river[..count], calendar))
-    and every i in count..river.size { is_verdict(false, state, release, river[..i + 1], calendar) }
+    and (count == 0 or tells_if_watched(true, state, release, river[..count], calendar))
+    and every i in count..river.size {
+      tells_if_watched(false, state, release, river[..i + 1], calendar)
+    }
 }
 
 // The reach has a line for each of its sites, and none of the release.
