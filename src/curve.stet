@@ -53,22 +53,6 @@ pub fn Curve.rate(self, height: Level) -> Rated {
   Rated { flow: Flow.of(max(flow, 0)), mark }
 }
 
-// Returns the most that the river can be carrying. A line that's extended may understate that in
-// either direction, and can reach zero while the river still runs.
-pub fn Curve.rate_at_most(self, height: Level) -> Rated {
-  claim result.mark == @rate(height).mark
-  claim if result.mark is :within { result == @rate(height) }
-  claim if result.mark is :below { result.flow == @points[0].flow }
-  claim (result.flow is none) == (result.mark is :above)
-
-  rated = @rate(height)
-  match rated.mark {
-    :within | :shifted => rated
-    :below => Rated { ..rated, flow: @points[0].flow }
-    :above => Rated { ..rated, flow: none }
-  }
-}
-
 pub fn Curve.covers_flow(self, flow: Flow) -> Bool {
   @points[0].flow <= flow <= @points[@points.size - 1].flow
 }

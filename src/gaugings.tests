@@ -82,8 +82,8 @@ test "a shift never reaches back past the gauging before the one that confirms i
   curves = [(Moment.epoch(), line)]
   for known in 2..dated.size {
     at = Moment.from_seconds(known - 2)
-    expect review(curves, dated[..known]).history.rate(at, height)
-      == review(curves, dated).history.rate(at, height)
+    expect review(curves, dated[..known]).history.in_force(at)?.rate(height)
+      == review(curves, dated).history.in_force(at)?.rate(height)
   }
 }
 

@@ -92,16 +92,14 @@ fn list_gaugings(state: State, site: Name) -> List<Text> {
 
 fn list_flows(state: State, site: Name, start: Moment, end: Moment) -> List<Text> {
   if end < start { fail Rejection.backward }
-  kind = state.layout.site(site).kind
-  history = state.history(site)
-  withdrawals = state.withdrawals.at(site)
+  station = state.station(site)
   var lines = List<Text>()
   state.readings.scan(site, start, end, (measured, reading) => {
     if lines.size == max_flow_lines { fail Rejection.too_many }
-    description = if withdrawals.covers(measured) {
-      describe_withdrawn(reading)
-    } else {
-      describe_reading(reading, reading.convert(measured, history, kind))
+    description = match station.convert(measured, reading) {
+      :withdrawn => describe_withdrawn(reading)
+      :no_curve => describe_reading(reading, none)
+      :rated(rated) | :past_end(rated, _) => describe_reading(reading, rated)
     }
 
     lines.push("{format_time(measured)} {description}")

@@ -9,6 +9,14 @@ pub data Rating { since: Moment, curve: Frozen<Curve>, shift: Shift = 0, source:
 
 pub fn Rating.rate(self, height: Height) -> Rated { @curve.rate(height - @shift) }
 
+// Returns whether a height's flow is more than twice what the curve as entered gives for it.
+pub fn Rating.is_owed_to_shift(self, flow: Flow?, height: Height) -> Bool {
+  @shift != 0
+    and flow is some(shifted)
+    and @curve.rate(height).flow is some(entered)
+    and shifted > 2 * entered
+}
+
 pub type History { pub readonly ratings: List<Rating> }
   where every i in 1..ratings.size { ratings[i - 1].since <= ratings[i].since }
 
@@ -22,63 +30,13 @@ pub spec fn is_in_force(ratings: [Rating], i: Int, at: Moment) -> Bool {
     and (i == ratings.size - 1 or at < ratings[i + 1].since)
 }
 
-fn History.in_force(self, at: Moment) -> read Rating? {
-  @ratings.get(@ratings.partition_point(rating => rating.since <= at) - 1)
-}
-
-// Converts a height that was measured at a given time. Returns none if no curve was yet in force.
-pub fn History.rate(self, measured: Moment, height: Height) -> Rated? {
+// Returns none if no curve was yet in force.
+pub fn History.in_force(self, at: Moment) -> read Rating? {
   // **The curve in force.** That's the last one to have begun by then.
-  claim (result is none) == every rating in @ratings { measured < rating.since }
+  claim (result is none) == every rating in @ratings { at < rating.since }
   claim every i, rating in @ratings {
-    if is_in_force(@ratings, i, measured) { result == rating.curve.rate(height - rating.shift) }
+    if is_in_force(@ratings, i, at) { result == rating }
   }
 
-  (try @in_force(measured)).rate(height)
-}
-
-// The same, but it returns the most that the river can have been carrying.
-pub fn History.rate_at_most(self, measured: Moment, height: Height) -> Rated? {
-  claim (result is none) == every rating in @ratings { measured < rating.since }
-  claim every i, rating in @ratings {
-    if is_in_force(@ratings, i, measured) {
-      result == rating.curve.rate_at_most(height - rating.shift)
-    }
-  }
-
-  rating = try @in_force(measured)
-  rating.curve.rate_at_most(height - rating.shift)
-}
-
-// The same as `rate`, but it marks a flow that's mostly owed to a shift. Gaugings in a flood move
-// the foot of the curve too, which could show a dry wetland as watered.
-pub fn History.rate_at_wetland(self, measured: Moment, height: Height) -> Rated? {
-  claim (result is none) == every rating in @ratings { measured < rating.since }
-
-  // **Shifts.** It keeps its flow. If that's within the curve, it's marked exactly when it's more
-  // than twice what the curve as entered gives.
-  claim every i, rating in @ratings {
-    if is_in_force(@ratings, i, measured) {
-      Rated { flow, mark } = rating.curve.rate(height - rating.shift)
-      is_doubled = flow is some(shifted)
-        and rating.curve.rate(height).flow is some(entered)
-        and shifted > 2 * entered
-      result == Rated { flow, mark: if mark is :within and is_doubled { :shifted } else { mark } }
-    }
-  }
-
-  rating = try @in_force(measured)
-  rated = rating.rate(height)
-  if rating.shift == 0 or rated.mark is not :within { return rated }
-  (some(flow), some(entered)) = (rated.flow, rating.curve.rate(height).flow) else return rated
-  if flow > 2 * entered { Rated { flow, mark: :shifted } } else { rated }
-}
-
-// Returns the highest flow of the curve that was in force at a given time.
-pub fn History.highest_flow(self, measured: Moment) -> Flow? {
-  claim every i, rating in @ratings {
-    if is_in_force(@ratings, i, measured) { result == rating.curve.points.last()?.flow }
-  }
-
-  (try @in_force(measured)).curve.points.last()?.flow
+  @ratings.get(@ratings.partition_point(rating => rating.since <= at) - 1)
 }

@@ -8,8 +8,9 @@ fn line_to(flow: units.Flow, since: Int) -> Rating {
 
 test "a curve is in force from its very second, until the next" {
   history = History([line_to(100, since: 10), line_to(200, since: 20)])
-  flows =
-    [9, 10, 19, 20, 9_999_999_999].map(at => history.rate(Moment.from_seconds(at), 1_000)?.flow)
+  flows = [9, 10, 19, 20, 9_999_999_999].map(
+    at => history.in_force(Moment.from_seconds(at))?.rate(1_000).flow
+  )
   expect flows == [none, some(100), some(100), some(200), some(200)]
 }
 

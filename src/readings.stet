@@ -1,12 +1,10 @@
 // What the sites have measured. Heights are kept as they were sent, and converted whenever they're
 // read, so a curve that's entered late still applies to all of its period.
 import server/store
-import ./curve { Rated }
 import ./hourly { Averager, Hour, Period, Sample, are_means }
-import ./layout { Kind }
-import ./ratings { History }
 import ./rejection { Rejection }
 import ./repairs { Timeline }
+import ./station { Station }
 import ./units { Flow, Height, Name }
 
 const max_clock_lead = 10m  // A clock in the field may run this far ahead of the server's.
@@ -17,32 +15,6 @@ pub fn check_not_future(measured: Moment, now: Moment) {
 
 // A pump's meter sends flows, and every other site sends heights.
 pub type Reading = height(Height) | flow(Flow)
-
-// Returns none for a height that was measured before its site's first curve.
-pub fn Reading.convert(self, measured: Moment, history: History, kind: Kind) -> Rated? {
-  match self {
-    :height(height) if kind is :wetland(_, _) => history.rate_at_wetland(measured, height)
-    :height(height) => history.rate(measured, height)
-    :flow(flow) => Rated { flow, mark: :within }
-  }
-}
-
-// The flow that a reading counts for in a mean. If a tributary's were understated, the difference
-// could pass for a release.
-fn Reading.counted(self, measured: Moment, history: History, kind: Kind) -> Rated? {
-  claim result == match self {
-    :height(height) if kind is :tributary(_, _) => history.rate_at_most(measured, height)
-    :height(height) if kind is :wetland(_, _) => history.rate_at_wetland(measured, height)
-    :height(height) => history.rate(measured, height)
-    :flow(flow) => some(Rated { flow, mark: :within })
-  }
-
-  if kind is :tributary(_, _) and self is :height(height) {
-    return history.rate_at_most(measured, height)
-  }
-
-  @convert(measured, history, kind)
-}
 
 pub type Readings { rows: store.Table<(Name, Moment), Reading, store.OnDisk> = store.Table() }
 
@@ -96,39 +68,6 @@ pub fn Readings.scan<E>(
   for row in @rows.all().from((site, start)).before((site, end)) { visit(row.key().1, row.value()) }
 }
 
-// What's needed to turn a site's readings into flows.
-pub data Station {
-  site: Name,
-  kind: Kind,
-  history: History,
-  service: List<Period>,
-  withdrawals: Timeline,
-  estimates: Timeline,
-}
-
-// A withdrawn reading gives no flow and no mark. It still stands, so that it's a gap even outside
-// the site's days of service.
-fn Station.sample(self, measured: Moment, reading: Reading) -> Sample {
-  spec is_withdrawn = @withdrawals.covers(measured)
-  spec is_in_flood = @kind is :tributary(_, _) and result.rated?.mark is some(:above)
-  claim result.measured == measured
-  claim result.rated == if is_withdrawn { none } else { reading.counted(measured, @history, @kind) }
-  claim if is_in_flood {
-    @history.highest_flow(measured) == result.least
-  } else {
-    result.least == 0
-  }
-
-  if @withdrawals.covers(measured) { return Sample { measured, rated: none } }
-  rated = reading.counted(measured, @history, @kind)
-  if @kind is :tributary(_, _) and rated?.mark is some(:above) {
-    least = @history.highest_flow(measured) else panic("a height that's above a curve has one")
-    return Sample { measured, rated, least }
-  }
-
-  Sample { measured, rated }
-}
-
 spec data Samples { list: List<Sample> }
 
 spec fn can_stand_in(period: Period, measured: Moment) -> Bool {
@@ -144,11 +83,18 @@ spec fn Readings.are_converted(self, samples: [Sample], station: Station) -> Boo
 }
 
 // The hours are the means of the site's estimates and readings, in order and with none left out.
-pub spec fn Readings.show(self, hours: [Hour], station: Station, period: Period) -> Bool {
+pub spec fn Readings.show(
+  self,
+  hours: [Hour],
+  station: Station,
+  estimates: Timeline,
+  period: Period,
+  service: [Period],
+) -> Bool {
   opaque
 
   any samples: Samples {
-    are_means(hours, samples.list, station.estimates, period, station.service)
+    are_means(hours, samples.list, estimates, period, service)
       and hourly.are_in_order(samples.list)
       and @are_converted(samples.list, station)
       and every at: Moment {
@@ -159,13 +105,19 @@ pub spec fn Readings.show(self, hours: [Hour], station: Station, period: Period)
   }
 }
 
-pub fn Readings.average(self, station: Station, period: Period) -> List<Hour> {
-  claim @show(result, station, period) and result.size == period.hours
+pub fn Readings.average(
+  self,
+  station: Station,
+  estimates: Timeline,
+  period: Period,
+  service: [Period],
+) -> List<Hour> {
+  claim @show(result, station, estimates, period, service) and result.size == period.hours
 
   start = period.start - hourly.max_reading_age
-  var averager = Averager(period, station.estimates)
+  var averager = Averager(period, estimates)
   for row in @rows.all().from((station.site, start)).before((station.site, period.end())) {
-    invariant averager.period == period and averager.estimates == station.estimates
+    invariant averager.period == period and averager.estimates == estimates
     invariant @are_converted(averager.samples, station)
     invariant every at: Moment {
       if can_stand_in(period, at) and @rows.row((station.site, at)) is not none {
@@ -177,9 +129,9 @@ pub fn Readings.average(self, station: Station, period: Period) -> List<Hour> {
     averager.add(station.sample(row.key().1, row.value()))
   }
 
-  hours = averager.finish(station.service)
+  hours = averager.finish(service)
   spec samples = Samples { list: averager.samples }
-  prove are_means(hours, samples.list, station.estimates, period, station.service)
+  prove are_means(hours, samples.list, estimates, period, service)
   hours
 }
 

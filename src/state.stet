@@ -9,10 +9,11 @@ import ./gaugings { Gauging, Review, Verdict, is_in_order }
 import ./hourly { Hour, Period }
 import ./layout { Layout }
 import ./ratings { History }
-import ./readings { Station, Readings }
+import ./readings { Readings }
 import ./rejection { Rejection }
 import ./releases { Release, Releases }
 import ./repairs { Repair, Repairs, Timeline }
+import ./station { Station }
 import ./units { Name }
 import ./watering { Watering }
 
@@ -224,11 +225,10 @@ fn State.remove_site(edit self, name: Name) {
 // ## Flows
 
 // The station has the site's withdrawals, and the curves that its entries and gaugings make.
-spec fn State.has_station(self, station: Station, site: Name, service: [Period]) -> Bool {
+spec fn State.has_station(self, station: Station, site: Name) -> Bool {
   opaque
 
   station.site == site
-    and station.service == service
     and @layout.row(site)?.kind == station.kind
     and gaugings.are_made_from(station.history.ratings, @curves_at(site), @gaugings_at(site))
     and @withdrawals.are_listed(station.withdrawals, site)
@@ -245,9 +245,10 @@ pub spec fn State.shows(
   opaque
 
   any station: Station {
-    @has_station(station, site, service)
-      and @estimates.are_listed(station.estimates, site)
-      and @readings.show(hours, station, period)
+    @has_station(station, site) and any estimates: Timeline {
+      @estimates.are_listed(estimates, site)
+        and @readings.show(hours, station, estimates, period, service)
+    }
   }
 }
 
@@ -256,9 +257,9 @@ spec fn State.shows_unaided(self, hours: [Hour], site: Name, period: Period) -> 
   opaque
 
   any station: Station {
-    @has_station(station, site, [])
-      and station.estimates.repairs.is_empty()
-      and @readings.show(hours, station, period)
+    @has_station(station, site) and any estimates: Timeline {
+      estimates.repairs.is_empty() and @readings.show(hours, station, estimates, period, [])
+    }
   }
 }
 
@@ -268,22 +269,14 @@ pub fn State.hours_at(self, site: Name, period: Period, service: [Period] = []) 
     @shows(result, site, period, service) and result.size == period.hours
   }
 
-  @readings.average(@station(site, service), period)
+  @readings.average(@station(site), @estimates.at(site), period, service)
 }
 
-fn State.station(self, site: Name, service: [Period]) -> Station {
-  claim if succeeds {
-    @has_station(result, site, service) and @estimates.are_listed(result.estimates, site)
-  }
+pub fn State.station(self, site: Name) -> Station {
+  claim if succeeds { @has_station(result, site) }
 
-  Station {
-    site,
-    kind: @layout.site(site).kind,
-    history: @history(site),
-    service,
-    withdrawals: @withdrawals.at(site),
-    estimates: @estimates.at(site),
-  }
+  kind = @layout.site(site).kind
+  Station { site, kind, history: @history(site), withdrawals: @withdrawals.at(site) }
 }
 
 // The site is out of service, silent and without an estimate in every hour, past or to come.
@@ -323,12 +316,10 @@ pub fn State.days_at(self, wetland: Name, period: Period) -> Watering {
   }
 
   :wetland(_, need) = @layout.site(wetland).kind else fail Rejection.wrong_kind
-  station = @station(wetland, [])
-  with_estimates = watering.judge_days(@readings.average(station, period), need)
-  if station.estimates.repairs.is_empty() {
-    return Watering { measured: with_estimates, with_estimates }
-  }
+  (station, estimates) = (@station(wetland), @estimates.at(wetland))
+  with_estimates = watering.judge_days(@readings.average(station, estimates, period, []), need)
+  if estimates.repairs.is_empty() { return Watering { measured: with_estimates, with_estimates } }
 
-  hours = @readings.average(Station { ..station, estimates: Timeline.empty() }, period)
+  hours = @readings.average(station, Timeline.empty(), period, [])
   Watering { measured: watering.judge_days(hours, need), with_estimates }
 }
