@@ -90,7 +90,7 @@ fn spread_out(entering: [Water], spread: Spread) -> List<Water> {
   marked = window_sums(entering, spread, it => if it.quality.is_marked { 1 } else { 0 })
   missing = window_sums(entering, spread, it => if it.quality.has_gap { 1 } else { 0 })
   estimated = window_sums(entering, spread, it => if it.quality.is_estimated { 1 } else { 0 })
-  doubtful = window_sums(entering, spread, it => if it.is_in_doubt { 1 } else { 0 })
+  unverified = window_sums(entering, spread, it => if it.has_unverified { 1 } else { 0 })
 
   var leaving = List<Water>(), carried = 0
   for hour in 0..release.size {
@@ -103,7 +103,7 @@ fn spread_out(entering: [Water], spread: Spread) -> List<Water> {
     prove (marked[hour] > 0) == has_any_mark(window(entering, hour, spread))
     prove (missing[hour] > 0) == has_any_gap(window(entering, hour, spread))
     prove (estimated[hour] > 0) == has_any_estimate(window(entering, hour, spread))
-    prove (doubtful[hour] > 0) == has_any_doubt(window(entering, hour, spread))
+    prove (unverified[hour] > 0) == has_any_unverified(window(entering, hour, spread))
 
     carried += release[hour]
     leaving.push(Water {
@@ -115,7 +115,7 @@ fn spread_out(entering: [Water], spread: Spread) -> List<Water> {
         has_gap: missing[hour] > 0,
         is_estimated: estimated[hour] > 0,
       },
-      is_in_doubt: doubtful[hour] > 0,
+      has_unverified: unverified[hour] > 0,
     })
 
     carried %= spread
@@ -216,17 +216,17 @@ fn follow_reach(
     outlets = stretch.offtakes.map(offtake => offtake[hour]) + [stretch.foot[hour]]
     shares = water.divide(due[hour], outlets)
     add_shares(edit offtakes, shares[..offtakes.size])
-    is_in_doubt = not water.can_show_loss(due[hour], outlets)
-    onward = water.past_gauge(shares[offtakes.size], due[hour], stretch.foot[hour], is_in_doubt)
+    can_show_loss = water.can_show_loss(due[hour], outlets)
+    onward = water.past_gauge(shares[offtakes.size], due[hour], stretch.foot[hour], can_show_loss)
     stream.push(onward)
-    spec entry = Settlement { due: due[hour], is_in_doubt, shares, onward }
+    spec entry = Settlement { due: due[hour], can_show_loss, shares, onward }
     prove passing(ledger + [entry]) == passing(ledger) + [onward]
     prove outlets == stretch.outlets(hour)
 
     ledger = proof_only(ledger + [entry])
 
     shortfall = due[hour].release - credit_of(shares).volume
-    if is_in_doubt { unverified += shortfall } else { lost += shortfall }
+    if can_show_loss { lost += shortfall } else { unverified += shortfall }
   }
 
   travelling = credit_of(due[hours..]).volume

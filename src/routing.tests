@@ -106,7 +106,7 @@ test "an estimate travels as a mark does, through a tributary, a spread and the 
   ]
 }
 
-test "water that passes a gauge unverified puts losses in doubt, as far down as any of it goes" {
+test "water that passes a gauge unverified leaves losses unverified, as far down as any of it goes" {
   (passing_first, passing_second, unverified) =
     each((1, 60, [0, 0, 30]), (0, 60, [0, 0, 0]), (1, 0, [0, 0, 0]))
   var first = plain_reach(0, 1, [passing_first, 60, 0, 0])

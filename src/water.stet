@@ -12,7 +12,7 @@ pub data Water {
   tributary: Amount = 0,  // All that can't be shown to have come from the dam.
   quality: Quality = Quality {},
   // Some of it passed a gauge unverified, so it may be the dam's after all.
-  is_in_doubt: Bool = false,
+  has_unverified: Bool = false,
 }
 
 pub fn Water.total(self) -> Int { @release + @other + @tributary }
@@ -22,7 +22,7 @@ pub fn Water.add(edit self, joining: Water) {
   @other += joining.other
   @tributary += joining.tributary
   @quality = @quality.with_flaws_of(joining.quality)
-  if joining.is_in_doubt { @is_in_doubt = true }
+  if joining.has_unverified { @has_unverified = true }
 }
 
 // What's ordered from a dam in an hour, for one release and for all of them together.
@@ -138,15 +138,16 @@ fn Water.draw(edit self, outlet: Hour) -> Water {
   Water { release, other, tributary, quality: @quality }
 }
 
-// A gap at any site leaves the whole reach's balance in doubt.
-pub fn can_verify(due: Water, outlets: [Hour]) -> Bool {
+// A gap at any site leaves the whole reach's balance unknown, so nothing can be credited.
+pub fn is_on_record(due: Water, outlets: [Hour]) -> Bool {
   not due.quality.has_gap and outlets.all(outlet => not outlet.quality.has_gap)
 }
 
-// Water that's in doubt is taken to arrive in full, as a tributary's is, so it can make the release
-// seem to be lost.
+// In an hour that can't show a loss, the release that isn't credited is unverified. Besides a gap,
+// that's so if water is due that passed a gauge unverified. It's taken to arrive in full, as a
+// tributary's is, so it can make the release seem to be lost.
 pub fn can_show_loss(due: Water, outlets: [Hour]) -> Bool {
-  can_verify(due, outlets) and not due.is_in_doubt
+  is_on_record(due, outlets) and not due.has_unverified
 }
 
 pub spec fn has_gap_in(due: Water, outlets: [Hour]) -> Bool {
@@ -204,7 +205,7 @@ pub fn divide(due: Water, outlets: [Hour]) -> List<Water> {
   // Dividing adds nothing to what `identify` credits, so the lemma about that holds here too.
   claim if not has_gap and measured <= 1 << 50 { credited == identify(due, measured).release }
 
-  if not can_verify(due, outlets) { return outlets.map(from_tributary) }
+  if not is_on_record(due, outlets) { return outlets.map(from_tributary) }
 
   var pool = identify(due, outlets.sum(outlet => outlet.flow))
   if outlets.any(outlet => outlet.quality.is_marked) { pool.quality.is_marked = true }
@@ -228,11 +229,11 @@ pub fn divide(due: Water, outlets: [Hour]) -> List<Water> {
 // A gauge that's beyond its curve may understate the flow, and the tributary water that it missed
 // could pass for the release further down. So then all that was due goes on, and so does any gap.
 // One that's silent may miss any amount, so that's a gap below it even when it's out of service.
-pub fn past_gauge(share: Water, due: Water, gauge: Hour, is_in_doubt: Bool) -> Water {
+pub fn past_gauge(share: Water, due: Water, gauge: Hour, can_show_loss: Bool) -> Water {
   claim result.release == share.release and result.other == share.other
 
-  // **Doubt.** If the hour is in doubt, so is any water that goes on, however little.
-  claim result.is_in_doubt == (is_in_doubt and result.total() > 0)
+  // **Unverified.** If the hour can't show a loss, any water that goes on is, however little.
+  claim result.has_unverified == (not can_show_loss and result.total() > 0)
 
   claim result.quality.is_marked or not share.quality.is_marked
   claim if gauge.quality.is_marked {
@@ -256,6 +257,6 @@ pub fn past_gauge(share: Water, due: Water, gauge: Hour, is_in_doubt: Bool) -> W
     onward.quality = onward.quality.with_flaws_of(due.quality)
   }
 
-  onward.is_in_doubt = is_in_doubt and onward.total() > 0
+  onward.has_unverified = not can_show_loss and onward.total() > 0
   onward
 }

@@ -11,7 +11,7 @@ fn marsh() -> State {
     """)
 }
 
-test "a spell is broken by a short day, or by one that the gaps leave in doubt" {
+test "a spell is broken by a short day, or by one that the gaps leave unknown" {
   var state = marsh()
   gauge_hours(edit state, "marsh", [
     (24, "1"),

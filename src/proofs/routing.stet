@@ -8,7 +8,7 @@ spec fn is_spread(water: Water, sources: [Water], spread: Spread) -> Bool {
     and water.quality.is_marked == has_any_mark(sources)
     and water.quality.has_gap == has_any_gap(sources)
     and water.quality.is_estimated == has_any_estimate(sources)
-    and water.is_in_doubt == has_any_doubt(sources)
+    and water.has_unverified == has_any_unverified(sources)
 }
 
 spec fn is_joined(
@@ -27,7 +27,7 @@ spec fn is_joined(
     and after.other == before.other + other_in(sources) / travel.spread
     and after.tributary == before.tributary + tributary_in(sources).ceil_div(travel.spread)
     and after.quality == Quality { is_marked: has_mark, has_gap, is_estimated }
-    and after.is_in_doubt == (before.is_in_doubt or has_any_doubt(sources))
+    and after.has_unverified == (before.has_unverified or has_any_unverified(sources))
 }
 
 proof fn tributary_joins(
@@ -108,7 +108,7 @@ pub spec fn has_no_gap(hours: [Hour], start: Int, end: Int) -> Bool {
 
 pub spec fn is_certain(stream: [Water], start: Int, end: Int) -> Bool {
   every hour, water in stream {
-    if start <= hour < end { not water.quality.has_gap and not water.is_in_doubt }
+    if start <= hour < end { not water.quality.has_gap and not water.has_unverified }
   }
 }
 
@@ -137,7 +137,7 @@ proof fn settled_is_certain(
   require is_certain(entering, start - (travel.delay + travel.spread - 1), end - travel.delay)
   require not stretch.foot[hour].is_excused
 
-  claim not entry.is_in_doubt and not entry.onward.is_in_doubt and not entry.onward.quality.has_gap
+  claim entry.can_show_loss and not entry.onward.has_unverified and not entry.onward.quality.has_gap
 }
 
 // Take a release that enters a reach only from `start` until `end`, and a margin of hours at its
@@ -167,7 +167,7 @@ pub proof fn reach_is_verified(
 
   prove every hour, entry in ledger {
     if first <= hour < last {
-      not entry.is_in_doubt and not entry.onward.is_in_doubt and not entry.onward.quality.has_gap
+      entry.can_show_loss and not entry.onward.has_unverified and not entry.onward.quality.has_gap
     }
   } by {
     settled_is_certain(entry, entering, stretch, hour, first, last)

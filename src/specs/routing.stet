@@ -42,8 +42,8 @@ spec fn has_any_estimate(stream: [Water]) -> Bool {
   any water in stream { water.quality.is_estimated }
 }
 
-spec fn has_any_doubt(stream: [Water]) -> Bool {
-  any water in stream { water.is_in_doubt }
+spec fn has_any_unverified(stream: [Water]) -> Bool {
+  any water in stream { water.has_unverified }
 }
 
 // The water is what's due at a reach's foot in an hour. Each kind is an even share of what's
@@ -67,20 +67,21 @@ spec fn is_due(
     and due.tributary
       == tributary_in(from_above).ceil_div(travel.spread) + tributaries.sum(it => it.due(hour))
     and due.quality == Quality { is_marked: has_mark, has_gap, is_estimated }
-    and due.is_in_doubt == has_any_doubt(from_above)
+    and due.has_unverified == has_any_unverified(from_above)
 }
 
 // What was due at a reach's foot in an hour, what left by each offtake and then by the river, and
 // what the next reach begins with.
-pub data Settlement { due: Water, is_in_doubt: Bool, shares: List<Water>, onward: Water }
+pub data Settlement { due: Water, can_show_loss: Bool, shares: List<Water>, onward: Water }
 
-// The release that was due and isn't credited is unverified if the hour is in doubt, or else lost.
+// The release that was due and isn't credited is lost if the hour can show that, or else
+// unverified.
 spec fn Settlement.lost(self) -> Int {
-  if @is_in_doubt { 0 } else { @due.release - release_in(@shares) }
+  if @can_show_loss { @due.release - release_in(@shares) } else { 0 }
 }
 
 spec fn Settlement.unverified(self) -> Int {
-  if @is_in_doubt { @due.release - release_in(@shares) } else { 0 }
+  if @can_show_loss { 0 } else { @due.release - release_in(@shares) }
 }
 
 // A reach's settlement for each hour.
@@ -102,13 +103,13 @@ spec fn is_settled(entry: Settlement, entering: [Water], stretch: Stretch, hour:
 
   is_due(entry.due, entering, stretch.travel, stretch.tributaries, hour)
     and water.are_shares(entry.shares, entry.due, stretch.outlets(hour))
-    and entry.is_in_doubt
-      == (entry.due.is_in_doubt or water.has_gap_in(entry.due, stretch.outlets(hour)))
+    and entry.can_show_loss
+      != (entry.due.has_unverified or water.has_gap_in(entry.due, stretch.outlets(hour)))
     and entry.onward == water.past_gauge(
       at(entry.shares, stretch.offtakes.size),
       entry.due,
       hour_at(stretch.foot, hour),
-      entry.is_in_doubt,
+      entry.can_show_loss,
     )
 }
 
@@ -173,7 +174,7 @@ pub spec fn is_dam_outflow(stream: [Water], dam: [Hour], ordered: [Order]) -> Bo
       and it.other == dam[hour].flow - it.release
       and it.tributary == 0
       and it.quality == dam[hour].quality
-      and not it.is_in_doubt
+      and not it.has_unverified
   }
 }
 
