@@ -74,6 +74,32 @@ fn window_sums(stream: [Water], width: Spread, part: fn(Water) -> Size) -> List<
   sliding.sums(stream.map(part), width)
 }
 
+// Returns whether the water that leaves in each hour has a flag, as it does if any that it was
+// mixed from had it.
+fn spread_flag(entering: [Water], spread: Spread, has_flag: fn(Water) -> Bool) -> List<Bool> {
+  claim result.size == entering.size + spread - 1
+  claim every hour, is_flagged in result {
+    is_flagged == any it in window(entering, hour, spread) { has_flag(it) }
+  }
+
+  var flags = List.filled(entering.size + spread - 1, false), clear_from = 0
+  for hour in 0..flags.size {
+    // The latest water to have had the flag has all left by `clear_from`.
+    invariant clear_from == 0
+      or (clear_from - spread < hour
+        and entering.get(clear_from - spread) is some(it)
+        and has_flag(it))
+    invariant every i, it in entering {
+      if i < hour and has_flag(it) { i + spread <= clear_from }
+    }
+
+    if entering.get(hour) is some(it) and has_flag(it) { clear_from = hour + spread }
+    flags[hour] = hour < clear_from
+  }
+
+  flags
+}
+
 // Spreads each hour's water evenly over that hour and the ones after it.
 //
 // What's rounded off the release is carried to the next hour, so none of it is made or lost.
@@ -87,10 +113,10 @@ fn spread_out(entering: [Water], spread: Spread) -> List<Water> {
   release = window_sums(entering, spread, it => it.release)
   other = window_sums(entering, spread, it => it.other)
   tributary = window_sums(entering, spread, it => it.tributary)
-  marked = window_sums(entering, spread, it => if it.quality.is_marked { 1 } else { 0 })
-  missing = window_sums(entering, spread, it => if it.quality.has_gap { 1 } else { 0 })
-  estimated = window_sums(entering, spread, it => if it.quality.is_estimated { 1 } else { 0 })
-  unverified = window_sums(entering, spread, it => if it.has_unverified { 1 } else { 0 })
+  marked = spread_flag(entering, spread, it => it.quality.is_marked)
+  missing = spread_flag(entering, spread, it => it.quality.has_gap)
+  estimated = spread_flag(entering, spread, it => it.quality.is_estimated)
+  unverified = spread_flag(entering, spread, it => it.has_unverified)
 
   var leaving = List<Water>(), carried = 0
   for hour in 0..release.size {
@@ -100,22 +126,17 @@ fn spread_out(entering: [Water], spread: Spread) -> List<Water> {
     invariant leaving.size == hour
       and every i, water in leaving { is_spread(water, window(entering, i, spread), spread) }
 
-    prove (marked[hour] > 0) == has_any_mark(window(entering, hour, spread))
-    prove (missing[hour] > 0) == has_any_gap(window(entering, hour, spread))
-    prove (estimated[hour] > 0) == has_any_estimate(window(entering, hour, spread))
-    prove (unverified[hour] > 0) == has_any_unverified(window(entering, hour, spread))
-
     carried += release[hour]
     leaving.push(Water {
       release: carried / spread,
       other: other[hour] / spread,
       tributary: tributary[hour].ceil_div(spread),
       quality: Quality {
-        is_marked: marked[hour] > 0,
-        has_gap: missing[hour] > 0,
-        is_estimated: estimated[hour] > 0,
+        is_marked: marked[hour],
+        has_gap: missing[hour],
+        is_estimated: estimated[hour],
       },
-      has_unverified: unverified[hour] > 0,
+      has_unverified: unverified[hour],
     })
 
     carried %= spread
