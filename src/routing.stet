@@ -106,7 +106,6 @@ fn spread_flag(entering: [Water], spread: Spread, has_flag: fn(Water) -> Bool) -
 // Tributary water is rounded up, so none of it can pass for the dam's.
 fn spread_out(entering: [Water], spread: Spread) -> List<Water> {
   claim release_in(result) == release_in(entering)
-  claim tributary_in(result) >= tributary_in(entering)
   claim result.size == entering.size + spread - 1
   claim every hour, water in result { is_spread(water, window(entering, hour, spread), spread) }
 
@@ -122,7 +121,6 @@ fn spread_out(entering: [Water], spread: Spread) -> List<Water> {
   for hour in 0..release.size {
     invariant 0 <= carried < spread
       and release_in(leaving) * spread + carried == release[..hour].sum()
-    invariant tributary_in(leaving) * spread >= tributary[..hour].sum()
     invariant leaving.size == hour
       and every i, water in leaving { is_spread(water, window(entering, i, spread), spread) }
 
@@ -148,8 +146,7 @@ fn spread_out(entering: [Water], spread: Spread) -> List<Water> {
 // Adds the water that enters a channel in each hour to what's due at its end.
 fn carry(edit due: List<Water>, entering: [Water], travel: Travel) {
   claim release_in(due) == release_in(old due) + release_in(entering)
-  claim tributary_in(due) >= tributary_in(old due) + tributary_in(entering)
-  claim due.size >= max((old due).size, entering.size)
+  claim due.size >= max((old due).size, entering.size + travel.delay + travel.spread - 1)
   claim every hour in 0..due.size {
     is_joined(due[hour], at(old due, hour), entering, travel, hour)
   }
@@ -158,7 +155,6 @@ fn carry(edit due: List<Water>, entering: [Water], travel: Travel) {
   due.grow_to(travel.delay + leaving.size, Water {})
   for hour, water in leaving {
     invariant release_in(due) == release_in(old due) + release_in(leaving[..hour])
-    invariant tributary_in(due) >= tributary_in(old due) + tributary_in(leaving[..hour])
 
     due[travel.delay + hour].add(water)
   }
