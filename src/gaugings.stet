@@ -6,6 +6,7 @@
 part proofs/gaugings
 
 import ./curve { Curve }
+import ./dated { is_in_order }
 import ./ratings { History, Rating, is_in_force }
 import ./units { Flow, Height, Shift }
 
@@ -60,13 +61,6 @@ spec fn is_passed_over(rating: Rating, gauging: Gauging) -> Bool {
   line_height = rating.curve.height_for(gauging.flow) + rating.shift
 
   not has_flow and not (has_height and -100_000 <= line_height <= 3_000_000)
-}
-
-// Each time comes after the one before it.
-pub spec fn is_in_order<T: Exact>(dated: [(Moment, T)]) -> Bool {
-  every j in 0..dated.size {
-    every i in 0..j { dated[i].0 < dated[j].0 }
-  }
 }
 
 // The curve at `i` is the last that was entered for that time or an earlier one.

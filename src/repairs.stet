@@ -1,8 +1,8 @@
 // The withdrawals and estimates with which managers mend a site's record. They're kept apart from
 // the readings, and applied whenever those are read, so taking one back leaves no trace.
 import server/store
+import ./dated
 import ./rejection { Rejection }
-import ./state
 import ./units { Flow, Name }
 
 const max_repairs_per_site = 5_000  // There's room for this many of each kind.
@@ -98,7 +98,7 @@ pub fn Repairs.remove_site(edit self, site: Name) {
 pub spec fn Repairs.are_listed(self, timeline: Timeline, site: Name) -> Bool {
   opaque
 
-  state.lists(timeline.repairs, @rows.contents(), site)
+  dated.lists(timeline.repairs, @rows.contents(), site)
 }
 
 pub fn Repairs.at(self, site: Name) -> Timeline {

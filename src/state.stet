@@ -5,7 +5,8 @@ import server/rules
 import server/saved_state
 import server/store
 import ./curve { Curve }
-import ./gaugings { Gauging, Review, Verdict, is_in_order }
+import ./dated
+import ./gaugings { Gauging, Review, Verdict }
 import ./hourly { Hour, Period }
 import ./layout { Layout }
 import ./ratings { History }
@@ -94,29 +95,14 @@ pub fn State.enter_gauging(edit self, site: Name, measured: Moment, gauging: Gau
   @review(site).verdicts[earlier]
 }
 
-// The list has all of a site's rows and no others, in order of time.
-pub spec fn lists<T: Copy + Equal>(
-  dated: [(Moment, T)],
-  rows: SpecMap<(Name, Moment), T>,
-  site: Name,
-) -> Bool {
-  is_in_order(dated)
-    and (every (at, value) in dated { rows.get((site, at)) == value })
-    and every at: Moment {
-      if rows.has((site, at)) {
-        any entry in dated { entry.0 == at }
-      }
-    }
-}
-
 pub fn State.curves_at(self, site: Name) -> List<(Moment, Curve)> {
-  claim lists(result, @curves.contents(), site)
+  claim dated.lists(result, @curves.contents(), site)
 
   @curves.all().under(site).to_list().map((((_, since), curve)) => (since, curve))
 }
 
 pub fn State.gaugings_at(self, site: Name) -> List<(Moment, Gauging)> {
-  claim lists(result, @gaugings.contents(), site)
+  claim dated.lists(result, @gaugings.contents(), site)
 
   @gaugings.all().under(site).to_list().map((((_, measured), gauging)) => (measured, gauging))
 }
