@@ -8,6 +8,7 @@ import ./layout { Kind, Layout }
 import ./protocol { Query }
 import ./ratings { Rating }
 import ./readings { Reading }
+import ./records
 import ./rejection { Rejection }
 import ./releases { Release }
 import ./repairs { Repair }
@@ -92,7 +93,7 @@ fn list_gaugings(state: State, site: Name) -> List<Text> {
 
 fn list_flows(state: State, site: Name, start: Moment, end: Moment) -> List<Text> {
   if end < start { fail Rejection.backward }
-  station = state.station(site)
+  station = records.station_at(state, site)
   var lines = List<Text>()
   state.readings.scan(site, start, end, (measured, reading) => {
     if lines.size == max_flow_lines { fail Rejection.too_many }
@@ -140,7 +141,7 @@ fn list_gaps(state: State, site: Name, days: Days, calendar: Calendar) -> List<T
   service = state.layout.site(site).service.in_hours(calendar)
   if days.count() > max_days { fail Rejection.too_many }
   period = calendar.period_of(days).so_far()
-  gaps.runs_in(state.hours_at(site, period, service)).map(run => {
+  gaps.runs_in(records.hours_at(state, site, period, service)).map(run => {
     "{format_time(period.start + 1h * run.start)} {format_time(period.start + 1h * run.end)}"
   })
 }
@@ -148,7 +149,7 @@ fn list_gaps(state: State, site: Name, days: Days, calendar: Calendar) -> List<T
 fn list_watering(state: State, wetland: Name, days: Days, calendar: Calendar) -> List<Text> {
   if state.layout.site(wetland).kind is not :wetland(_, _) { fail Rejection.wrong_kind }
   if days.count() > max_days { fail Rejection.too_many }
-  judged = state.days_at(wetland, calendar.period_of(days))
+  judged = records.days_at(state, wetland, calendar.period_of(days))
   dates = days.first.through(days.last)
 
   var lines = List<Text>()

@@ -7,16 +7,13 @@ import server/store
 import ./curve { Curve }
 import ./dated
 import ./gaugings { Gauging, Review, Verdict }
-import ./hourly { Hour, Period }
 import ./layout { Layout }
 import ./ratings { History }
 import ./readings { Readings }
 import ./rejection { Rejection }
 import ./releases { Release, Releases }
-import ./repairs { Repair, Repairs, Timeline }
-import ./station { Station }
+import ./repairs { Repair, Repairs }
 import ./units { Name }
-import ./watering { Watering }
 
 const max_curves_per_site = 1_000
 const max_gaugings_per_site = 5_000
@@ -206,106 +203,4 @@ fn State.remove_site(edit self, name: Name) {
   for key in @gaugings.all().under(name).keys() { @gaugings.remove(key) }
   @withdrawals.remove_site(name)
   @estimates.remove_site(name)
-}
-
-// ## Flows
-
-// The station has the site's withdrawals, and the curves that its entries and gaugings make.
-spec fn State.has_station(self, station: Station, site: Name) -> Bool {
-  opaque
-
-  station.site == site
-    and @layout.row(site)?.kind == station.kind
-    and gaugings.are_made_from(station.history.ratings, @curves_at(site), @gaugings_at(site))
-    and @withdrawals.are_listed(station.withdrawals, site)
-}
-
-// The hours are the means of a site's readings and estimates.
-pub spec fn State.shows(
-  self,
-  hours: [Hour],
-  site: Name,
-  period: Period,
-  service: [Period],
-) -> Bool {
-  opaque
-
-  any station: Station {
-    @has_station(station, site) and any estimates: Timeline {
-      @estimates.are_listed(estimates, site)
-        and @readings.show(hours, station, estimates, period, service)
-    }
-  }
-}
-
-// The hours are the means of a site's readings alone.
-spec fn State.shows_unaided(self, hours: [Hour], site: Name, period: Period) -> Bool {
-  opaque
-
-  any station: Station {
-    @has_station(station, site) and any estimates: Timeline {
-      estimates.repairs.is_empty() and @readings.show(hours, station, estimates, period, [])
-    }
-  }
-}
-
-// If periods of service are given, silence at any other time counts as dry, and not as a gap.
-pub fn State.hours_at(self, site: Name, period: Period, service: [Period] = []) -> List<Hour> {
-  claim if succeeds {
-    @shows(result, site, period, service) and result.size == period.hours
-  }
-
-  @readings.average(@station(site), @estimates.at(site), period, service)
-}
-
-pub fn State.station(self, site: Name) -> Station {
-  claim if succeeds { @has_station(result, site) }
-
-  kind = @layout.site(site).kind
-  Station { site, kind, history: @history(site), withdrawals: @withdrawals.at(site) }
-}
-
-// The site is out of service, silent and without an estimate in every hour, past or to come.
-pub spec fn State.shows_idle(self, site: Name, period: Period, service: [Period]) -> Bool {
-  opaque
-
-  (every hour in 0..period.hours { not hourly.is_in_service(service, period, hour) })
-    and @readings.are_absent(site, period)
-    and @estimates.are_absent(site, period.start, period.end())
-}
-
-pub fn State.is_idle(self, site: Name, period: Period, service: [Period]) -> Bool {
-  claim result == @shows_idle(site, period, service)
-
-  not hourly.hours_in_service(service, period).has(true)
-    and @readings.is_silent(site, period)
-    and @estimates.has_none_in(site, period.start, period.end())
-}
-
-// The days are judged against the wetland's own need, and the measured ones with no estimate.
-pub spec fn State.shows_days(self, days: Watering, wetland: Name, period: Period) -> Bool {
-  opaque
-
-  @layout.row(wetland)?.kind is some(:wetland(_, need))
-    and (any hours: List<Hour> {
-      @shows_unaided(hours, wetland, period) and watering.are_judged(days.measured, hours, need)
-    })
-    and any hours: List<Hour> {
-      @shows(hours, wetland, period, []) and watering.are_judged(days.with_estimates, hours, need)
-    }
-}
-
-// The period has to be whole days.
-pub fn State.days_at(self, wetland: Name, period: Period) -> Watering {
-  claim if succeeds {
-    @shows_days(result, wetland, period) and 24 * result.measured.size == period.hours
-  }
-
-  :wetland(_, need) = @layout.site(wetland).kind else fail Rejection.wrong_kind
-  (station, estimates) = (@station(wetland), @estimates.at(wetland))
-  with_estimates = watering.judge_days(@readings.average(station, estimates, period, []), need)
-  if estimates.repairs.is_empty() { return Watering { measured: with_estimates, with_estimates } }
-
-  hours = @readings.average(station, Timeline.empty(), period, [])
-  Watering { measured: watering.judge_days(hours, need), with_estimates }
 }
