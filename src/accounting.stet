@@ -8,6 +8,7 @@ import ./layout { Kind, Leg, Site }
 import ./records
 import ./releases { Release, Releases }
 import ./routing { Credit, Passage, Settlement, Stretch, Trace, Tributary, Volume }
+import ./service { Service }
 import ./state { State }
 import ./units { Name, Travel }
 import ./water { Order, Water }
@@ -191,7 +192,7 @@ fn is_idle(state: State, leg: Leg, period: Period, calendar: Calendar) -> Bool {
 
   for (name, site) in leg.sites {
     if site.kind is :tributary(_, _) { continue }
-    if not records.is_idle(state, name, period, site.service.in_hours(calendar)) { return false }
+    if not records.is_idle(state, name, site.service, period, calendar) { return false }
   }
 
   true
@@ -282,7 +283,7 @@ fn follow(state: State, release: Release, legs: [Leg], calendar: Calendar, lead:
 
   span = Span(release, legs, calendar, lead)
   dam_window = Window.below(release, legs, 0)
-  dam_hours = records.hours_at(state, release.dam, span.period)
+  dam_hours = records.hours_at(state, release.dam, Service.always(), span.period, calendar)
   ordered = hourly_orders(state.releases, release, span)
   dam = summarize(release.dam, :dam, dam_hours, span, dam_window)
 
@@ -389,7 +390,7 @@ fn measure(state: State, name: Name, site: Site, span: Span) -> List<Hour> {
     is_measured(result, state, name, site, span) and result.size == span.period.hours
   }
 
-  records.hours_at(state, name, span.period, site.service.in_hours(span.calendar))
+  records.hours_at(state, name, site.service, span.period, span.calendar)
 }
 
 // Returns a site's hours whose water can be at its reach's foot in the window, or within its
@@ -426,7 +427,7 @@ fn longest_spells(state: State, wetland: Name, span: Span, window: Window) -> Sp
 
   (first_day, end_day) = (window.start / 24, window.end.ceil_div(24))
   period = span.period.between(span.lead + 24 * first_day, span.lead + 24 * end_day)
-  var spells = records.days_at(state, wetland, period).spells()
+  var spells = records.days_at(state, wetland, period, span.calendar).spells()
   spells.measured.first += first_day
   spells
 }

@@ -8,7 +8,7 @@ import ./units { Flow }
 // A reading stands until the next one, but for no longer than this.
 pub const max_reading_age = 3h
 
-const hour_seconds = 3_600
+pub const hour_seconds = 3_600
 
 // It has no flaw if it all comes from within a curve, or from a meter.
 pub data Quality {
@@ -38,7 +38,7 @@ pub data Period { start: Moment, hours: Size, now: Moment }
 // The Unix time at which one of its hours begins.
 pub spec fn Period.second_of(self, hour: Int) -> Int { @start.seconds() + hour * 3_600 }
 
-spec fn Period.has_second(self, second: Int) -> Bool {
+pub spec fn Period.has_second(self, second: Int) -> Bool {
   @second_of(0) <= second < @second_of(@hours)
 }
 
@@ -116,21 +116,17 @@ spec fn is_mean(hour: Hour, record: Record, first: Int, must_report: Bool) -> Bo
     and hour.is_excused == (is_silent and not must_report)
 }
 
-pub spec fn is_in_service(service: [Period], period: Period, hour: Int) -> Bool {
-  service.is_empty() or any days in service { days.has_second(period.second_of(hour)) }
-}
-
 pub spec fn are_means(
   hours: [Hour],
   samples: [Sample],
   estimates: Timeline,
   period: Period,
-  service: [Period],
+  must_report: [Bool],
 ) -> Bool {
   record = Record { samples, estimates, now: period.now }
-  hours.size == period.hours and every i, hour in hours {
-    is_mean(hour, record, period.second_of(i), is_in_service(service, period, i))
-  }
+  hours.size == period.hours
+    and must_report.size == period.hours
+    and every i, hour in hours { is_mean(hour, record, period.second_of(i), must_report[i]) }
 }
 
 pub spec fn are_in_order(samples: [Sample]) -> Bool {
@@ -145,19 +141,13 @@ pub proof fn an_estimate_always_shows(
   samples: [Sample],
   estimates: Timeline,
   period: Period,
-  service: [Period],
+  must_report: [Bool],
 ) {
-  require are_means(aided, samples, estimates, period, service)
-  require are_means(unaided, samples, Timeline.empty(), period, service)
+  require are_means(aided, samples, estimates, period, must_report)
+  require are_means(unaided, samples, Timeline.empty(), period, must_report)
   claim every i, hour in aided { is_alike(hour, unaided[i]) } by {
     record = Record { samples, estimates, now: period.now }
-    means_are_alike(
-      hour,
-      unaided[i],
-      record,
-      period.second_of(i),
-      is_in_service(service, period, i),
-    )
+    means_are_alike(hour, unaided[i], record, period.second_of(i), must_report[i])
   }
 }
 
@@ -210,35 +200,22 @@ pub fn Averager.add(edit self, sample: Sample) {
   @samples = proof_only(@samples + [sample])
 }
 
-// If the site has periods of service, its silence at any other time isn't a gap.
-pub fn Averager.finish(self, service: [Period] = []) -> List<Hour> {
+// Silence is a gap only in the hours when the site must report.
+pub fn Averager.finish(self, must_report: [Bool]) -> List<Hour> {
+  require must_report.size == @period.hours
+
   // **Hourly means.** Each has the flow and the flaws of the readings that stood in it, and of the
   // estimates for the seconds in which those gave no flow.
-  claim are_means(result, @samples, @estimates, @period, service)
+  claim are_means(result, @samples, @estimates, @period, must_report)
 
   var totals = copy @totals
   add_up(edit totals, @period, @estimates, @latest, Int.max_value(), @samples)
 
   spec record = Record { samples: @samples, estimates: @estimates, now: @period.now }
-  must_report = hours_in_service(service, @period)
   var hours = List<Hour>()
   for i, total in totals {
     proof whole_total_is_mean(total, record, @period.second_of(i), must_report[i])
     hours.push(total.mean(must_report[i]))
-  }
-
-  hours
-}
-
-// Returns whether the site has to report, for each hour of the period.
-pub fn hours_in_service(service: [Period], period: Period) -> List<Bool> {
-  claim result.size == period.hours
-  claim every i, must_report in result { must_report == is_in_service(service, period, i) }
-
-  var hours = List.filled(period.hours, service.is_empty())
-  for days in service {
-    first = (days.start.seconds() - period.start.seconds()).ceil_div(hour_seconds)
-    for hour in max(first, 0)..min(first + days.hours, period.hours) { hours[hour] = true }
   }
 
   hours

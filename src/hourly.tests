@@ -10,7 +10,7 @@ fn average(samples: [Timed], hours: Size, now: Int = 9_999) -> List<Hour> {
     averager.add(Sample { measured: Moment.epoch() + 1m * minute, rated })
   }
 
-  averager.finish()
+  averager.finish(must_report: List.filled(hours, true))
 }
 
 fn at(minute: Int, flow: Flow, mark: Mark = :within) -> Timed { (minute, Rated { flow, mark }) }

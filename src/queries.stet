@@ -138,10 +138,10 @@ fn describe_repair(from: Moment, repair: Repair) -> Text {
 }
 
 fn list_gaps(state: State, site: Name, days: Days, calendar: Calendar) -> List<Text> {
-  service = state.layout.site(site).service.in_hours(calendar)
+  service = state.layout.site(site).service
   if days.count() > max_days { fail Rejection.too_many }
   period = calendar.period_of(days).so_far()
-  gaps.runs_in(records.hours_at(state, site, period, service)).map(run => {
+  gaps.runs_in(records.hours_at(state, site, service, period, calendar)).map(run => {
     "{format_time(period.start + 1h * run.start)} {format_time(period.start + 1h * run.end)}"
   })
 }
@@ -149,7 +149,7 @@ fn list_gaps(state: State, site: Name, days: Days, calendar: Calendar) -> List<T
 fn list_watering(state: State, wetland: Name, days: Days, calendar: Calendar) -> List<Text> {
   if state.layout.site(wetland).kind is not :wetland(_, _) { fail Rejection.wrong_kind }
   if days.count() > max_days { fail Rejection.too_many }
-  judged = records.days_at(state, wetland, calendar.period_of(days))
+  judged = records.days_at(state, wetland, calendar.period_of(days), calendar)
   dates = days.first.through(days.last)
 
   var lines = List<Text>()

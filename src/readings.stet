@@ -89,12 +89,12 @@ pub spec fn Readings.show(
   station: Station,
   estimates: Timeline,
   period: Period,
-  service: [Period],
+  must_report: [Bool],
 ) -> Bool {
   opaque
 
   any samples: Samples {
-    are_means(hours, samples.list, estimates, period, service)
+    are_means(hours, samples.list, estimates, period, must_report)
       and hourly.are_in_order(samples.list)
       and @are_converted(samples.list, station)
       and every at: Moment {
@@ -110,9 +110,10 @@ pub fn Readings.average(
   station: Station,
   estimates: Timeline,
   period: Period,
-  service: [Period],
+  must_report: [Bool],
 ) -> List<Hour> {
-  claim @show(result, station, estimates, period, service) and result.size == period.hours
+  require must_report.size == period.hours
+  claim @show(result, station, estimates, period, must_report) and result.size == period.hours
 
   start = period.start - hourly.max_reading_age
   var averager = Averager(period, estimates)
@@ -129,9 +130,9 @@ pub fn Readings.average(
     averager.add(station.sample(row.key().1, row.value()))
   }
 
-  hours = averager.finish(service)
+  hours = averager.finish(must_report)
   spec samples = Samples { list: averager.samples }
-  prove are_means(hours, samples.list, estimates, period, service)
+  prove are_means(hours, samples.list, estimates, period, must_report)
   hours
 }
 

@@ -2,7 +2,6 @@ import random
 import ./accounting { Totals }
 import ./drawn { Few, Tops, mixing_hours, mixing_river, three_in_a_row }
 import ./hourly { Period }
-import ./records
 import ./rivers { full_river, march_river }
 import ./routing { Volume }
 import ./session { ask, first_of_march, report_on, reported, run, state_after }
@@ -136,7 +135,7 @@ test "orders for more than the dam let out are together credited with just what 
 
 fn measured_at(state: State, site: Str) -> Volume {
   period = Period { start: first_of_march, hours: mixing_hours, now: session.now }
-  records.hours_at(state, Name(site), period).sum(hour => hour.flow)
+  session.hours_at(state, Name(site), period).sum(hour => hour.flow)
 }
 
 fn totals_of_each(state: State) -> List<Totals> {
@@ -203,7 +202,7 @@ test "releases that share days match a slow model, and get no more than left the
   for i, wish in wishes { run(edit state, wish.command("r{i}", "dam", tops)) }
   period = Period { start: first_of_march, hours: mixing_hours, now: session.now }
   var expected = [0; 3]
-  for hour, measured in records.hours_at(state, Name("dam"), period) {
+  for hour, measured in session.hours_at(state, Name("dam"), period) {
     flows = wishes.map(wish => if wish.covers(1 + hour / 24) { wish.flow(tops) } else { 0 })
     for i, flow in flows {
       expected[i] += if flows.sum() <= measured.flow {

@@ -2,7 +2,6 @@ import random
 import ./drawn { Line, Post, River, minute, reach }
 import ./hourly { Hour, Period, Quality }
 import ./layout { Kind }
-import ./records
 import ./rivers { full_river }
 import ./session {
   ask, deliver, first_of_march, gauge_day, report_on, reported, run, site_lines, state_after,
@@ -443,8 +442,7 @@ test "hours and their gaps match a slow model" (seed: u32) {
   for site in sites {
     expected = List.filled_by(drawn_hours, hour => site.hour(hour, site.estimates))
     period = Period { start: first_of_march, hours: drawn_hours, now: session.now }
-    service = Period { ..period, hours: 24 * site.last_day }
-    expect records.hours_at(state, site.post.name, period, [service]) == expected
+    expect session.hours_at(state, site.post.name, period) == expected
 
     runs = ask(edit state, "GAPS {site.post.name} 2020-03-01 2020-03-04").lines()
     for i, hour in expected {

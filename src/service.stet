@@ -13,6 +13,12 @@ const max_periods = 1_000
 pub data Service { periods: List<Days> = [] }
   where every i in 1..periods.size { periods[i - 1].last < periods[i].first }
 
+pub fn Service.always() -> Service {
+  claim result.periods.is_empty()
+
+  Service { periods: [] }
+}
+
 pub fn Service.add(edit self, days: Days) {
   // **Periods of service.** The new one replaces those that share a day with it, and no others.
   claim if succeeds {
@@ -39,6 +45,31 @@ pub fn Service.remove(edit self, first: time.Date) {
   @periods = @periods.filter(it => it.first != first)
 }
 
-pub fn Service.in_hours(self, calendar: Calendar) -> List<Period> {
-  @periods.map(days => calendar.period_of(days))
+// The site has to report in that second of Unix time.
+pub spec fn Service.requires(self, second: Int, calendar: Calendar) -> Bool {
+  @periods.is_empty() or any days in @periods { calendar.period_of(days).has_second(second) }
+}
+
+pub spec fn Service.is_schedule(
+  self,
+  must_report: [Bool],
+  period: Period,
+  calendar: Calendar,
+) -> Bool {
+  must_report.size == period.hours
+    and every hour, it in must_report { it == @requires(period.second_of(hour), calendar) }
+}
+
+// Returns whether the site must report, for each hour of the period.
+pub fn Service.schedule(self, period: Period, calendar: Calendar) -> List<Bool> {
+  claim @is_schedule(result, period, calendar)
+
+  var must_report = List.filled(period.hours, @periods.is_empty())
+  for days in @periods {
+    own = calendar.period_of(days)
+    first = (own.start.seconds() - period.start.seconds()).ceil_div(hourly.hour_seconds)
+    for hour in max(first, 0)..min(first + own.hours, period.hours) { must_report[hour] = true }
+  }
+
+  must_report
 }

@@ -6,8 +6,10 @@ import ./accounting { Report, SiteAccount }
 import ./calendar { Calendar }
 import ./commands
 import ./datagram
+import ./hourly { Hour, Period }
 import ./protocol
 import ./queries
+import ./records
 import ./rejection { Rejection }
 import ./report_text
 import ./state { Key, State }
@@ -71,6 +73,11 @@ pub fn report_lines(state: State, release: Str, at: Moment) -> List<Text> {
 
 pub fn site_lines(report: Report) -> List<SiteAccount> {
   [report.dam] + report.reaches.flat_map(reach => reach.sites)
+}
+
+// Returns a site's hourly flows, as a report would see them.
+pub fn hours_at(state: State, site: Name, period: Period) -> List<Hour> {
+  records.hours_at(state, site, state.layout.site(site).service, period, calendar_at(period.now))
 }
 
 // ## Curves and readings

@@ -2,7 +2,6 @@
 import random
 import ./drawn { draw_river }
 import ./hourly { Period }
-import ./records
 import ./rivers { long_river }
 import ./session {
   add_curves, first_of_march, gauge_days, report_on, reported, run, site_lines, state_after,
@@ -122,7 +121,7 @@ test "every line covers the hours that a slow model finds, as far as they've com
   }
 
   for line in site_lines(report_on(state, "autumn", now)) {
-    record = records.hours_at(state, line.name, period)
+    record = session.hours_at(state, line.name, period)
     (own, meeting) = river.hours_of(line.kind)
     counted = meeting.filter_map(hour => record.get(hour - drawn.first_hour)?.quality)
     expect line.all_water == own.filter_map(hour => record.get(hour - drawn.first_hour)?.flow).sum()

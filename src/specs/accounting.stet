@@ -18,8 +18,7 @@ spec data Workings {
 spec fn is_measured(hours: [Hour], state: State, name: Name, site: Site, span: Span) -> Bool {
   opaque
 
-  service = site.service.periods.map(days => span.calendar.period_of(days))
-  records.shows(state, hours, name, span.period, service)
+  records.shows(state, hours, name, site.service, span.period, span.calendar)
 }
 
 // The line has the site's water that's at its reach's foot in the window. Its marks, gaps and
@@ -54,7 +53,7 @@ spec fn are_spells(
       and period.hours == 24 * (window.end.ceil_div(24) - skipped)
       and period.now == span.period.now
       and any days: Watering {
-        records.shows_days(state, days, wetland, period)
+        records.shows_days(state, days, wetland, period, span.calendar)
           and watering.are_longest(
             Spells { ..spells, measured: Spell { ..spell, first: spell.first - skipped } },
             days,
@@ -223,7 +222,7 @@ spec fn is_dam_line(report: Report, state: State, release: Release) -> Bool {
 
   report.dam.name == release.dam
     and report.dam.kind is :dam
-    and records.shows(state, dam_hours, release.dam, span.period, [])
+    and records.shows(state, dam_hours, release.dam, Service.always(), span.period, span.calendar)
     and dam_hours.size == span.period.hours
     and dam_window.is_below(release, legs, 0)
     and is_summary(report.dam, dam_hours, span, dam_window)
@@ -291,8 +290,7 @@ spec fn has_idle_outlets(leg: Leg, state: State, period: Period, calendar: Calen
   opaque
 
   every (name, site) in leg.sites {
-    service = site.service.periods.map(days => calendar.period_of(days))
-    site.kind is :tributary(_, _) or records.shows_idle(state, name, period, service)
+    site.kind is :tributary(_, _) or records.shows_idle(state, name, site.service, period, calendar)
   }
 }
 
