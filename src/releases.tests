@@ -163,7 +163,7 @@ test "releases in a row share the water that one long release would have had" (
   expect (delivered - totals_of_each(state)[0].delivered).abs() <= rounding_over(60)
 }
 
-// Here they come to 0.001 ML more than the marsh measured, as README.md explains.
+// Here they come to 0.001 ML more than the marsh measured, as NOTES.md explains.
 test "releases that are all of a wetland's water add up to it, to within the rounding" {
   state =
     mixing_river([1, 9, 1, 9], [9_000, 0, 200, 30, 10], (60, 90), seed: 0).entered(three_in_a_row)
