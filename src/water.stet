@@ -232,7 +232,7 @@ pub fn divide(due: Water, outlets: [Hour]) -> List<Water> {
 pub fn past_gauge(share: Water, due: Water, gauge: Hour, can_show_loss: Bool) -> Water {
   claim result.release == share.release and result.other == share.other
 
-  // **Unverified.** If the hour can't show a loss, any water that goes on is, however little.
+  // **Unverified.** Any water that goes on from an hour that can't show a loss is unverified.
   claim result.has_unverified == (not can_show_loss and result.total() > 0)
 
   claim result.quality.is_marked or not share.quality.is_marked
